@@ -1,0 +1,12 @@
+// Lets a test draw its gate.
+import ./gate { Gate }
+import ./notation
+
+// In the picture, # is the frame and a dot is empty. `order` has the pieces' letters.
+pub fn code_of(order: Str, picture: Str) -> Text {
+  picture.replace("#", "x").replace(".", "0").replace("\n", "-") + "-{order}"
+}
+
+pub fn drawn(order: Str, picture: Str) -> Gate {
+  notation.read(code_of(order, picture)) else panic("the picture isn't a gate")
+}
