@@ -1,0 +1,117 @@
+// What it means for pieces to slide. These definitions are what the claims elsewhere are about, and
+// none of them is ever run.
+import ./gate { Frame, Gate }
+import ./grid { Direction }
+import ./shape { Shape }
+
+// How far a piece is from where it was carved.
+pub data Offset { x: Int, y: Int }
+
+// The place of each of a gate's pieces, in the intended order. It's none for a piece that's out.
+pub type Layout = List<Offset?>
+
+pub spec fn is_in_frame_wood(frame: Frame, shape: Shape, x: Int, y: Int) -> Bool {
+  any cell in shape.cells {
+    -1 <= cell.x + x <= frame.width
+      and -1 <= cell.y + y <= frame.height
+      and not (0 <= cell.x + x < frame.width and 0 <= cell.y + y < frame.height)
+      and every opening in frame.openings { opening.x != cell.x + x or opening.y != cell.y + y }
+  }
+}
+
+// Whether any of the shape is within the frame's outer edge.
+pub spec fn is_held(frame: Frame, shape: Shape, x: Int, y: Int) -> Bool {
+  any cell in shape.cells {
+    -1 <= cell.x + x <= frame.width and -1 <= cell.y + y <= frame.height
+  }
+}
+
+// Whether two shapes share a cell, when the first is x and y further from home than the second.
+pub spec fn share_a_cell(a: Shape, b: Shape, x: Int, y: Int) -> Bool {
+  any mine in a.cells {
+    any theirs in b.cells { mine.x + x == theirs.x and mine.y + y == theirs.y }
+  }
+}
+
+// No piece shares a cell with the frame or with another piece.
+pub spec fn is_possible(gate: Gate, layout: [Offset?]) -> Bool {
+  layout.size == gate.pieces.size and every i in 0..layout.size {
+    if layout[i] is some(at) {
+      not is_in_frame_wood(gate.frame, gate.pieces[i].shape, at.x, at.y)
+        and every j in 0..layout.size {
+          if j != i and layout[j] is some(other) {
+            not share_a_cell(
+              gate.pieces[i].shape,
+              gate.pieces[j].shape,
+              at.x - other.x,
+              at.y - other.y,
+            )
+          }
+        }
+    }
+  }
+}
+
+// Whether piece i would run into piece j if it moved one cell.
+pub spec fn would_meet(gate: Gate, layout: [Offset?], i: Int, j: Int, way: Direction) -> Bool {
+  0 <= i < layout.size == gate.pieces.size
+    and 0 <= j < layout.size
+    and layout[i] is some(at)
+    and layout[j] is some(other)
+    and share_a_cell(
+      gate.pieces[i].shape,
+      gate.pieces[j].shape,
+      at.x + way.dx - other.x,
+      at.y + way.dy - other.y,
+    )
+}
+
+// Whether the pieces that `group` marks can move one cell together, while the rest stay still.
+pub spec fn can_slide(gate: Gate, layout: [Offset?], group: [Bool], way: Direction) -> Bool {
+  group.size == layout.size == gate.pieces.size and every i in 0..group.size {
+    if group[i] {
+      layout[i] is some(at)
+        and not is_in_frame_wood(gate.frame, gate.pieces[i].shape, at.x + way.dx, at.y + way.dy)
+        and every j in 0..group.size { group[j] or not would_meet(gate, layout, i, j, way) }
+    }
+  }
+}
+
+// A piece moves one cell, and is lifted away if that takes it clear of the frame.
+pub spec fn is_moved(
+  frame: Frame,
+  shape: Shape,
+  from: Offset?,
+  way: Direction,
+  to: Offset?,
+) -> Bool {
+  from is some(at)
+    and if is_held(frame, shape, at.x + way.dx, at.y + way.dy) {
+      to is some(next) and next.x == at.x + way.dx and next.y == at.y + way.dy
+    } else {
+      to is none
+    }
+}
+
+pub spec fn is_slide(
+  gate: Gate,
+  before: [Offset?],
+  group: [Bool],
+  way: Direction,
+  after: [Offset?],
+) -> Bool {
+  can_slide(gate, before, group, way) and after.size == before.size and every i in 0..before.size {
+    if group[i] {
+      is_moved(gate.frame, gate.pieces[i].shape, before[i], way, after[i])
+    } else {
+      after[i] == before[i]
+    }
+  }
+}
+
+// Whether some pieces, however many, can slide one cell to turn `before` into `after`.
+pub spec fn is_step(gate: Gate, before: [Offset?], after: [Offset?]) -> Bool {
+  any way: Direction {
+    any group: List<Bool> { is_slide(gate, before, group, way, after) }
+  }
+}

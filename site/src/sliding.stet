@@ -1,0 +1,104 @@
+// Pushing a piece, which is the only way that anything in a gate moves.
+import ./gate { Frame, Gate }
+import ./grid { Direction }
+import ./physics {
+  Layout, Offset, can_slide, is_held, is_in_frame_wood, is_possible, is_slide, is_step,
+  share_a_cell, would_meet,
+}
+import ./shape { Shape }
+
+// One cell's push on one piece, which is given by its turn in the intended order.
+pub data Push { piece: Int, way: Direction }
+
+pub const home = Offset { x: 0, y: 0 }
+
+pub fn assembled(gate: Gate) -> Layout {
+  claim result.size == gate.pieces.size and every place in result { place == home }
+  claim is_possible(gate, result)
+
+  List.filled(gate.pieces.size, some(home))
+}
+
+pub fn shifted(at: Offset, way: Direction, cells: Int = 1) -> Offset {
+  Offset { x: at.x + way.dx * cells, y: at.y + way.dy * cells }
+}
+
+pub fn hits_frame(frame: Frame, shape: Shape, at: Offset) -> Bool {
+  claim result == is_in_frame_wood(frame, shape, at.x, at.y)
+
+  shape.cells.any(cell => frame.is_solid(cell.x + at.x, cell.y + at.y))
+}
+
+pub fn is_clear(frame: Frame, shape: Shape, at: Offset) -> Bool {
+  claim result == not is_held(frame, shape, at.x, at.y)
+
+  not shape.cells.any(cell => frame.encloses(cell.x + at.x, cell.y + at.y))
+}
+
+pub fn overlap(a: Shape, a_at: Offset, b: Shape, b_at: Offset) -> Bool {
+  claim result == share_a_cell(a, b, a_at.x - b_at.x, a_at.y - b_at.y)
+
+  (x, y) = (a_at.x - b_at.x, a_at.y - b_at.y)
+  a.cells.any(cell => b.has(cell.x + x, cell.y + y))
+}
+
+// Marks the pushed piece and all that it would shove along. Returns none if the frame stops any of
+// them, or if the piece is out.
+pub fn moving_group(gate: Gate, layout: [Offset?], push: Push) -> List<Bool>? {
+  require layout.size == gate.pieces.size and 0 <= push.piece < layout.size
+  claim if result is some(group) {
+    can_slide(gate, layout, group, push.way) and group[push.piece]
+  }
+
+  // Nothing is shoved without need, and a push is only refused if no help could make it go.
+  claim every other: List<Bool> {
+    if can_slide(gate, layout, other, push.way) and other[push.piece] {
+      result is some(group) and every i in 0..group.size {
+        if group[i] { other[i] }
+      }
+    }
+  }
+
+  var group = List.filled(layout.size, false), unchecked: List<Int> = [push.piece]
+  group[push.piece] = true
+  while unchecked.pop() is some(mover) {
+    shape = gate.pieces[mover].shape
+    next = shifted(try layout[mover], push.way)
+    if hits_frame(gate.frame, shape, next) { return none }
+    for i, place in layout {
+      if not group[i] and place is some(at) and overlap(shape, next, gate.pieces[i].shape, at) {
+        group[i] = true
+        unchecked.push(i)
+      }
+    }
+  }
+
+  group
+}
+
+// The layout after a push, or none if nothing can move.
+pub fn pushed(gate: Gate, layout: [Offset?], push: Push) -> Layout? {
+  require layout.size == gate.pieces.size and 0 <= push.piece < layout.size
+  claim if result is some(after) { is_step(gate, layout, after) }
+  claim if result is some(after) and is_possible(gate, layout) { is_possible(gate, after) }
+
+  group = try moving_group(gate, layout, push)
+  slid(gate, layout, group, push.way)
+}
+
+fn slid(gate: Gate, layout: [Offset?], group: [Bool], way: Direction) -> Layout {
+  proved require can_slide(gate, layout, group, way)
+  claim is_slide(gate, layout, group, way, result)
+
+  var after = Layout()
+  for i, place in layout {
+    if group[i] and place is some(at) {
+      next = shifted(at, way)
+      after.push(if is_clear(gate.frame, gate.pieces[i].shape, next) { none } else { next })
+    } else {
+      after.push(place)
+    }
+  }
+
+  after
+}
