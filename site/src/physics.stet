@@ -115,3 +115,11 @@ pub spec fn is_step(gate: Gate, before: [Offset?], after: [Offset?]) -> Bool {
     any group: List<Bool> { is_slide(gate, before, group, way, after) }
   }
 }
+
+// Whether these layouts start at the assembled gate, and each is one step from the last.
+pub spec fn is_run(gate: Gate, layouts: [Layout]) -> Bool {
+  layouts.size > 0
+    and layouts[0].size == gate.pieces.size
+    and (every place in layouts[0] { place == Offset { x: 0, y: 0 } })
+    and every i in 1..layouts.size { is_step(gate, layouts[i - 1], layouts[i]) }
+}

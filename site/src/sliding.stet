@@ -78,10 +78,10 @@ pub fn moving_group(gate: Gate, layout: [Offset?], push: Push) -> List<Bool>? {
 
 // The layout after a push, or none if nothing can move.
 pub fn pushed(gate: Gate, layout: [Offset?], push: Push) -> Layout? {
-  require layout.size == gate.pieces.size and 0 <= push.piece < layout.size
   claim if result is some(after) { is_step(gate, layout, after) }
   claim if result is some(after) and is_possible(gate, layout) { is_possible(gate, after) }
 
+  if layout.size != gate.pieces.size or not (0 <= push.piece < layout.size) { return none }
   group = try moving_group(gate, layout, push)
   slid(gate, layout, group, push.way)
 }

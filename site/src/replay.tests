@@ -1,0 +1,36 @@
+import ./drawn { drawn }
+
+fn pair() -> Gate {
+  drawn(
+    "ab",
+    """
+      ######
+      #a.b..
+      #....#
+      #....#
+      #....#
+      ######
+      """,
+  )
+}
+
+fn pushes(piece: Int, way: Direction, count: Size) -> List<Push> {
+  List.filled(count, Push { piece, way })
+}
+
+test "moves that can't be made aren't a replay" {
+  expect Replay.of(pair(), pushes(0, :down, 3)) is not none
+  expect Replay.of(pair(), pushes(0, :down, 4)) is none
+  expect Replay.of(pair(), pushes(each(-1, 2), :down, 1)) is none
+}
+
+test "repeated pushes read as one slide, with what it shoves and frees" {
+  moves = pushes(0, :down, 1) + pushes(0, :up, 1) + pushes(0, :right, 4)
+  replay = Replay.of(pair(), moves) else panic("these can be made")
+  expect replay.slides() == [
+    Slide { piece: 0, way: :down, from: 0, to: 1, shoved: [], freed: [] },
+    Slide { piece: 0, way: :up, from: 1, to: 2, shoved: [], freed: [] },
+    Slide { piece: 0, way: :right, from: 2, to: 6, shoved: [1], freed: [1] },
+  ]
+  expect replay.end() == [some(Offset { x: 4, y: 0 }), none]
+}
