@@ -1,0 +1,110 @@
+import ./drawn { code_of, drawn }
+import ./model { Outcome, outcome_of }
+import ./notation
+
+const corridor = """
+  ######
+  #..ba.
+  #....#
+  #....#
+  #....#
+  ######
+  """
+
+const knot = """
+  ######
+  #.cc.#
+  .cca..
+  .baaa#
+  #bbb.#
+  ######
+  """
+
+fn moves(replay: Replay) -> List<(Int, Direction, Int)> {
+  replay.slides().map(slide => (slide.piece, slide.way, slide.to - slide.from))
+}
+
+test "a piece that can step aside lets another out early" {
+  :shortcut(replay) = examine(drawn("ab", corridor), 1000).verdict else panic("Ash can step aside")
+  expect moves(replay) == [(0, :down, 1), (1, :right, 3)]
+  expect replay.end() == [some(Offset { x: 0, y: 1 }), none]
+}
+
+test "a knot that needs partial moves is forced, in as few slides as there can be" {
+  finding = examine(drawn("cba", knot), 1000)
+  :forced(replay) = finding.verdict else panic("the knot is sound")
+  expect replay.slides().size == 11 and finding.positions == 96
+  expect replay.slides().flat_map(slide => slide.freed) == [0, 1, 2]
+}
+
+test "the order is only called forced if the search finishes within its limit" {
+  expect examine(drawn("cba", knot), 96).verdict is :forced(_)
+  expect examine(drawn("cba", knot), each(0, 1, 95)).verdict is :unfinished
+}
+
+test "a gate with no opening is stuck from the start" {
+  gate = drawn("ab", corridor.replace("ba.", "ba#"))
+  :stuck(replay) = examine(gate, 1000).verdict else panic("there's no way out")
+  expect replay.pushes.is_empty()
+}
+
+test "two pieces that leave together are a shortcut" {
+  gate = drawn(
+    "ab",
+    """
+      ######
+      #aaa..
+      #aba..
+      #bbb..
+      #bbb..
+      ######
+      """,
+  )
+  :shortcut(replay) = examine(gate, 1000).verdict else panic("they're hooked together")
+  expect moves(replay) == [(0, :right, 5)] and replay.end() == [none, none]
+}
+
+fn outcome(gate: Gate) -> Outcome {
+  match examine(gate, 100_000).verdict {
+    :forced(_) => :forced
+    :shortcut(_) => :shortcut
+    :stuck(replay) => :stuck(count_out(replay.end()))
+    :unfinished => panic("these gates are small")
+  }
+}
+
+test "the search agrees with the model on every gate that's one cell from the knot" {
+  var outcomes = Set<Outcome>()
+  code = code_of(each("cba", "cab", "bca"), knot)
+  for at in 0..code.size - 4 {
+    for letter in ["x", "0", "a", "b", "c"] {
+      changed = code[..at] + letter + code[at + 1..]
+      gate = notation.read(changed) else continue
+      expect outcome(gate) == outcome_of(changed)
+      outcomes.add(outcome(gate))
+    }
+  }
+
+  expect outcomes.size >= 2
+}
+
+type Spot = Int where 0 <= it < 42
+
+table Mark | letter: Str {
+  solid    | "x"
+  empty    | "0"
+  ash      | "a"
+  birch    | "b"
+  cherry   | "c"
+}
+
+test "the search agrees with the model on gates that wander further" (marks: List<(Spot, Mark)>) {
+  var code = code_of("cba", knot)
+  for (at, mark) in marks {
+    changed = code[..at] + mark.letter + code[at + 1..]
+    if notation.read(changed) is not none { code = changed }
+  }
+
+  gate = notation.read(code) else panic("only good changes were kept")
+  expect outcome(gate) == outcome_of(code)
+}
