@@ -66,17 +66,6 @@ pub spec fn would_meet(gate: Gate, layout: [Offset?], i: Int, j: Int, way: Direc
     )
 }
 
-// Whether the pieces that `group` marks can move one cell together, while the rest stay still.
-pub spec fn can_slide(gate: Gate, layout: [Offset?], group: [Bool], way: Direction) -> Bool {
-  group.size == layout.size == gate.pieces.size and every i in 0..group.size {
-    if group[i] {
-      layout[i] is some(at)
-        and not is_in_frame_wood(gate.frame, gate.pieces[i].shape, at.x + way.dx, at.y + way.dy)
-        and every j in 0..group.size { group[j] or not would_meet(gate, layout, i, j, way) }
-    }
-  }
-}
-
 // A piece moves one cell, and is lifted away if that takes it clear of the frame.
 pub spec fn is_moved(
   frame: Frame,
@@ -86,6 +75,7 @@ pub spec fn is_moved(
   to: Offset?,
 ) -> Bool {
   from is some(at)
+    and not is_in_frame_wood(frame, shape, at.x + way.dx, at.y + way.dy)
     and if is_held(frame, shape, at.x + way.dx, at.y + way.dy) {
       to is some(next) and next.x == at.x + way.dx and next.y == at.y + way.dy
     } else {
@@ -93,27 +83,21 @@ pub spec fn is_moved(
     }
 }
 
-pub spec fn is_slide(
-  gate: Gate,
-  before: [Offset?],
-  group: [Bool],
-  way: Direction,
-  after: [Offset?],
-) -> Bool {
-  can_slide(gate, before, group, way) and after.size == before.size and every i in 0..before.size {
-    if group[i] {
+// Whether some pieces, however many, slide one cell the same way while the rest stay still, and
+// none of them runs into the frame or a piece that stays.
+pub spec fn is_slide(gate: Gate, before: [Offset?], way: Direction, after: [Offset?]) -> Bool {
+  after.size == before.size == gate.pieces.size and every i in 0..before.size {
+    if after[i] != before[i] {
       is_moved(gate.frame, gate.pieces[i].shape, before[i], way, after[i])
-    } else {
-      after[i] == before[i]
+        and every j in 0..before.size {
+          after[j] != before[j] or not would_meet(gate, before, i, j, way)
+        }
     }
   }
 }
 
-// Whether some pieces, however many, can slide one cell to turn `before` into `after`.
 pub spec fn is_step(gate: Gate, before: [Offset?], after: [Offset?]) -> Bool {
-  any way: Direction {
-    any group: List<Bool> { is_slide(gate, before, group, way, after) }
-  }
+  any way: Direction { is_slide(gate, before, way, after) }
 }
 
 // Whether these layouts start at the assembled gate, and each is one step from the last.
@@ -122,4 +106,41 @@ pub spec fn is_run(gate: Gate, layouts: [Layout]) -> Bool {
     and layouts[0].size == gate.pieces.size
     and (every place in layouts[0] { place == Offset { x: 0, y: 0 } })
     and every i in 1..layouts.size { is_step(gate, layouts[i - 1], layouts[i]) }
+}
+
+// Whether a piece leaves while one that should go before it was still in. Leaving together counts.
+pub spec fn jumps_queue(before: [Offset?], after: [Offset?]) -> Bool {
+  before.size == after.size and any late in 0..before.size {
+    before[late] is not none
+      and after[late] is none
+      and any early in 0..late { before[early] is not none }
+  }
+}
+
+// However the pieces are slid, alone or in groups, none ever leaves out of turn.
+pub spec fn keeps_order(gate: Gate) -> Bool {
+  every run: List<Layout> {
+    if is_run(gate, run) {
+      every i in 1..run.size { not jumps_queue(run[i - 1], run[i]) }
+    }
+  }
+}
+
+// However the pieces are slid, no more than this many of them come out.
+pub spec fn frees_at_most(gate: Gate, most: Int) -> Bool {
+  every run: List<Layout> {
+    if is_run(gate, run) {
+      every layout in run { layout.count(place => place is none) <= most }
+    }
+  }
+}
+
+pub proof fn slides_pass_through_nothing(
+  gate: Gate,
+  before: Layout,
+  way: Direction,
+  after: Layout,
+) {
+  require is_possible(gate, before) and is_slide(gate, before, way, after)
+  claim is_possible(gate, after)
 }

@@ -1,9 +1,14 @@
 // Tries every way of sliding a gate's pieces, to see whether they can leave out of turn.
 import ./gate { Gate }
 import ./grid { Direction }
-import ./physics { Layout, Offset }
+import ./physics {
+  Layout, Offset, frees_at_most, is_possible, is_run, is_slide, jumps_queue, keeps_order,
+  slides_pass_through_nothing,
+}
 import ./replay { Replay }
-import ./sliding { Push, assembled, pushed }
+import ./sliding { Push, assembled, is_push, pushed }
+
+part search_proof
 
 pub type Verdict =
   // The replay takes the gate apart, and there's no other order that it comes apart in.
@@ -20,9 +25,13 @@ pub data Finding { verdict: Verdict, positions: Int }
 // The slide by which the search first came to a layout, from the one at position `parent`.
 data Arrival { parent: Int, push: Push, cells: Int }
 
+// Each layout that has been found, in the order found, which makes it the search's queue too.
+type Seen = Map<Layout, Arrival?>
+
 // The first piece that leaves while an earlier one was still in. Leaving together counts.
 pub fn queue_jumper(before: [Offset?], after: [Offset?]) -> Int? {
   require before.size == after.size
+  claim (result is not none) == jumps_queue(before, after)
 
   var is_earlier_in = false
   for piece, place in before {
@@ -39,41 +48,100 @@ pub fn count_out(layout: [Offset?]) -> Int { layout.count(place => place is none
 // Searches breadth first by whole slides, so that a replay has as few as there can be. It gives up
 // on finding more than `limit` layouts.
 pub fn examine(gate: Gate, limit: Int) -> Finding {
-  pushes = all_pushes(gate)
-  var seen = Map<Layout, Arrival?>(), next = 0, furthest = 0
-  seen[assembled(gate)] = none
+  claim if result.verdict is :forced(replay) {
+    keeps_order(gate)
+      and result.positions <= limit
+      and replay.gate == gate
+      and every place in replay.end() { place is none }
+  }
+
+  claim if result.verdict is :shortcut(replay) {
+    replay.gate == gate
+      and replay.pushes.size > 0
+      and jumps_queue(replay.layouts[replay.pushes.size - 1], replay.end())
+  }
+
+  claim if result.verdict is :stuck(replay) {
+    keeps_order(gate)
+      and replay.gate == gate
+      and replay.end().any(place => place is not none)
+      and frees_at_most(gate, count_out(replay.end()))
+  }
+
+  var seen = Seen(), next = 0, furthest = 0
+  start = assembled(gate)
+  seen[start] = none
   while next < seen.size {
+    invariant 0 <= furthest <= next <= seen.size and furthest < seen.size and seen.has(start)
+    invariant next == 0 or next < seen.size or seen.size <= limit
+    invariant every i in 0..next { is_explored(gate, seen, seen.key_at(i)) }
+    invariant every i in 0..next {
+      count_out(seen.key_at(i)) <= count_out(seen.key_at(furthest))
+    }
+
     if seen.size > limit { return Finding { verdict: :unfinished, positions: limit } }
-    start = copy seen.key_at(next)
-    if count_out(start) > count_out(seen.key_at(furthest)) { furthest = next }
-    for push in pushes {
-      if follow(gate, edit seen, next, push) is some(last) {
-        return Finding { verdict: :shortcut(trace_back(gate, seen, last)), positions: seen.size }
-      }
+    if count_out(seen.key_at(next)) > count_out(seen.key_at(furthest)) { furthest = next }
+    if explore(gate, edit seen, next) is some(last) {
+      replay = trace_back(gate, seen, last)
+      if not ends_out_of_turn(replay) { panic("the replay doesn't show the shortcut") }
+      return Finding { verdict: :shortcut(replay), positions: seen.size }
     }
 
     next += 1
   }
 
   replay = trace_back(gate, seen, seen.value_at(furthest))
-  is_empty = count_out(replay.end()) == gate.pieces.size
+  if replay.end() != seen.key_at(furthest) { panic("the replay ends in the wrong place") }
+  proof nothing_is_missed(gate, seen, start, count_out(replay.end()))
+  is_empty = replay.end().all(place => place is none)
   Finding { verdict: if is_empty { :forced(replay) } else { :stuck(replay) }, positions: seen.size }
 }
 
-fn all_pushes(gate: Gate) -> List<Push> {
-  var pushes = List<Push>()
-  for piece in 0..gate.pieces.size {
-    for way in Direction.all { pushes.push(Push { piece, way }) }
-  }
-
-  pushes
+fn ends_out_of_turn(replay: Replay) -> Bool {
+  replay.pushes.size > 0
+    and queue_jumper(replay.layouts[replay.pushes.size - 1], replay.end()) is not none
 }
 
-// Repeats a push as far as it goes, and notes each layout on the way. Returns the slide that frees
-// a piece out of turn, if it comes to one.
-fn follow(gate: Gate, edit seen: Map<Layout, Arrival?>, parent: Int, push: Push) -> Arrival? {
+// Makes every slide from the layout at position `parent`, and notes where each leads. Returns one
+// that frees a piece out of turn, if there is one.
+fn explore(gate: Gate, edit seen: Seen, parent: Int) -> Arrival? {
+  proved require 0 <= parent < seen.size
+  claim has_grown(old seen, seen)
+  claim if result is none { is_explored(gate, seen, seen.key_at(parent)) }
+
+  for piece in 0..gate.pieces.size {
+    invariant has_grown(old seen, seen)
+    invariant every push: Push {
+      if 0 <= push.piece < piece { is_tried(gate, seen, seen.key_at(parent), push) }
+    }
+
+    for at, way in Direction.all {
+      invariant has_grown(old seen, seen)
+      invariant every push: Push {
+        if 0 <= push.piece < piece or (push.piece == piece and Int(push.way) < at) {
+          is_tried(gate, seen, seen.key_at(parent), push)
+        }
+      }
+
+      if follow(gate, edit seen, parent, Push { piece, way }) is some(last) { return last }
+    }
+  }
+
+  none
+}
+
+// Repeats one push as far as it goes.
+fn follow(gate: Gate, edit seen: Seen, parent: Int, push: Push) -> Arrival? {
+  proved require 0 <= parent < seen.size
+  claim has_grown(old seen, seen)
+  claim if result is none { is_tried(gate, seen, seen.key_at(parent), push) }
+
   var layout = copy seen.key_at(parent), cells = 0
   while pushed(gate, layout, push) is some(after) {
+    invariant has_grown(old seen, seen)
+    invariant identical(layout, seen.key_at(parent))
+      or is_tried(gate, seen, seen.key_at(parent), push)
+
     cells += 1
     arrival = Arrival { parent, push, cells }
     if queue_jumper(layout, after) is not none { return arrival }
@@ -84,7 +152,7 @@ fn follow(gate: Gate, edit seen: Map<Layout, Arrival?>, parent: Int, push: Push)
   none
 }
 
-fn trace_back(gate: Gate, seen: Map<Layout, Arrival?>, last: Arrival?) -> Replay {
+fn trace_back(gate: Gate, seen: Seen, last: Arrival?) -> Replay {
   var pushes = List<Push>(), link = last
   while link is some(arrival) {
     pushes.grow_by(arrival.cells, arrival.push)

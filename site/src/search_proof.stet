@@ -1,0 +1,136 @@
+// Why a search that finishes has missed nothing. It only pushes one piece at a time, while a person
+// can slide any group at once. But a group's slide can be made as a series of pushes, so it leads
+// nowhere new.
+part of search
+
+spec fn has_grown(before: Seen, after: Seen) -> Bool {
+  before.size <= after.size
+    and (every i in 0..before.size { after.key_at(i) == before.key_at(i) })
+    and every layout: Layout {
+      if before.has(layout) { after.has(layout) }
+    }
+}
+
+// The push has been made, and it kept to the order.
+spec fn is_tried(gate: Gate, seen: Seen, before: Layout, push: Push) -> Bool {
+  pushed(gate, before, push) returns _
+    and if pushed(gate, before, push) is some(after) {
+      seen.has(after) and not jumps_queue(before, after)
+    }
+}
+
+spec fn is_explored(gate: Gate, seen: Seen, layout: Layout) -> Bool {
+  every push: Push {
+    if 0 <= push.piece < gate.pieces.size { is_tried(gate, seen, layout, push) }
+  }
+}
+
+spec fn is_finished(gate: Gate, seen: Seen) -> Bool {
+  every layout: Layout {
+    if seen.has(layout) { is_explored(gate, seen, layout) }
+  }
+}
+
+// Once a push has moved some of a group, the rest can follow.
+proof fn rest_can_follow(
+  gate: Gate,
+  before: Layout,
+  way: Direction,
+  middle: Layout,
+  after: Layout,
+) {
+  require is_slide(gate, before, way, after) and is_slide(gate, before, way, middle)
+  require every i in 0..before.size { middle[i] == before[i] or middle[i] == after[i] }
+  require is_possible(gate, before)
+  claim is_slide(gate, middle, way, after)
+}
+
+// This goes through the group's pieces in turn. Those before `done` are already where they belong.
+proof fn slide_is_seen(
+  gate: Gate,
+  seen: Seen,
+  before: Layout,
+  way: Direction,
+  after: Layout,
+  done: Int,
+) {
+  require is_finished(gate, seen) and seen.has(before) and is_slide(gate, before, way, after)
+  require is_possible(gate, before)
+  require 0 <= done <= before.size and every i in 0..done { before[i] == after[i] }
+  claim seen.has(after)
+  decreases before.size - done
+
+  if done == before.size {
+    prove before == after
+  } else if before[done] == after[done] {
+    slide_is_seen(gate, seen, before, way, after, done + 1)
+  } else {
+    push = Push { piece: done, way }
+    prove is_tried(gate, seen, before, push) and is_push(gate, before, push, after)
+    if pushed(gate, before, push) is some(middle) {
+      rest_can_follow(gate, before, way, middle, after)
+      slide_is_seen(gate, seen, middle, way, after, done + 1)
+    }
+  }
+}
+
+// If a group's slide freed a piece out of turn, then so would a push on that piece.
+proof fn slide_is_in_turn(gate: Gate, seen: Seen, before: Layout, way: Direction, after: Layout) {
+  require is_explored(gate, seen, before) and is_slide(gate, before, way, after)
+  claim not jumps_queue(before, after)
+
+  prove every piece in 0..before.size {
+    if before[piece] is not none and after[piece] is none {
+      every early in 0..piece { before[early] is none }
+    }
+  } by {
+    push = Push { piece, way }
+    prove is_tried(gate, seen, before, push) and is_push(gate, before, push, after)
+  }
+}
+
+proof fn run_is_seen(gate: Gate, seen: Seen, run: List<Layout>, steps: Int) {
+  require is_finished(gate, seen) and is_run(gate, run) and seen.has(run[0])
+  require 0 <= steps < run.size and is_possible(gate, run[0])
+  claim seen.has(run[steps]) and is_possible(gate, run[steps])
+  claim steps == 0 or not jumps_queue(run[steps - 1], run[steps])
+  decreases steps
+
+  if steps > 0 {
+    run_is_seen(gate, seen, run, steps - 1)
+    (before, after) = (run[steps - 1], run[steps])
+    prove every way: Direction {
+      if is_slide(gate, before, way, after) {
+        seen.has(after) and not jumps_queue(before, after) and is_possible(gate, after)
+      }
+    } by {
+      slide_is_seen(gate, seen, before, way, after, 0)
+      slide_is_in_turn(gate, seen, before, way, after)
+      slides_pass_through_nothing(gate, before, way, after)
+    }
+  }
+}
+
+proof fn nothing_is_missed(gate: Gate, seen: Seen, start: Layout, most_out: Int) {
+  require start.size == gate.pieces.size and every place in start { place == Offset { x: 0, y: 0 } }
+  require seen.has(start) and is_possible(gate, start)
+  require every i in 0..seen.size { is_explored(gate, seen, seen.key_at(i)) }
+  require every i in 0..seen.size { count_out(seen.key_at(i)) <= most_out }
+  claim keeps_order(gate) and frees_at_most(gate, most_out)
+
+  prove is_finished(gate, seen)
+  prove every run: List<Layout> {
+    if is_run(gate, run) {
+      every i in 0..run.size {
+        seen.has(run[i]) and (i == 0 or not jumps_queue(run[i - 1], run[i]))
+      }
+    }
+  } by {
+    prove run[0] == start
+    prove every i in 0..run.size {
+      seen.has(run[i]) and (i == 0 or not jumps_queue(run[i - 1], run[i]))
+    } by {
+      run_is_seen(gate, seen, run, i)
+    }
+  }
+}
