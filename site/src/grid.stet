@@ -12,6 +12,23 @@ pub table Direction | dx: Int | dy: Int {
   left              | -1      | 0
 }
 
+pub fn Direction.clockwise(self) -> Direction { Direction.all[(Int(self) + 1) % 4] }
+
+pub fn Direction.opposite(self) -> Direction { Direction.all[(Int(self) + 2) % 4] }
+
+pub fn Cell.next(self, way: Direction) -> Cell { Cell { x: @x + way.dx, y: @y + way.dy } }
+
+// The smallest rectangle around some cells.
+pub data Bounds { left: Int, top: Int, width: Int, height: Int }
+
+pub fn bounds_of(cells: [Cell]) -> Bounds {
+  require cells.size > 0
+
+  (xs, ys) = (cells.map(cell => cell.x).sorted(), cells.map(cell => cell.y).sorted())
+  last = cells.size - 1
+  Bounds { left: xs[0], top: ys[0], width: xs[last] - xs[0] + 1, height: ys[last] - ys[0] + 1 }
+}
+
 // Cells that only meet at a corner don't touch, since wood that's joined like that falls apart.
 pub fn touches(a: Cell, b: Cell) -> Bool {
   claim result == Direction.all.any(way => b.x - a.x == way.dx and b.y - a.y == way.dy)

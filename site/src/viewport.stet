@@ -1,0 +1,34 @@
+// The part of the grid that the stage shows, and where a point of the screen falls in it.
+import ./gate { Frame }
+import ./grid { Cell }
+
+// A place on the grid, which needn't be a whole number of cells.
+pub data Point { x: F64, y: F64 }
+
+pub fn Point.cell(self) -> Cell {
+  Cell { x: @x.floor().to_int_clamped(-99, 99), y: @y.floor().to_int_clamped(-99, 99) }
+}
+
+// The room around the gate's inside, in cells, which has the frame and whatever slides out of it.
+const margin = 2.75
+
+pub fn view_box(frame: Frame) -> Text {
+  "{-margin} {-margin} {F64(frame.width) + 2.0 * margin} {F64(frame.height) + 2.0 * margin}"
+}
+
+// x and y are pixels from the corner of a stage of this size. The browser centers the view box in
+// the stage, as large as it fits.
+pub fn point_at(frame: Frame, x: F64, y: F64, width: F64, height: F64) -> Point {
+  (columns, rows) = (F64(frame.width), F64(frame.height))
+  cell_size = min(width / (columns + 2.0 * margin), height / (rows + 2.0 * margin))
+  Point {
+    x: columns / 2.0 + (x - width / 2.0) / cell_size,
+    y: rows / 2.0 + (y - height / 2.0) / cell_size,
+  }
+}
+
+test "a wide stage has the gate in its middle" {
+  frame = Frame { width: 4, height: 6, openings: [] }
+  expect point_at(frame, 500.0, 115.0, 1000.0, 230.0) == Point { x: 2.0, y: 3.0 }
+  expect point_at(frame, 450.0, 55.0, 1000.0, 230.0).cell() == Cell { x: -1, y: 0 }
+}

@@ -1,0 +1,44 @@
+/* The gate and its garden. Lengths here are in cells, since a cell is one unit of the view box. */
+
+[data-wood="ash"] { --wood: #cdbfa6 }
+[data-wood="birch"] { --wood: #f3dc9b }
+[data-wood="cherry"] { --wood: #c8573b }
+[data-wood="elm"] { --wood: #a9a355 }
+[data-wood="larch"] { --wood: #f0a27a }
+[data-wood="oak"] { --wood: #dba047 }
+[data-wood="plum"] { --wood: #9c5670 }
+[data-wood="walnut"] { --wood: #84573a }
+
+.textures { position: absolute; width: 0; height: 0 }
+#grain path { fill: none; stroke: #3a1d05; stroke-opacity: 0.17; stroke-width: 0.018 }
+#leaves path { fill: #000; fill-opacity: 0.11 }
+#leaves .lit { fill: #d6f0a0; fill-opacity: 0.11 }
+#sky .high { stop-color: light-dark(#a9d3e0, #141d36) }
+#sky .low { stop-color: light-dark(#f7efd2, #4b4660) }
+
+.stage { position: absolute; inset: 0; width: 100%; height: 100%; user-select: none }
+
+.garden .sky { fill: url(#sky) }
+.garden .hedge { fill: light-dark(#477548, #213c2b) }
+.garden .leaves { fill: url(#leaves) }
+.garden .lawn { fill: light-dark(#88a95c, #34502f) }
+.garden .gravel { fill: light-dark(#ddcda6, #5d5848) }
+.garden .post { fill: light-dark(#8e9686, #4a524b); stroke: #0003; stroke-width: 0.03 }
+
+.backing { fill: #182d20 }
+.square { fill: #fff; fill-opacity: 0.055 }
+.flower ellipse { fill: #f6e7ee; fill-opacity: 0.85 }
+.flower circle { fill: #f2c14e }
+
+.shadow { fill: #000; fill-opacity: 0.35; translate: 0.02px 0.06px }
+.grain { fill: url(#grain) }
+.face { fill: var(--wood); stroke: color-mix(in srgb, var(--wood) 50%, #1c0f04); stroke-width: 0.03 }
+.bevel { fill: none; stroke: #fff; stroke-opacity: 0.2; stroke-width: 0.035 }
+
+.frame { --wood: light-dark(#e9efe6, #c2ccc4) }
+.frame .grain { opacity: 0.4 }
+.bolt { fill: #4c5551; stroke: #0004; stroke-width: 0.04 }
+.opening { fill: none; stroke: #b8d8a8; stroke-opacity: 0.7; stroke-width: 0.06; stroke-linecap: round; stroke-linejoin: round }
+
+.peg circle { fill: #fff6dc; stroke: #3a250f99; stroke-width: 0.03 }
+.peg text { fill: #3a250f; font: 700 16px var(--font-sans); text-anchor: middle }
