@@ -18,6 +18,21 @@ pub fn Direction.opposite(self) -> Direction { Direction.all[(Int(self) + 2) % 4
 
 pub fn Cell.next(self, way: Direction) -> Cell { Cell { x: @x + way.dx, y: @y + way.dy } }
 
+// The directions that lead nearer to a place that's x and y away, with the longer way first.
+pub fn ways_toward(x: Int, y: Int) -> List<Direction> {
+  Direction.all
+    .filter(way => way.dx * x + way.dy * y > 0)
+    .sorted_by(way => -(way.dx * x + way.dy * y))
+}
+
+pub table arrow_key(key: Str) -> Direction? {
+  "ArrowUp"    => :up
+  "ArrowRight" => :right
+  "ArrowDown"  => :down
+  "ArrowLeft"  => :left
+  else         => none
+}
+
 // The smallest rectangle around some cells.
 pub data Bounds { left: Int, top: Int, width: Int, height: Int }
 

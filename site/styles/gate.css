@@ -42,3 +42,10 @@
 
 .peg circle { fill: #fff6dc; stroke: #3a250f99; stroke-width: 0.03 }
 .peg text { fill: #3a250f; font: 700 16px var(--font-sans); text-anchor: middle }
+
+.carving { cursor: crosshair; touch-action: none; outline-offset: -3px }
+.cursor { display: none; fill: #fff2; stroke: #fff; stroke-width: 0.05; pointer-events: none }
+.cursor.is-down { fill: #fff5; stroke-width: 0.09 }
+.carving:focus-visible .cursor { display: block }
+@media (hover: hover) { .carving:hover .cursor { display: block } }
+.held-back { fill: none; stroke: #fff; stroke-width: 0.1; stroke-linecap: round; filter: drop-shadow(0 0 0.04px #900) }

@@ -19,7 +19,37 @@ body { background: var(--paper) }
 
 .room { display: grid; grid-template-columns: minmax(0, 1fr) 372px; gap: 20px; min-height: 0 }
 
-.scene { position: relative; min-height: 0 }
+.easel {
+  display: flex;
+  flex-direction: column;
+  min-height: 0;
+  overflow: hidden;
+  border: 1px solid var(--rule);
+  border-radius: 16px;
+  background: var(--sheet);
+}
+
+.scene { position: relative; flex: 1; min-height: 0 }
+
+/* The strip under the scene, which has the controls for whatever is going on there. */
+.tray { display: flex; align-items: center; gap: 8px 16px; min-height: 64px; padding: 10px 14px }
+.tray > * { flex: none }
+.tray .hint { flex: 1; margin: 0; color: var(--muted-foreground); line-height: 1.35 }
+.tray .hint.is-refusal { color: var(--destructive); font-weight: 600 }
+
+/* This only shows for someone who's using the keyboard. */
+.key-help {
+  position: absolute;
+  inset: auto 0 0;
+  margin: 0;
+  padding: 5px 14px;
+  background: #182d20e0;
+  color: #fff;
+  opacity: 0;
+  pointer-events: none;
+}
+
+.scene:has(:focus-visible) .key-help { opacity: 1 }
 
 @media (max-width: 860px) {
   .page { display: block; height: auto; padding: 12px 12px 28px }
@@ -27,5 +57,7 @@ body { background: var(--paper) }
   .masthead h1 { font-size: 1.45rem }
   .masthead p { font-size: 0.875rem }
   .room { grid-template-columns: minmax(0, 1fr); gap: 12px }
-  .scene { height: min(94vw, 60dvh); min-height: 260px }
+  .scene { flex: none; height: min(90vw, 60dvh); min-height: 260px }
+  .tray { flex-wrap: wrap; justify-content: center }
+  .tray .hint { flex-basis: 100%; min-height: 2.7em; text-align: center }
 }

@@ -1,0 +1,170 @@
+// The stage as a carving board, for a pointer or the keyboard, and the tools that go with it.
+import icons { Icon }
+import ./design
+import ./gate { Gate, Wood }
+import ./grid { Cell, arrow_key }
+import ./sliding { home }
+import ./stage { Plank, Stage }
+import ./stroke { Stroke, Tool }
+import ./viewport
+
+table label_of(tool: Tool) -> Str {
+  :grow      => "Grow"
+  :new_piece => "New piece"
+  :chisel    => "Chisel"
+}
+
+table hint_for(tool: Tool) -> Str {
+  :grow      => "Drag out of a piece to grow it, or out of a gap to start a new one."
+  :new_piece => "Drag anywhere to cut a new piece out of what's there."
+  :chisel    => "Drag to cut wood away. Gaps give the pieces room to shuffle."
+}
+
+var tool = Tool.grow
+
+// Why the last cut wasn't made.
+var refusal = ""
+
+pub fn refuse_to_split(wood: Wood) {
+  @refusal = "That would split {wood.label}. Every piece has to stay connected."
+}
+
+// A refusal is out of date once the maker has moved on.
+task forget_refusal {
+  run while not @refusal.is_empty()
+  restart on @refusal
+
+  await sleep(6s)
+  @refusal = ""
+}
+
+pub view CarvingBoard() {
+  var stroke: Stroke? = none
+
+  // The pointer that's making the stroke, or none if it's the keyboard.
+  var pointer: Int? = none
+  var cursor = Cell { x: 0, y: 0 }
+  live shown = @stroke?.gate else design.gate
+
+  // A stroke began from the gate as it was, so it can't outlive an undo or another tab's change.
+  task drop_stale_stroke {
+    restart on design.gate
+
+    @stroke = none
+    @cursor = on_gate(@cursor)
+  }
+
+  fn begin(cell: Cell, by: Int?) {
+    (@pointer, @refusal) = (by, "")
+    @stroke = Stroke.begin(design.gate, @tool, cell) catch _ {
+      @refusal = "All {Wood.all.size} woods are in use. Grow a piece, or remove one."
+      none
+    }
+
+    move_to(cell)
+  }
+
+  fn move_to(cell: Cell) {
+    @cursor = on_gate(cell)
+    if edit @stroke is some(current) { current.drag_to(cell) }
+    if @stroke?.splits is some(wood) {
+      refuse_to_split(wood)
+    } else if @stroke is not none {
+      @refusal = ""
+    }
+  }
+
+  fn finish() {
+    if @stroke.take() is some(done) { design.replace_with(done.gate) }
+  }
+
+  fn press(key: KeyEvent) {
+    if arrow_key(key.key) is some(way) {
+      move_to(@cursor.next(way))
+    } else if key.key is " " | "Enter" {
+      if key.repeat {} else if @stroke is none { begin(@cursor, none) } else { finish() }
+    } else if key.key == "Escape" {
+      @stroke = none
+    } else {
+      return
+    }
+
+    key.prevent_default()
+  }
+
+  <Stage
+    gate={@shown}
+    class="carving"
+    role="application"
+    tabindex="0"
+    aria-label="Carving board"
+    aria-describedby="carving-keys"
+    on.pointerdown={
+      if event.button == 0 and (@stroke is none or @pointer is none) {
+        begin(cell_under(event), event.id)
+      }
+    }
+    on.pointermove={if @stroke is none or @pointer == event.id { move_to(cell_under(event)) }}
+    on.pointerup={if @pointer == event.id { finish() }}
+    on.pointercancel={if @pointer == event.id { @stroke = none }}
+    on.keydown={press(event)}
+    on.blur={@stroke = none}
+  >
+    for turn, piece in @shown.pieces { <Plank piece={piece} at={home} label="{turn + 1}"/> }
+    for cell in @stroke?.held_back() else [] key (cell.x, cell.y) {
+      <path class="held-back" d="M{cell.x} {cell.y}m.3 .3l.4 .4m0 -.4l-.4 .4"/>
+    }
+    <rect
+      class="cursor"
+      class.is-down={@stroke is not none}
+      x={@cursor.x}
+      y={@cursor.y}
+      width="1"
+      height="1"
+      rx="0.14"
+    />
+  </Stage>
+  <p id="carving-keys" class="key-help">
+    "Arrows move. Space puts the tool down, and lifts it again. "
+    <span aria-live="polite">{describe(@shown, @cursor)}</span>
+  </p>
+}
+
+fn cell_under(event: PointerEvent) -> Cell {
+  viewport.point_at(design.gate.frame, event.x, event.y, event.width, event.height).cell()
+}
+
+fn on_gate(cell: Cell) -> Cell {
+  frame = design.gate.frame
+  Cell { x: cell.x.clamp(-1, frame.width), y: cell.y.clamp(-1, frame.height) }
+}
+
+fn describe(gate: Gate, cell: Cell) -> Text {
+  if gate.frame.is_solid(cell.x, cell.y) { return "On the frame." }
+  if not gate.frame.is_inside(cell.x, cell.y) { return "On an opening." }
+  "Row {cell.y + 1}, column {cell.x + 1}: {gate.wood_at(cell)?.label else "a gap"}."
+}
+
+pub view CarvingTools() {
+  <div class="tray">
+    <div class="segmented" role="group" aria-label="Tool">
+      for choice in Tool.all {
+        <button aria-pressed={@tool == choice} on.click={(@tool, @refusal) = (choice, "")}>
+          match choice {
+            :grow => <Icon name={icons.paintbrush}/>
+            :new_piece => <Icon name={icons.puzzle}/>
+            :chisel => <Icon name={icons.eraser}/>
+          }
+          {label_of(choice)}
+        </button>
+      }
+    </div>
+    <p class="hint" class.is-refusal={not @refusal.is_empty()} role="status">
+      if @refusal.is_empty() {
+        "{hint_for(@tool)} Click the frame to open or close it."
+      } else {
+        {@refusal}
+      }
+    </p>
+  </div>
+}

@@ -1,0 +1,111 @@
+import test_tabs { css, open_tab, wait }
+import ./drawn { code_of }
+import ./visitor { drag_along, hint, open_workshop, point_at_cell, press_along, saved_code }
+
+with test_tabs
+
+const picture = """
+  ######
+  #aaa.#
+  #....#
+  #b...#
+  #...c#
+  ######
+  """
+
+fn changed(from: Str, to: Str) -> Text { code_of("abc", picture.replace(from, to)) }
+
+test "a drag grows a piece, which is drawn, saved, and one step to undo" {
+  tab = open_workshop("abc", picture)
+  drag_along(tab, [(0, 2), (2, 2)])
+  expect saved_code(tab) == changed("b...", "bbb.")
+  birch = tab.attribute(css("#stage [data-wood=birch] .face"), "d") else ""
+  expect birch.contains("Q2.96,2.04") and birch.contains("Q0.04,2.96")
+  expect tab.count(css("#stage .flower")) == 9
+  tab.press("ctrl+z")
+  expect saved_code(tab) == code_of("abc", picture) and tab.is_disabled("Undo")
+  tab.click("Redo")
+  tab.reload()
+  expect tab.count(css("#stage .flower")) == 9
+}
+
+test "a click opens the frame, and another closes it" {
+  tab = open_workshop("abc", picture)
+  drag_along(tab, [(4, 0)])
+  expect saved_code(tab) == changed("aaa.#", "aaa..")
+  expect tab.attribute(css("#stage .opening"), "transform") == "translate(4.5 0.5) rotate(90)"
+  drag_along(tab, [(4, 0)])
+  expect saved_code(tab) == code_of("abc", picture)
+}
+
+test "a cut that would split a piece is marked, explained, and not made" {
+  tab = open_workshop("abc", picture)
+  tab.click("Chisel")
+  press_along(tab, [(1, 0)])
+  expect tab.count(css(".held-back")) == 1
+  tab.pointer_up()
+  expect hint(tab) == "That would split Ash. Every piece has to stay connected."
+  expect saved_code(tab) == code_of("abc", picture) and tab.is_disabled("Undo")
+  wait(7s)
+  expect hint(tab).starts_with("Drag to cut wood away.")
+}
+
+test "a ninth piece is refused" {
+  tab = open_workshop("abc", picture)
+  for (x, y) in [(0, 1), (1, 1), (2, 1), (3, 1), (0, 3), (1, 3)] { drag_along(tab, [(x, y)]) }
+  expect tab.count(css("#stage .plank")) == 8
+  expect hint(tab) == "All 8 woods are in use. Grow a piece, or remove one."
+}
+
+test "the keyboard carves too" {
+  tab = open_workshop("abc", picture)
+  tab.focus("Carving board")
+  for key in ["down", "down", "space", "right", "space", "right"] { tab.press(key) }
+  expect saved_code(tab) == changed("b...", "bb..")
+  expect tab.has_text(css("#carving-keys"), "Row 3, column 3: a gap.")
+}
+
+test "a stroke that's interrupted changes nothing" {
+  tab = open_workshop("abc", picture)
+  press_along(tab, [(0, 2), (2, 2)])
+  tab.press("escape")
+  tab.pointer_up()
+  tab.finger_down(css("#stage"), 0.5, 2.5)
+  tab.finger_move(css("#stage"), 2.5, 2.5)
+  tab.cancel_touch()
+  expect saved_code(tab) == code_of("abc", picture)
+  expect tab.count(css("#stage .flower")) == 11
+}
+
+test "a second finger doesn't take over a stroke" {
+  tab = open_workshop("abc", picture)
+  tab.finger_down(css("#stage"), 0.5, 2.5)
+  tab.finger_down(css("#stage"), 3.5, 3.5, finger: 2)
+  tab.finger_move(css("#stage"), 3.5, 1.5, finger: 2)
+  tab.finger_up(finger: 2)
+  tab.finger_move(css("#stage"), 1.5, 2.5)
+  tab.finger_up()
+  expect saved_code(tab) == changed("b...", "bb..")
+}
+
+test "an undo in the middle of a stroke isn't overwritten by it" {
+  tab = open_workshop("abc", picture)
+  drag_along(tab, [(4, 0)])
+  press_along(tab, [(0, 2), (1, 2)])
+  tab.press("ctrl+z")
+  point_at_cell(tab, 2, 2)
+  tab.pointer_up()
+  expect saved_code(tab) == code_of("abc", picture)
+}
+
+test "two tabs share one gate, and neither can undo the other's work" {
+  first = open_workshop("abc", picture)
+  second = open_tab("/")
+  drag_along(first, [(0, 2), (1, 2)])
+  press_along(first, [(3, 3), (3, 1)])
+  drag_along(second, [(2, 0), (3, 0)])
+  first.pointer_up()
+  expect saved_code(first)
+    == code_of("abc", picture.replace("b...", "bb..").replace("aaa.", "aaaa"))
+  expect first.is_disabled("Undo") and second.is_enabled("Undo")
+}

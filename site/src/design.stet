@@ -1,0 +1,32 @@
+// The gate that's being made. It's saved in the browser, and each change can be undone.
+import storage
+import extra/undo
+import ./gate { Gate }
+import ./notation
+import ./patterns { Pattern }
+
+// Undoing would wipe out what another tab has just done, so its changes clear the history.
+live saved =
+  storage.slot<Text>("gate", Pattern.leaky_latch.code, on.outside_change: @history.clear())
+
+var history = undo.History<Text>.new()
+
+pub live gate = notation.read(@saved.value) else Pattern.leaky_latch.gate()
+pub live can_undo = @history.can_undo()
+pub live can_redo = @history.can_redo()
+
+pub fn replace_with(changed: Gate) {
+  if changed == @gate { return }
+  @history.record(notation.write(@gate))
+  @saved.set(notation.write(changed))
+}
+
+pub fn undo_change() {
+  var code = notation.write(@gate)
+  if @history.undo(edit code) { @saved.set(code) }
+}
+
+pub fn redo_change() {
+  var code = notation.write(@gate)
+  if @history.redo(edit code) { @saved.set(code) }
+}

@@ -1,0 +1,36 @@
+// What the page tests have in common.
+import json
+import test_tabs { BrowserTab, css, open_blank_tab, wait }
+import ./drawn { code_of }
+
+pub fn open_workshop(order: Str, picture: Str) -> BrowserTab {
+  tab = open_blank_tab()
+  tab.store(:local, "gate", json.encode(code_of(order, picture)))
+  tab.visit("/")
+  wait(1s)
+  tab
+}
+
+pub fn saved_code(tab: BrowserTab) -> Text {
+  json.try_decode<Text>(tab.stored(:local, "gate") else "") else panic("no gate is saved")
+}
+
+pub fn point_at_cell(tab: BrowserTab, x: Int, y: Int) {
+  tab.point_at(css("#stage"), F64(x) + 0.5, F64(y) + 0.5)
+}
+
+// Presses on the first cell and moves through the rest, without letting go.
+pub fn press_along(tab: BrowserTab, path: [(Int, Int)]) {
+  for i, (x, y) in path {
+    point_at_cell(tab, x, y)
+    if i == 0 { tab.pointer_down() }
+  }
+}
+
+pub fn drag_along(tab: BrowserTab, path: [(Int, Int)]) {
+  press_along(tab, path)
+  tab.pointer_up()
+  wait(1s)
+}
+
+pub fn hint(tab: BrowserTab) -> Text { tab.texts(css(".hint")).join(" ") }
