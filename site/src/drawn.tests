@@ -10,3 +10,23 @@ pub fn code_of(order: Str, picture: Str) -> Text {
 pub fn drawn(order: Str, picture: Str) -> Gate {
   notation.read(code_of(order, picture)) else panic("the picture isn't a gate")
 }
+
+// Sound in the order "cba".
+pub const knot = """
+  ######
+  #.cc.#
+  .cca..
+  .baaa#
+  #bbb.#
+  ######
+  """
+
+// Birch gets out first if Ash steps aside.
+pub const corridor = """
+  ######
+  #..ba.
+  #....#
+  #....#
+  #....#
+  ######
+  """

@@ -1,24 +1,6 @@
-import ./drawn { code_of, drawn }
+import ./drawn { code_of, corridor, drawn, knot }
 import ./model { Outcome, outcome_of }
 import ./notation
-
-const corridor = """
-  ######
-  #..ba.
-  #....#
-  #....#
-  #....#
-  ######
-  """
-
-const knot = """
-  ######
-  #.cc.#
-  .cca..
-  .baaa#
-  #bbb.#
-  ######
-  """
 
 fn moves(replay: Replay) -> List<(Int, Direction, Int)> {
   replay.slides().map(slide => (slide.piece, slide.way, slide.to - slide.from))

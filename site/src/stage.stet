@@ -4,6 +4,7 @@ import ./gate { Frame, Gate, Piece }
 import ./grid { Cell, Direction, bounds_of }
 import ./outline
 import ./physics { Offset }
+import ./sliding { home }
 import ./viewport
 
 // The gate in its garden, with no pieces. Those, and anything else on the grid, are its children.
@@ -94,4 +95,19 @@ pub view Plank(piece: Piece, at: Offset, label: Str, ...g) {
       </g>
     }
   </g>
+}
+
+// A picture of one piece by itself. Its style sheet is told its size in cells.
+pub view Cutout(piece: Piece, label: Str = "") {
+  live bounds = bounds_of(piece.shape.cells)
+
+  <svg
+    class="cutout"
+    viewBox="{@bounds.left} {@bounds.top} {@bounds.width} {@bounds.height}"
+    style.--columns={@bounds.width}
+    style.--rows={@bounds.height}
+    aria-hidden="true"
+  >
+    <Plank piece={piece} at={home} label={label}/>
+  </svg>
 }

@@ -34,3 +34,5 @@ pub fn drag_along(tab: BrowserTab, path: [(Int, Int)]) {
 }
 
 pub fn hint(tab: BrowserTab) -> Text { tab.texts(css(".hint")).join(" ") }
+
+pub fn verdict(tab: BrowserTab) -> List<Text> { tab.texts(css(".verdict > :is(h2, p)")) }

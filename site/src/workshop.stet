@@ -3,6 +3,8 @@ import icons { Icon }
 import widgets/shortcuts
 import ./carver { CarvingBoard, CarvingTools }
 import ./design
+import ./order_list { OrderList, SizeControls }
+import ./verdict_card { VerdictCard }
 
 type Command = undo | redo
 
@@ -52,5 +54,10 @@ pub view Workshop() {
       <div class="scene"><CarvingBoard/></div>
       <CarvingTools/>
     </div>
+    <aside class="notes">
+      <VerdictCard/>
+      <OrderList/>
+      <SizeControls/>
+    </aside>
   </main>
 }

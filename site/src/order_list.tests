@@ -1,0 +1,41 @@
+import test_tabs { css, wait }
+import ./drawn { code_of, knot }
+import ./visitor { hint, open_workshop, saved_code, verdict }
+
+with test_tabs
+
+test "dragging a row changes the order, the numbers on the gate and the verdict" {
+  tab = open_workshop("cba", knot)
+  expect tab.texts(css(".order .wood-name")) == ["Cherry", "Birch", "Ash"]
+  tab.focus(css(".order li:first-child button:not(.icon)"))
+  for key in ["space", "down", "down", "space"] { tab.press(key) }
+  wait(1s)
+  expect tab.texts(css(".order .wood-name")) == ["Birch", "Ash", "Cherry"]
+  expect tab.texts(css(".order .turn")) == ["1", "2", "3"]
+  expect tab.texts(css("#stage [data-wood=cherry]")) == ["3"]
+  expect verdict(tab)[1] == "Cherry can come out before Birch, in 6 slides."
+}
+
+test "a piece can be removed, and brought back" {
+  tab = open_workshop("cba", knot)
+  tab.click("Remove Birch")
+  expect saved_code(tab) == code_of("ca", knot.replace("b", "."))
+  tab.click("Undo")
+  expect saved_code(tab) == code_of("cba", knot)
+}
+
+test "the gate is from four to eight cells each way" {
+  tab = open_workshop("cba", knot)
+  expect tab.is_disabled("Narrower") and tab.is_disabled("Shorter")
+  for _ in 0..4 { tab.click("Wider") }
+  tab.click("Taller")
+  expect tab.texts(css(".sizes output")) == ["8", "5"] and tab.is_disabled("Wider")
+  expect tab.count(css("#stage .square")) == 40
+}
+
+test "shrinking won't split a piece" {
+  tab = open_workshop("a", "#######\n#...aa#\n#....a#\n#...aa#\n#.....#\n#######")
+  tab.click("Narrower")
+  expect hint(tab) == "That would split Ash. Every piece has to stay connected."
+  expect tab.texts(css(".sizes output")) == ["5", "4"]
+}

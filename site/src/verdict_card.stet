@@ -1,0 +1,49 @@
+// Tells the maker what the search found, and offers what to do next.
+import icons { Icon }
+import ./carving
+import ./design
+import ./inspection
+import ./search { Finding }
+import ./wording
+
+pub view VerdictCard() {
+  <section class="verdict" aria-label="Verdict" aria-live="polite">
+    if not inspection.has_order {
+      <h2><Icon name={icons.pencil_ruler}/>"Cut some pieces"</h2>
+      <p>
+        "An order takes at least two. Hook them around each other, and open the frame to let them out."
+      </p>
+    } else if inspection.finding is some(finding) {
+      <Verdict finding={finding}/>
+    } else {
+      <h2><span class="spinner"></span>"Trying every slide…"</h2>
+    }
+  </section>
+}
+
+view Verdict(finding: Finding) {
+  <h2>
+    match finding.verdict {
+      :forced(_) => <Icon name={icons.lock_keyhole} class="is-forced"/>
+      :shortcut(_) => <Icon name={icons.lock_keyhole_open} class="is-shortcut"/>
+      :stuck(_) => <Icon name={icons.ban} class="is-stuck"/>
+      :unfinished => <Icon name={icons.hourglass}/>
+    }
+    {wording.headline(finding)}
+  </h2>
+  <p>{wording.explanation(finding)}</p>
+  <div class="row">
+    if finding.verdict is :shortcut(replay) {
+      upset = wording.upset_in(replay)
+      if not upset.is_tie {
+        <button
+          on.click={design.replace_with(carving.reorder(design.gate, upset.early, upset.due_turn))}
+        >
+          "Put {upset.early.label} before {upset.due.label}"
+        </button>
+      }
+    } else if finding.verdict is :unfinished and inspection.limit < inspection.deep_limit {
+      <button on.click={inspection.search_deeper()}>"Search deeper"</button>
+    }
+  </div>
+}

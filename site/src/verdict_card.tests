@@ -1,0 +1,57 @@
+import test_tabs { css, wait }
+import ./drawn { code_of, corridor, knot }
+import ./visitor { open_workshop, saved_code, verdict }
+
+with test_tabs
+
+test "a sound gate is called forced, with its figures" {
+  expect verdict(open_workshop("cba", knot)) == [
+    "The order is forced",
+    "The search tried all 96 positions, and no piece can leave out of turn. It comes apart in 11 slides.",
+  ]
+}
+
+test "a shortcut names both pieces, and its order can be adopted" {
+  tab = open_workshop("cab", knot)
+  expect verdict(tab) == ["There's a shortcut", "Birch can come out before Ash, in 8 slides."]
+  tab.click("Put Birch before Ash")
+  expect saved_code(tab) == code_of("cba", knot)
+}
+
+test "a verdict goes as soon as its gate has changed" {
+  tab = open_workshop("cba", knot)
+  tab.click("Wider")
+  expect verdict(tab) == ["Trying every slide…"]
+}
+
+test "pieces that leave together are said to" {
+  tab = open_workshop("ab", "######\n#aaa..\n#aba..\n#bbb..\n#bbb..\n######")
+  expect verdict(tab)[1] == "Birch can come out together with Ash, in 1 slide."
+  expect not tab.is_visible("Put Birch before Ash")
+}
+
+test "a gate that won't come apart says how far it gets" {
+  closed = open_workshop("ab", corridor.replace("ba.", "ba#"))
+  expect verdict(closed)[0] == "It's stuck"
+  expect verdict(closed)[1].starts_with("No piece can get out.")
+  tab = open_workshop("ab", corridor.replace("ba.\n#....#", "ba.\n#..b.#"))
+  expect verdict(tab)[1].starts_with("Nothing can follow Ash out, so Birch is trapped.")
+}
+
+test "one piece isn't an order" {
+  expect verdict(open_workshop("a", corridor.replace("b", ".")))[0] == "Cut some pieces"
+}
+
+test "a search that reaches its limit decides nothing, and can go deeper" {
+  set_time_limit(2m)
+
+  // Four loose cells in a closed frame have 16 × 15 × 14 × 13 = 43,680 positions.
+  tab = open_workshop("abce", "######\n#abce#\n#....#\n#....#\n#....#\n######")
+  expect verdict(tab) == [
+    "Too loose to tell",
+    "The search stopped at its limit of 20,000 positions. It met no shortcut, but there may be one.",
+  ]
+  tab.click("Search deeper")
+  wait(1s)
+  expect verdict(tab)[0] == "It's stuck"
+}

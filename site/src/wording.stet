@@ -1,0 +1,53 @@
+// Puts what the search found into words.
+import ./gate { Gate, Wood }
+import ./replay { Replay }
+import ./search { Finding, count_out, queue_jumper }
+
+// The piece that left early, and the one whose turn it was.
+pub data Upset { early: Wood, due: Wood, due_turn: Int, is_tie: Bool }
+
+pub fn upset_in(shortcut: Replay) -> Upset {
+  (before, after) = (shortcut.layouts[shortcut.pushes.size - 1], shortcut.end())
+  early = queue_jumper(before, after) else panic("a shortcut ends out of turn")
+  due_turn = count_out(before)
+  pieces = shortcut.gate.pieces
+  Upset {
+    early: pieces[early].wood,
+    due: pieces[due_turn].wood,
+    due_turn,
+    is_tie: after[due_turn] is none,
+  }
+}
+
+pub fn headline(finding: Finding) -> Str {
+  match finding.verdict {
+    :forced(_) => "The order is forced"
+    :shortcut(_) => "There's a shortcut"
+    :stuck(_) => "It's stuck"
+    :unfinished => "Too loose to tell"
+  }
+}
+
+pub fn explanation(finding: Finding) -> Text {
+  positions = finding.positions.with_noun("position", "positions")
+  match finding.verdict {
+    :forced(replay) => "The search tried all {positions}, and no piece can leave out of turn. It comes apart in {slide_count(replay)}."
+    :shortcut(replay) => {
+      upset = upset_in(replay)
+      when = if upset.is_tie { "together with" } else { "before" }
+      "{upset.early.label} can come out {when} {upset.due.label}, in {slide_count(replay)}."
+    }
+    :stuck(replay) => "{trapped_in(replay)} The search tried every position. Try another opening, or a gap to shuffle in."
+    :unfinished =>
+      "The search stopped at its limit of {positions}. It met no shortcut, but there may be one."
+  }
+}
+
+fn slide_count(replay: Replay) -> Text { replay.slides().size.with_noun("slide", "slides") }
+
+fn trapped_in(replay: Replay) -> Text {
+  freed = count_out(replay.end())
+  if freed == 0 { return "No piece can get out." }
+  pieces = replay.gate.pieces
+  "Nothing can follow {pieces[freed - 1].wood.label} out, so {pieces[freed].wood.label} is trapped."
+}

@@ -1,0 +1,51 @@
+/* The column beside the scene. */
+
+.notes { display: flex; flex-direction: column; gap: 14px; min-height: 0 }
+.notes h2 { display: flex; align-items: center; gap: 10px; margin: 0; font-size: 1.15rem }
+.notes h2 small { margin-inline-start: auto; color: var(--muted-foreground); font: 0.8rem var(--font-sans) }
+
+.verdict {
+  --tone: var(--muted-foreground);
+  display: flex;
+  flex: none;
+  flex-direction: column;
+  gap: 8px;
+  min-height: 176px;
+  padding: 16px 18px;
+  border: 1px solid color-mix(in srgb, var(--tone) 35%, var(--sheet));
+  border-radius: 16px;
+  background: color-mix(in srgb, var(--tone) 9%, var(--sheet));
+  transition: background-color 0.3s, border-color 0.3s;
+}
+
+.verdict:has(.is-forced) { --tone: light-dark(#26733f, #7fd39a) }
+.verdict:has(.is-shortcut) { --tone: light-dark(#b33d17, #ff9d78) }
+.verdict:has(.is-stuck) { --tone: light-dark(#8a6200, #e8c45f) }
+.verdict h2 { color: var(--tone); font-size: 1.4rem }
+.verdict p { margin: 0 }
+.verdict > .row { --gap: 8px; margin-top: auto }
+
+.panel { display: flex; flex: 1; flex-direction: column; gap: 8px; min-height: 120px }
+.panel > h2 { padding-inline: 4px }
+.panel > p { margin: 0 4px }
+
+.order { min-height: 0; overflow-y: auto }
+.order .cutout { flex: none; width: 44px; height: 30px; margin-inline: 8px }
+.wood-name { flex: 1; font-weight: 600 }
+
+.turn {
+  display: grid;
+  flex: none;
+  place-items: center;
+  width: 24px;
+  height: 24px;
+  border: 1px solid #3a250f66;
+  border-radius: 50%;
+  background: #fff6dc;
+  color: #3a250f;
+  font-weight: 700;
+}
+
+.sizes { display: flex; flex-wrap: wrap; justify-content: space-between; gap: 8px; padding-inline: 4px }
+.sizes > div { display: flex; align-items: center; gap: 8px }
+.sizes output { font-weight: 600; font-variant-numeric: tabular-nums }
