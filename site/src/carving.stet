@@ -15,8 +15,9 @@ pub fn carve(gate: Gate, cells: [Cell], wood: Wood?) -> Gate fails WouldSplit {
 
   var pieces = List<Piece>()
   for each_wood in woods {
-    kept = cells_of(gate, each_wood).filter(cell => not inside.has(cell))
-    add_piece(edit pieces, each_wood, if each_wood == wood { kept + inside } else { kept })
+    var owned = cells_of(gate, each_wood).filter(cell => not inside.has(cell))
+    if each_wood == wood { owned.extend(inside) }
+    add_piece(edit pieces, each_wood, owned)
   }
 
   checked(gate.frame, pieces)

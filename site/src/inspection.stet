@@ -30,6 +30,15 @@ pub live finding: Finding? = if @report is some(last)
 pub live has_order = design.gate.pieces.size >= 2
 pub live is_sound = @has_order and @finding?.verdict is some(:forced(_))
 
+// The moves that bear out the verdict, if there are any.
+pub live demonstration = if @has_order
+    and @finding?.verdict.replay() is some(replay)
+    and replay.pushes.size > 0 {
+  some(replay)
+} else {
+  none
+}
+
 task inspect {
   restart on design.gate, @limit
 

@@ -2,7 +2,7 @@
 import ./gate { Gate }
 import ./grid { Direction }
 import ./physics { Layout, Offset, is_possible, is_run }
-import ./sliding { Push, assembled, pushed }
+import ./sliding { Push, assembled, count_out, pushed, shifted }
 
 pub type Replay {
   pub readonly gate: Gate,
@@ -26,7 +26,16 @@ pub fn Replay.of(gate: Gate, pushes: [Push]) -> Replay? {
 
 pub fn Replay.end(self) -> read Layout { @layouts[@pushes.size] }
 
-// What a person would call one move: the same push, made once or more in a row.
+// Where to draw a piece after this many pushes. One that's out stays where it cleared the frame.
+pub fn Replay.place_of(self, piece: Int, step: Int) -> Offset {
+  if @layouts[step][piece] is some(at) { return at }
+  last_in =
+    @layouts.find_last_where(layout => layout[piece] is not none) else panic("it began inside")
+  shifted(@place_of(piece, last_in), @pushes[last_in].way)
+}
+
+// What a person would call one move: the same push, made once or more in a row. It ends
+// when a piece comes out.
 pub data Slide {
   piece: Int,
   way: Direction,
@@ -42,8 +51,8 @@ pub data Slide {
 pub fn Replay.slides(self) -> List<Slide> {
   var slides = List<Slide>(), from = 0
   for i, push in @pushes {
-    if @pushes.get(i + 1) == push { continue }
     (before, after) = (@layouts[from], @layouts[i + 1])
+    if @pushes.get(i + 1) == push and count_out(after) == count_out(before) { continue }
     moved =
       List.filled_by(before.size, piece => piece).filter(piece => before[piece] != after[piece])
     slides.push(Slide {

@@ -33,4 +33,10 @@ test "repeated pushes read as one slide, with what it shoves and frees" {
     Slide { piece: 0, way: :right, from: 2, to: 6, shoved: [1], freed: [1] },
   ]
   expect replay.end() == [some(Offset { x: 4, y: 0 }), none]
+  expect replay.place_of(1, 6) == Offset { x: 3, y: 0 }
+}
+
+test "a slide ends when a piece comes out, so that two never seem to leave together" {
+  replay = Replay.of(pair(), pushes(0, :right, 5)) else panic("these can be made")
+  expect replay.slides().map(slide => (slide.to, slide.freed)) == [(4, [1]), (5, [0])]
 }

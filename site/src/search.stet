@@ -6,7 +6,7 @@ import ./physics {
   slides_pass_through_nothing,
 }
 import ./replay { Replay }
-import ./sliding { Push, assembled, is_push, pushed }
+import ./sliding { Push, assembled, count_out, is_push, pushed }
 
 part search_proof
 
@@ -19,6 +19,13 @@ pub type Verdict =
   | stuck(Replay)
   // The search reached its limit, so nothing is known.
   | unfinished
+
+pub fn Verdict.replay(self) -> Replay? {
+  match self {
+    :forced(replay) | :shortcut(replay) | :stuck(replay) => replay
+    :unfinished => none
+  }
+}
 
 pub data Finding { verdict: Verdict, positions: Int }
 
@@ -42,8 +49,6 @@ pub fn queue_jumper(before: [Offset?], after: [Offset?]) -> Int? {
 
   none
 }
-
-pub fn count_out(layout: [Offset?]) -> Int { layout.count(place => place is none) }
 
 // Searches breadth first by whole slides, so that a replay has as few as there can be. It gives up
 // on finding more than `limit` layouts.
@@ -130,7 +135,7 @@ fn explore(gate: Gate, edit seen: Seen, parent: Int) -> Arrival? {
   none
 }
 
-// Repeats one push as far as it goes.
+// Repeats one push until it's stopped, or a piece comes out.
 fn follow(gate: Gate, edit seen: Seen, parent: Int, push: Push) -> Arrival? {
   proved require 0 <= parent < seen.size
   claim has_grown(old seen, seen)
@@ -146,6 +151,7 @@ fn follow(gate: Gate, edit seen: Seen, parent: Int, push: Push) -> Arrival? {
     arrival = Arrival { parent, push, cells }
     if queue_jumper(layout, after) is not none { return arrival }
     if not seen.has(after) { seen[after] = arrival }
+    if count_out(after) > count_out(layout) { break }
     layout = after
   }
 

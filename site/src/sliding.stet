@@ -19,6 +19,8 @@ pub fn assembled(gate: Gate) -> Layout {
   List.filled(gate.pieces.size, some(home))
 }
 
+pub fn count_out(layout: [Offset?]) -> Int { layout.count(place => place is none) }
+
 pub fn shifted(at: Offset, way: Direction, cells: Int = 1) -> Offset {
   Offset { x: at.x + way.dx * cells, y: at.y + way.dy * cells }
 }

@@ -6,7 +6,7 @@ import ./inspection
 import ./search { Finding }
 import ./wording
 
-pub view VerdictCard() {
+pub view VerdictCard(on.watch) {
   <section class="verdict" aria-label="Verdict" aria-live="polite">
     if not inspection.has_order {
       <h2><Icon name={icons.pencil_ruler}/>"Cut some pieces"</h2>
@@ -14,14 +14,14 @@ pub view VerdictCard() {
         "An order takes at least two. Hook them around each other, and open the frame to let them out."
       </p>
     } else if inspection.finding is some(finding) {
-      <Verdict finding={finding}/>
+      <Verdict finding={finding} on.watch={on.watch()}/>
     } else {
       <h2><span class="spinner"></span>"Trying every slide…"</h2>
     }
   </section>
 }
 
-view Verdict(finding: Finding) {
+view Verdict(finding: Finding, on.watch) {
   <h2>
     match finding.verdict {
       :forced(_) => <Icon name={icons.lock_keyhole} class="is-forced"/>
@@ -33,6 +33,11 @@ view Verdict(finding: Finding) {
   </h2>
   <p>{wording.explanation(finding)}</p>
   <div class="row">
+    if inspection.demonstration is not none {
+      <button class.primary={finding.verdict is :shortcut(_)} on.click={on.watch()}>
+        <Icon name={icons.play}/>"Show me"
+      </button>
+    }
     if finding.verdict is :shortcut(replay) {
       upset = wording.upset_in(replay)
       if not upset.is_tie {

@@ -36,3 +36,11 @@ pub fn drag_along(tab: BrowserTab, path: [(Int, Int)]) {
 pub fn hint(tab: BrowserTab) -> Text { tab.texts(css(".hint")).join(" ") }
 
 pub fn verdict(tab: BrowserTab) -> List<Text> { tab.texts(css(".verdict > :is(h2, p)")) }
+
+// How far a piece is drawn from where it was carved, as "x y".
+pub fn drawn_at(tab: BrowserTab, wood: Str) -> Text {
+  style =
+    tab.attribute(css("#stage .plank[data-wood={wood}]"), "style") else panic("it has no place")
+  numbers = style.cut('(').1?.cut(')').0 else panic("it isn't translated")
+  numbers.replace("px", "").replace(",", "")
+}

@@ -1,7 +1,8 @@
 // Puts what the search found into words.
 import ./gate { Gate, Wood }
-import ./replay { Replay }
-import ./search { Finding, count_out, queue_jumper }
+import ./replay { Replay, Slide }
+import ./search { Finding, queue_jumper }
+import ./sliding { count_out }
 
 // The piece that left early, and the one whose turn it was.
 pub data Upset { early: Wood, due: Wood, due_turn: Int, is_tie: Bool }
@@ -50,4 +51,15 @@ fn trapped_in(replay: Replay) -> Text {
   if freed == 0 { return "No piece can get out." }
   pieces = replay.gate.pieces
   "Nothing can follow {pieces[freed - 1].wood.label} out, so {pieces[freed].wood.label} is trapped."
+}
+
+pub fn describe_slide(gate: Gate, slide: Slide) -> Text {
+  text = "{gate.pieces[slide.piece].wood.label} {slide.way.name} {slide.to - slide.from}"
+  if slide.shoved.is_empty() { text } else { "{text}, pushing {names(gate, slide.shoved)}" }
+}
+
+pub fn names(gate: Gate, pieces: [Int]) -> Text {
+  var labels = pieces.map(piece => gate.pieces[piece].wood.label)
+  last = labels.pop() else return ""
+  if labels.is_empty() { last } else { "{labels.join(", ")} and {last}" }
 }

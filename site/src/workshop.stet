@@ -1,10 +1,33 @@
 // The maker's screen.
 import icons { Icon }
 import widgets/shortcuts
+import widgets/tabs
 import ./carver { CarvingBoard, CarvingTools }
 import ./design
+import ./inspection
+import ./player { MoveList, PlayerControls, PlayerStage }
 import ./order_list { OrderList, SizeControls }
 import ./verdict_card { VerdictCard }
+
+table Mode | label: Str {
+  carve    | "Carve"
+  watch    | "Watch"
+}
+
+var mode = Mode.carve
+
+// Whatever was being watched is out of date once the gate has changed.
+task return_to_carving {
+  restart on design.gate
+
+  @mode = :carve
+}
+
+fn switch_to(chosen: Mode) {
+  if chosen == :watch { player.start(inspection.demonstration else return) }
+  @mode = chosen
+  Window.scroll_into_view("easel")
+}
 
 type Command = undo | redo
 
@@ -50,14 +73,40 @@ pub view Workshop() {
     </div>
   </header>
   <main class="room">
-    <div class="easel">
-      <div class="scene"><CarvingBoard/></div>
-      <CarvingTools/>
+    <div id="easel" class="easel">
+      <tabs.Tabs
+        id="mode"
+        class="modes"
+        aria-label="Mode"
+        items={Mode.all}
+        selected={@mode}
+        disabled={if inspection.demonstration is none { [Int(Mode.watch)] } else { [] }}
+        on.select={switch_to(value)}
+      >
+        view label(choice) { {choice.label} }
+      </tabs.Tabs>
+      <tabs.Panel id="mode" class="easel-face">
+        match @mode {
+          :carve => {
+            <div class="scene"><CarvingBoard/></div>
+            <CarvingTools/>
+          }
+          :watch => {
+            <div class="scene"><PlayerStage/></div>
+            <PlayerControls/>
+          }
+        }
+      </tabs.Panel>
     </div>
     <aside class="notes">
-      <VerdictCard/>
-      <OrderList/>
-      <SizeControls/>
+      <VerdictCard on.watch={switch_to(:watch)}/>
+      match @mode {
+        :carve => {
+          <OrderList/>
+          <SizeControls/>
+        }
+        :watch => <MoveList/>
+      }
     </aside>
   </main>
 }

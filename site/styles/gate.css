@@ -49,3 +49,12 @@
 .carving:focus-visible .cursor { display: block }
 @media (hover: hover) { .carving:hover .cursor { display: block } }
 .held-back { fill: none; stroke: #fff; stroke-width: 0.1; stroke-linecap: round; filter: drop-shadow(0 0 0.04px #900) }
+
+/* A piece glides to the next cell in the time that's left before its next step. */
+.playing .plank { transition: transform 150ms linear, opacity 0.45s 0.15s }
+.plank.is-out { opacity: 0; pointer-events: none }
+.plank.is-active .bevel { stroke-opacity: 0.85 }
+.plank.is-culprit { opacity: 1 }
+.plank.is-culprit .face { stroke: #ff3b1d; stroke-width: 0.12 }
+.plank.is-culprit .peg circle { fill: #d92d11 }
+.plank.is-culprit .peg text { fill: #fff }

@@ -29,11 +29,15 @@ body { background: var(--paper) }
   background: var(--sheet);
 }
 
+.modes { flex: none; margin: 0; padding-inline: 16px }
+.easel-face { display: flex; flex: 1; flex-direction: column; min-height: 0; margin: 0; padding: 0 }
 .scene { position: relative; flex: 1; min-height: 0 }
 
 /* The strip under the scene, which has the controls for whatever is going on there. */
 .tray { display: flex; align-items: center; gap: 8px 16px; min-height: 64px; padding: 10px 14px }
 .tray > * { flex: none }
+.transport { --gap: 6px }
+.transport button:not(.icon) { min-width: 6.4em }
 .tray .hint { flex: 1; margin: 0; color: var(--muted-foreground); line-height: 1.35 }
 .tray .hint.is-refusal { color: var(--destructive); font-weight: 600 }
 

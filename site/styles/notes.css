@@ -49,3 +49,11 @@
 .sizes { display: flex; flex-wrap: wrap; justify-content: space-between; gap: 8px; padding-inline: 4px }
 .sizes > div { display: flex; align-items: center; gap: 8px }
 .sizes output { font-weight: 600; font-variant-numeric: tabular-nums }
+
+.slides { min-height: 0; margin: 0; padding: 2px; overflow-y: auto; list-style: none }
+.slides li { margin: 0 }
+.slides button { display: flex; align-items: center; gap: 10px; width: 100%; padding: 5px 8px; border-radius: 10px; text-align: start }
+.slides [aria-current] { background: var(--sheet); box-shadow: 0 0 0 1.5px var(--primary) }
+.slides .move { flex: 1 }
+.swatch { display: grid; flex: none; place-items: center; width: 26px; height: 26px; border-radius: 7px; background: var(--wood); color: var(--ink, #2c1a08) }
+.swatch:is([data-wood="cherry"], [data-wood="plum"], [data-wood="walnut"]) { --ink: #fff }

@@ -1,0 +1,173 @@
+// Plays a replay on the stage, one cell at a time.
+import icons { Icon }
+import page
+import ./replay { Replay }
+import ./search { queue_jumper }
+import ./stage { Plank, Stage }
+import ./wording
+
+const cell_time = 150ms
+const pause_time = 450ms
+
+var replay: Replay? = none
+
+// How many of the replay's pushes have been made, and how many the player is heading for.
+var step = 0
+var goal = 0
+
+// The pieces are drawn afresh at each jump, or they'd glide through each other to their new places.
+var jumps = 0
+
+live slides = @replay?.slides() else []
+live last_step = @replay?.pushes.size else 0
+live is_playing = @step != @goal
+
+// The position in `slides` of the one that's under way or has just been made.
+live current = @slides.find_where(slide => slide.from < @step <= slide.to)
+
+// The piece that has just left out of turn.
+live culprit = if @replay is some(shown) and @step > 0 {
+  queue_jumper(shown.layouts[@step - 1], shown.layouts[@step])
+} else {
+  none
+}
+
+pub fn start(take chosen: Replay) {
+  last = chosen.pushes.size
+  @replay = chosen
+  play(0, last)
+}
+
+fn play(from: Int, to: Int) {
+  (@step, @goal) = (from, to)
+  @jumps += 1
+}
+
+fn play_or_pause() {
+  if @is_playing {
+    @goal = @step
+  } else if @step == @last_step {
+    play(0, @last_step)
+  } else {
+    @goal = @last_step
+  }
+}
+
+fn step_back() {
+  @goal = @slides.last_where(slide => slide.from < min(@step, @goal))?.from else 0
+}
+
+fn step_forward() {
+  @goal = @slides.first_where(slide => slide.to > @step)?.to else @last_step
+}
+
+// A task of the stage's own, so that it stops when the stage goes.
+pub view PlayerStage() {
+  task advance {
+    restart on @jumps
+
+    await sleep(pause_time)
+    loop {
+      await until @is_playing
+      @step += if @goal > @step { 1 } else { -1 }
+      if @current is some(at) { reveal_slide(at) }
+      await sleep(cell_time)
+      if @is_playing and @slides.any(slide => slide.to == @step) { await sleep(pause_time) }
+    }
+  }
+
+  shown = @replay else return
+
+  <Stage gate={shown.gate} class="playing" role="img" aria-label="The gate, as its pieces slide">
+    <g key={@jumps}>
+      for turn, piece in shown.gate.pieces {
+        <Plank
+          piece={piece}
+          at={shown.place_of(turn, @step)}
+          label="{turn + 1}"
+          class.is-out={shown.layouts[@step][turn] is none}
+          class.is-active={@current is some(at) and @slides[at].piece == turn}
+          class.is-culprit={@culprit == turn}
+        />
+      }
+    </g>
+  </Stage>
+}
+
+pub view PlayerControls() {
+  <div class="tray">
+    <div class="row transport">
+      <button class="icon" aria-label="Previous slide" disabled={@step == 0} on.click={step_back()}>
+        <Icon name={icons.step_back}/>
+      </button>
+      <button on.click={play_or_pause()}>
+        if @is_playing {
+          <Icon name={icons.pause}/>"Pause"
+        } else if @step == @last_step {
+          <Icon name={icons.rotate_ccw}/>"Again"
+        } else {
+          <Icon name={icons.play}/>"Play"
+        }
+      </button>
+      <button
+        class="icon"
+        aria-label="Next slide"
+        disabled={@step == @last_step}
+        on.click={step_forward()}
+      >
+        <Icon name={icons.step_forward}/>
+      </button>
+    </div>
+    <p class="hint" class.is-refusal={@culprit is not none} role="status">{caption()}</p>
+  </div>
+}
+
+fn caption() -> Text {
+  gate = @replay?.gate else return ""
+  if @culprit is some(piece) {
+    return "{gate.pieces[piece].wood.label} is out, and it wasn't its turn."
+  }
+
+  at = @current else return "Every piece is in its place."
+  "Slide {at + 1} of {@slides.size}: {wording.describe_slide(gate, @slides[at])}."
+}
+
+pub view MoveList() {
+  gate = @replay?.gate else return
+
+  <section class="panel">
+    <h2>"The slides" <small>"Pick one to see it"</small></h2>
+    <ol id="slides" class="slides">
+      for at, slide in @slides key at {
+        <li id="slide-{at}">
+          <button
+            class="plain"
+            aria-current={if @current == at { "step" }}
+            on.click={play(slide.from, slide.to)}
+          >
+            <span
+              class="swatch"
+              data-wood={gate.pieces[slide.piece].wood.name}
+              style.rotate="{Int(slide.way) * 90}deg"
+            >
+              <Icon name={icons.arrow_up}/>
+            </span>
+            <span class="move">{wording.describe_slide(gate, slide)}</span>
+            if slide.freed.size > 0 {
+              <span class="badge">"{wording.names(gate, slide.freed)} out"</span>
+            }
+          </button>
+        </li>
+      }
+    </ol>
+  </section>
+}
+
+// This scrolls only the list. Scrolling the page would take the stage off a phone's screen.
+fn reveal_slide(at: Int) {
+  (some(list), some(first), some(row)) =
+    (page.rect("#slides"), page.rect("#slide-0"), page.rect("#slide-{at}")) else return
+  if row.y < list.y or row.y + row.height > list.y + list.height {
+    Window.scroll("slides", 0, (row.y - first.y - list.height / 2.0).to_int_clamped(0, 100_000))
+  }
+}
