@@ -1,0 +1,67 @@
+import ./drawn { corridor, drawn, knot }
+import ./search { examine }
+
+fn at(x: Int, y: Int) -> Offset { Offset { x, y } }
+
+fn dropped(bench: Bench, piece: Int, held: Offset) -> Bench {
+  bench.entrance(piece, held)?.steps.last() else panic("there's a way in")
+}
+
+test "a pull goes a cell at a time, and along the frame when it can't go through" {
+  steps = Bench.assembled(drawn("ab", corridor)).pull(1, at(-1, -5))
+  expect steps.map(step => step.places[1]) == [at(-1, 0)]
+}
+
+test "a piece that's pulled out stays where it cleared the frame" {
+  steps = Bench.assembled(drawn("ab", corridor)).pull(0, at(9, 0))
+  expect steps.map(step => (step.layout[0], step.places[0]))
+    == [(some(at(1, 0)), at(1, 0)), (none, at(2, 0))]
+}
+
+test "a piece comes in through an opening, and not from above" {
+  heap = Bench.heaped(drawn("ab", corridor))
+  expect heap.entrance(1, at(0, 1)) is none
+  entrance = heap.entrance(1, at(0, 0)) else panic("it's in line with the opening")
+  expect entrance.way == :left
+  expect entrance.steps.map(step => step.places[1].x) == [3, 2, 1, 0]
+}
+
+test "a piece that's held just outside an opening goes in, and one that's far off doesn't" {
+  heap = Bench.heaped(drawn("ab", corridor))
+  expect heap.entrance(1, at(each(3, 5), 0))?.end == at(2, 0)
+  expect heap.entrance(1, at(6, 0)) is none
+}
+
+test "a piece on its way in stops at the first that it meets" {
+  bench = dropped(dropped(Bench.heaped(drawn("ab", corridor)), 1, at(0, 0)), 0, at(-3, 0))
+  expect bench.places == [at(0, 0), at(0, 0)] and bench.is_whole()
+}
+
+test "a gate isn't whole with a piece out, or with a gap covered" {
+  one_in = dropped(Bench.heaped(drawn("ab", corridor)), 1, at(-1, 0))
+  expect not one_in.is_whole() and not dropped(one_in, 0, at(0, 0)).is_whole()
+}
+
+test "pieces of one shape may change places" {
+  expect dropped(dropped(Bench.heaped(drawn("ab", corridor)), 0, at(-1, 0)), 1, at(1, 0)).is_whole()
+}
+
+// Every layout that a person can get to from the heap, by dropping and pushing.
+test "a sound gate can be rebuilt by hand" {
+  gate = drawn("cba", knot)
+  expect examine(gate, 1000).verdict is :forced(_)
+  var waiting: List<Bench> = [Bench.heaped(gate)], seen = Set<Layout>()
+  while waiting.pop() is some(bench) {
+    if not seen.add(bench.layout) { continue }
+    for piece in 0..3 {
+      waiting.extend(Direction.all.filter_map(way => bench.after(Push { piece, way })))
+      for spot in 0..144 {
+        if bench.entrance(piece, at(spot % 12 - 6, spot / 12 - 6)) is some(found) {
+          waiting.push(found.steps[1])
+        }
+      }
+    }
+  }
+
+  expect seen.has(assembled(gate))
+}
