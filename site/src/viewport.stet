@@ -1,12 +1,21 @@
 // The part of the grid that the stage shows, and where a point of the screen falls in it.
 import ./gate { Frame }
 import ./grid { Cell }
+import ./physics { Offset }
 
 // A place on the grid, which needn't be a whole number of cells.
 pub data Point { x: F64, y: F64 }
 
 pub fn Point.cell(self) -> Cell {
   Cell { x: @x.floor().to_int_clamped(-99, 99), y: @y.floor().to_int_clamped(-99, 99) }
+}
+
+pub fn Point.minus(self, other: Point) -> Point { Point { x: @x - other.x, y: @y - other.y } }
+
+pub fn Point.of(offset: Offset) -> Point { Point { x: F64(offset.x), y: F64(offset.y) } }
+
+pub fn Point.nearest_offset(self) -> Offset {
+  Offset { x: @x.round().to_int_clamped(-99, 99), y: @y.round().to_int_clamped(-99, 99) }
 }
 
 // The room around the gate's inside, in cells, which has the frame and whatever slides out of it.

@@ -44,3 +44,17 @@ pub fn drawn_at(tab: BrowserTab, wood: Str) -> Text {
   numbers = style.cut('(').1?.cut(')').0 else panic("it isn't translated")
   numbers.replace("px", "").replace(",", "")
 }
+
+// Drags a piece from the heap, and holds its middle over this point of the grid.
+pub fn carry_to(tab: BrowserTab, wood: Str, x: F64, y: F64) {
+  tab.hover("Pick up {wood}")
+  tab.pointer_down()
+  tab.point_at(css("#stage"), x + 1.0, y)
+  tab.point_at(css("#stage"), x, y)
+}
+
+pub fn drop_at(tab: BrowserTab, wood: Str, x: F64, y: F64) {
+  carry_to(tab, wood, x, y)
+  tab.pointer_up()
+  wait(1s)
+}

@@ -2,6 +2,9 @@
 import icons { Icon }
 import widgets/shortcuts
 import widgets/tabs
+import ./bench { Bench }
+import ./hands
+import ./hands_on { HandsStage, Heap }
 import ./carver { CarvingBoard, CarvingTools }
 import ./design
 import ./inspection
@@ -12,11 +15,12 @@ import ./verdict_card { VerdictCard }
 table Mode | label: Str {
   carve    | "Carve"
   watch    | "Watch"
+  handle | "Slide by hand"
 }
 
 var mode = Mode.carve
 
-// Whatever was being watched is out of date once the gate has changed.
+// Whatever was being watched or slid is out of date once the gate has changed.
 task return_to_carving {
   restart on design.gate
 
@@ -25,6 +29,7 @@ task return_to_carving {
 
 fn switch_to(chosen: Mode) {
   if chosen == :watch { player.start(inspection.demonstration else return) }
+  if chosen == :handle { hands.start(Bench.assembled(design.gate)) }
   @mode = chosen
   Window.scroll_into_view("easel")
 }
@@ -95,6 +100,13 @@ pub view Workshop() {
             <div class="scene"><PlayerStage/></div>
             <PlayerControls/>
           }
+          :handle => {
+            <div class="scene"><HandsStage shows_order={true}/></div>
+            <div class="tray">
+              <button on.click={switch_to(:handle)}><Icon name={icons.rotate_ccw}/>"Start over"</button>
+              <p class="hint" role="status">{hands.remark else progress(hands.bench)}</p>
+            </div>
+          }
         }
       </tabs.Panel>
     </div>
@@ -106,7 +118,18 @@ pub view Workshop() {
           <SizeControls/>
         }
         :watch => <MoveList/>
+        :handle => <Heap shows_order={true}/>
       }
     </aside>
   </main>
+}
+
+fn progress(bench: Bench) -> Text {
+  pieces = bench.gate.pieces
+  due = bench.layout.find_where(place => place is not none) else return "The frame is empty."
+  if bench.layout.find_last_where(place => place is none) is some(early) and early > due {
+    return "{pieces[early].wood.label} is out, and {pieces[due].wood.label} is still in."
+  }
+
+  "Drag a piece to slide it. By your order, {pieces[due].wood.label} leaves next."
 }

@@ -58,3 +58,14 @@
 .plank.is-culprit .face { stroke: #ff3b1d; stroke-width: 0.12 }
 .plank.is-culprit .peg circle { fill: #d92d11 }
 .plank.is-culprit .peg text { fill: #fff }
+
+.handling { outline: none; touch-action: none }
+.handling .plank { cursor: grab; outline: none; transition: transform 60ms linear }
+.handling .plank.is-out { transition: transform 60ms linear, opacity 0.35s 0.06s }
+.handling .plank.is-active { cursor: grabbing }
+.handling .plank:focus-visible .bevel { stroke-opacity: 1; stroke-width: 0.09 }
+
+.air { z-index: 2; overflow: visible; pointer-events: none }
+.lifted { opacity: 0.88 }
+.lifted .shadow { translate: 0.12px 0.22px }
+.landing { fill: #c9ffb040; stroke: #d8ffc4; stroke-width: 0.07; stroke-dasharray: 0.18 0.12 }

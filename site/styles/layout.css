@@ -23,7 +23,6 @@ body { background: var(--paper) }
   display: flex;
   flex-direction: column;
   min-height: 0;
-  overflow: hidden;
   border: 1px solid var(--rule);
   border-radius: 16px;
   background: var(--sheet);

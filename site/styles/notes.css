@@ -57,3 +57,29 @@
 .slides .move { flex: 1 }
 .swatch { display: grid; flex: none; place-items: center; width: 26px; height: 26px; border-radius: 7px; background: var(--wood); color: var(--ink, #2c1a08) }
 .swatch:is([data-wood="cherry"], [data-wood="plum"], [data-wood="walnut"]) { --ink: #fff }
+
+/* The pieces lie askew on a trestle, all at one scale so that their sizes can be compared. */
+.heap {
+  --cell: 27px;
+  display: flex;
+  flex: 1;
+  flex-wrap: wrap;
+  place-content: safe center;
+  align-items: center;
+  gap: 8px 12px;
+  min-height: 0;
+  padding: 20px 14px;
+  overflow: hidden auto;
+  border-radius: 16px;
+  background: repeating-linear-gradient(#0000 0 62px, #0002 62px 64px), light-dark(#46564a, #2b342d);
+  box-shadow: inset 0 2px 12px #0005;
+}
+
+.heap p { margin: 0; color: #e6eee2; text-align: center }
+.heap button { padding: 0; background: none; cursor: grab; rotate: 8deg; touch-action: none; transition: rotate 0.15s, opacity 0.15s }
+.heap button:is([data-wood="birch"], [data-wood="oak"]) { rotate: -11deg }
+.heap button:is([data-wood="cherry"], [data-wood="larch"]) { rotate: -5deg }
+.heap button:is([data-wood="elm"], [data-wood="walnut"]) { rotate: 13deg }
+.heap button[data-wood]:is(:hover, :focus-visible) { rotate: 0deg }
+.heap button[aria-pressed="true"] { opacity: 0.3 }
+.heap .cutout { display: block; width: calc(var(--columns) * var(--cell)); height: calc(var(--rows) * var(--cell)); overflow: visible }

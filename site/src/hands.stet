@@ -1,0 +1,106 @@
+// The gate that someone is working by hand, and the piece that they're carrying to it.
+import ./bench { Bench }
+import ./gate { Gate }
+import ./grid { Direction, bounds_of }
+import ./sliding { Push }
+import ./physics { Offset }
+import ./viewport { Point }
+
+pub var bench = Bench.assembled(Gate.blank(4, 4))
+
+// The drawing follows the bench a cell at a time, so that no piece is seen to cut a corner.
+pub var shown = Bench.assembled(Gate.blank(4, 4))
+var backlog: List<Bench> = []
+
+// This goes up at each fresh start, when the pieces should jump to their places and not glide.
+pub var starts = 0
+
+// A piece from the heap, which is in the air and touches nothing.
+pub data Carried { piece: Int, at: Point }
+
+pub var carried: Carried? = none
+pub live entrance = if @carried is some(held) { @bench.entrance(held.piece, held.at.nearest_offset()) } else { none }
+
+// Why the last thing that was tried didn't happen.
+var refusal: Text? = none
+
+pub live remark: Text? = if @carried is none {
+  @refusal
+} else if @entrance is none {
+  "Line it up with an opening that it fits through."
+} else {
+  "It will slide in as far as the outline."
+}
+
+task catch_up {
+  run while @backlog.size > 0
+
+  while @backlog.size > 0 {
+    @shown = @backlog[0]
+    await sleep(60ms)
+    _ = @backlog.remove(0)
+  }
+}
+
+pub fn start(fresh: Bench) {
+  (@bench, @shown, @backlog) = (fresh, fresh, [])
+  (@carried, @refusal) = (none, none)
+  @starts += 1
+}
+
+fn take_steps(steps: [Bench]) {
+  @bench = steps.last() else return
+  @backlog.extend(steps)
+  @refusal = none
+}
+
+pub fn pull(piece: Int, target: Offset) { take_steps(@bench.pull(piece, target)) }
+
+pub fn push(piece: Int, way: Direction) {
+  if @bench.after(Push { piece, way }) is some(next) {
+    take_steps([next])
+  } else {
+    @refusal = "{@bench.gate.pieces[piece].wood.label} won't go {way.name}."
+  }
+}
+
+// Holds a piece with its middle over this point.
+pub fn carry(piece: Int, middle: Point) {
+  bounds = bounds_of(@bench.gate.pieces[piece].shape.cells)
+  carved_middle = Point {
+    x: F64(bounds.left) + F64(bounds.width) / 2.0,
+    y: F64(bounds.top) + F64(bounds.height) / 2.0,
+  }
+
+  @carried = Carried { piece, at: middle.minus(carved_middle) }
+}
+
+// Holds a piece over the middle of the gate, which gives nothing away about where it belongs.
+pub fn pick_up(piece: Int) {
+  carry(piece, Point { x: F64(@bench.gate.frame.width) / 2.0, y: F64(@bench.gate.frame.height) / 2.0 })
+  if edit @carried is some(held) { held.at = Point.of(held.at.nearest_offset()) }
+}
+
+pub fn carry_further(way: Direction) {
+  frame = copy @bench.gate.frame
+  if edit @carried is some(held) {
+    at = held.at.nearest_offset()
+    held.at = Point.of(Offset {
+      x: (at.x + way.dx).clamp(-frame.width - 1, frame.width + 1),
+      y: (at.y + way.dy).clamp(-frame.height - 1, frame.height + 1),
+    })
+  }
+}
+
+pub fn put_back() { @carried = none }
+
+pub fn let_go() {
+  held = @carried else return
+  if @entrance is some(found) {
+    take_steps(found.steps)
+  } else {
+    @refusal = "{@bench.gate.pieces[held.piece].wood.label} can't be dropped in. It has to slide through an opening."
+  }
+
+  @carried = none
+}

@@ -1,0 +1,194 @@
+// The stage and the heap, for sliding pieces by hand with a pointer or the keyboard.
+import page
+import extra/sortable/dragging
+import ./gate { Gate, Piece }
+import ./grid { arrow_key }
+import ./hands
+import ./outline
+import ./sliding { home }
+import ./stage { Cutout, Plank, Stage }
+import ./viewport { Point }
+
+// `hold` is where on the piece the pointer took hold of it.
+data Grip { piece: Int, pointer: Int, hold: Point }
+
+// The pieces are listed by wood, since the order of the page would give the secret away.
+fn turns_by_wood(gate: Gate) -> List<Int> {
+  List.filled_by(gate.pieces.size, turn => turn).sorted_by(turn => Int(gate.pieces[turn].wood))
+}
+
+fn peg_label(piece: Piece, turn: Int, shows_order: Bool) -> Text {
+  if shows_order { "{turn + 1}" } else { piece.wood.label.first_bytes(1) }
+}
+
+// This takes a place in the window, since a drag from the heap begins outside the stage.
+fn point_under(client_x: F64, client_y: F64) -> Point {
+  box = page.rect("#stage") else panic("the stage is drawn whenever a piece can be held")
+  viewport.point_at(
+    hands.bench.gate.frame,
+    client_x - box.x,
+    client_y - box.y,
+    box.width,
+    box.height,
+  )
+}
+
+pub view HandsStage(shows_order: Bool) {
+  var grip: Grip? = none
+  live gate = hands.bench.gate
+
+  fn take_hold(piece: Int, event: PointerEvent) {
+    at = hands.bench.layout[piece] else return
+    if event.button != 0 or @grip is not none or hands.carried is not none { return }
+    hold = point_under(event.client_x, event.client_y).minus(Point.of(at))
+    @grip = Grip { piece, pointer: event.id, hold }
+  }
+
+  fn follow(event: PointerEvent) {
+    point = point_under(event.client_x, event.client_y)
+    if @grip is some(held) and held.pointer == event.id {
+      hands.pull(held.piece, point.minus(held.hold).nearest_offset())
+      if hands.bench.layout[held.piece] is none { @grip = none }
+    } else if hands.carried is some(held) {
+      hands.carry(held.piece, point)
+    }
+  }
+
+  fn release(event: PointerEvent) {
+    if @grip?.pointer == event.id { @grip = none }
+  }
+
+  <Stage
+    gate={@gate}
+    class="handling"
+    role="application"
+    tabindex="-1"
+    aria-label="The gate"
+    aria-describedby="sliding-keys"
+    on.pointermove={follow(event)}
+    on.pointerup={
+      follow(event)
+      release(event)
+      hands.let_go()
+    }
+    on.pointercancel={release(event)}
+    on.keydown={steer_carried(event)}
+  >
+    <g key={hands.starts}>
+      for turn in turns_by_wood(@gate) {
+        piece = @gate.pieces[turn]
+        is_in = hands.bench.layout[turn] is not none
+        <Plank
+          piece={piece}
+          at={hands.shown.places[turn]}
+          label={peg_label(piece, turn, shows_order)}
+          id="plank-{piece.wood.name}"
+          class.is-out={hands.shown.layout[turn] is none}
+          class.is-active={@grip?.piece == turn}
+          role="button"
+          tabindex={if is_in { 0 }}
+          aria-hidden={not is_in}
+          aria-label="Slide {piece.wood.label}"
+          on.pointerdown={take_hold(turn, event)}
+          on.pointermove={}
+          on.keydown={slide_by_key(turn, event)}
+        />
+      }
+    </g>
+  </Stage>
+  <InTheAir shows_order={shows_order}/>
+  <p id="sliding-keys" class="key-help">
+    if hands.carried is none {
+      "Tab picks a piece, and the arrows slide it."
+    } else {
+      "Arrows carry it. Enter slides it in, and Escape puts it back."
+    }
+  </p>
+}
+
+fn slide_by_key(piece: Int, key: KeyEvent) {
+  way = arrow_key(key.key) else return
+  if hands.carried is not none { return }
+  key.prevent_default()
+  hands.push(piece, way)
+  if hands.bench.layout[piece] is none { Window.focus("stage") }
+}
+
+fn steer_carried(key: KeyEvent) {
+  piece = hands.carried?.piece else return
+  wood = hands.bench.gate.pieces[piece].wood
+  if arrow_key(key.key) is some(way) {
+    hands.carry_further(way)
+  } else if key.key is " " | "Enter" {
+    if hands.entrance is not none {
+      hands.let_go()
+      Window.focus("plank-{wood.name}")
+    }
+  } else if key.key == "Escape" {
+    hands.put_back()
+    Window.focus("heap-{wood.name}")
+  } else {
+    return
+  }
+
+  key.prevent_default()
+}
+
+// The carried piece has a layer of its own, which isn't cut off at the stage's edge.
+view InTheAir(shows_order: Bool) {
+  held = hands.carried else return
+  piece = hands.bench.gate.pieces[held.piece]
+
+  <svg class="stage air" viewBox={viewport.view_box(hands.bench.gate.frame)} aria-hidden="true">
+    if hands.entrance is some(found) {
+      <path
+        class="landing"
+        transform="translate({found.end.x} {found.end.y})"
+        d={outline.path(piece.shape.cells, 0.05, 0.14)}
+      />
+    }
+    <g class="lifted" transform="translate({held.at.x} {held.at.y})">
+      <Plank piece={piece} at={home} label={peg_label(piece, held.piece, shows_order)}/>
+    </g>
+  </svg>
+}
+
+pub view Heap(shows_order: Bool) {
+  live gate = hands.bench.gate
+  live loose = turns_by_wood(@gate).filter(turn => hands.bench.layout[turn] is none)
+  live drag = dragging.drag<Int>(
+    on.lift: hands.carry(value, pointer_point()),
+    on.follow: if hands.carried is some(held) { hands.carry(held.piece, pointer_point()) },
+    on.drop: hands.let_go(),
+    on.cancel: hands.put_back(),
+  )
+
+  fn pointer_point() -> Point { point_under(@drag.pointer.x, @drag.pointer.y) }
+
+  fn toggle(piece: Int) {
+    if hands.carried?.piece == piece { return hands.put_back() }
+    hands.pick_up(piece)
+    Window.focus("stage")
+  }
+
+  <section class="panel">
+    <h2>"The heap" <small>{@loose.size.with_noun("piece", "pieces")}</small></h2>
+    <div class="heap">
+      if @loose.is_empty() { <p>"Pieces land here once they're clear of the frame."</p> }
+      for turn in @loose {
+        piece = @gate.pieces[turn]
+        <button
+          id="heap-{piece.wood.name}"
+          class="plain"
+          data-wood={piece.wood.name}
+          aria-label="Pick up {piece.wood.label}"
+          aria-pressed={hands.carried?.piece == turn}
+          on.pointerdown={@drag.begin(turn, event.handle, on_handle: true)}
+          on.click={toggle(turn)}
+        >
+          <Cutout piece={piece} label={peg_label(piece, turn, shows_order)}/>
+        </button>
+      }
+    </div>
+  </section>
+}
