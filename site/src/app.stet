@@ -1,14 +1,19 @@
+import router
 import site
 import widgets/tooltips
 import ./garden { Textures }
+import ./rebuild { Rebuild }
 import ./workshop { Workshop }
 
 const config = site.Config { base: "./" }
 
+// A link with a heap in it is for a friend, and never touches the gate that they're carving.
+live heap = router.query("heap")
+
 view Page() {
-  <div class="page" on.keydown={workshop.hear_shortcut(event)}>
+  <div class="page" on.keydown={if @heap is none { workshop.hear_shortcut(event) }}>
     <Textures/>
-    <Workshop/>
+    if @heap is some(token) { <Rebuild token={token}/> } else { <Workshop/> }
     <tooltips.Tooltips/>
   </div>
 }

@@ -53,6 +53,7 @@ pub view Garden(frame: Frame) {
     <path class="leaves" d={@hedge}/>
     <rect class="lawn" x="-30" y={@ground} width="68" height="30"/>
     <path class="gravel" d="M-1 {@ground}H{frame.width + 1}l9 12H-10Z"/>
+    <Beyond width={F64(frame.width) + 2.4} height={@ground + 1.0}/>
     <Post x={-2.0} ground={@ground}/>
     <Post x={@middle * 2.0 + 1.2} ground={@ground}/>
   </g>
@@ -64,4 +65,33 @@ view Post(x: F64, ground: F64) {
     <rect y="-1.4" width="0.8" height={ground + 1.55} rx="0.05"/>
     <rect x="-0.1" y="-1.56" width="1" height="0.22" rx="0.06"/>
   </g>
+}
+
+// The garden that the gate hides until it swings open. It's drawn ten units square, and cropped to
+// fit.
+view Beyond(width: F64, height: F64) {
+  <svg
+    class="beyond"
+    x="-1.2"
+    y="-1"
+    width={width}
+    height={height}
+    viewBox="0 0 10 10"
+    preserveAspectRatio="xMidYMax slice"
+  >
+    <rect fill="#f9ecc4" width="10" height="10"/>
+    <circle fill="#ffd66e" cx="6.6" cy="4.7" r="1.1"/>
+    <path fill="#b5cc86" d="M0 5.2Q2.5 4 5 5.3T10 5V10H0Z"/>
+    <path fill="#88a95c" d="M0 6.4Q4 5.3 10 6.3V10H0Z"/>
+    <path fill="#ddcda6" d="M1 10Q6.5 7.6 5.4 6.6T5.8 5.85Q5.4 6.1 6.6 6.7T9 10Z"/>
+    <path fill="#7a5538" d="M3 6.6l.1 -1.8h.2l.1 1.8z"/>
+    <path fill="#f0b3c0" d="M2.3 5.1a.7 .7 0 0 1 0 -1.3a.95 .95 0 0 1 1.8 0a.7 .7 0 0 1 0 1.3z"/>
+    for i, leaf in leaves key i {
+      (x, y) = (leaf.x * 2.0, 6.3 + leaf.y * 0.7)
+      // The flowers keep off the path, which widens toward the gate.
+      if (x - 5.6).abs() > 0.9 + leaf.y * 0.6 {
+        <circle class="bloom-{i % 3}" cx={x} cy={y} r={0.05 + leaf.y * 0.022}/>
+      }
+    }
+  </svg>
 }

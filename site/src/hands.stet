@@ -19,7 +19,12 @@ pub var starts = 0
 pub data Carried { piece: Int, at: Point }
 
 pub var carried: Carried? = none
-pub live entrance = if @carried is some(held) { @bench.entrance(held.piece, held.at.nearest_offset()) } else { none }
+
+pub live entrance = if @carried is some(held) {
+  @bench.entrance(held.piece, held.at.nearest_offset())
+} else {
+  none
+}
 
 // Why the last thing that was tried didn't happen.
 var refusal: Text? = none
@@ -77,7 +82,11 @@ pub fn carry(piece: Int, middle: Point) {
 
 // Holds a piece over the middle of the gate, which gives nothing away about where it belongs.
 pub fn pick_up(piece: Int) {
-  carry(piece, Point { x: F64(@bench.gate.frame.width) / 2.0, y: F64(@bench.gate.frame.height) / 2.0 })
+  carry(piece, Point {
+    x: F64(@bench.gate.frame.width) / 2.0,
+    y: F64(@bench.gate.frame.height) / 2.0,
+  })
+
   if edit @carried is some(held) { held.at = Point.of(held.at.nearest_offset()) }
 }
 

@@ -37,6 +37,12 @@ pub view HandsStage(shows_order: Bool) {
   var grip: Grip? = none
   live gate = hands.bench.gate
 
+  task let_go_at_a_fresh_start {
+    restart on hands.starts
+
+    @grip = none
+  }
+
   fn take_hold(piece: Int, event: PointerEvent) {
     at = hands.bench.layout[piece] else return
     if event.button != 0 or @grip is not none or hands.carried is not none { return }

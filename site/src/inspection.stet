@@ -28,7 +28,6 @@ pub live finding: Finding? = if @report is some(last)
 
 // An order takes at least two pieces.
 pub live has_order = design.gate.pieces.size >= 2
-pub live is_sound = @has_order and @finding?.verdict is some(:forced(_))
 
 // The moves that bear out the verdict, if there are any.
 pub live demonstration = if @has_order

@@ -146,5 +146,6 @@ pub proof fn slides_pass_through_nothing(
 }
 
 pub proof fn sharing_is_mutual(a: Shape, b: Shape, a_at: Offset, b_at: Offset) {
-  claim share_a_cell(a, b, a_at.x - b_at.x, a_at.y - b_at.y) == share_a_cell(b, a, b_at.x - a_at.x, b_at.y - a_at.y)
+  claim share_a_cell(a, b, a_at.x - b_at.x, a_at.y - b_at.y)
+    == share_a_cell(b, a, b_at.x - a_at.x, b_at.y - a_at.y)
 }

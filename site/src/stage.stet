@@ -11,10 +11,12 @@ import ./viewport
 pub view Stage(gate: Gate, children: view(), ...svg) {
   <svg id="stage" class="stage" viewBox={viewport.view_box(gate.frame)} ...>
     <Garden frame={gate.frame}/>
-    <Backing frame={gate.frame}/>
-    for gap in gate.gaps() key (gap.x, gap.y) { <Flower cell={gap}/> }
-    <FrameWood frame={gate.frame}/>
-    children()
+    <g class="swinging">
+      <Backing frame={gate.frame}/>
+      for gap in gate.gaps() key (gap.x, gap.y) { <Flower cell={gap}/> }
+      <FrameWood frame={gate.frame}/>
+      children()
+    </g>
   </svg>
 }
 
@@ -58,6 +60,9 @@ view FrameWood(frame: Frame) {
     <path class="shadow" d={@edge}/>
     <path class="face" d={@edge}/>
     <path class="grain" d={@edge}/>
+    for y in [-1, Int(frame.height)] {
+      <path class="hinge" d="M-1.6 {y}m0 .36h1.1v.28h-1.1zm.4 -.14h.2v.56h-.2z"/>
+    }
     for x in [-0.5, F64(frame.width) + 0.5] key x.to_fixed(1) {
       <circle class="bolt" cx={x} cy="-0.5" r="0.13"/>
       <circle class="bolt" cx={x} cy={F64(frame.height) + 0.5} r="0.13"/>

@@ -2,6 +2,7 @@
 import icons { Icon }
 import ./carving
 import ./design
+import ./handover { Handover }
 import ./inspection
 import ./search { Finding }
 import ./wording
@@ -22,6 +23,8 @@ pub view VerdictCard(on.watch) {
 }
 
 view Verdict(finding: Finding, on.watch) {
+  var is_handing_over = false
+
   <h2>
     match finding.verdict {
       :forced(_) => <Icon name={icons.lock_keyhole} class="is-forced"/>
@@ -46,6 +49,13 @@ view Verdict(finding: Finding, on.watch) {
         >
           "Put {upset.early.label} before {upset.due.label}"
         </button>
+      }
+    } else if finding.verdict is :forced(replay) {
+      <button class="primary" on.click={@is_handing_over = true}>
+        <Icon name={icons.gift}/>"Hand it to a friend"
+      </button>
+      if @is_handing_over {
+        <Handover gate={replay.gate} on.close={@is_handing_over = false}/>
       }
     } else if finding.verdict is :unfinished and inspection.limit < inspection.deep_limit {
       <button on.click={inspection.search_deeper()}>"Search deeper"</button>

@@ -15,23 +15,7 @@ import ./verdict_card { VerdictCard }
 table Mode | label: Str {
   carve    | "Carve"
   watch    | "Watch"
-  handle | "Slide by hand"
-}
-
-var mode = Mode.carve
-
-// Whatever was being watched or slid is out of date once the gate has changed.
-task return_to_carving {
-  restart on design.gate
-
-  @mode = :carve
-}
-
-fn switch_to(chosen: Mode) {
-  if chosen == :watch { player.start(inspection.demonstration else return) }
-  if chosen == :handle { hands.start(Bench.assembled(design.gate)) }
-  @mode = chosen
-  Window.scroll_into_view("easel")
+  handle   | "Slide by hand"
 }
 
 type Command = undo | redo
@@ -51,6 +35,22 @@ pub fn hear_shortcut(key: KeyEvent) {
 }
 
 pub view Workshop() {
+  var mode = Mode.carve
+
+  // Whatever was being watched or slid is out of date once the gate has changed.
+  task return_to_carving {
+    restart on design.gate
+
+    @mode = :carve
+  }
+
+  fn switch_to(chosen: Mode) {
+    if chosen == :watch { player.start(inspection.demonstration else return) }
+    if chosen == :handle { hands.start(Bench.assembled(design.gate)) }
+    @mode = chosen
+    Window.scroll_into_view("easel")
+  }
+
   <header class="masthead">
     <hgroup>
       <h1>"Cut a Puzzle Gate"</h1>
@@ -103,7 +103,9 @@ pub view Workshop() {
           :handle => {
             <div class="scene"><HandsStage shows_order={true}/></div>
             <div class="tray">
-              <button on.click={switch_to(:handle)}><Icon name={icons.rotate_ccw}/>"Start over"</button>
+              <button on.click={switch_to(:handle)}>
+                <Icon name={icons.rotate_ccw}/>"Start over"
+              </button>
               <p class="hint" role="status">{hands.remark else progress(hands.bench)}</p>
             </div>
           }

@@ -69,3 +69,13 @@
 .lifted { opacity: 0.88 }
 .lifted .shadow { translate: 0.12px 0.22px }
 .landing { fill: #c9ffb040; stroke: #d8ffc4; stroke-width: 0.07; stroke-dasharray: 0.18 0.12 }
+
+/* A rebuilt gate swings open on its hinges. */
+.hinge { fill: #39423e }
+.swinging { transform-origin: -1.1px 0; transition: transform 0.4s }
+.is-open .swinging { transform: scaleX(0.24) skewY(3deg); transition: transform 1.8s 0.9s ease-in-out }
+.beyond { opacity: 0 }
+.is-open .beyond { opacity: 1; transition: opacity 0.5s 0.6s }
+.bloom-0 { fill: #fff8ee }
+.bloom-1 { fill: #e8738c }
+.bloom-2 { fill: #f6c945 }

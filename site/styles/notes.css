@@ -76,10 +76,26 @@
 }
 
 .heap p { margin: 0; color: #e6eee2; text-align: center }
-.heap button { padding: 0; background: none; cursor: grab; rotate: 8deg; touch-action: none; transition: rotate 0.15s, opacity 0.15s }
-.heap button:is([data-wood="birch"], [data-wood="oak"]) { rotate: -11deg }
-.heap button:is([data-wood="cherry"], [data-wood="larch"]) { rotate: -5deg }
-.heap button:is([data-wood="elm"], [data-wood="walnut"]) { rotate: 13deg }
+.heap > [data-wood] { rotate: 8deg }
+.heap button { padding: 0; background: none; cursor: grab; touch-action: none; transition: rotate 0.15s, opacity 0.15s }
+.heap > :is([data-wood="birch"], [data-wood="oak"]) { rotate: -11deg }
+.heap > :is([data-wood="cherry"], [data-wood="larch"]) { rotate: -5deg }
+.heap > :is([data-wood="elm"], [data-wood="walnut"]) { rotate: 13deg }
 .heap button[data-wood]:is(:hover, :focus-visible) { rotate: 0deg }
 .heap button[aria-pressed="true"] { opacity: 0.3 }
 .heap .cutout { display: block; width: calc(var(--columns) * var(--cell)); height: calc(var(--rows) * var(--cell)); overflow: visible }
+
+.handover { width: min(34rem, calc(100vw - 24px)) }
+.handover[open] { display: flex; flex-direction: column; gap: 12px }
+.handover > * { margin: 0 }
+.handover .heap { --cell: 17px; flex: none }
+.handover input { flex: 1; width: 8rem }
+
+@media (max-width: 860px) {
+  .verdict { min-height: 0 }
+  .heap { --cell: 17px; flex: none; padding: 14px 10px }
+  .slides { max-height: 50dvh }
+
+  /* A friend drags from the heap to the gate, so both have to be on the screen. */
+  .heap-first .panel { order: -1 }
+}

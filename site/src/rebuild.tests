@@ -1,0 +1,68 @@
+import test_tabs { BrowserTab, css, open_tab, wait }
+import ./drawn { code_of, corridor, drawn, knot }
+import ./visitor { drag_along, drop_at, hint, open_workshop, saved_code, verdict }
+
+with test_tabs
+
+// Each piece slides straight in from the right.
+const passage = """
+  ######
+  #.caa.
+  #bbbb.
+  #bbbb.
+  #bbbb.
+  ######
+  """
+
+fn open_heap(order: Str, picture: Str) -> BrowserTab {
+  tab = open_tab("/?heap={link.token_for(drawn(order, picture))}")
+  wait(1s)
+  tab
+}
+
+test "the copied link gives a friend the heap, and no sign of the order" {
+  maker = open_workshop("cba", knot)
+  maker.click("Hand it to a friend")
+  maker.click("Copy link")
+  address = maker.copied() else panic("nothing was copied")
+  expect maker.is_visible("Copied.") and maker.value("Link") == address
+
+  friend = open_tab("/?{address.cut('?').1 else ""}", browser: "friend")
+  expect friend.texts(css(".heap button")) == ["A", "B", "C"]
+  expect friend.count(css("#stage .plank:not(.is-out)")) == 0
+  expect friend.count(css("#stage .flower")) == 4 and friend.count(css("#stage .opening")) == 3
+}
+
+test "a gate with a shortcut can't be handed over" {
+  expect not open_workshop("ab", corridor).is_visible("Hand it to a friend")
+}
+
+test "the gate is only whole once every piece is home" {
+  tab = open_heap("acb", passage)
+  drop_at(tab, "Birch", 2.0, 2.5)
+  expect hint(tab) == "1 of 3 in. Drag a piece in the gate to slide it."
+  drop_at(tab, "Cherry", 0.5, 0.5)
+  drop_at(tab, "Ash", 3.0, 0.5)
+  expect hint(tab) == "All 3 are in. Slide them home, until only the flowers show."
+  expect verdict(tab)[0] == "Fit it back together"
+  drag_along(tab, [(0, 0), (1, 0)])
+  expect verdict(tab)[0] == "The gate is whole" and tab.count(css(".is-open")) == 1
+  tab.click("Start over")
+  expect tab.count(css(".heap button")) == 3 and tab.count(css(".is-open")) == 0
+}
+
+test "trying a heap leaves the maker's own gate as it was" {
+  tab = open_workshop("cba", knot)
+  tab.click("Slide by hand")
+  tab.click("Hand it to a friend")
+  tab.click("Try it yourself")
+  expect tab.count(css(".heap button")) == 3
+  tab.click("Carve your own")
+  expect tab.is_visible("Carving board") and saved_code(tab) == code_of("cba", knot)
+}
+
+test "a link that's been cut short says so" {
+  token = link.token_for(drawn("cba", knot))
+  tab = open_tab("/?heap={token[..token.size - each(1, 4, token.size)]}")
+  expect tab.is_visible("This link has no gate in it")
+}
