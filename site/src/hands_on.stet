@@ -1,12 +1,12 @@
 // The stage and the heap, for sliding pieces by hand with a pointer or the keyboard.
 import page
 import extra/sortable/dragging
-import ./gate { Gate, Piece }
+import ./gate { Gate }
 import ./grid { arrow_key }
 import ./hands
 import ./outline
 import ./sliding { home }
-import ./stage { Cutout, Plank, Stage }
+import ./stage { Cutout, Plank, Stage, peg_label }
 import ./viewport { Point }
 
 // `hold` is where on the piece the pointer took hold of it.
@@ -15,10 +15,6 @@ data Grip { piece: Int, pointer: Int, hold: Point }
 // The pieces are listed by wood, since the order of the page would give the secret away.
 fn turns_by_wood(gate: Gate) -> List<Int> {
   List.filled_by(gate.pieces.size, turn => turn).sorted_by(turn => Int(gate.pieces[turn].wood))
-}
-
-fn peg_label(piece: Piece, turn: Int, shows_order: Bool) -> Text {
-  if shows_order { "{turn + 1}" } else { piece.wood.label.first_bytes(1) }
 }
 
 // This takes a place in the window, since a drag from the heap begins outside the stage.
@@ -33,7 +29,7 @@ fn point_under(client_x: F64, client_y: F64) -> Point {
   )
 }
 
-pub view HandsStage(shows_order: Bool) {
+pub view HandsStage(shows_order: Bool, hinted: Int? = none) {
   var grip: Grip? = none
   live gate = hands.bench.gate
 
@@ -101,6 +97,9 @@ pub view HandsStage(shows_order: Bool) {
         />
       }
     </g>
+    if hinted is some(turn) and @gate.pieces.get(turn) is some(piece) {
+      <path class="hinted" data-wood={piece.wood.name} d={outline.path(piece.shape.cells, 0.1, 0.12)}/>
+    }
   </Stage>
   <InTheAir shows_order={shows_order}/>
   <p id="sliding-keys" class="key-help">

@@ -1,9 +1,9 @@
 // Plays a replay on the stage, one cell at a time.
 import icons { Icon }
 import page
-import ./replay { Replay }
+import ./replay { Replay, Slide }
 import ./search { queue_jumper }
-import ./stage { Plank, Stage }
+import ./stage { Plank, Stage, peg_label }
 import ./wording
 
 const cell_time = 150ms
@@ -11,14 +11,23 @@ const pause_time = 450ms
 
 var replay: Replay? = none
 
-// How many of the replay's pushes have been made, and how many the player is heading for.
+// A friend sees the replay from its end, as the gate going back together.
+var is_backward = false
+
+// How many of the replay's pushes have been played, and how many the player is heading for.
 var step = 0
 var goal = 0
 
 // The pieces are drawn afresh at each jump, or they'd glide through each other to their new places.
 var jumps = 0
 
-live slides = @replay?.slides() else []
+live slides = if @is_backward {
+  mirrored(@replay?.slides() else [], @last_step)
+} else {
+  @replay?.slides() else []
+}
+
+live position = if @is_backward { @last_step - @step } else { @step }
 live last_step = @replay?.pushes.size else 0
 live is_playing = @step != @goal
 
@@ -26,16 +35,20 @@ live is_playing = @step != @goal
 live current = @slides.find_where(slide => slide.from < @step <= slide.to)
 
 // The piece that has just left out of turn.
-live culprit = if @replay is some(shown) and @step > 0 {
-  queue_jumper(shown.layouts[@step - 1], shown.layouts[@step])
+live culprit = if @replay is some(shown) and @position > 0 {
+  queue_jumper(shown.layouts[@position - 1], shown.layouts[@position])
 } else {
   none
 }
 
-pub fn start(take chosen: Replay) {
+pub fn start(take chosen: Replay, backward: Bool = false) {
   last = chosen.pushes.size
-  @replay = chosen
+  (@replay, @is_backward) = (chosen, backward)
   play(0, last)
+}
+
+fn mirrored(forward: [Slide], steps: Int) -> List<Slide> {
+  forward.reversed().map(slide => Slide { ..slide, from: steps - slide.to, to: steps - slide.from })
 }
 
 fn play(from: Int, to: Int) {
@@ -83,9 +96,9 @@ pub view PlayerStage() {
       for turn, piece in shown.gate.pieces {
         <Plank
           piece={piece}
-          at={shown.place_of(turn, @step)}
-          label="{turn + 1}"
-          class.is-out={shown.layouts[@step][turn] is none}
+          at={shown.place_of(turn, @position)}
+          label={peg_label(piece, turn, not @is_backward)}
+          class.is-out={shown.layouts[@position][turn] is none}
           class.is-active={@current is some(at) and @slides[at].piece == turn}
           class.is-culprit={@culprit == turn}
         />
@@ -128,7 +141,11 @@ fn caption() -> Text {
     return "{gate.pieces[piece].wood.label} is out, and it wasn't its turn."
   }
 
-  at = @current else return "Every piece is in its place."
+  at = @current
+    else return if @is_backward { "The frame is empty." } else { "Every piece is in its place." }
+
+  // A shove that's played backward isn't one that a hand could make, so it's left undescribed.
+  if @is_backward { return "Slide {at + 1} of {@slides.size}." }
   "Slide {at + 1} of {@slides.size}: {wording.describe_slide(gate, @slides[at])}."
 }
 

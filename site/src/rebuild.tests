@@ -1,6 +1,6 @@
 import test_tabs { BrowserTab, css, open_tab, wait }
 import ./drawn { code_of, corridor, drawn, knot }
-import ./visitor { drag_along, drop_at, hint, open_workshop, saved_code, verdict }
+import ./visitor { drag_along, drawn_at, drop_at, hint, open_workshop, saved_code, verdict }
 
 with test_tabs
 
@@ -65,4 +65,37 @@ test "a link that's been cut short says so" {
   token = link.token_for(drawn("cba", knot))
   tab = open_tab("/?heap={token[..token.size - each(1, 4, token.size)]}")
   expect tab.is_visible("This link has no gate in it")
+}
+
+test "a hint names the piece that goes in next, or one that went in too soon" {
+  tab = open_heap("cba", knot)
+  tab.click("Hint")
+  expect verdict(tab)[1].starts_with("Ash goes in next,")
+  expect tab.attribute(css(".hinted"), "data-wood") == "ash"
+  drop_at(tab, "Cherry", -1.5, 2.0)
+  expect tab.count(css(".hinted")) == 0
+  tab.click("Hint")
+  expect verdict(tab)[1]
+    == "Cherry went in too soon. Slide it out again, since Ash has to go in before it."
+}
+
+test "the solution is played backward, and the friend's own try is kept" {
+  tab = open_heap("cba", knot)
+  drop_at(tab, "Cherry", -1.5, 2.0)
+  tab.click("Show me how")
+  expect tab.count(css("#stage .is-out")) == 3
+  wait(1s)
+  expect tab.texts(css("#stage .plank:not(.is-out)")) == ["A"]
+  wait(20s)
+  expect ["ash", "birch", "cherry"].all(wood => drawn_at(tab, wood) == "0 0")
+  expect tab.count(css("#stage .is-out")) == 0 and hint(tab) == "Slide 11 of 11."
+  tab.click("Back to my try")
+  expect tab.texts(css(".heap button")) == ["A", "B"]
+}
+
+test "a link to an unsound gate gets a warning, and no hints" {
+  tab = open_heap("ab", corridor)
+  expect verdict(tab)[2]
+    == "The search couldn't show that this gate is sound, so it may not go together."
+  expect not tab.is_visible("Hint")
 }

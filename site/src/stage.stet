@@ -83,6 +83,11 @@ fn way_out(frame: Frame, opening: Cell) -> Direction {
   if opening.x == frame.width { :right } else { :down }
 }
 
+// The maker sees each piece's turn, and a friend only sees its wood's initial.
+pub fn peg_label(piece: Piece, turn: Int, shows_order: Bool) -> Text {
+  if shows_order { "{turn + 1}" } else { piece.wood.label.first_bytes(1) }
+}
+
 // A piece, moved from where it was carved. `label` goes on its brass peg.
 pub view Plank(piece: Piece, at: Offset, label: Str, ...g) {
   live edge = outline.path(piece.shape.cells, 0.035, 0.14)

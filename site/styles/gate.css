@@ -65,6 +65,8 @@
 .handling .plank.is-active { cursor: grabbing }
 .handling .plank:focus-visible .bevel { stroke-opacity: 1; stroke-width: 0.09 }
 
+.hinted { fill: var(--wood); fill-opacity: 0.3; stroke: var(--wood); stroke-width: 0.08; stroke-dasharray: 0.18 0.12; pointer-events: none }
+
 .air { z-index: 2; overflow: visible; pointer-events: none }
 .lifted { opacity: 0.88 }
 .lifted .shadow { translate: 0.12px 0.22px }
