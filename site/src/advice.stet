@@ -10,7 +10,10 @@ pub fn advise(bench: Bench) -> Advice? {
   names = bench.gate.pieces.map(piece => piece.wood.label)
   next = bench.layout.find_last_where(place => place is none) else {
     astray = try bench.layout.find_last_where(place => place != home)
-    return Advice { piece: astray, text: "{names[astray]} belongs in the outline. Others may have to step aside." }
+    return Advice {
+      piece: astray,
+      text: "{names[astray]} belongs in the outline. Others may have to step aside.",
+    }
   }
 
   text = if bench.layout[..next].find_where(place => place is not none) is some(early) {

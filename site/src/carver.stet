@@ -3,6 +3,7 @@ import icons { Icon }
 import ./design
 import ./gate { Gate, Wood }
 import ./grid { Cell, arrow_key }
+import ./mends { MendMarks }
 import ./sliding { home }
 import ./stage { Plank, Stage }
 import ./stroke { Stroke, Tool }
@@ -111,6 +112,7 @@ pub view CarvingBoard() {
     on.blur={@stroke = none}
   >
     for turn, piece in @shown.pieces { <Plank piece={piece} at={home} label="{turn + 1}"/> }
+    <MendMarks/>
     for cell in @stroke?.held_back() else [] key (cell.x, cell.y) {
       <path class="held-back" d="M{cell.x} {cell.y}m.3 .3l.4 .4m0 -.4l-.4 .4"/>
     }

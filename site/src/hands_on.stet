@@ -98,7 +98,11 @@ pub view HandsStage(shows_order: Bool, hinted: Int? = none) {
       }
     </g>
     if hinted is some(turn) and @gate.pieces.get(turn) is some(piece) {
-      <path class="hinted" data-wood={piece.wood.name} d={outline.path(piece.shape.cells, 0.1, 0.12)}/>
+      <path
+        class="hinted"
+        data-wood={piece.wood.name}
+        d={outline.path(piece.shape.cells, 0.1, 0.12)}
+      />
     }
   </Stage>
   <InTheAir shows_order={shows_order}/>

@@ -54,7 +54,7 @@ test "changing the gate ends the replay" {
   tab = open_workshop("cab", knot)
   tab.click("Show me")
   wait(2s)
-  tab.click("Put Birch before Ash")
+  tab.click("Or put Birch before Ash")
   wait(5s)
   expect tab.is_visible("Carving board") and drawn_at(tab, "cherry") == "0 0"
 }

@@ -7,7 +7,7 @@ import ./inspection
 import ./search { Finding }
 import ./wording
 
-pub view VerdictCard(on.watch) {
+pub view VerdictCard(on.watch, on.mend) {
   <section class="verdict" aria-label="Verdict" aria-live="polite">
     if not inspection.has_order {
       <h2><Icon name={icons.pencil_ruler}/>"Cut some pieces"</h2>
@@ -15,14 +15,14 @@ pub view VerdictCard(on.watch) {
         "An order takes at least two. Hook them around each other, and open the frame to let them out."
       </p>
     } else if inspection.finding is some(finding) {
-      <Verdict finding={finding} on.watch={on.watch()}/>
+      <Verdict finding={finding} on.watch={on.watch()} on.mend={on.mend()}/>
     } else {
       <h2><span class="spinner"></span>"Trying every slide…"</h2>
     }
   </section>
 }
 
-view Verdict(finding: Finding, on.watch) {
+view Verdict(finding: Finding, on.watch, on.mend) {
   var is_handing_over = false
 
   <h2>
@@ -41,13 +41,17 @@ view Verdict(finding: Finding, on.watch) {
         <Icon name={icons.play}/>"Show me"
       </button>
     }
+    if finding.verdict is :shortcut(_) | :stuck(_) {
+      <button on.click={on.mend()}><Icon name={icons.wand_sparkles}/>"Find a fix"</button>
+    }
     if finding.verdict is :shortcut(replay) {
       upset = wording.upset_in(replay)
       if not upset.is_tie {
         <button
+          class="link"
           on.click={design.replace_with(carving.reorder(design.gate, upset.early, upset.due_turn))}
         >
-          "Put {upset.early.label} before {upset.due.label}"
+          "Or put {upset.early.label} before {upset.due.label}"
         </button>
       }
     } else if finding.verdict is :forced(replay) {

@@ -14,7 +14,7 @@ test "a sound gate is called forced, with its figures" {
 test "a shortcut names both pieces, and its order can be adopted" {
   tab = open_workshop("cab", knot)
   expect verdict(tab) == ["There's a shortcut", "Birch can come out before Ash, in 8 slides."]
-  tab.click("Put Birch before Ash")
+  tab.click("Or put Birch before Ash")
   expect saved_code(tab) == code_of("cba", knot)
 }
 
@@ -27,7 +27,7 @@ test "a verdict goes as soon as its gate has changed" {
 test "pieces that leave together are said to" {
   tab = open_workshop("ab", "######\n#aaa..\n#aba..\n#bbb..\n#bbb..\n######")
   expect verdict(tab)[1] == "Birch can come out together with Ash, in 1 slide."
-  expect not tab.is_visible("Put Birch before Ash")
+  expect not tab.is_visible("Or put Birch before Ash")
 }
 
 test "a gate that won't come apart says how far it gets" {

@@ -1,5 +1,6 @@
 // Puts what the search found into words.
 import ./gate { Gate, Wood }
+import ./grid { Cell }
 import ./replay { Replay, Slide }
 import ./search { Finding, queue_jumper }
 import ./sliding { count_out }
@@ -62,4 +63,15 @@ pub fn names(gate: Gate, pieces: [Int]) -> Text {
   var labels = pieces.map(piece => gate.pieces[piece].wood.label)
   last = labels.pop() else return ""
   if labels.is_empty() { last } else { "{labels.join(", ")} and {last}" }
+}
+
+// Says what to do to a cell, given the gate as it will be afterward.
+pub fn describe_change(changed: Gate, cell: Cell) -> Text {
+  if changed.wood_at(cell) is some(wood) { return "Grow {wood.label} here" }
+  if changed.frame.is_inside(cell.x, cell.y) { return "Chisel this cell away" }
+  if changed.frame.is_solid(cell.x, cell.y) {
+    "Close the frame here"
+  } else {
+    "Open the frame here"
+  }
 }

@@ -9,6 +9,7 @@ import ./carver { CarvingBoard, CarvingTools }
 import ./design
 import ./inspection
 import ./player { MoveList, PlayerControls, PlayerStage }
+import ./mends { MendList }
 import ./order_list { OrderList, SizeControls }
 import ./verdict_card { VerdictCard }
 
@@ -113,9 +114,16 @@ pub view Workshop() {
       </tabs.Panel>
     </div>
     <aside class="notes">
-      <VerdictCard on.watch={switch_to(:watch)}/>
+      <VerdictCard
+        on.watch={switch_to(:watch)}
+        on.mend={
+          @mode = :carve
+          mends.ask()
+        }
+      />
       match @mode {
         :carve => {
+          <MendList/>
           <OrderList/>
           <SizeControls/>
         }

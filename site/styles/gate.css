@@ -81,3 +81,8 @@
 .bloom-0 { fill: #fff8ee }
 .bloom-1 { fill: #e8738c }
 .bloom-2 { fill: #f6c945 }
+
+.mend-mark { cursor: pointer }
+.mend-mark rect { fill: #2563c9; stroke: #fff; stroke-width: 0.06; animation: settle 0.5s ease-out }
+.mend-mark text { fill: #fff; font: 700 16px var(--font-sans); text-anchor: middle }
+@keyframes settle { from { scale: 2.2; opacity: 0 } }

@@ -50,11 +50,17 @@
 .sizes > div { display: flex; align-items: center; gap: 8px }
 .sizes output { font-weight: 600; font-variant-numeric: tabular-nums }
 
+.mends { display: grid; flex: none; gap: 4px }
+.mends p { margin: 0 4px }
+.mends button { display: flex; align-items: center; gap: 10px; padding: 6px 10px; border: 1px solid #2563c955; border-radius: 10px; background: var(--sheet); text-align: start }
+.mends button:hover { border-color: #2563c9 }
+.mend-letter { width: 24px; border-radius: 6px; background: #2563c9; color: #fff; font-weight: 700; line-height: 24px; text-align: center }
+
 .slides { min-height: 0; margin: 0; padding: 2px; overflow-y: auto; list-style: none }
 .slides li { margin: 0 }
 .slides button { display: flex; align-items: center; gap: 10px; width: 100%; padding: 5px 8px; border-radius: 10px; text-align: start }
 .slides [aria-current] { background: var(--sheet); box-shadow: 0 0 0 1.5px var(--primary) }
-.slides .move { flex: 1 }
+.move { flex: 1 }
 .swatch { display: grid; flex: none; place-items: center; width: 26px; height: 26px; border-radius: 7px; background: var(--wood); color: var(--ink, #2c1a08) }
 .swatch:is([data-wood="cherry"], [data-wood="plum"], [data-wood="walnut"]) { --ink: #fff }
 

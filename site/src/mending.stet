@@ -1,0 +1,44 @@
+// Looks for a change to one cell that makes a gate sound.
+import ./carving
+import ./gate { Gate }
+import ./grid { Cell, Direction }
+import ./physics { keeps_order }
+import ./search { examine }
+
+// There are some hundreds of changes to try, so each gets a short search.
+const limit_for_each = 4000
+
+pub data Mend { cell: Cell, gate: Gate, slides: Int }
+
+// Those that make the longest puzzles come first.
+pub fn find_mends(gate: Gate) -> List<Mend> {
+  claim every mend in result { keeps_order(mend.gate) }
+
+  var mends = List<Mend>()
+  for cell in gate.frame.cells() {
+    for changed in changes_at(gate, cell) {
+      if examine(changed, limit_for_each).verdict is :forced(replay) {
+        mends.push(Mend { cell, gate: changed, slides: replay.slides().size })
+      }
+    }
+  }
+
+  mends.sorted_by(mend => -mend.slides)
+}
+
+// A cell of the frame can be opened or closed, and one inside can be emptied or given to a
+// neighbor.
+fn changes_at(gate: Gate, cell: Cell) -> List<Gate> {
+  if gate.frame.can_open(cell) {
+    return [carving.cut_frame(gate, [cell], gate.frame.is_solid(cell.x, cell.y))]
+  }
+
+  var changes = List<Gate>(), woods = Set.of(Direction.all.map(way => gate.wood_at(cell.next(way))))
+  woods.add(none)
+  for wood in woods {
+    changed = carving.carve(gate, [cell], wood) catch _ { continue }
+    if changed != gate and changed.pieces.size == gate.pieces.size { changes.push(changed) }
+  }
+
+  changes
+}

@@ -1,0 +1,41 @@
+import test_tabs { css, wait }
+import ./drawn { code_of, corridor, knot }
+import ./visitor { open_workshop, saved_code, verdict }
+
+with test_tabs
+
+test "a fix is marked on its cell, and one click makes the gate sound" {
+  tab = open_workshop("cba", knot.replace(".baaa#", "#baaa#"))
+  tab.click("Find a fix")
+  wait(1s)
+  expect tab.texts(css(".mends button:first-child > *"))
+    == ["A", "Open the frame here", "11 slides"]
+  expect tab.attribute(css(".mend-mark", text: "A"), "transform") == "translate(-0.5 2.5)"
+  tab.click(css(".mends button:first-child"))
+  wait(1s)
+  expect saved_code(tab) == code_of("cba", knot) and verdict(tab)[0] == "The order is forced"
+  expect tab.count(css(".mends, .mend-mark")) == 0
+}
+
+test "a click on a mark makes that fix" {
+  tab = open_workshop("cba", knot.replace(".baaa#", "#baaa#"))
+  tab.click("Find a fix")
+  wait(1s)
+  tab.click(css(".mend-mark", text: "A"))
+  expect saved_code(tab) == code_of("cba", knot)
+}
+
+test "fixes for one gate are never offered for the next" {
+  tab = open_workshop("cba", knot.replace(".baaa#", "#baaa#"))
+  tab.click("Find a fix")
+  tab.click("Taller")
+  wait(1s)
+  expect tab.count(css(".mends, .mend-mark")) == 0
+}
+
+test "it says so if there's no fix" {
+  tab = open_workshop("ab", corridor)
+  tab.click("Find a fix")
+  wait(1s)
+  expect tab.has_text(css(".mends"), "No fix of just one cell was found.")
+}
