@@ -2,6 +2,7 @@
 @import "./styles/layout.css";
 @import "./styles/gate.css";
 @import "./styles/notes.css";
+@import "./styles/dialogs.css";
 
 @palette { color: #35684a; gray: warm }
 

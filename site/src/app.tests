@@ -1,6 +1,39 @@
-import test_tabs { css, open_tab }
+import test_tabs { css, open_blank_tab, open_tab, wait }
+import ./link
+import ./patterns { Pattern }
+import ./visitor { verdict }
 
-test "the first visit shows a gate, with its pieces numbered in order" with test_tabs {
+with test_tabs
+
+test "the first visit shows a gate with a shortcut, which the page can fix" {
   tab = open_tab("/")
   expect tab.texts(css("#stage .plank")) == ["1", "2", "3", "4", "5"]
+  wait(1s)
+  expect verdict(tab)[0] == "There's a shortcut"
+  tab.click("Find a fix")
+  wait(1s)
+  tab.click(css(".mends button:first-child"))
+  wait(1s)
+  expect verdict(tab)[0] == "The order is forced"
+}
+
+test "a saved gate that can't be read gives way to the first pattern" {
+  tab = open_blank_tab()
+  tab.store(:local, "gate", `"xx-no-gate"`)
+  tab.visit("/")
+  expect tab.count(css("#stage .plank")) == 5
+}
+
+fn addresses() -> List<Text> { ["/", "/?heap={link.token_for(Pattern.old_rectory.gate())}"] }
+
+test "both screens fit a phone" {
+  tab = open_tab(addresses()[each(0, 1)])
+  tab.resize(360, 740)
+  wait(1s)
+  expect not tab.overflows_horizontally(css("html"))
+}
+
+test "random use breaks neither screen" {
+  set_time_limit(2m)
+  open_tab(addresses()[each(0, 1)]).run_random_steps(60)
 }

@@ -7,7 +7,7 @@ import ./patterns { Pattern }
 
 // Undoing would wipe out what another tab has just done, so its changes clear the history.
 live saved =
-  storage.slot<Text>("gate", Pattern.leaky_latch.code, on.outside_change: @history.clear())
+  storage.slot<Text>("gate", patterns.code_of(:leaky_latch), on.outside_change: @history.clear())
 
 var history = undo.History<Text>.new()
 

@@ -20,6 +20,19 @@ pub view Stage(gate: Gate, children: view(), ...svg) {
   </svg>
 }
 
+// A small picture of a whole gate.
+pub view Miniature(gate: Gate) {
+  <svg
+    class="miniature"
+    viewBox="-1.1 -1.1 {gate.frame.width + 2}.2 {gate.frame.height + 2}.2"
+    aria-hidden="true"
+  >
+    <Backing frame={gate.frame}/>
+    <FrameWood frame={gate.frame}/>
+    for piece in gate.pieces { <Plank piece={piece} at={home} label=""/> }
+  </svg>
+}
+
 view Backing(frame: Frame) {
   <rect
     class="backing"

@@ -3,6 +3,7 @@ import icons { Icon }
 import widgets/shortcuts
 import widgets/tabs
 import ./bench { Bench }
+import ./gallery { Gallery }
 import ./hands
 import ./hands_on { HandsStage, Heap }
 import ./carver { CarvingBoard, CarvingTools }
@@ -76,6 +77,7 @@ pub view Workshop() {
       >
         <Icon name={icons.redo_2}/>
       </button>
+      <Gallery/>
     </div>
   </header>
   <main class="room">

@@ -91,12 +91,6 @@
 .heap button[aria-pressed="true"] { opacity: 0.3 }
 .heap .cutout { display: block; width: calc(var(--columns) * var(--cell)); height: calc(var(--rows) * var(--cell)); overflow: visible }
 
-.handover { width: min(34rem, calc(100vw - 24px)) }
-.handover[open] { display: flex; flex-direction: column; gap: 12px }
-.handover > * { margin: 0 }
-.handover .heap { --cell: 17px; flex: none }
-.handover input { flex: 1; width: 8rem }
-
 @media (max-width: 860px) {
   .verdict { min-height: 0 }
   .heap { --cell: 17px; flex: none; padding: 14px 10px }
