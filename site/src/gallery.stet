@@ -16,7 +16,9 @@ pub view Gallery() {
     @is_open = false
   }
 
-  <button on.click={@is_open = true}><Icon name={icons.layout_grid}/>"New gate"</button>
+  <button aria-label="New gate" on.click={@is_open = true}>
+    <Icon name={icons.layout_grid}/><span class="wide-only">"New gate"</span>
+  </button>
   if @is_open {
     <dialog.Dialog class="gallery" aria-label="New gate" on.close={@is_open = false}>
       <h2>"Start a new gate"</h2>

@@ -67,31 +67,35 @@ view Post(x: F64, ground: F64) {
   </g>
 }
 
-// The garden that the gate hides until it swings open. It's drawn ten units square, and cropped to
-// fit.
+// The garden that the gate hides until it swings open.
 view Beyond(width: F64, height: F64) {
-  <svg
-    class="beyond"
-    x="-1.2"
-    y="-1"
-    width={width}
-    height={height}
-    viewBox="0 0 10 10"
-    preserveAspectRatio="xMidYMax slice"
-  >
-    <rect fill="#f9ecc4" width="10" height="10"/>
-    <circle fill="#ffd66e" cx="6.6" cy="4.7" r="1.1"/>
-    <path fill="#b5cc86" d="M0 5.2Q2.5 4 5 5.3T10 5V10H0Z"/>
-    <path fill="#88a95c" d="M0 6.4Q4 5.3 10 6.3V10H0Z"/>
-    <path fill="#ddcda6" d="M1 10Q6.5 7.6 5.4 6.6T5.8 5.85Q5.4 6.1 6.6 6.7T9 10Z"/>
-    <path fill="#7a5538" d="M3 6.6l.1 -1.8h.2l.1 1.8z"/>
-    <path fill="#f0b3c0" d="M2.3 5.1a.7 .7 0 0 1 0 -1.3a.95 .95 0 0 1 1.8 0a.7 .7 0 0 1 0 1.3z"/>
-    for i, leaf in leaves key i {
-      (x, y) = (leaf.x * 2.0, 6.3 + leaf.y * 0.7)
-      // The flowers keep off the path, which widens toward the gate.
-      if (x - 5.6).abs() > 0.9 + leaf.y * 0.6 {
-        <circle class="bloom-{i % 3}" cx={x} cy={y} r={0.05 + leaf.y * 0.022}/>
+  <g class="beyond">
+    <rect class="sky" x="-1.3" y="-1" width={width + 0.2} height={height}/>
+    // This is drawn ten units square, and cropped to fit between the posts.
+    <svg
+      x="-1.2"
+      y="-1"
+      width={width}
+      height={height + 0.03}
+      viewBox="0 0 10 10"
+      preserveAspectRatio="xMidYMax slice"
+    >
+      <circle class="sun" cx="6.6" cy="4.7" r="1.1"/>
+      <path class="hill" d="M0 5.2Q2.5 4 5 5.3T10 5V10H0Z"/>
+      <path class="lawn" d="M0 6.4Q4 5.3 10 6.3V10H0Z"/>
+      <path class="gravel" d="M1 10Q6.5 7.6 5.4 6.6T5.8 5.85Q5.4 6.1 6.6 6.7T9 10Z"/>
+      <path class="trunk" d="M3.8 6.6l.1 -1.8h.2l.1 1.8z"/>
+      <path
+        class="blossom"
+        d="M3.1 5.1a.66 .66 0 0 1 0 -1.3a.92 .92 0 0 1 1.8 0a.66 .66 0 0 1 0 1.3z"
+      />
+      for i, leaf in leaves key i {
+        (x, y) = (leaf.x * 2.0, 6.3 + leaf.y * 0.7)
+        // The flowers keep off the path, which widens toward the gate.
+        if (x - 5.6).abs() > 0.9 + leaf.y * 0.6 {
+          <circle class="bloom-{i % 3}" cx={x} cy={y} r={0.05 + leaf.y * 0.022}/>
+        }
       }
-    }
-  </svg>
+    </svg>
+  </g>
 }

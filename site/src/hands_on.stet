@@ -1,24 +1,24 @@
-// The stage and the heap, for sliding pieces by hand with a pointer or the keyboard.
+// The stage, for sliding pieces by hand with a pointer or the keyboard.
+import icons { Icon }
 import page
-import extra/sortable/dragging
 import ./gate { Gate }
 import ./grid { arrow_key }
 import ./hands
 import ./outline
 import ./sliding { home }
-import ./stage { Cutout, Plank, Stage, peg_label }
+import ./stage { Plank, Stage, peg_label }
 import ./viewport { Point }
 
 // `hold` is where on the piece the pointer took hold of it.
 data Grip { piece: Int, pointer: Int, hold: Point }
 
 // The pieces are listed by wood, since the order of the page would give the secret away.
-fn turns_by_wood(gate: Gate) -> List<Int> {
+pub fn turns_by_wood(gate: Gate) -> List<Int> {
   List.filled_by(gate.pieces.size, turn => turn).sorted_by(turn => Int(gate.pieces[turn].wood))
 }
 
 // This takes a place in the window, since a drag from the heap begins outside the stage.
-fn point_under(client_x: F64, client_y: F64) -> Point {
+pub fn point_under(client_x: F64, client_y: F64) -> Point {
   box = page.rect("#stage") else panic("the stage is drawn whenever a piece can be held")
   viewport.point_at(
     hands.bench.gate.frame,
@@ -149,6 +149,13 @@ view InTheAir(shows_order: Bool) {
   piece = hands.bench.gate.pieces[held.piece]
 
   <svg class="stage air" viewBox={viewport.view_box(hands.bench.gate.frame)} aria-hidden="true">
+    <g
+      class="lifted"
+      class.is-lined-up={hands.entrance is not none}
+      transform="translate({held.at.x} {held.at.y})"
+    >
+      <Plank piece={piece} at={home} label={peg_label(piece, held.piece, shows_order)}/>
+    </g>
     if hands.entrance is some(found) {
       <path
         class="landing"
@@ -156,48 +163,12 @@ view InTheAir(shows_order: Bool) {
         d={outline.path(piece.shape.cells, 0.05, 0.14)}
       />
     }
-    <g class="lifted" transform="translate({held.at.x} {held.at.y})">
-      <Plank piece={piece} at={home} label={peg_label(piece, held.piece, shows_order)}/>
-    </g>
   </svg>
 }
 
-pub view Heap(shows_order: Bool) {
-  live gate = hands.bench.gate
-  live loose = turns_by_wood(@gate).filter(turn => hands.bench.layout[turn] is none)
-  live drag = dragging.drag<Int>(
-    on.lift: hands.carry(value, pointer_point()),
-    on.follow: if hands.carried is some(held) { hands.carry(held.piece, pointer_point()) },
-    on.drop: hands.let_go(),
-    on.cancel: hands.put_back(),
-  )
-
-  fn pointer_point() -> Point { point_under(@drag.pointer.x, @drag.pointer.y) }
-
-  fn toggle(piece: Int) {
-    if hands.carried?.piece == piece { return hands.put_back() }
-    hands.pick_up(piece)
-    Window.focus("stage")
-  }
-
-  <section class="panel">
-    <h2>"The heap" <small>{@loose.size.with_noun("piece", "pieces")}</small></h2>
-    <div class="heap">
-      if @loose.is_empty() { <p>"Pieces land here once they're clear of the frame."</p> }
-      for turn in @loose {
-        piece = @gate.pieces[turn]
-        <button
-          id="heap-{piece.wood.name}"
-          class="plain"
-          data-wood={piece.wood.name}
-          aria-label="Pick up {piece.wood.label}"
-          aria-pressed={hands.carried?.piece == turn}
-          on.pointerdown={@drag.begin(turn, event.handle, on_handle: true)}
-          on.click={toggle(turn)}
-        >
-          <Cutout piece={piece} label={peg_label(piece, turn, shows_order)}/>
-        </button>
-      }
-    </div>
-  </section>
+pub view HandsTray(progress: Str, on.restart) {
+  <div class="tray">
+    <button on.click={on.restart()}><Icon name={icons.rotate_ccw}/>"Start over"</button>
+    <p class="hint" role="status">{hands.remark else progress}</p>
+  </div>
 }

@@ -45,6 +45,8 @@ pub view MendList() {
         <p>
           "No fix of just one cell was found. Watch what goes wrong, and carve a hook to stop it."
         </p>
+      } else {
+        <p class="muted">"Changing one cell will force your order:"</p>
       }
       for i, mend in found key i {
         <button class="plain" on.click={design.replace_with(mend.gate)}>
@@ -59,12 +61,13 @@ pub view MendList() {
   </section>
 }
 
-// These go on the carving board.
+// These go on the carving board. The keyboard reaches the same fixes through the list.
 pub view MendMarks() {
   if not @is_asked { return }
   for i, mend in @offered else [] key i {
     <g
       class="mend-mark"
+      role="presentation"
       on.pointerdown={event.stop_propagation()}
       on.click={design.replace_with(mend.gate)}
       transform="translate({F64(mend.cell.x) + 0.5} {F64(mend.cell.y) + 0.5})"

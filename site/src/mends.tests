@@ -8,10 +8,10 @@ test "a fix is marked on its cell, and one click makes the gate sound" {
   tab = open_workshop("cba", knot.replace(".baaa#", "#baaa#"))
   tab.click("Find a fix")
   wait(1s)
-  expect tab.texts(css(".mends button:first-child > *"))
+  expect tab.texts(css(".mends button:first-of-type > *"))
     == ["A", "Open the frame here", "11 slides"]
   expect tab.attribute(css(".mend-mark", text: "A"), "transform") == "translate(-0.5 2.5)"
-  tab.click(css(".mends button:first-child"))
+  tab.click(css(".mends button:first-of-type"))
   wait(1s)
   expect saved_code(tab) == code_of("cba", knot) and verdict(tab)[0] == "The order is forced"
   expect tab.count(css(".mends, .mend-mark")) == 0

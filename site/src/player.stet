@@ -1,6 +1,7 @@
 // Plays a replay on the stage, one cell at a time.
 import icons { Icon }
 import page
+import ./grid { Cell }
 import ./replay { Replay, Slide }
 import ./search { queue_jumper }
 import ./stage { Plank, Stage, peg_label }
@@ -91,7 +92,13 @@ pub view PlayerStage() {
 
   shown = @replay else return
 
-  <Stage gate={shown.gate} class="playing" role="img" aria-label="The gate, as its pieces slide">
+  <Stage
+    gate={shown.gate}
+    keep_in_view={escaped_cells(shown)}
+    class="playing"
+    role="img"
+    aria-label="The gate, as its pieces slide"
+  >
     <g key={@jumps}>
       for turn, piece in shown.gate.pieces {
         <Plank
@@ -105,6 +112,14 @@ pub view PlayerStage() {
       }
     </g>
   </Stage>
+}
+
+// The cells where a shortcut's piece ends up, which is the point of watching it.
+fn escaped_cells(shown: Replay) -> List<Cell> {
+  last = shown.pushes.size
+  piece = queue_jumper(shown.layouts[max(last - 1, 0)], shown.end()) else return []
+  at = shown.place_of(piece, last)
+  shown.gate.pieces[piece].shape.cells.map(cell => Cell { x: cell.x + at.x, y: cell.y + at.y })
 }
 
 pub view PlayerControls() {

@@ -1,4 +1,4 @@
-import test_tabs { css, wait }
+import test_tabs { css, open_tab, wait }
 import ./drawn { corridor, knot }
 import ./visitor { drawn_at, hint, open_workshop }
 
@@ -70,4 +70,12 @@ test "a sound gate is played until it's empty, and no piece is blamed" {
   expect tab.texts(css(".slides .badge")) == ["Cherry out", "Birch out", "Ash out"]
   wait(20s)
   expect tab.count(css("#stage .is-out")) == 3 and tab.count(css(".is-culprit")) == 0
+}
+
+test "the piece that escapes is in view" {
+  tab = open_tab("/")
+  wait(1s)
+  tab.click("Show me")
+  wait(15s)
+  expect tab.bounding_box(css(".is-culprit")).y > tab.bounding_box(css("#stage")).y
 }

@@ -1,16 +1,20 @@
 // The friend's screen: an empty frame, and a heap of parts to fit back into it.
 import icons { Icon }
-import ./advice { Advice, advise }
+import ./advice { Advice, advise, rebuilding_progress }
 import ./bench { Bench }
 import ./gate { Gate }
 import ./hands
-import ./hands_on { HandsStage, Heap }
+import ./hands_on { HandsStage, HandsTray }
+import ./heap { Heap }
 import ./inspection
 import ./link
 import ./player { PlayerControls, PlayerStage }
 import ./replay { Replay }
 import ./search { Verdict }
 import ./sliding { count_out }
+import ./stage { Miniature }
+
+const instructions = "Slide each piece in through an opening, until only the flowers show. The order matters, and pieces may have to step aside."
 
 pub view Rebuild(token: Str) {
   <header class="masthead">
@@ -18,7 +22,9 @@ pub view Rebuild(token: Str) {
       <h1>"Rebuild the Puzzle Gate"</h1>
       <p>"Someone has carved this for you, and taken it apart."</p>
     </hgroup>
-    <a class="button" href="./"><Icon name={icons.pencil_ruler}/>"Carve your own"</a>
+    <a class="button" href="./" aria-label="Carve your own">
+      <Icon name={icons.pencil_ruler}/><span class="wide-only">"Carve your own"</span>
+    </a>
   </header>
   if link.gate_in(token) is some(gate) {
     <Puzzle key={token} gate={gate}/>
@@ -40,18 +46,13 @@ view Puzzle(gate: Gate) {
   live is_done = hands.bench.gate == gate and hands.bench.is_whole() and hands.shown == hands.bench
 
   task set_up {
-    start_over()
+    hands.start(Bench.heaped(gate))
     @verdict = (await inspection.examine_aside(gate, inspection.deep_limit)).verdict
   }
 
   task forget_advice {
-    restart on count_out(hands.bench.layout)
+    restart on count_out(hands.bench.layout), hands.starts, @is_done
 
-    @advice = none
-  }
-
-  fn start_over() {
-    hands.start(Bench.heaped(gate))
     @advice = none
   }
 
@@ -69,66 +70,61 @@ view Puzzle(gate: Gate) {
         <PlayerControls/>
       } else {
         <div class="scene" class.is-open={@is_done} inert={@is_done}>
-          <HandsStage shows_order={false} hinted={if @is_done { none } else { @advice?.piece }}/>
+          <HandsStage shows_order={false} hinted={@advice?.piece}/>
         </div>
-        <div class="tray">
-          <button on.click={start_over()}><Icon name={icons.rotate_ccw}/>"Start over"</button>
-          <p class="hint" role="status">{hands.remark else progress(hands.bench)}</p>
-        </div>
+        <HandsTray
+          progress={rebuilding_progress(hands.bench)}
+          on.restart={hands.start(Bench.heaped(gate))}
+        />
       }
     </div>
     <aside class="notes heap-first">
       <section class="verdict" aria-live="polite">
-        if @is_done {
-          <h2><Icon name={icons.flower_2} class="is-forced"/>"The gate is whole"</h2>
-          <p>
-            "Every piece is home, and the way into the garden is open. Now carve one to send back."
-          </p>
-        } else if @is_watching {
-          <h2><Icon name={icons.eye}/>"How it goes together"</h2>
-          <p>"Your own try is kept just as you left it."</p>
-          <div class="row">
-            <button class="primary" autofocus on.click={@is_watching = false}>
-              "Back to my try"
-            </button>
-          </div>
+        if @is_watching {
+          <Watching on.leave={@is_watching = false}/>
+        } else if @is_done {
+          <Congratulations/>
         } else {
-          <h2><Icon name={icons.puzzle}/>"Fit it back together"</h2>
-          <p>{@advice?.text else instructions}</p>
-          if @verdict is some(:forced(solution)) {
-            <div class="row">
-              <button on.click={@advice = advise(hands.bench)}>
-                <Icon name={icons.lightbulb}/>"Hint"
-              </button>
-              <button on.click={watch(solution)}><Icon name={icons.play}/>"Show me how"</button>
-            </div>
-          } else if @verdict is not none {
-            <p class="warning">
-              "The search couldn't show that this gate is sound, so it may not go together."
-            </p>
-          }
+          <Help
+            text={@advice?.text else instructions}
+            verdict={@verdict}
+            on.hint={@advice = advise(hands.bench)}
+            on.watch={watch(value)}
+          />
         }
       </section>
-      if not @is_done and not @is_watching { <Heap shows_order={false}/> }
+      if @is_done {
+        <Miniature gate={gate}/>
+      } else if not @is_watching {
+        <Heap shows_order={false}/>
+      }
     </aside>
   </main>
 }
 
-const instructions = "Slide each piece in through an opening, until only the flowers show. The order matters, and pieces may have to step aside."
-
-fn progress(bench: Bench) -> Text {
-  (left, all) = (count_out(bench.layout), bench.layout.size)
-  if left == all {
-    return "Drag a piece from the heap, and line it up with an opening."
+view Help(text: Str, verdict: Verdict?, on.hint, on.watch: Replay) {
+  <h2><Icon name={icons.puzzle}/>"Fit it back together"</h2>
+  <p>{text}</p>
+  if verdict is some(:forced(solution)) {
+    <div class="row">
+      <button on.click={on.hint()}><Icon name={icons.lightbulb}/>"Hint"</button>
+      <button on.click={on.watch(solution)}><Icon name={icons.play}/>"Show me how"</button>
+    </div>
+  } else if verdict is not none {
+    <p class="warning">
+      "The search couldn't show that this gate is sound, so it may not go together."
+    </p>
   }
+}
 
-  if left > 0 {
-    return "{all - left} of {all} in. Drag a piece in the gate to slide it."
-  }
+view Watching(on.leave) {
+  <h2><Icon name={icons.eye}/>"How it goes together"</h2>
+  <p>"Your own try is kept just as you left it."</p>
+  <div class="row"><button class="primary" on.click={on.leave()}>"Back to my try"</button></div>
+}
 
-  if bench.is_whole() {
-    "All {all} are home."
-  } else {
-    "All {all} are in. Slide them home, until only the flowers show."
-  }
+view Congratulations() {
+  <h2><Icon name={icons.flower_2} class="is-forced"/>"The gate is whole"</h2>
+  <p>"Every piece is home, and the way into the garden is open."</p>
+  <div class="row"><a class="button primary" href="./">"Carve one to send back"</a></div>
 }

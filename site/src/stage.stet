@@ -8,8 +8,8 @@ import ./sliding { home }
 import ./viewport
 
 // The gate in its garden, with no pieces. Those, and anything else on the grid, are its children.
-pub view Stage(gate: Gate, children: view(), ...svg) {
-  <svg id="stage" class="stage" viewBox={viewport.view_box(gate.frame)} ...>
+pub view Stage(gate: Gate, keep_in_view: [Cell] = [], children: view(), ...svg) {
+  <svg id="stage" class="stage" viewBox={viewport.view_box(gate.frame, also: keep_in_view)} ...>
     <Garden frame={gate.frame}/>
     <g class="swinging">
       <Backing frame={gate.frame}/>

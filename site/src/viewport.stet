@@ -21,8 +21,18 @@ pub fn Point.nearest_offset(self) -> Offset {
 // The room around the gate's inside, in cells, which has the frame and whatever slides out of it.
 const margin = 2.75
 
-pub fn view_box(frame: Frame) -> Text {
-  "{-margin} {-margin} {F64(frame.width) + 2.0 * margin} {F64(frame.height) + 2.0 * margin}"
+// The view is widened, if need be, to take in the cells of `also`.
+pub fn view_box(frame: Frame, also: [Cell] = []) -> Text {
+  var left = -margin
+  var top = -margin
+  var right = F64(frame.width) + margin
+  var bottom = F64(frame.height) + margin
+  for cell in also {
+    (left, right) = (min(left, F64(cell.x) - 0.5), max(right, F64(cell.x) + 1.5))
+    (top, bottom) = (min(top, F64(cell.y) - 0.5), max(bottom, F64(cell.y) + 1.5))
+  }
+
+  "{left} {top} {right - left} {bottom - top}"
 }
 
 // x and y are pixels from the corner of a stage of this size. The browser centers the view box in

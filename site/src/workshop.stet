@@ -2,10 +2,12 @@
 import icons { Icon }
 import widgets/shortcuts
 import widgets/tabs
+import ./advice { dismantling_progress }
 import ./bench { Bench }
 import ./gallery { Gallery }
 import ./hands
-import ./hands_on { HandsStage, Heap }
+import ./hands_on { HandsStage, HandsTray }
+import ./heap { Heap }
 import ./carver { CarvingBoard, CarvingTools }
 import ./design
 import ./inspection
@@ -53,6 +55,62 @@ pub view Workshop() {
     Window.scroll_into_view("easel")
   }
 
+  <Masthead/>
+  <main class="room">
+    <div id="easel" class="easel">
+      <tabs.Tabs
+        id="mode"
+        class="modes"
+        aria-label="Mode"
+        items={Mode.all}
+        selected={@mode}
+        disabled={if inspection.demonstration is none { [Int(Mode.watch)] } else { [] }}
+        on.select={switch_to(value)}
+      >
+        view label(choice) { {choice.label} }
+      </tabs.Tabs>
+      <tabs.Panel id="mode" class="easel-face">
+        match @mode {
+          :carve => {
+            <div class="scene"><CarvingBoard/></div>
+            <CarvingTools/>
+          }
+          :watch => {
+            <div class="scene"><PlayerStage/></div>
+            <PlayerControls/>
+          }
+          :handle => {
+            <div class="scene"><HandsStage shows_order={true}/></div>
+            <HandsTray
+              progress={dismantling_progress(hands.bench)}
+              on.restart={switch_to(:handle)}
+            />
+          }
+        }
+      </tabs.Panel>
+    </div>
+    <aside class="notes">
+      <VerdictCard
+        on.watch={switch_to(:watch)}
+        on.mend={
+          @mode = :carve
+          mends.ask()
+        }
+      />
+      match @mode {
+        :carve => {
+          <MendList/>
+          <OrderList/>
+          <SizeControls/>
+        }
+        :watch => <MoveList/>
+        :handle => <Heap shows_order={true}/>
+      }
+    </aside>
+  </main>
+}
+
+view Masthead() {
   <header class="masthead">
     <hgroup>
       <h1>"Cut a Puzzle Gate"</h1>
@@ -80,68 +138,4 @@ pub view Workshop() {
       <Gallery/>
     </div>
   </header>
-  <main class="room">
-    <div id="easel" class="easel">
-      <tabs.Tabs
-        id="mode"
-        class="modes"
-        aria-label="Mode"
-        items={Mode.all}
-        selected={@mode}
-        disabled={if inspection.demonstration is none { [Int(Mode.watch)] } else { [] }}
-        on.select={switch_to(value)}
-      >
-        view label(choice) { {choice.label} }
-      </tabs.Tabs>
-      <tabs.Panel id="mode" class="easel-face">
-        match @mode {
-          :carve => {
-            <div class="scene"><CarvingBoard/></div>
-            <CarvingTools/>
-          }
-          :watch => {
-            <div class="scene"><PlayerStage/></div>
-            <PlayerControls/>
-          }
-          :handle => {
-            <div class="scene"><HandsStage shows_order={true}/></div>
-            <div class="tray">
-              <button on.click={switch_to(:handle)}>
-                <Icon name={icons.rotate_ccw}/>"Start over"
-              </button>
-              <p class="hint" role="status">{hands.remark else progress(hands.bench)}</p>
-            </div>
-          }
-        }
-      </tabs.Panel>
-    </div>
-    <aside class="notes">
-      <VerdictCard
-        on.watch={switch_to(:watch)}
-        on.mend={
-          @mode = :carve
-          mends.ask()
-        }
-      />
-      match @mode {
-        :carve => {
-          <MendList/>
-          <OrderList/>
-          <SizeControls/>
-        }
-        :watch => <MoveList/>
-        :handle => <Heap shows_order={true}/>
-      }
-    </aside>
-  </main>
-}
-
-fn progress(bench: Bench) -> Text {
-  pieces = bench.gate.pieces
-  due = bench.layout.find_where(place => place is not none) else return "The frame is empty."
-  if bench.layout.find_last_where(place => place is none) is some(early) and early > due {
-    return "{pieces[early].wood.label} is out, and {pieces[due].wood.label} is still in."
-  }
-
-  "Drag a piece to slide it. By your order, {pieces[due].wood.label} leaves next."
 }

@@ -11,5 +11,4 @@
 .gallery li { margin: 0 }
 .gallery li button { display: grid; justify-items: center; align-content: start; width: 100%; height: 100%; padding: 12px 8px; border: 1px solid var(--rule); border-radius: 12px; background: var(--paper); text-align: center }
 .gallery li button:hover { border-color: var(--primary) }
-.miniature { width: 100%; height: 104px; margin-bottom: 8px }
-.miniature .hinge { display: none }
+.gallery .miniature { width: 100%; height: 104px; margin-bottom: 8px }

@@ -65,19 +65,26 @@
 .handling .plank.is-active { cursor: grabbing }
 .handling .plank:focus-visible .bevel { stroke-opacity: 1; stroke-width: 0.09 }
 
-.hinted { fill: var(--wood); fill-opacity: 0.3; stroke: var(--wood); stroke-width: 0.08; stroke-dasharray: 0.18 0.12; pointer-events: none }
+.hinted { fill: var(--wood); fill-opacity: 0.4; stroke: color-mix(in srgb, var(--wood) 55%, #fff); stroke-width: 0.08; stroke-dasharray: 0.18 0.12; pointer-events: none }
 
 .air { z-index: 2; overflow: visible; pointer-events: none }
-.lifted { opacity: 0.88 }
+.lifted { opacity: 0.85 }
+.lifted .plank { transform-box: fill-box; transform-origin: center; rotate: -5deg; transition: rotate 0.12s }
+.lifted.is-lined-up .plank { rotate: 0deg }
 .lifted .shadow { translate: 0.12px 0.22px }
 .landing { fill: #c9ffb040; stroke: #d8ffc4; stroke-width: 0.07; stroke-dasharray: 0.18 0.12 }
 
 /* A rebuilt gate swings open on its hinges. */
 .hinge { fill: #39423e }
+.miniature .hinge { display: none }
 .swinging { transform-origin: -1.1px 0; transition: transform 0.4s }
 .is-open .swinging { transform: scaleX(0.24) skewY(3deg); transition: transform 1.8s 0.9s ease-in-out }
 .beyond { opacity: 0 }
 .is-open .beyond { opacity: 1; transition: opacity 0.5s 0.6s }
+.sun { fill: light-dark(#ffd66e, #f4efd8) }
+.hill { fill: light-dark(#b5cc86, #3f5a44) }
+.trunk { fill: #7a5538 }
+.blossom { fill: light-dark(#f0b3c0, #a97a8e) }
 .bloom-0 { fill: #fff8ee }
 .bloom-1 { fill: #e8738c }
 .bloom-2 { fill: #f6c945 }

@@ -32,6 +32,8 @@ body { background: var(--paper) }
 .easel-face { display: flex; flex: 1; flex-direction: column; min-height: 0; margin: 0; padding: 0 }
 .scene { position: relative; flex: 1; min-height: 0 }
 
+.easel > .scene > #stage { border-radius: 15px 15px 0 0 }
+
 /* The strip under the scene, which has the controls for whatever is going on there. */
 .tray { display: flex; align-items: center; gap: 8px 16px; min-height: 64px; padding: 10px 14px }
 .tray > * { flex: none }
@@ -56,9 +58,11 @@ body { background: var(--paper) }
 
 @media (max-width: 860px) {
   .page { display: block; height: auto; padding: 12px 12px 28px }
-  .masthead { margin-bottom: 10px }
-  .masthead h1 { font-size: 1.45rem }
-  .masthead p { font-size: 0.875rem }
+  .masthead { gap: 2px 8px; margin-bottom: 10px }
+  .masthead hgroup { display: contents }
+  .masthead h1 { font-size: 1.4rem }
+  .masthead p { order: 1; width: 100%; font-size: 0.875rem }
+  .masthead .row { --gap: 2px }
   .room { grid-template-columns: minmax(0, 1fr); gap: 12px }
   .scene { flex: none; height: min(90vw, 60dvh); min-height: 260px }
   .tray { flex-wrap: wrap; justify-content: center }

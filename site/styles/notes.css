@@ -5,7 +5,7 @@
 .notes h2 small { margin-inline-start: auto; color: var(--muted-foreground); font: 0.8rem var(--font-sans) }
 
 .verdict {
-  --tone: var(--muted-foreground);
+  --tone: light-dark(#5a5140, #cfc8b8);
   display: flex;
   flex: none;
   flex-direction: column;
@@ -24,6 +24,8 @@
 .verdict h2 { color: var(--tone); font-size: 1.4rem }
 .verdict p { margin: 0 }
 .verdict > .row { --gap: 8px; margin-top: auto }
+
+.notes > .miniature { min-height: 0; max-height: 340px; padding: 12px }
 
 .panel { display: flex; flex: 1; flex-direction: column; gap: 8px; min-height: 120px }
 .panel > h2 { padding-inline: 4px }
@@ -66,7 +68,7 @@
 
 /* The pieces lie askew on a trestle, all at one scale so that their sizes can be compared. */
 .heap {
-  --cell: 27px;
+  --cell: 33px;
   display: flex;
   flex: 1;
   flex-wrap: wrap;
@@ -77,7 +79,7 @@
   padding: 20px 14px;
   overflow: hidden auto;
   border-radius: 16px;
-  background: repeating-linear-gradient(#0000 0 62px, #0002 62px 64px), light-dark(#46564a, #2b342d);
+  background: repeating-linear-gradient(#0000 0 62px, #0002 62px 64px), light-dark(#2f4136, #232c26);
   box-shadow: inset 0 2px 12px #0005;
 }
 
@@ -93,7 +95,7 @@
 
 @media (max-width: 860px) {
   .verdict { min-height: 0 }
-  .heap { --cell: 17px; flex: none; padding: 14px 10px }
+  .heap { --cell: 20px; flex: none; padding: 14px 10px }
   .slides { max-height: 50dvh }
 
   /* A friend drags from the heap to the gate, so both have to be on the screen. */
