@@ -45,6 +45,7 @@ pub view CarvingBoard() {
   // The pointer that's making the stroke, or none if it's the keyboard.
   var pointer: Int? = none
   var cursor = Cell { x: 0, y: 0 }
+  var is_off_gate = false
   live shown = @stroke?.gate else design.gate
 
   // A stroke began from the gate as it was, so it can't outlive an undo or another tab's change.
@@ -67,6 +68,7 @@ pub view CarvingBoard() {
 
   fn move_to(cell: Cell) {
     @cursor = on_gate(cell)
+    @is_off_gate = @cursor != cell
     if edit @stroke is some(current) { current.drag_to(cell) }
     if @stroke?.splits is some(wood) {
       refuse_to_split(wood)
@@ -118,6 +120,7 @@ pub view CarvingBoard() {
     }
     <rect
       class="cursor"
+      class.is-astray={@is_off_gate}
       class.is-down={@stroke is not none}
       x={@cursor.x}
       y={@cursor.y}

@@ -57,6 +57,14 @@ test "a ninth piece is refused" {
   expect hint(tab) == "All 8 woods are in use. Grow a piece, or remove one."
 }
 
+test "the cursor only shows over the gate, and a click in the hedge does nothing" {
+  tab = open_workshop("abc", picture)
+  point_at_cell(tab, 4, 1)
+  expect tab.is_visible(css(".cursor"))
+  drag_along(tab, [(5, 1)])
+  expect not tab.is_visible(css(".cursor")) and tab.is_disabled("Undo")
+}
+
 test "the keyboard carves too" {
   tab = open_workshop("abc", picture)
   tab.focus("Carving board")

@@ -21,6 +21,8 @@ test "a dragged piece shoves its neighbor, stops at the frame, and leaves the de
   drag_along(tab, [(3, 0), (-2, 0)])
   expect (drawn_at(tab, "ash"), drawn_at(tab, "birch")) == ("-2 0", "-2 0")
   expect saved_code(tab) == code_of("ab", corridor)
+  tab.click("Slide by hand")
+  expect drawn_at(tab, "ash") == "-2 0"
   tab.click("Start over")
   expect (drawn_at(tab, "ash"), drawn_at(tab, "birch")) == ("0 0", "0 0")
 }

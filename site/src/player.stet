@@ -72,7 +72,9 @@ fn step_back() {
 }
 
 fn step_forward() {
-  @goal = @slides.first_where(slide => slide.to > @step)?.to else @last_step
+  // Quick presses add up, but one while it's playing to the end stops it after this slide.
+  from = if @goal == @last_step { @step } else { max(@step, @goal) }
+  @goal = @slides.first_where(slide => slide.to > from)?.to else @last_step
 }
 
 // A task of the stage's own, so that it stops when the stage goes.

@@ -34,6 +34,14 @@ test "a replay can be paused, and stepped through both ways" {
   expect (drawn_at(tab, "ash"), drawn_at(tab, "birch")) == ("0 1", "0 0")
 }
 
+test "two quick presses step two slides" {
+  tab = open_workshop("cba", knot)
+  tab.click("Show me")
+  for button in ["Pause", "Next slide", "Next slide"] { tab.click(button) }
+  wait(5s)
+  expect hint(tab) == "Slide 2 of 11: Ash up 1."
+}
+
 test "picking a slide plays just that one" {
   tab = open_workshop("cba", knot)
   tab.click("Watch")

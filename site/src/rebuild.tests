@@ -20,6 +20,11 @@ fn open_heap(order: Str, picture: Str) -> BrowserTab {
   tab
 }
 
+fn slide(tab: BrowserTab, wood: Str, keys: [Str]) {
+  for key in keys { tab.press_in("Slide {wood}", key) }
+  wait(1s)
+}
+
 test "the copied link gives a friend the heap, and no sign of the order" {
   maker = open_workshop("cba", knot)
   maker.click("Hand it to a friend")
@@ -49,6 +54,24 @@ test "the gate is only whole once every piece is home" {
   expect verdict(tab)[0] == "The gate is whole" and tab.count(css(".is-open")) == 1
   tab.click("Start over")
   expect tab.count(css(".heap button")) == 3 and tab.count(css(".is-open")) == 0
+}
+
+test "a friend rebuilds the knot, with pieces stepping aside for each other" {
+  tab = open_heap("cba", knot)
+  drop_at(tab, "Ash", -1.5, 2.0)
+  slide(tab, "Ash", ["right", "right", "up", "right", "right"])
+  drop_at(tab, "Birch", -0.5, 2.0)
+  slide(tab, "Birch", ["right", "right"])
+  drop_at(tab, "Cherry", -1.5, 2.0)
+  slide(tab, "Cherry", ["right"])
+  slide(tab, "Birch", ["down"])
+  slide(tab, "Cherry", ["right", "up"])
+  slide(tab, "Ash", ["left"])
+  slide(tab, "Birch", ["left"])
+  slide(tab, "Ash", ["down"])
+  expect verdict(tab)[0] == "Fit it back together"
+  slide(tab, "Cherry", ["right"])
+  expect verdict(tab)[0] == "The gate is whole"
 }
 
 test "trying a heap leaves the maker's own gate as it was" {

@@ -4,16 +4,16 @@ import widgets/shortcuts
 import widgets/tabs
 import ./advice { dismantling_progress }
 import ./bench { Bench }
+import ./carver { CarvingBoard, CarvingTools }
+import ./design
 import ./gallery { Gallery }
 import ./hands
 import ./hands_on { HandsStage, HandsTray }
 import ./heap { Heap }
-import ./carver { CarvingBoard, CarvingTools }
-import ./design
 import ./inspection
-import ./player { MoveList, PlayerControls, PlayerStage }
 import ./mends { MendList }
 import ./order_list { OrderList, SizeControls }
+import ./player { MoveList, PlayerControls, PlayerStage }
 import ./verdict_card { VerdictCard }
 
 table Mode | label: Str {
@@ -65,7 +65,7 @@ pub view Workshop() {
         items={Mode.all}
         selected={@mode}
         disabled={if inspection.demonstration is none { [Int(Mode.watch)] } else { [] }}
-        on.select={switch_to(value)}
+        on.select={if value != @mode { switch_to(value) }}
       >
         view label(choice) { {choice.label} }
       </tabs.Tabs>
@@ -93,7 +93,7 @@ pub view Workshop() {
       <VerdictCard
         on.watch={switch_to(:watch)}
         on.mend={
-          @mode = :carve
+          switch_to(:carve)
           mends.ask()
         }
       />

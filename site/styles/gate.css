@@ -47,7 +47,7 @@
 .cursor { display: none; fill: #fff2; stroke: #fff; stroke-width: 0.05; pointer-events: none }
 .cursor.is-down { fill: #fff5; stroke-width: 0.09 }
 .carving:focus-visible .cursor { display: block }
-@media (hover: hover) { .carving:hover .cursor { display: block } }
+@media (hover: hover) { .carving:hover .cursor:not(.is-astray) { display: block } }
 .held-back { fill: none; stroke: #fff; stroke-width: 0.1; stroke-linecap: round; filter: drop-shadow(0 0 0.04px #900) }
 
 /* A piece glides to the next cell in the time that's left before its next step. */
