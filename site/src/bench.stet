@@ -1,7 +1,7 @@
 // A gate in someone's hands. Whatever they do to it, nothing ever passes through anything.
 import ./gate { Gate }
 import ./grid { Cell, Direction, max_side, ways_toward }
-import ./physics { Layout, Offset, is_held, is_possible, is_step, share_a_cell, sharing_is_mutual }
+import ./physics { Layout, Offset, is_held, is_possible, is_step, share_a_cell }
 import ./sliding { Push, assembled, hits_frame, home, is_clear, overlap, pushed, shifted }
 
 pub type Bench {
@@ -29,6 +29,7 @@ pub fn Bench.heaped(gate: Gate) -> Bench {
 // Returns none if nothing can move.
 pub fn Bench.after(self, push: Push) -> Bench? {
   claim if result is some(next) { next.gate == @gate and is_step(@gate, @layout, next.layout) }
+  claim result?.layout == pushed(@gate, @layout, push)
 
   layout = try pushed(@gate, @layout, push)
   places = List.filled_by(layout.size, piece => {
@@ -82,10 +83,6 @@ fn Bench.set_down(self, piece: Int, start: Offset) -> Bench? {
   prove every other, place in @layout {
     if place is some(at) {
       not share_a_cell(@gate.pieces[other].shape, shape, at.x - start.x, at.y - start.y)
-    }
-  } by {
-    if place is some(at) {
-      sharing_is_mutual(@gate.pieces[other].shape, shape, at, start)
     }
   }
 

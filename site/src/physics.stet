@@ -135,6 +135,7 @@ pub spec fn frees_at_most(gate: Gate, most: Int) -> Bool {
   }
 }
 
+// A check on the definitions above: a slide can't make a possible layout an impossible one.
 pub proof fn slides_pass_through_nothing(
   gate: Gate,
   before: Layout,
@@ -143,9 +144,4 @@ pub proof fn slides_pass_through_nothing(
 ) {
   require is_possible(gate, before) and is_slide(gate, before, way, after)
   claim is_possible(gate, after)
-}
-
-pub proof fn sharing_is_mutual(a: Shape, b: Shape, a_at: Offset, b_at: Offset) {
-  claim share_a_cell(a, b, a_at.x - b_at.x, a_at.y - b_at.y)
-    == share_a_cell(b, a, b_at.x - a_at.x, b_at.y - a_at.y)
 }

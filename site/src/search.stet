@@ -3,7 +3,6 @@ import ./gate { Gate }
 import ./grid { Direction }
 import ./physics {
   Layout, Offset, frees_at_most, is_possible, is_run, is_slide, jumps_queue, keeps_order,
-  slides_pass_through_nothing,
 }
 import ./replay { Replay }
 import ./sliding { Push, assembled, count_out, is_push, pushed }
@@ -77,7 +76,6 @@ pub fn examine(gate: Gate, limit: Int) -> Finding {
   start = assembled(gate)
   seen[start] = none
   while next < seen.size {
-    invariant 0 <= furthest <= next <= seen.size and furthest < seen.size and seen.has(start)
     invariant next == 0 or next < seen.size or seen.size <= limit
     invariant every i in 0..next { is_explored(gate, seen, seen.key_at(i)) }
     invariant every i in 0..next {
@@ -116,12 +114,8 @@ fn explore(gate: Gate, edit seen: Seen, parent: Int) -> Arrival? {
 
   for piece in 0..gate.pieces.size {
     invariant has_grown(old seen, seen)
-    invariant every push: Push {
-      if 0 <= push.piece < piece { is_tried(gate, seen, seen.key_at(parent), push) }
-    }
 
     for at, way in Direction.all {
-      invariant has_grown(old seen, seen)
       invariant every push: Push {
         if 0 <= push.piece < piece or (push.piece == piece and Int(push.way) < at) {
           is_tried(gate, seen, seen.key_at(parent), push)

@@ -61,6 +61,7 @@ proof fn slide_is_seen(
   decreases before.size - done
 
   if done == before.size {
+    // Every piece is where it belongs, so this is the layout that was wanted.
     prove before == after
   } else if before[done] == after[done] {
     slide_is_seen(gate, seen, before, way, after, done + 1)
@@ -68,6 +69,7 @@ proof fn slide_is_seen(
     push = Push { piece: done, way }
     prove is_tried(gate, seen, before, push) and is_push(gate, before, push, after)
     if pushed(gate, before, push) is some(middle) {
+      // The search made this push, and what's left of the group is a smaller slide.
       rest_can_follow(gate, before, way, middle, after)
       slide_is_seen(gate, seen, middle, way, after, done + 1)
     }
@@ -106,7 +108,6 @@ proof fn run_is_seen(gate: Gate, seen: Seen, run: List<Layout>, steps: Int) {
     } by {
       slide_is_seen(gate, seen, before, way, after, 0)
       slide_is_in_turn(gate, seen, before, way, after)
-      slides_pass_through_nothing(gate, before, way, after)
     }
   }
 }
@@ -118,7 +119,6 @@ proof fn nothing_is_missed(gate: Gate, seen: Seen, start: Layout, most_out: Int)
   require every i in 0..seen.size { count_out(seen.key_at(i)) <= most_out }
   claim keeps_order(gate) and frees_at_most(gate, most_out)
 
-  prove is_finished(gate, seen)
   prove every run: List<Layout> {
     if is_run(gate, run) {
       every i in 0..run.size {
@@ -126,7 +126,6 @@ proof fn nothing_is_missed(gate: Gate, seen: Seen, start: Layout, most_out: Int)
       }
     }
   } by {
-    prove run[0] == start
     prove every i in 0..run.size {
       seen.has(run[i]) and (i == 0 or not jumps_queue(run[i - 1], run[i]))
     } by {

@@ -88,7 +88,6 @@ fn moving_group(gate: Gate, layout: [Offset?], push: Push) -> List<Bool>? {
   var group = List.filled(layout.size, false), unchecked: List<Int> = [push.piece]
   group[push.piece] = true
   while unchecked.pop() is some(mover) {
-    invariant is_needed(gate, layout, push, group) and group[push.piece]
     invariant every i in unchecked { 0 <= i < group.size and group[i] }
     invariant every i in 0..group.size {
       if group[i] {
