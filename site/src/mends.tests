@@ -31,6 +31,13 @@ test "fixes for one gate are never offered for the next" {
   tab.click("Taller")
   wait(1s)
   expect tab.count(css(".mends, .mend-mark")) == 0
+  tab.click("Undo")
+  wait(1s)
+  expect tab.count(css(".mend-mark")) > 0
+  tab.click("Remove Ash")
+  wait(1s)
+  tab.click("Find a fix")
+  expect tab.count(css(".mends button, .mend-mark")) == 0
 }
 
 test "it says so if there's no fix" {

@@ -9,6 +9,7 @@ test "a shortcut is played out, and its slides are listed" {
   tab.click("Show me")
   expect tab.texts(css(".slides .move")) == ["Ash down 1", "Birch right 3"]
   expect tab.texts(css(".slides .badge")) == ["Birch out"]
+  expect tab.attribute(css("#slide-1 .swatch"), "style") == "rotate: 90deg;"
   expect (drawn_at(tab, "ash"), drawn_at(tab, "birch")) == ("0 0", "0 0")
   wait(5s)
   expect (drawn_at(tab, "ash"), drawn_at(tab, "birch")) == ("0 1", "3 0")

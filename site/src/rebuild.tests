@@ -36,6 +36,9 @@ test "the copied link gives a friend the heap, and no sign of the order" {
   expect friend.texts(css(".heap button")) == ["A", "B", "C"]
   expect friend.count(css("#stage .plank:not(.is-out)")) == 0
   expect friend.count(css("#stage .flower")) == 4 and friend.count(css("#stage .opening")) == 3
+  for gap in ["0.5 0.5", "3.5 0.5", "3.5 1.5", "3.5 3.5"] {
+    expect friend.count(css("#stage .flower[transform^='translate({gap})']")) == 1
+  }
 }
 
 test "a gate with a shortcut can't be handed over" {
@@ -95,6 +98,7 @@ test "a hint names the piece that goes in next, or one that went in too soon" {
   tab.click("Hint")
   expect verdict(tab)[1].starts_with("Ash goes in next,")
   expect tab.attribute(css(".hinted"), "data-wood") == "ash"
+  expect (tab.attribute(css(".hinted"), "d") else "").contains("Q3.90,2.90")
   drop_at(tab, "Cherry", -1.5, 2.0)
   expect tab.count(css(".hinted")) == 0
   tab.click("Hint")
