@@ -50,6 +50,15 @@ test "a cut that would split a piece is marked, explained, and not made" {
   expect hint(tab).starts_with("Drag to cut wood away.")
 }
 
+test "the stage keeps its size when the hint changes" {
+  tab = open_workshop("abc", picture)
+  tab.resize(each(390, 880, 1100, 1250), 700)
+  before = tab.bounding_box(css("#stage"))
+  press_along(tab, [(0, 2), (1, 2), (1, 0)])
+  expect hint(tab).starts_with("That would split Ash.")
+  expect tab.bounding_box(css("#stage")) == before
+}
+
 test "a ninth piece is refused" {
   tab = open_workshop("abc", picture)
   for (x, y) in [(0, 1), (1, 1), (2, 1), (3, 1), (0, 3), (1, 3)] { drag_along(tab, [(x, y)]) }

@@ -56,6 +56,12 @@ body { background: var(--paper) }
 
 .scene:has(:focus-visible) .key-help { opacity: 1 }
 
+/* A hint gets a row of its own, so that a longer one can't resize the stage under the pointer. */
+@media (max-width: 1240px) {
+  .tray { flex-wrap: wrap; justify-content: center }
+  .tray .hint { flex-basis: 100%; min-height: 2.7em; text-align: center }
+}
+
 @media (max-width: 860px) {
   .page { display: block; height: auto; padding: 12px 12px 28px }
   .masthead { gap: 2px 8px; margin-bottom: 10px }
@@ -65,6 +71,4 @@ body { background: var(--paper) }
   .masthead .row { --gap: 2px }
   .room { grid-template-columns: minmax(0, 1fr); gap: 12px }
   .scene { flex: none; height: min(90vw, 60dvh); min-height: 260px }
-  .tray { flex-wrap: wrap; justify-content: center }
-  .tray .hint { flex-basis: 100%; min-height: 2.7em; text-align: center }
 }
