@@ -1,4 +1,6 @@
+import ./carving
 import ./drawn { corridor, drawn, knot }
+import ./patterns { Pattern }
 import ./search { examine }
 
 fn at(x: Int, y: Int) -> Offset { Offset { x, y } }
@@ -30,6 +32,29 @@ test "a piece that's held just outside an opening goes in, and one that's far of
   heap = Bench.heaped(drawn("ab", corridor))
   expect heap.entrance(1, at(each(3, 5), 0))?.end == at(2, 0)
   expect heap.entrance(1, at(6, 0)) is none
+}
+
+test "a piece comes in from across a wide gate" {
+  heap = Bench.heaped(Pattern.old_rectory.gate())
+  elm = heap.gate.turn_of(:elm) else panic("it has an Elm")
+  expect heap.entrance(elm, at(0, 2))?.way == :right
+}
+
+// The longest way in that there is: the widest piece, held at the far side of the widest gate.
+test "a piece slides toward any place that's in line with the only open side" {
+  way = Direction.all[each(0..4)]
+  blank = Gate.blank(8, 8)
+  door = blank.frame.cells().filter(cell => {
+    behind = cell.next(way.opposite())
+    not blank.frame.encloses(behind.x, behind.y)
+  })
+
+  gate = carving.carve(carving.cut_frame(blank, door, true), blank.frame.cells(), :oak)
+  for depth in 1..=17 {
+    held = at(way.dx * (depth - 9), way.dy * (depth - 9))
+    entrance = Bench.heaped(gate).entrance(0, held) else panic("it's in line, {depth} cells in")
+    expect entrance.way == way and entrance.end == if depth <= 9 { held } else { at(0, 0) }
+  }
 }
 
 test "a piece on its way in stops at the first that it meets" {
