@@ -41,9 +41,21 @@ pub fn Frame.can_open(self, cell: Cell) -> Bool {
 
 // Every cell within the frame's outer edge, in reading order.
 pub fn Frame.cells(self) -> List<Cell> {
+  claim every cell: Cell { result.has(cell) == @encloses(cell.x, cell.y) }
+
   var cells = List<Cell>()
-  for y in -1..=@height {
-    for x in -1..=@width { cells.push(Cell { x, y }) }
+  for y in -1..@height + 1 {
+    invariant every cell: Cell {
+      cells.has(cell) == (@encloses(cell.x, cell.y) and cell.y < y)
+    }
+
+    for x in -1..@width + 1 {
+      invariant every cell: Cell {
+        cells.has(cell) == (@encloses(cell.x, cell.y) and (cell.y, cell.x) < (y, x))
+      }
+
+      cells.push(Cell { x, y })
+    }
   }
 
   cells
@@ -87,7 +99,13 @@ pub fn Gate.blank(width: Side, height: Side) -> Gate {
   Gate { frame: Frame { width, height, openings: [] }, pieces: [] }
 }
 
+pub spec fn is_covered(pieces: [Piece], wood: Wood, cell: Cell) -> Bool {
+  any piece in pieces { piece.wood == wood and piece.shape.cells.has(cell) }
+}
+
 pub fn Gate.wood_at(self, cell: Cell) -> Wood? {
+  claim every wood: Wood { (result == wood) == is_covered(@pieces, wood, cell) }
+
   @pieces.first_where(piece => piece.shape.has(cell.x, cell.y))?.wood
 }
 
@@ -96,5 +114,11 @@ pub fn Gate.turn_of(self, wood: Wood) -> Int? { @pieces.find_where(piece => piec
 
 // The cells inside the frame that no piece covers.
 pub fn Gate.gaps(self) -> List<Cell> {
+  claim every cell: Cell {
+    result.has(cell)
+      == (@frame.is_inside(cell.x, cell.y)
+        and every piece in @pieces { not piece.shape.cells.has(cell) })
+  }
+
   @frame.cells().filter(cell => @frame.is_inside(cell.x, cell.y) and @wood_at(cell) is none)
 }
