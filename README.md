@@ -24,6 +24,7 @@ Your gate is saved in the browser. A friend's half-built one isn't. A link holds
 - A piece is out, and is lifted away, once none of it is within the frame's outer edge.
 - A shortcut is any piece coming out while one before it in the order is still in. Two that come out on the same step count as one too.
 - The search stops at 20,000 positions, or 300,000 if you ask it to go deeper. It then says that it can't tell.
+- "Find a fix" gives each one-cell change a search of 4,000 positions, so it passes over a fix that leaves the gate looser than that.
 - A rebuilt gate is whole when its pieces cover just the cells that the maker's did, in any arrangement.
 
 ## The rules that it keeps

@@ -63,7 +63,7 @@ spec fn falls_apart(cells: [Cell]) -> Bool {
 }
 
 // No piece has got ahead of one that it used to follow, and no new piece is ahead of an old one.
-spec fn keeps_turns(before: [Piece], after: [Piece]) -> Bool {
+pub spec fn keeps_turns(before: [Piece], after: [Piece]) -> Bool {
   every first: Wood, second: Wood {
     if is_ahead(after, first, second) and before.any(piece => piece.wood == second) {
       is_ahead(before, first, second)

@@ -122,3 +122,14 @@ pub fn Gate.gaps(self) -> List<Cell> {
 
   @frame.cells().filter(cell => @frame.is_inside(cell.x, cell.y) and @wood_at(cell) is none)
 }
+
+// Whether the two gates are the same size, and have the same wood and openings except at `cells`.
+pub spec fn differ_only_at(a: Gate, b: Gate, cells: [Cell]) -> Bool {
+  a.frame.width == b.frame.width and a.frame.height == b.frame.height and every cell: Cell {
+    if not cells.has(cell) {
+      a.frame.openings.has(cell) == b.frame.openings.has(cell) and every wood: Wood {
+        is_covered(a.pieces, wood, cell) == is_covered(b.pieces, wood, cell)
+      }
+    }
+  }
+}

@@ -1,8 +1,8 @@
 // Looks for a change to one cell that makes a gate sound.
-import ./carving
-import ./gate { Gate }
+import ./carving { keeps_turns }
+import ./gate { Gate, differ_only_at }
 import ./grid { Cell, Direction }
-import ./physics { keeps_order }
+import ./physics { comes_apart, keeps_order }
 import ./search { examine }
 
 // There are some hundreds of changes to try, so each gets a short search.
@@ -12,7 +12,8 @@ pub data Mend { cell: Cell, gate: Gate, slides: Int }
 
 // Those that make the longest puzzles come first.
 pub fn find_mends(gate: Gate) -> List<Mend> {
-  claim every mend in result { keeps_order(mend.gate) }
+  claim every mend in result { keeps_order(mend.gate) and comes_apart(mend.gate) }
+  claim every mend in result { is_small_change(gate, mend.gate, mend.cell) }
 
   var mends = List<Mend>()
   for cell in gate.frame.cells() {
@@ -26,9 +27,18 @@ pub fn find_mends(gate: Gate) -> List<Mend> {
   mends.sorted_by(mend => -mend.slides)
 }
 
+// Only this cell is different, and there are as many pieces, in the same order.
+spec fn is_small_change(before: Gate, after: Gate, cell: Cell) -> Bool {
+  differ_only_at(before, after, [cell])
+    and after.pieces.size == before.pieces.size
+    and keeps_turns(before.pieces, after.pieces)
+}
+
 // A cell of the frame can be opened or closed, and one inside can be emptied or given to a
 // neighbor.
 fn changes_at(gate: Gate, cell: Cell) -> List<Gate> {
+  claim every changed in result { is_small_change(gate, changed, cell) }
+
   if gate.frame.can_open(cell) {
     return [carving.cut_frame(gate, [cell], gate.frame.is_solid(cell.x, cell.y))]
   }

@@ -1,4 +1,4 @@
-import ./drawn { corridor, drawn, knot }
+import ./drawn { code_of, corridor, drawn, knot }
 import ./model { outcome_of }
 import ./notation
 
@@ -20,4 +20,63 @@ test "a stuck gate is mended by the opening that it lacks" {
 
 test "removing a piece doesn't count as a mend" {
   expect find_mends(drawn("ab", corridor)).all(mend => mend.gate.pieces.size == 2)
+}
+
+test "every fix that the model knows of is found, and the longest puzzles come first" {
+  code = code_of(
+    "cba",
+    each(
+      knot.replace("#bbb.#", "#bb..#"),
+      knot.replace(".baaa#", "#baaa#"),
+      knot.replace("#.cc.#", "#ccc.#"),
+      knot.replace(".cca..", ".ccaa."),
+    ),
+  )
+  var sound = Set<Text>()
+  for at in 0..code.size - 4 {
+    for letter in ["x", "0", "a", "b", "c"] {
+      changed = code[..at] + letter + code[at + 1..]
+      if notation.read(changed) is not none and outcome_of(changed) == :forced {
+        sound.add(changed)
+      }
+    }
+  }
+
+  mends = find_mends(notation.read(code) else panic("it's a gate"))
+  expect sound.size > 0 and Set.of(mends.map(mend => notation.write(mend.gate))) == sound
+  slides = mends.map(mend => mend.slides)
+  expect slides == slides.sorted().reversed()
+}
+
+// Both of these are sound in the order "powbc".
+const just_small_enough = """
+  ####...##
+  #p..ccc.#
+  .pp..bcc.
+  .p.bbbbc.
+  ..owwwbb#
+  ..oo.wwb.
+  #oo.ww.b.
+  ##...#.##
+  """
+
+const just_too_large = """
+  ####...##
+  #p..ccc.#
+  .pp..bcc.
+  .p.bbbbc.
+  ..oww.bb#
+  .ooowwwb#
+  #oo.ww.b#
+  ##...#.##
+  """
+
+test "a fix is found if its search takes up to 4,000 positions" {
+  set_time_limit(2m)
+  (picture, positions) = each((just_small_enough, 3951), (just_too_large, 4136))
+  sound = drawn("powbc", picture)
+  finding = examine(sound, 20_000)
+  expect finding.verdict is :forced(_) and finding.positions == positions
+  leaky = drawn("powbc", picture.replace("#oo.ww", ".oo.ww"))
+  expect find_mends(leaky).any(mend => mend.gate == sound) == (positions <= 4000)
 }

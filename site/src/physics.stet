@@ -126,6 +126,13 @@ pub spec fn keeps_order(gate: Gate) -> Bool {
   }
 }
 
+// Some run of slides takes every piece out.
+pub spec fn comes_apart(gate: Gate) -> Bool {
+  any run: List<Layout> {
+    is_run(gate, run) and every place in run[run.size - 1] { place is none }
+  }
+}
+
 // However the pieces are slid, no more than this many of them come out.
 pub spec fn frees_at_most(gate: Gate, most: Int) -> Bool {
   every run: List<Layout> {

@@ -1,7 +1,7 @@
 // One press and drag of a tool. The whole stroke is judged at once, so a cut that would split a
 // piece is held back, and goes through if the rest of the stroke makes it good.
-import ./carving
-import ./gate { Gate, Wood }
+import ./carving { keeps_turns }
+import ./gate { Gate, Wood, differ_only_at }
 import ./grid { Cell, ways_toward }
 
 pub type Tool = grow | new_piece | chisel
@@ -21,6 +21,7 @@ pub type Stroke {
   // The wood that the stroke would split, as it stands.
   pub readonly splits: Wood? = none,
 }
+  claim differ_only_at(@start, @gate, @cells) and keeps_turns(@start.pieces, @gate.pieces)
 
 // Returns none if there's nothing to carve at this cell.
 pub fn Stroke.begin(gate: Gate, tool: Tool, cell: Cell) -> Stroke? fails NoWoodLeft {
