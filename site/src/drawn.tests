@@ -30,3 +30,17 @@ pub const corridor = """
   #....#
   ######
   """
+
+// Sound in the order "bwcpo", but with 23,159 positions, which is too many for the quick search.
+pub const rattle = """
+  #....#..#
+  #cc.bbbo#
+  .c..wwbo.
+  #cwww.bo#
+  .cccc..o.
+  #c.c...o.
+  ..pppo.o#
+  #pp..ooo.
+  ..p....o.
+  ##..#..##
+  """

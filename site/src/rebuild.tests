@@ -1,5 +1,5 @@
 import test_tabs { BrowserTab, css, open_tab, wait }
-import ./drawn { code_of, corridor, drawn, knot }
+import ./drawn { code_of, corridor, drawn, knot, rattle }
 import ./visitor { drag_along, drawn_at, drop_at, hint, open_workshop, saved_code, verdict }
 
 with test_tabs
@@ -125,4 +125,20 @@ test "a link to an unsound gate gets a warning, and no hints" {
   expect verdict(tab)[2]
     == "The search couldn't show that this gate is sound, so it may not go together."
   expect not tab.is_visible("Hint")
+}
+
+test "a gate that needed the deeper search reaches a friend with its hints, and no warning" {
+  set_time_limit(2m)
+  maker = open_workshop("bwcpo", rattle)
+  expect verdict(maker)[0] == "Too loose to tell" and not maker.is_visible("Hand it to a friend")
+  maker.click("Search deeper")
+  wait(1s)
+  expect verdict(maker)[1].starts_with("The search tried all 23,159 positions,")
+  maker.click("Hand it to a friend")
+
+  friend = open_tab("/?{maker.value("Link").cut('?').1 else ""}", browser: "friend")
+  wait(1s)
+  expect friend.count(css(".warning")) == 0 and friend.is_visible("Show me how")
+  friend.click("Hint")
+  expect verdict(friend)[1].starts_with("Oak goes in next,")
 }

@@ -55,3 +55,27 @@ test "a search that reaches its limit decides nothing, and can go deeper" {
   wait(1s)
   expect verdict(tab)[0] == "It's stuck"
 }
+
+test "the deeper search is only for the gate that it was asked for" {
+  set_time_limit(2m)
+  tab = open_workshop("abce", "######\n#abce#\n#....#\n#....#\n#....#\n######")
+  tab.click("Search deeper")
+  tab.click("Wider")
+  wait(1s)
+  expect verdict(tab)[1].starts_with("The search stopped at its limit of 20,000 positions.")
+  expect tab.is_visible("Search deeper")
+}
+
+test "the deeper search has a limit too, and decides nothing if it gets there" {
+  set_time_limit(2m)
+
+  // Five loose cells have 16 × 15 × 14 × 13 × 12 = 524,160 positions.
+  tab = open_workshop("abcel", "######\n#abce#\n#l...#\n#....#\n#....#\n######")
+  tab.click("Search deeper")
+  wait(1s)
+  expect verdict(tab) == [
+    "Too loose to tell",
+    "The search stopped at its limit of 300,000 positions. It met no shortcut, but there may be one.",
+  ]
+  expect tab.count(css(".verdict button")) == 0
+}
