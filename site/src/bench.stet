@@ -1,8 +1,12 @@
 // A gate in someone's hands. Whatever they do to it, nothing ever passes through anything.
-import ./gate { Gate }
+import ./gate { Gate, Piece }
 import ./grid { Cell, Direction, max_side, ways_toward }
-import ./physics { Layout, Offset, is_held, is_possible, is_step, share_a_cell }
+import ./physics {
+  Layout, Offset, is_carved, is_held, is_occupied, is_possible, is_step, share_a_cell,
+}
 import ./sliding { Push, assembled, hits_frame, home, is_clear, overlap, pushed, shifted }
+
+part bench_proof
 
 pub type Bench {
   pub readonly gate: Gate,
@@ -15,10 +19,14 @@ pub type Bench {
   claim every piece, place in @layout { place is none or place == @places[piece] }
 
 pub fn Bench.assembled(gate: Gate) -> Bench {
+  claim result.gate == gate and every place in result.layout { place == home }
+
   Bench { gate, layout: assembled(gate), places: List.filled(gate.pieces.size, home) }
 }
 
 pub fn Bench.heaped(gate: Gate) -> Bench {
+  claim result.gate == gate and every place in result.layout { place is none }
+
   Bench {
     gate,
     layout: List.filled(gate.pieces.size, none),
@@ -149,12 +157,29 @@ fn Bench.count_moved_since(self, before: Bench) -> Int {
 // The gate is whole when every piece is in, and lies only where the maker put wood. Any way of
 // doing that counts, since a friend can't tell two pieces of the same shape apart.
 pub fn Bench.is_whole(self) -> Bool {
+  claim result == every piece in 0..@layout.size {
+    lies_on_wood(self, piece) and every cell in @gate.pieces[piece].shape.cells {
+      is_occupied(@gate, @layout, cell.x, cell.y)
+    }
+  }
+
   for piece, place in @layout {
+    invariant every done in 0..piece { lies_on_wood(self, done) }
+
     at = place else return false
     covered =
       @gate.pieces[piece].shape.cells.map(cell => Cell { x: cell.x + at.x, y: cell.y + at.y })
     if covered.any(cell => @gate.wood_at(cell) is none) { return false }
   }
 
+  proof nothing_is_bare(self)
   true
+}
+
+spec fn lies_on_wood(bench: Bench, piece: Int) -> Bool {
+  0 <= piece < bench.layout.size
+    and bench.layout[piece] is some(at)
+    and every cell in bench.gate.pieces[piece].shape.cells {
+      is_carved(bench.gate, cell.x + at.x, cell.y + at.y)
+    }
 }

@@ -52,6 +52,21 @@ pub spec fn is_possible(gate: Gate, layout: [Offset?]) -> Bool {
   }
 }
 
+// Whether the maker put wood at this cell.
+pub spec fn is_carved(gate: Gate, x: Int, y: Int) -> Bool {
+  any piece in gate.pieces {
+    any cell in piece.shape.cells { cell.x == x and cell.y == y }
+  }
+}
+
+// Whether any piece lies on this cell now.
+pub spec fn is_occupied(gate: Gate, layout: [Offset?], x: Int, y: Int) -> Bool {
+  layout.size == gate.pieces.size and any i in 0..layout.size {
+    layout[i] is some(at)
+      and any cell in gate.pieces[i].shape.cells { cell.x + at.x == x and cell.y + at.y == y }
+  }
+}
+
 // Whether piece i would run into piece j if it moved one cell.
 pub spec fn would_meet(gate: Gate, layout: [Offset?], i: Int, j: Int, way: Direction) -> Bool {
   0 <= i < layout.size == gate.pieces.size
