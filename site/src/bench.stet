@@ -4,7 +4,7 @@ import ./grid { Cell, Direction, max_side, ways_toward }
 import ./physics {
   Layout, Offset, is_carved, is_held, is_occupied, is_possible, is_step, share_a_cell,
 }
-import ./sliding { Push, assembled, hits_frame, home, is_clear, overlap, pushed, shifted }
+import ./sliding { Push, assembled, hits_frame, home, is_clear, is_push, overlap, pushed, shifted }
 
 part bench_proof
 
@@ -34,9 +34,60 @@ pub fn Bench.heaped(gate: Gate) -> Bench {
   }
 }
 
+// Whether one push takes `before` to `after`. If it's on a piece from the heap, that was lined up
+// clear of the frame, so nothing is dropped into place from above.
+pub spec fn is_pushed(before: Bench, push: Push, after: Bench) -> Bool {
+  after.gate == before.gate
+    and is_ready(before, push.piece)
+    and is_push(before.gate, with_piece_down(before, push.piece), push, after.layout)
+    and every piece, at in before.places {
+      if after.layout[piece] == with_piece_down(before, push.piece)[piece] {
+        after.places[piece] == at
+      } else {
+        is_ahead(after.places[piece], at, push.way, 1)
+      }
+    }
+}
+
+spec fn is_ready(bench: Bench, piece: Int) -> Bool {
+  0 <= piece < bench.layout.size
+    and is_possible(bench.gate, with_piece_down(bench, piece))
+    and (bench.layout[piece] is not none
+      or not is_held(
+        bench.gate.frame,
+        bench.gate.pieces[piece].shape,
+        bench.places[piece].x,
+        bench.places[piece].y,
+      ))
+}
+
+spec fn with_piece_down(bench: Bench, piece: Int) -> [Offset?] {
+  require 0 <= piece < bench.layout.size
+
+  bench.layout.with_item_at(piece, some(bench.places[piece]))
+}
+
+pub spec fn is_ahead(to: Offset, from: Offset, way: Direction, cells: Int) -> Bool {
+  to.x == from.x + way.dx * cells and to.y == from.y + way.dy * cells
+}
+
+// Whether one bench can be drawn straight after another. Either there's been one push, or nothing
+// in the gate has moved, as when a piece from the heap is lined up.
+pub spec fn follows(before: Bench, after: Bench) -> Bool {
+  (after.gate == before.gate and after.layout == before.layout)
+    or any push: Push { is_pushed(before, push, after) }
+}
+
+pub spec fn is_path(start: Bench, steps: [Bench]) -> Bool {
+  every i in 0..steps.size {
+    follows(if i == 0 { start } else { steps[i - 1] }, steps[i])
+  }
+}
+
 // Returns none if nothing can move.
 pub fn Bench.after(self, push: Push) -> Bench? {
   claim if result is some(next) { next.gate == @gate and is_step(@gate, @layout, next.layout) }
+  claim if result is some(next) { is_pushed(self, push, next) }
   claim result?.layout == pushed(@gate, @layout, push)
 
   layout = try pushed(@gate, @layout, push)
@@ -49,14 +100,64 @@ pub fn Bench.after(self, push: Push) -> Bench? {
 
 // Each step of pulling a piece toward a place, for as long as one takes it nearer.
 pub fn Bench.pull(self, piece: Int, target: Offset) -> List<Bench> {
+  require 0 <= piece < @layout.size
+  claim is_path(self, result)
+  claim every i in 0..result.size {
+    before = if i == 0 { self } else { result[i - 1] }
+    any way: Direction {
+      is_toward(before.places[piece], way, target)
+        and is_pushed(before, Push { piece, way }, result[i])
+    }
+  }
+
+  claim every way: Direction, further: Layout {
+    end = result.last() else self
+    not (is_toward(end.places[piece], way, target)
+      and is_push(@gate, end.layout, Push { piece, way }, further))
+  }
+
   var steps = List<Bench>(), now = copy self
   while now.layout[piece] is some(at) {
+    invariant every step in steps { step.gate == @gate }
+    invariant now == (steps.last() else self) and now.gate == @gate
+
     ways = ways_toward(target.x - at.x, target.y - at.y)
     now = ways.filter_map(way => now.after(Push { piece, way })).first() else break
     steps.push(now)
   }
 
   steps
+}
+
+spec fn is_toward(from: Offset, way: Direction, target: Offset) -> Bool {
+  way.dx * (target.x - from.x) + way.dy * (target.y - from.y) > 0
+}
+
+// Whether a piece from the heap can be set down at `start`, clear of the frame, and pushed one cell
+// into it, to give the layout `after`.
+pub spec fn can_enter(bench: Bench, push: Push, start: Offset, after: [Offset?]) -> Bool {
+  0 <= push.piece < bench.layout.size
+    and bench.layout[push.piece] is none
+    and not is_held(bench.gate.frame, bench.gate.pieces[push.piece].shape, start.x, start.y)
+    and is_possible(bench.gate, bench.layout.with_item_at(push.piece, some(start)))
+    and is_push(bench.gate, bench.layout.with_item_at(push.piece, some(start)), push, after)
+    and after[push.piece] is not none
+}
+
+// Whether `entered` is the piece's first step in, and shoves nothing that `after` leaves alone.
+pub spec fn is_least_entry(
+  bench: Bench,
+  push: Push,
+  start: Offset,
+  after: [Offset?],
+  entered: Bench,
+) -> Bool {
+  can_enter(bench, push, start, entered.layout)
+    and after.size == bench.layout.size
+    and entered.layout[push.piece] == after[push.piece]
+    and every i in 0..after.size {
+      entered.layout[i] == bench.layout[i] or entered.layout[i] == after[i]
+    }
 }
 
 // Sets a piece from the heap down outside the frame, and pushes it one cell in. That's the only way
@@ -72,6 +173,22 @@ fn Bench.enter(self, push: Push, start: Offset) -> Bench? {
             ready[piece] == if piece == push.piece { some(start) } else { @layout[piece] }
           }
       }
+  }
+
+  claim if result is some(next) {
+    next.layout[push.piece] is not none and every lined_up: Bench {
+      if lined_up.gate == @gate
+          and lined_up.layout == @layout
+          and lined_up.places == @places.with_item_at(push.piece, start) {
+        is_pushed(lined_up, push, next)
+      }
+    }
+  }
+
+  claim every after: Layout {
+    if can_enter(self, push, start, after) {
+      result is some(next) and is_least_entry(self, push, start, after, next)
+    }
   }
 
   waiting = try @set_down(push.piece, start)
@@ -108,6 +225,25 @@ const reach = 2
 
 // The way in that brings a piece nearest to where it's being held, if it's in line with any.
 pub fn Bench.entrance(self, piece: Int, held: Offset) -> Entrance? {
+  claim if result is some(found) { is_way_in(self, piece, found) }
+
+  // A piece that's in line with a way in is never refused, however far across the gate it's held.
+  claim every way: Direction, start: Offset, cells: Int, after: Layout {
+    if can_enter(self, Push { piece, way }, start, after)
+        and is_in_reach(self, Push { piece, way }, start, cells, held) {
+      result is not none
+    }
+  }
+
+  // One that's held at its first step in takes just that step.
+  claim every way: Direction, start: Offset, after: Layout {
+    if can_enter(self, Push { piece, way }, start, after) and is_ahead(held, start, way, 1) {
+      result is some(found)
+        and found.steps.size == 2
+        and is_least_entry(self, Push { piece, way }, start, after, found.steps[1])
+    }
+  }
+
   Direction.all
     .filter_map(way => @entrance_going(Push { piece, way }, held))
     .min_by(
@@ -115,7 +251,50 @@ pub fn Bench.entrance(self, piece: Int, held: Offset) -> Entrance? {
     )
 }
 
+// The piece is lined up, slides in a cell at a time, and stops at `end`. Only its first step may
+// shove another.
+pub spec fn is_way_in(bench: Bench, piece: Int, found: Entrance) -> Bool {
+  found.steps.size >= 2
+    and is_path(bench, found.steps)
+    and (every step in found.steps { step.gate == bench.gate })
+    and 0 <= piece < bench.layout.size
+    and bench.layout[piece] is none
+    and found.steps[found.steps.size - 1].layout[piece] == found.end
+    and every i in 2..found.steps.size {
+      every other in 0..bench.layout.size {
+        other == piece or found.steps[i].layout[other] == found.steps[1].layout[other]
+      }
+    }
+}
+
+// Whether `held` is this many cells on from `start`, and is either over the gate or just short of
+// it.
+pub spec fn is_in_reach(bench: Bench, push: Push, start: Offset, cells: Int, held: Offset) -> Bool {
+  0 <= push.piece < bench.layout.size
+    and is_ahead(held, start, push.way, cells)
+    and (-reach <= cells <= 0
+      or is_held(bench.gate.frame, bench.gate.pieces[push.piece].shape, held.x, held.y))
+}
+
 fn Bench.entrance_going(self, push: Push, held: Offset) -> Entrance? {
+  claim if result is some(found) { is_way_in(self, push.piece, found) }
+  claim every start: Offset, cells: Int, after: Layout {
+    if can_enter(self, push, start, after) and is_in_reach(self, push, start, cells, held) {
+      result is some(found)
+        and is_least_entry(self, push, start, after, found.steps[1])
+        and (cells != 1 or (found.steps.size == 2 and found.end == held))
+    }
+  }
+
+  claim if result is some(found) and found.steps.size == 2 {
+    not is_held(
+      @gate.frame,
+      @gate.pieces[push.piece].shape,
+      found.end.x - push.way.dx,
+      found.end.y - push.way.dy,
+    )
+  }
+
   if @layout[push.piece] is not none { return none }
   back = try @cells_back_to_edge(push, held)
   start = shifted(held, push.way, cells: -back)
@@ -125,6 +304,14 @@ fn Bench.entrance_going(self, push: Push, held: Offset) -> Entrance? {
 
   // Once it's in, it stops at the first piece that it meets, so a careless drop disturbs nothing.
   for _ in 1..back {
+    invariant steps.size >= 2 and steps[steps.size - 1] == now and is_path(self, steps)
+    invariant now.layout[push.piece] is not none and every step in steps { step.gate == @gate }
+    invariant every i in 2..steps.size {
+      every other in 0..@layout.size {
+        other == push.piece or steps[i].layout[other] == steps[1].layout[other]
+      }
+    }
+
     next = now.after(push) else break
     if next.layout[push.piece] is none or next.count_moved_since(now) > 1 { break }
     steps.push(next)
@@ -137,6 +324,14 @@ fn Bench.entrance_going(self, push: Push, held: Offset) -> Entrance? {
 // How far a piece has to back up to be just outside the frame, which is negative if it's short of
 // it.
 fn Bench.cells_back_to_edge(self, push: Push, held: Offset) -> Int? {
+  require 0 <= push.piece < @layout.size
+  claim every back: Int {
+    if is_edge(self, push, held, back)
+        and (-reach <= back <= 0 or is_held_back(self, push, held, 0)) {
+      result == back
+    }
+  }
+
   shape = @gate.pieces[push.piece].shape
   var was_clear = true
   for back in -reach - 1..=2 * max_side + 2 {
@@ -146,6 +341,21 @@ fn Bench.cells_back_to_edge(self, push: Push, held: Offset) -> Int? {
   }
 
   none
+}
+
+// Whether the piece would be in the frame, if it backed up this many cells.
+spec fn is_held_back(bench: Bench, push: Push, held: Offset, back: Int) -> Bool {
+  0 <= push.piece < bench.layout.size
+    and is_held(
+      bench.gate.frame,
+      bench.gate.pieces[push.piece].shape,
+      held.x - push.way.dx * back,
+      held.y - push.way.dy * back,
+    )
+}
+
+spec fn is_edge(bench: Bench, push: Push, held: Offset, back: Int) -> Bool {
+  is_held_back(bench, push, held, back - 1) and not is_held_back(bench, push, held, back)
 }
 
 fn Bench.count_moved_since(self, before: Bench) -> Int {

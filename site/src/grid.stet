@@ -12,14 +12,22 @@ pub table Direction | dx: Int | dy: Int {
   left              | -1      | 0
 }
 
+claim every way: Direction { way.dx.abs() + way.dy.abs() == 1 }
+
 pub fn Direction.clockwise(self) -> Direction { Direction.all[(Int(self) + 1) % 4] }
 
-pub fn Direction.opposite(self) -> Direction { Direction.all[(Int(self) + 2) % 4] }
+pub fn Direction.opposite(self) -> Direction {
+  claim result.dx == -@dx and result.dy == -@dy
+
+  Direction.all[(Int(self) + 2) % 4]
+}
 
 pub fn Cell.next(self, way: Direction) -> Cell { Cell { x: @x + way.dx, y: @y + way.dy } }
 
 // The directions that lead nearer to a place that's x and y away, with the longer way first.
 pub fn ways_toward(x: Int, y: Int) -> List<Direction> {
+  claim every way: Direction { result.has(way) == (way.dx * x + way.dy * y > 0) }
+
   Direction.all
     .filter(way => way.dx * x + way.dy * y > 0)
     .sorted_by(way => -(way.dx * x + way.dy * y))
