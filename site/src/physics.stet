@@ -52,6 +52,13 @@ pub spec fn is_possible(gate: Gate, layout: [Offset?]) -> Bool {
   }
 }
 
+// Each piece that's in has some of itself within the frame's outer edge.
+pub spec fn are_held(gate: Gate, layout: [Offset?]) -> Bool {
+  layout.size == gate.pieces.size and every i in 0..layout.size {
+    if layout[i] is some(at) { is_held(gate.frame, gate.pieces[i].shape, at.x, at.y) }
+  }
+}
+
 // Whether the maker put wood at this cell.
 pub spec fn is_carved(gate: Gate, x: Int, y: Int) -> Bool {
   any piece in gate.pieces {
@@ -166,4 +173,18 @@ pub proof fn slides_pass_through_nothing(
 ) {
   require is_possible(gate, before) and is_slide(gate, before, way, after)
   claim is_possible(gate, after)
+}
+
+// Once a push has moved some of a group, the rest can follow.
+pub proof fn rest_can_follow(
+  gate: Gate,
+  before: [Offset?],
+  way: Direction,
+  middle: Layout,
+  after: Layout,
+) {
+  require is_slide(gate, before, way, after) and is_slide(gate, before, way, middle)
+  require every i in 0..before.size { middle[i] == before[i] or middle[i] == after[i] }
+  require is_possible(gate, before)
+  claim is_slide(gate, middle, way, after)
 }

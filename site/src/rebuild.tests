@@ -1,5 +1,9 @@
 import test_tabs { BrowserTab, css, open_tab, wait }
 import ./drawn { code_of, corridor, drawn, knot, rattle }
+import ./grid { Direction }
+import ./patterns { Pattern }
+import ./physics { Offset }
+import ./search { examine }
 import ./visitor { drag_along, drawn_at, drop_at, hint, open_workshop, saved_code, verdict }
 
 with test_tabs
@@ -74,6 +78,42 @@ test "a friend rebuilds the knot, with pieces stepping aside for each other" {
   slide(tab, "Ash", ["down"])
   expect verdict(tab)[0] == "Fit it back together"
   slide(tab, "Cherry", ["right"])
+  expect verdict(tab)[0] == "The gate is whole"
+}
+
+// Carries a piece from the heap to this place by keyboard, and lets it in.
+fn carry_in(tab: BrowserTab, wood: Str, place: Offset) {
+  tab.press_in("Pick up {wood}", "enter")
+  numbers =
+    (tab.attribute(css(".lifted"), "transform") else "").replace("translate(", "").replace(")", "")
+  [x, y] =
+    numbers.words().list().filter_map(word => word.to_int()) else panic("it's held over a cell")
+  for way in Direction.all {
+    for _ in 0..way.dx * (place.x - x) + way.dy * (place.y - y) { tab.press(way.name) }
+  }
+
+  tab.press("enter")
+  wait(1s)
+}
+
+test "a friend rebuilds the widest pattern by keyboard, by undoing its solution" {
+  set_time_limit(2m)
+  gate = Pattern.old_rectory.gate()
+  :forced(solution) = examine(gate, 20_000).verdict else panic("the pattern is sound")
+  tab = open_tab("/?heap={link.token_for(gate)}")
+  for step, push in reverse solution.pushes {
+    expect verdict(tab)[0] == "Fit it back together"
+    for turn, piece in gate.pieces {
+      place = solution.layouts[step][turn] else continue
+      if solution.layouts[step + 1][turn] is none {
+        carry_in(tab, piece.wood.label, place)
+      } else if solution.layouts[step + 1][turn] != place
+          and drawn_at(tab, piece.wood.name) != "{place.x} {place.y}" {
+        slide(tab, piece.wood.label, [push.way.opposite().name])
+      }
+    }
+  }
+
   expect verdict(tab)[0] == "The gate is whole"
 }
 

@@ -1,7 +1,7 @@
 // A run of moves from the assembled gate, which can only be made by really making them.
 import ./gate { Gate }
 import ./grid { Direction }
-import ./physics { Layout, Offset, is_possible, is_run }
+import ./physics { Layout, Offset, are_held, is_possible, is_run }
 import ./sliding { Push, assembled, count_out, pushed, shifted }
 
 pub type Replay {
@@ -13,7 +13,7 @@ pub type Replay {
   claim @layouts.size == @pushes.size + 1
   claim every i, push in @pushes { pushed(@gate, @layouts[i], push) == @layouts[i + 1] }
   claim is_run(@gate, @layouts)
-  claim every layout in @layouts { is_possible(@gate, layout) }
+  claim every layout in @layouts { is_possible(@gate, layout) and are_held(@gate, layout) }
 
 // Returns none if any of the pushes can't be made.
 pub fn Replay.of(gate: Gate, pushes: [Push]) -> Replay? {

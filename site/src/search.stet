@@ -3,6 +3,7 @@ import ./gate { Gate }
 import ./grid { Direction }
 import ./physics {
   Layout, Offset, frees_at_most, is_possible, is_run, is_slide, jumps_queue, keeps_order,
+  rest_can_follow,
 }
 import ./replay { Replay }
 import ./sliding { Push, assembled, count_out, is_push, pushed }

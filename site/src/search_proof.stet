@@ -31,20 +31,6 @@ spec fn is_finished(gate: Gate, seen: Seen) -> Bool {
   }
 }
 
-// Once a push has moved some of a group, the rest can follow.
-proof fn rest_can_follow(
-  gate: Gate,
-  before: Layout,
-  way: Direction,
-  middle: Layout,
-  after: Layout,
-) {
-  require is_slide(gate, before, way, after) and is_slide(gate, before, way, middle)
-  require every i in 0..before.size { middle[i] == before[i] or middle[i] == after[i] }
-  require is_possible(gate, before)
-  claim is_slide(gate, middle, way, after)
-}
-
 // This goes through the group's pieces in turn. Those before `done` are already where they belong.
 proof fn slide_is_seen(
   gate: Gate,
