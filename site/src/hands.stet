@@ -2,15 +2,15 @@
 import ./bench { Bench }
 import ./gate { Gate }
 import ./grid { Direction, bounds_of }
+import ./motion { Motion }
 import ./sliding { Push }
 import ./physics { Offset }
 import ./viewport { Point }
 
-pub var bench = Bench.assembled(Gate.blank(4, 4))
+var motion = Motion(Bench.assembled(Gate.blank(4, 4)))
 
-// The drawing follows the bench a cell at a time, so that no piece is seen to cut a corner.
-pub var shown = Bench.assembled(Gate.blank(4, 4))
-var backlog: List<Bench> = []
+pub live bench = @motion.bench
+pub live shown = @motion.shown
 
 // This goes up at each fresh start, when the pieces should jump to their places and not glide.
 pub var starts = 0
@@ -38,32 +38,28 @@ pub live remark: Text? = if @carried is none {
 }
 
 task catch_up {
-  run while @backlog.size > 0
+  restart on @starts
 
-  while @backlog.size > 0 {
-    @shown = @backlog[0]
+  loop {
+    await until @motion.is_behind()
+    @motion.advance()
     await sleep(60ms)
-    _ = @backlog.remove(0)
   }
 }
 
 pub fn start(fresh: Bench) {
-  (@bench, @shown, @backlog) = (fresh, fresh, [])
+  @motion = Motion(fresh)
   (@carried, @refusal) = (none, none)
   @starts += 1
 }
 
-fn take_steps(steps: [Bench]) {
-  @bench = steps.last() else return
-  @backlog.extend(steps)
-  @refusal = none
+pub fn pull(piece: Int, target: Offset) {
+  if @motion.pull(piece, target) { @refusal = none }
 }
 
-pub fn pull(piece: Int, target: Offset) { take_steps(@bench.pull(piece, target)) }
-
 pub fn push(piece: Int, way: Direction) {
-  if @bench.after(Push { piece, way }) is some(next) {
-    take_steps([next])
+  if @motion.push(Push { piece, way }) {
+    @refusal = none
   } else {
     @refusal = "{@bench.gate.pieces[piece].wood.label} won't go {way.name}."
   }
@@ -105,8 +101,8 @@ pub fn put_back() { @carried = none }
 
 pub fn let_go() {
   held = @carried else return
-  if @entrance is some(found) {
-    take_steps(found.steps)
+  if @motion.slide_in(held.piece, held.at.nearest_offset()) {
+    @refusal = none
   } else {
     @refusal = "{@bench.gate.pieces[held.piece].wood.label} can't be dropped in. It has to slide through an opening."
   }

@@ -1,6 +1,9 @@
 import test_tabs { BrowserTab, css, wait }
 import ./drawn { code_of, corridor }
-import ./visitor { carry_to, drag_along, drawn_at, drop_at, hint, open_workshop, saved_code }
+import ./visitor {
+  carry_to, drag_along, drawn_at, drop_at, hint, open_workshop, point_at_cell, press_along,
+  saved_code,
+}
 
 with test_tabs
 
@@ -25,6 +28,35 @@ test "a dragged piece shoves its neighbor, stops at the frame, and leaves the de
   expect drawn_at(tab, "ash") == "-2 0"
   tab.click("Start over")
   expect (drawn_at(tab, "ash"), drawn_at(tab, "birch")) == ("0 0", "0 0")
+}
+
+// Each place that a piece is drawn at over the next second.
+fn places_seen(tab: BrowserTab, wood: Str) -> List<Text> {
+  var seen = List<Text>()
+  for _ in 0..20 {
+    place = drawn_at(tab, wood)
+    if seen.last() != place { seen.push(place) }
+    wait(50ms)
+  }
+
+  seen
+}
+
+test "a piece that's dragged quickly is drawn going around what's in its way" {
+  tab = open_workshop("ab", "######\n#a.bb#\n#..bb#\n#..bb#\n#....#\n######")
+  tab.click("Slide by hand")
+  press_along(tab, [(0, 0), (0, 3)])
+  point_at_cell(tab, 3, 3)
+  tab.pointer_up()
+  expect places_seen(tab, "ash") == ["0 1", "0 2", "0 3", "1 3", "2 3", "3 3"]
+}
+
+test "a piece from the heap is drawn at every cell of its way in" {
+  tab = open_with_ash_out()
+  drag_along(tab, [(2, 0), (2, 1)])
+  carry_to(tab, "Ash", 0.5, 0.5)
+  tab.pointer_up()
+  expect places_seen(tab, "ash") == ["2 0", "1 0", "0 0", "-1 0", "-2 0", "-3 0"]
 }
 
 test "a piece that clears the frame goes to the heap" {

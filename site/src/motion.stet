@@ -1,0 +1,54 @@
+// A bench, and a drawing of it that follows a push at a time. However quickly a piece is dragged,
+// it's never seen to cut a corner.
+import ./bench { Bench, follows, is_path }
+import ./physics { Offset }
+import ./sliding { Push }
+
+pub type Motion { pub readonly bench: Bench, pub readonly shown: Bench, backlog: List<Bench> }
+  claim is_path(@shown, @backlog)
+  claim @bench == (@backlog.last() else @shown)
+
+pub fn Motion.new(bench: Bench) -> Motion { Motion { bench, shown: bench, backlog: [] } }
+
+pub fn Motion.is_behind(self) -> Bool {
+  claim result or @shown == @bench
+
+  @backlog.size > 0
+}
+
+// Draws the next step.
+pub fn Motion.advance(edit self) {
+  require @is_behind()
+  claim follows(old @shown, @shown) and @bench == old @bench
+
+  @shown = @backlog.remove(0)
+}
+
+// Each of these three moves returns false if nothing moved.
+pub fn Motion.push(edit self, push: Push) -> Bool {
+  claim @shown == old @shown
+
+  next = @bench.after(push) else return false
+  @take_steps([next])
+}
+
+pub fn Motion.pull(edit self, piece: Int, target: Offset) -> Bool {
+  claim @shown == old @shown
+
+  @take_steps(@bench.pull(piece, target))
+}
+
+pub fn Motion.slide_in(edit self, piece: Int, held: Offset) -> Bool {
+  claim @shown == old @shown
+
+  found = @bench.entrance(piece, held) else return false
+  @take_steps(found.steps)
+}
+
+fn Motion.take_steps(edit self, steps: [Bench]) -> Bool {
+  proved require is_path(@bench, steps)
+
+  @bench = steps.last() else return false
+  @backlog.extend(steps)
+  true
+}
