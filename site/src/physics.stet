@@ -148,6 +148,20 @@ pub spec fn keeps_order(gate: Gate) -> Bool {
   }
 }
 
+// Whether these layouts start at the assembled gate, and each is one step from an earlier one.
+pub spec fn are_reached(gate: Gate, layouts: [Layout]) -> Bool {
+  layouts.size > 0 and is_run(gate, [layouts[0]]) and every later in 1..layouts.size {
+    any earlier in 0..later { is_step(gate, layouts[earlier], layouts[later]) }
+  }
+}
+
+// Slides can reach more than this many different layouts.
+pub spec fn is_looser_than(gate: Gate, limit: Int) -> Bool {
+  any layouts: List<Layout> {
+    layouts.size > limit and layouts.all_distinct(layout => layout) and are_reached(gate, layouts)
+  }
+}
+
 // Some run of slides takes every piece out.
 pub spec fn comes_apart(gate: Gate) -> Bool {
   any run: List<Layout> {

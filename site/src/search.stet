@@ -2,8 +2,8 @@
 import ./gate { Gate }
 import ./grid { Direction }
 import ./physics {
-  Layout, Offset, frees_at_most, is_possible, is_run, is_slide, jumps_queue, keeps_order,
-  rest_can_follow,
+  Layout, Offset, are_reached, frees_at_most, is_looser_than, is_possible, is_run, is_slide,
+  jumps_queue, keeps_order, rest_can_follow,
 }
 import ./replay { Replay }
 import ./sliding { Push, assembled, count_out, is_push, pushed }
@@ -73,10 +73,16 @@ pub fn examine(gate: Gate, limit: Int) -> Finding {
       and frees_at_most(gate, count_out(replay.end()))
   }
 
+  // It only gives up on a gate that really has too many layouts.
+  claim if result.verdict is :unfinished {
+    is_looser_than(gate, limit) and result.positions == limit
+  }
+
   var seen = Seen(), next = 0, furthest = 0
   start = assembled(gate)
   seen[start] = none
   while next < seen.size {
+    invariant are_reached(gate, seen.keys())
     invariant next == 0 or next < seen.size or seen.size <= limit
     invariant every i in 0..next { is_explored(gate, seen, seen.key_at(i)) }
     invariant every i in 0..next {
@@ -109,8 +115,8 @@ fn ends_out_of_turn(replay: Replay) -> Bool {
 // Makes every slide from the layout at position `parent`, and notes where each leads. Returns one
 // that frees a piece out of turn, if there is one.
 fn explore(gate: Gate, edit seen: Seen, parent: Int) -> Arrival? {
-  proved require 0 <= parent < seen.size
-  claim has_grown(old seen, seen)
+  proved require 0 <= parent < seen.size and are_reached(gate, seen.keys())
+  claim has_grown(old seen, seen) and are_reached(gate, seen.keys())
   claim if result is none { is_explored(gate, seen, seen.key_at(parent)) }
 
   for piece in 0..gate.pieces.size {
@@ -132,13 +138,14 @@ fn explore(gate: Gate, edit seen: Seen, parent: Int) -> Arrival? {
 
 // Repeats one push until it's stopped, or a piece comes out.
 fn follow(gate: Gate, edit seen: Seen, parent: Int, push: Push) -> Arrival? {
-  proved require 0 <= parent < seen.size
-  claim has_grown(old seen, seen)
+  proved require 0 <= parent < seen.size and are_reached(gate, seen.keys())
+  claim has_grown(old seen, seen) and are_reached(gate, seen.keys())
   claim if result is none { is_tried(gate, seen, seen.key_at(parent), push) }
 
   var layout = copy seen.key_at(parent), cells = 0
   while pushed(gate, layout, push) is some(after) {
     invariant has_grown(old seen, seen)
+    invariant seen.has(layout) and are_reached(gate, seen.keys())
     invariant identical(layout, seen.key_at(parent))
       or is_tried(gate, seen, seen.key_at(parent), push)
 
