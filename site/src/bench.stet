@@ -227,6 +227,9 @@ const reach = 2
 pub fn Bench.entrance(self, piece: Int, held: Offset) -> Entrance? {
   claim if result is some(found) { is_way_in(self, piece, found) }
 
+  // A piece that's held well away from the gate, as it is over the heap, stays out.
+  claim if result is some(found) { is_near(self, Push { piece, way: found.way }, held) }
+
   // A piece that's in line with a way in is never refused, however far across the gate it's held.
   claim every way: Direction, start: Offset, cells: Int, after: Layout {
     if can_enter(self, Push { piece, way }, start, after)
@@ -277,7 +280,10 @@ pub spec fn is_in_reach(bench: Bench, push: Push, start: Offset, cells: Int, hel
 }
 
 fn Bench.entrance_going(self, push: Push, held: Offset) -> Entrance? {
-  claim if result is some(found) { is_way_in(self, push.piece, found) }
+  claim if result is some(found) {
+    is_way_in(self, push.piece, found) and found.way == push.way and is_near(self, push, held)
+  }
+
   claim every start: Offset, cells: Int, after: Layout {
     if can_enter(self, push, start, after) and is_in_reach(self, push, start, cells, held) {
       result is some(found)
@@ -286,13 +292,11 @@ fn Bench.entrance_going(self, push: Push, held: Offset) -> Entrance? {
     }
   }
 
-  claim if result is some(found) and found.steps.size == 2 {
-    not is_held(
-      @gate.frame,
-      @gate.pieces[push.piece].shape,
-      found.end.x - push.way.dx,
-      found.end.y - push.way.dy,
-    )
+  // An opening only faces one way, so two directions can't tie for the same first step.
+  claim if result is some(found) and found.steps.size == 2 and found.end == held {
+    every way: Direction {
+      way == push.way or is_held_back(self, Push { ..push, way }, held, 1)
+    }
   }
 
   if @layout[push.piece] is not none { return none }
@@ -325,6 +329,7 @@ fn Bench.entrance_going(self, push: Push, held: Offset) -> Entrance? {
 // it.
 fn Bench.cells_back_to_edge(self, push: Push, held: Offset) -> Int? {
   require 0 <= push.piece < @layout.size
+  claim result is none or is_near(self, push, held)
   claim every back: Int {
     if is_edge(self, push, held, back)
         and (-reach <= back <= 0 or is_held_back(self, push, held, 0)) {
@@ -337,6 +342,9 @@ fn Bench.cells_back_to_edge(self, push: Push, held: Offset) -> Int? {
   for back in -reach - 1..=2 * max_side + 2 {
     is_now_clear = is_clear(@gate.frame, shape, shifted(held, push.way, cells: -back))
     if is_now_clear and not was_clear { return back }
+
+    // It's being held out of reach on the far side.
+    if is_now_clear and back > reach { return none }
     was_clear = is_now_clear
   }
 
@@ -352,6 +360,11 @@ spec fn is_held_back(bench: Bench, push: Push, held: Offset, back: Int) -> Bool 
       held.x - push.way.dx * back,
       held.y - push.way.dy * back,
     )
+}
+
+// Whether the piece is held over the gate, or within reach of it on either side.
+spec fn is_near(bench: Bench, push: Push, held: Offset) -> Bool {
+  any back in -reach - 1..=reach + 1 { is_held_back(bench, push, held, back) }
 }
 
 spec fn is_edge(bench: Bench, push: Push, held: Offset, back: Int) -> Bool {

@@ -34,6 +34,12 @@ test "a piece that's held just outside an opening goes in, and one that's far of
   expect heap.entrance(1, at(6, 0)) is none
 }
 
+test "a piece that's held far off doesn't go in from the other side either" {
+  heap = Bench.heaped(drawn("ab", corridor))
+  expect heap.entrance(1, at(each(-4, -6), 0))?.end == at(-2, 0)
+  expect heap.entrance(1, at(each(-7, -15), 0)) is none
+}
+
 test "a piece comes in from across a wide gate" {
   heap = Bench.heaped(Pattern.old_rectory.gate())
   elm = heap.gate.turn_of(:elm) else panic("it has an Elm")

@@ -81,6 +81,12 @@ test "a friend rebuilds the knot, with pieces stepping aside for each other" {
   expect verdict(tab)[0] == "The gate is whole"
 }
 
+test "a piece that's dropped back on the heap stays there, even in line with an opening" {
+  tab = open_heap("cba", knot)
+  drop_at(tab, "Cherry", 11.0, 2.0)
+  expect tab.texts(css(".heap button")) == ["A", "B", "C"]
+}
+
 // Carries a piece from the heap to this place by keyboard, and lets it in.
 fn carry_in(tab: BrowserTab, wood: Str, place: Offset) {
   tab.press_in("Pick up {wood}", "enter")
