@@ -4,7 +4,9 @@ import ./grid { Direction }
 import ./patterns { Pattern }
 import ./physics { Offset }
 import ./search { examine }
-import ./visitor { drag_along, drawn_at, drop_at, hint, open_workshop, saved_code, verdict }
+import ./visitor {
+  carry_to, drag_along, drawn_at, drop_at, hint, open_workshop, saved_code, verdict,
+}
 
 with test_tabs
 
@@ -45,6 +47,25 @@ test "the copied link gives a friend the heap, and no sign of the order" {
   }
 }
 
+test "whatever the order, the friend's pieces are listed and labeled by their woods" {
+  tab = open_heap(each("cba", "cab", "bca", "bac", "acb", "abc"), knot)
+  expect tab.texts(css(".heap button")) == ["A", "B", "C"]
+  for i, wood in ["ash", "birch", "cherry"] {
+    expect tab.attribute(css("#stage .plank:nth-child({i + 1})"), "data-wood") == wood
+  }
+
+  drop_at(tab, "Cherry", -1.5, 2.0)
+  carry_to(tab, "Birch", 2.0, 2.0)
+  expect tab.texts(css("#stage .plank:not(.is-out)")) == ["C"]
+    and tab.texts(css(".lifted")) == ["B"]
+}
+
+test "the heap beside the link doesn't show the order to someone who's watching" {
+  tab = open_workshop("cba", knot)
+  tab.click("Hand it to a friend")
+  expect tab.attribute(css(".handover .heap > :first-child"), "data-wood") == "ash"
+}
+
 test "a gate with a shortcut can't be handed over" {
   expect not open_workshop("ab", corridor).is_visible("Hand it to a friend")
 }
@@ -61,6 +82,17 @@ test "the gate is only whole once every piece is home" {
   expect verdict(tab)[0] == "The gate is whole" and tab.count(css(".is-open")) == 1
   tab.click("Start over")
   expect tab.count(css(".heap button")) == 3 and tab.count(css(".is-open")) == 0
+}
+
+test "the gate only opens once the last piece has been seen to go home, and then it's left alone" {
+  tab = open_heap("acb", passage)
+  drop_at(tab, "Birch", 2.0, 2.5)
+  drop_at(tab, "Cherry", 1.5, 0.5)
+  carry_to(tab, "Ash", 3.0, 0.5)
+  tab.pointer_up()
+  expect verdict(tab)[0] == "Fit it back together" and tab.count(css(".scene[inert]")) == 0
+  wait(1s)
+  expect verdict(tab)[0] == "The gate is whole" and tab.count(css(".scene[inert]")) == 1
 }
 
 test "a friend rebuilds the knot, with pieces stepping aside for each other" {
@@ -133,6 +165,19 @@ test "trying a heap leaves the maker's own gate as it was" {
   expect tab.is_visible("Carving board") and saved_code(tab) == code_of("cba", knot)
 }
 
+test "Undo on a friend's screen doesn't reach the maker's gate" {
+  tab = open_workshop("cab", knot)
+  tab.click("Or put Birch before Ash")
+  wait(1s)
+  tab.click("Hand it to a friend")
+  tab.click("Try it yourself")
+  tab.press_in("Start over", "ctrl+z")
+  expect saved_code(tab) == code_of("cba", knot)
+  tab.click("Carve your own")
+  tab.press_in("Carving board", "ctrl+z")
+  expect saved_code(tab) == code_of("cab", knot)
+}
+
 test "a link that's been cut short says so" {
   token = link.token_for(drawn("cba", knot))
   tab = open_tab("/?heap={token[..token.size - each(1, 4, token.size)]}")
@@ -155,6 +200,7 @@ test "a hint names the piece that goes in next, or one that went in too soon" {
 test "the solution is played backward, and the friend's own try is kept" {
   tab = open_heap("cba", knot)
   drop_at(tab, "Cherry", -1.5, 2.0)
+  tab.click("Pick up Ash")
   tab.click("Show me how")
   expect tab.count(css("#stage .is-out")) == 3
   wait(1s)
@@ -163,11 +209,11 @@ test "the solution is played backward, and the friend's own try is kept" {
   expect ["ash", "birch", "cherry"].all(wood => drawn_at(tab, wood) == "0 0")
   expect tab.count(css("#stage .is-out")) == 0 and hint(tab) == "Slide 11 of 11."
   tab.click("Back to my try")
-  expect tab.texts(css(".heap button")) == ["A", "B"]
+  expect tab.texts(css(".heap button")) == ["A", "B"] and tab.count(css(".lifted")) == 0
 }
 
 test "a link to an unsound gate gets a warning, and no hints" {
-  tab = open_heap("ab", corridor)
+  tab = open_heap("ab", each(corridor, corridor.replace("ba.", "ba#")))
   expect verdict(tab)[2]
     == "The search couldn't show that this gate is sound, so it may not go together."
   expect not tab.is_visible("Hint")
