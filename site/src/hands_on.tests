@@ -1,8 +1,9 @@
 import test_tabs { BrowserTab, css, wait }
 import ./drawn { code_of, corridor }
+import ./physics { Offset }
 import ./visitor {
-  carry_to, drag_along, drawn_at, drop_at, hint, open_workshop, point_at_cell, press_along,
-  saved_code,
+  carry_in, carry_to, drag_along, drawn_at, drop_at, hint, open_workshop, places_seen,
+  point_at_cell, press_along, saved_code,
 }
 
 with test_tabs
@@ -30,25 +31,13 @@ test "a dragged piece shoves its neighbor, stops at the frame, and leaves the de
   expect (drawn_at(tab, "ash"), drawn_at(tab, "birch")) == ("0 0", "0 0")
 }
 
-// Each place that a piece is drawn at over the next second.
-fn places_seen(tab: BrowserTab, wood: Str) -> List<Text> {
-  var seen = List<Text>()
-  for _ in 0..20 {
-    place = drawn_at(tab, wood)
-    if seen.last() != place { seen.push(place) }
-    wait(50ms)
-  }
-
-  seen
-}
-
 test "a piece that's dragged quickly is drawn going around what's in its way" {
   tab = open_workshop("ab", "######\n#a.bb#\n#..bb#\n#..bb#\n#....#\n######")
   tab.click("Slide by hand")
   press_along(tab, [(0, 0), (0, 3)])
   point_at_cell(tab, 3, 3)
   tab.pointer_up()
-  expect places_seen(tab, "ash") == ["0 1", "0 2", "0 3", "1 3", "2 3", "3 3"]
+  expect places_seen(tab, "ash", 1s) == ["0 1", "0 2", "0 3", "1 3", "2 3", "3 3"]
 }
 
 test "a piece from the heap is drawn at every cell of its way in" {
@@ -56,7 +45,7 @@ test "a piece from the heap is drawn at every cell of its way in" {
   drag_along(tab, [(2, 0), (2, 1)])
   carry_to(tab, "Ash", 0.5, 0.5)
   tab.pointer_up()
-  expect places_seen(tab, "ash") == ["2 0", "1 0", "0 0", "-1 0", "-2 0", "-3 0"]
+  expect places_seen(tab, "ash", 1s) == ["2 0", "1 0", "0 0", "-1 0", "-2 0", "-3 0"]
 }
 
 test "a piece that clears the frame goes to the heap" {
@@ -121,4 +110,58 @@ test "starting over while a piece is still gliding leaves nothing behind" {
   tab.press_in("Slide Birch", "left")
   wait(1s)
   expect (drawn_at(tab, "ash"), drawn_at(tab, "birch")) == ("0 0", "-1 0")
+}
+
+test "starting over puts the pieces back at once, and doesn't glide them through each other" {
+  tab = open_corridor()
+  home_box = tab.bounding_box("Slide Ash")
+  drag_along(tab, [(3, 0), (3, 3), (0, 3)])
+  expect tab.bounding_box("Slide Ash") != home_box
+  tab.click("Start over")
+  expect tab.bounding_box("Slide Ash") == home_box
+}
+
+test "a piece that's pulled out is seen until it has cleared the frame, and is then let go" {
+  tab = open_corridor()
+  press_along(tab, [(3, 0), (5, 0)])
+  expect tab.count(css("#stage .is-out")) == 0
+  wait(1s)
+  expect tab.count(css("#stage .is-out")) == 1 and tab.count(css("#stage .is-active")) == 0
+}
+
+test "a second finger can't move, take or drop the piece that the first is holding" {
+  tab = open_corridor()
+  tab.finger_down(css("#stage"), 3.5, 0.5)
+  tab.finger_down(css("#stage"), 2.5, 0.5, finger: 2)
+  tab.finger_move(css("#stage"), 0.5, 2.5, finger: 2)
+  tab.finger_up(finger: 2)
+  wait(1s)
+  expect (drawn_at(tab, "ash"), drawn_at(tab, "birch")) == ("0 0", "0 0")
+  tab.finger_move(css("#stage"), 3.5, 2.5)
+  tab.finger_up()
+  wait(1s)
+  expect (drawn_at(tab, "ash"), drawn_at(tab, "birch")) == ("0 2", "0 0")
+}
+
+test "an interrupted touch lets go of its piece" {
+  tab = open_corridor()
+  tab.finger_down(css("#stage"), 3.5, 0.5)
+  expect tab.texts(css("#stage .is-active")) == ["1"]
+  tab.cancel_touch()
+  expect tab.count(css("#stage .is-active")) == 0
+}
+
+// Rebuilding a gate can depend on putting a piece just inside its opening.
+test "the keyboard can carry a piece to an opening on any side" {
+  (picture, key, x, y) = each(
+    ("######\n#a....\n#....#\n#....#\n#.b..#\n######", "right", 4, 0),
+    ("######\n....a#\n#....#\n#....#\n#.b..#\n######", "left", -4, 0),
+    ("######\n#a..b#\n#....#\n#....#\n#....#\n#.####", "down", 0, 4),
+    ("#.####\n#...b#\n#....#\n#....#\n#a...#\n######", "up", 0, -4),
+  )
+  tab = open_workshop("ab", picture)
+  tab.click("Slide by hand")
+  for _ in 0..5 { tab.press_in("Slide Ash", key) }
+  carry_in(tab, "Ash", Offset { x, y })
+  expect drawn_at(tab, "ash") == "{x} {y}" and tab.count(css(".heap button")) == 0
 }

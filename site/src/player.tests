@@ -1,6 +1,6 @@
 import test_tabs { css, open_tab, wait }
 import ./drawn { corridor, knot }
-import ./visitor { drawn_at, hint, open_workshop }
+import ./visitor { drawn_at, hint, open_workshop, places_seen }
 
 with test_tabs
 
@@ -33,6 +33,25 @@ test "a replay can be paused, and stepped through both ways" {
   tab.click("Previous slide")
   wait(5s)
   expect (drawn_at(tab, "ash"), drawn_at(tab, "birch")) == ("0 1", "0 0")
+}
+
+test "a slide is drawn a cell at a time, forward and back" {
+  tab = open_workshop("ab", corridor)
+  tab.click("Show me")
+  expect places_seen(tab, "birch", 2s) == ["0 0", "1 0", "2 0", "3 0"]
+  tab.click("Previous slide")
+  expect places_seen(tab, "birch", 1s) == ["2 0", "1 0", "0 0"]
+}
+
+test "playing it again puts the pieces back at once, and doesn't glide them through each other" {
+  tab = open_workshop("ab", corridor)
+  tab.click("Show me")
+  ash = css("#stage .plank[data-wood=ash]")
+  home_box = tab.bounding_box(ash)
+  wait(5s)
+  expect tab.bounding_box(ash) != home_box
+  tab.click("Again")
+  expect tab.bounding_box(ash) == home_box
 }
 
 test "two quick presses step two slides" {

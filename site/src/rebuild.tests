@@ -1,11 +1,9 @@
 import test_tabs { BrowserTab, css, open_tab, wait }
 import ./drawn { code_of, corridor, drawn, knot, rattle }
-import ./grid { Direction }
 import ./patterns { Pattern }
-import ./physics { Offset }
 import ./search { examine }
 import ./visitor {
-  carry_to, drag_along, drawn_at, drop_at, hint, open_workshop, saved_code, verdict,
+  carry_in, carry_to, drag_along, drawn_at, drop_at, hint, open_workshop, saved_code, verdict,
 }
 
 with test_tabs
@@ -117,21 +115,6 @@ test "a piece that's dropped back on the heap stays there, even in line with an 
   tab = open_heap("cba", knot)
   drop_at(tab, "Cherry", 11.0, 2.0)
   expect tab.texts(css(".heap button")) == ["A", "B", "C"]
-}
-
-// Carries a piece from the heap to this place by keyboard, and lets it in.
-fn carry_in(tab: BrowserTab, wood: Str, place: Offset) {
-  tab.press_in("Pick up {wood}", "enter")
-  numbers =
-    (tab.attribute(css(".lifted"), "transform") else "").replace("translate(", "").replace(")", "")
-  [x, y] =
-    numbers.words().list().filter_map(word => word.to_int()) else panic("it's held over a cell")
-  for way in Direction.all {
-    for _ in 0..way.dx * (place.x - x) + way.dy * (place.y - y) { tab.press(way.name) }
-  }
-
-  tab.press("enter")
-  wait(1s)
 }
 
 test "a friend rebuilds the widest pattern by keyboard, by undoing its solution" {

@@ -13,6 +13,14 @@ pub type Replay {
   claim @layouts.size == @pushes.size + 1
   claim every i, push in @pushes { pushed(@gate, @layouts[i], push) == @layouts[i + 1] }
   claim is_run(@gate, @layouts)
+  // A piece that's out stays out.
+  claim every later in 0..@layouts.size {
+    every earlier in 0..later {
+      every piece in 0..@gate.pieces.size {
+        @layouts[earlier][piece] is not none or @layouts[later][piece] is none
+      }
+    }
+  }
   claim every layout in @layouts { is_possible(@gate, layout) and are_held(@gate, layout) }
 
 // Returns none if any of the pushes can't be made.
@@ -28,6 +36,14 @@ pub fn Replay.end(self) -> read Layout { @layouts[@pushes.size] }
 
 // Where to draw a piece after this many pushes. One that's out stays where it cleared the frame.
 pub fn Replay.place_of(self, piece: Int, step: Int) -> Offset {
+  require 0 <= piece < @gate.pieces.size and 0 <= step < @layouts.size
+  claim if @layouts[step][piece] is some(at) { result == at }
+  claim every i in 0..step {
+    if @layouts[i][piece] is some(at) and @layouts[i + 1][piece] is none {
+      result.x == at.x + @pushes[i].way.dx and result.y == at.y + @pushes[i].way.dy
+    }
+  }
+
   if @layouts[step][piece] is some(at) { return at }
   last_in =
     @layouts.find_last_where(layout => layout[piece] is not none) else panic("it began inside")

@@ -40,3 +40,9 @@ test "a slide ends when a piece comes out, so that two never seem to leave toget
   replay = Replay.of(pair(), pushes(0, :right, 5)) else panic("these can be made")
   expect replay.slides().map(slide => (slide.to, slide.freed)) == [(4, [1]), (5, [0])]
 }
+
+test "a piece that's out stays where it left, whichever way the rest go on" {
+  replay =
+    Replay.of(pair(), pushes(1, :right, 3) + pushes(0, :down, 2)) else panic("these can be made")
+  expect replay.place_of(1, each(3..=5)) == Offset { x: 3, y: 0 }
+}

@@ -2,6 +2,8 @@
 import json
 import test_tabs { BrowserTab, css, open_blank_tab, wait }
 import ./drawn { code_of }
+import ./grid { Direction }
+import ./physics { Offset }
 
 pub fn open_workshop(order: Str, picture: Str) -> BrowserTab {
   tab = open_blank_tab()
@@ -56,5 +58,33 @@ pub fn carry_to(tab: BrowserTab, wood: Str, x: F64, y: F64) {
 pub fn drop_at(tab: BrowserTab, wood: Str, x: F64, y: F64) {
   carry_to(tab, wood, x, y)
   tab.pointer_up()
+  wait(1s)
+}
+
+// Each place that a piece is drawn at during this time. A step that lasts under 50 ms may be
+// missed.
+pub fn places_seen(tab: BrowserTab, wood: Str, time: Duration) -> List<Text> {
+  var seen = List<Text>()
+  for _ in 0..time.ms() / 50 {
+    place = drawn_at(tab, wood)
+    if seen.last() != place { seen.push(place) }
+    wait(50ms)
+  }
+
+  seen
+}
+
+// Carries a piece from the heap to this place by keyboard, and lets it in.
+pub fn carry_in(tab: BrowserTab, wood: Str, place: Offset) {
+  tab.press_in("Pick up {wood}", "enter")
+  numbers =
+    (tab.attribute(css(".lifted"), "transform") else "").replace("translate(", "").replace(")", "")
+  [x, y] =
+    numbers.words().list().filter_map(word => word.to_int()) else panic("it's held over a cell")
+  for way in Direction.all {
+    for _ in 0..way.dx * (place.x - x) + way.dy * (place.y - y) { tab.press(way.name) }
+  }
+
+  tab.press("enter")
   wait(1s)
 }
