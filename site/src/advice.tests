@@ -10,3 +10,9 @@ test "with every piece in, the hint is for one that isn't home" {
 }
 
 expect dismantling_progress(Bench.heaped(drawn("ab", corridor))) == "The frame is empty."
+
+test "with several pieces astray, the hint is for the one that went in first" {
+  shoved = Bench.assembled(drawn("ab", corridor)).after(Push { piece: 0, way: :left })
+    else panic("there's room")
+  expect advise(shoved)?.piece == 1
+}

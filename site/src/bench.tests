@@ -68,6 +68,12 @@ test "a piece on its way in stops at the first that it meets" {
   expect bench.places == [at(0, 0), at(0, 0)] and bench.is_whole()
 }
 
+test "a piece that's held past an opening on the far side isn't carried out through it" {
+  heap = Bench.heaped(drawn("ab", corridor.replace("#..ba.", "...ba.")))
+  found = heap.entrance_going(Push { piece: 1, way: :left }, at(-5, 0)) else panic("it's in reach")
+  expect found.end == at(-3, 0) and found.steps.last()?.layout == [none, some(at(-3, 0))]
+}
+
 test "a gate isn't whole with a piece out, or with a gap covered" {
   one_in = dropped(Bench.heaped(drawn("ab", corridor)), 1, at(-1, 0))
   expect not one_in.is_whole() and not dropped(one_in, 0, at(0, 0)).is_whole()

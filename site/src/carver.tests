@@ -33,6 +33,7 @@ test "a click opens the frame, and another closes it" {
   tab = open_workshop("abc", picture)
   drag_along(tab, [(4, 0)])
   expect saved_code(tab) == changed("aaa.#", "aaa..")
+  expect (tab.attribute(css("#stage .frame .face"), "d") else "").contains("Q4.97,1.03")
   expect tab.attribute(css("#stage .opening"), "transform") == "translate(4.5 0.5) rotate(90)"
   drag_along(tab, [(4, 0)])
   expect saved_code(tab) == code_of("abc", picture)
@@ -125,4 +126,12 @@ test "two tabs share one gate, and neither can undo the other's work" {
   expect saved_code(first)
     == code_of("abc", picture.replace("b...", "bb..").replace("aaa.", "aaaa"))
   expect first.is_disabled("Undo") and second.is_enabled("Undo")
+}
+
+test "if the browser can't save, the maker is told, and can go on carving" {
+  tab = open_workshop("abc", picture)
+  tab.set_storage_full(true)
+  drag_along(tab, [(0, 2), (2, 2)])
+  expect tab.is_visible("Your changes couldn't be saved on this device.")
+  expect tab.count(css("#stage .flower")) == 9
 }

@@ -7,8 +7,15 @@ with test_tabs
 test "a pattern takes the gate's place, and Undo brings the gate back" {
   tab = open_workshop("ab", corridor)
   tab.click("New gate")
-  expect tab.texts(css(".gallery small"))[..3]
-    == ["All your own", "Needs mending", "3 pieces, 11 slides"]
+  expect tab.texts(css(".gallery small")) == [
+    "All your own",
+    "Needs mending",
+    "3 pieces, 11 slides",
+    "4 pieces, 15 slides",
+    "5 pieces, 18 slides",
+    "5 pieces, 22 slides",
+    "6 pieces, 22 slides",
+  ]
   tab.click("Wicket")
   wait(1s)
   expect tab.texts(css(".wood-name")) == ["Walnut", "Birch", "Cherry"]

@@ -46,3 +46,18 @@ test "it says so if there's no fix" {
   wait(1s)
   expect tab.has_text(css(".mends"), "No fix of just one cell was found.")
 }
+
+test "the three best fixes are offered, and each makes its own change" {
+  picture = knot.replace(".cca..", ".ccaa.")
+  (row, fixed) = each(
+    (1, knot),
+    (2, picture.replace("#.cc.#", "#.c..#")),
+    (3, picture.replace(".baaa#", ".bbaa#")),
+  )
+  tab = open_workshop("cba", picture)
+  tab.click("Find a fix")
+  wait(1s)
+  expect tab.texts(css(".mends small")) == ["11 slides", "10 slides", "10 slides"]
+  tab.click(css(".mends button:nth-of-type({row})"))
+  expect saved_code(tab) == code_of("cba", fixed)
+}

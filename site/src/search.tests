@@ -1,6 +1,7 @@
 import ./drawn { code_of, corridor, drawn, knot }
-import ./model { Outcome, outcome_of }
+import ./model { Outcome, fewest_slides, outcome_of }
 import ./notation
+import ./patterns
 
 fn moves(replay: Replay) -> List<(Int, Direction, Int)> {
   replay.slides().map(slide => (slide.piece, slide.way, slide.to - slide.from))
@@ -55,6 +56,14 @@ fn outcome(gate: Gate) -> Outcome {
   }
 }
 
+fn slide_count(gate: Gate) -> Int? { examine(gate, 100_000).verdict.replay()?.slides().size }
+
+test "on wider gates too, a replay has as few slides as there can be" {
+  set_time_limit(2m)
+  pattern = each(patterns.Pattern.leaky_latch, :cottage, :orchard, :kissing_gate)
+  expect slide_count(pattern.gate()) == fewest_slides(patterns.code_of(pattern))
+}
+
 test "the search agrees with the model on every gate that's one cell from the knot" {
   var outcomes = Set<Outcome>()
   code = code_of(each("cba", "cab", "bca"), knot)
@@ -63,6 +72,7 @@ test "the search agrees with the model on every gate that's one cell from the kn
       changed = code[..at] + letter + code[at + 1..]
       gate = notation.read(changed) else continue
       expect outcome(gate) == outcome_of(changed)
+      expect slide_count(gate) == fewest_slides(changed)
       outcomes.add(outcome(gate))
     }
   }

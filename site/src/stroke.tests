@@ -1,4 +1,5 @@
 import ./drawn { drawn }
+import ./gate { Side }
 
 const picture = """
   ######
@@ -18,6 +19,14 @@ fn stroke(tool: Tool, path: [(Int, Int)]) -> Stroke {
 
 test "a quick drag grows a piece through every cell, and stops at the frame" {
   expect stroke(:grow, [(0, 2), (9, 2)]).gate == drawn("ab", picture.replace("b...", "bbbb"))
+}
+
+test "a drag reaches the far corner of a gate that isn't square" {
+  (width, height) = each((4, 8), (8, 4))
+  var made = Stroke.begin(Gate.blank(Side(width), Side(height)), :grow, Cell { x: 0, y: 0 })
+    else panic("there's room to carve")
+  made.drag_to(Cell { x: 20, y: 20 })
+  expect made.gate.wood_at(Cell { x: width - 1, y: height - 1 }) == :oak
 }
 
 test "growing from a gap starts a piece, and so does the other tool anywhere" {

@@ -38,6 +38,11 @@ test "a gate that won't come apart says how far it gets" {
   expect verdict(tab)[1].starts_with("Nothing can follow Ash out, so Birch is trapped.")
 }
 
+test "a gate that sticks halfway names the last piece out, and the first that's trapped" {
+  tab = open_workshop("abce", "######\n#ccba.\n#ccee#\n#ccee#\n#ccee#\n######")
+  expect verdict(tab)[1].starts_with("Nothing can follow Birch out, so Cherry is trapped.")
+}
+
 test "one piece isn't an order" {
   expect verdict(open_workshop("a", corridor.replace("b", ".")))[0] == "Cut some pieces"
 }
@@ -52,6 +57,7 @@ test "a search that reaches its limit decides nothing, and can go deeper" {
     "The search stopped at its limit of 20,000 positions. It met no shortcut, but there may be one.",
   ]
   tab.click("Search deeper")
+  expect verdict(tab) == ["Trying every slide…"]
   wait(1s)
   expect verdict(tab)[0] == "It's stuck"
 }
