@@ -1,0 +1,168 @@
+#!/usr/bin/env python3
+"""Opens the built site in Chromium, from a subfolder.
+
+The page tests have no workers, so only this sees a verdict, a replay or a fix come back from a real
+one. It also gives the deep search the largest gate that there can be.
+"""
+import base64
+import fcntl
+import http.server
+import json
+import os
+import shutil
+import signal
+import subprocess
+import sys
+import tempfile
+import threading
+import time
+
+FOLDER = "/gate/"
+
+# Sound, but with too many positions for the quick search. It's `rattle` in drawn.tests.
+RATTLE = (
+    "x0000x00x-xcc0bbbox-0c00wwbo0-xcwww0box-0cccc00o0-"
+    "xc0c000o0-00pppo0ox-xpp00ooo0-00p0000o0-xx00x00xx-bwcpo"
+)
+
+# Eight loose cells in a closed frame of 8 by 8.
+LOOSEST = "-".join(["x" * 10, "xabcelopwx"] + ["x00000000x"] * 7 + ["x" * 10, "abcelopw"])
+
+
+class Site(http.server.SimpleHTTPRequestHandler):
+    def __init__(self, *args):
+        super().__init__(*args, directory=os.environ["SITE"])
+
+    def do_GET(self):
+        if not self.path.startswith(FOLDER):
+            return self.send_error(404)
+        self.path = self.path[len(FOLDER) - 1 :]
+        super().do_GET()
+
+    def log_message(self, *args):
+        pass
+
+
+# The page searches by itself if its worker fails, so count the messages that workers really send.
+COUNT_REPLIES = """
+window.workerReplies = 0;
+window.Worker = class extends Worker {
+  constructor(...args) { super(...args); this.addEventListener("message", () => workerReplies++) }
+}
+"""
+
+
+class Tab:
+    """Speaks Chromium's debugging protocol, which reads file 3 and writes file 4."""
+
+    def __init__(self, chromium, profile):
+        (its_input, self.commands), (self.replies, its_output) = os.pipe(), os.pipe()
+
+        def connect():
+            for number, end in enumerate(
+                [fcntl.fcntl(end, fcntl.F_DUPFD, 10) for end in (its_input, its_output)], start=3
+            ):
+                os.dup2(end, number)
+
+        self.process = subprocess.Popen(
+            [chromium, "--headless", "--no-sandbox", "--remote-debugging-pipe",
+             "--disable-background-networking", f"--user-data-dir={profile}"],
+            preexec_fn=connect, close_fds=False, start_new_session=True,
+            stdout=subprocess.DEVNULL, stderr=subprocess.DEVNULL,
+        )
+        os.close(its_input)
+        os.close(its_output)
+        self.unread, self.last_id, self.session = b"", 0, {}
+
+    def open(self):
+        target = self.call("Target.createTarget", url="about:blank")
+        self.session = self.call("Target.attachToTarget", flatten=True, **target)
+        self.call("Page.enable")
+        self.call("Page.addScriptToEvaluateOnNewDocument", source=COUNT_REPLIES)
+
+    def close(self):
+        os.killpg(self.process.pid, signal.SIGKILL)
+        self.process.wait()
+
+    def call(self, method, **params):
+        self.last_id += 1
+        command = {"id": self.last_id, "method": method, "params": params, **self.session}
+        os.write(self.commands, json.dumps(command).encode() + b"\0")
+        while True:
+            while b"\0" not in self.unread:
+                self.unread += os.read(self.replies, 1 << 16) or sys.exit("Chromium has stopped")
+            message, self.unread = self.unread.split(b"\0", 1)
+            reply = json.loads(message)
+            if reply.get("id") == self.last_id:
+                return reply.get("result", {})
+
+    def run(self, code):
+        return self.call("Runtime.evaluate", expression=code).get("result", {}).get("value")
+
+    def visit(self, address):
+        self.call("Page.navigate", url=address)
+
+    def expect(self, text):
+        deadline = time.monotonic() + 90
+        while text not in (screen := self.run("document.body?.innerText") or ""):
+            if time.monotonic() > deadline:
+                sys.exit(f"The page never said {text!r}. It says:\n{screen}")
+            time.sleep(0.1)
+
+    def expect_from_worker(self, text):
+        self.expect(text)
+        if not self.run("workerReplies"):
+            sys.exit(f"The page said {text!r} without its worker.")
+
+    def click(self, label):
+        self.expect(label)
+        self.run(
+            "workerReplies = 0; [...document.querySelectorAll('button')]"
+            f".find(button => button.innerText.includes({json.dumps(label)})).click()"
+        )
+
+
+def try_site(tab, address):
+    tab.visit(address)
+    tab.expect_from_worker("There's a shortcut")
+    tab.click("Show me")
+    tab.expect("is out, and it wasn't its turn.")
+    tab.click("Find a fix")
+    tab.expect_from_worker("Changing one cell will force your order")
+    tab.run("document.querySelector('.mends button').click()")
+    tab.expect("The order is forced")
+
+    tab.run(f"localStorage.gate = JSON.stringify('{LOOSEST}')")
+    tab.visit(address)
+    tab.expect_from_worker("its limit of 20,000 positions")
+    tab.click("Search deeper")
+    tab.expect_from_worker("its limit of 300,000 positions")
+
+    tab.visit(f"{address}?heap={base64.urlsafe_b64encode(RATTLE.encode()).decode().rstrip('=')}")
+    tab.expect_from_worker("Show me how")
+    tab.click("Hint")
+    tab.expect("Oak goes in next")
+
+
+def main():
+    names = [os.environ.get("CHROME"), os.environ.get("CHROME_PATH"), "chromium", "google-chrome"]
+    chromium = next((path for name in names if name and (path := shutil.which(name))), None)
+    if chromium is None:
+        with open(os.environ["SKIP_FILE"], "w") as reason:
+            reason.write("Chromium isn't installed.")
+        return
+
+    signal.signal(signal.SIGALRM, lambda *_: sys.exit("Chromium has stopped answering."))
+    signal.alarm(240)
+    with tempfile.TemporaryDirectory(ignore_cleanup_errors=True) as profile:
+        tab = Tab(chromium, profile)
+        try:
+            server = http.server.ThreadingHTTPServer(("127.0.0.1", 0), Site)
+            threading.Thread(target=server.serve_forever, daemon=True).start()
+            tab.open()
+            try_site(tab, f"http://127.0.0.1:{server.server_port}{FOLDER}")
+        finally:
+            tab.close()
+
+
+main()
