@@ -1,0 +1,136 @@
+// What the words in bench.stet's claims mean. None of this is ever run.
+part of bench
+
+// Whether one push takes `before` to `after`. If it's on a piece from the heap, that was lined up
+// clear of the frame, so nothing is dropped into place from above.
+pub spec fn is_pushed(before: Bench, push: Push, after: Bench) -> Bool {
+  after.gate == before.gate
+    and is_ready(before, push.piece)
+    and is_push(before.gate, with_piece_down(before, push.piece), push, after.layout)
+    and every piece, at in before.places {
+      if after.layout[piece] == with_piece_down(before, push.piece)[piece] {
+        after.places[piece] == at
+      } else {
+        is_ahead(after.places[piece], at, push.way, 1)
+      }
+    }
+}
+
+spec fn is_ready(bench: Bench, piece: Int) -> Bool {
+  0 <= piece < bench.layout.size
+    and is_possible(bench.gate, with_piece_down(bench, piece))
+    and (bench.layout[piece] is not none
+      or not is_held(
+        bench.gate.frame,
+        bench.gate.pieces[piece].shape,
+        bench.places[piece].x,
+        bench.places[piece].y,
+      ))
+}
+
+spec fn with_piece_down(bench: Bench, piece: Int) -> [Offset?] {
+  require 0 <= piece < bench.layout.size
+
+  bench.layout.with_item_at(piece, some(bench.places[piece]))
+}
+
+pub spec fn is_ahead(to: Offset, from: Offset, way: Direction, cells: Int) -> Bool {
+  to.x == from.x + way.dx * cells and to.y == from.y + way.dy * cells
+}
+
+// Whether one bench can be drawn straight after another. Either there's been one push, or nothing
+// in the gate has moved, as when a piece from the heap is lined up.
+pub spec fn follows(before: Bench, after: Bench) -> Bool {
+  (after.gate == before.gate and after.layout == before.layout)
+    or any push: Push { is_pushed(before, push, after) }
+}
+
+pub spec fn is_path(start: Bench, steps: [Bench]) -> Bool {
+  every i in 0..steps.size {
+    follows(if i == 0 { start } else { steps[i - 1] }, steps[i])
+  }
+}
+
+spec fn is_toward(from: Offset, way: Direction, target: Offset) -> Bool {
+  way.dx * (target.x - from.x) + way.dy * (target.y - from.y) > 0
+}
+
+// Whether a piece from the heap can be set down at `start`, clear of the frame, and pushed one cell
+// into it, to give the layout `after`.
+pub spec fn can_enter(bench: Bench, push: Push, start: Offset, after: [Offset?]) -> Bool {
+  0 <= push.piece < bench.layout.size
+    and bench.layout[push.piece] is none
+    and not is_held(bench.gate.frame, bench.gate.pieces[push.piece].shape, start.x, start.y)
+    and is_possible(bench.gate, bench.layout.with_item_at(push.piece, some(start)))
+    and is_push(bench.gate, bench.layout.with_item_at(push.piece, some(start)), push, after)
+    and after[push.piece] is not none
+}
+
+// Whether `entered` is the piece's first step in, and shoves nothing that `after` leaves alone.
+pub spec fn is_least_entry(
+  bench: Bench,
+  push: Push,
+  start: Offset,
+  after: [Offset?],
+  entered: Bench,
+) -> Bool {
+  can_enter(bench, push, start, entered.layout)
+    and after.size == bench.layout.size
+    and entered.layout[push.piece] == after[push.piece]
+    and every i in 0..after.size {
+      entered.layout[i] == bench.layout[i] or entered.layout[i] == after[i]
+    }
+}
+
+// The piece is lined up, slides in a cell at a time, and stops at `end`. Only its first step may
+// shove another.
+pub spec fn is_way_in(bench: Bench, piece: Int, found: Entrance) -> Bool {
+  found.steps.size >= 2
+    and is_path(bench, found.steps)
+    and (every step in found.steps { step.gate == bench.gate })
+    and 0 <= piece < bench.layout.size
+    and bench.layout[piece] is none
+    and found.steps[found.steps.size - 1].layout[piece] == found.end
+    and every i in 2..found.steps.size {
+      every other in 0..bench.layout.size {
+        other == piece or found.steps[i].layout[other] == found.steps[1].layout[other]
+      }
+    }
+}
+
+// Whether `held` is this many cells on from `start`, and is either over the gate or just short of
+// it.
+pub spec fn is_in_reach(bench: Bench, push: Push, start: Offset, cells: Int, held: Offset) -> Bool {
+  0 <= push.piece < bench.layout.size
+    and is_ahead(held, start, push.way, cells)
+    and (-reach <= cells <= 0
+      or is_held(bench.gate.frame, bench.gate.pieces[push.piece].shape, held.x, held.y))
+}
+
+// Whether the piece would be in the frame, if it backed up this many cells.
+spec fn is_held_back(bench: Bench, push: Push, held: Offset, back: Int) -> Bool {
+  0 <= push.piece < bench.layout.size
+    and is_held(
+      bench.gate.frame,
+      bench.gate.pieces[push.piece].shape,
+      held.x - push.way.dx * back,
+      held.y - push.way.dy * back,
+    )
+}
+
+// Whether the piece is held over the gate, or within reach of it on either side.
+spec fn is_near(bench: Bench, push: Push, held: Offset) -> Bool {
+  any back in -reach - 1..=reach + 1 { is_held_back(bench, push, held, back) }
+}
+
+spec fn is_edge(bench: Bench, push: Push, held: Offset, back: Int) -> Bool {
+  is_held_back(bench, push, held, back - 1) and not is_held_back(bench, push, held, back)
+}
+
+spec fn lies_on_wood(bench: Bench, piece: Int) -> Bool {
+  0 <= piece < bench.layout.size
+    and bench.layout[piece] is some(at)
+    and every cell in bench.gate.pieces[piece].shape.cells {
+      is_carved(bench.gate, cell.x + at.x, cell.y + at.y)
+    }
+}
