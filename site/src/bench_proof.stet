@@ -36,15 +36,20 @@ proof fn nothing_is_bare(bench: Bench) {
   }
 
   carved = carved_cells(bench.gate)
+
+  // Each cell of wood lies on a carved cell.
   prove every spot in carved { carved.has(moved(bench, spot)) }
   prove every spot in carved {
     is_occupied(bench.gate, bench.layout, moved(bench, spot).0, moved(bench, spot).1)
   }
 
+  // No two lie on the same one.
   prove every a in carved {
     every b in carved { a == b or moved(bench, a) != moved(bench, b) }
   }
 
   pigeonhole(carved, spot => moved(bench, spot), carved)
+
+  // So none is left bare.
   prove every spot in carved { is_occupied(bench.gate, bench.layout, spot.0, spot.1) }
 }

@@ -24,6 +24,7 @@ pub fn rebuild(gate: Gate, limit: Int) -> Bench? {
   for step in reverse 0..solution.pushes.size {
     invariant bench.gate == gate and bench.layout == solution.layouts[step]
 
+    // The order is forced, so a step frees at most one piece, which can come back in by itself.
     prove not jumps_queue(solution.layouts[step], solution.layouts[step + 1])
     bench = try undo(bench, solution.layouts[step], solution.pushes[step].way)
   }
@@ -47,13 +48,6 @@ fn undo(bench: Bench, goal: Layout, way: Direction) -> Bench? {
       prove can_enter(bench, Push { piece, way: back }, start, goal)
         and is_ahead(at, start, back, 1)
       entered = (try bench.entrance(piece, at)).steps[1]
-      proof rest_can_follow(
-        bench.gate,
-        bench.layout.with_item_at(piece, some(start)),
-        back,
-        entered.layout,
-        goal,
-      )
       return push_to(entered, goal, back)
     }
   }
@@ -72,7 +66,6 @@ fn push_to(bench: Bench, goal: Layout, way: Direction) -> Bench? {
     invariant every done in 0..piece { now.layout[done] == goal[done] }
 
     if now.layout[piece] == goal[piece] { continue }
-    prove is_push(bench.gate, now.layout, Push { piece, way }, goal)
     next = try now.after(Push { piece, way })
     proof rest_can_follow(bench.gate, now.layout, way, next.layout, goal)
     now = next

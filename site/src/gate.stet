@@ -45,17 +45,7 @@ pub fn Frame.cells(self) -> List<Cell> {
 
   var cells = List<Cell>()
   for y in -1..@height + 1 {
-    invariant every cell: Cell {
-      cells.has(cell) == (@encloses(cell.x, cell.y) and cell.y < y)
-    }
-
-    for x in -1..@width + 1 {
-      invariant every cell: Cell {
-        cells.has(cell) == (@encloses(cell.x, cell.y) and (cell.y, cell.x) < (y, x))
-      }
-
-      cells.push(Cell { x, y })
-    }
+    for x in -1..@width + 1 { cells.push(Cell { x, y }) }
   }
 
   cells

@@ -82,7 +82,6 @@ pub fn examine(gate: Gate, limit: Int) -> Finding {
   start = assembled(gate)
   seen[start] = none
   while next < seen.size {
-    invariant are_reached(gate, seen.keys())
     invariant next == 0 or next < seen.size or seen.size <= limit
     invariant every i in 0..next { is_explored(gate, seen, seen.key_at(i)) }
     invariant every i in 0..next {

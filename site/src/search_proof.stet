@@ -53,6 +53,8 @@ proof fn slide_is_seen(
     slide_is_seen(gate, seen, before, way, after, done + 1)
   } else {
     push = Push { piece: done, way }
+
+    // The group's slide moves this piece, so a push on it can't have been refused.
     prove is_tried(gate, seen, before, push) and is_push(gate, before, push, after)
     if pushed(gate, before, push) is some(middle) {
       // The search made this push, and what's left of the group is a smaller slide.
