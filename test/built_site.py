@@ -2,7 +2,7 @@
 """Opens the built site in Chromium, from a subfolder.
 
 The page tests have no workers, so only this sees a verdict, a replay or a fix come back from a real
-one. It also gives the deep search the largest gate that there can be.
+one. They don't show CSS transitions either. It also gives the deep search a gate of the largest size.
 """
 import base64
 import fcntl
@@ -51,6 +51,10 @@ window.Worker = class extends Worker {
 }
 """
 
+# This asks where the pieces are really drawn, which may be partway through a transition.
+IS_ANY_PIECE_AWAY = """[...document.querySelectorAll("#stage .plank")]
+  .some(plank => !new DOMMatrix(getComputedStyle(plank).transform).isIdentity)"""
+
 
 class Tab:
     """Speaks Chromium's debugging protocol, which reads file 3 and writes file 4."""
@@ -97,17 +101,21 @@ class Tab:
                 return reply.get("result", {})
 
     def run(self, code):
-        return self.call("Runtime.evaluate", expression=code).get("result", {}).get("value")
+        reply = self.call("Runtime.evaluate", expression=code, awaitPromise=True)
+        return reply.get("result", {}).get("value")
 
     def visit(self, address):
         self.call("Page.navigate", url=address)
 
-    def expect(self, text):
+    def wait_for(self, condition, complaint):
         deadline = time.monotonic() + 90
-        while text not in (screen := self.run("document.body?.innerText") or ""):
+        while self.run(condition) is not True:
             if time.monotonic() > deadline:
-                sys.exit(f"The page never said {text!r}. It says:\n{screen}")
+                sys.exit(f"{complaint} The page says:\n{self.run('document.body?.innerText')}")
             time.sleep(0.1)
+
+    def expect(self, text):
+        self.wait_for(f"document.body?.innerText.includes({json.dumps(text)})", f"No {text!r}.")
 
     def expect_from_worker(self, text):
         self.expect(text)
@@ -116,10 +124,22 @@ class Tab:
 
     def click(self, label):
         self.expect(label)
-        self.run(
-            "workerReplies = 0; [...document.querySelectorAll('button')]"
-            f".find(button => button.innerText.includes({json.dumps(label)})).click()"
-        )
+        self.run(f"workerReplies = 0; {click_code(label)}")
+
+    def expect_jump_home(self, label):
+        """Pieces that glided to a fresh start would be seen to pass through each other."""
+        self.expect(label)
+        if not self.run(IS_ANY_PIECE_AWAY):
+            sys.exit(f"The pieces were home before {label!r} was clicked.")
+        if self.run(f"{click_code(label)}; Promise.resolve().then(() => {IS_ANY_PIECE_AWAY})"):
+            sys.exit(f"{label!r} didn't put the pieces straight back.")
+
+
+def click_code(label):
+    return (
+        "[...document.querySelectorAll('button')]"
+        f".find(button => button.innerText.includes({json.dumps(label)})).click()"
+    )
 
 
 def try_site(tab, address):
@@ -127,6 +147,15 @@ def try_site(tab, address):
     tab.expect_from_worker("There's a shortcut")
     tab.click("Show me")
     tab.expect("is out, and it wasn't its turn.")
+    tab.expect_jump_home("Again")
+
+    tab.click("Slide by hand")
+    tab.expect("Start over")
+    tab.run("document.getElementById('plank-oak').focus()")
+    tab.call("Input.dispatchKeyEvent", type="keyDown", key="ArrowUp")
+    tab.wait_for(IS_ANY_PIECE_AWAY, "Oak never moved.")
+    tab.expect_jump_home("Start over")
+
     tab.click("Find a fix")
     tab.expect_from_worker("Changing one cell will force your order")
     tab.run("document.querySelector('.mends button').click()")

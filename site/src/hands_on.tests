@@ -112,15 +112,6 @@ test "starting over while a piece is still gliding leaves nothing behind" {
   expect (drawn_at(tab, "ash"), drawn_at(tab, "birch")) == ("0 0", "-1 0")
 }
 
-test "starting over puts the pieces back at once, and doesn't glide them through each other" {
-  tab = open_corridor()
-  home_box = tab.bounding_box("Slide Ash")
-  drag_along(tab, [(3, 0), (3, 3), (0, 3)])
-  expect tab.bounding_box("Slide Ash") != home_box
-  tab.click("Start over")
-  expect tab.bounding_box("Slide Ash") == home_box
-}
-
 test "a piece that's pulled out is seen until it has cleared the frame, and is then let go" {
   tab = open_corridor()
   press_along(tab, [(3, 0), (5, 0)])

@@ -50,6 +50,14 @@ test "a gate reads back after any changes" (width: Side, height: Side, changes: 
   }
 }
 
+test "a link that's been sent keeps its meaning" {
+  gate =
+    gate_in("eHh4eHh4LXgwMGJhMC14MDAwMHgteDAwMDB4LXgwMDAweC14eHh4eHgtYWI") else panic("it's a link")
+  expect gate == drawn("ab", corridor)
+  expect notation.write(striped(4, 8))
+    == "x0000x-0aaaa0-0bbbb0-0cccc0-0eeee0-0llll0-0oooo0-0pppp0-0wwww0-x0000x-wpolecba"
+}
+
 test "a link needs two pieces" {
   expect gate_in(token_for(drawn("a", corridor.replace("b", ".")))) is none
 }

@@ -43,17 +43,6 @@ test "a slide is drawn a cell at a time, forward and back" {
   expect places_seen(tab, "birch", 1s) == ["2 0", "1 0", "0 0"]
 }
 
-test "playing it again puts the pieces back at once, and doesn't glide them through each other" {
-  tab = open_workshop("ab", corridor)
-  tab.click("Show me")
-  ash = css("#stage .plank[data-wood=ash]")
-  home_box = tab.bounding_box(ash)
-  wait(5s)
-  expect tab.bounding_box(ash) != home_box
-  tab.click("Again")
-  expect tab.bounding_box(ash) == home_box
-}
-
 test "two quick presses step two slides" {
   tab = open_workshop("cba", knot)
   tab.click("Show me")
