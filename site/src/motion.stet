@@ -11,7 +11,7 @@ pub type Motion { pub readonly bench: Bench, pub readonly shown: Bench, backlog:
 pub fn Motion.new(bench: Bench) -> Motion { Motion { bench, shown: bench, backlog: [] } }
 
 pub fn Motion.is_behind(self) -> Bool {
-  claim result or @shown == @bench
+  claim result == (@backlog.size > 0) and (result or @shown == @bench)
 
   @backlog.size > 0
 }
@@ -20,6 +20,7 @@ pub fn Motion.is_behind(self) -> Bool {
 pub fn Motion.advance(edit self) {
   require @is_behind()
   claim follows(old @shown, @shown) and @bench == old @bench
+  claim [@shown] + @backlog == old @backlog
 
   @shown = @backlog.remove(0)
 }
@@ -27,19 +28,25 @@ pub fn Motion.advance(edit self) {
 // Each of these three moves returns false if nothing moved.
 pub fn Motion.push(edit self, push: Push) -> Bool {
   claim @shown == old @shown
+  claim (old @bench).after(push) == if result { some(@bench) } else { none }
 
   next = @bench.after(push) else return false
   @take_steps([next])
 }
 
 pub fn Motion.pull(edit self, piece: Int, target: Offset) -> Bool {
-  claim @shown == old @shown
+  claim @shown == old @shown and @backlog == old @backlog + (old @bench).pull(piece, target)
 
   @take_steps(@bench.pull(piece, target))
 }
 
 pub fn Motion.slide_in(edit self, piece: Int, held: Offset) -> Bool {
   claim @shown == old @shown
+  claim if (old @bench).entrance(piece, held) is some(way_in) {
+    result and @backlog == old @backlog + way_in.steps
+  } else {
+    not result and identical(self, old self)
+  }
 
   found = @bench.entrance(piece, held) else return false
   @take_steps(found.steps)
