@@ -51,6 +51,10 @@ window.Worker = class extends Worker {
 }
 """
 
+LOSE_WORKER = """
+window.Worker = class extends Worker { constructor(_, options) { super("missing.js", options) } }
+"""
+
 # This asks where the pieces are really drawn, which may be partway through a transition.
 IS_ANY_PIECE_AWAY = """[...document.querySelectorAll("#stage .plank")]
   .some(plank => !new DOMMatrix(getComputedStyle(plank).transform).isIdentity)"""
@@ -171,6 +175,14 @@ def try_site(tab, address):
     tab.expect_from_worker("Show me how")
     tab.click("Hint")
     tab.expect("Oak goes in next")
+
+    # The page does the search itself if its worker can't be loaded.
+    tab.call("Page.addScriptToEvaluateOnNewDocument", source=LOSE_WORKER)
+    tab.run("localStorage.clear()")
+    tab.visit(address)
+    tab.expect("There's a shortcut")
+    if tab.run("workerReplies"):
+        sys.exit("The worker was meant to be missing.")
 
 
 def main():
