@@ -4,10 +4,11 @@ Carve a flat garden gate into interlocking wooden pieces that only slide out in 
 
 It's written in Stet, whose pages are experimental. It has only been tried in Chromium.
 
-    stet run --watch    # serves it at http://127.0.0.1:8080
-    stet test           # runs the tests, some of them in Chromium
-    stet prove          # proves the claims
-    stet release        # writes the site to site/dist, to serve from any folder
+    stet run --watch     # serves it at http://127.0.0.1:8080
+    stet test            # runs the tests, some of them in Chromium
+    stet test --scripts  # also drives the built site, which needs Python 3
+    stet prove           # proves the claims
+    stet release         # writes the site to site/dist, to serve from any folder
 
 ## Using it
 
@@ -23,38 +24,48 @@ Your gate is saved in the browser. A friend's half-built one isn't. A link holds
 - Pieces slide up, down, left or right, and never turn. A piece shoves whatever is in its way, so several can move together.
 - A piece is out, and is lifted away, once none of it is within the frame's outer edge.
 - A shortcut is any piece coming out while one before it in the order is still in. Two that come out on the same step count as one too.
-- The search stops at 20,000 positions, or 300,000 if you ask it to go deeper. It then says that it can't tell.
+- The search stops at 20,000 positions, or 300,000 if you ask it to go deeper. It then says that it can't tell. The deeper limit is only for the gate that you asked about. A friend's page searches their gate again to that limit, and gives hints only if it's forced.
 - "Find a fix" gives each one-cell change a search of 4,000 positions, so it passes over a fix that leaves the gate looser than that.
+- A piece from the heap is held in line with an opening, either over the gate or no more than two cells clear of the frame. It slides toward where it's held. Its first step may shove other pieces, and after that it stops at any that it meets.
 - A rebuilt gate is whole when its pieces cover just the cells that the maker's did, in any arrangement.
 
 ## The rules that it keeps
 
-site/src/physics.stet says what these words mean in the claims.
+site/src/physics.stet and bench_terms.stet say what these words mean in the claims.
 
 | Rule | How it's kept |
 |-|-|
 | Every piece is connected | **Proved** of every piece that the page can hold, whether it was carved, saved or read from a link. So is that cells are only refused as a piece if they really fall apart (shape.stet). |
 | Slides move by whole cells, and pass through nothing | **Proved** of every push, in the search, a replay or someone's hands. Each step is one cell, and leaves no piece overlapping another or the frame. A push is only refused if no group could make it (sliding.stet, replay.stet, bench.stet). |
 | A shortcut comes with moves that can be replayed | **Checked on every search,** which makes the moves again from the assembled gate before it reports them. It's proved that nothing is reported without that, and that the last move frees a piece out of turn (search.stet). |
-| The order is only called forced if the search finished | **Proved.** A forced verdict was reached within the limit, and no run of slides, by single pieces or by any groups, frees a piece out of turn. Its solution is replayed, as a shortcut is, and empties the frame (search.stet, search_proof.stet). |
+| The order is only called forced if the search finished | **Proved.** A forced verdict was reached within the limit, and no run of slides, by single pieces or by any groups, frees a piece out of turn. Its solution is replayed, as a shortcut is, and empties the frame. The search only gives up on a gate that really has more positions than the limit (search.stet, search_proof.stet). |
+| A sound gate can be rebuilt from the heap | **Proved** of every gate that's called forced. Undoing its solution, by letting pieces in and pushing them, brings every piece home, and that counts as whole (friend.stet). That a pointer or the keys can make those moves is only tested. |
+| Pieces only come in through the openings | **Proved.** A piece is lined up clear of the frame, and pushed in a cell at a time. One that's held in line with a way in, over the gate or just short of it, is never refused, and one that's held far off stays out (bench.stet). How far it slides, and which of two ways in is taken, are only tested. |
+| A piece in someone's hands never skips a cell | **Proved** of the positions that are handed to the drawing, which are one push apart however fast the drag. A drag only pushes its piece toward the pointer, and stops only when no such push can be made (bench.stet, motion.stet). Drawing them is only tested. |
+| A gate is whole when its pieces cover just the maker's cells | **Proved,** both ways (bench.stet, bench_proof.stet). |
+| A cut changes only what it's asked to | **Proved** of carving, opening the frame, resizing, reordering and removing. The other pieces keep their order, and a cut is only refused if it would really split the piece that it names (carving.stet). A stroke changes no cell that it hasn't crossed (stroke.stet). Which cells a gesture crosses, and with which wood, is only tested. |
+| A suggested fix works | **Proved** to change no other cell, to keep the order, to have no shortcut and to let every piece out (mending.stet). Finding the fixes is only tested, against a plain model and on each side of the 4,000 limit. |
 
-It's also proved that no slides free more pieces from a gate that's called stuck, and that no suggested fix has a shortcut. The proofs say nothing of a call that panics or never ends.
+It's also proved that no slides free more pieces from a gate that's called stuck. The proofs say nothing of a call that panics or never ends. That includes the search's check of its own replay, which would panic if it failed.
 
 **Only tested:**
-- That the search reaches a verdict, and doesn't just give up. It's compared with a plain model that shares none of its code.
-- That a replay has as few slides as there can be, and the counts and names in the page's sentences.
-- That a cut changes just its own cells, that a fix changes one cell and lets every piece out, and that a saved gate or a link reads back.
-- That pieces from the heap come in through the openings, that a sound gate can be rebuilt by hand, and when it counts as whole.
-- All that's drawn, that the verdict on the screen is for the gate on the screen, and every gesture, hint and undo.
+- That a search or a cut ends, and doesn't panic.
+- That a replay has as few slides as there can be. That and the verdict are compared with a plain model that shares none of the search's code.
+- The limits of 20,000 and 300,000, and that each search is given the right one.
+- That a saved gate or a link reads back, at every size.
+- That the labels and lists on a friend's screen don't show the order, and that their Undo key leaves the maker's gate alone.
+- All that's drawn, the counts and names in the page's sentences, that the verdict on the screen is for the gate on the screen, and every gesture, hint and undo.
+- That the built site works from a subfolder, with the search in a real worker or without one (test/built_site.py).
 
 ## The code
 
-All of it is in site/src, and a file's tests are beside it.
+All of it is in site/src, and a file's tests are beside it. The page never runs friend.stet, which is there to be proved.
 
 | Part | Files |
 |-|-|
 | Gates | grid, shape, gate, carving, stroke, notation, link, patterns |
-| Sliding | physics, sliding, replay, bench, search, search_proof, mending |
+| Sliding | physics, sliding, replay, search, search_proof, mending |
+| Sliding by hand | bench, bench_terms, bench_proof, motion, friend |
 | Words and geometry | wording, advice, outline, viewport |
 | State | design, inspection, hands |
 | Views | app, workshop, rebuild, and their parts: stage, garden, carver, verdict_card, order_list, mends, player, hands_on, heap, gallery, handover |
