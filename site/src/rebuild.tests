@@ -217,3 +217,14 @@ test "a gate that needed the deeper search reaches a friend with its hints, and 
   friend.click("Hint")
   expect verdict(friend)[1].starts_with("Oak goes in next,")
 }
+
+test "a hint doesn't lead a friend on once two pieces have gone in the wrong way round" {
+  tab = open_heap("cba", knot)
+  drop_at(tab, "Birch", 2.5, 2.0)
+  drop_at(tab, "Ash", -1.5, 2.0)
+  expect tab.texts(css(".heap button")) == ["C"]
+  tab.click("Hint")
+  wait(1s)
+  expect verdict(tab)[1]
+    == "Birch can't get home from there. Slide it out again, with any piece that's in its way."
+}
