@@ -1,29 +1,57 @@
 // What to tell someone who's working a gate by hand.
 import ./bench { Bench }
+import ./search { layouts_of }
 import ./sliding { count_out, home }
 
 // The stage outlines the home of `piece`.
 pub data Advice { piece: Int, text: Text }
 
 // A hint for rebuilding a sound gate, which goes together in its order reversed. Returns none if
-// every piece is home.
+// every piece is home. It searches the whole gate, so the page runs it in a worker.
 pub fn advise(bench: Bench) -> Advice? {
   names = bench.gate.pieces.map(piece => piece.wood.label)
-  next = bench.layout.find_last_where(place => place is none) else {
-    astray = try bench.layout.find_last_where(place => place != home)
+  due = bench.layout.find_last_where(place => place is none)
+  if due is some(next)
+      and bench.layout[..next].find_where(place => place is not none) is some(early) {
     return Advice {
-      piece: astray,
-      text: "{names[astray]} belongs in the outline. Others may have to step aside.",
+      piece: next,
+      text: "{names[early]} went in too soon. Slide it out again, since {names[next]} has to go in before it.",
     }
   }
 
-  text = if bench.layout[..next].find_where(place => place is not none) is some(early) {
-    "{names[early]} went in too soon. Slide it out again, since {names[next]} has to go in before it."
-  } else {
-    "{names[next]} goes in next, and ends up in the outline. It may have to wait elsewhere first."
+  if stranded_piece(bench) is some(stranded) {
+    return Advice {
+      piece: stranded,
+      text: "{names[stranded]} can't get home from there. Slide it out again, with any piece that's in its way.",
+    }
   }
 
-  Advice { piece: next, text }
+  if due is some(next) {
+    return Advice {
+      piece: next,
+      text: "{names[next]} goes in next, and ends up in the outline. It may have to wait elsewhere first.",
+    }
+  }
+
+  astray = try bench.layout.find_last_where(place => place != home)
+  Advice {
+    piece: astray,
+    text: "{names[astray]} belongs in the outline. Others may have to step aside.",
+  }
+}
+
+// Slides can be undone, so a gate can be finished from just the layouts that it can be taken apart
+// to. This lifts pieces away in the maker's order until it has one of those, and gives the last.
+fn stranded_piece(bench: Bench) -> Int? {
+  hopeful = layouts_of(bench.gate) else panic("hints are only given for a sound gate")
+  var rest = copy bench.layout, stranded: Int? = none
+  while not hopeful.has(rest) {
+    piece = rest.find_where(place => place is not none) else panic("a sound gate comes apart")
+    rest[piece] = none
+    stranded = piece
+  }
+
+  stranded
 }
 
 pub fn rebuilding_progress(bench: Bench) -> Text {

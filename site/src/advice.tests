@@ -4,8 +4,11 @@ import ./grid { Direction }
 import ./physics { Layout, Offset }
 import ./sliding { Push, assembled }
 
+// Hints are never given for a gate with a shortcut, so this one has no way out.
+const closed = corridor.replace("ba.", "ba#")
+
 test "with every piece in, the hint is for one that isn't home" {
-  whole = Bench.assembled(drawn("ab", corridor))
+  whole = Bench.assembled(drawn("ab", closed))
   expect advise(whole) is none
   astray = whole.after(Push { piece: 0, way: :down }) else panic("Ash has room")
   expect advise(astray)
@@ -15,7 +18,7 @@ test "with every piece in, the hint is for one that isn't home" {
 expect dismantling_progress(Bench.heaped(drawn("ab", corridor))) == "The frame is empty."
 
 test "with several pieces astray, the hint is for the one that went in first" {
-  shoved = Bench.assembled(drawn("ab", corridor)).after(Push { piece: 0, way: :left })
+  shoved = Bench.assembled(drawn("ab", closed)).after(Push { piece: 0, way: :left })
     else panic("there's room")
   expect advise(shoved)?.piece == 1
 }

@@ -1,5 +1,6 @@
 // The friend's screen: an empty frame, and a heap of parts to fit back into it.
 import icons { Icon }
+import worker
 import ./advice { Advice, advise, rebuilding_progress }
 import ./bench { Bench }
 import ./gate { Gate }
@@ -11,7 +12,6 @@ import ./link
 import ./player { PlayerControls, PlayerStage }
 import ./replay { Replay }
 import ./search { Verdict }
-import ./sliding { count_out }
 import ./stage { Miniature }
 
 const instructions = "Slide each piece in through an opening, until only the flowers show. The order matters, and pieces may have to step aside."
@@ -50,9 +50,18 @@ view Puzzle(gate: Gate) {
     @verdict = (await inspection.examine_aside(gate, inspection.deep_limit)).verdict
   }
 
-  task forget_advice {
-    restart on count_out(hands.bench.layout), hands.starts, @is_done
+  action give_hint() {
+    skip if running
 
+    bench = hands.bench
+    @advice = await worker.run(() => advise(bench)) else advise(bench)
+  }
+
+  // A hint holds until a piece goes in or comes out.
+  task forget_advice {
+    restart on hands.bench.layout.map(place => place is none), hands.starts, @is_done
+
+    give_hint.stop()
     @advice = none
   }
 
@@ -86,9 +95,9 @@ view Puzzle(gate: Gate) {
           <Congratulations/>
         } else {
           <Help
-            text={@advice?.text else instructions}
+            text={if give_hint.running { "Thinking…" } else { @advice?.text else instructions }}
             verdict={@verdict}
-            on.hint={@advice = advise(hands.bench)}
+            on.hint={give_hint()}
             on.watch={watch(value)}
           />
         }

@@ -170,12 +170,14 @@ test "a link that's been cut short says so" {
 test "a hint names the piece that goes in next, or one that went in too soon" {
   tab = open_heap("cba", knot)
   tab.click("Hint")
+  wait(1s)
   expect verdict(tab)[1].starts_with("Ash goes in next,")
   expect tab.attribute(css(".hinted"), "data-wood") == "ash"
   expect (tab.attribute(css(".hinted"), "d") else "").contains("Q3.90,2.90")
   drop_at(tab, "Cherry", -1.5, 2.0)
   expect tab.count(css(".hinted")) == 0
   tab.click("Hint")
+  wait(1s)
   expect verdict(tab)[1]
     == "Cherry went in too soon. Slide it out again, since Ash has to go in before it."
 }
@@ -215,6 +217,7 @@ test "a gate that needed the deeper search reaches a friend with its hints, and 
   wait(1s)
   expect friend.count(css(".warning")) == 0 and friend.is_visible("Show me how")
   friend.click("Hint")
+  wait(1s)
   expect verdict(friend)[1].starts_with("Oak goes in next,")
 }
 
@@ -227,4 +230,14 @@ test "a hint doesn't lead a friend on once two pieces have gone in the wrong way
   wait(1s)
   expect verdict(tab)[1]
     == "Birch can't get home from there. Slide it out again, with any piece that's in its way."
+}
+
+test "a hint that's still being worked out is dropped when the friend starts over" {
+  tab = open_heap("cba", knot)
+  drop_at(tab, "Cherry", -1.5, 2.0)
+  tab.click("Hint")
+  expect verdict(tab)[1] == "Thinking…"
+  tab.click("Start over")
+  wait(1s)
+  expect verdict(tab)[1] == instructions and tab.count(css(".hinted")) == 0
 }

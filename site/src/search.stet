@@ -106,6 +106,34 @@ pub fn examine(gate: Gate, limit: Int) -> Finding {
   Finding { verdict: if is_empty { :forced(replay) } else { :stuck(replay) }, positions: seen.size }
 }
 
+// Every layout that slides can reach from the assembled gate, or none if it meets a shortcut. This
+// has no limit, so it's for a gate that `examine` has already got to the end of.
+pub fn layouts_of(gate: Gate) -> List<Layout>? {
+  claim if result is some(layouts) { are_reached(gate, layouts) }
+  claim if result is some(layouts) {
+    every run: List<Layout> {
+      if is_run(gate, run) { layouts.has(run[run.size - 1]) }
+    }
+  }
+
+  var seen = Seen(), next = 0
+  seen[assembled(gate)] = none
+  while next < seen.size {
+    invariant every i in 0..next { is_explored(gate, seen, seen.key_at(i)) }
+
+    if explore(gate, edit seen, next) is not none { return none }
+    next += 1
+  }
+
+  prove every run: List<Layout> {
+    if is_run(gate, run) { seen.has(run[run.size - 1]) }
+  } by {
+    run_is_seen(gate, seen, run, run.size - 1)
+  }
+
+  seen.keys()
+}
+
 fn ends_out_of_turn(replay: Replay) -> Bool {
   replay.pushes.size > 0
     and queue_jumper(replay.layouts[replay.pushes.size - 1], replay.end()) is not none
