@@ -1,6 +1,8 @@
 import test_tabs { css, open_tab, wait }
-import ./drawn { code_of }
-import ./visitor { drag_along, hint, open_workshop, point_at_cell, press_along, saved_code }
+import ./drawn { code_of, knot }
+import ./visitor {
+  drag_along, hint, open_workshop, point_at_cell, press_along, saved_code, verdict,
+}
 
 with test_tabs
 
@@ -134,4 +136,17 @@ test "if the browser can't save, the maker is told, and can go on carving" {
   drag_along(tab, [(0, 2), (2, 2)])
   expect tab.is_visible("Your changes couldn't be saved on this device.")
   expect tab.count(css("#stage .flower")) == 9
+}
+
+test "a cut by keyboard is searched as soon as it shows, and is still there after Tab" {
+  tab = open_workshop("cba", knot)
+  tab.focus("Carving board")
+  for key in ["up", "space", "right", "right", "right"] { tab.press(key) }
+  wait(1s)
+  opened = knot.replace("######\n#.cc", "#....#\n#.cc")
+  expect tab.count(css("#stage .opening")) == 7
+  shown = verdict(tab)
+  tab.press("tab")
+  expect saved_code(tab) == code_of("cba", opened)
+  expect shown == verdict(open_workshop("cba", opened))
 }
