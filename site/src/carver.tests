@@ -1,4 +1,5 @@
-import test_tabs { css, open_tab, wait }
+import random
+import test_tabs { BrowserTab, css, open_tab, wait }
 import ./drawn { code_of, knot }
 import ./visitor {
   drag_along, hint, open_workshop, point_at_cell, press_along, saved_code, verdict,
@@ -149,4 +150,30 @@ test "a cut by keyboard is searched as soon as it shows, and is still there afte
   tab.press("tab")
   expect saved_code(tab) == code_of("cba", opened)
   expect shown == verdict(open_workshop("cba", opened))
+}
+
+// The outlines of the frame and of each piece.
+fn drawing(tab: BrowserTab) -> List<Text?> {
+  var outlines: List<Text?> = [tab.attribute(css("#stage .frame .face"), "d")]
+  for wood in Wood.all {
+    face = css("#stage [data-wood={wood.name}] .face")
+    if tab.count(face) > 0 { outlines.push(tab.attribute(face, "d")) }
+  }
+
+  outlines
+}
+
+test "whatever the keys put on the board has been saved, so another tab shows it too" {
+  set_time_limit(2m)
+  chosen = Tool.all[each(0..3)]
+  keys = ["right", "right", "down", "down", "left", "up", "space", "escape", "ctrl+z"]
+  var dice = random.new(Int(chosen))
+  tab = open_workshop("cba", knot)
+  other = open_tab("/")
+  tab.click(label_of(chosen))
+  tab.press_in("Carving board", "space")
+  for _ in 0..25 {
+    tab.press(keys[dice.below(keys.size)])
+    expect drawing(tab) == drawing(other)
+  }
 }
