@@ -52,7 +52,7 @@ pub view CarvingBoard() {
   task drop_stale_stroke {
     restart on design.gate
 
-    @stroke = none
+    if @pointer is not none or @stroke?.gate != design.gate { @stroke = none }
     @cursor = on_gate(@cursor)
   }
 
@@ -70,6 +70,7 @@ pub view CarvingBoard() {
     @cursor = on_gate(cell)
     @is_off_gate = @cursor != cell
     if edit @stroke is some(current) { current.drag_to(cell) }
+    if @pointer is none and @stroke is some(keyed) { save_so_far(keyed) }
     if @stroke?.splits is some(wood) {
       refuse_to_split(wood)
     } else if @stroke is not none {
@@ -81,13 +82,18 @@ pub view CarvingBoard() {
     if @stroke.take() is some(done) { design.replace_with(done.gate) }
   }
 
+  fn take_back() {
+    dropped = @stroke.take() else return
+    if design.gate != dropped.start { design.undo_change() }
+  }
+
   fn press(key: KeyEvent) {
     if arrow_key(key.key) is some(way) {
       move_to(@cursor.next(way))
     } else if key.key is " " | "Enter" {
       if key.repeat {} else if @stroke is none { begin(@cursor, none) } else { finish() }
     } else if key.key == "Escape" {
-      @stroke = none
+      take_back()
     } else {
       return
     }
@@ -133,6 +139,16 @@ pub view CarvingBoard() {
     "Arrows move. Space puts the tool down, and lifts it again. "
     <span aria-live="polite">{describe(@shown, @cursor)}</span>
   </p>
+}
+
+// No key is held while the tool is down, so the maker may never lift it. Their stroke is saved as
+// it goes, and is still one step to undo.
+fn save_so_far(keyed: Stroke) {
+  if design.gate == keyed.start {
+    design.replace_with(keyed.gate)
+  } else {
+    design.amend(keyed.gate)
+  }
 }
 
 fn cell_under(event: PointerEvent) -> Cell {

@@ -177,3 +177,16 @@ test "whatever the keys put on the board has been saved, so another tab shows it
     expect drawing(tab) == drawing(other)
   }
 }
+
+test "Undo or Escape takes back the whole of a stroke by keyboard, and no more" {
+  tab = open_workshop("abc", picture)
+  tab.focus("Carving board")
+  for key in ["left", "space", "space", "right", "down", "down"] { tab.press(key) }
+  for key in ["space", "escape", "space", "right", "right"] { tab.press(key) }
+  expect saved_code(tab) == code_of("abc", picture.replace("#aaa", ".aaa").replace("b...", "bbb."))
+  for key in each("escape", "ctrl+z", "space ctrl+z", "ctrl+z right escape").words() {
+    tab.press(key)
+  }
+
+  expect saved_code(tab) == changed("#aaa", ".aaa")
+}

@@ -21,6 +21,9 @@ pub fn replace_with(changed: Gate) {
   @saved.set(notation.write(changed))
 }
 
+// Adds to the last change, so that one Undo takes back both.
+pub fn amend(changed: Gate) { @saved.set(notation.write(changed)) }
+
 pub fn undo_change() {
   var code = notation.write(@gate)
   if @history.undo(edit code) { @saved.set(code) }

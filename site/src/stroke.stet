@@ -12,7 +12,7 @@ type Work = fill(Wood?) | open_frame(Bool)
 pub data NoWoodLeft {}
 
 pub type Stroke {
-  start: Gate,
+  pub readonly start: Gate,
   work: Work,
   cells: List<Cell>,
   tip: Cell,
