@@ -241,3 +241,14 @@ test "a hint that's still being worked out is dropped when the friend starts ove
   wait(1s)
   expect verdict(tab)[1] == instructions and tab.count(css(".hinted")) == 0
 }
+
+test "on a tablet, where the heap is close to the gate, a piece can still be put back on it" {
+  tab = open_heap("cba", knot)
+  tab.resize(1024, 768)
+  (stage, heap) = (tab.bounding_box(css("#stage")), tab.bounding_box(css(".heap")))
+  carry_to(tab, "Ash", 2.0, 0.0)
+  tab.point_at(css(".heap"), 30.0, stage.y + stage.height / 2.0 - heap.y)
+  tab.pointer_up()
+  wait(1s)
+  expect tab.texts(css(".heap button")) == ["A", "B", "C"]
+}
