@@ -252,3 +252,28 @@ test "on a tablet, where the heap is close to the gate, a piece can still be put
   wait(1s)
   expect tab.texts(css(".heap button")) == ["A", "B", "C"]
 }
+
+// Each piece is as long as the gate, and faces the heap: beside it, and then below it on a phone.
+const shelves = "######\n#aaaa.\n#aaaa.\n#bbbb.\n#bbbb.\n######"
+const posts = "######\n#aabb#\n#aabb#\n#aabb#\n#aabb#\n#....#"
+
+test "in any window, a piece that's over the heap isn't offered a way in, and is put back" {
+  set_time_limit(2m)
+  (width, height) =
+    each((390, 800), (800, 1280), (880, 700), (1024, 768), (1280, 1000), (1920, 1080))
+  is_beside = width > 860
+  tab = open_heap("ab", if is_beside { shelves } else { posts })
+  tab.resize(width, height)
+  heap = tab.bounding_box(css(".heap"))
+  carry_to(tab, "Ash", 1.0, 1.0)
+  expect tab.count(css(".landing")) == 1
+  for tenth in 1..10 {
+    along = F64(tenth) / 10.0
+    (x, y) = if is_beside { (5.0, heap.height * along) } else { (heap.width * along, 5.0) }
+    tab.point_at(css(".heap"), x, y)
+    expect tab.count(css(".landing")) == 0
+  }
+
+  tab.pointer_up()
+  expect tab.texts(css(".heap button")) == ["A", "B"] and tab.count(css(".lifted")) == 0
+}
