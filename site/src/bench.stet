@@ -147,7 +147,7 @@ const reach = 2
 pub fn Bench.entrance(self, piece: Int, held: Offset) -> Entrance? {
   claim if result is some(found) { is_way_in(self, piece, found) }
 
-  // A piece that's held well away from the gate, as it is over the heap, stays out.
+  // A piece that's held well away from the gate stays out.
   claim if result is some(found) { is_near(self, Push { piece, way: found.way }, held) }
 
   // A piece that's in line with a way in is never refused, however far across the gate it's held.

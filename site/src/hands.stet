@@ -16,11 +16,11 @@ pub live shown = @motion.shown
 pub var starts = 0
 
 // A piece from the heap, which is in the air and touches nothing.
-pub data Carried { piece: Int, at: Point }
+pub data Carried { piece: Int, at: Point, is_over_heap: Bool }
 
 pub var carried: Carried? = none
 
-pub live entrance = if @carried is some(held) {
+pub live entrance = if @carried is some(held) and not held.is_over_heap {
   @bench.entrance(held.piece, held.at.nearest_offset())
 } else {
   none
@@ -66,14 +66,14 @@ pub fn push(piece: Int, way: Direction) {
 }
 
 // Holds a piece with its middle over this point.
-pub fn carry(piece: Int, middle: Point) {
+pub fn carry(piece: Int, middle: Point, is_over_heap: Bool = false) {
   bounds = bounds_of(@bench.gate.pieces[piece].shape.cells)
   carved_middle = Point {
     x: F64(bounds.left) + F64(bounds.width) / 2.0,
     y: F64(bounds.top) + F64(bounds.height) / 2.0,
   }
 
-  @carried = Carried { piece, at: middle.minus(carved_middle) }
+  @carried = Carried { piece, at: middle.minus(carved_middle), is_over_heap }
 }
 
 // Holds a piece over the middle of the gate, which gives nothing away about where it belongs.
@@ -101,6 +101,7 @@ pub fn put_back() { @carried = none }
 
 pub fn let_go() {
   held = @carried else return
+  if held.is_over_heap { return put_back() }
   if @motion.slide_in(held.piece, held.at.nearest_offset()) {
     @refusal = none
   } else {

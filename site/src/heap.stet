@@ -1,21 +1,27 @@
 // The pieces that are out of the gate. One can be dragged to the stage, or picked up with a click.
+import page
 import extra/sortable/dragging
 import ./hands
 import ./hands_on { point_under, turns_by_wood }
 import ./stage { Cutout, peg_label }
-import ./viewport { Point }
 
 pub view Heap(shows_order: Bool) {
   live gate = hands.bench.gate
   live loose = turns_by_wood(@gate).filter(turn => hands.bench.layout[turn] is none)
   live drag = dragging.drag<Int>(
-    on.lift: hands.carry(value, pointer_point()),
-    on.follow: if hands.carried is some(held) { hands.carry(held.piece, pointer_point()) },
+    on.lift: follow(value),
+    on.follow: if hands.carried is some(held) { follow(held.piece) },
     on.drop: hands.let_go(),
     on.cancel: hands.put_back(),
   )
 
-  fn pointer_point() -> Point { point_under(@drag.pointer.x, @drag.pointer.y) }
+  // In a small window, a piece that's over the heap can be within reach of the gate as well.
+  fn follow(piece: Int) {
+    (x, y) = (@drag.pointer.x, @drag.pointer.y)
+    box = page.rect("#heap") else panic("the heap is drawn while a piece is dragged from it")
+    is_over_heap = box.x <= x <= box.x + box.width and box.y <= y <= box.y + box.height
+    hands.carry(piece, point_under(x, y), is_over_heap: is_over_heap)
+  }
 
   fn toggle(piece: Int) {
     if hands.carried?.piece == piece { return hands.put_back() }
@@ -25,7 +31,7 @@ pub view Heap(shows_order: Bool) {
 
   <section class="panel">
     <h2>"The heap" <small>{@loose.size.with_noun("piece", "pieces")}</small></h2>
-    <div class="heap">
+    <div id="heap" class="heap">
       if @loose.is_empty() { <p>"Pieces land here once they're clear of the frame."</p> }
       for turn in @loose {
         piece = @gate.pieces[turn]
