@@ -156,3 +156,13 @@ test "the keyboard can carry a piece to an opening on any side" {
   carry_in(tab, "Ash", Offset { x, y })
   expect drawn_at(tab, "ash") == "{x} {y}" and tab.count(css(".heap button")) == 0
 }
+
+test "a second finger can't drop the piece that the first is dragging from the heap" {
+  tab = open_with_ash_out()
+  tab.finger_down("Pick up Ash", 15.0, 15.0)
+  tab.finger_move(css("#stage"), 1.5, 2.5)
+  expect tab.count(css(".lifted")) == 1
+  tab.finger_down(css("#stage"), 3.5, 0.5, finger: 2)
+  tab.finger_up(finger: 2)
+  expect tab.count(css(".heap button")) == 1 and tab.count(css(".lifted")) == 1
+}
