@@ -166,3 +166,28 @@ test "a second finger can't drop the piece that the first is dragging from the h
   tab.finger_up(finger: 2)
   expect tab.count(css(".heap button")) == 1 and tab.count(css(".lifted")) == 1
 }
+
+test "a drag ends the same, wherever another finger comes down and whichever is first" {
+  set_time_limit(2m)
+  is_from_heap = each(true, false)
+  (x, y) = each((4.5, 0.5), (0.5, 3.5))
+  is_other_first = each(true, false)
+  tab = if is_from_heap { open_with_ash_out() } else { open_corridor() }
+  if is_other_first { tab.finger_down(css("#stage"), x, y, finger: 2) }
+  if is_from_heap {
+    tab.finger_down("Pick up Ash", 15.0, 15.0)
+  } else {
+    tab.finger_down(css("#stage"), 3.5, 0.5)
+  }
+
+  tab.finger_move(css("#stage"), 3.5, 2.5)
+  if not is_other_first { tab.finger_down(css("#stage"), x, y, finger: 2) }
+  tab.finger_move(css("#stage"), x - 1.0, y, finger: 2)
+  expect tab.count(css(".landing")) == 0
+  tab.finger_up(finger: 2)
+  tab.finger_move(css("#stage"), 4.5, 0.5)
+  tab.finger_up()
+  wait(1s)
+  expect (drawn_at(tab, "ash"), drawn_at(tab, "birch")) == ("1 0", "0 0")
+  expect tab.count(css(".heap button, .lifted")) == 0
+}
