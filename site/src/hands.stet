@@ -15,12 +15,18 @@ pub live shown = @motion.shown
 // This goes up at each fresh start, when the pieces should jump to their places and not glide.
 pub var starts = 0
 
+// A piece that's been picked up with a click or a key follows any pointer over the stage. One
+// that's being dragged only follows the pointer that lifted it.
+pub type Hold = picked_up | dragged(is_over_heap: Bool)
+
 // A piece from the heap, which is in the air and touches nothing.
-pub data Carried { piece: Int, at: Point, is_over_heap: Bool }
+pub data Carried { piece: Int, at: Point, hold: Hold }
+
+fn Carried.is_over_heap(self) -> Bool { @hold is :dragged(true) }
 
 pub var carried: Carried? = none
 
-pub live entrance = if @carried is some(held) and not held.is_over_heap {
+pub live entrance = if @carried is some(held) and not held.is_over_heap() {
   @bench.entrance(held.piece, held.at.nearest_offset())
 } else {
   none
@@ -66,14 +72,14 @@ pub fn push(piece: Int, way: Direction) {
 }
 
 // Holds a piece with its middle over this point.
-pub fn carry(piece: Int, middle: Point, is_over_heap: Bool = false) {
+pub fn carry(piece: Int, middle: Point, hold: Hold = :picked_up) {
   bounds = bounds_of(@bench.gate.pieces[piece].shape.cells)
   carved_middle = Point {
     x: F64(bounds.left) + F64(bounds.width) / 2.0,
     y: F64(bounds.top) + F64(bounds.height) / 2.0,
   }
 
-  @carried = Carried { piece, at: middle.minus(carved_middle), is_over_heap }
+  @carried = Carried { piece, at: middle.minus(carved_middle), hold }
 }
 
 // Holds a piece over the middle of the gate, which gives nothing away about where it belongs.
@@ -101,7 +107,7 @@ pub fn put_back() { @carried = none }
 
 pub fn let_go() {
   held = @carried else return
-  if held.is_over_heap { return put_back() }
+  if held.is_over_heap() { return put_back() }
   if @motion.slide_in(held.piece, held.at.nearest_offset()) {
     @refusal = none
   } else {

@@ -51,7 +51,7 @@ pub view HandsStage(shows_order: Bool, hinted: Int? = none) {
     if @grip is some(held) and held.pointer == event.id {
       hands.pull(held.piece, point.minus(held.hold).nearest_offset())
       if hands.bench.layout[held.piece] is none { @grip = none }
-    } else if hands.carried is some(held) {
+    } else if hands.carried is some(held) and held.hold is :picked_up {
       hands.carry(held.piece, point)
     }
   }
@@ -71,7 +71,7 @@ pub view HandsStage(shows_order: Bool, hinted: Int? = none) {
     on.pointerup={
       follow(event)
       release(event)
-      hands.let_go()
+      if hands.carried?.hold is some(:picked_up) { hands.let_go() }
     }
     on.pointercancel={release(event)}
     on.keydown={steer_carried(event)}

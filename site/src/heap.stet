@@ -20,7 +20,7 @@ pub view Heap(shows_order: Bool) {
     (x, y) = (@drag.pointer.x, @drag.pointer.y)
     box = page.rect("#heap") else panic("the heap is drawn while a piece is dragged from it")
     is_over_heap = box.x <= x <= box.x + box.width and box.y <= y <= box.y + box.height
-    hands.carry(piece, point_under(x, y), is_over_heap: is_over_heap)
+    hands.carry(piece, point_under(x, y), hold: :dragged(is_over_heap))
   }
 
   fn toggle(piece: Int) {
