@@ -24,6 +24,15 @@ test "a saved gate that can't be read gives way to the first pattern" {
   expect tab.count(css("#stage .plank")) == 5
 }
 
+test "a saved gate that can't be read is set aside, and isn't wiped out by the next cut" {
+  tab = open_blank_tab()
+  text = each(`"xx-no-gate"`, "not JSON")
+  tab.store(:local, "gate", text)
+  tab.visit("/")
+  tab.click("Wider")
+  expect tab.stored(:local, "gate.unread") == text
+}
+
 fn addresses() -> List<Text> { ["/", "/?heap={link.token_for(Pattern.old_rectory.gate())}"] }
 
 test "both screens fit a phone" {
