@@ -73,6 +73,13 @@ pub fn examine(gate: Gate, limit: Int) -> Finding {
       and frees_at_most(gate, count_out(replay.end()))
   }
 
+  // The count of positions is the search's own word, so this holds it to the gate's real layouts.
+  claim if result.verdict is :forced(_) | :stuck(_) {
+    result.positions <= limit
+      and is_looser_than(gate, result.positions - 1)
+      and not is_looser_than(gate, result.positions)
+  }
+
   // It only gives up on a gate that really has too many layouts.
   claim if result.verdict is :unfinished {
     is_looser_than(gate, limit) and result.positions == limit
@@ -102,6 +109,7 @@ pub fn examine(gate: Gate, limit: Int) -> Finding {
   replay = trace_back(gate, seen, seen.value_at(furthest))
   if replay.end() != seen.key_at(furthest) { panic("the replay ends in the wrong place") }
   proof nothing_is_missed(gate, seen, start, count_out(replay.end()))
+  proof nothing_is_uncounted(gate, seen)
   is_empty = replay.end().all(place => place is none)
   Finding { verdict: if is_empty { :forced(replay) } else { :stuck(replay) }, positions: seen.size }
 }

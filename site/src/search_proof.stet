@@ -121,3 +121,39 @@ proof fn nothing_is_missed(gate: Gate, seen: Seen, start: Layout, most_out: Int)
     }
   }
 }
+
+proof fn reached_are_seen(gate: Gate, seen: Seen, layouts: List<Layout>, count: Int) {
+  require is_finished(gate, seen) and are_reached(gate, layouts) and 1 <= count <= layouts.size
+  require seen.has(layouts[0]) and is_possible(gate, layouts[0])
+  claim every i in 0..count { seen.has(layouts[i]) and is_possible(gate, layouts[i]) }
+  decreases count
+
+  if count > 1 {
+    reached_are_seen(gate, seen, layouts, count - 1)
+    last = layouts[count - 1]
+    prove every earlier: Int, way: Direction {
+      if 0 <= earlier < count - 1 and is_slide(gate, layouts[earlier], way, last) {
+        seen.has(last) and is_possible(gate, last)
+      }
+    } by {
+      slide_is_seen(gate, seen, layouts[earlier], way, last, 0)
+    }
+  }
+}
+
+// Every layout that can be reached has been seen, so there can't be more of them than were seen.
+proof fn nothing_is_uncounted(gate: Gate, seen: Seen) {
+  require are_reached(gate, seen.keys()) and is_possible(gate, seen.key_at(0))
+  require every i in 0..seen.size { is_explored(gate, seen, seen.key_at(i)) }
+  claim not is_looser_than(gate, seen.size)
+
+  prove every layouts: List<Layout> {
+    if are_reached(gate, layouts) and layouts.all_distinct(layout => layout) {
+      layouts.size <= seen.size
+    }
+  } by {
+    prove layouts[0] == seen.key_at(0)
+    reached_are_seen(gate, seen, layouts, layouts.size)
+    pigeonhole(layouts, layout => layout, seen.keys())
+  }
+}
