@@ -39,6 +39,8 @@ proof fn nothing_is_bare(bench: Bench) {
 
   // Each cell of wood lies on a carved cell.
   prove every spot in carved { carved.has(moved(bench, spot)) }
+
+  // The cell that it lies on counts as occupied.
   prove every spot in carved {
     is_occupied(bench.gate, bench.layout, moved(bench, spot).0, moved(bench, spot).1)
   }

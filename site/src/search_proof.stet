@@ -152,7 +152,6 @@ proof fn nothing_is_uncounted(gate: Gate, seen: Seen) {
       layouts.size <= seen.size
     }
   } by {
-    prove layouts[0] == seen.key_at(0)
     reached_are_seen(gate, seen, layouts, layouts.size)
     pigeonhole(layouts, layout => layout, seen.keys())
   }
