@@ -25,6 +25,8 @@ RATTLE = (
     "xc0c000o0-00pppo0ox-xpp00ooo0-00p0000o0-xx00x00xx-bwcpo"
 )
 
+WICKET = "xxxxxx-x0ww0x-0wwc00-0bcccx-xbbb0x-xxxxxx-wbc"
+
 # Eight loose cells in a closed frame of 8 by 8.
 LOOSEST = "-".join(["x" * 10, "xabcelopwx"] + ["x00000000x"] * 7 + ["x" * 10, "abcelopw"])
 
@@ -146,6 +148,10 @@ def click_code(label):
     )
 
 
+def query_for(gate):
+    return "?heap=" + base64.urlsafe_b64encode(gate.encode()).decode().rstrip("=")
+
+
 def try_site(tab, address):
     tab.visit(address)
     tab.expect_from_worker("There's a shortcut")
@@ -171,10 +177,15 @@ def try_site(tab, address):
     tab.click("Search deeper")
     tab.expect_from_worker("its limit of 300,000 positions")
 
-    tab.visit(f"{address}?heap={base64.urlsafe_b64encode(RATTLE.encode()).decode().rstrip('=')}")
+    tab.visit(address + query_for(RATTLE))
     tab.expect_from_worker("Show me how")
     tab.click("Hint")
-    tab.expect("Oak goes in next")
+    tab.expect_from_worker("Oak goes in next")
+
+    # The browser's history can go straight from one heap to another, with no reload.
+    tab.run(f"history.pushState(null, '', '{query_for(WICKET)}'); history.pushState(null, '', './')")
+    tab.run("history.back()")
+    tab.expect("3 pieces")
 
     # The page does the search itself if its worker can't be loaded.
     tab.call("Page.addScriptToEvaluateOnNewDocument", source=LOSE_WORKER)

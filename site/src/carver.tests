@@ -190,3 +190,11 @@ test "Undo or Escape takes back the whole of a stroke by keyboard, and no more" 
 
   expect saved_code(tab) == changed("#aaa", ".aaa")
 }
+
+test "on a tall gate, each opening has an arrow that points out" {
+  tab = open_workshop("a", "#.####\n#a...#\n" + "#....#\n".repeat(6) + "......\n####.#")
+  expect tab.count(css("#stage .opening")) == 4
+  for (place, turn) in [("0.5 -0.5", 0), ("4.5 7.5", 90), ("3.5 8.5", 180), ("-0.5 7.5", 270)] {
+    expect tab.count(css("#stage .opening[transform='translate({place}) rotate({turn})']")) == 1
+  }
+}

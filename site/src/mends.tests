@@ -1,5 +1,5 @@
 import test_tabs { css, wait }
-import ./drawn { code_of, corridor, knot }
+import ./drawn { code_of, corridor, drawn, knot }
 import ./visitor { open_workshop, saved_code, verdict }
 
 with test_tabs
@@ -60,4 +60,14 @@ test "the three best fixes are offered, and each makes its own change" {
   expect tab.texts(css(".mends small")) == ["11 slides", "10 slides", "10 slides"]
   tab.click(css(".mends button:nth-of-type({row})"))
   expect saved_code(tab) == code_of("cba", fixed)
+}
+
+test "if a cell can be fixed in two ways, only one is offered, since their marks would overlap" {
+  picture = knot.replace("#.cc.#", "#.ca.#")
+  cell = Cell { x: 2, y: 0 }
+  expect find_mends(drawn("cba", picture)).map(mend => mend.cell) == [cell, cell]
+  tab = open_workshop("cba", picture)
+  tab.click("Find a fix")
+  wait(1s)
+  expect tab.count(css(".mends button")) == 1 and tab.texts(css(".mend-mark")) == ["A"]
 }
