@@ -44,3 +44,53 @@ pub const rattle = """
   ..p....o.
   ##..#..##
   """
+
+// Ash is a peg, which Elm closes in.
+pub const ring = """
+  ######
+  #eee..
+  #eae..
+  #eee..
+  #....#
+  ######
+  """
+
+// Elm is open on one side, but Ash can't get round the corner.
+pub const hook = """
+  ######
+  #eeee.
+  #ea.e.
+  #.aae.
+  #..ee.
+  ######
+  """
+
+// Sound in the order "ae". Ash can't go straight on when it comes clear, but it can go down.
+pub const pocket = """
+  ######
+  #eee..
+  #ee...
+  #eeee.
+  #eeae.
+  ######
+  """
+
+// Birch slides free, and leaves a ring behind.
+pub const barred = """
+  #######
+  #eeeb..
+  #eaeb..
+  #eeeb..
+  #.....#
+  #######
+  """
+
+// A ring that can't get out.
+pub const pinched = """
+  ######
+  #eee..
+  #eae.#
+  #eee..
+  #....#
+  ######
+  """

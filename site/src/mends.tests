@@ -1,5 +1,5 @@
 import test_tabs { css, wait }
-import ./drawn { code_of, corridor, drawn, knot }
+import ./drawn { code_of, corridor, drawn, knot, pinched, ring }
 import ./visitor { open_workshop, saved_code, verdict }
 
 with test_tabs
@@ -70,4 +70,28 @@ test "if a cell can be fixed in two ways, only one is offered, since their marks
   tab.click("Find a fix")
   wait(1s)
   expect tab.count(css(".mends button")) == 1 and tab.texts(css(".mend-mark")) == ["A"]
+}
+
+test "a peg in a ring is mended by growing it through the ring" {
+  (row, fixed) = each(
+    (1, "######\n#eae..\n#eae..\n#eee..\n#....#\n######"),
+    (2, "######\n#eee..\n#eaa..\n#eee..\n#....#\n######"),
+    (3, "######\n#eee..\n#eae..\n#eae..\n#....#\n######"),
+  )
+  tab = open_workshop("ae", ring)
+  tab.click("Find a fix")
+  wait(1s)
+  expect tab.texts(css(".mends .move")) == List.filled(3, "Grow Ash here")
+  expect tab.texts(css(".mends small")) == List.filled(3, "2 slides")
+  tab.click(css(".mends button:nth-of-type({row})"))
+  wait(1s)
+  expect saved_code(tab) == code_of("ae", fixed) and verdict(tab)[0] == "The order is forced"
+}
+
+test "a change that leaves a piece hooked isn't a fix" {
+  tab = open_workshop("ae", pinched)
+  expect verdict(tab)[0] == "It's stuck"
+  tab.click("Find a fix")
+  wait(1s)
+  expect tab.has_text(css(".mends"), "No fix of just one cell was found.")
 }

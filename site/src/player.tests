@@ -1,5 +1,5 @@
 import test_tabs { css, open_tab, wait }
-import ./drawn { corridor, knot }
+import ./drawn { barred, corridor, knot }
 import ./visitor { drawn_at, hint, open_workshop, places_seen }
 
 with test_tabs
@@ -95,4 +95,13 @@ test "the piece that escapes is in view" {
   tab.click("Show me")
   wait(15s)
   expect tab.bounding_box(css(".is-culprit")).y > tab.bounding_box(css("#stage")).y
+}
+
+test "a gate that won't slide apart is played until the hooked piece comes clear" {
+  tab = open_workshop("bae", barred)
+  tab.click("Show me")
+  expect tab.texts(css(".slides .badge")) == ["Birch out", "Ash out"]
+  wait(10s)
+  expect tab.texts(css("#stage .is-out")) == ["1", "2"]
+  expect tab.texts(css("#stage .plank:not(.is-out)")) == ["3"]
 }

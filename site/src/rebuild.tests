@@ -1,5 +1,5 @@
 import test_tabs { BrowserTab, css, open_tab, wait }
-import ./drawn { code_of, corridor, drawn, knot, rattle }
+import ./drawn { code_of, corridor, drawn, hook, knot, rattle }
 import ./patterns { Pattern }
 import ./search { examine }
 import ./visitor {
@@ -202,6 +202,14 @@ test "a link to an unsound gate gets a warning, and no hints" {
   expect verdict(tab)[2]
     == "The search couldn't show that this gate is sound, so it may not go together."
   expect not tab.is_visible("Hint")
+}
+
+test "an old link to a gate that won't slide apart opens, with the warning and no hints" {
+  tab = open_heap("ae", hook)
+  expect tab.texts(css(".heap button")) == ["A", "E"]
+  expect tab.texts(css(".warning"))
+    == ["The search couldn't show that this gate is sound, so it may not go together."]
+  expect not tab.is_visible("Hint") and not tab.is_visible("Show me how")
 }
 
 test "a gate that needed the deeper search reaches a friend with its hints, and no warning" {

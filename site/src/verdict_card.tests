@@ -1,5 +1,5 @@
 import test_tabs { css, wait }
-import ./drawn { code_of, corridor, knot }
+import ./drawn { barred, code_of, corridor, hook, knot, pocket, ring }
 import ./visitor { open_workshop, saved_code, verdict }
 
 with test_tabs
@@ -41,6 +41,27 @@ test "a gate that won't come apart says how far it gets" {
 test "a gate that sticks halfway names the last piece out, and the first that's trapped" {
   tab = open_workshop("abce", "######\n#ccba.\n#ccee#\n#ccee#\n#ccee#\n######")
   expect verdict(tab)[1].starts_with("Nothing can follow Birch out, so Cherry is trapped.")
+}
+
+test "a gate whose piece is still hooked when it comes clear can't be handed over" {
+  (order, picture) = each(("ae", ring), ("ae", hook), ("bae", barred))
+  tab = open_workshop(order, picture)
+  expect verdict(tab)[0] == "It won't slide apart"
+  expect verdict(tab)[1]
+    .starts_with("Ash can get clear of the frame, but it's still hooked, and can't slide free.")
+  expect tab.texts(css(".verdict button")) == ["Show me", "Find a fix"]
+}
+
+test "a hooked piece that comes clear out of turn is still a shortcut" {
+  expect verdict(open_workshop("ea", ring))
+    == ["There's a shortcut", "Ash can come out before Elm, in 1 slide."]
+}
+
+test "a piece may change direction to slide free, and that adds no slides or positions" {
+  expect verdict(open_workshop("ae", pocket)) == [
+    "The order is forced",
+    "The search tried all 9 positions, and no piece can leave out of turn. It comes apart in 2 slides.",
+  ]
 }
 
 test "one piece isn't an order" {
