@@ -2,7 +2,7 @@
 import ./carving { keeps_turns }
 import ./gate { Gate, differ_only_at }
 import ./grid { Cell, Direction }
-import ./physics { comes_apart, keeps_order }
+import ./physics { keeps_order, slides_apart }
 import ./search { examine }
 
 // There are some hundreds of changes to try, so each gets a short search.
@@ -12,7 +12,7 @@ pub data Mend { cell: Cell, gate: Gate, slides: Int }
 
 // Those that make the longest puzzles come first.
 pub fn find_mends(gate: Gate) -> List<Mend> {
-  claim every mend in result { keeps_order(mend.gate) and comes_apart(mend.gate) }
+  claim every mend in result { keeps_order(mend.gate) and slides_apart(mend.gate) }
   claim every mend in result { is_small_change(gate, mend.gate, mend.cell) }
 
   var mends = List<Mend>()

@@ -1,6 +1,6 @@
 // A slow, plain model of a gate, to compare the search with. It works on the picture itself, tries
 // every group of pieces, and shares no code with the page.
-pub type Outcome = forced | shortcut | stuck(freed: Int)
+pub type Outcome = forced | shortcut | stuck(freed: Int) | hooked(freed: Int)
 
 // Each piece is the list of cells that it covers now, which is empty once it's out.
 type Places = List<List<(Int, Int)>>
@@ -19,7 +19,21 @@ pub fn outcome_of(code: Str) -> Outcome {
     }
   }
 
-  if most_freed == order.size { :forced } else { :stuck(most_freed) }
+  if most_freed < order.size { return :stuck(most_freed) }
+  slid_free = most_slid_free(rows, start)
+  if slid_free == order.size { :forced } else { :hooked(slid_free) }
+}
+
+fn most_slid_free(rows: [Str], start: Places) -> Int {
+  var seen = Set.of([start]), waiting: List<Places> = [start], most = 0
+  while most < start.size and waiting.pop() is some(before) {
+    most = max(most, count_out(before))
+    for (after, is_hooked) in slides_from(rows, before) {
+      if not is_hooked and seen.add(after) { waiting.push(after) }
+    }
+  }
+
+  most
 }
 
 fn cells_of(rows: [Str], letter: u8) -> List<(Int, Int)> {
@@ -39,22 +53,40 @@ fn steps_from(rows: [Str], before: Places) -> List<Places> {
   var steps = List<Places>()
   frame = cells_of(rows, 'x')
   for group in 1..(1 << before.size) {
-    steps.extend(ways.filter_map(way => moved(rows, frame, before, group, way)))
+    steps.extend(ways.filter_map(way => moved(frame, before, group, way)))
   }
 
-  steps
+  steps.map(places => lifted(rows, places))
 }
 
 // `group` has a bit for each piece that moves.
-fn moved(rows: [Str], frame: [(Int, Int)], before: Places, group: Int, way: (Int, Int)) -> Places? {
+fn moved(frame: [(Int, Int)], before: Places, group: Int, way: (Int, Int)) -> Places? {
   after = List.filled_by(before.size, piece => {
     step = (group >> piece) & 1
     before[piece].map(((x, y)) => (x + way.0 * step, y + way.1 * step))
   })
 
   taken = frame + after.flat_map(cells => cells)
-  if Set.of(taken).size < taken.size { return none }
-  after.map(cells => if is_on_picture(rows, cells) { cells } else { [] })
+  if Set.of(taken).size < taken.size { none } else { after }
+}
+
+fn lifted(rows: [Str], places: Places) -> Places {
+  places.map(cells => if is_on_picture(rows, cells) { cells } else { [] })
+}
+
+// Whether a piece that's off the picture can't get 40 cells from its corner, past the other wood.
+fn is_penned(rows: [Str], piece: List<(Int, Int)>, others: [(Int, Int)]) -> Bool {
+  var seen = Set.of([piece]), waiting: Places = [piece]
+  while waiting.pop() is some(cells) {
+    if cells.all(((x, y)) => max(x.abs(), y.abs()) > 40) { return false }
+    for way in ways {
+      next = cells.map(((x, y)) => (x + way.0, y + way.1))
+      if is_on_picture(rows, next) or next.any(cell => others.has(cell)) { continue }
+      if seen.add(next) { waiting.push(next) }
+    }
+  }
+
+  true
 }
 
 // How many slides it takes to show a gate's outcome.
@@ -68,16 +100,18 @@ pub fn fewest_slides(code: Str) -> Int {
   loop {
     slides += 1
     for before in replace(edit reached, []) {
-      for after in slides_from(rows, before) {
+      for (after, is_hooked) in slides_from(rows, before) {
+        is_allowed = not is_hooked or outcome is :shortcut | :stuck(_)
         is_shown = match outcome {
           :shortcut =>
             after[min(count_out(before) + 1, after.size)..].any(cells => cells.is_empty())
-          :forced => count_out(after) == order.size
+          :forced => is_allowed and count_out(after) == order.size
+          :hooked(freed) => count_out(after) > freed
           :stuck(freed) => count_out(after) == freed
         }
 
         if is_shown { return slides }
-        if seen.add(after) { reached.push(after) }
+        if is_allowed and seen.add(after) { reached.push(after) }
       }
     }
   }
@@ -86,8 +120,9 @@ pub fn fewest_slides(code: Str) -> Int {
 fn count_out(places: Places) -> Int { places.count(cells => cells.is_empty()) }
 
 // A slide moves one piece any distance, with the fewest others, and ends if a piece comes out.
-fn slides_from(rows: [Str], before: Places) -> List<Places> {
-  var ends = List<Places>()
+// This gives where each ends, and whether that piece is still hooked there.
+fn slides_from(rows: [Str], before: Places) -> List<(Places, Bool)> {
+  var ends = List<(Places, Bool)>()
   frame = cells_of(rows, 'x')
   for piece, cells in before {
     if cells.is_empty() { continue }
@@ -98,8 +133,10 @@ fn slides_from(rows: [Str], before: Places) -> List<Places> {
     for way in ways {
       var now = copy before
       while count_out(now) == count_out(before) {
-        now = groups.filter_map(group => moved(rows, frame, now, group, way)).first() else break
-        ends.push(now)
+        slid = groups.filter_map(group => moved(frame, now, group, way)).first() else break
+        now = lifted(rows, slid)
+        clear = slid.filter(shape => not shape.is_empty() and not is_on_picture(rows, shape))
+        ends.push((now, clear.any(shape => is_penned(rows, shape, now.flat_map(wood => wood)))))
       }
     }
   }

@@ -169,6 +169,67 @@ pub spec fn comes_apart(gate: Gate) -> Bool {
   }
 }
 
+// Whether the shape is outside the frame's outer edge, and shares no cell with a piece that's in.
+pub spec fn is_in_the_open(gate: Gate, layout: [Offset?], shape: Shape, x: Int, y: Int) -> Bool {
+  layout.size == gate.pieces.size
+    and not is_held(gate.frame, shape, x, y)
+    and every j in 0..layout.size {
+      if layout[j] is some(other) {
+        not share_a_cell(shape, gate.pieces[j].shape, x - other.x, y - other.y)
+      }
+    }
+}
+
+// Whether these places are all in the open, and each is one cell from an earlier one.
+pub spec fn is_trail(gate: Gate, layout: [Offset?], shape: Shape, places: [Offset]) -> Bool {
+  places.size > 0
+    and (every at in places { is_in_the_open(gate, layout, shape, at.x, at.y) })
+    and every later in 1..places.size {
+      any earlier in 0..later {
+        (places[later].x - places[earlier].x).abs() + (places[later].y - places[earlier].y).abs() == 1
+      }
+    }
+}
+
+// Whether the shape could go straight on from here, for as far as anyone liked.
+pub spec fn is_away(gate: Gate, layout: [Offset?], shape: Shape, at: Offset, way: Direction) -> Bool {
+  every cells: Size {
+    is_in_the_open(gate, layout, shape, at.x + way.dx * cells, at.y + way.dy * cells)
+  }
+}
+
+// Whether a piece that has come clear at x and y could be slid right away by itself.
+pub spec fn slides_free(gate: Gate, layout: [Offset?], shape: Shape, x: Int, y: Int) -> Bool {
+  any places: List<Offset>, way: Direction {
+    is_trail(gate, layout, shape, places)
+      and places[0].x == x
+      and places[0].y == y
+      and is_away(gate, layout, shape, places[places.size - 1], way)
+  }
+}
+
+// Whether any piece that comes clear in this slide then slides free, past the others as they stand.
+pub spec fn lifts_nothing(gate: Gate, before: [Offset?], way: Direction, after: [Offset?]) -> Bool {
+  before.size == after.size == gate.pieces.size and every i in 0..before.size {
+    if before[i] is some(at) and after[i] is none {
+      slides_free(gate, after, gate.pieces[i].shape, at.x + way.dx, at.y + way.dy)
+    }
+  }
+}
+
+// Some run of slides takes the pieces out one at a time, with nothing lifted out of a hook.
+pub spec fn slides_apart(gate: Gate) -> Bool {
+  any run: List<Layout> {
+    is_run(gate, run)
+      and (every place in run[run.size - 1] { place is none })
+      and every i in 1..run.size {
+        not jumps_queue(run[i - 1], run[i]) and any way: Direction {
+          is_slide(gate, run[i - 1], way, run[i]) and lifts_nothing(gate, run[i - 1], way, run[i])
+        }
+      }
+  }
+}
+
 // However the pieces are slid, no more than this many of them come out.
 pub spec fn frees_at_most(gate: Gate, most: Int) -> Bool {
   every run: List<Layout> {

@@ -3,7 +3,7 @@ import ./gate { Gate }
 import ./grid { Direction }
 import ./physics {
   Layout, Offset, are_reached, frees_at_most, is_looser_than, is_possible, is_run, is_slide,
-  jumps_queue, keeps_order, rest_can_follow,
+  jumps_queue, keeps_order, rest_can_follow, slides_apart,
 }
 import ./replay { Replay }
 import ./sliding { Push, assembled, count_out, is_push, pushed }
@@ -59,6 +59,8 @@ pub fn examine(gate: Gate, limit: Int) -> Finding {
       and replay.gate == gate
       and every place in replay.end() { place is none }
   }
+
+  claim if result.verdict is :forced(_) { slides_apart(gate) }
 
   claim if result.verdict is :shortcut(replay) {
     replay.gate == gate

@@ -1,4 +1,4 @@
-import ./drawn { code_of, corridor, drawn, knot }
+import ./drawn { barred, code_of, corridor, drawn, hook, knot, pocket, ring }
 import ./model { Outcome, fewest_slides, outcome_of }
 import ./notation
 import ./patterns
@@ -78,6 +78,24 @@ test "the search agrees with the model on every gate that's one cell from the kn
   }
 
   expect outcomes.size >= 2
+}
+
+test "the search agrees with the model on every gate that's one cell from a hook" {
+  set_time_limit(2m)
+  var outcomes = Set<Outcome>()
+  (order, picture) = each(("ae", ring), ("ae", hook), ("ae", pocket), ("bae", barred))
+  code = code_of(order, picture)
+  for at in 0..picture.size {
+    for letter in ["x", "0", "a", "b", "e"] {
+      changed = code[..at] + letter + code[at + 1..]
+      gate = notation.read(changed) else continue
+      expect outcome(gate) == outcome_of(changed)
+      expect slide_count(gate) == fewest_slides(changed)
+      outcomes.add(outcome(gate))
+    }
+  }
+
+  expect outcomes.has(:forced) and outcomes.any(found => found is :hooked(_))
 }
 
 type Spot = Int where 0 <= it < 42
