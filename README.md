@@ -14,16 +14,15 @@ It's written in Stet, whose pages are experimental. It has only been tried in Ch
 
 The spec doesn't settle these.
 
-1. **Is a piece out while it's still hooked in another?** It's lifted away as soon as it's clear of the frame. So a peg inside a closed ring comes out before the ring does, and that gate is called forced, though no sliding could part the two. The alternative is to count a piece as out only once it can also slide clear of the others.
-2. **Should a friend's half-built gate be saved?** A reload loses it, and so does "Carve your own" and then Back. The alternative is to save a try for each link.
-3. **Should a maker have more than one gate?** "New gate" takes the place of the only one, and after a reload Undo can't bring that back. The alternative is a shelf of saved gates.
-4. **How secret is the order?** A link holds the whole design, lightly disguised. New pieces also get their woods in a fixed order, so a friend who knows the page can guess the order of a gate whose list was never rearranged. The alternative is to shuffle the woods, and leave the order out of the link.
-5. **Should "Find a fix" search longer?** It passes over fixes with 4,001 to 20,000 positions, which the page would call forced if they were carved by hand. Finding those could take five times as long.
+1. **Should a friend's half-built gate be saved?** A reload loses it, and so does "Carve your own" and then Back. The alternative is to save a try for each link.
+2. **Should a maker have more than one gate?** "New gate" takes the place of the only one, and after a reload Undo can't bring that back. The alternative is a shelf of saved gates.
+3. **How secret is the order?** A link holds the whole design, lightly disguised. New pieces also get their woods in a fixed order, so a friend who knows the page can guess the order of a gate whose list was never rearranged. The alternative is to shuffle the woods, and leave the order out of the link.
+4. **Should "Find a fix" search longer?** It passes over fixes with 4,001 to 20,000 positions, which the page would call forced if they were carved by hand. Finding those could take five times as long.
 
 ## Using it
 
 - **Carve.** Drag out of a piece to grow it, cut a new piece, or chisel a gap. Click the frame to open or close it. Drag the list into your secret order. A gate is 4 to 8 cells each way, with up to 8 pieces.
-- **Watch** plays the shortcut or the solution. **Find a fix** looks for one cell to change that would force your order. **Slide by hand** lets you try the gate yourself.
+- **Watch** plays the shortcut, the solution, or the slides that end with a piece hooked. **Find a fix** looks for one cell to change that would force your order. **Slide by hand** lets you try the gate yourself.
 - **Hand it to a friend** gives you a link, once the order is forced. They drag pieces from the heap to an opening, and slide them until only the flowers show. They can be shown how, or ask for a hint, which also tells them if a piece has to come out again.
 - **By keyboard,** arrows move, and Space puts a tool down and lifts it. Each cell is saved as it's cut, and Escape takes the stroke back while the tool is down. Ctrl+Z undoes. Each board lists its keys when it has the focus.
 
@@ -33,6 +32,8 @@ Your gate is saved in the browser. A cut with a mouse or a finger is saved, and 
 
 - Pieces slide up, down, left or right, and never turn. A piece shoves whatever is in its way, so several can move together.
 - A piece is out, and is lifted away, once none of it is within the frame's outer edge.
+- A piece **slides free** if, from where it comes clear, it could be slid right away by itself. It may change direction, but moves by whole cells, stays outside the frame's outer edge, and passes through no piece. The others stand where that push left them. So a piece that would need another to move after that, or would have to dip back into the frame, counts as hooked.
+- The order is only forced if some solution has every piece slide free. The shortest of those is shown, and sliding free adds no slides or positions to its counts. A gate that fails only this "won't slide apart", and the page names the first piece that never can. Shortcuts, stuck gates and sliding by hand take no notice of hooks.
 - A shortcut is any piece coming out while one before it in the order is still in. Two that come out on the same step count as one too.
 - The search stops at 20,000 positions, or 300,000 if you ask it to go deeper. It then says that it can't tell. The deeper limit is only for the gate that you asked about. A friend's page searches their gate again to that limit, and gives hints only if it's forced.
 - "Find a fix" gives each one-cell change a search of 4,000 positions, so it passes over a fix that leaves the gate looser than that.
@@ -49,14 +50,15 @@ site/src/physics.stet and bench_terms.stet say what these words mean in the clai
 | Slides move by whole cells, and pass through nothing | **Proved** of every push, in the search, a replay or someone's hands. Each step is one cell, and leaves no piece overlapping another or the frame. A push is only refused if no group could make it (sliding.stet, replay.stet, bench.stet). |
 | A shortcut comes with moves that can be replayed | **Checked on every search,** which makes the moves again from the assembled gate before it reports them. It's proved that nothing is reported without that, and that the last move frees a piece out of turn (search.stet). |
 | The order is only called forced if the search finished | **Proved.** A gate that's called forced has just the number of positions that the search reports, which is within the limit, and no run of slides, by single pieces or by any groups, frees a piece out of turn. Its solution is replayed, as a shortcut is, and empties the frame. The search only gives up on a gate that really has more positions than the limit (search.stet, search_proof.stet). |
+| A forced gate comes apart by sliding alone | **Checked on every search,** which tries each piece of the solution from where it comes clear. It's proved that no gate is called forced without that, and that the check passes just the pieces that slide free. It's also proved that a gate that "won't slide apart" keeps its order and can be emptied, that its replay slides each piece free until the last, and that no pushes slide more pieces free than that (freeing.stet, search.stet). |
 | A sound gate can be rebuilt from the heap | **Proved** of every gate that's called forced. Undoing its solution, by letting pieces in and pushing them, brings every piece home, and that counts as whole (friend.stet). That a pointer or the keys can make those moves is only tested. |
 | Pieces only come in through the openings | **Proved.** A piece is lined up clear of the frame, and pushed in a cell at a time. One that's held in line with a way in, over the gate or just short of it, is never refused, and one that's held far off stays out (bench.stet). How far it slides, which of two ways in is taken, and that the page doesn't try one for a piece that's over the heap, are only tested. |
 | A piece in someone's hands never skips a cell | **Proved** of the positions that are handed to the drawing, which are one push apart however fast the drag. A drag only pushes its piece toward the pointer, and stops only when no such push can be made (bench.stet, motion.stet). Drawing them is only tested. |
 | A gate is whole when its pieces cover just the maker's cells | **Proved,** both ways (bench.stet, bench_proof.stet). |
 | A cut changes only what it's asked to | **Proved** of carving, opening the frame, resizing, reordering and removing. The other pieces keep their order, and a cut is only refused if it would really split the piece that it names (carving.stet). A stroke changes no cell that it hasn't crossed (stroke.stet). Which cells a gesture crosses, and with which wood, is only tested. |
-| A suggested fix works | **Proved** to change no other cell, to keep the order, to have no shortcut and to let every piece out (mending.stet). Finding the fixes is only tested, against a plain model and on each side of the 4,000 limit. |
+| A suggested fix works | **Proved** to change no other cell, to keep the order, to have no shortcut and to let every piece slide free (mending.stet). Finding the fixes is only tested, against a plain model and on each side of the 4,000 limit. |
 
-It's also proved that no slides free more pieces from a gate that's called stuck, and that a hint goes by just the positions that the gate can be taken apart to. Choosing the hint from those is only tested, at every position of one small gate. The proofs say nothing of a call that panics or never ends. That includes the search's check of its own replay, which would panic if it failed.
+It's also proved that no slides free more pieces from a gate that's called stuck, and that a hint goes by just the positions that the gate can be taken apart to. Choosing the hint from those is only tested, at every position of one small gate. The proofs say nothing of a call that panics or never ends. That includes the search's checks of its own replays, which would panic if they failed.
 
 **Only tested:**
 - That a search or a cut ends, and doesn't panic.
@@ -74,7 +76,7 @@ All of it is in site/src, and a file's tests are beside it. The page never runs 
 | Part | Files |
 |-|-|
 | Gates | grid, shape, gate, carving, stroke, notation, link, patterns |
-| Sliding | physics, sliding, replay, search, search_proof, mending |
+| Sliding | physics, sliding, freeing, freeing_proof, replay, search, search_proof, mending |
 | Sliding by hand | bench, bench_terms, bench_proof, motion, friend |
 | Words and geometry | wording, advice, outline, viewport |
 | State | design, inspection, hands |

@@ -186,15 +186,26 @@ pub spec fn is_trail(gate: Gate, layout: [Offset?], shape: Shape, places: [Offse
     and (every at in places { is_in_the_open(gate, layout, shape, at.x, at.y) })
     and every later in 1..places.size {
       any earlier in 0..later {
-        (places[later].x - places[earlier].x).abs() + (places[later].y - places[earlier].y).abs() == 1
+        (places[later].x - places[earlier].x).abs() + (places[later].y - places[earlier].y).abs()
+          == 1
       }
     }
 }
 
+// A number of cells, which has no limit as an Int has.
+pub spec data Distance { cells: Int }
+
 // Whether the shape could go straight on from here, for as far as anyone liked.
-pub spec fn is_away(gate: Gate, layout: [Offset?], shape: Shape, at: Offset, way: Direction) -> Bool {
-  every cells: Size {
-    is_in_the_open(gate, layout, shape, at.x + way.dx * cells, at.y + way.dy * cells)
+pub spec fn is_away(
+  gate: Gate,
+  layout: [Offset?],
+  shape: Shape,
+  at: Offset,
+  way: Direction,
+) -> Bool {
+  every gone: Distance {
+    gone.cells < 0
+      or is_in_the_open(gate, layout, shape, at.x + way.dx * gone.cells, at.y + way.dy * gone.cells)
   }
 }
 
@@ -204,7 +215,7 @@ pub spec fn slides_free(gate: Gate, layout: [Offset?], shape: Shape, x: Int, y: 
     is_trail(gate, layout, shape, places)
       and places[0].x == x
       and places[0].y == y
-      and is_away(gate, layout, shape, places[places.size - 1], way)
+      and any at in places { is_away(gate, layout, shape, at, way) }
   }
 }
 

@@ -1,7 +1,8 @@
 // A run of moves from the assembled gate, which can only be made by really making them.
+import ./freeing { leaves_hooked }
 import ./gate { Gate }
 import ./grid { Direction }
-import ./physics { Layout, Offset, are_held, is_possible, is_run }
+import ./physics { Layout, Offset, are_held, is_possible, is_run, lifts_nothing }
 import ./sliding { Push, assembled, count_out, pushed, shifted }
 
 pub type Replay {
@@ -33,6 +34,25 @@ pub fn Replay.of(gate: Gate, pushes: [Push]) -> Replay? {
 }
 
 pub fn Replay.end(self) -> read Layout { @layouts[@pushes.size] }
+
+// Whether every piece that comes out in this many pushes slides free.
+pub spec fn is_unhooked(replay: Replay, pushes: Int) -> Bool {
+  0 <= pushes <= replay.pushes.size and every i in 0..pushes {
+    lifts_nothing(replay.gate, replay.layouts[i], replay.pushes[i].way, replay.layouts[i + 1])
+  }
+}
+
+// The first push that leaves a piece clear of the frame, but still hooked.
+pub fn Replay.first_snag(self) -> Int? {
+  claim is_unhooked(self, result else @pushes.size)
+  claim if result is some(snag) { snag < @pushes.size and not is_unhooked(self, snag + 1) }
+
+  for i, push in @pushes {
+    if leaves_hooked(@gate, @layouts[i], push.way, @layouts[i + 1]) { return i }
+  }
+
+  none
+}
 
 // Where to draw a piece after this many pushes. One that's out stays where it cleared the frame.
 pub fn Replay.place_of(self, piece: Int, step: Int) -> Offset {

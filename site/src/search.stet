@@ -1,18 +1,21 @@
 // Tries every way of sliding a gate's pieces, to see whether they can leave out of turn.
+import ./freeing { leaves_hooked }
 import ./gate { Gate }
 import ./grid { Direction }
 import ./physics {
-  Layout, Offset, are_reached, frees_at_most, is_looser_than, is_possible, is_run, is_slide,
-  jumps_queue, keeps_order, rest_can_follow, slides_apart,
+  Layout, Offset, are_reached, comes_apart, frees_at_most, is_looser_than, is_possible, is_run,
+  is_slide, jumps_queue, keeps_order, lifts_nothing, rest_can_follow, slides_apart,
 }
-import ./replay { Replay }
+import ./replay { Replay, is_unhooked }
 import ./sliding { Push, assembled, count_out, is_push, pushed }
 
 part search_proof
 
 pub type Verdict =
-  // The replay takes the gate apart, and there's no other order that it comes apart in.
+  // The replay slides the gate apart, and there's no other order that it comes apart in.
   | forced(Replay)
+  // It comes apart in order, but only if the replay's last piece out is lifted from a hook.
+  | hooked(Replay)
   // The replay's last push frees a piece ahead of its turn.
   | shortcut(Replay)
   // Nothing leaves out of turn, but no moves free more pieces than the replay does.
@@ -22,7 +25,7 @@ pub type Verdict =
 
 pub fn Verdict.replay(self) -> Replay? {
   match self {
-    :forced(replay) | :shortcut(replay) | :stuck(replay) => replay
+    :forced(replay) | :hooked(replay) | :shortcut(replay) | :stuck(replay) => replay
     :unfinished => none
   }
 }
@@ -60,7 +63,13 @@ pub fn examine(gate: Gate, limit: Int) -> Finding {
       and every place in replay.end() { place is none }
   }
 
-  claim if result.verdict is :forced(_) { slides_apart(gate) }
+  claim if result.verdict is :forced(replay) {
+    slides_apart(gate) and is_unhooked(replay, replay.pushes.size)
+  }
+
+  claim if result.verdict is :hooked(replay) {
+    keeps_order(gate) and comes_apart(gate) and replay.gate == gate and ends_hooked(replay)
+  }
 
   claim if result.verdict is :shortcut(replay) {
     replay.gate == gate
@@ -76,7 +85,7 @@ pub fn examine(gate: Gate, limit: Int) -> Finding {
   }
 
   // The count of positions is the search's own word, so this holds it to the gate's real layouts.
-  claim if result.verdict is :forced(_) | :stuck(_) {
+  claim if result.verdict is :forced(_) | :hooked(_) | :stuck(_) {
     result.positions <= limit
       and is_looser_than(gate, result.positions - 1)
       and not is_looser_than(gate, result.positions)
@@ -92,14 +101,14 @@ pub fn examine(gate: Gate, limit: Int) -> Finding {
   seen[start] = none
   while next < seen.size {
     invariant next == 0 or next < seen.size or seen.size <= limit
-    invariant every i in 0..next { is_explored(gate, seen, seen.key_at(i)) }
+    invariant every i in 0..next { is_explored(gate, seen, seen.key_at(i), may_lift: true) }
     invariant every i in 0..next {
       count_out(seen.key_at(i)) <= count_out(seen.key_at(furthest))
     }
 
     if seen.size > limit { return Finding { verdict: :unfinished, positions: limit } }
     if count_out(seen.key_at(next)) > count_out(seen.key_at(furthest)) { furthest = next }
-    if explore(gate, edit seen, next) is some(last) {
+    if explore(gate, edit seen, next, may_lift: true) is some(last) {
       replay = trace_back(gate, seen, last)
       if not ends_out_of_turn(replay) { panic("the replay doesn't show the shortcut") }
       return Finding { verdict: :shortcut(replay), positions: seen.size }
@@ -113,7 +122,96 @@ pub fn examine(gate: Gate, limit: Int) -> Finding {
   proof nothing_is_missed(gate, seen, start, count_out(replay.end()))
   proof nothing_is_uncounted(gate, seen)
   is_empty = replay.end().all(place => place is none)
-  Finding { verdict: if is_empty { :forced(replay) } else { :stuck(replay) }, positions: seen.size }
+  Finding {
+    verdict: if is_empty { examine_hooks(replay) } else { :stuck(replay) },
+    positions: seen.size,
+  }
+}
+
+// For a gate that comes apart in order. If its quickest solution lifts a piece out of a hook, this
+// searches again without the slides that do that, and so meets no layout that wasn't counted.
+fn examine_hooks(quickest: Replay) -> Verdict {
+  proved require keeps_order(quickest.gate) and every place in quickest.end() { place is none }
+  claim match result {
+    :forced(replay) => replay.gate == quickest.gate
+      and slides_apart(replay.gate)
+      and is_unhooked(replay, replay.pushes.size)
+      and every place in replay.end() { place is none }
+    :hooked(replay) =>
+      replay.gate == quickest.gate and comes_apart(replay.gate) and ends_hooked(replay)
+    else => false
+  }
+
+  if quickest.first_snag() is none {
+    proof is_solution(quickest)
+    return :forced(quickest)
+  }
+
+  gate = quickest.gate
+  var seen = Seen(), next = 0, furthest = 0
+  seen[assembled(gate)] = none
+  while next < seen.size {
+    invariant every i in 0..next { is_explored(gate, seen, seen.key_at(i), may_lift: false) }
+    invariant every i in 0..next {
+      count_out(seen.key_at(i)) <= count_out(seen.key_at(furthest))
+    }
+
+    if count_out(seen.key_at(next)) > count_out(seen.key_at(furthest)) { furthest = next }
+    if explore(gate, edit seen, next, may_lift: false) is not none { panic("it has no shortcut") }
+    next += 1
+  }
+
+  freed = count_out(seen.key_at(furthest))
+  if freed == gate.pieces.size {
+    solution = trace_back(gate, seen, seen.value_at(furthest))
+    if solution.first_snag() is not none or solution.end().any(place => place is not none) {
+      panic("the replay doesn't slide the gate apart")
+    }
+
+    proof is_solution(solution)
+    return :forced(solution)
+  }
+
+  proof no_more_slide_free(gate, seen, freed)
+  replay = trace_back(gate, seen, first_lift(gate, seen, freed))
+  last = replay.pushes.size - 1
+  if replay.first_snag() != last or count_out(replay.layouts[last]) != freed {
+    panic("the replay doesn't show the hook")
+  }
+
+  :hooked(replay)
+}
+
+// The first slide that takes one more piece clear, after `freed` have slid free and no more can.
+// There is one, since the pieces that are left can be slid home again however those got out.
+fn first_lift(gate: Gate, seen: Seen, freed: Int) -> Arrival? {
+  proved require are_reached(gate, seen.keys())
+
+  var wider = copy seen
+  for parent in 0..seen.size {
+    if count_out(seen.key_at(parent)) < freed { continue }
+    _ = explore(gate, edit wider, parent, may_lift: true)
+    if wider.size > seen.size { return wider.value_at(seen.size) }
+  }
+
+  panic("the gate comes apart")
+}
+
+// The pieces slide free until the last push, whose piece is hooked, and no replay gets further.
+spec fn ends_hooked(replay: Replay) -> Bool {
+  last = replay.pushes.size - 1
+  is_unhooked(replay, last)
+    and not is_unhooked(replay, last + 1)
+    and unhooks_at_most(replay.gate, count_out(replay.layouts[last]))
+}
+
+// Unless something is lifted out of a hook, no pushes take more than this many pieces out.
+spec fn unhooks_at_most(gate: Gate, most: Int) -> Bool {
+  every replay: Replay {
+    if replay.gate == gate and is_unhooked(replay, replay.pushes.size) {
+      count_out(replay.end()) <= most
+    }
+  }
 }
 
 // Every layout that slides can reach from the assembled gate, or none if it meets a shortcut. This
@@ -129,9 +227,9 @@ pub fn layouts_of(gate: Gate) -> List<Layout>? {
   var seen = Seen(), next = 0
   seen[assembled(gate)] = none
   while next < seen.size {
-    invariant every i in 0..next { is_explored(gate, seen, seen.key_at(i)) }
+    invariant every i in 0..next { is_explored(gate, seen, seen.key_at(i), may_lift: true) }
 
-    if explore(gate, edit seen, next) is not none { return none }
+    if explore(gate, edit seen, next, may_lift: true) is not none { return none }
     next += 1
   }
 
@@ -150,11 +248,12 @@ fn ends_out_of_turn(replay: Replay) -> Bool {
 }
 
 // Makes every slide from the layout at position `parent`, and notes where each leads. Returns one
-// that frees a piece out of turn, if there is one.
-fn explore(gate: Gate, edit seen: Seen, parent: Int) -> Arrival? {
+// that frees a piece out of turn, if there is one. Unless `may_lift`, a slide stops short of
+// leaving a piece hooked.
+fn explore(gate: Gate, edit seen: Seen, parent: Int, may_lift: Bool) -> Arrival? {
   proved require 0 <= parent < seen.size and are_reached(gate, seen.keys())
   claim has_grown(old seen, seen) and are_reached(gate, seen.keys())
-  claim if result is none { is_explored(gate, seen, seen.key_at(parent)) }
+  claim if result is none { is_explored(gate, seen, seen.key_at(parent), may_lift) }
 
   for piece in 0..gate.pieces.size {
     invariant has_grown(old seen, seen)
@@ -162,11 +261,13 @@ fn explore(gate: Gate, edit seen: Seen, parent: Int) -> Arrival? {
     for at, way in Direction.all {
       invariant every push: Push {
         if 0 <= push.piece < piece or (push.piece == piece and Int(push.way) < at) {
-          is_tried(gate, seen, seen.key_at(parent), push)
+          is_tried(gate, seen, seen.key_at(parent), push, may_lift)
         }
       }
 
-      if follow(gate, edit seen, parent, Push { piece, way }) is some(last) { return last }
+      if follow(gate, edit seen, parent, Push { piece, way }, may_lift) is some(last) {
+        return last
+      }
     }
   }
 
@@ -174,22 +275,27 @@ fn explore(gate: Gate, edit seen: Seen, parent: Int) -> Arrival? {
 }
 
 // Repeats one push until it's stopped, or a piece comes out.
-fn follow(gate: Gate, edit seen: Seen, parent: Int, push: Push) -> Arrival? {
+fn follow(gate: Gate, edit seen: Seen, parent: Int, push: Push, may_lift: Bool) -> Arrival? {
   proved require 0 <= parent < seen.size and are_reached(gate, seen.keys())
   claim has_grown(old seen, seen) and are_reached(gate, seen.keys())
-  claim if result is none { is_tried(gate, seen, seen.key_at(parent), push) }
+  claim if result is none { is_tried(gate, seen, seen.key_at(parent), push, may_lift) }
 
   var layout = copy seen.key_at(parent), cells = 0
   while pushed(gate, layout, push) is some(after) {
     invariant has_grown(old seen, seen)
     invariant seen.has(layout) and are_reached(gate, seen.keys())
     invariant identical(layout, seen.key_at(parent))
-      or is_tried(gate, seen, seen.key_at(parent), push)
+      or is_tried(gate, seen, seen.key_at(parent), push, may_lift)
 
     cells += 1
     arrival = Arrival { parent, push, cells }
     if queue_jumper(layout, after) is not none { return arrival }
-    if not seen.has(after) { seen[after] = arrival }
+    if not seen.has(after) {
+      if not may_lift and leaves_hooked(gate, layout, push.way, after) { break }
+      seen[after] = arrival
+      prove are_reached(gate, seen.keys())
+    }
+
     if count_out(after) > count_out(layout) { break }
     layout = after
   }

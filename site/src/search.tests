@@ -47,9 +47,32 @@ test "two pieces that leave together are a shortcut" {
   expect moves(replay) == [(0, :right, 5)] and replay.end() == [none, none]
 }
 
+// Ash can drag Elm out to the left at once, but Elm's mouth is then still within the frame's edge.
+const pouch = """
+  ######
+  .ee.e#
+  .e..e#
+  .eaee#
+  .eeee#
+  ######
+  """
+
+test "a longer solution is shown if the quickest leaves a piece hooked" {
+  :forced(replay) = examine(drawn("ae", pouch), 1000).verdict else panic("Ash can step up first")
+  expect moves(replay) == [(0, :up, 1), (1, :left, 4), (1, :left, 1)]
+}
+
+test "the pieces before a hooked one slide free, even if that takes longer" {
+  picture = "#######\n.ee.ee#\n.e..ee#\n.eaeee#\n.eeebe#\n.eeeee#\n#######"
+  :hooked(replay) = examine(drawn("abe", picture), 1000).verdict else panic("Elm closes Birch in")
+  expect moves(replay) == [(0, :up, 1), (1, :left, 4), (1, :left, 1)]
+  expect replay.slides().map(slide => slide.freed) == [[], [0], [1]]
+}
+
 fn outcome(gate: Gate) -> Outcome {
   match examine(gate, 100_000).verdict {
     :forced(_) => :forced
+    :hooked(replay) => :hooked(count_out(replay.end()) - 1)
     :shortcut(_) => :shortcut
     :stuck(replay) => :stuck(count_out(replay.end()))
     :unfinished => panic("these gates are small")
@@ -83,15 +106,22 @@ test "the search agrees with the model on every gate that's one cell from the kn
 test "the search agrees with the model on every gate that's one cell from a hook" {
   set_time_limit(2m)
   var outcomes = Set<Outcome>()
-  (order, picture) = each(("ae", ring), ("ae", hook), ("ae", pocket), ("bae", barred))
-  code = code_of(order, picture)
-  for at in 0..picture.size {
-    for letter in ["x", "0", "a", "b", "e"] {
-      changed = code[..at] + letter + code[at + 1..]
-      gate = notation.read(changed) else continue
-      expect outcome(gate) == outcome_of(changed)
-      expect slide_count(gate) == fewest_slides(changed)
-      outcomes.add(outcome(gate))
+  for (order, picture) in [
+    ("ae", ring),
+    ("ae", hook),
+    ("ae", pocket),
+    ("ae", pouch),
+    ("bae", barred),
+  ] {
+    code = code_of(order, picture)
+    for at in 0..picture.size {
+      for letter in ["x", "0", "a", "b", "e"] {
+        changed = code[..at] + letter + code[at + 1..]
+        gate = notation.read(changed) else continue
+        expect outcome(gate) == outcome_of(changed)
+        expect slide_count(gate) == fewest_slides(changed)
+        outcomes.add(outcome(gate))
+      }
     }
   }
 

@@ -28,6 +28,7 @@ view Verdict(finding: Finding, on.watch, on.mend) {
   <h2>
     match finding.verdict {
       :forced(_) => <Icon name={icons.lock_keyhole} class="is-forced"/>
+      :hooked(_) => <Icon name={icons.link_2} class="is-stuck"/>
       :shortcut(_) => <Icon name={icons.lock_keyhole_open} class="is-shortcut"/>
       :stuck(_) => <Icon name={icons.ban} class="is-stuck"/>
       :unfinished => <Icon name={icons.hourglass}/>
@@ -41,7 +42,7 @@ view Verdict(finding: Finding, on.watch, on.mend) {
         <Icon name={icons.play}/>"Show me"
       </button>
     }
-    if finding.verdict is :shortcut(_) | :stuck(_) {
+    if finding.verdict is :hooked(_) | :shortcut(_) | :stuck(_) {
       <button on.click={on.mend()}><Icon name={icons.wand_sparkles}/>"Find a fix"</button>
     }
     if finding.verdict is :shortcut(replay) {

@@ -24,6 +24,7 @@ pub fn upset_in(shortcut: Replay) -> Upset {
 pub fn headline(finding: Finding) -> Str {
   match finding.verdict {
     :forced(_) => "The order is forced"
+    :hooked(_) => "It won't slide apart"
     :shortcut(_) => "There's a shortcut"
     :stuck(_) => "It's stuck"
     :unfinished => "Too loose to tell"
@@ -34,6 +35,10 @@ pub fn explanation(finding: Finding) -> Text {
   positions = finding.positions.with_noun("position", "positions")
   match finding.verdict {
     :forced(replay) => "The search tried all {positions}, and no piece can leave out of turn. It comes apart in {slide_count(replay)}."
+    :hooked(replay) => {
+      hooked = replay.gate.pieces[count_out(replay.end()) - 1].wood
+      "{hooked.label} can get clear of the frame, but it's still hooked, and can't slide free. Carve it a way out of the hook."
+    }
     :shortcut(replay) => {
       upset = upset_in(replay)
       when = if upset.is_tie { "together with" } else { "before" }
