@@ -15,6 +15,9 @@ var replay: Replay? = none
 // A friend sees the replay from its end, as the gate going back together.
 var is_backward = false
 
+// The piece that's left in a hook by the replay's last push, if that's what it's shown for.
+var hooked: Int? = none
+
 // How many of the replay's pushes have been played, and how many the player is heading for.
 var step = 0
 var goal = 0
@@ -35,16 +38,18 @@ live is_playing = @step != @goal
 // The position in `slides` of the one that's under way or has just been made.
 live current = @slides.find_where(slide => slide.from < @step <= slide.to)
 
-// The piece that has just left out of turn.
-live culprit = if @replay is some(shown) and @position > 0 {
-  queue_jumper(shown.layouts[@position - 1], shown.layouts[@position])
+// The piece that the last push takes out of turn, or leaves hooked.
+live offender = if @replay is some(shown) and @last_step > 0 {
+  @hooked else queue_jumper(shown.layouts[@last_step - 1], shown.end())
 } else {
   none
 }
 
-pub fn start(take chosen: Replay, backward: Bool = false) {
+live culprit = if @position == @last_step { @offender } else { none }
+
+pub fn start(take chosen: Replay, backward: Bool = false, hooked_piece: Int? = none) {
   last = chosen.pushes.size
-  (@replay, @is_backward) = (chosen, backward)
+  (@replay, @is_backward, @hooked) = (chosen, backward, hooked_piece)
   play(0, last)
 }
 
@@ -116,11 +121,10 @@ pub view PlayerStage() {
   </Stage>
 }
 
-// The cells where a shortcut's piece ends up, which is the point of watching it.
+// The cells where the offending piece ends up, which is the point of watching it.
 fn escaped_cells(shown: Replay) -> List<Cell> {
-  last = shown.pushes.size
-  piece = queue_jumper(shown.layouts[max(last - 1, 0)], shown.end()) else return []
-  at = shown.place_of(piece, last)
+  piece = @offender else return []
+  at = shown.place_of(piece, shown.pushes.size)
   shown.gate.pieces[piece].shape.cells.map(cell => Cell { x: cell.x + at.x, y: cell.y + at.y })
 }
 
@@ -155,7 +159,8 @@ pub view PlayerControls() {
 fn caption() -> Text {
   gate = @replay?.gate else return ""
   if @culprit is some(piece) {
-    return "{gate.pieces[piece].wood.label} is out, and it wasn't its turn."
+    fault = if @hooked is none { "and it wasn't its turn" } else { "but it's still hooked" }
+    return "{gate.pieces[piece].wood.label} is out, {fault}."
   }
 
   at = @current

@@ -105,3 +105,15 @@ test "a gate that won't slide apart is played until the hooked piece comes clear
   expect tab.texts(css("#stage .is-out")) == ["1", "2"]
   expect tab.texts(css("#stage .plank:not(.is-out)")) == ["3"]
 }
+
+test "the hooked piece stays in sight once it's clear, and is said to be hooked" {
+  tab = open_workshop("bae", barred)
+  tab.click("Show me")
+  expect tab.count(css(".is-culprit")) == 0
+  wait(10s)
+  expect tab.texts(css(".is-culprit")) == ["2"]
+    and hint(tab) == "Ash is out, but it's still hooked."
+  tab.click("Previous slide")
+  wait(5s)
+  expect tab.count(css(".is-culprit")) == 0
+}

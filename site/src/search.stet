@@ -30,6 +30,11 @@ pub fn Verdict.replay(self) -> Replay? {
   }
 }
 
+// The turn of the first piece that can never slide free, in a gate that fails only that.
+pub fn Verdict.hooked_piece(self) -> Int? {
+  if self is :hooked(replay) { count_out(replay.end()) - 1 } else { none }
+}
+
 pub data Finding { verdict: Verdict, positions: Int }
 
 // The slide by which the search first came to a layout, from the one at position `parent`.

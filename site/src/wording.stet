@@ -36,8 +36,8 @@ pub fn explanation(finding: Finding) -> Text {
   match finding.verdict {
     :forced(replay) => "The search tried all {positions}, and no piece can leave out of turn. It comes apart in {slide_count(replay)}."
     :hooked(replay) => {
-      hooked = replay.gate.pieces[count_out(replay.end()) - 1].wood
-      "{hooked.label} can get clear of the frame, but it's still hooked, and can't slide free. Carve it a way out of the hook."
+      turn = finding.verdict.hooked_piece() else panic("this verdict has one")
+      "{replay.gate.pieces[turn].wood.label} can get clear of the frame, but it's still hooked, and can't slide free. Carve it a way out of the hook."
     }
     :shortcut(replay) => {
       upset = upset_in(replay)

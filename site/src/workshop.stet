@@ -49,7 +49,10 @@ pub view Workshop() {
   }
 
   fn switch_to(chosen: Mode) {
-    if chosen == :watch { player.start(inspection.demonstration else return) }
+    if chosen == :watch {
+      replay = inspection.demonstration else return
+      player.start(replay, hooked_piece: inspection.finding?.verdict.hooked_piece())
+    }
     if chosen == :handle { hands.start(Bench.assembled(design.gate)) }
     @mode = chosen
     Window.scroll_into_view("easel")
