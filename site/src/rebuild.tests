@@ -3,7 +3,7 @@ import ./drawn { code_of, corridor, drawn, hook, knot, rattle }
 import ./patterns { Pattern }
 import ./search { examine }
 import ./visitor {
-  carry_in, carry_to, drag_along, drawn_at, drop_at, hint, open_workshop, saved_code, verdict,
+  carry_in, carry_to, drag_along, drawn_at, drop_at, hint, open_workshop, saved_code, slide, verdict,
 }
 
 with test_tabs
@@ -22,11 +22,6 @@ fn open_heap(order: Str, picture: Str) -> BrowserTab {
   tab = open_tab("/?heap={link.token_for(drawn(order, picture))}")
   wait(1s)
   tab
-}
-
-fn slide(tab: BrowserTab, wood: Str, keys: [Str]) {
-  for key in keys { tab.press_in("Slide {wood}", key) }
-  wait(1s)
 }
 
 test "the copied link gives a friend the heap, and no sign of the order" {

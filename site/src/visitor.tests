@@ -88,3 +88,8 @@ pub fn carry_in(tab: BrowserTab, wood: Str, place: Offset) {
   tab.press("enter")
   wait(1s)
 }
+
+pub fn slide(tab: BrowserTab, wood: Str, keys: [Str]) {
+  for key in keys { tab.press_in("Slide {wood}", key) }
+  wait(1s)
+}
