@@ -1,9 +1,11 @@
 // A friend's try at a link, which is saved in their browser.
+import json
 import test_tabs { BrowserTab, css, open_tab, wait }
+import ./grid { Direction }
 import ./link
-import ./patterns { Pattern }
+import ./patterns { Pattern, code_of }
 import ./physics { Offset }
-import ./visitor { carry_in, drawn_at, hint, slide, verdict }
+import ./visitor { carry_in, drawn_at, hint, saved_code, slide, verdict }
 
 with test_tabs
 
@@ -77,4 +79,78 @@ test "starting over empties that link's try, and no other" {
   for tab in [wicket, cottage] { leave_and_return(tab, :reload) }
   expect heap(wicket) == ["B", "C", "W"]
   expect heap(cottage) == ["E", "L", "P"] and drawn_at(cottage, "oak") == "-5 -1"
+}
+
+// Wicket's pieces, and where each first comes in.
+table Part | label: Str | x: Int | y: Int {
+  birch    | "Birch"    | -3     | -1
+  cherry   | "Cherry"   | -4     | 0
+  walnut   | "Walnut"   | -3     | 1
+}
+
+fn position(tab: BrowserTab) -> List<Text?> {
+  Part.all.map(part => {
+    if tab.is_visible("Pick up {part.label}") { none } else { some(drawn_at(tab, part.name)) }
+  })
+}
+
+// A piece that's on the heap is brought in, and one that's in is pushed.
+fn play(tab: BrowserTab, part: Part, way: Direction) {
+  if tab.count(css(".lifted")) > 0 { tab.press_in("The gate", "escape") }
+  if tab.is_visible("Pick up {part.label}") {
+    carry_in(tab, part.label, Offset { x: part.x, y: part.y })
+  } else {
+    slide(tab, part.label, [way.name])
+  }
+}
+
+type Step =
+  | play(Part, Direction)
+  | pick_up(Part)
+  | start_over
+  | watch
+  | slide_by_hand
+  | leave(Return)
+
+type Steps = List<(Bool, Step)> where it.size <= 12
+
+fn check_steps(steps: [(Bool, Step)]) {
+  tabs = [start_wicket(), open_link(:wicket)]
+  tabs[0].store(:local, "gate", json.encode(code_of(:wicket)))
+  var latest = position(tabs[0])
+  for (is_second, step) in steps + [(false, Step.leave(:reload)), (true, Step.leave(:back))] {
+    tab = tabs[if is_second { 1 } else { 0 }]
+    before = position(tab)
+    match step {
+      :play(part, way) => play(tab, part, way)
+      :pick_up(part) => if before[Int(part)] is none { tab.click("Pick up {part.label}") }
+      :start_over => tab.click("Start over")
+      :watch => {
+        tab.click("Show me how")
+        wait(3s)
+        tab.click("Back to my try")
+      }
+      :slide_by_hand => {
+        for button in ["Carve your own", "Slide by hand", "Start over"] { tab.click(button) }
+        slide(tab, "Walnut", ["left"])
+        tab.back()
+        wait(1s)
+      }
+      :leave(way) => leave_and_return(tab, way)
+    }
+
+    match step {
+      :play(..) => if position(tab) != before { latest = position(tab) }
+      :start_over => latest = [none, none, none]
+      :pick_up(_) | :watch => expect position(tab) == before
+      :slide_by_hand | :leave(_) => expect position(tab) == latest
+    }
+  }
+
+  expect saved_code(tabs[0]) == code_of(:wicket)
+}
+
+test "whatever is done in two tabs, a friend comes back to their latest move" (steps: Steps) {
+  set_time_limit(2m)
+  check_steps(steps)
 }
