@@ -14,10 +14,9 @@ It's written in Stet, whose pages are experimental. It has only been tried in Ch
 
 The spec doesn't settle these.
 
-1. **Should a friend's half-built gate be saved?** A reload loses it, and so does "Carve your own" and then Back. The alternative is to save a try for each link.
-2. **Should a maker have more than one gate?** "New gate" takes the place of the only one, and after a reload Undo can't bring that back. The alternative is a shelf of saved gates.
-3. **How secret is the order?** A link holds the whole design, lightly disguised. New pieces also get their woods in a fixed order, so a friend who knows the page can guess the order of a gate whose list was never rearranged. The alternative is to shuffle the woods, and leave the order out of the link.
-4. **Should "Find a fix" search longer?** It passes over fixes with 4,001 to 20,000 positions, which the page would call forced if they were carved by hand. Finding those could take five times as long.
+1. **Should a maker have more than one gate?** "New gate" takes the place of the only one, and after a reload Undo can't bring that back. The alternative is a shelf of saved gates.
+2. **How secret is the order?** A link holds the whole design, lightly disguised. New pieces also get their woods in a fixed order, so a friend who knows the page can guess the order of a gate whose list was never rearranged. The alternative is to shuffle the woods, and leave the order out of the link.
+3. **Should "Find a fix" search longer?** It passes over fixes with 4,001 to 20,000 positions, which the page would call forced if they were carved by hand. Finding those could take five times as long.
 
 ## Using it
 
@@ -27,6 +26,8 @@ The spec doesn't settle these.
 - **By keyboard,** arrows move, and Space puts a tool down and lifts it. Each cell is saved as it's cut, and Escape takes the stroke back while the tool is down. Ctrl+Z undoes. Each board lists its keys when it has the focus.
 
 Your gate is saved in the browser. A cut with a mouse or a finger is saved, and searched, when you let go.
+
+A friend's try is saved in their browser too, one for each link, whenever a piece comes in, moves or goes out. A piece that was in the air is back on the heap when they return. "Start over" empties just that link's try. Two tabs with one link don't follow each other, and the one with the latest move is what's kept. A try that can't be read, or has a piece where none could be, starts from the heap. If the browser won't save, the page says so and plays on, and the last try that it did save is the one that comes back.
 
 ## How a gate moves
 
@@ -55,6 +56,7 @@ site/src/physics.stet and bench_terms.stet say what these words mean in the clai
 | Pieces only come in through the openings | **Proved.** A piece is lined up clear of the frame, and pushed in a cell at a time. One that's held in line with a way in, over the gate or just short of it, is never refused, and one that's held far off stays out (bench.stet). How far it slides, which of two ways in is taken, and that the page doesn't try one for a piece that's over the heap, are only tested. |
 | A piece in someone's hands never skips a cell | **Proved** of the positions that are handed to the drawing, which are one push apart however fast the drag. A drag only pushes its piece toward the pointer, and stops only when no such push can be made (bench.stet, motion.stet). Drawing them is only tested. |
 | A gate is whole when its pieces cover just the maker's cells | **Proved,** both ways (bench.stet, bench_proof.stet). |
+| A friend comes back to the position that they left | **Proved** that any position that hands can make is taken up again just as it was, and that a saved one is refused if it has a piece in another, in the frame's wood or clear of the frame (bench.stet). Saving it at each move, under the right link, and reading it back are only tested. |
 | A cut changes only what it's asked to | **Proved** of carving, opening the frame, resizing, reordering and removing. The other pieces keep their order, and a cut is only refused if it would really split the piece that it names (carving.stet). A stroke changes no cell that it hasn't crossed (stroke.stet). Which cells a gesture crosses, and with which wood, is only tested. |
 | A suggested fix works | **Proved** to change no other cell, to keep the order, to have no shortcut and to let every piece slide free (mending.stet). Finding the fixes is only tested, against a plain model and on each side of the 4,000 limit. |
 
@@ -65,6 +67,7 @@ It's also proved that no slides free more pieces from a gate that's called stuck
 - That a replay has as few slides as there can be. That and the verdict are compared with a plain model that shares none of the search's code.
 - The limits of 20,000 and 300,000, and that each search is given the right one.
 - That a saved gate or a link reads back, at every size.
+- That the latest move of two tabs is kept, and that a try, the maker's gate, "Slide by hand" and "Show me how" leave each other alone.
 - That the labels and lists on a friend's screen don't show the order, and that their Undo key leaves the maker's gate alone.
 - All that's drawn, the counts and names in the page's sentences, that the verdict on the screen is for the gate that's saved, and every gesture, hint and undo.
 - That the built site works from a subfolder, with the search in a real worker or without one (test/built_site.py).

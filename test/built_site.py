@@ -26,6 +26,7 @@ RATTLE = (
 )
 
 WICKET = "xxxxxx-x0ww0x-0wwc00-0bcccx-xbbb0x-xxxxxx-wbc"
+CHERRY_IN = '[null,null,{"x":-4,"y":0}]'
 
 # Eight loose cells in a closed frame of 8 by 8.
 LOOSEST = "-".join(["x" * 10, "xabcelopwx"] + ["x00000000x"] * 7 + ["x" * 10, "abcelopw"])
@@ -55,6 +56,10 @@ window.Worker = class extends Worker {
 
 LOSE_WORKER = """
 window.Worker = class extends Worker { constructor(_, options) { super("missing.js", options) } }
+"""
+
+DENY_STORAGE = """
+Object.defineProperty(window, "localStorage", { get() { throw new DOMException("", "SecurityError") } })
 """
 
 # This asks where the pieces are really drawn, which may be partway through a transition.
@@ -149,7 +154,11 @@ def click_code(label):
 
 
 def query_for(gate):
-    return "?heap=" + base64.urlsafe_b64encode(gate.encode()).decode().rstrip("=")
+    return "?heap=" + token_for(gate)
+
+
+def token_for(gate):
+    return base64.urlsafe_b64encode(gate.encode()).decode().rstrip("=")
 
 
 def try_site(tab, address):
@@ -183,9 +192,16 @@ def try_site(tab, address):
     tab.expect_from_worker("Oak goes in next")
 
     # The browser's history can go straight from one heap to another, with no reload.
+    tab.run(f"localStorage['try/{token_for(WICKET)}'] = '{CHERRY_IN}'")
     tab.run(f"history.pushState(null, '', '{query_for(WICKET)}'); history.pushState(null, '', './')")
     tab.run("history.back()")
-    tab.expect("3 pieces")
+    tab.expect("1 of 3 in.")
+    tab.run("history.back()")
+    tab.expect("5 pieces")
+    saved = json.loads(tab.run("JSON.stringify(localStorage)"))
+    tries = {key: text for key, text in saved.items() if key.startswith("try/")}
+    if tries != {f"try/{token_for(WICKET)}": CHERRY_IN}:
+        sys.exit(f"Going from one link to another changed a try: {tries}")
 
     # The page does the search itself if its worker can't be loaded.
     tab.call("Page.addScriptToEvaluateOnNewDocument", source=LOSE_WORKER)
@@ -194,6 +210,15 @@ def try_site(tab, address):
     tab.expect("There's a shortcut")
     if tab.run("workerReplies"):
         sys.exit("The worker was meant to be missing.")
+
+    # A friend can still play in a browser that gives the page no storage at all.
+    tab.call("Page.addScriptToEvaluateOnNewDocument", source=DENY_STORAGE)
+    tab.visit(address + query_for(WICKET))
+    tab.expect("3 pieces")
+    tab.run("document.getElementById('heap-cherry').click()")
+    tab.expect("It will slide in")
+    tab.call("Input.dispatchKeyEvent", type="keyDown", key="Enter")
+    tab.expect("1 of 3 in.")
 
 
 def main():

@@ -2,7 +2,8 @@
 import ./gate { Gate, Piece }
 import ./grid { Cell, Direction, max_side, ways_toward }
 import ./physics {
-  Layout, Offset, is_carved, is_held, is_occupied, is_possible, is_step, share_a_cell,
+  Layout, Offset, are_held, is_carved, is_held, is_in_frame_wood, is_occupied, is_possible, is_step,
+  share_a_cell,
 }
 import ./sliding { Push, assembled, hits_frame, home, is_clear, is_push, overlap, pushed, shifted }
 
@@ -15,7 +16,8 @@ pub type Bench {
   // Where to draw each piece. One that's out is where it left the frame, or is about to enter it.
   pub readonly places: List<Offset>,
 }
-  claim is_possible(@gate, @layout)
+  // This is all that `Bench.of` asks, so any bench that's been left can be taken up again.
+  claim is_possible(@gate, @layout) and are_held(@gate, @layout)
   claim @places.size == @layout.size
   claim every piece, place in @layout { place is none or place == @places[piece] }
 
@@ -35,6 +37,33 @@ pub fn Bench.heaped(gate: Gate) -> Bench {
   }
 }
 
+// The pieces as they were left, by a layout that may be anything at all. Returns none if any lies
+// in the frame's wood or in another piece, or is said to be in but is nowhere near.
+pub fn Bench.of(gate: Gate, layout: [Offset?]) -> Bench? {
+  claim (result is not none) == (is_possible(gate, layout) and are_held(gate, layout))
+  claim if result is some(bench) { bench.gate == gate and bench.layout == layout }
+  claim never panics
+
+  if layout.size != gate.pieces.size { return none }
+  for piece, place in layout {
+    invariant every done in 0..piece { is_placed(gate, layout, done) }
+
+    at = place else continue
+    shape = gate.pieces[piece].shape
+
+    // This comes first, since a sum with a wild number could overflow.
+    if not (-max_side <= at.x <= max_side and -max_side <= at.y <= max_side) { return none }
+    if is_clear(gate.frame, shape, at) or hits_frame(gate.frame, shape, at) { return none }
+    for other in 0..piece {
+      if layout[other] is some(there) and overlap(shape, at, gate.pieces[other].shape, there) {
+        return none
+      }
+    }
+  }
+
+  Bench { gate, layout, places: layout.map(place => place else home) }
+}
+
 // Returns none if nothing can move.
 pub fn Bench.after(self, push: Push) -> Bench? {
   claim if result is some(next) { next.gate == @gate and is_step(@gate, @layout, next.layout) }
@@ -42,11 +71,18 @@ pub fn Bench.after(self, push: Push) -> Bench? {
   claim result?.layout == pushed(@gate, @layout, push)
 
   layout = try pushed(@gate, @layout, push)
-  places = List.filled_by(layout.size, piece => {
-    if layout[piece] == @layout[piece] { @places[piece] } else { shifted(@places[piece], push.way) }
-  })
+  Bench { gate: @gate, layout, places: moved_along(@places, @layout, layout, push.way) }
+}
 
-  Bench { gate: @gate, layout, places }
+fn moved_along(
+  places: [Offset],
+  before: [Offset?],
+  after: [Offset?],
+  way: Direction,
+) -> List<Offset> {
+  List.filled_by(after.size, piece => {
+    if after[piece] == before[piece] { places[piece] } else { shifted(places[piece], way) }
+  })
 }
 
 // Each step of pulling a piece toward a place, for as long as one takes it nearer.
@@ -112,11 +148,14 @@ fn Bench.enter(self, push: Push, start: Offset) -> Bench? {
   }
 
   waiting = try @set_down(push.piece, start)
-  entered = try waiting.after(push)
-  if entered.layout[push.piece] is none { none } else { entered }
+  layout = try pushed(@gate, waiting, push)
+  if layout[push.piece] is none { return none }
+  var places = copy @places
+  places[push.piece] = start
+  Bench { gate: @gate, layout, places: moved_along(places, waiting, layout, push.way) }
 }
 
-fn Bench.set_down(self, piece: Int, start: Offset) -> Bench? {
+fn Bench.set_down(self, piece: Int, start: Offset) -> Layout? {
   require 0 <= piece < @layout.size
 
   shape = @gate.pieces[piece].shape
@@ -131,10 +170,9 @@ fn Bench.set_down(self, piece: Int, start: Offset) -> Bench? {
     }
   }
 
-  var bench = copy self
-  bench.places[piece] = start
-  bench.layout[piece] = start
-  bench
+  var layout = copy @layout
+  layout[piece] = start
+  layout
 }
 
 // A straight slide in from the heap. The first step has the piece lined up, and still out.

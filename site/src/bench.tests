@@ -102,3 +102,7 @@ test "a sound gate can be rebuilt by hand" {
 
   expect seen.has(assembled(gate))
 }
+
+test "a layout of any numbers is refused, or is put back just as it is" (layout: Layout) {
+  if Bench.of(drawn("ab", corridor), layout) is some(bench) { expect bench.layout == layout }
+}

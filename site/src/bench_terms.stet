@@ -134,3 +134,19 @@ spec fn lies_on_wood(bench: Bench, piece: Int) -> Bool {
       is_carved(bench.gate, cell.x + at.x, cell.y + at.y)
     }
 }
+
+// Whether a piece that's in is held by the frame, and lies in neither its wood nor an earlier
+// piece.
+spec fn is_placed(gate: Gate, layout: [Offset?], piece: Int) -> Bool {
+  0 <= piece < layout.size == gate.pieces.size
+    and if layout[piece] is some(at) {
+      shape = gate.pieces[piece].shape
+      is_held(gate.frame, shape, at.x, at.y)
+        and not is_in_frame_wood(gate.frame, shape, at.x, at.y)
+        and every other in 0..piece {
+          if layout[other] is some(there) {
+            not share_a_cell(shape, gate.pieces[other].shape, at.x - there.x, at.y - there.y)
+          }
+        }
+    }
+}

@@ -1,11 +1,13 @@
 // What it means for pieces to slide. These definitions are what the claims elsewhere are about, and
 // none of them is ever run.
+import json { Json }
 import ./gate { Frame, Gate }
 import ./grid { Direction }
 import ./shape { Shape }
 
 // How far a piece is from where it was carved.
 pub data Offset { x: Int, y: Int }
+Offset is Json
 
 // The place of each of a gate's pieces, in the intended order. It's none for a piece that's out.
 pub type Layout = List<Offset?>

@@ -1,5 +1,6 @@
 // The friend's screen: an empty frame, and a heap of parts to fit back into it.
 import icons { Icon }
+import storage
 import worker
 import ./advice { Advice, advise, rebuilding_progress }
 import ./bench { Bench }
@@ -9,6 +10,7 @@ import ./hands_on { HandsStage, HandsTray }
 import ./heap { Heap }
 import ./inspection
 import ./link
+import ./physics { Layout }
 import ./player { PlayerControls, PlayerStage }
 import ./replay { Replay }
 import ./search { Verdict }
@@ -45,8 +47,20 @@ view Puzzle(gate: Gate) {
   // This waits for the drawing, so that the last piece is seen to go home.
   live is_done = hands.bench.gate == gate and hands.bench.is_whole() and hands.shown == hands.bench
 
-  task set_up {
-    hands.start(Bench.heaped(gate))
+  // Only this view has the try, so nothing that the maker does by hand can reach it.
+  live saved_try = storage.slot<Layout>("try/{link.token_for(gate)}", [])
+
+  // Only a move or a fresh start is saved, so a tab that's just looked at undoes no other's work.
+  task keep_try {
+    hands.start(Bench.of(gate, @saved_try.value) else Bench.heaped(gate))
+    loop {
+      last = (hands.bench.layout, hands.starts)
+      await until (hands.bench.layout, hands.starts) != last
+      @saved_try.set(hands.bench.layout)
+    }
+  }
+
+  task inspect {
     @verdict = (await inspection.examine_aside(gate, inspection.deep_limit)).verdict
   }
 

@@ -3,7 +3,8 @@ import ./drawn { code_of, corridor, drawn, hook, knot, rattle }
 import ./patterns { Pattern }
 import ./search { examine }
 import ./visitor {
-  carry_in, carry_to, drag_along, drawn_at, drop_at, hint, open_workshop, saved_code, slide, verdict,
+  carry_in, carry_to, drag_along, drawn_at, drop_at, hint, open_workshop, saved_code, slide,
+  verdict,
 }
 
 with test_tabs

@@ -1,11 +1,14 @@
 // A friend's try at a link, which is saved in their browser.
 import json
+import random
 import test_tabs { BrowserTab, css, open_tab, wait }
 import ./grid { Direction }
 import ./link
 import ./patterns { Pattern, code_of }
 import ./physics { Offset }
-import ./visitor { carry_in, drawn_at, hint, saved_code, slide, verdict }
+import ./visitor {
+  carry_in, drawn_at, hint, point_at_cell, press_along, saved_code, slide, verdict,
+}
 
 with test_tabs
 
@@ -81,6 +84,54 @@ test "starting over empties that link's try, and no other" {
   expect heap(cottage) == ["E", "L", "P"] and drawn_at(cottage, "oak") == "-5 -1"
 }
 
+fn key_of(pattern: Pattern) -> Text { "try/{link.token_for(pattern.gate())}" }
+
+// Cottage's order is Larch, Plum, Elm, Oak.
+test "a try that's been saved keeps its meaning" {
+  tab = open_link(:cottage)
+  tab.store(:local, key_of(:cottage), `[null,null,{"x":-3,"y":1},{"x":0,"y":0}]`)
+  tab.reload()
+  expect heap(tab) == ["L", "P"] and (drawn_at(tab, "elm"), drawn_at(tab, "oak")) == ("-3 1", "0 0")
+}
+
+test "a spoiled try starts from the heap, and the next move is saved" {
+  set_time_limit(2m)
+  text = each(
+    "nonsense",
+    `[null,null,{"x":0,"y":0}]`,
+    `[null,null,null,{"x":1,"y":0}]`,
+    `[null,null,{"x":0,"y":0},{"x":0,"y":-1}]`,
+    `[null,null,null,{"x":8,"y":0}]`,
+    `[null,null,null,{"x":9223372036854775807,"y":-9223372036854775808}]`,
+  )
+  tab = open_link(:cottage)
+  tab.store(:local, key_of(:cottage), text)
+  leave_and_return(tab, :reload)
+  expect heap(tab) == ["E", "L", "O", "P"] and tab.count(css("#stage .plank:not(.is-out)")) == 0
+  carry_in(tab, "Oak", Offset { x: -5, y: -1 })
+  leave_and_return(tab, :reload)
+  expect heap(tab) == ["E", "L", "P"]
+}
+
+test "the puzzle still plays where the browser won't save" {
+  tab = open_link(:wicket)
+  tab.set_storage_full(true)
+  carry_in(tab, "Cherry", Offset { x: -4, y: 0 })
+  finish_wicket(tab)
+  expect verdict(tab)[0] == "The gate is whole" and tab.stored(:local, key_of(:wicket)) is none
+}
+
+test "a drag is saved as it goes, and so is a piece that goes out" {
+  tab = start_wicket()
+  press_along(tab, [(-1, 2), (1, 2)])
+  other = open_link(:wicket)
+  expect drawn_at(other, "cherry") == "-2 0"
+  point_at_cell(tab, -2, 2)
+  tab.pointer_up()
+  leave_and_return(other, :reload)
+  expect heap(other) == ["B", "C", "W"]
+}
+
 // Wicket's pieces, and where each first comes in.
 table Part | label: Str | x: Int | y: Int {
   birch    | "Birch"    | -3     | -1
@@ -112,8 +163,7 @@ type Step =
   | slide_by_hand
   | leave(Return)
 
-type Steps = List<(Bool, Step)> where it.size <= 12
-
+// Each step says whether it's taken in the second tab.
 fn check_steps(steps: [(Bool, Step)]) {
   tabs = [start_wicket(), open_link(:wicket)]
   tabs[0].store(:local, "gate", json.encode(code_of(:wicket)))
@@ -150,7 +200,38 @@ fn check_steps(steps: [(Bool, Step)]) {
   expect saved_code(tabs[0]) == code_of(:wicket)
 }
 
-test "whatever is done in two tabs, a friend comes back to their latest move" (steps: Steps) {
+test "whatever is done in two tabs, a friend comes back to their latest move" {
   set_time_limit(2m)
-  check_steps(steps)
+  var rng = random.new(each(1, 2, 3)), steps: List<Step> = [:start_over, :watch, :slide_by_hand]
+  for part in Part.all {
+    steps.push(:pick_up(part))
+    for way in Direction.all { steps.push(:play(part, way)) }
+  }
+
+  for way in Return.all { steps.grow_by(2, :leave(way)) }
+  rng.shuffle(edit steps)
+  check_steps(steps.map(step => (rng.below(2) == 1, step)))
+}
+
+test "a tab that's behind saves nothing until it moves a piece or starts over" {
+  set_time_limit(2m)
+  last: Step =
+    each(:pick_up(:birch), :watch, :play(:cherry, :up), :play(:cherry, :right), :start_over)
+  check_steps([(false, :play(:cherry, :right)), (false, :play(:cherry, :right)), (true, last)])
+}
+
+test "starting over in a tab with nothing in still empties the try" {
+  (behind, ahead) = (open_link(:wicket), start_wicket())
+  behind.click("Start over")
+  leave_and_return(ahead, :reload)
+  expect heap(ahead) == ["B", "C", "W"]
+}
+
+test "a move is saved even if this tab slept through another's" {
+  tab = open_link(:wicket)
+  tab.click("Start over")
+  tab.store(:local, key_of(:wicket), `[null,null,{"x":-4,"y":0}]`, is_heard: false)
+  tab.click("Start over")
+  leave_and_return(tab, :reload)
+  expect heap(tab) == ["B", "C", "W"]
 }

@@ -53,6 +53,7 @@ pub view Workshop() {
       replay = inspection.demonstration else return
       player.start(replay, hooked_piece: inspection.finding?.verdict.hooked_piece())
     }
+
     if chosen == :handle { hands.start(Bench.assembled(design.gate)) }
     @mode = chosen
     Window.scroll_into_view("easel")
