@@ -281,3 +281,15 @@ test "in any window, a piece that's over the heap isn't offered a way in, and is
   tab.pointer_up()
   expect tab.texts(css(".heap button")) == ["A", "B"] and tab.count(css(".lifted")) == 0
 }
+
+test "Shift+Tab comes back to a piece that's being carried" {
+  tab = open_tab("/?heap={link.token_for(Pattern.wicket.gate())}")
+  tab.press_in("Pick up Cherry", "enter")
+  expect tab.attribute(css(".lifted"), "transform") == "translate(-1 0)"
+  for key in ["tab", "shift+tab"] { tab.press(key) }
+  expect tab.is_focused("The gate")
+  tab.press("left")
+  expect tab.attribute(css(".lifted"), "transform") == "translate(-2 0)"
+  tab.press("escape")
+  expect tab.count(css(".lifted")) == 0 and tab.is_focused("Pick up Cherry")
+}
