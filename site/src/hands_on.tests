@@ -1,5 +1,6 @@
-import test_tabs { BrowserTab, css, wait }
-import ./drawn { code_of, corridor }
+import test_tabs { BrowserTab, css, open_tab, wait }
+import ./drawn { code_of, corridor, drawn }
+import ./link
 import ./physics { Offset }
 import ./visitor {
   carry_in, carry_to, drag_along, drawn_at, drop_at, hint, open_workshop, places_seen,
@@ -190,4 +191,44 @@ test "a drag ends the same, wherever another finger comes down and whichever is 
   wait(1s)
   expect (drawn_at(tab, "ash"), drawn_at(tab, "birch")) == ("1 0", "0 0")
   expect tab.count(css(".heap button, .lifted")) == 0
+}
+
+// On either screen, with Ash on the heap, and Birch in the gate or not.
+fn open_for_carrying(is_friend: Bool, is_birch_in: Bool) -> BrowserTab {
+  if is_friend {
+    tab = open_tab("/?heap={link.token_for(drawn("ab", corridor))}")
+    if is_birch_in { carry_in(tab, "Birch", Offset { x: 0, y: 0 }) }
+    return tab
+  }
+
+  tab = open_corridor()
+  for _ in 0..2 { tab.press_in("Slide Ash", "right") }
+  if not is_birch_in {
+    for _ in 0..3 { tab.press_in("Slide Birch", "right") }
+  }
+
+  tab
+}
+
+test "wherever the focus has gone, the gate is one Tab stop while a piece is carried" {
+  set_time_limit(2m)
+  is_friend = each(true, false)
+  tab = open_for_carrying(is_friend, each(true, false))
+  first_control = if is_friend { "Carve your own" } else { "New gate" }
+  for (from, key) in [(first_control, "tab"), ("Pick up Ash", "shift+tab")] {
+    tab.press_in("Pick up Ash", "enter")
+    tab.focus(from)
+    for _ in 0..10 {
+      if tab.count(css("#stage:focus-within")) == 0 { tab.press(key) }
+    }
+
+    expect tab.is_focused("The gate")
+    for there_and_back in ["tab", "shift+tab"] { tab.press(there_and_back) }
+    tab.press("up")
+    expect tab.attribute(css(".lifted"), "transform") == "translate(-2 1)"
+    tab.press(key)
+    expect tab.count(css("#stage:focus-within")) == 0
+    tab.press_in("The gate", "escape")
+    expect tab.count(css(".lifted")) == 0
+  }
 }
