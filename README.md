@@ -23,7 +23,7 @@ The spec doesn't settle these.
 - **Carve.** Drag out of a piece to grow it, cut a new piece, or chisel a gap. Click the frame to open or close it. Drag the list into your secret order. A gate is 4 to 8 cells each way, with up to 8 pieces.
 - **Watch** plays the shortcut, the solution, or the slides that end with a piece hooked. **Find a fix** looks for one cell to change that would force your order. **Slide by hand** lets you try the gate yourself.
 - **Hand it to a friend** gives you a link, once the order is forced. They drag pieces from the heap to an opening, and slide them until only the flowers show. They can be shown how, or ask for a hint, which also tells them if a piece has to come out again.
-- **By keyboard,** arrows move, and Space puts a tool down and lifts it. Each cell is saved as it's cut, and Escape takes the stroke back while the tool is down. Ctrl+Z undoes. Each board lists its keys when it has the focus.
+- **By keyboard,** arrows move, and Space puts a tool down and lifts it. Each cell is saved as it's cut, and Escape takes the stroke back while the tool is down. While a piece is carried, Tab and Shift+Tab stop at the gate, and skip the pieces in it. Ctrl+Z undoes. Each board lists its keys when it has the focus.
 
 Your gate is saved in the browser. A cut with a mouse or a finger is saved, and searched, when you let go.
 

@@ -33,6 +33,9 @@ pub view HandsStage(shows_order: Bool, hinted: Int? = none) {
   var grip: Grip? = none
   live gate = hands.bench.gate
 
+  // While a piece is carried, the keys steer it, so Tab stops at the gate and skips the others.
+  live is_carrying = hands.carried is not none
+
   task let_go_at_a_fresh_start {
     restart on hands.starts
 
@@ -64,7 +67,7 @@ pub view HandsStage(shows_order: Bool, hinted: Int? = none) {
     gate={@gate}
     class="handling"
     role="application"
-    tabindex="-1"
+    tabindex={if @is_carrying { 0 } else { -1 }}
     aria-label="The gate"
     aria-describedby="sliding-keys"
     on.pointermove={follow(event)}
@@ -88,7 +91,11 @@ pub view HandsStage(shows_order: Bool, hinted: Int? = none) {
           class.is-out={hands.shown.layout[turn] is none}
           class.is-active={@grip?.piece == turn}
           role="button"
-          tabindex={if is_in { 0 }}
+          tabindex={
+            if is_in {
+              if @is_carrying { -1 } else { 0 }
+            }
+          }
           aria-hidden={not is_in}
           aria-label="Slide {piece.wood.label}"
           on.pointerdown={take_hold(turn, event)}
