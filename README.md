@@ -10,14 +10,6 @@ It's written in Stet, whose pages are experimental. It has only been tried in Ch
     stet prove           # proves the claims
     stet release         # writes the site to site/dist, to serve from any folder
 
-## Questions for the owner
-
-The spec doesn't settle these.
-
-1. **Should a maker have more than one gate?** "New gate" takes the place of the only one, and after a reload Undo can't bring that back. The alternative is a shelf of saved gates.
-2. **How secret is the order?** A link holds the whole design, lightly disguised. New pieces also get their woods in a fixed order, so a friend who knows the page can guess the order of a gate whose list was never rearranged. The alternative is to shuffle the woods, and leave the order out of the link.
-3. **Should "Find a fix" search longer?** It passes over fixes with 4,001 to 20,000 positions, which the page would call forced if they were carved by hand. Finding those could take five times as long.
-
 ## Using it
 
 - **Carve.** Drag out of a piece to grow it, cut a new piece, or chisel a gap. Click the frame to open or close it. Drag the list into your secret order. A gate is 4 to 8 cells each way, with up to 8 pieces.
@@ -33,13 +25,19 @@ A friend's try is saved in their browser too, one for each link, whenever a piec
 
 - Pieces slide up, down, left or right, and never turn. A piece shoves whatever is in its way, so several can move together.
 - A piece is out, and is lifted away, once none of it is within the frame's outer edge.
-- A piece **slides free** if, from where it comes clear, it could be slid right away by itself. It may change direction, but moves by whole cells, stays outside the frame's outer edge, and passes through no piece. The others stand where that push left them. So a piece that would need another to move after that, or would have to dip back into the frame, counts as hooked.
+- A piece **slides free** if, from where it comes clear, it could be slid right away by itself. It may change direction, but moves by whole cells, stays outside the frame's outer edge, and passes through no piece. The others stand where that push left them.
 - The order is only forced if some solution has every piece slide free. The shortest of those is shown, and sliding free adds no slides or positions to its counts. A gate that fails only this "won't slide apart", and the page names the first piece that never can. Shortcuts, stuck gates and sliding by hand take no notice of hooks.
 - A shortcut is any piece coming out while one before it in the order is still in. Two that come out on the same step count as one too.
 - The search stops at 20,000 positions, or 300,000 if you ask it to go deeper. It then says that it can't tell. The deeper limit is only for the gate that you asked about. A friend's page searches their gate again to that limit, and gives hints only if it's forced.
-- "Find a fix" gives each one-cell change a search of 4,000 positions, so it passes over a fix that leaves the gate looser than that.
 - A piece from the heap is held in line with an opening, either over the gate or no more than two cells clear of the frame. It slides toward where it's held. Its first step may shove other pieces, and after that it stops at any that it meets. One that's dropped over the heap is put back, however close that is.
 - A rebuilt gate is whole when its pieces cover just the cells that the maker's did, in any arrangement.
+
+## Its limits
+
+- A piece has to slide free by itself. One that would need another piece to move after it comes clear, or would have to dip back within the frame's outer edge, counts as hooked, though a person might get it out.
+- A maker has one gate. "New gate" takes its place, and after a reload Undo can't bring the old one back.
+- A link and its woods keep the order from a glance, and no more. The link holds the whole design, lightly disguised. New pieces get their woods in a fixed order, so a friend who knows the page can guess the order of a gate whose list was never rearranged.
+- "Find a fix" gives each one-cell change a search of 4,000 positions, so it passes over a fix that leaves the gate looser than that.
 
 ## The rules that it keeps
 
