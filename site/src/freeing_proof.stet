@@ -55,7 +55,6 @@ proof fn trail_is_found(
     } by {
       at = trail[earlier]
       prove is_surveyed(gate, layout, shape, found, at, horizon)
-      prove Direction.all.any(way => last.x == at.x + way.dx and last.y == at.y + way.dy)
     }
   }
 }

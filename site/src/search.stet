@@ -173,6 +173,7 @@ fn examine_hooks(quickest: Replay) -> Verdict {
       panic("the replay doesn't slide the gate apart")
     }
 
+    // The order is kept, so this replay takes the pieces out one at a time.
     proof is_solution(solution)
     return :forced(solution)
   }

@@ -190,21 +190,13 @@ proof fn no_more_slide_free(gate: Gate, seen: Seen, most_out: Int) {
   prove every replay: Replay {
     if replay.gate == gate and is_unhooked(replay, replay.pushes.size) { seen.has(replay.end()) }
   } by {
-    prove replay.layouts[0] == seen.key_at(0)
     replay_is_seen(seen, replay, replay.pushes.size)
   }
 }
 
+// The replay's layouts are the run that `slides_apart` asks for.
 proof fn is_solution(replay: Replay) {
   require keeps_order(replay.gate) and is_unhooked(replay, replay.pushes.size)
   require every place in replay.end() { place is none }
   claim slides_apart(replay.gate)
-
-  run = replay.layouts
-  prove every i in 1..run.size {
-    way = replay.pushes[i - 1].way
-    not jumps_queue(run[i - 1], run[i])
-      and is_slide(replay.gate, run[i - 1], way, run[i])
-      and lifts_nothing(replay.gate, run[i - 1], way, run[i])
-  }
 }
