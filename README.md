@@ -26,7 +26,7 @@ A friend's try is saved in their browser too, one for each link, whenever a piec
 - Pieces slide up, down, left or right, and never turn. A piece shoves whatever is in its way, so several can move together.
 - A piece is out, and is lifted away, once none of it is within the frame's outer edge.
 - A piece **slides free** if, from where it comes clear, it could be slid right away by itself. It may change direction, but moves by whole cells, stays outside the frame's outer edge, and passes through no piece. The others stand where that push left them.
-- The order is only forced if some solution has every piece slide free. The shortest of those is shown, and sliding free adds no slides or positions to its counts. A gate that fails only this "won't slide apart", and the page names the first piece that never can. Shortcuts, stuck gates and sliding by hand take no notice of hooks.
+- The order is only forced if some solution has every piece slide free. The shortest of those is shown, with each piece going as far as where it comes clear, so sliding free adds no slides or positions to its counts. A gate that fails only this "won't slide apart", and the page names the first piece that never can. Shortcuts, stuck gates and sliding by hand take no notice of hooks.
 - A shortcut is any piece coming out while one before it in the order is still in. Two that come out on the same step count as one too.
 - The search stops at 20,000 positions, or 300,000 if you ask it to go deeper. It then says that it can't tell. The deeper limit is only for the gate that you asked about. A friend's page searches their gate again to that limit, and gives hints only if it's forced.
 - A piece from the heap is held in line with an opening, either over the gate or no more than two cells clear of the frame. It slides toward where it's held. Its first step may shove other pieces, and after that it stops at any that it meets. One that's dropped over the heap is put back, however close that is.

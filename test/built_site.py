@@ -25,6 +25,12 @@ RATTLE = (
     "xc0c000o0-00pppo0ox-xpp00ooo0-00p0000o0-xx00x00xx-bwcpo"
 )
 
+# It comes apart in order, but only by lifting a piece out of a hook. It has 6,949 positions.
+HOOKED = (
+    "x0000x00x-x0cc00oox-0cbc000ox-xccc000ox-0c00wwwox-"
+    "xc0000wo0-0cccc00ox-x0cpp0oo0-00ppoooox-xxx0xx0xx-bwcpo"
+)
+
 WICKET = "xxxxxx-x0ww0x-0wwc00-0bcccx-xbbb0x-xxxxxx-wbc"
 CHERRY_IN = '[null,null,{"x":-4,"y":0}]'
 
@@ -185,6 +191,12 @@ def try_site(tab, address):
     tab.expect_from_worker("its limit of 20,000 positions")
     tab.click("Search deeper")
     tab.expect_from_worker("its limit of 300,000 positions")
+
+    tab.run(f"localStorage.gate = JSON.stringify('{HOOKED}')")
+    tab.visit(address)
+    tab.expect_from_worker("It won't slide apart")
+    tab.click("Show me")
+    tab.expect("Birch is out, but it's still hooked.")
 
     tab.visit(address + query_for(RATTLE))
     tab.expect_from_worker("Show me how")
