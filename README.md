@@ -14,6 +14,7 @@ It's written in Stet, whose pages are experimental. It has only been tried in Ch
 
 - **Carve.** Drag out of a piece to grow it, cut a new piece, or chisel a gap. Click the frame to open or close it. Drag the list into your secret order. A gate is 4 to 8 cells each way, with up to 8 pieces.
 - **Watch** plays the shortcut, the solution, or the slides that end with a piece hooked. **Find a fix** looks for one cell to change that would force your order. **Slide by hand** lets you try the gate yourself.
+- **Pin** the cells that you care about, and nothing that the page suggests will change them. **Finish it for me** looks for a few other cells to change that make a rough gate sound.
 - **Hand it to a friend** gives you a link, once the order is forced. They drag pieces from the heap to an opening, and slide them until only the flowers show. They can be shown how, or ask for a hint, which also tells them if a piece has to come out again.
 - **By keyboard,** arrows move, and Space puts a tool down and lifts it. Each cell is saved as it's cut, and Escape takes the stroke back while the tool is down. While a piece is carried, Tab and Shift+Tab stop at the gate, and skip the pieces in it. Ctrl+Z undoes. Each board lists its keys when it has the focus.
 
@@ -31,6 +32,21 @@ A friend's try is saved in their browser too, one for each link, whenever a piec
 - The search stops at 20,000 positions, or 300,000 if you ask it to go deeper. It then says that it can't tell. The deeper limit is only for the gate that you asked about. A friend's page searches their gate again to that limit, and gives hints only if it's forced.
 - A piece from the heap is held in line with an opening, either over the gate or no more than two cells clear of the frame. It slides toward where it's held. Its first step may shove other pieces, and after that it stops at any that it meets. One that's dropped over the heap is put back, however close that is.
 - A rebuilt gate is whole when its pieces cover just the cells that the maker's did, in any arrangement.
+
+## Pins
+
+- A stroke of the Pin tool pins the cells that it crosses, or unpins them if it began on a pin. Any cell but a corner can be pinned. "Clear pins" removes them all.
+- Your own cuts still change a pinned cell, and the pin stays. Pins show only on the carving board, and change no verdict and no link.
+- Pins are saved, undone and redone with the gate. Resizing moves a pin on the right or bottom side with that side, and drops one whose cell is cut off. "New gate" clears them, and a gate that was saved before there were pins has none.
+
+## Finishing a gate
+
+- "Finish it for me" comes with every verdict but "The order is forced". A gate of fewer than two pieces has no verdict.
+- An offer is a gate that the ordinary search calls forced. It has your size and woods, and differs in at most 12 cells, counting the frame's. None of those is pinned, and each piece keeps at least half of its cells where they were. It has your order, unless you tick "It may change my order". That box isn't saved.
+- If "Find a fix" has a fix, the offer changes one cell at most. Otherwise it needn't be the fewest.
+- It ends by itself, and then gives the same answer for the same gate, pins and box. "Stop" offers the best so far. Any change to the gate, the pins or the box ends it and drops its offer, and Undo doesn't bring that back.
+- The board shows the offer with each changed cell marked, and flips between that and yours. Your gate doesn't change until you press "Use it", which keeps your pins and is one step to undo.
+- Only your own gate can be cut, so a cutting tool's first press on the offer just flips the board to yours. The Pin tool works on either.
 
 ## Its limits
 
