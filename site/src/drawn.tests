@@ -1,5 +1,6 @@
 // Lets a test draw its gate.
 import ./gate { Gate }
+import ./grid { Cell }
 import ./notation
 
 // In the picture, # is the frame and a dot is empty. `order` has the pieces' letters.
@@ -94,3 +95,16 @@ pub const pinched = """
   #....#
   ######
   """
+
+// A rough gate, which has a shortcut in the order "lwcb" that no one cell mends.
+pub const rough = """
+  ###...#
+  #ccbb.#
+  #ccbb.#
+  #wwww.#
+  #llww.#
+  #llw..#
+  #######
+  """
+
+pub fn cells_at(places: [(Int, Int)]) -> List<Cell> { places.map(((x, y)) => Cell { x, y }) }

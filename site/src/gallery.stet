@@ -6,13 +6,14 @@ import ./gate { Gate }
 import ./inspection { quick_limit }
 import ./patterns { Pattern }
 import ./search { examine }
+import ./sketch { Sketch }
 import ./stage { Miniature }
 
 pub view Gallery() {
   var is_open = false
 
   fn pick(gate: Gate) {
-    design.replace_with(gate)
+    design.replace_sketch(Sketch(gate))
     @is_open = false
   }
 

@@ -61,12 +61,12 @@ pub view SizeControls() {
 }
 
 fn resize(width: Side, height: Side) {
-  resized = carving.resize(design.gate, width, height) catch refusal {
+  resized = design.sketch.resized(width, height) catch refusal {
     carver.refuse_to_split(refusal.wood)
     return
   }
 
-  design.replace_with(resized)
+  design.replace_sketch(resized)
 }
 
 view Stepper(name: Str, size: Side, less: Str, more: Str, on.pick: Side) {
