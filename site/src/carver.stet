@@ -1,9 +1,10 @@
 // The stage as a carving board, for a pointer or the keyboard, and the tools that go with it.
 import icons { Icon }
 import ./design
-import ./gate { Gate, Wood }
+import ./gate { Wood }
 import ./grid { Cell, arrow_key }
 import ./mends { MendMarks }
+import ./sketch { Sketch }
 import ./sliding { home }
 import ./stage { Plank, Stage }
 import ./stroke { Stroke, Tool }
@@ -13,12 +14,14 @@ table label_of(tool: Tool) -> Str {
   :grow      => "Grow"
   :new_piece => "New piece"
   :chisel    => "Chisel"
+  :pin       => "Pin"
 }
 
 table hint_for(tool: Tool) -> Str {
   :grow      => "Drag out of a piece to grow it, or out of a gap to start a new one."
   :new_piece => "Drag anywhere to cut a new piece out of what's there."
   :chisel    => "Drag to cut wood away. Gaps give the pieces room to shuffle."
+  :pin       => "Drag to pin the cells that suggestions must leave alone. Start on a pin to unpin."
 }
 
 var tool = Tool.grow
@@ -46,19 +49,19 @@ pub view CarvingBoard() {
   var pointer: Int? = none
   var cursor = Cell { x: 0, y: 0 }
   var is_off_gate = false
-  live shown = @stroke?.gate else design.gate
+  live shown = @stroke?.sketch else design.sketch
 
   // A stroke began from the gate as it was, so it can't outlive an undo or another tab's change.
   task drop_stale_stroke {
-    restart on design.gate
+    restart on design.sketch
 
-    if @pointer is not none or @stroke?.gate != design.gate { @stroke = none }
+    if @pointer is not none or @stroke?.sketch != design.sketch { @stroke = none }
     @cursor = on_gate(@cursor)
   }
 
   fn begin(cell: Cell, by: Int?) {
     (@pointer, @refusal) = (by, "")
-    @stroke = Stroke.begin(design.gate, @tool, cell) catch _ {
+    @stroke = Stroke.begin(design.sketch, @tool, cell) catch _ {
       @refusal = "All {Wood.all.size} woods are in use. Grow a piece, or remove one."
       none
     }
@@ -79,12 +82,12 @@ pub view CarvingBoard() {
   }
 
   fn finish() {
-    if @stroke.take() is some(done) { design.replace_with(done.gate) }
+    if @stroke.take() is some(done) { design.replace_sketch(done.sketch) }
   }
 
   fn take_back() {
     dropped = @stroke.take() else return
-    if design.gate != dropped.start { design.undo_change() }
+    if design.sketch != dropped.start { design.undo_change() }
   }
 
   fn press(key: KeyEvent) {
@@ -102,7 +105,7 @@ pub view CarvingBoard() {
   }
 
   <Stage
-    gate={@shown}
+    gate={@shown.gate}
     class="carving"
     role="application"
     tabindex="0"
@@ -119,7 +122,8 @@ pub view CarvingBoard() {
     on.keydown={press(event)}
     on.blur={@stroke = none}
   >
-    for turn, piece in @shown.pieces { <Plank piece={piece} at={home} label="{turn + 1}"/> }
+    for turn, piece in @shown.gate.pieces { <Plank piece={piece} at={home} label="{turn + 1}"/> }
+    for pin in @shown.pins key (pin.x, pin.y) { <Pin cell={pin}/> }
     <MendMarks/>
     for cell in @stroke?.held_back() else [] key (cell.x, cell.y) {
       <path class="held-back" d="M{cell.x} {cell.y}m.3 .3l.4 .4m0 -.4l-.4 .4"/>
@@ -141,13 +145,21 @@ pub view CarvingBoard() {
   </p>
 }
 
+// It's in the cell's corner, to keep clear of a peg.
+view Pin(cell: Cell) {
+  <g class="pin" transform="translate({cell.x} {cell.y})">
+    <path d="M.78 .22l-.16 .22"/>
+    <circle cx="0.78" cy="0.22" r="0.13"/>
+  </g>
+}
+
 // No key is held while the tool is down, so the maker may never lift it. Their stroke is saved as
 // it goes, and is still one step to undo.
 fn save_so_far(keyed: Stroke) {
-  if design.gate == keyed.start {
-    design.replace_with(keyed.gate)
+  if design.sketch == keyed.start {
+    design.replace_sketch(keyed.sketch)
   } else {
-    design.amend(keyed.gate)
+    design.amend(keyed.sketch)
   }
 }
 
@@ -160,14 +172,15 @@ fn on_gate(cell: Cell) -> Cell {
   Cell { x: cell.x.clamp(-1, frame.width), y: cell.y.clamp(-1, frame.height) }
 }
 
-fn describe(gate: Gate, cell: Cell) -> Text {
-  if gate.frame.is_solid(cell.x, cell.y) { return "On the frame." }
-  if not gate.frame.is_inside(cell.x, cell.y) { return "On an opening." }
-  "Row {cell.y + 1}, column {cell.x + 1}: {gate.wood_at(cell)?.label else "a gap"}."
+fn describe(sketch: Sketch, cell: Cell) -> Text {
+  (gate, pin) = (sketch.gate, if sketch.pins.has(cell) { ", pinned" } else { "" })
+  if gate.frame.is_solid(cell.x, cell.y) { return "On the frame{pin}." }
+  if not gate.frame.is_inside(cell.x, cell.y) { return "On an opening{pin}." }
+  "Row {cell.y + 1}, column {cell.x + 1}: {gate.wood_at(cell)?.label else "a gap"}{pin}."
 }
 
 pub view CarvingTools() {
-  <div class="tray">
+  <div class="tray tools">
     <div class="segmented" role="group" aria-label="Tool">
       for choice in Tool.all {
         <button aria-pressed={@tool == choice} on.click={(@tool, @refusal) = (choice, "")}>
@@ -175,16 +188,26 @@ pub view CarvingTools() {
             :grow => <Icon name={icons.paintbrush}/>
             :new_piece => <Icon name={icons.puzzle}/>
             :chisel => <Icon name={icons.eraser}/>
+            :pin => <Icon name={icons.pin}/>
           }
           {label_of(choice)}
         </button>
       }
     </div>
+    <button
+      class="ghost small"
+      disabled={design.sketch.pins.is_empty()}
+      on.click={design.replace_sketch(Sketch(design.gate))}
+    >
+      <Icon name={icons.pin_off}/>"Clear pins"
+    </button>
     <p class="hint" class.is-refusal={not @refusal.is_empty()} role="status">
-      if @refusal.is_empty() {
-        "{hint_for(@tool)} Click the frame to open or close it."
-      } else {
+      if not @refusal.is_empty() {
         {@refusal}
+      } else if @tool == :pin {
+        {hint_for(@tool)}
+      } else {
+        "{hint_for(@tool)} Click the frame to open or close it."
       }
     </p>
   </div>

@@ -2,7 +2,7 @@ import random
 import test_tabs { BrowserTab, css, open_tab, wait }
 import ./drawn { code_of, knot }
 import ./visitor {
-  drag_along, hint, open_workshop, point_at_cell, press_along, saved_code, verdict,
+  drag_along, hint, open_workshop, pins_shown, point_at_cell, press_along, saved_code, verdict,
 }
 
 with test_tabs
@@ -152,7 +152,7 @@ test "a cut by keyboard is searched as soon as it shows, and is still there afte
   expect shown == verdict(open_workshop("cba", opened))
 }
 
-// The outlines of the frame and of each piece.
+// The outlines of the frame and of each piece, and where the pins are.
 fn drawing(tab: BrowserTab) -> List<Text?> {
   var outlines: List<Text?> = [tab.attribute(css("#stage .frame .face"), "d")]
   for wood in Wood.all {
@@ -160,12 +160,12 @@ fn drawing(tab: BrowserTab) -> List<Text?> {
     if tab.count(face) > 0 { outlines.push(tab.attribute(face, "d")) }
   }
 
-  outlines
+  outlines + pins_shown(tab).map(((x, y)) => some("{x} {y}"))
 }
 
 test "whatever the keys put on the board has been saved, so another tab shows it too" {
   set_time_limit(2m)
-  chosen = Tool.all[each(0..3)]
+  chosen = Tool.all[each(0..4)]
   keys = ["right", "right", "down", "down", "left", "up", "space", "escape", "ctrl+z"]
   var dice = random.new(Int(chosen))
   tab = open_workshop("cba", knot)

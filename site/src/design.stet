@@ -28,8 +28,7 @@ pub live gate = @sketch.gate
 pub live can_undo = @history.can_undo()
 pub live can_redo = @history.can_redo()
 
-// The pins stay where they are.
-pub fn replace_with(changed: Gate) { replace_sketch(Sketch(changed, @sketch.pins)) }
+pub fn replace_with(changed: Gate) { replace_sketch(@sketch.with_gate(changed)) }
 
 pub fn replace_sketch(changed: Sketch) {
   if changed == @sketch { return }
@@ -38,7 +37,7 @@ pub fn replace_sketch(changed: Sketch) {
 }
 
 // Adds to the last change, so that one Undo takes back both.
-pub fn amend(changed: Gate) { @saved.set(Sketch(changed, @sketch.pins).write()) }
+pub fn amend(changed: Sketch) { @saved.set(changed.write()) }
 
 pub fn undo_change() {
   var code = @sketch.write()

@@ -23,6 +23,19 @@ pub fn Sketch.new(take gate: Gate, pins: [Cell] = []) -> Sketch {
   Sketch { gate, pins: kept }
 }
 
+// The pins stay where they are.
+pub fn Sketch.with_gate(self, changed: Gate) -> Sketch { Sketch(changed, @pins) }
+
+pub fn Sketch.with_pins(self, cells: [Cell], is_pinned: Bool) -> Sketch {
+  claim result.gate == @gate
+  claim every cell: Cell {
+    result.pins.has(cell)
+      == if cells.has(cell) and can_pin(@gate.frame, cell) { is_pinned } else { @pins.has(cell) }
+  }
+
+  Sketch(@gate, if is_pinned { @pins + cells } else { @pins.filter(pin => not cells.has(pin)) })
+}
+
 // Pins on the right and bottom sides move with them, and one whose cell is cut off is dropped.
 pub fn Sketch.resized(self, width: Side, height: Side) -> Sketch fails WouldSplit {
   claim if succeeds {

@@ -3,44 +3,54 @@
 import ./carving { keeps_turns }
 import ./gate { Gate, Wood, differ_only_at }
 import ./grid { Cell, ways_toward }
+import ./sketch { Sketch }
 
-pub type Tool = grow | new_piece | chisel
+pub type Tool = grow | new_piece | chisel | pin
 
 // What a stroke does to the cells that it crosses, which is settled by where it begins.
-type Work = fill(Wood?) | open_frame(Bool)
+type Work = fill(Wood?) | open_frame(Bool) | pin(Bool)
 
 pub data NoWoodLeft {}
 
 pub type Stroke {
-  pub readonly start: Gate,
+  pub readonly start: Sketch,
   work: Work,
   cells: List<Cell>,
   tip: Cell,
-  // The gate as it was when the stroke last left every piece whole.
-  pub readonly gate: Gate,
+  // The sketch as it was when the stroke last left every piece whole.
+  pub readonly sketch: Sketch,
   // The wood that the stroke would split, as it stands.
   pub readonly splits: Wood? = none,
 }
-  claim differ_only_at(@start, @gate, @cells) and keeps_turns(@start.pieces, @gate.pieces)
+  claim differ_only_at(@start.gate, @sketch.gate, @cells)
+    and keeps_turns(@start.gate.pieces, @sketch.gate.pieces)
+  // Pinning cuts nothing, and a cut moves no pin.
+  claim if @work is :pin(_) { @sketch.gate == @start.gate }
+  claim every cell: Cell {
+    @sketch.pins.has(cell) == @start.pins.has(cell) or (@work is :pin(_) and @cells.has(cell))
+  }
 
 // Returns none if there's nothing to carve at this cell.
-pub fn Stroke.begin(gate: Gate, tool: Tool, cell: Cell) -> Stroke? fails NoWoodLeft {
+pub fn Stroke.begin(sketch: Sketch, tool: Tool, cell: Cell) -> Stroke? fails NoWoodLeft {
   var stroke = Stroke {
-    start: gate,
-    work: try work_at(gate, tool, cell),
+    start: sketch,
+    work: try work_at(sketch, tool, cell),
     cells: [],
     tip: cell,
-    gate,
+    sketch,
   }
 
   stroke.cross(cell)
   stroke
 }
 
-fn work_at(gate: Gate, tool: Tool, cell: Cell) -> Work? fails NoWoodLeft {
-  if gate.frame.can_open(cell) { return :open_frame(gate.frame.is_solid(cell.x, cell.y)) }
-  if not gate.frame.is_inside(cell.x, cell.y) { return none }
+fn work_at(sketch: Sketch, tool: Tool, cell: Cell) -> Work? fails NoWoodLeft {
+  gate = sketch.gate
+  if not gate.frame.encloses(cell.x, cell.y) { return none }
   match tool {
+    :pin => :pin(not sketch.pins.has(cell))
+    _ if gate.frame.can_open(cell) => :open_frame(gate.frame.is_solid(cell.x, cell.y))
+    _ if not gate.frame.is_inside(cell.x, cell.y) => none
     :grow => :fill(gate.wood_at(cell) else unused_wood(gate))
     :new_piece => :fill(unused_wood(gate))
     :chisel => :fill(none)
@@ -56,9 +66,15 @@ fn unused_wood(gate: Gate) -> Wood fails NoWoodLeft {
 
 // Crosses every cell on the way, since a quick pointer skips some.
 pub fn Stroke.drag_to(edit self, cell: Cell) {
-  rim = if @work is :open_frame(_) { 1 } else { 0 }
-  x = cell.x.clamp(-rim, @start.frame.width - 1 + rim)
-  y = cell.y.clamp(-rim, @start.frame.height - 1 + rim)
+  // A stroke of pins may leave the gate, and doesn't pin the frame as it passes by outside.
+  rim = match @work {
+    :fill(_) => 0
+    :open_frame(_) => 1
+    :pin(_) => 2
+  }
+
+  x = cell.x.clamp(-rim, @start.gate.frame.width - 1 + rim)
+  y = cell.y.clamp(-rim, @start.gate.frame.height - 1 + rim)
   while ways_toward(x - @tip.x, y - @tip.y).first() is some(way) { @cross(@tip.next(way)) }
 }
 
@@ -66,9 +82,10 @@ fn Stroke.cross(edit self, cell: Cell) {
   @tip = cell
   if @cells.has(cell) { return }
   @cells.push(cell)
-  @gate = match @work {
-    :open_frame(is_open) => carving.cut_frame(@start, @cells, is_open)
-    :fill(wood) => carving.carve(@start, @cells, wood) catch refusal {
+  @sketch = match @work {
+    :pin(is_pinned) => @start.with_pins(@cells, is_pinned)
+    :open_frame(is_open) => @start.with_gate(carving.cut_frame(@start.gate, @cells, is_open))
+    :fill(wood) => @start.with_gate(carving.carve(@start.gate, @cells, wood)) catch refusal {
       @splits = refusal.wood
       return
     }
@@ -80,5 +97,5 @@ fn Stroke.cross(edit self, cell: Cell) {
 // The cells that the stroke has crossed, and hasn't been allowed to change.
 pub fn Stroke.held_back(self) -> List<Cell> {
   :fill(wood) = @work else return []
-  @cells.filter(cell => @gate.wood_at(cell) != wood)
+  @cells.filter(cell => @sketch.gate.wood_at(cell) != wood)
 }

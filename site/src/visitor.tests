@@ -35,6 +35,18 @@ pub fn drag_along(tab: BrowserTab, path: [(Int, Int)]) {
   wait(1s)
 }
 
+// The cells that these marks on the stage are on, in reading order.
+pub fn marked_cells(tab: BrowserTab, marks: Str) -> List<(Int, Int)> {
+  List.filled_by(tab.count(css("#stage {marks}")), i => {
+    place = tab.attribute(css("#stage :nth-child({i + 1} of {marks})"), "transform") else ""
+    [x, y] = place.replace("translate(", "").replace(")", "").words().list().filter_map(word => word.to_int())
+      else panic("it's on a cell")
+    (x, y)
+  })
+}
+
+pub fn pins_shown(tab: BrowserTab) -> List<(Int, Int)> { marked_cells(tab, ".pin") }
+
 pub fn hint(tab: BrowserTab) -> Text { tab.texts(css(".hint")).join(" ") }
 
 pub fn verdict(tab: BrowserTab) -> List<Text> { tab.texts(css(".verdict > :is(h2, p)")) }

@@ -50,6 +50,10 @@
 @media (hover: hover) { .carving:hover .cursor:not(.is-astray) { display: block } }
 .held-back { fill: none; stroke: #fff; stroke-width: 0.1; stroke-linecap: round; filter: drop-shadow(0 0 0.04px #900) }
 
+.pin { pointer-events: none; filter: drop-shadow(0 0.02px 0.02px #0009) }
+.pin path { stroke: #f4f6f8; stroke-width: 0.05; stroke-linecap: round }
+.pin circle { fill: #d81b4a; stroke: #fff; stroke-width: 0.04 }
+
 /* A piece glides to the next cell in the time that's left before its next step. */
 .playing .plank { transition: transform 150ms linear, opacity 0.45s 0.15s }
 .plank.is-out { opacity: 0; pointer-events: none }

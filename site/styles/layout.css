@@ -42,6 +42,10 @@ body { background: var(--paper) }
 .tray .hint { flex: 1; margin: 0; color: var(--muted-foreground); line-height: 1.35 }
 .tray .hint.is-refusal { color: var(--destructive); font-weight: 600 }
 
+/* The tools leave no room beside them for a hint. */
+.tools { flex-wrap: wrap; justify-content: center }
+.tools .hint { flex-basis: 100%; text-align: center }
+
 /* This only shows for someone who's using the keyboard. */
 .key-help {
   position: absolute;
@@ -71,4 +75,8 @@ body { background: var(--paper) }
   .masthead .row { --gap: 2px }
   .room { grid-template-columns: minmax(0, 1fr); gap: 12px }
   .scene { flex: none; height: min(90vw, 60dvh); min-height: 260px }
+}
+
+@media (max-width: 440px) {
+  .tools .segmented svg { display: none }
 }
