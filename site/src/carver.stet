@@ -107,6 +107,7 @@ pub view CarvingBoard() {
   <Stage
     gate={@shown.gate}
     class="carving"
+    class.is-pinning={@tool == :pin}
     role="application"
     tabindex="0"
     aria-label="Carving board"

@@ -11,12 +11,14 @@ const limit_for_each = 4000
 pub data Mend { cell: Cell, gate: Gate, slides: Int }
 
 // Those that make the longest puzzles come first.
-pub fn find_mends(gate: Gate) -> List<Mend> {
+pub fn find_mends(gate: Gate, pins: [Cell] = []) -> List<Mend> {
   claim every mend in result { keeps_order(mend.gate) and slides_apart(mend.gate) }
   claim every mend in result { is_small_change(gate, mend.gate, mend.cell) }
+  claim every mend in result { not pins.has(mend.cell) }
 
   var mends = List<Mend>()
   for cell in gate.frame.cells() {
+    if pins.has(cell) { continue }
     for changed in changes_at(gate, cell) {
       if examine(changed, limit_for_each).verdict is :forced(replay) {
         mends.push(Mend { cell, gate: changed, slides: replay.slides().size })

@@ -18,6 +18,13 @@ test "a stuck gate is mended by the opening that it lacks" {
   expect mends.any(mend => mend.cell == Cell { x: -1, y: 2 })
 }
 
+test "a pin takes away the fixes at its own cell, and no others" {
+  leaky = drawn("cba", knot.replace(".cca..", ".ccaa."))
+  all = find_mends(leaky)
+  pin = all[each(0..3)].cell
+  expect find_mends(leaky, [pin]) == all.filter(mend => mend.cell != pin)
+}
+
 test "removing a piece doesn't count as a mend" {
   expect find_mends(drawn("ab", corridor)).all(mend => mend.gate.pieces.size == 2)
 }

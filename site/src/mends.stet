@@ -1,40 +1,41 @@
 // Offers the maker the one-cell changes that would make their gate sound.
 import worker
 import ./design
-import ./gate { Gate }
 import ./grid { Cell }
 import ./mending { Mend, find_mends }
+import ./sketch { Sketch }
 import ./wording
 
 const letters = ["A", "B", "C"]
 
-data Offer { gate: Gate, mends: List<Mend> }
+data Offer { sketch: Sketch, mends: List<Mend> }
 
-var asked_about: Gate? = none
+var asked_about: Sketch? = none
 var offer: Offer? = none
 
-pub live is_asked = @asked_about == design.gate
+pub live is_asked = @asked_about == design.sketch
 
-live offered: List<Mend>? = if @offer is some(last) and last.gate == design.gate {
+live offered: List<Mend>? = if @offer is some(last) and last.sketch == design.sketch {
   last.mends
 } else {
   none
 }
 
-pub fn ask() { @asked_about = design.gate }
+pub fn ask() { @asked_about = design.sketch }
 
 task look {
   run while @is_asked
-  restart on design.gate
+  restart on design.sketch
 
-  gate = design.gate
-  var found = await worker.run(() => find_mends(gate)) else find_mends(gate)
+  sketch = design.sketch
+  var found = await worker.run(() => find_mends(sketch.gate, sketch.pins))
+    else find_mends(sketch.gate, sketch.pins)
 
   // Each mend is marked on its cell, so no two may share one.
   var cells = Set<Cell>()
   found.retain(mend => cells.add(mend.cell))
   found.truncate(letters.size)
-  @offer = Offer { gate, mends: found }
+  @offer = Offer { sketch, mends: found }
 }
 
 pub view MendList() {

@@ -1,6 +1,6 @@
-import test_tabs { css, wait }
+import test_tabs { css, open_tab, wait }
 import ./drawn { code_of, corridor, drawn, knot, pinched, ring }
-import ./visitor { open_workshop, saved_code, verdict }
+import ./visitor { drag_along, open_workshop, pins_shown, saved_code, verdict }
 
 with test_tabs
 
@@ -94,4 +94,32 @@ test "a change that leaves a piece hooked isn't a fix" {
   tab.click("Find a fix")
   wait(1s)
   expect tab.has_text(css(".mends"), "No fix of just one cell was found.")
+}
+
+test "Leaky Latch has no fix once its one cell is pinned, but the maker can still cut it" {
+  tab = open_tab("/")
+  wait(1s)
+  tab.click("Find a fix")
+  wait(1s)
+  expect tab.attribute(css(".mend-mark"), "transform") == "translate(2.5 2.5)"
+  tab.click("Pin")
+  drag_along(tab, [(2, 2)])
+  expect pins_shown(tab) == [(2, 2)] and tab.count(css(".mends, .mend-mark")) == 0
+  tab.click("Find a fix")
+  wait(1s)
+  expect tab.has_text(css(".mends"), "No fix of just one cell was found.")
+  tab.click("Grow")
+  drag_along(tab, [(2, 3), (2, 2)])
+  expect verdict(tab)[0] == "The order is forced" and pins_shown(tab) == [(2, 2)]
+  expect verdict(tab)[1].starts_with("The search tried all 370 positions,")
+}
+
+test "making a fix keeps the pins" {
+  tab = open_workshop("cba", knot.replace(".baaa#", "#baaa#"))
+  tab.click("Pin")
+  drag_along(tab, [(0, 0)])
+  tab.click("Find a fix")
+  wait(1s)
+  tab.click(css(".mends button:first-of-type"))
+  expect saved_code(tab).starts_with(code_of("cba", knot)) and pins_shown(tab) == [(0, 0)]
 }
