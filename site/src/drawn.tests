@@ -108,3 +108,16 @@ pub const rough = """
   """
 
 pub fn cells_at(places: [(Int, Int)]) -> List<Cell> { places.map(((x, y)) => Cell { x, y }) }
+
+// Five cells from `rough`, and sound in its order.
+pub const finished = """
+  ###...#
+  #cbbb.#
+  #ccbbb#
+  #wwww.#
+  .llww.#
+  .ll...#
+  #######
+  """
+
+pub const finishing_cells = [(1, 0), (4, 1), (-1, 3), (-1, 4), (2, 4)]

@@ -3,9 +3,8 @@ import icons { Icon }
 import widgets/dialog
 import ./design
 import ./gate { Gate }
-import ./inspection { quick_limit }
 import ./patterns { Pattern }
-import ./search { examine }
+import ./search { examine, quick_limit }
 import ./sketch { Sketch }
 import ./stage { Miniature }
 

@@ -2,11 +2,7 @@
 import worker
 import ./design
 import ./gate { Gate }
-import ./search { Finding, examine }
-
-// The most layouts that a search looks at. The quick one takes a fraction of a second.
-pub const quick_limit = 20_000
-pub const deep_limit = 300_000
+import ./search { Finding, deep_limit, examine, quick_limit }
 
 // The deeper search is only for the gate that it was asked for.
 var deepened: Gate? = none

@@ -13,7 +13,7 @@ import ./link
 import ./physics { Layout }
 import ./player { PlayerControls, PlayerStage }
 import ./replay { Replay }
-import ./search { Verdict }
+import ./search { Verdict, deep_limit }
 import ./stage { Miniature }
 
 const instructions = "Slide each piece in through an opening, until only the flowers show. The order matters, and pieces may have to step aside."
@@ -61,7 +61,7 @@ view Puzzle(gate: Gate) {
   }
 
   task inspect {
-    @verdict = (await inspection.examine_aside(gate, inspection.deep_limit)).verdict
+    @verdict = (await inspection.examine_aside(gate, deep_limit)).verdict
   }
 
   action give_hint() {

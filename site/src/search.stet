@@ -11,6 +11,10 @@ import ./sliding { Push, assembled, count_out, is_push, pushed }
 
 part search_proof
 
+// The most layouts that a search looks at. The quick one takes a fraction of a second.
+pub const quick_limit = 20_000
+pub const deep_limit = 300_000
+
 pub type Verdict =
   // The replay slides the gate apart, and there's no other order that it comes apart in.
   | forced(Replay)

@@ -4,7 +4,7 @@ import ./carving
 import ./design
 import ./handover { Handover }
 import ./inspection
-import ./search { Finding }
+import ./search { Finding, deep_limit }
 import ./wording
 
 pub view VerdictCard(on.watch, on.mend) {
@@ -62,7 +62,7 @@ view Verdict(finding: Finding, on.watch, on.mend) {
       if @is_handing_over {
         <Handover gate={replay.gate} on.close={@is_handing_over = false}/>
       }
-    } else if finding.verdict is :unfinished and inspection.limit < inspection.deep_limit {
+    } else if finding.verdict is :unfinished and inspection.limit < deep_limit {
       <button on.click={inspection.search_deeper()}>"Search deeper"</button>
     }
   </div>

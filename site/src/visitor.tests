@@ -39,7 +39,12 @@ pub fn drag_along(tab: BrowserTab, path: [(Int, Int)]) {
 pub fn marked_cells(tab: BrowserTab, marks: Str) -> List<(Int, Int)> {
   List.filled_by(tab.count(css("#stage {marks}")), i => {
     place = tab.attribute(css("#stage :nth-child({i + 1} of {marks})"), "transform") else ""
-    [x, y] = place.replace("translate(", "").replace(")", "").words().list().filter_map(word => word.to_int())
+    [x, y] = place
+        .replace("translate(", "")
+        .replace(")", "")
+        .words()
+        .list()
+        .filter_map(word => word.to_int())
       else panic("it's on a cell")
     (x, y)
   })
