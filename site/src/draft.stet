@@ -1,6 +1,6 @@
 // A gate as a plain row of cells, which is quick to change, and may have pieces that fall apart.
 import ./gate { Frame, Gate, Piece }
-import ./grid { Cell }
+import ./grid { Cell, Direction }
 import ./shape { Shape }
 
 // A cell holds a piece, which is given by its turn in the maker's order, or else one of these.
@@ -17,6 +17,42 @@ pub fn Draft.of(gate: Gate) -> Draft {
   })
 
   Draft { row_size: gate.frame.width + 2, fills }
+}
+
+// Whether each piece is connected, and has at least half of the cells that it has in `mine`.
+pub fn Draft.is_true_to(self, mine: Draft) -> Bool {
+  var spare = [0; 10], sizes = [0; 10], last = [0; 10]
+  for at, fill in @fills {
+    spare[mine.fills[at]] += if fill == mine.fills[at] { 1 } else { -1 }
+    sizes[fill] += 1
+    last[fill] = at
+  }
+
+  if solid.any_below(piece => spare[piece] < 0) { return false }
+  var unreached = copy @fills, waiting = List<Int>()
+  for piece in 0..solid {
+    if sizes[piece] == 0 { break }
+    unreached[last[piece]] = empty
+    waiting.push(last[piece])
+    while waiting.pop() is some(at) {
+      sizes[piece] -= 1
+      for way in 0..4 {
+        next = @beside(at, way)
+        if unreached[next] != piece { continue }
+        unreached[next] = empty
+        waiting.push(next)
+      }
+    }
+
+    if sizes[piece] > 0 { return false }
+  }
+
+  true
+}
+
+// The ways are numbered as Direction's are.
+pub fn Draft.beside(self, at: Int, way: Int) -> Int {
+  at + Direction.all[way].dx + Direction.all[way].dy * @row_size
 }
 
 // The gate that this is a draft of. `order` has the turns that its pieces had in `mine`.

@@ -2,6 +2,7 @@
 import ./gate { Gate }
 import ./grid { Cell }
 import ./notation
+import ./sketch { Sketch }
 
 // In the picture, # is the frame and a dot is empty. `order` has the pieces' letters.
 pub fn code_of(order: Str, picture: Str) -> Text {
@@ -121,3 +122,19 @@ pub const finished = """
   """
 
 pub const finishing_cells = [(1, 0), (4, 1), (-1, 3), (-1, 4), (2, 4)]
+
+// Stuck in the order "lwbap", and no other order makes it forced.
+pub const sampler = """
+  ########
+  #ppppp.#
+  #aapppl.
+  #.aalll.
+  #wwwwbl.
+  #wwwwb.#
+  #..bbbb#
+  ########
+  """
+
+pub fn all_pinned_but(gate: Gate, free: [(Int, Int)]) -> Sketch {
+  Sketch(gate, gate.frame.cells().filter(cell => not cells_at(free).has(cell)))
+}

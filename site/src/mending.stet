@@ -6,7 +6,7 @@ import ./physics { keeps_order, slides_apart }
 import ./search { examine }
 
 // There are some hundreds of changes to try, so each gets a short search.
-const limit_for_each = 4000
+pub const limit_for_each = 4000
 
 pub data Mend { cell: Cell, gate: Gate, slides: Int }
 

@@ -1,0 +1,81 @@
+import ./drawn {
+  all_pinned_but, cells_at, drawn, finished, finishing_cells, knot, pinched, rough, sampler,
+}
+import ./gate { Gate }
+import ./grid { Cell }
+import ./mending { find_mends }
+import ./model { outcome_of }
+import ./notation
+import ./patterns { Pattern }
+import ./search { examine }
+import ./sketch { Sketch }
+
+// Runs to the end, and has the plain model check any offer.
+fn finish(sketch: Sketch, may_reorder: Bool = false, budget: Int = full_effort) -> Offer? {
+  var finisher = Finisher(Request { sketch, may_reorder }, budget), last = Progress {}
+  while not last.is_over {
+    progress = finisher.advance()
+    expect last.percent <= progress.percent < 100
+    if last.best is some(earlier) {
+      expect progress.best is some(best) and best.changed.size <= earlier.changed.size
+    }
+
+    last = progress
+  }
+
+  if last.best is some(offer) { expect outcome_of(notation.write(offer.gate)) == :forced }
+  last.best
+}
+
+fn offer_for(sketch: Sketch, may_reorder: Bool = false) -> Offer {
+  finish(sketch, may_reorder) else panic("no way to finish it was found")
+}
+
+test "five free cells are enough for Sketch, and no four of them are" {
+  offer = offer_for(all_pinned_but(drawn("lwcb", rough), finishing_cells))
+  expect offer.changed.size == 5 and offer.slides == 6
+  expect [
+    (drawn("lwcb", finished), 200),
+    (drawn("lwcb", finished.replace(".ll..", ".lll.")), 229),
+  ].has((offer.gate, examine(offer.gate, 20_000).positions))
+  pinned = finishing_cells[each(0..5)]
+  fewer = finishing_cells.filter(cell => cell != pinned)
+  expect finish(all_pinned_but(drawn("lwcb", rough), fewer)) is none
+}
+
+test "Leaky Latch takes one cell, or two if that one is pinned" {
+  (gate, cell) = (Pattern.leaky_latch.gate(), Cell { x: 2, y: 2 })
+  expect offer_for(Sketch(gate)).changed == [cell]
+  offer = offer_for(Sketch(gate, [cell]))
+  expect offer.gate.wood_at(cell) == :oak and offer.changed.size == 2
+}
+
+test "Wicket in the wrong order, with every cell pinned, only needs the box ticked" {
+  sketch = all_pinned_but(drawn("cbw", knot.replace("c", "w").replace("a", "c")), [])
+  expect finish(sketch) is none
+  offer = offer_for(sketch, true)
+  expect offer.gate == Pattern.wicket.gate() and offer.changed.is_empty() and offer.slides == 11
+}
+
+test "Sampler is finished if its order may change" {
+  expect offer_for(Sketch(drawn("lwbap", sampler)), true).changed.size <= 2
+}
+
+test "Pinched isn't finished by an opening that leaves Ash hooked" {
+  offer = offer_for(Sketch(drawn("ae", pinched)))
+  expect offer.changed.size == 2 and offer.gate.wood_at(Cell { x: 1, y: 1 }) == :ash
+}
+
+test "if there's a fix, the offer changes one cell at most, however little work is allowed" {
+  code = notation.write(drawn("cba", knot))
+  for at in 0..code.size - 4 {
+    for letter in ["x", "0", "a", "b", "c"] {
+      gate = notation.read(code[..at] + letter + code[at + 1..]) else continue
+      if find_mends(gate).is_empty() { continue }
+      for may_reorder in [false, true] {
+        expect finish(Sketch(gate), may_reorder, budget: 1) is some(offer)
+          and offer.changed.size <= 1
+      }
+    }
+  }
+}
