@@ -1,14 +1,16 @@
-// Looks for a few cells to change that make a rough gate sound. It counts its work and never the
+// Looks for a few cells to change that make a rough gate sound. It sweeps through the smallest
+// changes first, and wanders further if none of those will do. It counts its work and never the
 // time, so a request always gets the same answer.
 import ./draft { Draft }
-import ./gauge { Gauge, Grade }
+import ./gauge { Gauge }
 import ./mending { limit_for_each }
 import ./offer { Offer, Request }
 import ./search { quick_limit }
 import ./sweep { Sweep }
+import ./wander { Wander }
 
 // All the work that's done for one request, in the gauge's steps.
-pub const full_effort = 1_500_000_000
+pub const full_effort = 2_000_000_000
 
 // The work between two reports, which is about a twentieth of a second's.
 const stint = 8_000_000
@@ -16,23 +18,42 @@ const stint = 8_000_000
 // What it costs to make a draft and see that it's whole, for each of its cells.
 const effort_per_cell = 4
 
+// The positions that the walk allows a turn. Tight gates are quick to grade and likelier to be
+// forced, so it only tries looser ones in the last quarter of its time.
+const tight_limit = 200
+const loose_limit = 2000
+
 pub data Progress { percent: Int = 0, best: Offer? = none, is_over: Bool = false }
+
+type Phase = sweeping | wandering | over
 
 pub type Finisher {
   request: Request,
   mine: Draft,
   gauge: Gauge,
   sweep: Sweep,
+  wander: Wander,
   budget: Int,
   // The work that the gauge hasn't counted.
   own_effort: Int = 0,
   best: Offer? = none,
+  // The effort at which it ends, which comes sooner once it has something to offer.
+  deadline: Int,
 }
 
 pub fn Finisher.new(request: Request, budget: Int = full_effort) -> Finisher {
-  mine = Draft.of(request.sketch.gate)
-  gauge = Gauge(mine, request.sketch.gate.pieces.size, request.may_reorder)
-  Finisher { request, mine, gauge, sweep: Sweep(request.sketch), budget }
+  sketch = request.sketch
+  mine = Draft.of(sketch.gate)
+  gauge = Gauge(mine, sketch.gate.pieces.size, request.may_reorder)
+  Finisher {
+    request,
+    mine,
+    gauge,
+    sweep: Sweep(sketch),
+    wander: Wander(sketch),
+    budget,
+    deadline: budget,
+  }
 }
 
 fn Finisher.effort(self) -> Int { @gauge.effort + @own_effort }
@@ -40,30 +61,61 @@ fn Finisher.effort(self) -> Int { @gauge.effort + @own_effort }
 // Works for a moment.
 pub fn Finisher.advance(edit self) -> Progress {
   until = @effort() + stint
-  while @is_sweeping() and @effort() < until { @sweep_once() }
-  Progress { percent: min(100 * @effort() / @budget, 99), best: @best, is_over: not @is_sweeping() }
+  while @effort() < until {
+    match @phase() {
+      :sweeping => @sweep_once()
+      :wandering => @wander_once()
+      :over => break
+    }
+
+    @own_effort += effort_per_cell * @mine.fills.size
+  }
+
+  Progress { percent: min(100 * @effort() / @budget, 99), best: @best, is_over: @phase() == :over }
 }
 
-// Every change to one cell is tried, whatever that costs, so no fix is missed.
-fn Finisher.is_sweeping(self) -> Bool {
-  @best is none and @sweep.depth() is some(depth) and (depth <= 1 or @effort() < @budget)
+fn Finisher.phase(self) -> Phase {
+  depth = @sweep.depth() else return :over
+
+  // The sweep has ruled out anything with fewer changes than its depth.
+  if @best is some(best) and best.changed.size <= depth { return :over }
+
+  // Every change to one cell is tried, whatever that costs, so no fix is missed.
+  if depth <= 1 or @effort() < @budget / 5 { return :sweeping }
+  if @effort() < @deadline { :wandering } else { :over }
 }
 
 fn Finisher.sweep_once(edit self) {
+  changes = @sweep.depth() else panic("the sweep isn't over")
   draft = @sweep.next() else panic("the sweep isn't over")
 
   // On a gate that's slow to search, each change gets no more than "Find a fix" gives it.
-  limit = if @effort() < @budget / 8 { quick_limit } else { limit_for_each }
-  if @grade(draft, 0, limit) is some(grade) { @consider(draft, grade) }
+  _ = @try_draft(
+    draft,
+    changes,
+    0,
+    if @effort() < @budget / 5 { quick_limit } else { limit_for_each },
+  )
 }
 
-fn Finisher.grade(edit self, draft: Draft, worst: Int, limit: Int) -> Grade? {
-  @own_effort += effort_per_cell * draft.fills.size
-  if draft.is_true_to(@mine) { @gauge.grade(draft, worst, limit) } else { none }
+fn Finisher.wander_once(edit self) {
+  step = @wander.propose() else return
+  limit = if @effort() < @budget / 4 * 3 { tight_limit } else { loose_limit }
+  if @try_draft(step.draft, step.changes, step.worst, limit) is some(faults) {
+    @wander.move_to(step, faults)
+  }
 }
 
-// The gauge has passed this draft, and it changes fewer cells than the best so far.
-fn Finisher.consider(edit self, draft: Draft, grade: Grade) {
-  gate = draft.to_gate(@request.sketch.gate, grade.order) else panic("its pieces are connected")
-  @best = Offer.of(@request, gate) else panic("the gauge passed a gate that can't be offered")
+// Keeps the draft if it's the best so far. Returns its faults, unless it has more than `worst`.
+fn Finisher.try_draft(edit self, draft: Draft, changes: Int, worst: Int, limit: Int) -> Int? {
+  if not draft.is_true_to(@mine) { return none }
+  grade = try @gauge.grade(draft, worst, limit)
+  is_better = @best is none or (@best is some(best) and changes < best.changed.size)
+  if grade.faults == 0 and grade.positions <= quick_limit and is_better {
+    gate = draft.to_gate(@request.sketch.gate, grade.order) else panic("its pieces are connected")
+    @best = Offer.of(@request, gate) else panic("the gauge passed a gate that can't be offered")
+    @deadline = min(@effort() + @budget / 4, @budget)
+  }
+
+  grade.faults
 }

@@ -31,6 +31,15 @@ fn offer_for(sketch: Sketch, may_reorder: Bool = false) -> Offer {
   finish(sketch, may_reorder) else panic("no way to finish it was found")
 }
 
+test "Sketch is finished in its own order, also with Cherry pinned" {
+  set_time_limit(2m)
+  (gate, cherry) = (drawn("lwcb", rough), cells_at([(0, 0), (1, 0), (0, 1), (1, 1)]))
+  expect find_mends(gate).is_empty()
+  expect offer_for(Sketch(gate)).order() == [:larch, :walnut, :cherry, :birch]
+  offer = offer_for(Sketch(gate, cherry))
+  expect cherry.all(cell => offer.gate.wood_at(cell) == :cherry) and offer.changed.size <= 6
+}
+
 test "five free cells are enough for Sketch, and no four of them are" {
   offer = offer_for(all_pinned_but(drawn("lwcb", rough), finishing_cells))
   expect offer.changed.size == 5 and offer.slides == 6

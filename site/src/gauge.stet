@@ -14,11 +14,12 @@ const steps = [-span, 1, span, -1]
 
 // What each fault adds to a grade. A piece that's trapped adds more, the less of it can poke out.
 const early_cost = 10
+const loose_cost = 10
 const hooked_cost = 10
 const trapped_cost = 10
 const buried_cost = 10
 
-// `faults` is 0 just if the draft is forced in this order.
+// If `faults` is 0, the draft is forced in this order.
 pub data Grade { faults: Int, order: List<Int>, positions: Int }
 
 // What the pieces can do in one turn. `clear` and `free` have a bit for each that can come clear of
@@ -52,7 +53,8 @@ pub fn Gauge.new(draft: Draft, piece_count: Int, may_reorder: Bool) -> Gauge {
   Gauge { may_reorder, piece_count, spots, fills: List.filled(size, empty) }
 }
 
-// Returns none as soon as it finds more faults than `worst`, or more positions than `limit`.
+// Returns none as soon as it finds more faults than `worst`. A turn is given up once it has more
+// positions than `limit`, and that counts as a fault.
 pub fn Gauge.grade(edit self, draft: Draft, worst: Int, limit: Int) -> Grade? {
   require limit <= slot_count / 2
 
@@ -67,7 +69,7 @@ pub fn Gauge.grade(edit self, draft: Draft, worst: Int, limit: Int) -> Grade? {
   var grade = Grade { faults: 0, order: [], positions: 1 }
   var left = List.filled_by(@piece_count, piece => piece)
   while not left.is_empty() {
-    turn = try @try_turn(left, worst - grade.faults, limit - grade.positions)
+    turn = try @try_turn(left, worst - grade.faults, limit)
     var due = 0
     if @may_reorder {
       for i in 1..left.size {
@@ -76,6 +78,7 @@ pub fn Gauge.grade(edit self, draft: Draft, worst: Int, limit: Int) -> Grade? {
     }
 
     grade.faults += @faults_in(turn, left, due)
+    if @layouts.size > limit { grade.faults += loose_cost }
     if grade.faults > worst { return none }
     grade.positions += @layouts.size
     grade.order.push(left.remove(due))
@@ -119,8 +122,7 @@ fn Gauge.try_turn(edit self, left: [Int], worst: Int, limit: Int) -> Turn? {
   var turn = Turn { least_held: left.map(piece => @held_at(piece, 0)) }
   var after = List.filled(count, 0), blockers = List.filled(count, 0), next = 0
   @layouts.start(after)
-  while next < @layouts.size {
-    if @layouts.size > limit { return none }
+  while next < @layouts.size <= limit {
     @effort += 4 * count * (count + 3)
     for step in steps {
       for i in 0..count { blockers[i] = @blockers_of(left, next, i, step) }

@@ -28,9 +28,15 @@ test "it finds the order that a gate is forced in, if it may" {
   expect grade_of(drawn("bac", knot), true) == Grade { faults: 0, order: [2, 0, 1], positions: 96 }
 }
 
-test "it gives up just past its limit" {
-  expect grade_of(drawn("bwcpo", rattle), limit: 23_159)?.faults == 0
-  expect grade_of(drawn("bwcpo", rattle), limit: 23_158) is none
+test "it counts a large gate's positions" {
+  expect grade_of(drawn("bwcpo", rattle))
+    == Grade { faults: 0, order: [0, 1, 2, 3, 4], positions: 23_159 }
+}
+
+test "a turn with more positions than the limit is a fault" {
+  // A peg can be at any of 16 cells, or in the opening.
+  peg = drawn("a", "######\n#a....\n#....#\n#....#\n#....#\n######")
+  expect grade_of(peg, limit: 17)?.faults == 0 and grade_of(peg, limit: 16)?.faults != 0
 }
 
 // One gauge grades every draft of a walk, as it does in use. The walk keeps near to sound gates,
@@ -59,14 +65,14 @@ test "as cells change, it passes just the gates that the search calls forced" (s
     }
 
     gate = next.to_gate(mine, turns) else continue
-    finding = examine(gate, 1000)
+    finding = examine(gate, 20_000)
     passed = Grade { faults: 0, order: turns, positions: finding.positions }
     is_forced = finding.verdict is :forced(_)
-    expect gauges[0].grade(next, 0, 1000) == if is_forced { some(passed) } else { none }
-    freed = gauges[1].grade(next, 0, 1000)
+    expect gauges[0].grade(next, 0, 20_000) == if is_forced { some(passed) } else { none }
+    freed = gauges[1].grade(next, 0, 20_000)
     expect (freed == passed) == is_forced
     if freed is some(grade) {
-      expect examine(next.to_gate(mine, grade.order) else panic("it's whole"), 1000).verdict
+      expect examine(next.to_gate(mine, grade.order) else panic("it's whole"), 20_000).verdict
         is :forced(_)
     }
 
