@@ -1,7 +1,8 @@
+import /slow/roughing { rough_gate }
 import ./drawn {
   all_pinned_but, cells_at, drawn, finished, finishing_cells, knot, pinched, rough, sampler,
 }
-import ./gate { Gate }
+import ./gate { Side }
 import ./grid { Cell }
 import ./mending { find_mends }
 import ./model { outcome_of }
@@ -87,4 +88,29 @@ test "if there's a fix, the offer changes one cell at most, however little work 
       }
     }
   }
+}
+
+test "most rough 5 by 5 gates are finished, even with a tenth of the work" {
+  set_time_limit(2m)
+  (piece_count, may_reorder) = each((3, false), (4, true))
+  finished_count = List
+    .filled_by(10, seed => Sketch(rough_gate(5, piece_count, 2000 + seed)))
+    .count(sketch => finish(sketch, may_reorder, full_effort / 10) is not none)
+  expect finished_count > 5
+}
+
+type PieceCount = Int where 2 <= it <= 8
+type Near = Int where -1 <= it <= 8
+
+test "on any gate and pins it ends, and gives the same answer again" (
+  side: Side,
+  piece_count: PieceCount,
+  seed: u8,
+  places: List<(Near, Near)>,
+  may_reorder: Bool,
+) {
+  set_time_limit(2m)
+  sketch = Sketch(rough_gate(side, piece_count, seed), places.map(((x, y)) => Cell { x, y }))
+  budget = full_effort / 200
+  expect finish(sketch, may_reorder, budget) == finish(sketch, may_reorder, budget)
 }

@@ -72,7 +72,10 @@ fn Wander.scribble(edit self, edit draft: Draft) {
 
 // The frame is opened or closed, and a cell inside is given to a neighbor or emptied.
 fn Wander.other_fill(edit self, draft: Draft, at: Int) -> Int {
-  if @is_frame[at] { return if draft.fills[at] == solid { empty } else { solid } }
+  if @is_frame[at] {
+    return if draft.fills[at] == solid { empty } else { solid }
+  }
+
   neighbor = draft.fills[draft.beside(at, @rng.below(4))]
   if neighbor == solid or neighbor == draft.fills[at] { empty } else { neighbor }
 }
