@@ -18,7 +18,7 @@
 h2 { font-family: var(--font-heading) }
 
 /* The look's gray buttons get lost on tinted paper. */
-:is(.masthead, .verdict, .tray, .sizes) :is(button, .button):not(.primary, .ghost, .link, .segmented *) {
+:is(.masthead, .verdict, .tray, .finish, .sizes) :is(button, .button):not(.primary, .ghost, .link, .segmented *) {
   background: var(--sheet);
   box-shadow: inset 0 0 0 1px color-mix(in srgb, var(--foreground) 20%, transparent);
 

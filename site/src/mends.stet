@@ -44,7 +44,7 @@ pub view MendList() {
     if @offered is some(found) {
       if found.is_empty() {
         <p>
-          "No fix of just one cell was found. Watch what goes wrong, and carve a hook to stop it."
+          `No fix of just one cell was found. Try "Finish it for me", which can change several.`
         </p>
       } else {
         <p class="muted">"Changing one cell will force your order:"</p>

@@ -40,10 +40,11 @@ test "fixes for one gate are never offered for the next" {
   expect tab.count(css(".mends button, .mend-mark")) == 0
 }
 
-test "it says so if there's no fix" {
+test "it says so if there's no fix, and points to Finish it for me" {
   tab = open_workshop("ab", corridor)
   tab.click("Find a fix")
   wait(1s)
+  expect tab.has_text(css(".mends"), `Try "Finish it for me"`)
   expect tab.has_text(css(".mends"), "No fix of just one cell was found.")
 }
 

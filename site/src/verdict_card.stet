@@ -2,12 +2,13 @@
 import icons { Icon }
 import ./carving
 import ./design
+import ./finish_bar { FinishButton }
 import ./handover { Handover }
 import ./inspection
 import ./search { Finding, deep_limit }
 import ./wording
 
-pub view VerdictCard(on.watch, on.mend) {
+pub view VerdictCard(on.watch, on.mend, on.finish) {
   <section class="verdict" aria-label="Verdict" aria-live="polite">
     if not inspection.has_order {
       <h2><Icon name={icons.pencil_ruler}/>"Cut some pieces"</h2>
@@ -15,14 +16,14 @@ pub view VerdictCard(on.watch, on.mend) {
         "An order takes at least two. Hook them around each other, and open the frame to let them out."
       </p>
     } else if inspection.finding is some(finding) {
-      <Verdict finding={finding} on.watch={on.watch()} on.mend={on.mend()}/>
+      <Verdict finding={finding} on.watch={on.watch()} on.mend={on.mend()} on.finish={on.finish()}/>
     } else {
       <h2><span class="spinner"></span>"Trying every slide…"</h2>
     }
   </section>
 }
 
-view Verdict(finding: Finding, on.watch, on.mend) {
+view Verdict(finding: Finding, on.watch, on.mend, on.finish) {
   var is_handing_over = false
 
   <h2>
@@ -66,4 +67,5 @@ view Verdict(finding: Finding, on.watch, on.mend) {
       <button on.click={inspection.search_deeper()}>"Search deeper"</button>
     }
   </div>
+  if finding.verdict is not :forced(_) { <FinishButton on.finish={on.finish()}/> }
 }

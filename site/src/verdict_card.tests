@@ -49,7 +49,7 @@ test "a gate whose piece is still hooked when it comes clear can't be handed ove
   expect verdict(tab)[0] == "It won't slide apart"
   expect verdict(tab)[1]
     .starts_with("Ash can get clear of the frame, but it's still hooked, and can't slide free.")
-  expect tab.texts(css(".verdict button")) == ["Show me", "Find a fix"]
+  expect tab.texts(css(".verdict button")) == ["Show me", "Find a fix", "Finish it for me"]
 }
 
 test "a hooked piece that comes clear out of turn is still a shortcut" {
@@ -104,5 +104,5 @@ test "the deeper search has a limit too, and decides nothing if it gets there" {
     "Too loose to tell",
     "The search stopped at its limit of 300,000 positions. It met no shortcut, but there may be one.",
   ]
-  expect tab.count(css(".verdict button")) == 0
+  expect tab.texts(css(".verdict button")) == ["Finish it for me"]
 }

@@ -4,10 +4,15 @@ import test_tabs { BrowserTab, css, open_blank_tab, wait }
 import ./drawn { code_of }
 import ./grid { Direction }
 import ./physics { Offset }
+import ./sketch { Sketch }
 
-pub fn open_workshop(order: Str, picture: Str) -> BrowserTab {
+pub fn open_workshop(order: Str, picture: Str) -> BrowserTab { open_saved(code_of(order, picture)) }
+
+pub fn open_sketch(sketch: Sketch) -> BrowserTab { open_saved(sketch.write()) }
+
+fn open_saved(code: Str) -> BrowserTab {
   tab = open_blank_tab()
-  tab.store(:local, "gate", json.encode(code_of(order, picture)))
+  tab.store(:local, "gate", json.encode<Text>(code))
   tab.visit("/")
   wait(1s)
   tab

@@ -1,6 +1,7 @@
 // Puts what the search found into words.
 import ./gate { Gate, Wood }
 import ./grid { Cell }
+import ./offer { Offer }
 import ./replay { Replay, Slide }
 import ./search { Finding, queue_jumper }
 import ./sliding { count_out }
@@ -78,5 +79,30 @@ pub fn describe_change(changed: Gate, cell: Cell) -> Text {
     "Close the frame here"
   } else {
     "Open the frame here"
+  }
+}
+
+pub fn best_so_far(best: Offer?) -> Text {
+  offer = best else return "Looking for a way to finish it…"
+  "Found a way that changes {changed_cells(offer)}. Looking for a smaller one…"
+}
+
+pub fn describe_offer(offer: Offer) -> Text {
+  text = "Changes {changed_cells(offer)}, and comes apart in {offer.slides.with_noun("slide", "slides")}."
+  if not offer.is_reordered() { return text }
+  "{text} The new order is {offer.order().map(wood => wood.label).join(", ")}."
+}
+
+fn changed_cells(offer: Offer) -> Text {
+  if offer.changed.is_empty() { "no cells" } else { offer.changed.size.with_noun("cell", "cells") }
+}
+
+// There may still be a way, so this never says that there's none.
+pub fn no_offer(has_pins: Bool, may_reorder: Bool) -> Text {
+  "No way to finish it was found." + match (has_pins, may_reorder) {
+    (true, false) => ` Try fewer pins, or tick "It may change my order".`
+    (true, true) => " Try fewer pins."
+    (false, false) => ` Try ticking "It may change my order".`
+    (false, true) => ""
   }
 }

@@ -9,3 +9,8 @@ test "a change is described by what its cell becomes" {
 }
 
 expect names(drawn("cba", knot), [0, 1, 2]) == "Cherry, Birch and Ash"
+
+test no_offer {
+  true, true  => "No way to finish it was found. Try fewer pins."
+  false, true => "No way to finish it was found."
+}

@@ -6,6 +6,8 @@ import ./advice { dismantling_progress }
 import ./bench { Bench }
 import ./carver { CarvingBoard, CarvingTools }
 import ./design
+import ./finish_bar { FinishBar }
+import ./finishes
 import ./gallery { Gallery }
 import ./hands
 import ./hands_on { HandsStage, HandsTray }
@@ -77,6 +79,7 @@ pub view Workshop() {
         match @mode {
           :carve => {
             <div class="scene"><CarvingBoard/></div>
+            <FinishBar/>
             <CarvingTools/>
           }
           :watch => {
@@ -91,6 +94,7 @@ pub view Workshop() {
             />
           }
         }
+        if @mode != :carve { <FinishBar/> }
       </tabs.Panel>
     </div>
     <aside class="notes">
@@ -99,6 +103,11 @@ pub view Workshop() {
         on.mend={
           switch_to(:carve)
           mends.ask()
+        }
+        on.finish={
+          switch_to(:carve)
+          finishes.ask()
+          Window.focus("finish")
         }
       />
       match @mode {

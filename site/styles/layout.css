@@ -46,6 +46,13 @@ body { background: var(--paper) }
 .tools { flex-wrap: wrap; justify-content: center }
 .tools .hint { flex-basis: 100%; text-align: center }
 
+/* It keeps one height whatever it says, so an offer can't resize the stage under the pointer. */
+.finish { display: flex; flex-wrap: wrap; align-items: center; justify-content: center; gap: 4px 16px; padding: 8px 14px; background: color-mix(in srgb, #2563c9 12%, var(--sheet)); outline: none }
+.finish > p { display: flex; flex: 1 1 19rem; align-items: center; min-height: 4.05em; margin: 0; line-height: 1.35 }
+.finish > .row { --gap: 6px; flex: 0 1 21rem; justify-content: end; min-height: 2.4rem }
+.finish progress { flex: 1; width: 0; margin-inline-end: 6px }
+.finish:last-child { border-radius: 0 0 15px 15px }
+
 /* This only shows for someone who's using the keyboard. */
 .key-help {
   position: absolute;
@@ -75,6 +82,7 @@ body { background: var(--paper) }
   .masthead .row { --gap: 2px }
   .room { grid-template-columns: minmax(0, 1fr); gap: 12px }
   .scene { flex: none; height: min(90vw, 60dvh); min-height: 260px }
+  .finish > p { min-height: 2.7em }
 }
 
 @media (max-width: 440px) {

@@ -25,6 +25,9 @@
 .verdict p { margin: 0 }
 .verdict > .row { --gap: 8px; margin-top: auto }
 
+.verdict > .finish-row { --gap: 8px 10px; margin-top: 0 }
+.finish-row label { margin: 0; font-size: 0.87rem; font-weight: 400 }
+
 .notes > .miniature { min-height: 0; max-height: 340px; padding: 12px }
 
 .panel { display: flex; flex: 1; flex-direction: column; gap: 8px; min-height: 120px }
