@@ -1,6 +1,7 @@
 // The stage as a carving board, for a pointer or the keyboard, and the tools that go with it.
 import icons { Icon }
 import ./design
+import ./finishes
 import ./gate { Wood }
 import ./grid { Cell, arrow_key }
 import ./mends { MendMarks }
@@ -49,7 +50,8 @@ pub view CarvingBoard() {
   var pointer: Int? = none
   var cursor = Cell { x: 0, y: 0 }
   var is_off_gate = false
-  live shown = @stroke?.sketch else design.sketch
+  live offer = if @stroke is none { finishes.on_board } else { none }
+  live shown = @stroke?.sketch else design.sketch.with_gate(@offer?.gate else design.gate)
 
   // A stroke began from the gate as it was, so it can't outlive an undo or another tab's change.
   task drop_stale_stroke {
@@ -60,6 +62,13 @@ pub view CarvingBoard() {
   }
 
   fn begin(cell: Cell, by: Int?) {
+    // A cut is always to the maker's own gate, which they should see before they make it.
+    if @offer is not none and @tool != :pin {
+      finishes.flip(true)
+      @refusal = "This is your own gate again. Cutting it will drop the offer."
+      return
+    }
+
     (@pointer, @refusal) = (by, "")
     @stroke = Stroke.begin(design.sketch, @tool, cell) catch _ {
       @refusal = "All {Wood.all.size} woods are in use. Grow a piece, or remove one."
@@ -124,8 +133,13 @@ pub view CarvingBoard() {
     on.blur={@stroke = none}
   >
     for turn, piece in @shown.gate.pieces { <Plank piece={piece} at={home} label="{turn + 1}"/> }
+    for cell in @offer?.changed else [] key (cell.x, cell.y) {
+      <g class="changed" transform="translate({cell.x} {cell.y})">
+        <rect x="0.1" y="0.1" width="0.8" height="0.8" rx="0.14"/>
+      </g>
+    }
     for pin in @shown.pins key (pin.x, pin.y) { <Pin cell={pin}/> }
-    <MendMarks/>
+    if @offer is none { <MendMarks/> }
     for cell in @stroke?.held_back() else [] key (cell.x, cell.y) {
       <path class="held-back" d="M{cell.x} {cell.y}m.3 .3l.4 .4m0 -.4l-.4 .4"/>
     }
@@ -142,7 +156,10 @@ pub view CarvingBoard() {
   </Stage>
   <p id="carving-keys" class="key-help">
     "Arrows move. Space puts the tool down, and lifts it again. "
-    <span aria-live="polite">{describe(@shown, @cursor)}</span>
+    <span aria-live="polite">
+      {describe(@shown, @cursor)}
+      if @offer?.changed.has(@cursor) == true { " The offer changes this cell." }
+    </span>
   </p>
 }
 

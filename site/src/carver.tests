@@ -1,8 +1,8 @@
 import random
-import test_tabs { BrowserTab, css, open_tab, wait }
+import test_tabs { css, open_tab, wait }
 import ./drawn { code_of, knot }
 import ./visitor {
-  drag_along, hint, open_workshop, pins_shown, point_at_cell, press_along, saved_code, verdict,
+  drag_along, drawing, hint, open_workshop, point_at_cell, press_along, saved_code, verdict,
 }
 
 with test_tabs
@@ -150,17 +150,6 @@ test "a cut by keyboard is searched as soon as it shows, and is still there afte
   tab.press("tab")
   expect saved_code(tab) == code_of("cba", opened)
   expect shown == verdict(open_workshop("cba", opened))
-}
-
-// The outlines of the frame and of each piece, and where the pins are.
-fn drawing(tab: BrowserTab) -> List<Text?> {
-  var outlines: List<Text?> = [tab.attribute(css("#stage .frame .face"), "d")]
-  for wood in Wood.all {
-    face = css("#stage [data-wood={wood.name}] .face")
-    if tab.count(face) > 0 { outlines.push(tab.attribute(face, "d")) }
-  }
-
-  outlines + pins_shown(tab).map(((x, y)) => some("{x} {y}"))
 }
 
 test "whatever the keys put on the board has been saved, so another tab shows it too" {

@@ -18,8 +18,9 @@ pub view FinishButton(on.finish) {
   </div>
 }
 
-// This goes right under the board, so that a phone shows the two together.
-pub view FinishBar() {
+// This goes right under the board, so that a phone shows the two together. The other modes only
+// show the maker's own gate, so there it leads back to the board.
+pub view FinishBar(is_under_board: Bool, on.look) {
   progress = finishes.progress else return
 
   // The focus comes here when the button that had it goes.
@@ -37,7 +38,17 @@ pub view FinishBar() {
       if finishes.is_looking {
         <progress aria-label="How far it has got" max="100" value={progress.percent}></progress>
         <button on.click={finishes.stop()}>"Stop"</button>
+      } else if finishes.offer is not none and not is_under_board {
+        <button on.click={on.look()}>"See the offer"</button>
       } else if finishes.offer is not none {
+        <div class="segmented" role="group" aria-label="Gate on the board">
+          <button aria-pressed={finishes.on_board is not none} on.click={finishes.flip(false)}>
+            "Offer"
+          </button>
+          <button aria-pressed={finishes.on_board is none} on.click={finishes.flip(true)}>
+            "Mine"
+          </button>
+        </div>
         <button class="primary" on.click={finishes.use_offer()}>"Use it"</button>
         <button on.click={finishes.drop_offer()}>"Keep mine"</button>
       } else {

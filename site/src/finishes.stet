@@ -22,6 +22,11 @@ pub live progress: Progress? = if @attempt is some(last) and last.request == @re
 pub live is_looking = @progress?.is_over == false
 pub live offer: Offer? = if @is_looking { none } else { @progress?.best }
 
+var shows_mine = false
+
+// The offer, unless the board has been flipped to the maker's own gate.
+pub live on_board: Offer? = if @shows_mine { none } else { @offer }
+
 // Undo doesn't bring an offer back, or set the search going again.
 task forget {
   restart on @request
@@ -55,6 +60,8 @@ pub fn allow_reordering(is_allowed: Bool) { @may_reorder = is_allowed }
 pub fn ask() {
   if not @is_looking { report(@request, Progress {}) }
 }
+
+pub fn flip(to_mine: Bool) { @shows_mine = to_mine }
 
 pub fn stop() {
   if edit @attempt is some(last) { last.progress.is_over = true }

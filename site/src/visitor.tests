@@ -2,6 +2,7 @@
 import json
 import test_tabs { BrowserTab, css, open_blank_tab, wait }
 import ./drawn { code_of }
+import ./gate { Wood }
 import ./grid { Direction }
 import ./physics { Offset }
 import ./sketch { Sketch }
@@ -56,6 +57,17 @@ pub fn marked_cells(tab: BrowserTab, marks: Str) -> List<(Int, Int)> {
 }
 
 pub fn pins_shown(tab: BrowserTab) -> List<(Int, Int)> { marked_cells(tab, ".pin") }
+
+// The outlines of the frame and of each piece, and where the pins are.
+pub fn drawing(tab: BrowserTab) -> List<Text?> {
+  var outlines: List<Text?> = [tab.attribute(css("#stage .frame .face"), "d")]
+  for wood in Wood.all {
+    face = css("#stage [data-wood={wood.name}] .face")
+    if tab.count(face) > 0 { outlines.push(tab.attribute(face, "d")) }
+  }
+
+  outlines + pins_shown(tab).map(((x, y)) => some("{x} {y}"))
+}
 
 pub fn hint(tab: BrowserTab) -> Text { tab.texts(css(".hint")).join(" ") }
 

@@ -61,6 +61,15 @@ pub view Workshop() {
     Window.scroll_into_view("easel")
   }
 
+  fn show_finishing() {
+    switch_to(:carve)
+    finishes.flip(false)
+    Window.focus("finish")
+
+    // The focus may have scrolled the board off the top of a short screen.
+    Window.scroll_into_view("stage")
+  }
+
   <Masthead/>
   <main class="room">
     <div id="easel" class="easel">
@@ -79,7 +88,7 @@ pub view Workshop() {
         match @mode {
           :carve => {
             <div class="scene"><CarvingBoard/></div>
-            <FinishBar/>
+            <FinishBar is_under_board={true}/>
             <CarvingTools/>
           }
           :watch => {
@@ -94,7 +103,9 @@ pub view Workshop() {
             />
           }
         }
-        if @mode != :carve { <FinishBar/> }
+        if @mode != :carve {
+          <FinishBar is_under_board={false} on.look={show_finishing()}/>
+        }
       </tabs.Panel>
     </div>
     <aside class="notes">
@@ -105,9 +116,8 @@ pub view Workshop() {
           mends.ask()
         }
         on.finish={
-          switch_to(:carve)
           finishes.ask()
-          Window.focus("finish")
+          show_finishing()
         }
       />
       match @mode {

@@ -54,6 +54,8 @@
 .pin path { stroke: #f4f6f8; stroke-width: 0.05; stroke-linecap: round }
 .pin circle { fill: #d81b4a; stroke: #fff; stroke-width: 0.04 }
 
+.changed rect { fill: none; stroke: #2563c9; stroke-width: 0.1; filter: drop-shadow(0 0 0.025px #fff) drop-shadow(0 0 0.025px #fff); pointer-events: none }
+
 /* A piece glides to the next cell in the time that's left before its next step. */
 .playing .plank { transition: transform 150ms linear, opacity 0.45s 0.15s }
 .plank.is-out { opacity: 0; pointer-events: none }

@@ -18,6 +18,9 @@
   transition: background-color 0.3s, border-color 0.3s;
 }
 
+/* The maker's card is as tall as its fullest, so the list below stays put while a search runs. */
+@media (min-width: 861px) { .notes:not(.heap-first) .verdict { min-height: 215px } }
+
 .verdict:has(.is-forced) { --tone: light-dark(#26733f, #7fd39a) }
 .verdict:has(.is-shortcut) { --tone: light-dark(#b33d17, #ff9d78) }
 .verdict:has(.is-stuck) { --tone: light-dark(#8a6200, #e8c45f) }
