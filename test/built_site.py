@@ -1,8 +1,9 @@
 #!/usr/bin/env python3
 """Opens the built site in Chromium, from a subfolder.
 
-The page tests have no workers, so only this sees a verdict, a replay or a fix come back from a real
-one. They don't show CSS transitions either. It also gives the deep search a gate of the largest size.
+The page tests have no workers, so only this sees a verdict, a replay, a fix or an offer come back
+from a real one. They don't show CSS transitions either. It also gives the deep search, and "Finish
+it for me", a gate of the largest size.
 """
 import base64
 import fcntl
@@ -36,6 +37,14 @@ CHERRY_IN = '[null,null,{"x":-4,"y":0}]'
 
 # Eight loose cells in a closed frame of 8 by 8.
 LOOSEST = "-".join(["x" * 10, "xabcelopwx"] + ["x00000000x"] * 7 + ["x" * 10, "abcelopw"])
+
+# Eight blocks in that frame. Nearly every change to one cell leaves it too loose to search.
+BLOCKS = "-".join(
+    ["x" * 10] + ["xaabbcceex"] * 2 + ["x00000000x"] * 2 + ["xllooppwwx"] * 2
+    + ["x00000000x"] * 2 + ["x" * 10, "abcelopw"]
+)
+
+SKETCH = "xxx000x-xccbb0x-xccbb0x-xwwww0x-xllww0x-xllw00x-xxxxxxx-lwcb"
 
 
 class Site(http.server.SimpleHTTPRequestHandler):
@@ -198,6 +207,18 @@ def try_site(tab, address):
     tab.click("Show me")
     tab.expect("Birch is out, but it's still hooked.")
 
+    tab.run(f"localStorage.gate = JSON.stringify('{SKETCH}')")
+    tab.visit(address)
+    tab.click("Finish it for me")
+    tab.expect_from_worker("Keep mine")
+    tab.click("Use it")
+    tab.expect("The order is forced")
+
+    tab.run(f"localStorage.gate = JSON.stringify('{BLOCKS}')")
+    tab.visit(address)
+    tab.click("Finish it for me")
+    tab.expect_from_worker("No way to finish it was found.")
+
     tab.visit(address + query_for(RATTLE))
     tab.expect_from_worker("Show me how")
     tab.click("Hint")
@@ -222,6 +243,16 @@ def try_site(tab, address):
     tab.expect("There's a shortcut")
     if tab.run("workerReplies"):
         sys.exit("The worker was meant to be missing.")
+    tab.click("Finish it for me")
+    tab.expect("Changes 1 cell,")
+
+    # Even then, the page answers while it's looking.
+    tab.run(f"localStorage.gate = JSON.stringify('{BLOCKS}')")
+    tab.visit(address)
+    tab.click("Finish it for me")
+    tab.wait_for("document.querySelector('progress')?.value > 0", "It showed no progress.")
+    tab.click("Stop")
+    tab.expect("No way to finish it was found.")
 
     # A friend can still play in a browser that gives the page no storage at all.
     tab.call("Page.addScriptToEvaluateOnNewDocument", source=DENY_STORAGE)
