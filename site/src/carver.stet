@@ -63,12 +63,7 @@ pub view CarvingBoard() {
 
   fn begin(cell: Cell, by: Int?) {
     // A cut is always to the maker's own gate, which they should see before they make it.
-    if @offer is not none and @tool != :pin {
-      finishes.flip(true)
-      @refusal = "This is your own gate again. Cutting it will drop the offer."
-      return
-    }
-
+    if @offer is not none and @tool != :pin { return finishes.flip(true) }
     (@pointer, @refusal) = (by, "")
     @stroke = Stroke.begin(design.sketch, @tool, cell) catch _ {
       @refusal = "All {Wood.all.size} woods are in use. Grow a piece, or remove one."
@@ -224,6 +219,10 @@ pub view CarvingTools() {
         {@refusal}
       } else if @tool == :pin {
         {hint_for(@tool)}
+      } else if finishes.on_board is not none {
+        "This is the offer, with its changes outlined. Flip to yours to go on carving."
+      } else if finishes.offer is not none {
+        "This is your own gate. Cutting it will drop the offer."
       } else {
         "{hint_for(@tool)} Click the frame to open or close it."
       }

@@ -36,8 +36,9 @@ pub view FinishBar(is_under_board: Bool, on.look) {
     </p>
     <div class="row">
       if finishes.is_looking {
-        <progress aria-label="How far it has got" max="100" value={progress.percent}></progress>
+        // A press on Stop that comes just too late mustn't land on a button that drops the offer.
         <button on.click={finishes.stop()}>"Stop"</button>
+        <progress aria-label="How far it has got" max="100" value={progress.percent}></progress>
       } else if finishes.offer is not none and not is_under_board {
         <button on.click={on.look()}>"See the offer"</button>
       } else if finishes.offer is not none {

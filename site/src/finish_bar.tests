@@ -70,9 +70,10 @@ test "Watch and Slide by hand show my own gate, and lead back to the offer" {
 test "a cut on the offer flips to my gate first, and the next one cuts mine and drops the offer" {
   tab = offering(five_free())
   tab.click("Chisel")
+  expect hint(tab).starts_with("This is the offer,")
   drag_along(tab, [(0, 0)])
   expect saved_code(tab) == five_free().write() and marks(tab) == [] and tab.is_visible("Use it")
-  expect hint(tab) == "This is your own gate again. Cutting it will drop the offer."
+  expect hint(tab) == "This is your own gate. Cutting it will drop the offer."
   drag_along(tab, [(0, 0)])
   expect saved_code(tab)
     == five_free()

@@ -50,7 +50,7 @@ body { background: var(--paper) }
 .finish { display: flex; flex-wrap: wrap; align-items: center; justify-content: center; gap: 4px 16px; padding: 8px 14px; background: color-mix(in srgb, #2563c9 12%, var(--sheet)); outline: none }
 .finish > p { display: flex; flex: 1 1 19rem; align-items: center; min-height: 4.05em; margin: 0; line-height: 1.35 }
 .finish > .row { --gap: 6px; flex: 0 1 21rem; justify-content: end; min-height: 2.4rem }
-.finish progress { flex: 1; width: 0; margin-inline-end: 6px }
+.finish progress { flex: 1; width: 0; margin-inline-start: 6px }
 .finish:last-child { border-radius: 0 0 15px 15px }
 
 /* This only shows for someone who's using the keyboard. */
