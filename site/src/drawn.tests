@@ -47,6 +47,18 @@ pub const rattle = """
   ##..#..##
   """
 
+// Sound in the order "powbc", with 3,951 positions, which is just few enough for a fix.
+pub const just_small_enough = """
+  ####...##
+  #p..ccc.#
+  .pp..bcc.
+  .p.bbbbc.
+  ..owwwbb#
+  ..oo.wwb.
+  #oo.ww.b.
+  ##...#.##
+  """
+
 // Ash is a peg, which Elm closes in.
 pub const ring = """
   ######

@@ -1,6 +1,7 @@
 import /slow/roughing { rough_gate }
 import ./drawn {
-  all_pinned_but, cells_at, drawn, finished, finishing_cells, knot, pinched, rough, sampler,
+  all_pinned_but, cells_at, drawn, finished, finishing_cells, just_small_enough, knot, pinched,
+  rattle, rough, sampler,
 }
 import ./gate { Side }
 import ./grid { Cell }
@@ -88,6 +89,16 @@ test "if there's a fix, the offer changes one cell at most, however little work 
       }
     }
   }
+}
+
+test "even with no work to spare, it finds the loosest fix that Find a fix would" {
+  leaky = drawn("powbc", just_small_enough.replace("#oo.ww", ".oo.ww"))
+  expect finish(all_pinned_but(leaky, [(-1, 5)]), budget: 1)?.gate
+    == drawn("powbc", just_small_enough)
+}
+
+test "a gate that only the deeper search calls forced isn't offered as it stands" {
+  expect finish(all_pinned_but(drawn("bwcpo", rattle), []), each(false, true)) is none
 }
 
 test "most rough 5 by 5 gates are finished, even with a tenth of the work" {

@@ -1,4 +1,4 @@
-import ./drawn { code_of, corridor, drawn, knot }
+import ./drawn { code_of, corridor, drawn, just_small_enough, knot }
 import ./model { outcome_of }
 import ./notation
 
@@ -55,18 +55,7 @@ test "every fix that the model knows of is found, and the longest puzzles come f
   expect slides == slides.sorted().reversed()
 }
 
-// Both of these are sound in the order "powbc".
-const just_small_enough = """
-  ####...##
-  #p..ccc.#
-  .pp..bcc.
-  .p.bbbbc.
-  ..owwwbb#
-  ..oo.wwb.
-  #oo.ww.b.
-  ##...#.##
-  """
-
+// Sound in the order "powbc".
 const just_too_large = """
   ####...##
   #p..ccc.#
