@@ -48,12 +48,27 @@ A friend's try is saved in their browser too, one for each link, whenever a piec
 - The board shows the offer with each changed cell marked, and flips between that and yours. Your gate doesn't change until you press "Use it", which keeps your pins and is one step to undo.
 - Only your own gate can be cut, so a cutting tool's first press on the offer just flips the board to yours. The Pin tool works on either.
 
+It tries every change to one cell, then to two, and so on, for a fifth of its work. After that it takes a random walk from a fixed seed, and ends once a quarter of its work has gone by without a smaller offer. **Its limit** is a count of two billion steps of work, and not a time. In Chromium on a desktop machine, gates of 8 by 8 used that up in 10 to 13 seconds, and a slower device takes longer to give the same answer. "No way to finish it was found" doesn't mean that there's none.
+
+This is how many of 40 rough gates it finished, with no pins, and the median change. They were blobs that left 10 to 25% of the gate empty, with one or two openings and a random order. slow/rates.stet prints the table.
+
+| Size | Pieces | In their own order | With the box ticked |
+|-|-|-|-|
+| 5 by 5 | 3 | 40 (6 cells) | 40 (2 cells) |
+| 5 by 5 | 4 | 29 (6 cells) | 40 (3 cells) |
+| 6 by 6 | 4 | 17 (7 cells) | 38 (3 cells) |
+| 6 by 6 | 5 | 3 (7 cells) | 32 (6 cells) |
+| 7 by 7 | 5 | 0 | 34 (7 cells) |
+| 8 by 8 | 6 | 0 | 6 (9 cells) |
+| 8 by 8 | 8 | 0 | 1 (7 cells) |
+
 ## Its limits
 
 - A piece has to slide free by itself. One that would need another piece to move after it comes clear, or would have to dip back within the frame's outer edge, counts as hooked, though a person might get it out.
 - A maker has one gate. "New gate" takes its place, and after a reload Undo can't bring the old one back.
 - A link and its woods keep the order from a glance, and no more. The link holds the whole design, lightly disguised. New pieces get their woods in a fixed order, so a friend who knows the page can guess the order of a gate whose list was never rearranged.
 - "Find a fix" gives each one-cell change a search of 4,000 positions, so it passes over a fix that leaves the gate looser than that.
+- Past its first few changes, "Finish it for me" keeps to gates with at most 2,000 positions between one piece leaving and the next. So it may miss a way to finish a very roomy gate.
 
 ## The rules that it keeps
 
@@ -71,8 +86,10 @@ site/src/physics.stet and bench_terms.stet say what these words mean in the clai
 | A piece in someone's hands never skips a cell | **Proved** of the positions that are handed to the drawing, which are one push apart however fast the drag. A drag only pushes its piece toward the pointer, and stops only when no such push can be made (bench.stet, motion.stet). Drawing them is only tested. |
 | A gate is whole when its pieces cover just the maker's cells | **Proved,** both ways (bench.stet, bench_proof.stet). |
 | A friend comes back to the position that they left | **Proved** that any position that hands can make is taken up again just as it was, and that a saved one is refused if it has a piece in another, in the frame's wood or clear of the frame (bench.stet). Saving it at each move, under the right link, and reading it back are only tested. |
-| A cut changes only what it's asked to | **Proved** of carving, opening the frame, resizing, reordering and removing. The other pieces keep their order, and a cut is only refused if it would really split the piece that it names (carving.stet). A stroke changes no cell that it hasn't crossed (stroke.stet). Which cells a gesture crosses, and with which wood, is only tested. |
+| A cut changes only what it's asked to | **Proved** of carving, opening the frame, resizing, reordering and removing. The other pieces keep their order, and a cut is only refused if it would really split the piece that it names (carving.stet). A stroke changes no cell or pin that it hasn't crossed, pinning cuts nothing, and a cut moves no pin (stroke.stet). Resizing moves and drops just the pins that it should (sketch.stet). Which cells a gesture crosses, and with which wood, is only tested. |
 | A suggested fix works | **Proved** to change no other cell, to keep the order, to have no shortcut and to let every piece slide free (mending.stet). Finding the fixes is only tested, against a plain model and on each side of the 4,000 limit. |
+| Nothing that's suggested changes a pinned cell | **Proved** of every fix and every offer, for the pins that it was asked with (mending.stet, offer.stet). That the page passes on the pins, and drops a suggestion when they change, is only tested. |
+| An offered gate is forced, and is still the maker's sketch | **Checked on every offer,** by the ordinary search. It's proved that no offer can be made unless it keeps its order and slides apart within 20,000 positions, has the maker's size and woods, keeps half of each piece in place, changes at most 12 cells, and has the maker's order unless they freed it. So is that it lists just the cells that differ (offer.stet). Finding one is only tested. |
 
 It's also proved that no slides free more pieces from a gate that's called stuck, and that a hint goes by just the positions that the gate can be taken apart to. Choosing the hint from those is only tested, at every position of one small gate. The proofs say nothing of a call that panics or never ends. That includes the search's checks of its own replays, which would panic if they failed.
 
@@ -80,7 +97,9 @@ It's also proved that no slides free more pieces from a gate that's called stuck
 - That a search or a cut ends, and doesn't panic.
 - That a replay has as few slides as there can be. That and the verdict are compared with a plain model that shares none of the search's code.
 - The limits of 20,000 and 300,000, and that each search is given the right one.
-- That a saved gate or a link reads back, at every size.
+- That a saved gate, its pins or a link reads back, at every size.
+- That "Finish it for me" ends, gives the same answer again, and changes one cell at most if there's a fix. The quick gauge that guides it is compared with the search, and it would panic if the gauge passed a gate that can't be offered.
+- That the maker's gate doesn't change until they press "Use it", and that any change ends the looking and drops the offer.
 - That the latest move of two tabs is kept, and that a try, the maker's gate, "Slide by hand" and "Show me how" leave each other alone.
 - That the labels and lists on a friend's screen don't show the order, and that their Undo key leaves the maker's gate alone.
 - All that's drawn, the counts and names in the page's sentences, that the verdict on the screen is for the gate that's saved, and every gesture, hint and undo.
@@ -88,15 +107,16 @@ It's also proved that no slides free more pieces from a gate that's called stuck
 
 ## The code
 
-All of it is in site/src, and a file's tests are beside it. The page never runs friend.stet, which is there to be proved.
+All of it is in site/src, and a file's tests are beside it. The page never runs friend.stet, which is there to be proved. slow/ makes the rough gates that the finisher is tried on.
 
 | Part | Files |
 |-|-|
-| Gates | grid, shape, gate, carving, stroke, notation, link, patterns |
+| Gates | grid, shape, gate, carving, sketch, stroke, notation, link, patterns |
 | Sliding | physics, sliding, freeing, freeing_proof, replay, search, search_proof, mending |
+| Finishing | offer, finishing, draft, gauge, sweep, wander |
 | Sliding by hand | bench, bench_terms, bench_proof, motion, friend |
 | Words and geometry | wording, advice, outline, viewport |
-| State | design, inspection, hands |
-| Views | app, workshop, rebuild, and their parts: stage, garden, carver, verdict_card, order_list, mends, player, hands_on, heap, gallery, handover |
+| State | design, inspection, finishes, hands |
+| Views | app, workshop, rebuild, and their parts: stage, garden, carver, verdict_card, order_list, mends, finish_bar, player, hands_on, heap, gallery, handover |
 
-Of Stet's parts, it uses the look, icons, tabs, dialogs, tooltips, shortcuts, undo and sortable, whose dragging also lifts pieces from the heap. It leaves out toasts, since a refusal belongs beside the board where it happened. Pieces in the gate don't use sortable's dragging, since they slide at once under a finger, and each finger has to be told apart.
+Of Stet's parts, it uses the look, icons, tabs, dialogs, tooltips, shortcuts, undo and sortable, whose dragging also lifts pieces from the heap. It leaves out toasts, since a refusal or an offer belongs beside the board where it happened. Pieces in the gate don't use sortable's dragging, since they slide at once under a finger, and each finger has to be told apart.
