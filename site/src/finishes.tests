@@ -120,6 +120,7 @@ test "any change ends it and drops its offer, even once that change is taken bac
   if has_offer { _ = finish(tab) } else { tab.click("Finish it for me") }
   wait(30ms)
   expect tab.is_visible(if has_offer { "Use it" } else { "Stop" })
+  if has_offer and change == :chisel { tab.click("Mine") }
   other = if change == :pin_elsewhere { open_tab("/") } else { tab }
   match change {
     :chisel | :pin | :pin_elsewhere => {
