@@ -15,7 +15,7 @@ It's written in Stet, whose pages are experimental. It has only been tried in Ch
 - **Carve.** Drag out of a piece to grow it, cut a new piece, or chisel a gap. Click the frame to open or close it. Drag the list into your secret order. A gate is 4 to 8 cells each way, with up to 8 pieces.
 - **Watch** plays the shortcut, the solution, or the slides that end with a piece hooked. **Find a fix** looks for one cell to change that would force your order. **Slide by hand** lets you try the gate yourself.
 - **Pin** the cells that you care about, and nothing that the page suggests will change them. **Finish it for me** looks for a few other cells to change that make a rough gate sound.
-- **Hand it to a friend** gives you a link, once the order is forced. They drag pieces from the heap to an opening, and slide them until only the flowers show. They can be shown how, or ask for a hint, which also tells them if a piece has to come out again.
+- **Hand it to a friend** gives you a link, once the order is forced. They drag pieces from the heap to an opening, and slide them until only the flowers show. They can be shown how, or ask for a hint, which also tells them if a piece has to come out again. **Put it there** slides the hinted piece home for them.
 - **By keyboard,** arrows move, and Space puts a tool down and lifts it. Each cell is saved as it's cut, and Escape takes the stroke back while the tool is down. While a piece is carried, Tab and Shift+Tab stop at the gate, and skip the pieces in it. Ctrl+Z undoes. Each board lists its keys when it has the focus.
 
 Your gate is saved in the browser. A cut with a mouse or a finger is saved, and searched, when you let go.
@@ -32,6 +32,16 @@ A friend's try is saved in their browser too, one for each link, whenever a piec
 - The search stops at 20,000 positions, or 300,000 if you ask it to go deeper. It then says that it can't tell. The deeper limit is only for the gate that you asked about. A friend's page searches their gate again to that limit, and gives hints only if it's forced.
 - A piece from the heap is held in line with an opening, either over the gate or no more than two cells clear of the frame. It slides toward where it's held. Its first step may shove other pieces, and after that it stops at any that it meets. One that's dropped over the heap is put back, however close that is.
 - A rebuilt gate is whole when its pieces cover just the cells that the maker's did, in any arrangement.
+
+## Putting a hinted piece in
+
+- A hint that says a piece "goes in next" or "belongs in the outline" comes with "Put it there". No other hint does. It can be used any number of times.
+- It brings that piece home, from the heap or from wherever it is in the gate, and every other piece ends where it was. It goes by how the pieces lie at the press. A piece that's in the air goes back on the heap.
+- The piece slides there by moves that a friend could make, and never drops in from above. Others may step aside, or even slide out, and then come back. Only the end is saved, as one move.
+- The hint and its button then go, even if the piece was already home. The focus goes to "Hint", unless the gate is whole.
+- If other pieces lie in the outline, nothing moves, the hint stays, and the page names the first by the alphabet.
+- **It's also refused if no slides could make that position,** as when the piece at home would lock in one that's astray. Nothing moves, the hint stays, and the page says to move the others first. That never happens while the others in the gate are home.
+- The page says "Thinking…" while it looks for the slides. A slide in that time makes it look again from there. It's called off if the hint goes, or the friend leaves that link.
 
 ## Pins
 
