@@ -1,0 +1,84 @@
+// Finds slides that bring one piece home, and end with every other piece where it was.
+import ./bench { Bench }
+import ./gate { Gate }
+import ./grid { Direction }
+import ./physics { Layout }
+import ./sliding { Push, count_out, home, pushed }
+
+// Some pieces slide one cell this way, to give this layout. One of them may come from the heap.
+pub data Leg { way: Direction, layout: Layout }
+
+// For a bench that was built up from the heap. Returns none if no hands could do it.
+//
+// Slides can be undone, so this takes apart both the bench and its goal, until the two meet. The
+// route is the way there from the bench, and then the goal's way there, backward.
+pub fn route_home(bench: Bench, piece: Int) -> List<Leg>? {
+  var wanted = copy bench.layout
+  wanted[piece] = home
+  goal = try Bench.of(bench.gate, wanted)
+  empty = Bench.heaped(bench.gate).layout
+  var here = Spread(bench.layout), there = Spread(goal.layout)
+  loop {
+    // A goal that can't be taken apart can't be put together either.
+    if there.is_over() and not there.found.has(empty) { return none }
+    is_here_due = there.is_over() or (not here.is_over() and here.next < there.next)
+    layout = if is_here_due { here.advance(bench.gate) } else { there.advance(bench.gate) }
+    if here.found.has(layout) and there.found.has(layout) {
+      return here.legs_out(layout) + there.legs_back(layout)
+    }
+  }
+}
+
+// Each layout that pushes have led to, with the leg that leads back from it. They're in the order
+// found, so those from `next` on are the queue.
+type Spread { found: Map<Layout, Leg?>, next: Int = 0 }
+
+fn Spread.new(start: Layout) -> Spread {
+  var found = Map<Layout, Leg?>()
+  found[start] = none
+  Spread { found }
+}
+
+fn Spread.is_over(self) -> Bool { @next == @found.size }
+
+// Makes every push from the next layout, and returns that layout.
+fn Spread.advance(edit self, gate: Gate) -> Layout {
+  require not @is_over()
+
+  layout = copy @found.key_at(@next)
+  @next += 1
+  for piece in 0..layout.size {
+    for way in Direction.all {
+      after = pushed(gate, layout, Push { piece, way }) else continue
+
+      // Pieces come in one at a time, so a push that frees two may have no way back.
+      if count_out(after) <= count_out(layout) + 1 and not @found.has(after) {
+        @found[after] = Leg { way: way.opposite(), layout }
+      }
+    }
+  }
+
+  layout
+}
+
+// From a layout that's been found, to the start.
+fn Spread.legs_back(self, from: Layout) -> List<Leg> {
+  var legs = List<Leg>(), now = copy from
+  while @found[now] is some(leg) {
+    legs.push(leg)
+    now = leg.layout
+  }
+
+  legs
+}
+
+// From the start, to a layout that's been found.
+fn Spread.legs_out(self, to: Layout) -> List<Leg> {
+  var legs = List<Leg>(), now = copy to
+  for back in @legs_back(to) {
+    legs.push(Leg { way: back.way.opposite(), layout: now })
+    now = back.layout
+  }
+
+  legs.reversed()
+}
