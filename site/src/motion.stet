@@ -1,8 +1,9 @@
 // A bench, and a drawing of it that follows a push at a time. However quickly a piece is dragged,
 // it's never seen to cut a corner.
 import ./bench { Bench, follows, is_path }
+import ./homing { Leg }
 import ./physics { Offset }
-import ./sliding { Push }
+import ./sliding { Push, home }
 
 pub type Motion { pub readonly bench: Bench, pub readonly shown: Bench, backlog: List<Bench> }
   claim is_path(@shown, @backlog)
@@ -50,6 +51,29 @@ pub fn Motion.slide_in(edit self, piece: Int, held: Offset) -> Bool {
 
   found = @bench.entrance(piece, held) else return false
   @take_steps(found.steps)
+}
+
+// Makes the route's slides as a person would. It panics if they end anywhere else than they should.
+pub fn Motion.bring_home(edit self, piece: Int, route: [Leg]) {
+  require 0 <= piece < @bench.layout.size
+  claim @shown == old @shown and @bench.gate == old @bench.gate
+  claim @bench.layout[piece] == home
+  claim every other, place in old @bench.layout { other == piece or @bench.layout[other] == place }
+
+  var goal = copy @bench.layout
+  goal[piece] = home
+  for leg in route {
+    // A piece from the heap goes first, since it may be hooked round one that moves with it.
+    for turn, place in leg.layout {
+      if @bench.layout[turn] is none and place is some(at) { _ = @slide_in(turn, at) }
+    }
+
+    for turn, place in leg.layout {
+      if @bench.layout[turn] != place { _ = @push(Push { piece: turn, way: leg.way }) }
+    }
+  }
+
+  if @bench.layout != goal { panic("the route doesn't bring just that piece home") }
 }
 
 fn Motion.take_steps(edit self, steps: [Bench]) -> Bool {
