@@ -3,8 +3,8 @@ import ./bench { Bench }
 import ./search { layouts_of }
 import ./sliding { count_out, home }
 
-// The stage outlines the home of `piece`.
-pub data Advice { piece: Int, text: Text }
+// The stage outlines the home of `piece`. The page may offer to put it there.
+pub data Advice { piece: Int, text: Text, can_put: Bool = false }
 
 // A hint for rebuilding a sound gate, which goes together in its order reversed. Returns none if
 // every piece is home. It searches the whole gate, so the page runs it in a worker.
@@ -30,6 +30,7 @@ pub fn advise(bench: Bench) -> Advice? {
     return Advice {
       piece: next,
       text: "{names[next]} goes in next, and ends up in the outline. It may have to wait elsewhere first.",
+      can_put: true,
     }
   }
 
@@ -37,6 +38,7 @@ pub fn advise(bench: Bench) -> Advice? {
   Advice {
     piece: astray,
     text: "{names[astray]} belongs in the outline. Others may have to step aside.",
+    can_put: true,
   }
 }
 

@@ -9,8 +9,11 @@ test "with every piece in, the hint is for one that isn't home" {
   whole = Bench.assembled(drawn("ab", closed))
   expect advise(whole) is none
   astray = whole.after(Push { piece: 0, way: :down }) else panic("Ash has room")
-  expect advise(astray)
-    == Advice { piece: 0, text: "Ash belongs in the outline. Others may have to step aside." }
+  expect advise(astray) == Advice {
+    piece: 0,
+    text: "Ash belongs in the outline. Others may have to step aside.",
+    can_put: true,
+  }
 }
 
 expect dismantling_progress(Bench.heaped(drawn("ab", corridor))) == "The frame is empty."
@@ -32,5 +35,6 @@ test "wherever a friend has got to, they're told to take a piece out just when t
     }
 
     expect advice.text.contains("Slide it out") == not can_finish
+    expect advice.can_put == can_finish
   }
 }

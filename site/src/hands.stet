@@ -2,6 +2,7 @@
 import ./bench { Bench }
 import ./gate { Gate }
 import ./grid { Direction, bounds_of }
+import ./homing { Leg }
 import ./motion { Motion }
 import ./sliding { Push }
 import ./physics { Offset }
@@ -70,6 +71,14 @@ pub fn push(piece: Int, way: Direction) {
     @refusal = "{@bench.gate.pieces[piece].wood.label} won't go {way.name}."
   }
 }
+
+pub fn bring_home(piece: Int, route: [Leg]) {
+  @motion.bring_home(piece, route)
+  (@carried, @refusal) = (none, none)
+}
+
+// A refusal only shows while nothing is carried.
+pub fn refuse(why: Str) { (@carried, @refusal) = (none, why) }
 
 // Holds a piece with its middle over this point.
 pub fn carry(piece: Int, middle: Point, hold: Hold = :picked_up) {

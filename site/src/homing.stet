@@ -1,12 +1,47 @@
 // Finds slides that bring one piece home, and end with every other piece where it was.
 import ./bench { Bench }
-import ./gate { Gate }
+import ./gate { Gate, Wood }
 import ./grid { Direction }
-import ./physics { Layout }
-import ./sliding { Push, count_out, home, pushed }
+import ./physics { Layout, share_a_cell }
+import ./sliding { Push, count_out, home, overlap, pushed }
 
 // Some pieces slide one cell this way, to give this layout. One of them may come from the heap.
 pub data Leg { way: Direction, layout: Layout }
+
+// Of the other pieces that lie where this one belongs, the first by the alphabet.
+pub fn wood_in_outline(bench: Bench, piece: Int) -> Wood? {
+  require 0 <= piece < bench.layout.size
+  claim if result is some(wood) {
+    any other, lying in bench.gate.pieces {
+      lying.wood == wood and is_in_outline(bench, piece, other)
+    }
+  }
+
+  claim every other, lying in bench.gate.pieces {
+    if is_in_outline(bench, piece, other) {
+      result is some(wood) and wood.label <= lying.wood.label
+    }
+  }
+
+  pieces = bench.gate.pieces
+  var woods = List<Wood>()
+  for other, place in bench.layout {
+    at = place else continue
+    if other != piece and overlap(pieces[other].shape, at, pieces[piece].shape, home) {
+      woods.push(pieces[other].wood)
+    }
+  }
+
+  woods.min_by(wood => wood.label)
+}
+
+spec fn is_in_outline(bench: Bench, piece: Int, other: Int) -> Bool {
+  0 <= piece < bench.layout.size
+    and 0 <= other < bench.layout.size
+    and other != piece
+    and bench.layout[other] is some(at)
+    and share_a_cell(bench.gate.pieces[other].shape, bench.gate.pieces[piece].shape, at.x, at.y)
+}
 
 // For a bench that was built up from the heap. Returns none if no hands could do it.
 //

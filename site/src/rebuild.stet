@@ -8,6 +8,7 @@ import ./gate { Gate }
 import ./hands
 import ./hands_on { HandsStage, HandsTray }
 import ./heap { Heap }
+import ./homing { route_home, wood_in_outline }
 import ./inspection
 import ./link
 import ./physics { Layout }
@@ -44,6 +45,10 @@ view Puzzle(gate: Gate) {
   var advice: Advice? = none
   var is_watching = false
 
+  // The piece that "Put it there" is finding a route for.
+  var putting: Int? = none
+  live is_thinking = give_hint.running or @putting is not none
+
   // This waits for the drawing, so that the last piece is seen to go home.
   live is_done = hands.bench.gate == gate and hands.bench.is_whole() and hands.shown == hands.bench
 
@@ -75,8 +80,40 @@ view Puzzle(gate: Gate) {
   task forget_advice {
     restart on hands.bench.layout.map(place => place is none), hands.starts, @is_done
 
+    drop_advice()
+  }
+
+  fn drop_advice() {
     give_hint.stop()
-    @advice = none
+    (@advice, @putting) = (none, none)
+  }
+
+  fn put_it_there() {
+    hands.put_back()
+    @putting = @advice?.piece
+  }
+
+  // This is a task, since an action would outlive the view and could move another gate's piece.
+  task put_in {
+    restart on @putting, hands.bench
+
+    piece = @putting else return
+    bench = hands.bench
+    if wood_in_outline(bench, piece) is some(wood) {
+      return refuse("{wood.label} is lying in the outline. Slide it aside first.")
+    }
+
+    found = await worker.run(() => route_home(bench, piece)) else route_home(bench, piece)
+    name = gate.pieces[piece].wood.label
+    route = found else return refuse("{name} can't slide there as the others lie. Move them first.")
+    hands.bring_home(piece, route)
+    drop_advice()
+    if not hands.bench.is_whole() { Window.focus("hint") }
+  }
+
+  fn refuse(why: Str) {
+    hands.refuse(why)
+    @putting = none
   }
 
   fn watch(solution: Replay) {
@@ -109,9 +146,11 @@ view Puzzle(gate: Gate) {
           <Congratulations/>
         } else {
           <Help
-            text={if give_hint.running { "Thinking…" } else { @advice?.text else instructions }}
+            text={if @is_thinking { "Thinking…" } else { @advice?.text else instructions }}
             verdict={@verdict}
+            can_put={@advice?.can_put == true and not give_hint.running}
             on.hint={give_hint()}
+            on.put={put_it_there()}
             on.watch={watch(value)}
           />
         }
@@ -125,13 +164,16 @@ view Puzzle(gate: Gate) {
   </main>
 }
 
-view Help(text: Str, verdict: Verdict?, on.hint, on.watch: Replay) {
+view Help(text: Str, verdict: Verdict?, can_put: Bool, on.hint, on.put, on.watch: Replay) {
   <h2><Icon name={icons.puzzle}/>"Fit it back together"</h2>
   <p>{text}</p>
   if verdict is some(:forced(solution)) {
     <div class="row">
-      <button on.click={on.hint()}><Icon name={icons.lightbulb}/>"Hint"</button>
+      <button id="hint" on.click={on.hint()}><Icon name={icons.lightbulb}/>"Hint"</button>
       <button on.click={on.watch(solution)}><Icon name={icons.play}/>"Show me how"</button>
+      if can_put {
+        <button on.click={on.put()}><Icon name={icons.hand_helping}/>"Put it there"</button>
+      }
     </div>
   } else if verdict is not none {
     <p class="warning">

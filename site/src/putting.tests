@@ -1,0 +1,153 @@
+// "Put it there", on a friend's screen.
+import json
+import test_tabs { BrowserTab, css, open_blank_tab, wait }
+import ./link
+import ./patterns { Pattern }
+import ./physics { Layout, Offset }
+import ./visitor { drawn_at, hint, slide, verdict }
+
+with test_tabs
+
+fn key_of(pattern: Pattern) -> Text { "try/{link.token_for(pattern.gate())}" }
+
+fn address_of(pattern: Pattern) -> Text { "/?heap={link.token_for(pattern.gate())}" }
+
+// Each piece that's in is given by its wood, and by how far it is from home.
+fn open_try(pattern: Pattern, placed: [(Str, Int, Int)]) -> BrowserTab {
+  layout: Layout = pattern.gate().pieces.map(piece => {
+    placed.first_where(place => place.0 == piece.wood.name).map(((_, x, y)) => Offset { x, y })
+  })
+
+  tab = open_blank_tab()
+  tab.store(:local, key_of(pattern), json.encode(layout))
+  tab.visit(address_of(pattern))
+  wait(1s)
+  tab
+}
+
+// Where each piece in the gate is drawn. The rest have to be on the heap.
+fn lying(tab: BrowserTab) -> List<Text> {
+  woods = List.filled_by(tab.count(css("#stage .plank")), i => {
+    tab.attribute(css("#stage .plank:nth-child({i + 1})"), "data-wood") else panic("it has a wood")
+  })
+
+  inside = woods.filter(wood => tab.count(css("#plank-{wood}.is-out")) == 0)
+  expect tab.count(css(".heap button")) == woods.size - inside.size
+  inside.map(wood => "{wood} {drawn_at(tab, wood)}")
+}
+
+fn ask(tab: BrowserTab) -> Text {
+  tab.click("Hint")
+  wait(1s)
+  verdict(tab)[1]
+}
+
+fn put(tab: BrowserTab) {
+  tab.click("Put it there")
+  wait(3s)
+}
+
+fn has_hint(tab: BrowserTab) -> Bool {
+  is_offered = tab.is_visible("Put it there")
+  expect verdict(tab)[1].contains("the outline") == is_offered
+  expect (tab.count(css(".hinted")) == 1) == is_offered
+  is_offered
+}
+
+test "the hinted piece is put in from the heap, and is still there after a reload" {
+  tab = open_try(:wicket, [])
+  expect not has_hint(tab)
+  expect ask(tab).starts_with("Cherry goes in next") and has_hint(tab)
+  put(tab)
+  expect lying(tab) == ["cherry 0 0"] and hint(tab).starts_with("1 of 3 in.")
+  expect not has_hint(tab) and tab.is_focused("Hint")
+  tab.reload()
+  wait(1s)
+  expect lying(tab) == ["cherry 0 0"]
+}
+
+test "one piece is put in at each press, until the gate is whole" {
+  tab = open_try(:orchard, [("cherry", 0, 0), ("birch", 0, 0)])
+  var home: List<Text> = ["birch 0 0", "cherry 0 0"]
+  for wood in ["walnut", "oak", "plum"] {
+    expect ask(tab).lower_ascii().starts_with("{wood} goes in next")
+    put(tab)
+    home.push("{wood} 0 0")
+    expect lying(tab) == home.sorted()
+  }
+
+  expect verdict(tab)[0] == "The gate is whole"
+}
+
+test "a piece that's astray in the gate is put home, and another is left astray" {
+  tab = open_try(:wicket, [("birch", 0, 0), ("cherry", 0, -1), ("walnut", -1, 0)])
+  expect ask(tab).starts_with("Cherry belongs in the outline.")
+  put(tab)
+  expect lying(tab) == ["birch 0 0", "cherry 0 0", "walnut -1 0"]
+  expect not has_hint(tab) and tab.is_focused("Hint")
+  expect ask(tab).starts_with("Walnut belongs in the outline.")
+  put(tab)
+  expect verdict(tab)[0] == "The gate is whole"
+}
+
+test "nothing moves if a piece has been slid into the outline since the hint" {
+  tab = open_try(:wicket, [("cherry", 0, 0)])
+  expect ask(tab).starts_with("Birch goes in next")
+  slide(tab, "Cherry", ["down"])
+  put(tab)
+  expect hint(tab) == "Cherry is lying in the outline. Slide it aside first."
+  expect lying(tab) == ["cherry 0 1"] and has_hint(tab)
+
+  // The refused press is over, so making room doesn't set it off.
+  slide(tab, "Cherry", ["up"])
+  expect lying(tab) == ["cherry 0 0"]
+  put(tab)
+  expect lying(tab) == ["birch 0 0", "cherry 0 0"] and hint(tab).starts_with("2 of 3 in.")
+}
+
+test "of two pieces in the outline, the first by the alphabet is named" {
+  tab = open_try(:kissing_gate, [("oak", 0, 0), ("plum", 0, 0), ("cherry", 1, 0), ("walnut", 1, 0)])
+  expect ask(tab).starts_with("Birch goes in next")
+  put(tab)
+  expect hint(tab) == "Cherry is lying in the outline. Slide it aside first."
+}
+
+test "a hint that says to slide a piece out has no button" {
+  tab = open_try(:wicket, [("birch", 0, 0)])
+  expect ask(tab).starts_with("Birch went in too soon.") and not tab.is_visible("Put it there")
+}
+
+test "a piece that's in the air goes back on the heap, unless it's the hinted one" {
+  tab = open_try(:wicket, [])
+  _ = ask(tab)
+  tab.press_in("Pick up {each("Walnut", "Cherry")}", "enter")
+  expect tab.count(css(".lifted")) == 1
+  put(tab)
+  expect lying(tab) == ["cherry 0 0"] and tab.count(css(".lifted")) == 0
+}
+
+test "it goes back on the heap at a refusal too" {
+  tab = open_try(:wicket, [("cherry", 0, 1)])
+  _ = ask(tab)
+  tab.press_in("Pick up Walnut", "enter")
+  put(tab)
+  expect hint(tab).starts_with("Cherry is lying") and tab.count(css(".lifted")) == 0
+}
+
+test "the hint goes if the piece has been slid home already" {
+  tab = open_try(:wicket, [("birch", 0, 0), ("cherry", 0, -1), ("walnut", -1, 0)])
+  _ = ask(tab)
+  slide(tab, "Cherry", ["down"])
+  expect has_hint(tab)
+  put(tab)
+  expect lying(tab) == ["birch 0 0", "cherry 0 0", "walnut -1 0"]
+  expect not has_hint(tab) and tab.is_focused("Hint")
+}
+
+test "a piece isn't put where no slides could bring it" {
+  tab = open_try(:kissing_gate, [("cherry", 0, 0), ("plum", 0, 0), ("oak", 0, -4)])
+  expect ask(tab).starts_with("Walnut goes in next")
+  put(tab)
+  expect hint(tab) == "Walnut can't slide there as the others lie. Move them first."
+  expect lying(tab) == ["cherry 0 0", "oak 0 -4", "plum 0 0"] and has_hint(tab)
+}
