@@ -49,9 +49,21 @@ task catch_up {
 
   loop {
     await until @motion.is_behind()
+    before = copy @shown.layout
     @motion.advance()
-    await sleep(60ms)
+    await sleep(pause_after(before))
   }
+}
+
+// A piece that has just gone out, and is coming back, has to fade first. Otherwise it would be seen
+// to jump to its way in.
+fn pause_after(before: [Offset?]) -> Duration {
+  for piece, place in before {
+    has_left = place is not none and @shown.layout[piece] is none
+    if has_left and @bench.layout[piece] is not none { return 420ms }
+  }
+
+  60ms
 }
 
 pub fn start(fresh: Bench) {

@@ -4,7 +4,7 @@ import test_tabs { BrowserTab, css, open_blank_tab, wait }
 import ./link
 import ./patterns { Pattern }
 import ./physics { Layout, Offset }
-import ./visitor { drawn_at, hint, slide, verdict }
+import ./visitor { drawn_at, hint, places_seen, slide, verdict }
 
 with test_tabs
 
@@ -150,4 +150,26 @@ test "a piece isn't put where no slides could bring it" {
   put(tab)
   expect hint(tab) == "Walnut can't slide there as the others lie. Move them first."
   expect lying(tab) == ["cherry 0 0", "oak 0 -4", "plum 0 0"] and has_hint(tab)
+}
+
+test "the piece is drawn at every cell of its way in" {
+  tab = open_try(:wicket, [])
+  _ = ask(tab)
+  tab.click("Put it there")
+  seen = places_seen(tab, "cherry", 2s)
+  expect seen[seen.size - 6..] == ["-5 0", "-4 0", "-3 0", "-2 0", "-1 0", "0 0"]
+}
+
+// The style sheet takes 410 ms to fade a piece out.
+test "a piece that slides out has faded before it's lined up at another opening" {
+  tab = open_try(:cottage, [("plum", -3, 2), ("elm", 0, 0), ("oak", 0, 0)])
+  _ = ask(tab)
+  tab.click("Put it there")
+  for _ in 0..50 {
+    if tab.count(css("#plank-plum.is-out")) == 0 { wait(20ms) }
+  }
+
+  expect places_seen(tab, "plum", 400ms) == ["-4 2"]
+  wait(3s)
+  expect lying(tab) == ["elm 0 0", "larch 0 0", "oak 0 0", "plum -3 2"]
 }
