@@ -26,6 +26,10 @@ pub fn wood_in_outline(bench: Bench, piece: Int) -> Wood? {
   pieces = bench.gate.pieces
   var woods = List<Wood>()
   for other, place in bench.layout {
+    invariant every done in 0..other {
+      if is_in_outline(bench, piece, done) { woods.has(pieces[done].wood) }
+    }
+
     at = place else continue
     if other != piece and overlap(pieces[other].shape, at, pieces[piece].shape, home) {
       woods.push(pieces[other].wood)
