@@ -2,9 +2,9 @@
 import json
 import test_tabs { BrowserTab, css, open_blank_tab, wait }
 import ./link
-import ./patterns { Pattern }
+import ./patterns { Pattern, code_of }
 import ./physics { Layout, Offset }
-import ./visitor { drawn_at, hint, places_seen, slide, verdict }
+import ./visitor { drawn_at, hint, places_seen, saved_code, slide, verdict }
 
 with test_tabs
 
@@ -172,4 +172,59 @@ test "a piece that slides out has faded before it's lined up at another opening"
   expect places_seen(tab, "plum", 400ms) == ["-4 2"]
   wait(3s)
   expect lying(tab) == ["elm 0 0", "larch 0 0", "oak 0 0", "plum -3 2"]
+}
+
+// The route is still being looked for when this returns.
+fn start_putting(placed: [(Str, Int, Int)]) -> BrowserTab {
+  tab = open_try(:wicket, placed)
+  _ = ask(tab)
+  tab.click("Put it there")
+  expect verdict(tab)[1] == "Thinking…"
+  tab
+}
+
+test "a slide that's made while it's thinking isn't undone" {
+  (key, expected) = each(("up", "birch 0 0, cherry 0 -1"), ("down", "cherry 0 1"))
+  tab = start_putting([("cherry", 0, 0)])
+  tab.press_in("Slide Cherry", key)
+  wait(5s)
+  expect lying(tab).join(", ") == expected
+}
+
+test "a piece that's picked up while it's thinking isn't left in the air" {
+  tab = start_putting([])
+  tab.press_in("Pick up Cherry", "enter")
+  wait(3s)
+  expect lying(tab) == ["cherry 0 0"] and tab.count(css(".lifted")) == 0
+}
+
+test "another press while it's thinking puts in no more, and leaves no old hint" {
+  tab = start_putting([("birch", 0, 0), ("cherry", 0, -1), ("walnut", -1, 0)])
+  tab.click(each("Put it there", "Hint"))
+  wait(3s)
+  expect lying(tab) == ["birch 0 0", "cherry 0 0", "walnut -1 0"] and not has_hint(tab)
+}
+
+test "starting over calls it off" {
+  tab = start_putting([])
+  tab.click("Start over")
+  wait(3s)
+  expect lying(tab).is_empty() and not has_hint(tab)
+}
+
+test "it leaves the maker's gate and another link's try alone, even if the friend goes there" {
+  tab = open_try(:cottage, [("oak", 0, 0)])
+  cottage = tab.stored(:local, key_of(:cottage))
+  tab.store(:local, "gate", json.encode(code_of(:wicket)))
+  tab.visit(address_of(:wicket))
+  wait(1s)
+  _ = ask(tab)
+  put(tab)
+  _ = ask(tab)
+  for button in ["Put it there", "Carve your own", "Slide by hand"] { tab.click(button) }
+  expect places_seen(tab, "birch", 2s) == ["0 0"] and tab.count(css("#stage .is-out")) == 0
+  expect saved_code(tab) == code_of(:wicket) and tab.stored(:local, key_of(:cottage)) == cottage
+  tab.back()
+  wait(1s)
+  expect lying(tab) == ["cherry 0 0"]
 }
