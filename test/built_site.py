@@ -1,9 +1,9 @@
 #!/usr/bin/env python3
 """Opens the built site in Chromium, from a subfolder.
 
-The page tests have no workers, so only this sees a verdict, a replay, a fix or an offer come back
-from a real one. They don't show CSS transitions either. It also gives the deep search, and "Finish
-it for me", a gate of the largest size.
+The page tests have no workers, so only this sees a verdict, a replay, a fix, an offer or a route
+come back from a real one. They don't show CSS transitions either. It also gives the deep search, and
+"Finish it for me", a gate of the largest size.
 """
 import base64
 import fcntl
@@ -25,6 +25,13 @@ RATTLE = (
     "x0000x00x-xcc0bbbox-0c00wwbo0-xcwww0box-0cccc00o0-"
     "xc0c000o0-00pppo0ox-xpp00ooo0-00p0000o0-xx00x00xx-bwcpo"
 )
+
+# Sound, with 57,547 positions. Of 5,000 of those, this one took the most work to find a route from.
+ROOMY = (
+    "x0000x00x-x000bbbo0-0000wwbo0-xcwwwbbo0-0ccccb0ox-"
+    "xcc00b0ox-xppppooox-00p0000o0-00p00ooo0-xx00x00xx-bwcpo"
+)
+SCATTERED = '[{"x":-4,"y":-3},{"x":-3,"y":1},{"x":2,"y":-1},{"x":2,"y":-1},{"x":0,"y":-4}]'
 
 # It comes apart in order, but only by lifting a piece out of a hook. It has 6,949 positions.
 HOOKED = (
@@ -221,8 +228,26 @@ def try_site(tab, address):
 
     tab.visit(address + query_for(RATTLE))
     tab.expect_from_worker("Show me how")
+    for count, wood in enumerate(["Oak", "Plum", "Cherry", "Walnut", "Birch"], start=1):
+        tab.click("Hint")
+        tab.expect_from_worker(f"{wood} goes in next")
+        tab.click("Put it there")
+        tab.expect_from_worker(f"{count} of 5 in." if count < 5 else "The gate is whole")
+        if count < 5 and tab.run("document.activeElement.innerText") != "Hint":
+            sys.exit(f"Hint didn't get the focus after {wood} was put in.")
+
+    saved_try = f"localStorage['try/{token_for(ROOMY)}']"
+    tab.run(f"{saved_try} = '{SCATTERED}'")
+    tab.visit(address + query_for(ROOMY))
     tab.click("Hint")
-    tab.expect_from_worker("Oak goes in next")
+    tab.expect("Oak belongs in the outline.")
+    tab.click("Put it there")
+    oak_home = SCATTERED.replace('"y":-4', '"y":0')
+    tab.wait_for(f"{saved_try} == '{oak_home}'", "Oak wasn't put home by itself.")
+
+    tab.run("localStorage.clear()")
+    tab.visit(address + query_for(RATTLE))
+    tab.expect("5 pieces")
 
     # The browser's history can go straight from one heap to another, with no reload.
     tab.run(f"localStorage['try/{token_for(WICKET)}'] = '{CHERRY_IN}'")
@@ -261,6 +286,13 @@ def try_site(tab, address):
     tab.run("document.getElementById('heap-cherry').click()")
     tab.expect("It will slide in")
     tab.call("Input.dispatchKeyEvent", type="keyDown", key="Enter")
+    tab.expect("1 of 3 in.")
+
+    # That page has no worker either, so it finds a route itself.
+    tab.click("Start over")
+    tab.expect("3 pieces")
+    tab.click("Hint")
+    tab.click("Put it there")
     tab.expect("1 of 3 in.")
 
 
