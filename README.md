@@ -77,6 +77,7 @@ This is how many of 40 rough gates it finished, with no pins, and the median cha
 - A piece has to slide free by itself. One that would need another piece to move after it comes clear, or would have to dip back within the frame's outer edge, counts as hooked, though a person might get it out.
 - A maker has one gate. "New gate" takes its place, and after a reload Undo can't bring the old one back.
 - A link and its woods keep the order from a glance, and no more. The link holds the whole design, lightly disguised. New pieces get their woods in a fixed order, so a friend who knows the page can guess the order of a gate whose list was never rearranged.
+- "Put it there" doesn't ask whether the gate can still be finished. If another piece is astray, the next hint may say that one has to come out again.
 - "Find a fix" gives each one-cell change a search of 4,000 positions, so it passes over a fix that leaves the gate looser than that.
 - Past its first few changes, "Finish it for me" keeps to gates with at most 2,000 positions between one piece leaving and the next. So it may miss a way to finish a very roomy gate.
 
@@ -94,6 +95,7 @@ site/src/physics.stet and bench_terms.stet say what these words mean in the clai
 | A sound gate can be rebuilt from the heap | **Proved** of every gate that's called forced. Undoing its solution, by letting pieces in and pushing them, brings every piece home, and that counts as whole (friend.stet). That a pointer or the keys can make those moves is only tested. |
 | Pieces only come in through the openings | **Proved.** A piece is lined up clear of the frame, and pushed in a cell at a time. One that's held in line with a way in, over the gate or just short of it, is never refused, and one that's held far off stays out (bench.stet). How far it slides, which of two ways in is taken, and that the page doesn't try one for a piece that's over the heap, are only tested. |
 | A piece in someone's hands never skips a cell | **Proved** of the positions that are handed to the drawing, which are one push apart however fast the drag. A drag only pushes its piece toward the pointer, and stops only when no such push can be made (bench.stet, motion.stet). Drawing them is only tested. |
+| "Put it there" leaves every other piece where it was | **Checked on every press,** which makes the route's slides with the pushes and ways in that hands use, so the rules above hold of them too. It's proved that it can't end unless the piece is home, and the gate and every other piece are as they were (motion.stet). So is that a piece is named just when one lies in the outline, and is the first of those by the alphabet (homing.stet). Finding the route is only tested. At every position of one small gate, there's one just when a friend's own moves could get there. |
 | A gate is whole when its pieces cover just the maker's cells | **Proved,** both ways (bench.stet, bench_proof.stet). |
 | A friend comes back to the position that they left | **Proved** that any position that hands can make is taken up again just as it was, and that a saved one is refused if it has a piece in another, in the frame's wood or clear of the frame (bench.stet). Saving it at each move, under the right link, and reading it back are only tested. |
 | A cut changes only what it's asked to | **Proved** of carving, opening the frame, resizing, reordering and removing. The other pieces keep their order, and a cut is only refused if it would really split the piece that it names (carving.stet). A stroke changes no cell or pin that it hasn't crossed, pinning cuts nothing, and a cut moves no pin (stroke.stet). Resizing moves and drops just the pins that it should (sketch.stet). Which cells a gesture crosses, and with which wood, is only tested. |
@@ -111,6 +113,7 @@ It's also proved that no slides free more pieces from a gate that's called stuck
 - That "Finish it for me" ends, gives the same answer again, and changes one cell at most if there's a fix. The quick gauge that guides it is compared with the search, and it would panic if the gauge passed a gate that can't be offered.
 - That the maker's gate doesn't change until they press "Use it", and that any change ends the looking and drops the offer.
 - That the latest move of two tabs is kept, and that a try, the maker's gate, "Slide by hand" and "Show me how" leave each other alone.
+- That "Put it there" comes with just the right hints, is given the hinted piece, and touches neither the maker's gate nor another link's try.
 - That the labels and lists on a friend's screen don't show the order, and that their Undo key leaves the maker's gate alone.
 - All that's drawn, the counts and names in the page's sentences, that the verdict on the screen is for the gate that's saved, and every gesture, hint and undo.
 - That the built site works from a subfolder, with the search in a real worker or without one (test/built_site.py).
@@ -124,7 +127,7 @@ All of it is in site/src, and a file's tests are beside it. The page never runs 
 | Gates | grid, shape, gate, carving, sketch, stroke, notation, link, patterns |
 | Sliding | physics, sliding, freeing, freeing_proof, replay, search, search_proof, mending |
 | Finishing | offer, finishing, draft, gauge, sweep, wander |
-| Sliding by hand | bench, bench_terms, bench_proof, motion, friend |
+| Sliding by hand | bench, bench_terms, bench_proof, homing, motion, friend |
 | Words and geometry | wording, advice, outline, viewport |
 | State | design, inspection, finishes, hands |
 | Views | app, workshop, rebuild, and their parts: stage, garden, carver, verdict_card, order_list, mends, finish_bar, player, hands_on, heap, gallery, handover |
