@@ -83,27 +83,29 @@ This is how many of 40 rough gates it finished, with no pins, and the median cha
 
 ## The rules that it keeps
 
-site/src/physics.stet and bench_terms.stet say what these words mean in the claims.
+**Proved** means that the compiler has shown it for every input. **Checked** means that the page tests its own answer each time, and stops with an error (a panic) if it's wrong. The proofs say nothing of a call that panics or never ends. site/src/physics.stet and bench_terms.stet define the words that the claims use.
 
 | Rule | How it's kept |
 |-|-|
-| Every piece is connected | **Proved** of every piece that the page can hold, whether it was carved, saved or read from a link. So is that cells are only refused as a piece if they really fall apart (shape.stet). |
+| Every piece is connected | **Proved** of every piece that the page can hold, whether it was carved, saved or read from a link. It's also proved that a connected shape is never taken for a split one (shape.stet). |
 | Slides move by whole cells, and pass through nothing | **Proved** of every push, in the search, a replay or someone's hands. Each step is one cell, and leaves no piece overlapping another or the frame. A push is only refused if no group could make it (sliding.stet, replay.stet, bench.stet). |
 | A shortcut comes with moves that can be replayed | **Checked on every search,** which makes the moves again from the assembled gate before it reports them. It's proved that nothing is reported without that, and that the last move frees a piece out of turn (search.stet). |
 | The order is only called forced if the search finished | **Proved.** A gate that's called forced has just the number of positions that the search reports, which is within the limit, and no run of slides, by single pieces or by any groups, frees a piece out of turn. Its solution is replayed, as a shortcut is, and empties the frame. The search only gives up on a gate that really has more positions than the limit (search.stet, search_proof.stet). |
-| A forced gate comes apart by sliding alone | **Checked on every search,** which tries each piece of the solution from where it comes clear. It's proved that no gate is called forced without that, and that the check passes just the pieces that slide free. It's also proved that a gate that "won't slide apart" keeps its order and can be emptied, that its replay slides each piece free until the last, and that no pushes slide more pieces free than that (freeing.stet, search.stet). |
+| A forced gate comes apart by sliding alone | **Checked on every search,** which tries each piece of the solution from where it comes clear. It's proved that no gate is called forced without that, and that the check passes just the pieces that slide free. If a gate "won't slide apart", it's proved that it has no shortcut, that it could be emptied by lifting, and that its replay slides free as many pieces as any slides could (freeing.stet, search.stet). |
 | A sound gate can be rebuilt from the heap | **Proved** of every gate that's called forced. Undoing its solution, by letting pieces in and pushing them, brings every piece home, and that counts as whole (friend.stet). That a pointer or the keys can make those moves is only tested. |
-| Pieces only come in through the openings | **Proved.** A piece is lined up clear of the frame, and pushed in a cell at a time. One that's held in line with a way in, over the gate or just short of it, is never refused, and one that's held far off stays out (bench.stet). How far it slides, which of two ways in is taken, and that the page doesn't try one for a piece that's over the heap, are only tested. |
+| Pieces only come in through the openings | **Proved.** A piece is lined up clear of the frame, and pushed in a cell at a time. One that's held in line with a way in, over the gate or just short of it, is never refused, and one that's held far off stays out (bench.stet). **Nothing checks that it could slide to where it's lined up.** So a friend, or "Put it there", can drop it from above into a hook that sticks out of the frame. How far it slides, which of two ways in it takes, and that it's put back if it's dropped over the heap, are only tested. |
 | A piece in someone's hands never skips a cell | **Proved** of the positions that are handed to the drawing, which are one push apart however fast the drag. A drag only pushes its piece toward the pointer, and stops only when no such push can be made (bench.stet, motion.stet). Drawing them is only tested. |
-| "Put it there" leaves every other piece where it was | **Checked on every press,** which makes the route's slides with the pushes and ways in that hands use, so the rules above hold of them too. It's proved that it can't end unless the piece is home, and the gate and every other piece are as they were (motion.stet). So is that a piece is named just when one lies in the outline, and is the first of those by the alphabet (homing.stet). Finding the route is only tested. At every position of one small gate, there's one just when a friend's own moves could get there. |
+| "Put it there" leaves every other piece where it was | **Checked on every press,** which makes the same moves as a friend's hands, so the rules above hold of them too. It's proved that the check only passes with the piece home and every other where it was (motion.stet). It's also proved that a piece in the outline is always found, and that it's the first of those by the alphabet (homing.stet). Finding the slides, and refusing only when there are none, are only tested, at every position of one small gate. |
 | A gate is whole when its pieces cover just the maker's cells | **Proved,** both ways (bench.stet, bench_proof.stet). |
 | A friend comes back to the position that they left | **Proved** that any position that hands can make is taken up again just as it was, and that a saved one is refused if it has a piece in another, in the frame's wood or clear of the frame (bench.stet). Saving it at each move, under the right link, and reading it back are only tested. |
-| A cut changes only what it's asked to | **Proved** of carving, opening the frame, resizing, reordering and removing. The other pieces keep their order, and a cut is only refused if it would really split the piece that it names (carving.stet). A stroke changes no cell or pin that it hasn't crossed, pinning cuts nothing, and a cut moves no pin (stroke.stet). Resizing moves and drops just the pins that it should (sketch.stet). Which cells a gesture crosses, and with which wood, is only tested. |
+| A cut changes only what it's asked to | **Proved** of carving, opening the frame, resizing, reordering and removing. The other pieces keep their order, and a cut is only refused if it would really split the piece that it names (carving.stet). A stroke changes no cell or pin that it hasn't crossed, a pinning stroke cuts nothing, and a cutting stroke moves no pin (stroke.stet). Resizing moves and drops pins as "Pins" says (sketch.stet). Which cells a stroke crosses, that it then makes its cut with the right wood, and that reordering or removing a piece keeps the pins, are only tested. |
 | A suggested fix works | **Proved** to change no other cell, to keep the order, to have no shortcut and to let every piece slide free (mending.stet). Finding the fixes is only tested, against a plain model and on each side of the 4,000 limit. |
 | Nothing that's suggested changes a pinned cell | **Proved** of every fix and every offer, for the pins that it was asked with (mending.stet, offer.stet). That the page passes on the pins, and drops a suggestion when they change, is only tested. |
 | An offered gate is forced, and is still the maker's sketch | **Checked on every offer,** by the ordinary search. It's proved that no offer can be made unless it keeps its order and slides apart within 20,000 positions, has the maker's size and woods, keeps half of each piece in place, changes at most 12 cells, and has the maker's order unless they freed it. So is that it lists just the cells that differ (offer.stet). Finding one is only tested. |
 
-It's also proved that no slides free more pieces from a gate that's called stuck, and that a hint goes by just the positions that the gate can be taken apart to. Choosing the hint from those is only tested, at every position of one small gate. The proofs say nothing of a call that panics or never ends. That includes the search's checks of its own replays, which would panic if they failed.
+It's also proved that a gate that's called stuck can't be emptied, and that its replay takes out as many pieces as any slides could.
+
+**No hint is proved right.** Hints work from a list of the positions that the maker's gate can be slid to, and only that list is proved. It leaves out other ways to make the gate whole, such as swapping two pieces of one shape. Choosing the hint is only tested, at every position of one small gate. REVIEWS.md has two hints that are wrong.
 
 **Only tested:**
 - That a search or a cut ends, and doesn't panic.
