@@ -1,6 +1,9 @@
-import test_tabs { css, wait }
+import test_tabs { BrowserTab, css, wait }
 import ./drawn { code_of, knot }
-import ./visitor { hint, open_workshop, saved_code, verdict }
+import ./patterns
+import ./visitor {
+  Device, hint, middle_of, open_on, open_workshop, phone, press_at, saved_code, tablet, verdict,
+}
 
 with test_tabs
 
@@ -38,4 +41,30 @@ test "shrinking won't split a piece" {
   tab.click("Narrower")
   expect hint(tab) == "That would split Ash. Every piece has to stay connected."
   expect tab.texts(css(".sizes output")) == ["5", "4"]
+}
+
+fn press_twice(tab: BrowserTab, device: Device, button: Str) {
+  tab.scroll_by(css(".verdict"), 0.0, 2000.0)
+  wait(1s)
+  spot = middle_of(tab, button)
+  for _ in 0..2 {
+    press_at(tab, device, spot)
+    wait(1s)
+  }
+}
+
+test "on a phone, two taps on one spot add two rows or two columns, and remove no piece" {
+  tab = open_on(phone, patterns.code_of(:wicket))
+  press_twice(tab, phone, "Taller")
+  expect tab.texts(css(".wood-name")) == ["Walnut", "Birch", "Cherry"]
+  expect tab.texts(css(".sizes output")) == ["4", "6"]
+  press_twice(tab, phone, "Wider")
+  expect tab.texts(css(".sizes output")) == ["6", "6"]
+}
+
+test "so they do on a tablet" {
+  tab = open_on(tablet, patterns.code_of(:cottage))
+  press_twice(tab, tablet, "Taller")
+  expect tab.texts(css(".wood-name")) == ["Larch", "Plum", "Elm", "Oak"]
+  expect tab.texts(css(".sizes output")) == ["5", "7"]
 }

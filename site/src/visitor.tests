@@ -11,8 +11,43 @@ pub fn open_workshop(order: Str, picture: Str) -> BrowserTab { open_saved(code_o
 
 pub fn open_sketch(sketch: Sketch) -> BrowserTab { open_saved(sketch.write()) }
 
-fn open_saved(code: Str) -> BrowserTab {
+pub data Device { width: Int, height: Int, is_touch: Bool }
+
+pub const phone = Device { width: 390, height: 844, is_touch: true }
+pub const tablet = Device { width: 820, height: 1100, is_touch: true }
+
+pub fn desktop(width: Int, height: Int) -> Device { Device { width, height, is_touch: false } }
+
+pub fn open_on(device: Device, code: Str) -> BrowserTab {
   tab = open_blank_tab()
+  if device.is_touch { tab.add_touch_screen() }
+  tab.resize(device.width, device.height)
+  load(tab, code)
+}
+
+// In pixels, from the window's corner.
+pub fn middle_of(tab: BrowserTab, target: Str) -> (F64, F64) {
+  box = tab.bounding_box(target)
+  (box.x + box.width / 2.0, box.y + box.height / 2.0)
+}
+
+// Clicks or taps a spot in the window, whatever is there by now.
+pub fn press_at(tab: BrowserTab, device: Device, spot: (F64, F64)) {
+  whole = tab.bounding_box(css("html"))
+  (x, y) = (spot.0 - whole.x, spot.1 - whole.y)
+  if device.is_touch {
+    tab.finger_down(css("html"), x, y)
+    tab.finger_up()
+  } else {
+    tab.point_at(css("html"), x, y)
+    tab.pointer_down()
+    tab.pointer_up()
+  }
+}
+
+fn open_saved(code: Str) -> BrowserTab { load(open_blank_tab(), code) }
+
+fn load(tab: BrowserTab, code: Str) -> BrowserTab {
   tab.store(:local, "gate", json.encode<Text>(code))
   tab.visit("/")
   wait(1s)
