@@ -12,7 +12,7 @@ It's written in Stet, whose pages are experimental. It has only been tried in Ch
 
 ## Using it
 
-- **Carve.** Drag out of a piece to grow it, cut a new piece, or chisel a gap. Click the frame to open or close it. Drag the list into your secret order. A gate is 4 to 8 cells each way, with up to 8 pieces.
+- **Carve.** Drag out of a piece to grow it, cut a new piece, or chisel a gap. Click the frame to open or close it. Drag the list into your secret order. A gate is 4 to 8 cells each way, with up to 8 pieces. The size buttons stay where they are when they're pressed, so in a window of up to 860 pixels across they keep to its foot.
 - **Watch** plays the shortcut, the solution, or the slides that end with a piece hooked. **Find a fix** looks for one cell to change that would force your order. **Slide by hand** lets you try the gate yourself.
 - **Pin** the cells that you care about, and nothing that the page suggests will change them. **Finish it for me** looks for a few other cells to change that make a rough gate sound.
 - **Hand it to a friend** gives you a link, once the order is forced. They drag pieces from the heap to an opening, and slide them until only the flowers show. They can be shown how, or ask for a hint, which also tells them if a piece has to come out again. **Put it there** slides the hinted piece home for them.

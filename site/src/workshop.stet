@@ -124,12 +124,12 @@ pub view Workshop() {
         :carve => {
           <MendList/>
           <OrderList/>
-          <SizeControls/>
         }
         :watch => <MoveList/>
         :handle => <Heap shows_order={true}/>
       }
     </aside>
+    if @mode == :carve { <SizeControls/> }
   </main>
 }
 

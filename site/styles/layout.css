@@ -73,6 +73,20 @@ body { background: var(--paper) }
   .tray .hint { flex-basis: 100%; min-height: 2.7em; text-align: center }
 }
 
+/* A new size changes the height of the notes, so the size buttons are placed apart from those.
+   Here they have a row of their own, and notes that don't fit above it scroll. */
+@media (min-width: 861px) {
+  .room:has(> .sizes) {
+    grid-template-rows: minmax(0, 1fr) auto;
+    row-gap: 14px;
+
+    > .easel { grid-row: span 2 }
+
+    /* The padding is room for a focus ring. */
+    > .notes { margin-inline: -4px; padding-inline: 4px; overflow-y: auto }
+  }
+}
+
 @media (max-width: 860px) {
   .page { display: block; height: auto; padding: 12px 12px 28px }
   .masthead { gap: 2px 8px; margin-bottom: 10px }
@@ -83,6 +97,22 @@ body { background: var(--paper) }
   .room { grid-template-columns: minmax(0, 1fr); gap: 12px }
   .scene { flex: none; height: min(90vw, 60dvh); min-height: 260px }
   .finish > p { min-height: 2.7em }
+
+  /* Here the whole page scrolls, so they keep to the foot of the window. Their width counts any
+     scroll bar, which a new size may add or take away. */
+  html:has(.sizes) { --foot: 48px; scroll-padding-bottom: var(--foot) }
+  .room:has(> .sizes) { padding-bottom: var(--foot) }
+  .room > .sizes {
+    position: fixed;
+    inset: auto auto 0 0;
+    z-index: 1;
+    flex-wrap: nowrap;
+    justify-content: space-evenly;
+    width: 100vw;
+    height: var(--foot);
+    border-top: 1px solid var(--rule);
+    background: var(--paper);
+  }
 }
 
 @media (max-width: 440px) {
