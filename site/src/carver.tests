@@ -1,6 +1,7 @@
 import random
 import test_tabs { css, open_tab, wait }
 import ./drawn { code_of, knot }
+import ./patterns
 import ./visitor {
   drag_along, drawing, hint, open_workshop, point_at_cell, press_along, saved_code, verdict,
 }
@@ -186,4 +187,46 @@ test "on a tall gate, each opening has an arrow that points out" {
   for (place, turn) in [("0.5 -0.5", 0), ("4.5 7.5", 90), ("3.5 8.5", 180), ("-0.5 7.5", 270)] {
     expect tab.count(css("#stage .opening[transform='translate({place}) rotate({turn})']")) == 1
   }
+}
+
+test "a stroke by keyboard that goes down the frame cuts nothing beside it" {
+  tab = open_tab("/")
+  tab.focus("Carving board")
+  for key in "space left down down down down down space".words() { tab.press(key) }
+  expect tab.is_disabled("Undo") and drawing(tab) == drawing(open_tab("/", browser: "fresh"))
+}
+
+test "a drag that leaves the gate cuts nothing as it passes by, and carries on if it comes back" {
+  latch = patterns.code_of(:leaky_latch)
+  first_cut = latch.replace("xwwoo00x", "x0woo00x")
+  (path, expected) = each(
+    ([(0, 0), (-2, 0), (-2, 5), (-2, 5)], first_cut),
+    ([(0, 0), (-2, 0), (-2, 5), (0, 5)], first_cut.replace("xpppcccx", "x0ppcccx")),
+    ([(-1, 0), (-2, 0), (-2, 5), (-2, 5)], latch.replace("xwwoo00x", "0wwoo00x")),
+  )
+  tab = open_tab("/")
+  tab.click("Chisel")
+  drag_along(tab, path)
+  expect saved_code(tab) == expected
+  tab.click("Undo")
+  expect saved_code(tab) == latch and tab.is_disabled("Undo")
+}
+
+// The pointer is only seen at each end, and is in row 2 before it leaves column 1.
+test "a quick drag at a slant cuts just the cells on its line" {
+  tab = open_workshop("a", "######\n" + "#....#\n".repeat(3) + "#a...#\n######")
+  tab.point_at(css("#stage"), 0.5, 0.9)
+  tab.pointer_down()
+  tab.point_at(css("#stage"), 3.5, 1.9)
+  tab.pointer_up()
+  expect saved_code(tab) == code_of("ao", "######\n#o...#\n#oooo#\n#....#\n#a...#\n######")
+}
+
+test "an arrow key doesn't drag a pointer's stroke away from the pointer" {
+  tab = open_workshop("abc", picture)
+  press_along(tab, [(0, 2)])
+  for key in ["down", "right", "right"] { tab.press(key) }
+  point_at_cell(tab, 1, 2)
+  tab.pointer_up()
+  expect saved_code(tab) == changed("b...", "bb..")
 }
