@@ -4,6 +4,7 @@ import ./design
 import ./finishes
 import ./gate { Wood }
 import ./grid { Cell, arrow_key }
+import ./line { Spot }
 import ./mends { MendMarks }
 import ./sketch { Sketch }
 import ./sliding { home }
@@ -61,22 +62,22 @@ pub view CarvingBoard() {
     @cursor = on_gate(@cursor)
   }
 
-  fn begin(cell: Cell, by: Int?) {
+  fn begin(spot: Spot, by: Int?) {
     // A cut is always to the maker's own gate, which they should see before they make it.
     if @offer is not none and @tool != :pin { return finishes.flip(true) }
     (@pointer, @refusal) = (by, "")
-    @stroke = Stroke.begin(design.sketch, @tool, cell) catch _ {
+    @stroke = Stroke.begin(design.sketch, @tool, spot) catch _ {
       @refusal = "All {Wood.all.size} woods are in use. Grow a piece, or remove one."
       none
     }
 
-    move_to(cell)
+    move_to(spot)
   }
 
-  fn move_to(cell: Cell) {
-    @cursor = on_gate(cell)
-    @is_off_gate = @cursor != cell
-    if edit @stroke is some(current) { current.drag_to(cell) }
+  fn move_to(spot: Spot) {
+    @cursor = on_gate(spot.cell())
+    @is_off_gate = @cursor != spot.cell()
+    if edit @stroke is some(current) { current.drag_to(spot) }
     if @pointer is none and @stroke is some(keyed) { save_so_far(keyed) }
     if @stroke?.splits is some(wood) {
       refuse_to_split(wood)
@@ -96,9 +97,9 @@ pub view CarvingBoard() {
 
   fn press(key: KeyEvent) {
     if arrow_key(key.key) is some(way) {
-      move_to(@cursor.next(way))
+      move_to(Spot.middle_of(@cursor.next(way)))
     } else if key.key is " " | "Enter" {
-      if key.repeat {} else if @stroke is none { begin(@cursor, none) } else { finish() }
+      if key.repeat {} else if @stroke is none { begin(Spot.middle_of(@cursor), none) } else { finish() }
     } else if key.key == "Escape" {
       take_back()
     } else {
@@ -118,10 +119,10 @@ pub view CarvingBoard() {
     aria-describedby="carving-keys"
     on.pointerdown={
       if event.button == 0 and (@stroke is none or @pointer is none) {
-        begin(cell_under(event), event.id)
+        begin(spot_under(event), event.id)
       }
     }
-    on.pointermove={if @stroke is none or @pointer == event.id { move_to(cell_under(event)) }}
+    on.pointermove={if @stroke is none or @pointer == event.id { move_to(spot_under(event)) }}
     on.pointerup={if @pointer == event.id { finish() }}
     on.pointercancel={if @pointer == event.id { @stroke = none }}
     on.keydown={press(event)}
@@ -176,8 +177,8 @@ fn save_so_far(keyed: Stroke) {
   }
 }
 
-fn cell_under(event: PointerEvent) -> Cell {
-  viewport.point_at(design.gate.frame, event.x, event.y, event.width, event.height).cell()
+fn spot_under(event: PointerEvent) -> Spot {
+  viewport.point_at(design.gate.frame, event.x, event.y, event.width, event.height).spot()
 }
 
 fn on_gate(cell: Cell) -> Cell {

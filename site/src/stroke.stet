@@ -3,6 +3,7 @@
 import ./carving { keeps_turns }
 import ./gate { Gate, Wood, differ_only_at }
 import ./grid { Cell, ways_toward }
+import ./line { Spot, passes_over }
 import ./sketch { Sketch }
 
 pub type Tool = grow | new_piece | chisel | pin
@@ -16,7 +17,8 @@ pub type Stroke {
   pub readonly start: Sketch,
   work: Work,
   cells: List<Cell>,
-  tip: Cell,
+  // Where the pointer or the cursor is, which may be off the gate.
+  tip: Spot,
   // The sketch as it was when the stroke last left every piece whole.
   pub readonly sketch: Sketch,
   // The wood that the stroke would split, as it stands.
@@ -31,16 +33,20 @@ pub type Stroke {
   }
 
 // Returns none if there's nothing to carve at this cell.
-pub fn Stroke.begin(sketch: Sketch, tool: Tool, cell: Cell) -> Stroke? fails NoWoodLeft {
+pub fn Stroke.begin(sketch: Sketch, tool: Tool, tip: Spot) -> Stroke? fails NoWoodLeft {
+  claim if succeeds and result is some(begun) {
+    begun.start == sketch and begun.tip == tip and begun.cells == [tip.cell()]
+  }
+
   var stroke = Stroke {
     start: sketch,
-    work: try work_at(sketch, tool, cell),
+    work: try work_at(sketch, tool, tip.cell()),
     cells: [],
-    tip: cell,
+    tip,
     sketch,
   }
 
-  stroke.cross(cell)
+  stroke.cross(tip.cell())
   stroke
 }
 
@@ -65,7 +71,12 @@ fn unused_wood(gate: Gate) -> Wood fails NoWoodLeft {
 }
 
 // Crosses every cell on the way, since a quick pointer skips some.
-pub fn Stroke.drag_to(edit self, cell: Cell) {
+pub fn Stroke.drag_to(edit self, to: Spot) {
+  claim @tip == to and @start == old @start
+  claim every cell in @cells { (old @cells).has(cell) or passes_over(old @tip, to, cell) }
+
+  cell = to.cell()
+
   // A stroke of pins may leave the gate, and doesn't pin the frame as it passes by outside.
   rim = match @work {
     :fill(_) => 0
@@ -75,11 +86,13 @@ pub fn Stroke.drag_to(edit self, cell: Cell) {
 
   x = cell.x.clamp(-rim, @start.gate.frame.width - 1 + rim)
   y = cell.y.clamp(-rim, @start.gate.frame.height - 1 + rim)
-  while ways_toward(x - @tip.x, y - @tip.y).first() is some(way) { @cross(@tip.next(way)) }
+  while ways_toward(x - @tip.cell().x, y - @tip.cell().y).first() is some(way) {
+    @tip = Spot.middle_of(@tip.cell().next(way))
+    @cross(@tip.cell())
+  }
 }
 
 fn Stroke.cross(edit self, cell: Cell) {
-  @tip = cell
   if @cells.has(cell) { return }
   @cells.push(cell)
   @sketch = match @work {

@@ -10,10 +10,12 @@ const picture = """
   ######
   """
 
+fn at(x: Int, y: Int) -> Spot { Spot.middle_of(Cell { x, y }) }
+
 fn stroke(tool: Tool, path: [(Int, Int)], pins: [(Int, Int)] = []) -> Stroke {
-  (cells, start) = (cells_at(path), Sketch(drawn("ab", picture), cells_at(pins)))
-  var made = Stroke.begin(start, tool, cells[0]) else panic("there's wood to carve")
-  for cell in cells { made.drag_to(cell) }
+  (spots, start) = (path.map(((x, y)) => at(x, y)), Sketch(drawn("ab", picture), cells_at(pins)))
+  var made = Stroke.begin(start, tool, spots[0]) else panic("there's wood to carve")
+  for spot in spots { made.drag_to(spot) }
   made
 }
 
@@ -23,9 +25,9 @@ test "a quick drag grows a piece through every cell, and stops at the frame" {
 
 test "a drag reaches the far corner of a gate that isn't square" {
   (width, height) = each((4, 8), (8, 4))
-  var made = Stroke.begin(Sketch(Gate.blank(Side(width), Side(height))), :grow, Cell { x: 0, y: 0 })
+  var made = Stroke.begin(Sketch(Gate.blank(Side(width), Side(height))), :grow, at(0, 0))
     else panic("there's room to carve")
-  made.drag_to(Cell { x: 20, y: 20 })
+  made.drag_to(at(20, 20))
   expect made.sketch.gate.wood_at(Cell { x: width - 1, y: height - 1 }) == :oak
 }
 
@@ -71,5 +73,5 @@ test "a cut changes a pinned cell, and the pin stays" {
     == Sketch(drawn("ab", picture.replace("aaa", "aa.")), cells_at([(2, 0)]))
 }
 
-expect Stroke.begin(Sketch(drawn("ab", picture)), :grow, Cell { x: -1, y: each(-1, -2, 4) }) is none
+expect Stroke.begin(Sketch(drawn("ab", picture)), :grow, at(-1, each(-1, -2, 4))) is none
 expect Wood.all.all(wood => supply.has(wood))

@@ -1,13 +1,16 @@
 // The part of the grid that the stage shows, and where a point of the screen falls in it.
 import ./gate { Frame }
 import ./grid { Cell }
+import ./line { Spot, grain }
 import ./physics { Offset }
 
 // A place on the grid, which needn't be a whole number of cells.
 pub data Point { x: F64, y: F64 }
 
-pub fn Point.cell(self) -> Cell {
-  Cell { x: @x.floor().to_int_clamped(-99, 99), y: @y.floor().to_int_clamped(-99, 99) }
+pub fn Point.spot(self) -> Spot { Spot { x: in_spots(@x), y: in_spots(@y) } }
+
+fn in_spots(cells: F64) -> Int {
+  (cells * F64(grain)).floor().to_int_clamped(-999 * grain, 999 * grain)
 }
 
 pub fn Point.minus(self, other: Point) -> Point { Point { x: @x - other.x, y: @y - other.y } }
@@ -49,5 +52,5 @@ pub fn point_at(frame: Frame, x: F64, y: F64, width: F64, height: F64) -> Point 
 test "a wide stage has the gate in its middle" {
   frame = Frame { width: 4, height: 6, openings: [] }
   expect point_at(frame, 500.0, 115.0, 1000.0, 230.0) == Point { x: 2.0, y: 3.0 }
-  expect point_at(frame, 450.0, 55.0, 1000.0, 230.0).cell() == Cell { x: -1, y: 0 }
+  expect point_at(frame, 450.0, 55.0, 1000.0, 230.0).spot().cell() == Cell { x: -1, y: 0 }
 }
