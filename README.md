@@ -22,6 +22,13 @@ Your gate is saved in the browser. A cut with a mouse or a finger is saved, and 
 
 A friend's try is saved in their browser too, one for each link, whenever a piece comes in, moves or goes out. A piece that was in the air is back on the heap when they return. "Start over" empties just that link's try. Two tabs with one link don't follow each other, and the one with the latest move is what's kept. A try that can't be read, or has a piece where none could be, starts from the heap. If the browser won't save, the page says so and plays on, and the last try that it did save is the one that comes back.
 
+## Strokes
+
+- With any tool, a stroke changes only cells that the pointer or cursor passes over, with no slack. It can leave the gate, and carries on if it comes back. One that begins on the frame cuts only the frame, and one that begins inside cuts only inside.
+- A quick drag counts as a straight line between the places where the pointer was seen, and skips no cell. Exactly through a corner, it takes one of the two cells beside that.
+- A piece that's grown out of the gate and back in somewhere else is held back until the stroke joins it up, like any cut that would split it.
+- The arrow keys do nothing while a pointer is making a stroke.
+
 ## How a gate moves
 
 - Pieces slide up, down, left or right, and never turn. A piece shoves whatever is in its way, so several can move together.
@@ -98,7 +105,8 @@ This is how many of 40 rough gates it finished, with no pins, and the median cha
 | "Put it there" leaves every other piece where it was | **Checked on every press,** which makes the same moves as a friend's hands, so the rules above hold of them too. It's proved that the check only passes with the piece home and every other where it was (motion.stet). It's also proved that a piece in the outline is always found, and that it's the first of those by the alphabet (homing.stet). Finding the slides, and refusing only when there are none, are only tested, at every position of one small gate. |
 | A gate is whole when its pieces cover just the maker's cells | **Proved,** both ways (bench.stet, bench_proof.stet). |
 | A friend comes back to the position that they left | **Proved** that any position that hands can make is taken up again just as it was, and that a saved one is refused if it has a piece in another, in the frame's wood or clear of the frame (bench.stet). Saving it at each move, under the right link, and reading it back are only tested. |
-| A cut changes only what it's asked to | **Proved** of carving, opening the frame, resizing, reordering and removing. The other pieces keep their order, and a cut is only refused if it would really split the piece that it names (carving.stet). A stroke changes no cell or pin that it hasn't crossed, a pinning stroke cuts nothing, and a cutting stroke moves no pin (stroke.stet). Resizing moves and drops pins as "Pins" says (sketch.stet). Which cells a stroke crosses, that it then makes its cut with the right wood, and that reordering or removing a piece keeps the pins, are only tested. |
+| A cut changes only what it's asked to | **Proved** of carving, opening the frame, resizing, reordering and removing. The other pieces keep their order, and a cut is only refused if it would really split the piece that it names (carving.stet). A pinning stroke cuts nothing, and a cutting stroke moves no pin (stroke.stet). Resizing moves and drops pins as "Pins" says (sketch.stet). That a stroke makes its cut with the right wood, and that reordering or removing a piece keeps the pins, are only tested. |
+| A stroke changes no cell or pin that it didn't pass over | **Proved** for the places that it's given, and the straight lines between them. So is that it skips no cell on those lines (stroke.stet, line.stet). That the page gives it the place of the pointer or the cursor is only tested. |
 | A suggested fix works | **Proved** to change no other cell, to keep the order, to have no shortcut and to let every piece slide free (mending.stet). Finding the fixes is only tested, against a plain model and on each side of the 4,000 limit. |
 | Nothing that's suggested changes a pinned cell | **Proved** of every fix and every offer, for the pins that it was asked with (mending.stet, offer.stet). That the page passes on the pins, and drops a suggestion when they change, is only tested. |
 | An offered gate is forced, and is still the maker's sketch | **Checked on every offer,** by the ordinary search. It's proved that no offer can be made unless it keeps its order and slides apart within 20,000 positions, has the maker's size and woods, keeps half of each piece in place, changes at most 12 cells, and has the maker's order unless they freed it. So is that it lists just the cells that differ (offer.stet). Finding one is only tested. |
@@ -126,7 +134,7 @@ All of it is in site/src, and a file's tests are beside it. The page never runs 
 
 | Part | Files |
 |-|-|
-| Gates | grid, shape, gate, carving, sketch, stroke, notation, link, patterns |
+| Gates | grid, shape, gate, carving, sketch, stroke, line, line_proof, notation, link, patterns |
 | Sliding | physics, sliding, freeing, freeing_proof, replay, search, search_proof, mending |
 | Finishing | offer, finishing, draft, gauge, sweep, wander |
 | Sliding by hand | bench, bench_terms, bench_proof, homing, motion, friend |

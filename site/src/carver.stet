@@ -97,9 +97,14 @@ pub view CarvingBoard() {
 
   fn press(key: KeyEvent) {
     if arrow_key(key.key) is some(way) {
-      move_to(Spot.middle_of(@cursor.next(way)))
+      // A pointer's stroke follows only that pointer.
+      if @stroke is none or @pointer is none { move_to(Spot.middle_of(on_gate(@cursor.next(way)))) }
     } else if key.key is " " | "Enter" {
-      if key.repeat {} else if @stroke is none { begin(Spot.middle_of(@cursor), none) } else { finish() }
+      if key.repeat {} else if @stroke is none {
+        begin(Spot.middle_of(@cursor), none)
+      } else {
+        finish()
+      }
     } else if key.key == "Escape" {
       take_back()
     } else {

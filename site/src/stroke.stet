@@ -2,8 +2,8 @@
 // piece is held back, and goes through if the rest of the stroke makes it good.
 import ./carving { keeps_turns }
 import ./gate { Gate, Wood, differ_only_at }
-import ./grid { Cell, ways_toward }
-import ./line { Spot, passes_over }
+import ./grid { Cell }
+import ./line { Spot, cells_along, passes_over }
 import ./sketch { Sketch }
 
 pub type Tool = grow | new_piece | chisel | pin
@@ -74,26 +74,16 @@ fn unused_wood(gate: Gate) -> Wood fails NoWoodLeft {
 pub fn Stroke.drag_to(edit self, to: Spot) {
   claim @tip == to and @start == old @start
   claim every cell in @cells { (old @cells).has(cell) or passes_over(old @tip, to, cell) }
-
-  cell = to.cell()
-
-  // A stroke of pins may leave the gate, and doesn't pin the frame as it passes by outside.
-  rim = match @work {
-    :fill(_) => 0
-    :open_frame(_) => 1
-    :pin(_) => 2
+  claim every cell in cells_along(old @tip, to) {
+    @cells.has(cell) or not @start.gate.frame.encloses(cell.x, cell.y)
   }
 
-  x = cell.x.clamp(-rim, @start.gate.frame.width - 1 + rim)
-  y = cell.y.clamp(-rim, @start.gate.frame.height - 1 + rim)
-  while ways_toward(x - @tip.cell().x, y - @tip.cell().y).first() is some(way) {
-    @tip = Spot.middle_of(@tip.cell().next(way))
-    @cross(@tip.cell())
-  }
+  for cell in cells_along(@tip, to) { @cross(cell) }
+  @tip = to
 }
 
 fn Stroke.cross(edit self, cell: Cell) {
-  if @cells.has(cell) { return }
+  if @cells.has(cell) or not @start.gate.frame.encloses(cell.x, cell.y) { return }
   @cells.push(cell)
   @sketch = match @work {
     :pin(is_pinned) => @start.with_pins(@cells, is_pinned)
@@ -110,5 +100,6 @@ fn Stroke.cross(edit self, cell: Cell) {
 // The cells that the stroke has crossed, and hasn't been allowed to change.
 pub fn Stroke.held_back(self) -> List<Cell> {
   :fill(wood) = @work else return []
-  @cells.filter(cell => @sketch.gate.wood_at(cell) != wood)
+  gate = @sketch.gate
+  @cells.filter(cell => gate.frame.is_inside(cell.x, cell.y) and gate.wood_at(cell) != wood)
 }

@@ -27,7 +27,7 @@ test "a drag reaches the far corner of a gate that isn't square" {
   (width, height) = each((4, 8), (8, 4))
   var made = Stroke.begin(Sketch(Gate.blank(Side(width), Side(height))), :grow, at(0, 0))
     else panic("there's room to carve")
-  made.drag_to(at(20, 20))
+  made.drag_to(at(3 * (width - 1), 3 * (height - 1)))
   expect made.sketch.gate.wood_at(Cell { x: width - 1, y: height - 1 }) == :oak
 }
 
@@ -75,3 +75,44 @@ test "a cut changes a pinned cell, and the pin stays" {
 
 expect Stroke.begin(Sketch(drawn("ab", picture)), :grow, at(-1, each(-1, -2, 4))) is none
 expect Wood.all.all(wood => supply.has(wood))
+
+test "a piece that's grown out of the gate and back in is held back until it's joined up" {
+  path: List<(Int, Int)> = [(0, 2), (-2, 2), (-2, 4), (2, 4), (2, 2)]
+  apart = stroke(:grow, path)
+  expect apart.sketch.gate == drawn("ab", picture) and apart.splits == :birch
+  expect apart.held_back() == cells_at([(2, 3), (2, 2)])
+  expect stroke(:grow, path + [(1, 2)]).sketch.gate
+    == drawn("ab", picture.replace("b...#\n#....", "bbb.#\n#..b."))
+}
+
+test "a drag that goes exactly through corners still grows one piece" {
+  expect stroke(:grow, [(0, 2), (1, 1)]).sketch.gate
+    == drawn("ab", picture.replace("....#\n#b...", ".b..#\n#bb.."))
+}
+
+// The model looks at a thousand points on each leg. A cell that has one is passed over, and a cell
+// that's a hundredth of its width from them all isn't.
+test "wherever a drag goes, it pins just the cells under it" (legs: List<(u8, u8)>) {
+  start = Sketch(drawn("ab", picture))
+  var tip = at(1, 1), made = Stroke.begin(start, :pin, tip) else panic("it can be pinned")
+  var points: List<Spot> = [tip]
+  for (x, y) in legs {
+    to = Spot { x: Int(x) * 1237 % 9000 - 2500, y: Int(y) * 2741 % 9000 - 2500 }
+    for i in 1..=1000 {
+      points.push(Spot {
+        x: tip.x + ((to.x - tip.x) * i).floor_div(1000),
+        y: tip.y + ((to.y - tip.y) * i).floor_div(1000),
+      })
+    }
+
+    made.drag_to(to)
+    tip = to
+  }
+
+  for cell in start.with_pins(start.gate.frame.cells(), true).pins {
+    middle = at(cell.x, cell.y)
+    nearest = points.map(point => max((point.x - middle.x).abs(), (point.y - middle.y).abs())).min()
+      else panic("there's the first")
+    expect if made.sketch.pins.has(cell) { nearest <= 510 } else { nearest >= 499 }
+  }
+}
