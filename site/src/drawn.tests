@@ -99,6 +99,18 @@ pub const barred = """
   #######
   """
 
+// Sound in the order "bac". Ash and Cherry can close Birch in, and carry it clear of the frame.
+pub const nest = """
+  ##...#.#
+  #..cc...
+  #aacccc#
+  #aaaac..
+  .abccc..
+  .abbbc.#
+  #aa..cc.
+  #......#
+  """
+
 // A ring that can't get out.
 pub const pinched = """
   ######

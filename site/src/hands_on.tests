@@ -1,10 +1,10 @@
 import test_tabs { BrowserTab, css, open_tab, wait }
-import ./drawn { code_of, corridor, drawn }
+import ./drawn { code_of, corridor, drawn, nest }
 import ./link
 import ./physics { Offset }
 import ./visitor {
-  carry_in, carry_to, drag_along, drawn_at, drop_at, hint, open_workshop, places_seen,
-  point_at_cell, press_along, saved_code,
+  carry_in, carry_to, drag_along, drawn_at, drop_at, hint, open_heap_with, open_workshop,
+  places_seen, point_at_cell, press_along, saved_code, slide,
 }
 
 with test_tabs
@@ -231,4 +231,33 @@ test "wherever the focus has gone, the gate is one Tab stop while a piece is car
     tab.press_in("The gate", "escape")
     expect tab.count(css(".lifted")) == 0
   }
+}
+
+// On either screen, Ash and Cherry are four cells down, round a pocket of Birch's shape. The maker
+// gets there by sliding all three down, since their own slides may lift Birch out.
+fn open_with_pocket(is_friend: Bool) -> BrowserTab {
+  if is_friend {
+    return open_heap_with(drawn("bac", nest), [("ash", 0, 4), ("cherry", 0, 4)])
+  }
+
+  tab = open_workshop("bac", nest)
+  tab.click("Slide by hand")
+  slide(tab, "Cherry", List.filled(4, "down"))
+  expect tab.is_visible("Pick up Birch")
+  tab
+}
+
+test "a piece that's held over a closed pocket doesn't land in it, and takes another way in" {
+  set_time_limit(2m)
+  tab = open_with_pocket(each(true, false))
+  if each(true, false) {
+    drop_at(tab, "Birch", 2.5, 8.0)
+  } else {
+    carry_in(tab, "Birch", Offset { x: 0, y: 4 })
+  }
+
+  expect (drawn_at(tab, "ash"), drawn_at(tab, "cherry")) == ("0 4", "0 4")
+
+  // It's in line with the top opening too, and comes down until it meets Cherry.
+  expect drawn_at(tab, "birch") == "0 -1"
 }

@@ -89,6 +89,21 @@ fn is_penned(rows: [Str], piece: List<(Int, Int)>, others: [(Int, Int)]) -> Bool
   true
 }
 
+// Whether a piece could slide between this place and far away, with the others as they lie. Places
+// are measured from home, and are none for a piece that's out.
+pub fn is_in_the_clear(code: Str, others: [(Int, Int)?], piece: Int, place: (Int, Int)) -> Bool {
+  var rows = code.split('-').list(), wood = List<(Int, Int)>()
+  order = rows.pop() else panic("a code ends with its order")
+  for turn, other in others {
+    if other is some((dx, dy)) {
+      wood.extend(cells_of(rows, order[turn]).map(((x, y)) => (x + dx, y + dy)))
+    }
+  }
+
+  cells = cells_of(rows, order[piece]).map(((x, y)) => (x + place.0, y + place.1))
+  not is_on_picture(rows, cells) and not is_penned(rows, cells, wood)
+}
+
 // How many slides it takes to show a gate's outcome.
 pub fn fewest_slides(code: Str) -> Int {
   outcome = outcome_of(code)

@@ -1,10 +1,12 @@
 // "Put it there", on a friend's screen.
 import json
-import test_tabs { BrowserTab, css, open_blank_tab, wait }
+import test_tabs { BrowserTab, css, wait }
+import ./drawn { drawn, nest }
 import ./link
+import ./model { is_in_the_clear }
+import ./notation
 import ./patterns { Pattern, code_of }
-import ./physics { Layout, Offset }
-import ./visitor { drawn_at, hint, places_seen, saved_code, slide, verdict }
+import ./visitor { drawn_at, hint, open_heap_with, places_seen, saved_code, slide, verdict }
 
 with test_tabs
 
@@ -12,17 +14,8 @@ fn key_of(pattern: Pattern) -> Text { "try/{link.token_for(pattern.gate())}" }
 
 fn address_of(pattern: Pattern) -> Text { "/?heap={link.token_for(pattern.gate())}" }
 
-// Each piece that's in is given by its wood, and by how far it is from home.
 fn open_try(pattern: Pattern, placed: [(Str, Int, Int)]) -> BrowserTab {
-  layout: Layout = pattern.gate().pieces.map(piece => {
-    placed.first_where(place => place.0 == piece.wood.name).map(((_, x, y)) => Offset { x, y })
-  })
-
-  tab = open_blank_tab()
-  tab.store(:local, key_of(pattern), json.encode(layout))
-  tab.visit(address_of(pattern))
-  wait(1s)
-  tab
+  open_heap_with(pattern.gate(), placed)
 }
 
 // Where each piece in the gate is drawn. The rest have to be on the heap.
@@ -227,4 +220,55 @@ test "it leaves the maker's gate and another link's try alone, even if the frien
   tab.back()
   wait(1s)
   expect lying(tab) == ["cherry 0 0"]
+}
+
+fn place_of(tab: BrowserTab, wood: Str) -> (Int, Int) {
+  [x, y] = drawn_at(tab, wood).words().list().filter_map(word => word.to_int())
+    else panic("it's a whole number of cells from home")
+  (x, y)
+}
+
+// Presses the button, and watches each piece that comes in or goes out. Gives those that weren't in
+// the clear as they did.
+fn hooked_while_putting(tab: BrowserTab) -> List<Text> {
+  woods = ["birch", "ash", "cherry"]
+  var hooked = List<Text>(), last = List<(Int, Int)?>(), last_places = List<(Int, Int)>()
+  for frame in 0..100 {
+    places = woods.map(wood => place_of(tab, wood))
+    now: List<(Int, Int)?> = List.filled_by(3, turn => {
+      if tab.count(css("#plank-{woods[turn]}.is-out")) == 0 { some(places[turn]) } else { none }
+    })
+
+    if frame == 0 { tab.click("Put it there") }
+    for turn, was in last {
+      if (was is none) == (now[turn] is none) { continue }
+      (others, place) = if was is none { (last, last_places[turn]) } else { (now, places[turn]) }
+      if not is_in_the_clear(notation.write(drawn("bac", nest)), others, turn, place) {
+        hooked.push(woods[turn])
+      }
+    }
+
+    (last, last_places) = (now, places)
+    wait(30ms)
+  }
+
+  hooked
+}
+
+test "a piece slides in, where it would be quicker to drop it into a pocket" {
+  set_time_limit(2m)
+  tab = open_heap_with(drawn("bac", nest), [])
+  for _ in 0..3 {
+    _ = ask(tab)
+    expect hooked_while_putting(tab) == []
+  }
+
+  expect verdict(tab)[0] == "The gate is whole"
+}
+
+test "no piece is lifted out of a hook to make way" {
+  set_time_limit(2m)
+  tab = open_heap_with(drawn("bac", nest), [("birch", 0, 3), ("ash", 0, 3), ("cherry", 0, 3)])
+  expect ask(tab).starts_with("Cherry belongs in the outline.")
+  expect hooked_while_putting(tab) == []
 }

@@ -2,9 +2,10 @@
 import json
 import test_tabs { BrowserTab, css, open_blank_tab, wait }
 import ./drawn { code_of }
-import ./gate { Wood }
+import ./gate { Gate, Wood }
 import ./grid { Direction }
-import ./physics { Offset }
+import ./link
+import ./physics { Layout, Offset }
 import ./sketch { Sketch }
 
 pub fn open_workshop(order: Str, picture: Str) -> BrowserTab { open_saved(code_of(order, picture)) }
@@ -50,6 +51,19 @@ fn open_saved(code: Str) -> BrowserTab { load(open_blank_tab(), code) }
 fn load(tab: BrowserTab, code: Str) -> BrowserTab {
   tab.store(:local, "gate", json.encode<Text>(code))
   tab.visit("/")
+  wait(1s)
+  tab
+}
+
+// A friend's try. Each piece that's in is given by its wood, and by how far it is from home.
+pub fn open_heap_with(gate: Gate, placed: [(Str, Int, Int)]) -> BrowserTab {
+  layout: Layout = gate.pieces.map(piece => {
+    placed.first_where(place => place.0 == piece.wood.name).map(((_, x, y)) => Offset { x, y })
+  })
+
+  tab = open_blank_tab()
+  tab.store(:local, "try/{link.token_for(gate)}", json.encode(layout))
+  tab.visit("/?heap={link.token_for(gate)}")
   wait(1s)
   tab
 }
