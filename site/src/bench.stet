@@ -3,7 +3,7 @@ import ./gate { Gate, Piece }
 import ./grid { Cell, Direction, max_side, ways_toward }
 import ./physics {
   Layout, Offset, are_held, is_carved, is_held, is_in_frame_wood, is_occupied, is_possible, is_step,
-  share_a_cell,
+  share_a_cell, slides_free,
 }
 import ./sliding { Push, assembled, hits_frame, home, is_clear, is_push, overlap, pushed, shifted }
 

@@ -2,7 +2,7 @@
 part of bench
 
 // Whether one push takes `before` to `after`. If it's on a piece from the heap, that was lined up
-// clear of the frame, so nothing is dropped into place from above.
+// where it could slide to from far away, so nothing is dropped into place from above.
 pub spec fn is_pushed(before: Bench, push: Push, after: Bench) -> Bool {
   after.gate == before.gate
     and is_ready(before, push.piece)
@@ -19,13 +19,13 @@ pub spec fn is_pushed(before: Bench, push: Push, after: Bench) -> Bool {
 spec fn is_ready(bench: Bench, piece: Int) -> Bool {
   0 <= piece < bench.layout.size
     and is_possible(bench.gate, with_piece_down(bench, piece))
-    and (bench.layout[piece] is not none
-      or not is_held(
-        bench.gate.frame,
-        bench.gate.pieces[piece].shape,
-        bench.places[piece].x,
-        bench.places[piece].y,
-      ))
+    and (bench.layout[piece] is not none or is_free_at(bench, piece, bench.places[piece]))
+}
+
+// Whether a piece that's out could slide between this place and far away, past those that are in.
+pub spec fn is_free_at(bench: Bench, piece: Int, at: Offset) -> Bool {
+  0 <= piece < bench.layout.size
+    and slides_free(bench.gate, bench.layout, bench.gate.pieces[piece].shape, at.x, at.y)
 }
 
 spec fn with_piece_down(bench: Bench, piece: Int) -> [Offset?] {
@@ -48,6 +48,18 @@ pub spec fn follows(before: Bench, after: Bench) -> Bool {
 pub spec fn is_path(start: Bench, steps: [Bench]) -> Bool {
   every i in 0..steps.size {
     follows(if i == 0 { start } else { steps[i - 1] }, steps[i])
+  }
+}
+
+// Whether each piece that goes out on this path slides free from where it comes clear.
+pub spec fn lifts_none(start: Bench, steps: [Bench]) -> Bool {
+  every i, step in steps {
+    every piece, place in step.layout {
+      if place is none
+          and (if i == 0 { start } else { steps[i - 1] }).layout.get(piece) is some(some(_)) {
+        is_free_at(step, piece, step.places[piece])
+      }
+    }
   }
 }
 

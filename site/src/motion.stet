@@ -1,6 +1,6 @@
 // A bench, and a drawing of it that follows a push at a time. However quickly a piece is dragged,
 // it's never seen to cut a corner.
-import ./bench { Bench, follows, is_path }
+import ./bench { Bench, follows, is_path, lifts_none }
 import ./homing { Leg }
 import ./physics { Offset }
 import ./sliding { Push, home }
@@ -59,6 +59,9 @@ pub fn Motion.bring_home(edit self, piece: Int, route: [Leg]) {
   claim @shown == old @shown and @bench.gate == old @bench.gate
   claim @bench.layout[piece] == home
   claim every other, place in old @bench.layout { other == piece or @bench.layout[other] == place }
+  spec waiting = (old @backlog).size
+  claim waiting <= @backlog.size and @backlog[..waiting] == old @backlog
+  claim lifts_none(old @bench, @backlog[waiting..])
 
   var goal = copy @bench.layout
   goal[piece] = home
