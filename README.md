@@ -34,17 +34,18 @@ A friend's try is saved in their browser too, one for each link, whenever a piec
 - Pieces slide up, down, left or right, and never turn. A piece shoves whatever is in its way, so several can move together.
 - A piece is out, and is lifted away, once none of it is within the frame's outer edge.
 - A piece **slides free** if, from where it comes clear, it could be slid right away by itself. It may change direction, but moves by whole cells, stays outside the frame's outer edge, and passes through no piece. The others stand where that push left them.
-- The order is only forced if some solution has every piece slide free. The shortest of those is shown, with each piece going as far as where it comes clear, so sliding free adds no slides or positions to its counts. A gate that fails only this "won't slide apart", and the page names the first piece that never can. Shortcuts, stuck gates and sliding by hand take no notice of hooks.
+- The order is only forced if some solution has every piece slide free. The shortest of those is shown, with each piece going as far as where it comes clear, so sliding free adds no slides or positions to its counts. A gate that fails only this "won't slide apart", and the page names the first piece that never can. Shortcuts, stuck gates and sliding a piece out by hand take no notice of hooks.
 - A shortcut is any piece coming out while one before it in the order is still in. Two that come out on the same step count as one too.
 - The search stops at 20,000 positions, or 300,000 if you ask it to go deeper. It then says that it can't tell. The deeper limit is only for the gate that you asked about. A friend's page searches their gate again to that limit, and gives hints only if it's forced.
 - A piece from the heap is held in line with an opening, either over the gate or no more than two cells clear of the frame. It slides toward where it's held. Its first step may shove other pieces, and after that it stops at any that it meets. One that's dropped over the heap is put back, however close that is.
+- On either screen, a piece only comes in where it could slide to from far away, which is "slides free" in reverse. A way in that fails this counts as none, so a piece that's held over a closed pocket takes another way that it's in line with, or stays out.
 - A rebuilt gate is whole when its pieces cover just the cells that the maker's did, in any arrangement.
 
 ## Putting a hinted piece in
 
 - A hint that says a piece "goes in next" or "belongs in the outline" comes with "Put it there". No other hint does. It can be used any number of times.
 - It brings that piece home, from the heap or from wherever it is in the gate, and every other piece ends where it was. It goes by how the pieces lie at the press. A piece that's in the air goes back on the heap.
-- The piece slides there by moves that a friend could make, and never drops in from above. Others may step aside, or even slide out, and then come back. Only the end is saved, as one move.
+- The piece slides there by moves that a friend could make, and never drops in from above. Others may step aside, or even slide out, and then come back, but none is lifted out of a hook. Only the end is saved, as one move.
 - The hint and its button then go, even if the piece was already home. The focus goes to "Hint", unless the gate is whole.
 - If other pieces lie in the outline, nothing moves, the hint stays, and the page names the first by the alphabet.
 - **It's also refused if no slides could make that position,** as when the piece at home would lock in one that's astray. Nothing moves, the hint stays, and the page says to move the others first. That never happens while the others in the gate are home.
@@ -99,10 +100,10 @@ This is how many of 40 rough gates it finished, with no pins, and the median cha
 | A shortcut comes with moves that can be replayed | **Checked on every search,** which makes the moves again from the assembled gate before it reports them. It's proved that nothing is reported without that, and that the last move frees a piece out of turn (search.stet). |
 | The order is only called forced if the search finished | **Proved.** A gate that's called forced has just the number of positions that the search reports, which is within the limit, and no run of slides, by single pieces or by any groups, frees a piece out of turn. Its solution is replayed, as a shortcut is, and empties the frame. The search only gives up on a gate that really has more positions than the limit (search.stet, search_proof.stet). |
 | A forced gate comes apart by sliding alone | **Checked on every search,** which tries each piece of the solution from where it comes clear. It's proved that no gate is called forced without that, and that the check passes just the pieces that slide free. If a gate "won't slide apart", it's proved that it has no shortcut, that it could be emptied by lifting, and that its replay slides free as many pieces as any slides could (freeing.stet, search.stet). |
-| A sound gate can be rebuilt from the heap | **Proved** of every gate that's called forced. Undoing its solution, by letting pieces in and pushing them, brings every piece home, and that counts as whole (friend.stet). That a pointer or the keys can make those moves is only tested. |
-| Pieces only come in through the openings | **Proved.** A piece is lined up clear of the frame, and pushed in a cell at a time. One that's held in line with a way in, over the gate or just short of it, is never refused, and one that's held far off stays out (bench.stet). **Nothing checks that it could slide to where it's lined up.** So a friend, or "Put it there", can drop it from above into a hook that sticks out of the frame. How far it slides, which of two ways in it takes, and that it's put back if it's dropped over the heap, are only tested. |
+| A sound gate can be rebuilt from the heap | **Proved** of every gate that's called forced. Undoing its solution, by letting pieces in and pushing them, brings every piece home, and that counts as whole (friend.stet). That a pointer or the keys can make those moves is only tested, and so is that hints and "Put it there" alone can rebuild it. |
+| Pieces only come in through the openings, and where they could have slid to | **Proved,** whoever moves them. A piece is lined up clear of the frame, at a place that it could slide to from far away, and pushed in a cell at a time. One that's held in line with such a way in, over the gate or just short of it, is never refused, and one that's held far off stays out (bench.stet). A saved try is taken as it lies, and isn't asked how its pieces came in. How far it slides, which of two ways in it takes, and that it's put back if it's dropped over the heap, are only tested. |
 | A piece in someone's hands never skips a cell | **Proved** of the positions that are handed to the drawing, which are one push apart however fast the drag. A drag only pushes its piece toward the pointer, and stops only when no such push can be made (bench.stet, motion.stet). Drawing them is only tested. |
-| "Put it there" leaves every other piece where it was | **Checked on every press,** which makes the same moves as a friend's hands, so the rules above hold of them too. It's proved that the check only passes with the piece home and every other where it was (motion.stet). It's also proved that a piece in the outline is always found, and that it's the first of those by the alphabet (homing.stet). Finding the slides, and refusing only when there are none, are only tested, at every position of one small gate. |
+| "Put it there" leaves every other piece where it was, and lifts none out of a hook | **Checked on every press,** which makes the same moves as a friend's hands, so the rules above hold of them too. It's proved that the check only passes with the piece home, every other where it was, and each that went out having slid free (motion.stet). It's also proved that a piece in the outline is always found, and that it's the first of those by the alphabet (homing.stet). Finding the slides, and refusing only when there are none, are only tested, at every position of one small gate. |
 | A gate is whole when its pieces cover just the maker's cells | **Proved,** both ways (bench.stet, bench_proof.stet). |
 | A friend comes back to the position that they left | **Proved** that any position that hands can make is taken up again just as it was, and that a saved one is refused if it has a piece in another, in the frame's wood or clear of the frame (bench.stet). Saving it at each move, under the right link, and reading it back are only tested. |
 | A cut changes only what it's asked to | **Proved** of carving, opening the frame, resizing, reordering and removing. The other pieces keep their order, and a cut is only refused if it would really split the piece that it names (carving.stet). A pinning stroke cuts nothing, and a cutting stroke moves no pin (stroke.stet). Resizing moves and drops pins as "Pins" says (sketch.stet). That a stroke makes its cut with the right wood, and that reordering or removing a piece keeps the pins, are only tested. |

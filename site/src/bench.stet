@@ -1,4 +1,5 @@
 // A gate in someone's hands. Whatever they do to it, nothing ever passes through anything.
+import ./freeing { can_slide_free }
 import ./gate { Gate, Piece }
 import ./grid { Cell, Direction, max_side, ways_toward }
 import ./physics {
@@ -116,12 +117,13 @@ pub fn Bench.pull(self, piece: Int, target: Offset) -> List<Bench> {
   steps
 }
 
-// Sets a piece from the heap down outside the frame, and pushes it one cell in. That's the only way
-// in, so nothing can be dropped into place from above.
+// Sets a piece from the heap down outside the frame, where it could have slid to, and pushes it one
+// cell in. That's the only way in, so nothing can be dropped into place from above.
 fn Bench.enter(self, push: Push, start: Offset) -> Bench? {
   require 0 <= push.piece < @layout.size and @layout[push.piece] is none
   claim if result is some(next) {
     not is_held(@gate.frame, @gate.pieces[push.piece].shape, start.x, start.y)
+      and is_free_at(self, push.piece, start)
       and any ready: Layout {
         is_possible(@gate, ready)
           and is_step(@gate, ready, next.layout)
@@ -159,11 +161,7 @@ fn Bench.set_down(self, piece: Int, start: Offset) -> Layout? {
   require 0 <= piece < @layout.size
 
   shape = @gate.pieces[piece].shape
-  if not is_clear(@gate.frame, shape, start) { return none }
-  for other, place in @layout {
-    if place is some(at) and overlap(shape, start, @gate.pieces[other].shape, at) { return none }
-  }
-
+  if not can_slide_free(@gate, @layout, shape, start) { return none }
   prove every other, place in @layout {
     if place is some(at) {
       not share_a_cell(@gate.pieces[other].shape, shape, at.x - start.x, at.y - start.y)
@@ -288,6 +286,21 @@ fn Bench.count_moved_since(self, before: Bench) -> Int {
   List
     .filled_by(@layout.size, piece => @layout[piece] != before.layout[piece])
     .count(moved => moved)
+}
+
+// Whether a piece has gone out since `before`, and was still hooked where it came clear.
+pub fn Bench.has_lifted_since(self, before: Bench) -> Bool {
+  claim result == is_lift(before, self)
+
+  for piece, place in @layout {
+    if place is none
+        and before.layout.get(piece) is some(some(_))
+        and not can_slide_free(@gate, @layout, @gate.pieces[piece].shape, @places[piece]) {
+      return true
+    }
+  }
+
+  false
 }
 
 // The gate is whole when every piece is in, and lies only where the maker put wood. Any way of

@@ -1,7 +1,9 @@
 import ./carving
-import ./drawn { corridor, drawn, knot }
+import ./drawn { corridor, drawn, knot, nest }
+import ./model { is_in_the_clear }
+import ./notation
 import ./patterns { Pattern }
-import ./search { examine }
+import ./search { examine, layouts_of }
 
 fn at(x: Int, y: Int) -> Offset { Offset { x, y } }
 
@@ -105,4 +107,28 @@ test "a sound gate can be rebuilt by hand" {
 
 test "a layout of any numbers is refused, or is put back just as it is" (layout: Layout) {
   if Bench.of(drawn("ab", corridor), layout) is some(bench) { expect bench.layout == layout }
+}
+
+// Each piece in turn is taken away from each position, and held at every place round the gate.
+test "a piece is only lined up where the plain model can slide it to" {
+  set_time_limit(2m)
+  gate = drawn("bac", nest)
+  var starts = Set<(Layout, Int, Offset)>()
+  for layout in layouts_of(gate) else panic("it's sound") {
+    for piece in 0..3 {
+      var rest = copy layout
+      rest[piece] = none
+      bench = Bench.of(gate, rest) else panic("the rest still fit")
+      for spot in 0..169 {
+        found = bench.entrance(piece, at(spot % 13 - 6, spot / 13 - 6)) else continue
+        _ = starts.add((rest, piece, found.steps[0].places[piece]))
+      }
+    }
+  }
+
+  expect starts.size > 100
+  for (rest, piece, start) in starts {
+    others = rest.map(place => place.map(there => (there.x, there.y)))
+    expect is_in_the_clear(notation.write(gate), others, piece, (start.x, start.y))
+  }
 }

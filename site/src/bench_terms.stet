@@ -51,15 +51,18 @@ pub spec fn is_path(start: Bench, steps: [Bench]) -> Bool {
   }
 }
 
-// Whether each piece that goes out on this path slides free from where it comes clear.
+// Whether a piece has gone out that couldn't slide free from where it came clear.
+spec fn is_lift(before: Bench, after: Bench) -> Bool {
+  any piece, place in after.layout {
+    place is none
+      and before.layout.get(piece) is some(some(_))
+      and not is_free_at(after, piece, after.places[piece])
+  }
+}
+
 pub spec fn lifts_none(start: Bench, steps: [Bench]) -> Bool {
-  every i, step in steps {
-    every piece, place in step.layout {
-      if place is none
-          and (if i == 0 { start } else { steps[i - 1] }).layout.get(piece) is some(some(_)) {
-        is_free_at(step, piece, step.places[piece])
-      }
-    }
+  every i in 0..steps.size {
+    not is_lift(if i == 0 { start } else { steps[i - 1] }, steps[i])
   }
 }
 
@@ -67,12 +70,13 @@ spec fn is_toward(from: Offset, way: Direction, target: Offset) -> Bool {
   way.dx * (target.x - from.x) + way.dy * (target.y - from.y) > 0
 }
 
-// Whether a piece from the heap can be set down at `start`, clear of the frame, and pushed one cell
+// Whether a piece from the heap can slide to `start`, clear of the frame, and be pushed one cell
 // into it, to give the layout `after`.
 pub spec fn can_enter(bench: Bench, push: Push, start: Offset, after: [Offset?]) -> Bool {
   0 <= push.piece < bench.layout.size
     and bench.layout[push.piece] is none
     and not is_held(bench.gate.frame, bench.gate.pieces[push.piece].shape, start.x, start.y)
+    and is_free_at(bench, push.piece, start)
     and is_possible(bench.gate, bench.layout.with_item_at(push.piece, some(start)))
     and is_push(bench.gate, bench.layout.with_item_at(push.piece, some(start)), push, after)
     and after[push.piece] is not none

@@ -5,15 +5,16 @@ import ./grid { Direction }
 import ./physics { Layout, Offset }
 import ./sliding { Push, assembled }
 
-// Every push, and every first step in, on a gate of 4 by 4.
+// Every push, and every first step in.
 fn moves_from(bench: Bench) -> List<Bench> {
   var moves = List<Bench>()
+  (width, height) = (Int(bench.gate.frame.width), Int(bench.gate.frame.height))
   for piece, place in bench.layout {
     moves.extend(Direction.all.filter_map(way => bench.after(Push { piece, way })))
     if place is not none { continue }
-    for spot in 0..81 {
-      if bench.entrance(piece, Offset { x: spot % 9 - 4, y: spot / 9 - 4 }) is some(found) {
-        moves.push(found.steps[1])
+    for y in -height..=height {
+      for x in -width..=width {
+        if bench.entrance(piece, Offset { x, y }) is some(found) { moves.push(found.steps[1]) }
       }
     }
   }

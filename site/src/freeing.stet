@@ -25,7 +25,7 @@ pub fn leaves_hooked(gate: Gate, before: [Offset?], way: Direction, after: [Offs
 
 // Tries each place that the piece can get to, until one is past everything. The newest is tried
 // first, so a piece that's in the open heads straight off.
-fn can_slide_free(gate: Gate, layout: [Offset?], shape: Shape, start: Offset) -> Bool {
+pub fn can_slide_free(gate: Gate, layout: [Offset?], shape: Shape, start: Offset) -> Bool {
   require layout.size == gate.pieces.size
   claim result == slides_free(gate, layout, shape, start.x, start.y)
 

@@ -1,12 +1,14 @@
 // Finds slides that bring one piece home, and end with every other piece where it was.
 import ./bench { Bench }
+import ./freeing { leaves_hooked }
 import ./gate { Gate, Wood }
 import ./grid { Direction }
 import ./physics { Layout, share_a_cell }
 import ./sliding { Push, count_out, home, overlap, pushed }
 
-// Some pieces slide one cell this way, to give this layout. One of them may come from the heap.
-pub data Leg { way: Direction, layout: Layout }
+// `piece` and perhaps others slide one cell this way, to give this layout. One of them may come
+// from the heap.
+pub data Leg { piece: Int, way: Direction, layout: Layout }
 
 // Of the other pieces that lie where this one belongs, the first by the alphabet.
 pub fn wood_in_outline(bench: Bench, piece: Int) -> Wood? {
@@ -47,7 +49,8 @@ spec fn is_in_outline(bench: Bench, piece: Int, other: Int) -> Bool {
     and share_a_cell(bench.gate.pieces[other].shape, bench.gate.pieces[piece].shape, at.x, at.y)
 }
 
-// For a bench that was built up from the heap. Returns none if no hands could do it.
+// For a bench that was built up from the heap. Returns none if no hands could do it without
+// lifting a piece out of a hook.
 //
 // Slides can be undone, so this takes apart both the bench and its goal, until the two meet. The
 // route is the way there from the bench, and then the goal's way there, backward.
@@ -60,6 +63,9 @@ pub fn route_home(bench: Bench, piece: Int) -> List<Leg>? {
   loop {
     // A goal that can't be taken apart can't be put together either.
     if there.is_over() and not there.found.has(empty) { return none }
+
+    // A saved try may have a piece that's hooked in, and then the two may never meet.
+    if there.is_over() and here.is_over() { return none }
     is_here_due = there.is_over() or (not here.is_over() and here.next < there.next)
     layout = if is_here_due { here.advance(bench.gate) } else { there.advance(bench.gate) }
     if here.found.has(layout) and there.found.has(layout) {
@@ -91,8 +97,11 @@ fn Spread.advance(edit self, gate: Gate) -> Layout {
       after = pushed(gate, layout, Push { piece, way }) else continue
 
       // Pieces come in one at a time, so a push that frees two may have no way back.
-      if count_out(after) <= count_out(layout) + 1 and not @found.has(after) {
-        @found[after] = Leg { way: way.opposite(), layout }
+      if count_out(after) > count_out(layout) + 1 or @found.has(after) { continue }
+
+      // A piece can neither leave by a hook, nor come back by one.
+      if not leaves_hooked(gate, layout, way, after) {
+        @found[after] = Leg { piece, way: way.opposite(), layout }
       }
     }
   }
@@ -115,7 +124,7 @@ fn Spread.legs_back(self, from: Layout) -> List<Leg> {
 fn Spread.legs_out(self, to: Layout) -> List<Leg> {
   var legs = List<Leg>(), now = copy to
   for back in @legs_back(to) {
-    legs.push(Leg { way: back.way.opposite(), layout: now })
+    legs.push(Leg { ..back, way: back.way.opposite(), layout: now })
     now = back.layout
   }
 

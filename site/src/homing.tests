@@ -1,5 +1,5 @@
 import ./by_hand { every_try }
-import ./drawn { drawn, knot }
+import ./drawn { drawn, knot, nest }
 import ./patterns { Pattern }
 import ./physics { Offset }
 
@@ -44,4 +44,10 @@ test "wherever a friend has got to, there's a route just when their own hands co
   }
 
   expect locked > 0
+}
+
+// Slides can't make this position, or take it apart, but a saved try can have it.
+test "there's no route from a position that's locked" {
+  bench = Bench.of(drawn("bac", nest), [at(4, 3), at(0, 3), at(1, -3)]) else panic("the pieces fit")
+  expect route_home(bench, 2) is none
 }

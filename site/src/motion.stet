@@ -53,7 +53,8 @@ pub fn Motion.slide_in(edit self, piece: Int, held: Offset) -> Bool {
   @take_steps(found.steps)
 }
 
-// Makes the route's slides as a person would. It panics if they end anywhere else than they should.
+// Makes the route's slides as a person would. It panics if they end anywhere else than they should,
+// or lift a piece out of a hook.
 pub fn Motion.bring_home(edit self, piece: Int, route: [Leg]) {
   require 0 <= piece < @bench.layout.size
   claim @shown == old @shown and @bench.gate == old @bench.gate
@@ -63,20 +64,31 @@ pub fn Motion.bring_home(edit self, piece: Int, route: [Leg]) {
   claim waiting <= @backlog.size and @backlog[..waiting] == old @backlog
   claim lifts_none(old @bench, @backlog[waiting..])
 
-  var goal = copy @bench.layout
+  var goal = copy @bench.layout, trial = Motion(@bench)
   goal[piece] = home
-  for leg in route {
-    // A piece from the heap goes first, since it may be hooked round one that moves with it.
-    for turn, place in leg.layout {
-      if @bench.layout[turn] is none and place is some(at) { _ = @slide_in(turn, at) }
-    }
-
-    for turn, place in leg.layout {
-      if @bench.layout[turn] != place { _ = @push(Push { piece: turn, way: leg.way }) }
+  for leg in route { trial.follow(leg) }
+  if trial.bench.layout != goal { panic("the route doesn't bring just that piece home") }
+  for i, step in trial.backlog {
+    if step.has_lifted_since(if i == 0 { @bench } else { trial.backlog[i - 1] }) {
+      panic("the route lifts a piece out of a hook")
     }
   }
 
-  if @bench.layout != goal { panic("the route doesn't bring just that piece home") }
+  _ = @take_steps(trial.backlog)
+}
+
+fn Motion.follow(edit self, leg: Leg) {
+  claim @shown == old @shown and @bench.gate == old @bench.gate
+
+  // A piece from the heap goes first, since it may be hooked round one that moves with it.
+  for turn, place in leg.layout {
+    if @bench.layout[turn] is none and place is some(at) { _ = @slide_in(turn, at) }
+  }
+
+  // The leg's own piece is next. One that it shoves out might be hooked if it went by itself.
+  for turn in [leg.piece] + List.filled_by(leg.layout.size, turn => turn) {
+    if @bench.layout[turn] != leg.layout[turn] { _ = @push(Push { piece: turn, way: leg.way }) }
+  }
 }
 
 fn Motion.take_steps(edit self, steps: [Bench]) -> Bool {

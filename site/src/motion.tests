@@ -1,8 +1,11 @@
+import ./advice { advise }
 import ./by_hand { every_try }
-import ./drawn { drawn, knot }
+import ./carving
+import ./drawn { drawn, knot, nest, pocket }
+import ./gate { Gate }
 import ./homing { route_home }
 import ./patterns { Pattern }
-import ./search { layouts_of }
+import ./search { examine, layouts_of }
 import ./sliding { assembled }
 
 // Each position that's drawn on the way, if there's a route.
@@ -44,4 +47,57 @@ test "a piece that's in the way slides out, and comes back to where it was" {
   steps = steps_home(bench, 1) else panic("Birch goes in")
   expect steps.any(step => step.layout[2] is none)
   expect steps.last()?.layout == [none, some(home), some(waiting)]
+}
+
+// Birch is hooked if it slides out by itself here, and free if it's shoved out.
+const snare = """
+  ##..#..#
+  .cc.cc..
+  .cccc..#
+  .aaac..#
+  .a.ccc.#
+  #abaccc#
+  .aaacc.#
+  #......#
+  """
+
+test "a piece that only slides free if it's shoved out is shoved out" {
+  down = Offset { x: 0, y: 2 }
+  bench = Bench.of(drawn("bac", snare), [down, down, none]) else panic("the pieces fit")
+  steps = steps_home(bench, 2) else panic("Cherry goes in")
+  expect steps.any(step => step.layout[0] is none)
+}
+
+// The gate, and all that differ from it in one cell.
+fn gates_near(gate: Gate) -> List<Gate> {
+  var near = List<Gate>()
+  for cell in gate.frame.cells() {
+    near.push(carving.cut_frame(gate, [cell], gate.frame.is_solid(cell.x, cell.y)))
+    for turn in 0..=gate.pieces.size {
+      near.push(carving.carve(gate, [cell], gate.pieces.get(turn)?.wood) catch _ { continue })
+    }
+  }
+
+  near.filter(other => other != gate) + [gate]
+}
+
+test "a forced gate with hooks in it can be rebuilt by hints and Put it there alone" {
+  set_time_limit(2m)
+  (order, picture) = each(("bac", nest), ("bac", snare), ("ae", pocket))
+  forced =
+    gates_near(drawn(order, picture)).filter(gate => examine(gate, 2000).verdict is :forced(_))
+  expect forced.size > 10
+  for gate in forced {
+    var motion = Motion(Bench.heaped(gate))
+    for _ in gate.pieces {
+      advice = advise(motion.bench) else panic("a piece is still out")
+      expect advice.can_put
+      motion.bring_home(
+        advice.piece,
+        route_home(motion.bench, advice.piece) else panic("it's refused"),
+      )
+    }
+
+    expect motion.bench.is_whole()
+  }
 }

@@ -271,4 +271,5 @@ test "no piece is lifted out of a hook to make way" {
   tab = open_heap_with(drawn("bac", nest), [("birch", 0, 3), ("ash", 0, 3), ("cherry", 0, 3)])
   expect ask(tab).starts_with("Cherry belongs in the outline.")
   expect hooked_while_putting(tab) == []
+  expect lying(tab) == ["ash 0 3", "birch 0 3", "cherry 0 0"]
 }
