@@ -273,3 +273,23 @@ test "no piece is lifted out of a hook to make way" {
   expect hooked_while_putting(tab) == []
   expect lying(tab) == ["ash 0 3", "birch 0 3", "cherry 0 0"]
 }
+
+const dead_end = "The pieces can't all get home from here."
+
+test "after a piece is put home at a dead end, the hint names the one that's astray" {
+  tab = open_try(:wicket, [("cherry", -4, 0)])
+  _ = ask(tab)
+  put(tab)
+  expect lying(tab) == ["birch 0 0", "cherry -4 0"]
+  expect ask(tab)
+    == "{dead_end} Slide Birch out again, with any piece that's in its way, and then bring Cherry home."
+  expect not tab.is_visible("Put it there")
+    and tab.attribute(css(".hinted"), "data-wood") == "birch"
+}
+
+test "that hint only goes on if a piece that goes in earlier isn't home" {
+  (y, ending) = each((0, "."), (-1, ", and then bring Birch and Cherry home."))
+  tab = open_try(:wicket, [("walnut", 4, 0), ("birch", 0, y), ("cherry", 0, y)])
+  expect ask(tab) == "{dead_end} Slide Walnut out again, with any piece that's in its way{ending}"
+  expect not tab.is_visible("Put it there")
+}
