@@ -1,5 +1,7 @@
 import ./by_hand { every_try }
 import ./drawn { corridor, drawn, knot }
+import ./gate { Wood }
+import ./patterns { Pattern }
 import ./sliding { Push }
 
 // Hints are never given for a gate with a shortcut, so this one has no way out.
@@ -37,4 +39,35 @@ test "wherever a friend has got to, they're told to take a piece out just when t
     expect advice.text.contains("Slide it out") == not can_finish
     expect advice.can_put == can_finish
   }
+}
+
+// In the order that the text has them.
+fn woods_named(text: Str) -> List<Text> {
+  text.replace(",", "").words().list().filter_map(word => {
+    Wood.all.first_where(wood => wood.label == word).map(wood => Text(wood.label))
+  })
+}
+
+// The knot's order is against the alphabet, and Wicket's last two are with it.
+test "at any dead end, the hint blames no piece, and names each that has to go home first" {
+  set_time_limit(2m)
+  gate = each(drawn("cba", knot), Pattern.wicket.gate())
+  var counts = Set<Int>()
+  for (bench, can_finish) in every_try(gate) {
+    advice = advise(bench) else continue
+    if can_finish or advice.text.contains("went in too soon") { continue }
+    (opening, some(rest)) = advice.text.cut('.') else panic("it has a sentence")
+    expect woods_named(opening) == []
+
+    var astray = List<Text>()
+    for turn, piece in gate.pieces {
+      if turn > advice.piece and bench.layout[turn] != home { astray.push(piece.wood.label) }
+    }
+
+    expect woods_named(rest) == [Text(gate.pieces[advice.piece].wood.label)] + astray.sorted()
+    expect rest.ends_with(" home.") == (astray.size > 0)
+    _ = counts.add(astray.size)
+  }
+
+  expect counts.size == 3
 }
