@@ -41,6 +41,11 @@ A friend's try is saved in their browser too, one for each link, whenever a piec
 - On either screen, a piece only comes in where it could slide to from far away, which is "slides free" in reverse. A way in that fails this counts as none, so a piece that's held over a closed pocket takes another way that it's in line with, or stays out.
 - A rebuilt gate is whole when its pieces cover just the cells that the maker's did, in any arrangement.
 
+## Hints
+
+- Hints go by the maker's own arrangement, even where two pieces have one shape.
+- At a dead end that isn't just a piece going in too soon, the hint says that the pieces can't all get home, and names one to slide out again, which may be home itself. If pieces that go in before that one aren't home, it lists them all by the alphabet, to be brought home next.
+
 ## Putting a hinted piece in
 
 - A hint that says a piece "goes in next" or "belongs in the outline" comes with "Put it there". No other hint does. It can be used any number of times.
@@ -114,7 +119,7 @@ This is how many of 40 rough gates it finished, with no pins, and the median cha
 
 It's also proved that a gate that's called stuck can't be emptied, and that its replay takes out as many pieces as any slides could.
 
-**No hint is proved right.** Hints work from a list of the positions that the maker's gate can be slid to, and only that list is proved. It leaves out other ways to make the gate whole, such as swapping two pieces of one shape. Choosing the hint is only tested, at every position of one small gate. REVIEWS.md has two hints that are wrong.
+**No hint is proved right.** Hints work from a list of the positions that the maker's gate can be slid to, and only that list is proved. It leaves out other ways to make the gate whole, such as swapping two pieces of one shape. So with two such pieces, a hint may say to take out one that could have stayed. Choosing the hint, and the pieces that it names, is only tested, at every position of one small gate.
 
 **Only tested:**
 - That a search or a cut ends, and doesn't panic.

@@ -2,6 +2,7 @@
 import ./bench { Bench }
 import ./search { layouts_of }
 import ./sliding { count_out, home }
+import ./wording
 
 // The stage outlines the home of `piece`. The page may offer to put it there.
 pub data Advice { piece: Int, text: Text, can_put: Bool = false }
@@ -20,10 +21,7 @@ pub fn advise(bench: Bench) -> Advice? {
   }
 
   if stranded_piece(bench) is some(stranded) {
-    return Advice {
-      piece: stranded,
-      text: "{names[stranded]} can't get home from there. Slide it out again, with any piece that's in its way.",
-    }
+    return Advice { piece: stranded, text: way_out_of_dead_end(bench, stranded) }
   }
 
   if due is some(next) {
@@ -40,6 +38,22 @@ pub fn advise(bench: Bench) -> Advice? {
     text: "{names[astray]} belongs in the outline. Others may have to step aside.",
     can_put: true,
   }
+}
+
+// The piece that has to come out may be home itself, and be locking out one that went in before it.
+fn way_out_of_dead_end(bench: Bench, stranded: Int) -> Text {
+  pieces = bench.gate.pieces
+  astray = List
+    .filled_by(pieces.size, turn => turn)
+    .filter(turn => turn > stranded and bench.layout[turn] != home)
+    .sorted_by(turn => pieces[turn].wood.label)
+  ending = if astray.is_empty() {
+    ""
+  } else {
+    ", and then bring {wording.names(bench.gate, astray)} home"
+  }
+
+  "The pieces can't all get home from here. Slide {pieces[stranded].wood.label} out again, with any piece that's in its way{ending}."
 }
 
 // Slides can be undone, so a gate can be finished from just the layouts that it can be taken apart

@@ -2,6 +2,7 @@ import ./by_hand { every_try }
 import ./drawn { corridor, drawn, knot }
 import ./gate { Wood }
 import ./patterns { Pattern }
+import ./physics { Offset }
 import ./sliding { Push }
 
 // Hints are never given for a gate with a shortcut, so this one has no way out.
@@ -36,7 +37,7 @@ test "wherever a friend has got to, they're told to take a piece out just when t
       continue
     }
 
-    expect advice.text.contains("Slide it out") == not can_finish
+    expect advice.text.contains(" out again, ") == not can_finish
     expect advice.can_put == can_finish
   }
 }
@@ -70,4 +71,12 @@ test "at any dead end, the hint blames no piece, and names each that has to go h
   }
 
   expect counts.size == 3
+}
+
+// Kissing Gate's order is Birch, Walnut, Cherry, Plum, Oak.
+test "three pieces that have to go home are listed by the alphabet" {
+  placed = [(0, 5), (0, 2), (3, 0), (0, -2)].map(((x, y)) => some(Offset { x, y }))
+  bench = Bench.of(Pattern.kissing_gate.gate(), [none] + placed) else panic("the pieces fit")
+  expect advise(bench)?.text
+    == "The pieces can't all get home from here. Slide Walnut out again, with any piece that's in its way, and then bring Cherry, Oak and Plum home."
 }

@@ -233,7 +233,7 @@ test "a hint doesn't lead a friend on once two pieces have gone in the wrong way
   tab.click("Hint")
   wait(1s)
   expect verdict(tab)[1]
-    == "Birch can't get home from there. Slide it out again, with any piece that's in its way."
+    == "The pieces can't all get home from here. Slide Birch out again, with any piece that's in its way, and then bring Ash home."
 }
 
 test "a hint that's still being worked out is dropped when the friend starts over" {
