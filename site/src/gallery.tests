@@ -1,6 +1,10 @@
-import test_tabs { css, wait }
+import test_tabs { BrowserTab, css, wait }
 import ./drawn { code_of, corridor }
-import ./visitor { drag_along, open_workshop, saved_code, verdict }
+import ./patterns
+import ./visitor {
+  Device, desktop, drag_along, middle_of, open_on, open_workshop, phone, press_at, saved_code,
+  verdict,
+}
 
 with test_tabs
 
@@ -33,4 +37,38 @@ test "a sound gate can be carved from an empty frame" {
   expect verdict(tab)[0] == "It's stuck"
   drag_along(tab, [(5, 0), (5, 4)])
   expect verdict(tab)[0] == "The order is forced"
+}
+
+const wicket = patterns.code_of(:wicket)
+
+fn pick_with_two_presses(device: Device, title: Str) -> BrowserTab {
+  tab = open_on(device, wicket)
+  tab.click("New gate")
+  wait(1s)
+  spot = middle_of(tab, title)
+  press_at(tab, device, spot)
+  wait(150ms)
+  press_at(tab, device, spot)
+  wait(1s)
+  tab
+}
+
+test "a double click on a pattern gives it as it's pictured, and is one step to undo" {
+  tab = pick_with_two_presses(desktop(1440, 900), "Old Rectory")
+  expect saved_code(tab) == patterns.code_of(:old_rectory)
+  expect verdict(tab)[0] == "The order is forced"
+  tab.click("Undo")
+  expect saved_code(tab) == wicket
+}
+
+test "a double click on the empty frame leaves it empty, and a click a second later cuts it" {
+  tab = pick_with_two_presses(desktop(1280, 800), "Empty frame")
+  expect tab.count(css("#stage .plank")) == 0
+  drag_along(tab, [(0, 0)])
+  expect saved_code(tab) == code_of("o", "#######\n#o....#\n" + "#.....#\n".repeat(4) + "#######")
+}
+
+test "a double tap on a pattern adds no piece to it" {
+  tab = pick_with_two_presses(phone, "Leaky Latch")
+  expect saved_code(tab) == patterns.code_of(:leaky_latch)
 }

@@ -34,13 +34,14 @@ pub fn middle_of(tab: BrowserTab, target: Str) -> (F64, F64) {
 
 // Clicks or taps a spot in the window, whatever is there by now.
 pub fn press_at(tab: BrowserTab, device: Device, spot: (F64, F64)) {
-  whole = tab.bounding_box(css("html"))
+  surface = css(if tab.count(css("dialog")) > 0 { "dialog" } else { "html" })
+  whole = tab.bounding_box(surface)
   (x, y) = (spot.0 - whole.x, spot.1 - whole.y)
   if device.is_touch {
-    tab.finger_down(css("html"), x, y)
+    tab.finger_down(surface, x, y)
     tab.finger_up()
   } else {
-    tab.point_at(css("html"), x, y)
+    tab.point_at(surface, x, y)
     tab.pointer_down()
     tab.pointer_up()
   }
