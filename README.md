@@ -16,9 +16,10 @@ It's written in Stet, whose pages are experimental. It has only been tried in Ch
 - **Watch** plays the shortcut, the solution, or the slides that end with a piece hooked. **Find a fix** looks for one cell to change that would force your order. **Slide by hand** lets you try the gate yourself.
 - **Pin** the cells that you care about, and nothing that the page suggests will change them. **Finish it for me** looks for a few other cells to change that make a rough gate sound.
 - **Hand it to a friend** gives you a link, once the order is forced. They drag pieces from the heap to an opening, and slide them until only the flowers show. They can be shown how, or ask for a hint, which also tells them if a piece has to come out again. **Put it there** slides the hinted piece home for them.
+- **A double click** that closes a dialog counts once. After a click or tap closes one, another within 20 pixels and half a second does nothing.
 - **By keyboard,** arrows move, and Space puts a tool down and lifts it. Each cell is saved as it's cut, and Escape takes the stroke back while the tool is down. While a piece is carried, Tab and Shift+Tab stop at the gate, and skip the pieces in it. Ctrl+Z undoes. Each board lists its keys when it has the focus.
 
-Your gate is saved in the browser. A cut with a mouse or a finger is saved, and searched, when you let go.
+Your gate is saved in the browser. A cut with a mouse or a finger is saved, and searched, when you let go. Two tabs share that gate, and a change in another tab ends Undo in this one.
 
 A friend's try is saved in their browser too, one for each link, whenever a piece comes in, moves or goes out. A piece that was in the air is back on the heap when they return. "Start over" empties just that link's try. Two tabs with one link don't follow each other, and the one with the latest move is what's kept. A try that can't be read, or has a piece where none could be, starts from the heap. If the browser won't save, the page says so and plays on, and the last try that it did save is the one that comes back.
 
@@ -88,7 +89,7 @@ This is how many of 40 rough gates it finished, with no pins, and the median cha
 ## Its limits
 
 - A piece has to slide free by itself. One that would need another piece to move after it comes clear, or would have to dip back within the frame's outer edge, counts as hooked, though a person might get it out.
-- A maker has one gate. "New gate" takes its place, and after a reload Undo can't bring the old one back.
+- A maker has one gate. "New gate" takes its place, and after a reload, or a change in another tab, Undo can't bring the old one back.
 - A link and its woods keep the order from a glance, and no more. The link holds the whole design, lightly disguised. New pieces get their woods in a fixed order, so a friend who knows the page can guess the order of a gate whose list was never rearranged.
 - "Put it there" doesn't ask whether the gate can still be finished. If another piece is astray, the next hint may say that one has to come out again.
 - "Find a fix" gives each one-cell change a search of 4,000 positions, so it passes over a fix that leaves the gate looser than that.
@@ -131,6 +132,7 @@ It's also proved that a gate that's called stuck can't be emptied, and that its 
 - That the latest move of two tabs is kept, and that a try, the maker's gate, "Slide by hand" and "Show me how" leave each other alone.
 - That "Put it there" comes with just the right hints, is given the hinted piece, and touches neither the maker's gate nor another link's try.
 - That the labels and lists on a friend's screen don't show the order, and that their Undo key leaves the maker's gate alone.
+- That the size buttons stay where they are, in seven sizes of window, and that a second press does nothing after a dialog closes.
 - All that's drawn, the counts and names in the page's sentences, that the verdict on the screen is for the gate that's saved, and every gesture, hint and undo.
 - That the built site works from a subfolder, with the search in a real worker or without one (test/built_site.py).
 
@@ -145,7 +147,7 @@ All of it is in site/src, and a file's tests are beside it. The page never runs 
 | Finishing | offer, finishing, draft, gauge, sweep, wander |
 | Sliding by hand | bench, bench_terms, bench_proof, homing, motion, friend |
 | Words and geometry | wording, advice, outline, viewport |
-| State | design, inspection, finishes, hands |
+| State | design, inspection, finishes, hands, second_press |
 | Views | app, workshop, rebuild, and their parts: stage, garden, carver, verdict_card, order_list, mends, finish_bar, player, hands_on, heap, gallery, handover |
 
 Of Stet's parts, it uses the look, icons, tabs, dialogs, tooltips, shortcuts, undo and sortable, whose dragging also lifts pieces from the heap. It leaves out toasts, since a refusal or an offer belongs beside the board where it happened. Pieces in the gate don't use sortable's dragging, since they slide at once under a finger, and each finger has to be told apart.

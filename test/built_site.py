@@ -121,10 +121,13 @@ class Tab:
         os.killpg(self.process.pid, signal.SIGKILL)
         self.process.wait()
 
-    def call(self, method, **params):
+    def send(self, method, **params):
         self.last_id += 1
         command = {"id": self.last_id, "method": method, "params": params, **self.session}
         os.write(self.commands, json.dumps(command).encode() + b"\0")
+
+    def call(self, method, **params):
+        self.send(method, **params)
         while True:
             while b"\0" not in self.unread:
                 self.unread += os.read(self.replies, 1 << 16) or sys.exit("Chromium has stopped")
@@ -159,6 +162,14 @@ class Tab:
         self.expect(label)
         self.run(f"workerReplies = 0; {click_code(label)}")
 
+    def click_at(self, x, y, times):
+        """The clicks are sent together, so that a slow machine can't space them out."""
+        for count in range(1, times + 1):
+            for kind in ["mousePressed", "mouseReleased"]:
+                self.send(
+                    "Input.dispatchMouseEvent", type=kind, button="left", clickCount=count, x=x, y=y
+                )
+
     def expect_jump_home(self, label):
         """Pieces that glided to a fresh start would be seen to pass through each other."""
         self.expect(label)
@@ -183,6 +194,27 @@ def token_for(gate):
     return base64.urlsafe_b64encode(gate.encode()).decode().rstrip("=")
 
 
+def try_double_click_outside_dialog(tab):
+    """A click outside a dialog closes it, and a page test can't reach there."""
+    tab.call(
+        "Emulation.setDeviceMetricsOverride", width=1440, height=900, deviceScaleFactor=1, mobile=False
+    )
+    tab.click("New gate")
+    tab.expect("Start a new gate")
+    gate = tab.run("localStorage.gate")
+    box = json.loads(
+        tab.run("JSON.stringify(document.querySelector('#stage .backing').getBoundingClientRect())")
+    )
+    on_left_side = (box["x"] + 10, box["y"] + box["height"] * 0.45)
+    tab.click_at(*on_left_side, times=2)
+    tab.wait_for("!document.querySelector('dialog')", "A click outside didn't close the dialog.")
+    time.sleep(1)
+    if tab.run("localStorage.gate") != gate:
+        sys.exit("A double click outside a dialog cut the gate behind it.")
+    tab.click_at(*on_left_side, times=1)
+    tab.wait_for(f"localStorage.gate != {json.dumps(gate)}", "A later click didn't open the frame.")
+
+
 def try_site(tab, address):
     tab.visit(address)
     tab.expect_from_worker("There's a shortcut")
@@ -201,6 +233,8 @@ def try_site(tab, address):
     tab.expect_from_worker("Changing one cell will force your order")
     tab.run("document.querySelector('.mends button').click()")
     tab.expect("The order is forced")
+
+    try_double_click_outside_dialog(tab)
 
     tab.run(f"localStorage.gate = JSON.stringify('{LOOSEST}')")
     tab.visit(address)

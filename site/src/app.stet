@@ -3,6 +3,7 @@ import site
 import widgets/tooltips
 import ./garden { Textures }
 import ./rebuild { Rebuild }
+import ./second_press { ignore_second_presses }
 import ./workshop { Workshop }
 
 const config = site.Config { base: "./" }
@@ -11,7 +12,7 @@ const config = site.Config { base: "./" }
 live heap = router.query("heap")
 
 view Page() {
-  <div class="page" on.keydown={if @heap is none { workshop.hear_shortcut(event) }}>
+  <div class="page" on.mount={ignore_second_presses()} on.keydown={if @heap is none { workshop.hear_shortcut(event) }}>
     <Textures/>
     if @heap is some(token) { <Rebuild token={token}/> } else { <Workshop/> }
     <tooltips.Tooltips/>
