@@ -152,6 +152,7 @@ fn examine_hooks(quickest: Replay) -> Verdict {
   }
 
   if quickest.first_snag() is none {
+    // Nothing is lifted and the order is kept, so this replay already slides the gate apart.
     proof is_solution(quickest)
     return :forced(quickest)
   }
