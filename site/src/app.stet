@@ -12,7 +12,11 @@ const config = site.Config { base: "./" }
 live heap = router.query("heap")
 
 view Page() {
-  <div class="page" on.mount={ignore_second_presses()} on.keydown={if @heap is none { workshop.hear_shortcut(event) }}>
+  <div
+    class="page"
+    on.mount={ignore_second_presses()}
+    on.keydown={if @heap is none { workshop.hear_shortcut(event) }}
+  >
     <Textures/>
     if @heap is some(token) { <Rebuild token={token}/> } else { <Workshop/> }
     <tooltips.Tooltips/>
