@@ -305,6 +305,17 @@ def try_site(tab, address):
     tab.click("Finish it for me")
     tab.expect("Changes 1 cell,")
 
+    tab.visit(address)
+    tab.click("Find a fix")
+    tab.expect("Changing one cell will force your order")
+    fixes = tab.run("[...document.querySelectorAll('.mends button > *')].map(part => part.innerText).join()")
+    mark = tab.run("document.querySelector('.mend-mark').getAttribute('transform')")
+    if (fixes, mark) != ("A,Grow Birch here,20 slides", "translate(2.5 2.5)"):
+        sys.exit(f"Without a worker, the fixes were {fixes}, marked at {mark}.")
+    tab.click("Grow Birch here")
+    tab.expect("The order is forced")
+    tab.expect("all 370 positions")
+
     # Even then, the page answers while it's looking.
     tab.run(f"localStorage.gate = JSON.stringify('{BLOCKS}')")
     tab.visit(address)

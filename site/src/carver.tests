@@ -1,5 +1,5 @@
 import random
-import test_tabs { css, open_tab, wait }
+import test_tabs { BrowserTab, css, open_tab, wait }
 import ./drawn { code_of, knot }
 import ./patterns
 import ./visitor {
@@ -16,6 +16,8 @@ const picture = """
   #...c#
   ######
   """
+
+const leaky_latch = patterns.code_of(:leaky_latch)
 
 fn changed(from: Str, to: Str) -> Text { code_of("abc", picture.replace(from, to)) }
 
@@ -197,19 +199,18 @@ test "a stroke by keyboard that goes down the frame cuts nothing beside it" {
 }
 
 test "a drag that leaves the gate cuts nothing as it passes by, and carries on if it comes back" {
-  latch = patterns.code_of(:leaky_latch)
-  first_cut = latch.replace("xwwoo00x", "x0woo00x")
+  first_cut = leaky_latch.replace("xwwoo00x", "x0woo00x")
   (path, expected) = each(
     ([(0, 0), (-2, 0), (-2, 5), (-2, 5)], first_cut),
     ([(0, 0), (-2, 0), (-2, 5), (0, 5)], first_cut.replace("xpppcccx", "x0ppcccx")),
-    ([(-1, 0), (-2, 0), (-2, 5), (-2, 5)], latch.replace("xwwoo00x", "0wwoo00x")),
+    ([(-1, 0), (-2, 0), (-2, 5), (-2, 5)], leaky_latch.replace("xwwoo00x", "0wwoo00x")),
   )
   tab = open_tab("/")
   tab.click("Chisel")
   drag_along(tab, path)
   expect saved_code(tab) == expected
   tab.click("Undo")
-  expect saved_code(tab) == latch and tab.is_disabled("Undo")
+  expect saved_code(tab) == leaky_latch and tab.is_disabled("Undo")
 }
 
 // The pointer is only seen at each end, and is in row 2 before it leaves column 1.
@@ -229,4 +230,53 @@ test "an arrow key doesn't drag a pointer's stroke away from the pointer" {
   point_at_cell(tab, 1, 2)
   tab.pointer_up()
   expect saved_code(tab) == changed("b...", "bb..")
+}
+
+fn open_with_chisel() -> BrowserTab {
+  tab = open_tab("/")
+  tab.click("Chisel")
+  tab.focus("Carving board")
+  tab
+}
+
+test "a held Space puts the tool down once" {
+  tab = open_with_chisel()
+  tab.key_down("space")
+  for _ in 0..3 { tab.key_repeat("space") }
+  tab.key_up("space")
+  for key in ["right", "space"] { tab.press(key) }
+  expect saved_code(tab) == leaky_latch.replace("xwwoo00x", "x00oo00x")
+  tab.click("Undo")
+  expect saved_code(tab) == leaky_latch and tab.is_disabled("Undo")
+}
+
+test "a click takes over from the keyboard's stroke, and each is a step to undo" {
+  first_cut = leaky_latch.replace("xwwoo00x", "x0woo00x")
+  tab = open_with_chisel()
+  tab.press("space")
+  drag_along(tab, [(0, 5)])
+  expect saved_code(tab) == first_cut.replace("xpppcccx", "x0ppcccx")
+  tab.click("Undo")
+  expect saved_code(tab) == first_cut
+  tab.click("Undo")
+  expect saved_code(tab) == leaky_latch
+}
+
+test "Space ends a pointer's stroke where it is" {
+  tab = open_workshop("abc", picture)
+  press_along(tab, [(0, 2), (1, 2)])
+  tab.press("space")
+  point_at_cell(tab, 3, 2)
+  tab.pointer_up()
+  expect saved_code(tab) == changed("b...", "bb..")
+}
+
+test "choosing a tool puts its own hint in the place of a refusal" {
+  tab = open_tab("/")
+  before = drawing(tab)
+  tab.click("Narrower")
+  expect drawing(tab) == before and tab.is_disabled("Undo")
+  expect hint(tab) == "That would split Cherry. Every piece has to stay connected."
+  tab.click("Chisel")
+  expect hint(tab).starts_with("Drag to cut wood away.")
 }

@@ -1,6 +1,6 @@
 import test_tabs { BrowserTab, becomes_true, css, open_tab, wait }
 import ./drawn {
-  all_pinned_but, code_of, drawn, finished, finishing_cells, knot, pinched, ring, rough,
+  all_pinned_but, cells_at, code_of, drawn, finished, finishing_cells, knot, pinched, ring, rough,
 }
 import ./patterns { Pattern }
 import ./sketch { Sketch }
@@ -144,4 +144,25 @@ test "it goes on while the maker watches their own gate" {
   expect tab.is_visible("Stop")
   wait(1s)
   expect said(tab) == "Changes 5 cells, and comes apart in 6 slides."
+}
+
+test "with Cherry pinned, Sketch always gets this very offer" {
+  set_time_limit(4m)
+  sketch = Sketch(drawn("lwcb", rough), cells_at([(0, 0), (1, 0), (0, 1), (1, 1)]))
+  offered = """
+    ####..#
+    #ccbb.#
+    #cccbb#
+    #wwww.#
+    .llww.#
+    .ll...#
+    #######
+    """
+  tab = open_sketch(sketch)
+  expect finish(tab) == "Changes 6 cells, and comes apart in 6 slides."
+  tab.click("Use it")
+  wait(1s)
+  expect saved_code(tab) == sketch.with_gate(drawn("lwcb", offered)).write()
+  expect verdict(tab)[0] == "The order is forced"
+  expect verdict(tab)[1].starts_with("The search tried all 223 positions,")
 }

@@ -28,6 +28,17 @@ test "a piece can be removed, and brought back" {
   expect saved_code(tab) == code_of("cba", knot)
 }
 
+test "two presses on a piece's × remove it and the next, and Undo brings each back" {
+  device = desktop(1280, 800)
+  tab = open_on(device, patterns.code_of(:leaky_latch))
+  press_twice(tab, device, "Remove Walnut")
+  expect tab.texts(css(".wood-name")) == ["Oak", "Plum", "Cherry"]
+  tab.click("Undo")
+  expect tab.texts(css(".wood-name")) == ["Oak", "Birch", "Plum", "Cherry"]
+  tab.click("Undo")
+  expect saved_code(tab) == patterns.code_of(:leaky_latch)
+}
+
 test "the gate is from four to eight cells each way" {
   tab = open_workshop("cba", knot)
   expect tab.is_disabled("Narrower") and tab.is_disabled("Shorter")

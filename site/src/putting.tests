@@ -293,3 +293,23 @@ test "that hint only goes on if a piece that goes in earlier isn't home" {
   expect ask(tab) == "{dead_end} Slide Walnut out again, with any piece that's in its way{ending}"
   expect not tab.is_visible("Put it there")
 }
+
+test "a hint is still there after Show me how, with its outline and its button" {
+  tab = open_try(:wicket, [])
+  _ = ask(tab)
+  for button in ["Show me how", "Back to my try"] { tab.click(button) }
+  expect verdict(tab)[1]
+    == "Cherry goes in next, and ends up in the outline. It may have to wait elsewhere first."
+  expect has_hint(tab)
+  put(tab)
+  expect lying(tab) == ["cherry 0 0"]
+}
+
+// Birch lands in Cherry's outline.
+test "a piece that comes in while it's thinking calls it off, and isn't said to be in the way" {
+  tab = start_putting([])
+  tab.press_in("Pick up Birch", "enter")
+  tab.press("enter")
+  wait(3s)
+  expect lying(tab) == ["birch 1 -1"] and not has_hint(tab) and hint(tab).starts_with("1 of 3 in.")
+}

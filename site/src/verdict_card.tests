@@ -106,3 +106,18 @@ test "the deeper search has a limit too, and decides nothing if it gets there" {
   ]
   expect tab.texts(css(".verdict button")) == ["Finish it for me"]
 }
+
+test "Undo brings back the deeper search's verdict, with no second press" {
+  set_time_limit(2m)
+  tab = open_workshop("abce", "######\n#abce#\n#....#\n#....#\n#....#\n######")
+  for (button, headline) in [("Search deeper", "It's stuck"), ("Wider", "Too loose to tell")] {
+    tab.click(button)
+    wait(1s)
+    expect verdict(tab)[0] == headline
+  }
+
+  expect verdict(tab)[1].contains(" 20,000 positions.")
+  tab.click("Undo")
+  wait(1s)
+  expect verdict(tab)[0] == "It's stuck"
+}
