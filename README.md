@@ -106,13 +106,13 @@ This is how many of 40 rough gates it finished, with no pins, and the median cha
 | A shortcut comes with moves that can be replayed | **Checked on every search,** which makes the moves again from the assembled gate before it reports them. It's proved that nothing is reported without that, and that the last move frees a piece out of turn (search.stet). |
 | The order is only called forced if the search finished | **Proved.** A gate that's called forced has just the number of positions that the search reports, which is within the limit, and no run of slides, by single pieces or by any groups, frees a piece out of turn. Its solution is replayed, as a shortcut is, and empties the frame. The search only gives up on a gate that really has more positions than the limit (search.stet, search_proof.stet). |
 | A forced gate comes apart by sliding alone | **Checked on every search,** which tries each piece of the solution from where it comes clear. It's proved that no gate is called forced without that, and that the check passes just the pieces that slide free. If a gate "won't slide apart", it's proved that it has no shortcut, that it could be emptied by lifting, and that its replay slides free as many pieces as any slides could (freeing.stet, search.stet). |
-| A sound gate can be rebuilt from the heap | **Proved** of every gate that's called forced. Undoing its solution, by letting pieces in and pushing them, brings every piece home, and that counts as whole (friend.stet). That a pointer or the keys can make those moves is only tested, and so is that hints and "Put it there" alone can rebuild it. |
+| A sound gate can be rebuilt from the heap | **Proved** of every gate that's called forced. Undoing its solution, by letting pieces in and pushing them, brings every piece home, and that counts as whole (rebuild_proof.stet). That a pointer or the keys can make those moves is only tested, and so is that hints and "Put it there" alone can rebuild it. |
 | Pieces only come in through the openings, and where they could have slid to | **Proved,** whoever moves them. A piece is lined up clear of the frame, at a place that it could slide to from far away, and pushed in a cell at a time. One that's held in line with such a way in, over the gate or just short of it, is never refused, and one that's held far off stays out (bench.stet). A saved try is taken as it lies, and isn't asked how its pieces came in. How far it slides, which of two ways in it takes, and that it's put back if it's dropped over the heap, are only tested. |
 | A piece in someone's hands never skips a cell | **Proved** of the positions that are handed to the drawing, which are one push apart however fast the drag. A drag only pushes its piece toward the pointer, and stops only when no such push can be made (bench.stet, motion.stet). Drawing them is only tested. |
 | "Put it there" leaves every other piece where it was, and lifts none out of a hook | **Checked on every press,** which makes the same moves as a friend's hands, so the rules above hold of them too. It's proved that the check only passes with the piece home, every other where it was, and each that went out having slid free (motion.stet). It's also proved that a piece in the outline is always found, and that it's the first of those by the alphabet (homing.stet). Finding the slides, and refusing only when there are none, are only tested, at every position of one small gate. |
 | A gate is whole when its pieces cover just the maker's cells | **Proved,** both ways (bench.stet, bench_proof.stet). |
 | A friend comes back to the position that they left | **Proved** that any position that hands can make is taken up again just as it was, and that a saved one is refused if it has a piece in another, in the frame's wood or clear of the frame (bench.stet). Saving it at each move, under the right link, and reading it back are only tested. |
-| A cut changes only what it's asked to | **Proved** of carving, opening the frame, resizing, reordering and removing. The other pieces keep their order, and a cut is only refused if it would really split the piece that it names (carving.stet). A pinning stroke cuts nothing, and a cutting stroke moves no pin (stroke.stet). Resizing moves and drops pins as "Pins" says (sketch.stet). That a stroke makes its cut with the right wood, and that reordering or removing a piece keeps the pins, are only tested. |
+| A cut changes only what it's asked to | **Proved** of carving, opening the frame, resizing, reordering and removing. The other pieces keep their order, and a cut is only refused if it would really split the piece that it names (carving_rules.stet). A pinning stroke cuts nothing, and a cutting stroke moves no pin (stroke.stet). Resizing moves and drops pins as "Pins" says (sketch.stet). That a stroke makes its cut with the right wood, and that reordering or removing a piece keeps the pins, are only tested. |
 | A stroke changes no cell or pin that it didn't pass over | **Proved** for the places that it's given, and the straight lines between them. So is that it skips no cell on those lines (stroke.stet, line.stet). That the page gives it the place of the pointer or the cursor is only tested. |
 | A suggested fix works | **Proved** to change no other cell, to keep the order, to have no shortcut and to let every piece slide free (mending.stet). Finding the fixes is only tested, against a plain model and on each side of the 4,000 limit. |
 | Nothing that's suggested changes a pinned cell | **Proved** of every fix and every offer, for the pins that it was asked with (mending.stet, offer.stet). That the page passes on the pins, and drops a suggestion when they change, is only tested. |
@@ -138,7 +138,7 @@ It's also proved that a gate that's called stuck can't be emptied, and that its 
 
 ## The code
 
-All of it is in site/src, and a file's tests are beside it. The page never runs friend.stet, which is there to be proved. slow/ makes the rough gates that the finisher is tried on.
+All of it is in site/src, and a file's tests are beside it. The page never runs rebuild_proof.stet, which is there to be proved. slow/ makes the rough gates that the finisher is tried on.
 
 | Part | Files |
 |-|-|

@@ -2,7 +2,7 @@
 //
 //     stet build slow/rates.stet && tmp/rates
 import parallel
-import /site/src/finishing { Finisher }
+import /site/src/finish_rules { Finisher }
 import /site/src/gate { Side }
 import /site/src/offer { Request }
 import /site/src/sketch { Sketch }

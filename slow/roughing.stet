@@ -1,6 +1,6 @@
 // Makes the sort of gate that a maker might sketch, to try "Finish it for me" on.
 import random
-import /site/src/carving { cut_frame }
+import /site/src/carving_rules { cut_frame }
 import /site/src/gate { Gate, Piece, Side, Wood }
 import /site/src/grid { Cell, touches }
 import /site/src/shape { Shape }

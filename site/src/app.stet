@@ -2,7 +2,7 @@ import router
 import site
 import widgets/tooltips
 import ./garden { Textures }
-import ./rebuild { Rebuild }
+import ./rebuild_view { Rebuild }
 import ./second_press { ignore_second_presses }
 import ./workshop { Workshop }
 

@@ -1,4 +1,4 @@
-import ./carving
+import ./carving_rules
 import ./drawn { corridor, drawn, knot, nest }
 import ./model { is_in_the_clear }
 import ./notation
@@ -57,7 +57,7 @@ test "a piece slides toward any place that's in line with the only open side" {
     not blank.frame.encloses(behind.x, behind.y)
   })
 
-  gate = carving.carve(carving.cut_frame(blank, door, true), blank.frame.cells(), :oak)
+  gate = carving_rules.carve(carving_rules.cut_frame(blank, door, true), blank.frame.cells(), :oak)
   for depth in 1..=17 {
     held = at(way.dx * (depth - 9), way.dy * (depth - 9))
     entrance = Bench.heaped(gate).entrance(0, held) else panic("it's in line, {depth} cells in")

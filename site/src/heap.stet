@@ -1,18 +1,18 @@
 // The pieces that are out of the gate. One can be dragged to the stage, or picked up with a click.
 import page
 import extra/sortable/dragging
-import ./hands
-import ./hands_on { point_under, turns_by_wood }
+import ./hands_state
+import ./hands_view { point_under, turns_by_wood }
 import ./stage { Cutout, peg_label }
 
 pub view Heap(shows_order: Bool) {
-  live gate = hands.bench.gate
-  live loose = turns_by_wood(@gate).filter(turn => hands.bench.layout[turn] is none)
+  live gate = hands_state.bench.gate
+  live loose = turns_by_wood(@gate).filter(turn => hands_state.bench.layout[turn] is none)
   live drag = dragging.drag<Int>(
     on.lift: follow(value),
-    on.follow: if hands.carried is some(held) { follow(held.piece) },
-    on.drop: hands.let_go(),
-    on.cancel: hands.put_back(),
+    on.follow: if hands_state.carried is some(held) { follow(held.piece) },
+    on.drop: hands_state.let_go(),
+    on.cancel: hands_state.put_back(),
   )
 
   // In a small window, a piece that's over the heap can be within reach of the gate as well.
@@ -20,12 +20,12 @@ pub view Heap(shows_order: Bool) {
     (x, y) = (@drag.pointer.x, @drag.pointer.y)
     box = page.rect("#heap") else panic("the heap is drawn while a piece is dragged from it")
     is_over_heap = box.x <= x <= box.x + box.width and box.y <= y <= box.y + box.height
-    hands.carry(piece, point_under(x, y), hold: :dragged(is_over_heap))
+    hands_state.carry(piece, point_under(x, y), hold: :dragged(is_over_heap))
   }
 
   fn toggle(piece: Int) {
-    if hands.carried?.piece == piece { return hands.put_back() }
-    hands.pick_up(piece)
+    if hands_state.carried?.piece == piece { return hands_state.put_back() }
+    hands_state.pick_up(piece)
     Window.focus("stage")
   }
 
@@ -40,7 +40,7 @@ pub view Heap(shows_order: Bool) {
           class="plain"
           data-wood={piece.wood.name}
           aria-label="Pick up {piece.wood.label}"
-          aria-pressed={hands.carried?.piece == turn}
+          aria-pressed={hands_state.carried?.piece == turn}
           on.pointerdown={@drag.begin(turn, event.handle, on_handle: true)}
           on.click={toggle(turn)}
         >

@@ -1,4 +1,4 @@
-import ./carving
+import ./carving_rules
 import ./drawn { corridor, drawn }
 import ./gate { Side, Wood }
 import ./grid { Cell }
@@ -12,10 +12,10 @@ fn reads_back(gate: Gate) -> Bool {
 fn striped(width: Side, height: Side) -> Gate {
   var gate = Gate.blank(width, height)
   for y in reverse 0..height {
-    gate = carving.carve(gate, gate.frame.cells().filter(cell => cell.y == y), Wood.all[y])
+    gate = carving_rules.carve(gate, gate.frame.cells().filter(cell => cell.y == y), Wood.all[y])
   }
 
-  carving.cut_frame(gate, gate.frame.cells(), true)
+  carving_rules.cut_frame(gate, gate.frame.cells(), true)
 }
 
 test "a gate of every size and every wood reads back, saved or from a link" {
@@ -37,11 +37,11 @@ test "a gate reads back after any changes" (width: Side, height: Side, changes: 
   var gate = striped(width, height)
   for change in changes {
     gate = match change {
-      :cut(x, y, wood) => carving.carve(gate, [Cell { x, y }], wood)
-      :close(x, y) => carving.cut_frame(gate, [Cell { x, y }], false)
-      :resize(columns, rows) => carving.resize(gate, columns, rows)
-      :reorder(wood, turn) => carving.reorder(gate, wood, turn)
-      :remove(wood) => carving.remove(gate, wood)
+      :cut(x, y, wood) => carving_rules.carve(gate, [Cell { x, y }], wood)
+      :close(x, y) => carving_rules.cut_frame(gate, [Cell { x, y }], false)
+      :resize(columns, rows) => carving_rules.resize(gate, columns, rows)
+      :reorder(wood, turn) => carving_rules.reorder(gate, wood, turn)
+      :remove(wood) => carving_rules.remove(gate, wood)
     } catch _ {
       continue
     }

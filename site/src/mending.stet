@@ -1,5 +1,5 @@
 // Looks for a change to one cell that makes a gate sound.
-import ./carving { keeps_turns }
+import ./carving_rules { keeps_turns }
 import ./gate { Gate, differ_only_at }
 import ./grid { Cell, Direction }
 import ./physics { keeps_order, slides_apart }
@@ -42,13 +42,13 @@ fn changes_at(gate: Gate, cell: Cell) -> List<Gate> {
   claim every changed in result { is_small_change(gate, changed, cell) }
 
   if gate.frame.can_open(cell) {
-    return [carving.cut_frame(gate, [cell], gate.frame.is_solid(cell.x, cell.y))]
+    return [carving_rules.cut_frame(gate, [cell], gate.frame.is_solid(cell.x, cell.y))]
   }
 
   var changes = List<Gate>(), woods = Set.of(Direction.all.map(way => gate.wood_at(cell.next(way))))
   woods.add(none)
   for wood in woods {
-    changed = carving.carve(gate, [cell], wood) catch _ { continue }
+    changed = carving_rules.carve(gate, [cell], wood) catch _ { continue }
     if changed != gate and changed.pieces.size == gate.pieces.size { changes.push(changed) }
   }
 

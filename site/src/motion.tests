@@ -1,6 +1,6 @@
 import ./advice { advise }
 import ./by_hand { every_try }
-import ./carving
+import ./carving_rules
 import ./drawn { drawn, knot, nest, pocket }
 import ./gate { Gate }
 import ./homing { route_home }
@@ -72,9 +72,9 @@ test "a piece that only slides free if it's shoved out is shoved out" {
 fn gates_near(gate: Gate) -> List<Gate> {
   var near = List<Gate>()
   for cell in gate.frame.cells() {
-    near.push(carving.cut_frame(gate, [cell], gate.frame.is_solid(cell.x, cell.y)))
+    near.push(carving_rules.cut_frame(gate, [cell], gate.frame.is_solid(cell.x, cell.y)))
     for turn in 0..=gate.pieces.size {
-      near.push(carving.carve(gate, [cell], gate.pieces.get(turn)?.wood) catch _ { continue })
+      near.push(carving_rules.carve(gate, [cell], gate.pieces.get(turn)?.wood) catch _ { continue })
     }
   }
 

@@ -1,8 +1,8 @@
 // The secret order, which the maker rearranges, and the size of the gate.
 import icons { Icon }
 import extra/sortable { Sortable }
-import ./carver
-import ./carving
+import ./carving_rules
+import ./carving_view
 import ./design
 import ./gate { Side }
 import ./stage { Cutout }
@@ -19,7 +19,7 @@ pub view OrderList() {
       id={piece => piece.wood}
       name={piece => piece.wood.label}
       label="Secret order"
-      on.move={design.replace_with(carving.reorder(design.gate, value.id, value.to.index))}
+      on.move={design.replace_with(carving_rules.reorder(design.gate, value.id, value.to.index))}
     >
       view row(piece) {
         turn = design.gate.turn_of(piece.wood) else return
@@ -29,7 +29,7 @@ pub view OrderList() {
         <button
           class="ghost icon small"
           aria-label="Remove {piece.wood.label}"
-          on.click={design.replace_with(carving.remove(design.gate, piece.wood))}
+          on.click={design.replace_with(carving_rules.remove(design.gate, piece.wood))}
         >
           <Icon name={icons.x}/>
         </button>
@@ -62,7 +62,7 @@ pub view SizeControls() {
 
 fn resize(width: Side, height: Side) {
   resized = design.sketch.resized(width, height) catch refusal {
-    carver.refuse_to_split(refusal.wood)
+    carving_view.refuse_to_split(refusal.wood)
     return
   }
 

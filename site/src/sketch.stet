@@ -1,5 +1,5 @@
 // A gate on the carving board, with the cells that its maker has pinned.
-import ./carving { WouldSplit }
+import ./carving_rules { WouldSplit }
 import ./gate { Frame, Gate, Side }
 import ./grid { Cell }
 import ./notation
@@ -55,7 +55,7 @@ pub fn Sketch.resized(self, width: Side, height: Side) -> Sketch fails WouldSpli
     })
   })
 
-  Sketch(carving.resize(@gate, width, height), moved)
+  Sketch(carving_rules.resize(@gate, width, height), moved)
 }
 
 spec fn is_carried(from: Int, to: Int, old_side: Int, new_side: Int) -> Bool {

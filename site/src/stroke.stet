@@ -1,6 +1,6 @@
 // One press and drag of a tool. The whole stroke is judged at once, so a cut that would split a
 // piece is held back, and goes through if the rest of the stroke makes it good.
-import ./carving { keeps_turns }
+import ./carving_rules { keeps_turns }
 import ./gate { Gate, Wood, differ_only_at }
 import ./grid { Cell }
 import ./line { Spot, cells_along, passes_over }
@@ -87,8 +87,8 @@ fn Stroke.cross(edit self, cell: Cell) {
   @cells.push(cell)
   @sketch = match @work {
     :pin(is_pinned) => @start.with_pins(@cells, is_pinned)
-    :open_frame(is_open) => @start.with_gate(carving.cut_frame(@start.gate, @cells, is_open))
-    :fill(wood) => @start.with_gate(carving.carve(@start.gate, @cells, wood)) catch refusal {
+    :open_frame(is_open) => @start.with_gate(carving_rules.cut_frame(@start.gate, @cells, is_open))
+    :fill(wood) => @start.with_gate(carving_rules.carve(@start.gate, @cells, wood)) catch refusal {
       @splits = refusal.wood
       return
     }

@@ -1,8 +1,8 @@
 // Tells the maker what the search found, and offers what to do next.
 import icons { Icon }
-import ./carving
+import ./carving_rules
 import ./design
-import ./finish_bar { FinishButton }
+import ./finish_view { FinishButton }
 import ./handover { Handover }
 import ./inspection
 import ./search { Finding, deep_limit }
@@ -51,7 +51,9 @@ view Verdict(finding: Finding, on.watch, on.mend, on.finish) {
       if not upset.is_tie {
         <button
           class="link"
-          on.click={design.replace_with(carving.reorder(design.gate, upset.early, upset.due_turn))}
+          on.click={design.replace_with(
+            carving_rules.reorder(design.gate, upset.early, upset.due_turn)
+          )}
         >
           "Or put {upset.early.label} before {upset.due.label}"
         </button>

@@ -4,13 +4,13 @@ import widgets/shortcuts
 import widgets/tabs
 import ./advice { dismantling_progress }
 import ./bench { Bench }
-import ./carver { CarvingBoard, CarvingTools }
+import ./carving_view { CarvingBoard, CarvingTools }
 import ./design
-import ./finish_bar { FinishBar }
-import ./finishes
+import ./finish_state
+import ./finish_view { FinishBar }
 import ./gallery { Gallery }
-import ./hands
-import ./hands_on { HandsStage, HandsTray }
+import ./hands_state
+import ./hands_view { HandsStage, HandsTray }
 import ./heap { Heap }
 import ./inspection
 import ./mends { MendList }
@@ -56,14 +56,14 @@ pub view Workshop() {
       player.start(replay, hooked_piece: inspection.finding?.verdict.hooked_piece())
     }
 
-    if chosen == :handle { hands.start(Bench.assembled(design.gate)) }
+    if chosen == :handle { hands_state.start(Bench.assembled(design.gate)) }
     @mode = chosen
     Window.scroll_into_view("easel")
   }
 
   fn show_finishing() {
     switch_to(:carve)
-    finishes.flip(false)
+    finish_state.flip(false)
     Window.focus("finish")
 
     // The focus may have scrolled the board off the top of a short screen.
@@ -98,7 +98,7 @@ pub view Workshop() {
           :handle => {
             <div class="scene"><HandsStage shows_order={true}/></div>
             <HandsTray
-              progress={dismantling_progress(hands.bench)}
+              progress={dismantling_progress(hands_state.bench)}
               on.restart={switch_to(:handle)}
             />
           }
@@ -116,7 +116,7 @@ pub view Workshop() {
           mends.ask()
         }
         on.finish={
-          finishes.ask()
+          finish_state.ask()
           show_finishing()
         }
       />

@@ -4,8 +4,8 @@ import ./gate { Gate }
 import ./grid { Direction, bounds_of }
 import ./homing { Leg }
 import ./motion { Motion }
-import ./sliding { Push }
 import ./physics { Offset }
+import ./sliding { Push }
 import ./viewport { Point }
 
 var motion = Motion(Bench.assembled(Gate.blank(4, 4)))

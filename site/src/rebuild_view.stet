@@ -5,8 +5,8 @@ import worker
 import ./advice { Advice, advise, rebuilding_progress }
 import ./bench { Bench }
 import ./gate { Gate }
-import ./hands
-import ./hands_on { HandsStage, HandsTray }
+import ./hands_state
+import ./hands_view { HandsStage, HandsTray }
 import ./heap { Heap }
 import ./homing { route_home, wood_in_outline }
 import ./inspection
@@ -50,18 +50,20 @@ view Puzzle(gate: Gate) {
   live is_thinking = give_hint.running or @putting is not none
 
   // This waits for the drawing, so that the last piece is seen to go home.
-  live is_done = hands.bench.gate == gate and hands.bench.is_whole() and hands.shown == hands.bench
+  live is_done = hands_state.bench.gate == gate
+    and hands_state.bench.is_whole()
+    and hands_state.shown == hands_state.bench
 
   // Only this view has the try, so nothing that the maker does by hand can reach it.
   live saved_try = storage.slot<Layout>("try/{link.token_for(gate)}", [])
 
   // Only a move or a fresh start is saved, so a tab that's just looked at undoes no other's work.
   task keep_try {
-    hands.start(Bench.of(gate, @saved_try.value) else Bench.heaped(gate))
+    hands_state.start(Bench.of(gate, @saved_try.value) else Bench.heaped(gate))
     loop {
-      last = (hands.bench.layout, hands.starts)
-      await until (hands.bench.layout, hands.starts) != last
-      @saved_try.set(hands.bench.layout)
+      last = (hands_state.bench.layout, hands_state.starts)
+      await until (hands_state.bench.layout, hands_state.starts) != last
+      @saved_try.set(hands_state.bench.layout)
     }
   }
 
@@ -72,13 +74,13 @@ view Puzzle(gate: Gate) {
   action give_hint() {
     skip if running
 
-    bench = hands.bench
+    bench = hands_state.bench
     @advice = await worker.run(() => advise(bench)) else advise(bench)
   }
 
   // A hint holds until a piece goes in or comes out.
   task forget_advice {
-    restart on hands.bench.layout.map(place => place is none), hands.starts, @is_done
+    restart on hands_state.bench.layout.map(place => place is none), hands_state.starts, @is_done
 
     drop_advice()
   }
@@ -89,16 +91,16 @@ view Puzzle(gate: Gate) {
   }
 
   fn put_it_there() {
-    hands.put_back()
+    hands_state.put_back()
     @putting = @advice?.piece
   }
 
   // This is a task, since an action would outlive the view and could move another gate's piece.
   task put_in {
-    restart on @putting, hands.bench
+    restart on @putting, hands_state.bench
 
     piece = @putting else return
-    bench = hands.bench
+    bench = hands_state.bench
     if wood_in_outline(bench, piece) is some(wood) {
       return refuse("{wood.label} is lying in the outline. Slide it aside first.")
     }
@@ -106,18 +108,18 @@ view Puzzle(gate: Gate) {
     found = await worker.run(() => route_home(bench, piece)) else route_home(bench, piece)
     name = gate.pieces[piece].wood.label
     route = found else return refuse("{name} can't slide there as the others lie. Move them first.")
-    hands.bring_home(piece, route)
+    hands_state.bring_home(piece, route)
     drop_advice()
-    if not hands.bench.is_whole() { Window.focus("hint") }
+    if not hands_state.bench.is_whole() { Window.focus("hint") }
   }
 
   fn refuse(why: Str) {
-    hands.refuse(why)
+    hands_state.refuse(why)
     @putting = none
   }
 
   fn watch(solution: Replay) {
-    hands.put_back()
+    hands_state.put_back()
     player.start(solution, backward: true)
     @is_watching = true
     Window.scroll_into_view("easel")
@@ -133,8 +135,8 @@ view Puzzle(gate: Gate) {
           <HandsStage shows_order={false} hinted={@advice?.piece}/>
         </div>
         <HandsTray
-          progress={rebuilding_progress(hands.bench)}
-          on.restart={hands.start(Bench.heaped(gate))}
+          progress={rebuilding_progress(hands_state.bench)}
+          on.restart={hands_state.start(Bench.heaped(gate))}
         />
       }
     </div>

@@ -1,7 +1,7 @@
 // The stage as a carving board, for a pointer or the keyboard, and the tools that go with it.
 import icons { Icon }
 import ./design
-import ./finishes
+import ./finish_state
 import ./gate { Wood }
 import ./grid { Cell, arrow_key }
 import ./line { Spot }
@@ -51,7 +51,7 @@ pub view CarvingBoard() {
   var pointer: Int? = none
   var cursor = Cell { x: 0, y: 0 }
   var is_off_gate = false
-  live offer = if @stroke is none { finishes.on_board } else { none }
+  live offer = if @stroke is none { finish_state.on_board } else { none }
   live shown = @stroke?.sketch else design.sketch.with_gate(@offer?.gate else design.gate)
 
   // A stroke began from the gate as it was, so it can't outlive an undo or another tab's change.
@@ -64,7 +64,7 @@ pub view CarvingBoard() {
 
   fn begin(spot: Spot, by: Int?) {
     // A cut is always to the maker's own gate, which they should see before they make it.
-    if @offer is not none and @tool != :pin { return finishes.flip(true) }
+    if @offer is not none and @tool != :pin { return finish_state.flip(true) }
     (@pointer, @refusal) = (by, "")
     @stroke = Stroke.begin(design.sketch, @tool, spot) catch _ {
       @refusal = "All {Wood.all.size} woods are in use. Grow a piece, or remove one."
@@ -225,9 +225,9 @@ pub view CarvingTools() {
         {@refusal}
       } else if @tool == :pin {
         {hint_for(@tool)}
-      } else if finishes.on_board is not none {
+      } else if finish_state.on_board is not none {
         "This is the offer, with its changes outlined. Flip to yours to go on carving."
-      } else if finishes.offer is not none {
+      } else if finish_state.offer is not none {
         "This is your own gate. Cutting it will drop the offer."
       } else {
         "{hint_for(@tool)} Click the frame to open or close it."

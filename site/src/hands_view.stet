@@ -3,7 +3,7 @@ import icons { Icon }
 import page
 import ./gate { Gate }
 import ./grid { arrow_key }
-import ./hands
+import ./hands_state
 import ./outline
 import ./sliding { home }
 import ./stage { Plank, Stage, peg_label }
@@ -21,7 +21,7 @@ pub fn turns_by_wood(gate: Gate) -> List<Int> {
 pub fn point_under(client_x: F64, client_y: F64) -> Point {
   box = page.rect("#stage") else panic("the stage is drawn whenever a piece can be held")
   viewport.point_at(
-    hands.bench.gate.frame,
+    hands_state.bench.gate.frame,
     client_x - box.x,
     client_y - box.y,
     box.width,
@@ -31,20 +31,20 @@ pub fn point_under(client_x: F64, client_y: F64) -> Point {
 
 pub view HandsStage(shows_order: Bool, hinted: Int? = none) {
   var grip: Grip? = none
-  live gate = hands.bench.gate
+  live gate = hands_state.bench.gate
 
   // While a piece is carried, the keys steer it, so Tab stops at the gate and skips the others.
-  live is_carrying = hands.carried is not none
+  live is_carrying = hands_state.carried is not none
 
   task let_go_at_a_fresh_start {
-    restart on hands.starts
+    restart on hands_state.starts
 
     @grip = none
   }
 
   fn take_hold(piece: Int, event: PointerEvent) {
-    at = hands.bench.layout[piece] else return
-    if event.button != 0 or @grip is not none or hands.carried is not none { return }
+    at = hands_state.bench.layout[piece] else return
+    if event.button != 0 or @grip is not none or hands_state.carried is not none { return }
     hold = point_under(event.client_x, event.client_y).minus(Point.of(at))
     @grip = Grip { piece, pointer: event.id, hold }
   }
@@ -52,10 +52,10 @@ pub view HandsStage(shows_order: Bool, hinted: Int? = none) {
   fn follow(event: PointerEvent) {
     point = point_under(event.client_x, event.client_y)
     if @grip is some(held) and held.pointer == event.id {
-      hands.pull(held.piece, point.minus(held.hold).nearest_offset())
-      if hands.bench.layout[held.piece] is none { @grip = none }
-    } else if hands.carried is some(held) and held.hold is :picked_up {
-      hands.carry(held.piece, point)
+      hands_state.pull(held.piece, point.minus(held.hold).nearest_offset())
+      if hands_state.bench.layout[held.piece] is none { @grip = none }
+    } else if hands_state.carried is some(held) and held.hold is :picked_up {
+      hands_state.carry(held.piece, point)
     }
   }
 
@@ -74,21 +74,21 @@ pub view HandsStage(shows_order: Bool, hinted: Int? = none) {
     on.pointerup={
       follow(event)
       release(event)
-      if hands.carried?.hold is some(:picked_up) { hands.let_go() }
+      if hands_state.carried?.hold is some(:picked_up) { hands_state.let_go() }
     }
     on.pointercancel={release(event)}
     on.keydown={steer_carried(event)}
   >
-    <g key={hands.starts}>
+    <g key={hands_state.starts}>
       for turn in turns_by_wood(@gate) {
         piece = @gate.pieces[turn]
-        is_in = hands.bench.layout[turn] is not none
+        is_in = hands_state.bench.layout[turn] is not none
         <Plank
           piece={piece}
-          at={hands.shown.places[turn]}
+          at={hands_state.shown.places[turn]}
           label={peg_label(piece, turn, shows_order)}
           id="plank-{piece.wood.name}"
-          class.is-out={hands.shown.layout[turn] is none}
+          class.is-out={hands_state.shown.layout[turn] is none}
           class.is-active={@grip?.piece == turn}
           role="button"
           tabindex={
@@ -114,7 +114,7 @@ pub view HandsStage(shows_order: Bool, hinted: Int? = none) {
   </Stage>
   <InTheAir shows_order={shows_order}/>
   <p id="sliding-keys" class="key-help">
-    if hands.carried is none {
+    if hands_state.carried is none {
       "Tab picks a piece, and the arrows slide it."
     } else {
       "Arrows carry it. Enter slides it in, and Escape puts it back."
@@ -124,24 +124,24 @@ pub view HandsStage(shows_order: Bool, hinted: Int? = none) {
 
 fn slide_by_key(piece: Int, key: KeyEvent) {
   way = arrow_key(key.key) else return
-  if hands.carried is not none { return }
+  if hands_state.carried is not none { return }
   key.prevent_default()
-  hands.push(piece, way)
-  if hands.bench.layout[piece] is none { Window.focus("stage") }
+  hands_state.push(piece, way)
+  if hands_state.bench.layout[piece] is none { Window.focus("stage") }
 }
 
 fn steer_carried(key: KeyEvent) {
-  piece = hands.carried?.piece else return
-  wood = hands.bench.gate.pieces[piece].wood
+  piece = hands_state.carried?.piece else return
+  wood = hands_state.bench.gate.pieces[piece].wood
   if arrow_key(key.key) is some(way) {
-    hands.carry_further(way)
+    hands_state.carry_further(way)
   } else if key.key is " " | "Enter" {
-    if hands.entrance is not none {
-      hands.let_go()
+    if hands_state.entrance is not none {
+      hands_state.let_go()
       Window.focus("plank-{wood.name}")
     }
   } else if key.key == "Escape" {
-    hands.put_back()
+    hands_state.put_back()
     Window.focus("heap-{wood.name}")
   } else {
     return
@@ -152,18 +152,22 @@ fn steer_carried(key: KeyEvent) {
 
 // The carried piece has a layer of its own, which isn't cut off at the stage's edge.
 view InTheAir(shows_order: Bool) {
-  held = hands.carried else return
-  piece = hands.bench.gate.pieces[held.piece]
+  held = hands_state.carried else return
+  piece = hands_state.bench.gate.pieces[held.piece]
 
-  <svg class="stage air" viewBox={viewport.view_box(hands.bench.gate.frame)} aria-hidden="true">
+  <svg
+    class="stage air"
+    viewBox={viewport.view_box(hands_state.bench.gate.frame)}
+    aria-hidden="true"
+  >
     <g
       class="lifted"
-      class.is-lined-up={hands.entrance is not none}
+      class.is-lined-up={hands_state.entrance is not none}
       transform="translate({held.at.x} {held.at.y})"
     >
       <Plank piece={piece} at={home} label={peg_label(piece, held.piece, shows_order)}/>
     </g>
-    if hands.entrance is some(found) {
+    if hands_state.entrance is some(found) {
       <path
         class="landing"
         transform="translate({found.end.x} {found.end.y})"
@@ -176,6 +180,6 @@ view InTheAir(shows_order: Bool) {
 pub view HandsTray(progress: Str, on.restart) {
   <div class="tray">
     <button on.click={on.restart()}><Icon name={icons.rotate_ccw}/>"Start over"</button>
-    <p class="hint" role="status">{hands.remark else progress}</p>
+    <p class="hint" role="status">{hands_state.remark else progress}</p>
   </div>
 }

@@ -1,7 +1,7 @@
 // Runs "Finish it for me" off the page's own thread, and holds what it offers.
 import worker
 import ./design
-import ./finishing { Finisher, Progress }
+import ./finish_rules { Finisher, Progress }
 import ./offer { Offer, Request }
 
 pub var may_reorder = false
