@@ -114,8 +114,8 @@ This is how many of 40 rough gates it finished, with no pins, and the median cha
 | A friend comes back to the position that they left | **Proved** that any position that hands can make is taken up again just as it was, and that a saved one is refused if it has a piece in another, in the frame's wood or clear of the frame (bench.stet). Saving it at each move, under the right link, and reading it back are only tested. |
 | A cut changes only what it's asked to | **Proved** of carving, opening the frame, resizing, reordering and removing. The other pieces keep their order, and a cut is only refused if it would really split the piece that it names (carving_rules.stet). A pinning stroke cuts nothing, and a cutting stroke moves no pin (stroke.stet). Resizing moves and drops pins as "Pins" says (sketch.stet). That a stroke makes its cut with the right wood, and that reordering or removing a piece keeps the pins, are only tested. |
 | A stroke changes no cell or pin that it didn't pass over | **Proved** for the places that it's given, and the straight lines between them. So is that it skips no cell on those lines (stroke.stet, line.stet). That the page gives it the place of the pointer or the cursor is only tested. |
-| A suggested fix works | **Proved** to change no other cell, to keep the order, to have no shortcut and to let every piece slide free (mending.stet). Finding the fixes is only tested, against a plain model and on each side of the 4,000 limit. |
-| Nothing that's suggested changes a pinned cell | **Proved** of every fix and every offer, for the pins that it was asked with (mending.stet, offer.stet). That the page passes on the pins, and drops a suggestion when they change, is only tested. |
+| A suggested fix works | **Proved** to change no other cell, to keep the order, to have no shortcut and to let every piece slide free (fix_rules.stet). Finding the fixes is only tested, against a plain model and on each side of the 4,000 limit. |
+| Nothing that's suggested changes a pinned cell | **Proved** of every fix and every offer, for the pins that it was asked with (fix_rules.stet, offer.stet). That the page passes on the pins, and drops a suggestion when they change, is only tested. |
 | An offered gate is forced, and is still the maker's sketch | **Checked on every offer,** by the ordinary search. It's proved that no offer can be made unless it keeps its order and slides apart within 20,000 positions, has the maker's size and woods, keeps half of each piece in place, changes at most 12 cells, and has the maker's order unless they freed it. So is that it lists just the cells that differ (offer.stet). Finding one is only tested. |
 
 It's also proved that a gate that's called stuck can't be emptied, and that its replay takes out as many pieces as any slides could.

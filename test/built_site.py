@@ -231,7 +231,7 @@ def try_site(tab, address):
 
     tab.click("Find a fix")
     tab.expect_from_worker("Changing one cell will force your order")
-    tab.run("document.querySelector('.mends button').click()")
+    tab.run("document.querySelector('.fixes button').click()")
     tab.expect("The order is forced")
 
     try_double_click_outside_dialog(tab)
@@ -308,8 +308,8 @@ def try_site(tab, address):
     tab.visit(address)
     tab.click("Find a fix")
     tab.expect("Changing one cell will force your order")
-    fixes = tab.run("[...document.querySelectorAll('.mends button > *')].map(part => part.innerText).join()")
-    mark = tab.run("document.querySelector('.mend-mark').getAttribute('transform')")
+    fixes = tab.run("[...document.querySelectorAll('.fixes button > *')].map(part => part.innerText).join()")
+    mark = tab.run("document.querySelector('.fix-mark').getAttribute('transform')")
     if (fixes, mark) != ("A,Grow Birch here,20 slides", "translate(2.5 2.5)"):
         sys.exit(f"Without a worker, the fixes were {fixes}, marked at {mark}.")
     tab.click("Grow Birch here")

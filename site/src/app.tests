@@ -12,7 +12,7 @@ test "the first visit shows a gate with a shortcut, which the page can fix" {
   expect verdict(tab)[0] == "There's a shortcut"
   tab.click("Find a fix")
   wait(1s)
-  tab.click(css(".mends button:first-of-type"))
+  tab.click(css(".fixes button:first-of-type"))
   wait(1s)
   expect verdict(tab)[0] == "The order is forced"
 }

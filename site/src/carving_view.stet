@@ -2,10 +2,10 @@
 import icons { Icon }
 import ./design
 import ./finish_state
+import ./fix_view { FixMarks }
 import ./gate { Wood }
 import ./grid { Cell, arrow_key }
 import ./line { Spot }
-import ./mends { MendMarks }
 import ./sketch { Sketch }
 import ./sliding { home }
 import ./stage { Plank, Stage }
@@ -140,7 +140,7 @@ pub view CarvingBoard() {
       </g>
     }
     for pin in @shown.pins key (pin.x, pin.y) { <Pin cell={pin}/> }
-    if @offer is none { <MendMarks/> }
+    if @offer is none { <FixMarks/> }
     for cell in @stroke?.held_back() else [] key (cell.x, cell.y) {
       <path class="held-back" d="M{cell.x} {cell.y}m.3 .3l.4 .4m0 -.4l-.4 .4"/>
     }

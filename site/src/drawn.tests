@@ -121,7 +121,7 @@ pub const pinched = """
   ######
   """
 
-// A rough gate, which has a shortcut in the order "lwcb" that no one cell mends.
+// A rough gate, which has a shortcut in the order "lwcb" that no one cell fixes.
 pub const rough = """
   ###...#
   #ccbb.#

@@ -2,8 +2,8 @@
 // changes first, and wanders further if none of those will do. It counts its work and never the
 // time, so a request always gets the same answer.
 import ./draft { Draft }
+import ./fix_rules { limit_for_each }
 import ./gauge { Gauge }
-import ./mending { limit_for_each }
 import ./offer { Offer, Request }
 import ./search { quick_limit }
 import ./sweep { Sweep }

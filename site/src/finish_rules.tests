@@ -3,9 +3,9 @@ import ./drawn {
   all_pinned_but, cells_at, drawn, finished, finishing_cells, just_small_enough, knot, pinched,
   rattle, rough, sampler,
 }
+import ./fix_rules { find_fixes }
 import ./gate { Side }
 import ./grid { Cell }
-import ./mending { find_mends }
 import ./model { outcome_of }
 import ./notation
 import ./patterns { Pattern }
@@ -36,7 +36,7 @@ fn offer_for(sketch: Sketch, may_reorder: Bool = false) -> Offer {
 test "Sketch is finished in its own order, also with Cherry pinned" {
   set_time_limit(2m)
   (gate, cherry) = (drawn("lwcb", rough), cells_at([(0, 0), (1, 0), (0, 1), (1, 1)]))
-  expect find_mends(gate).is_empty()
+  expect find_fixes(gate).is_empty()
   expect offer_for(Sketch(gate)).order() == [:larch, :walnut, :cherry, :birch]
   offer = offer_for(Sketch(gate, cherry))
   expect cherry.all(cell => offer.gate.wood_at(cell) == :cherry) and offer.changed.size <= 6
@@ -82,7 +82,7 @@ test "if there's a fix, the offer changes one cell at most, however little work 
   for at in 0..code.size - 4 {
     for letter in ["x", "0", "a", "b", "c"] {
       gate = notation.read(code[..at] + letter + code[at + 1..]) else continue
-      if find_mends(gate).is_empty() { continue }
+      if find_fixes(gate).is_empty() { continue }
       for may_reorder in [false, true] {
         expect finish(Sketch(gate), may_reorder, budget: 1) is some(offer)
           and offer.changed.size <= 1

@@ -1,4 +1,4 @@
-// Gates to start from. The first has a shortcut to mend, and the rest are sound.
+// Gates to start from. The first has a shortcut to fix, and the rest are sound.
 import ./gate { Gate }
 import ./notation
 

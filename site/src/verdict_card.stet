@@ -8,7 +8,7 @@ import ./inspection
 import ./search { Finding, deep_limit }
 import ./wording
 
-pub view VerdictCard(on.watch, on.mend, on.finish) {
+pub view VerdictCard(on.watch, on.fix, on.finish) {
   <section class="verdict" aria-label="Verdict" aria-live="polite">
     if not inspection.has_order {
       <h2><Icon name={icons.pencil_ruler}/>"Cut some pieces"</h2>
@@ -16,14 +16,14 @@ pub view VerdictCard(on.watch, on.mend, on.finish) {
         "An order takes at least two. Hook them around each other, and open the frame to let them out."
       </p>
     } else if inspection.finding is some(finding) {
-      <Verdict finding={finding} on.watch={on.watch()} on.mend={on.mend()} on.finish={on.finish()}/>
+      <Verdict finding={finding} on.watch={on.watch()} on.fix={on.fix()} on.finish={on.finish()}/>
     } else {
       <h2><span class="spinner"></span>"Trying every slide…"</h2>
     }
   </section>
 }
 
-view Verdict(finding: Finding, on.watch, on.mend, on.finish) {
+view Verdict(finding: Finding, on.watch, on.fix, on.finish) {
   var is_handing_over = false
 
   <h2>
@@ -44,7 +44,7 @@ view Verdict(finding: Finding, on.watch, on.mend, on.finish) {
       </button>
     }
     if finding.verdict is :hooked(_) | :shortcut(_) | :stuck(_) {
-      <button on.click={on.mend()}><Icon name={icons.wand_sparkles}/>"Find a fix"</button>
+      <button on.click={on.fix()}><Icon name={icons.wand_sparkles}/>"Find a fix"</button>
     }
     if finding.verdict is :shortcut(replay) {
       upset = wording.upset_in(replay)

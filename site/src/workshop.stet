@@ -8,12 +8,13 @@ import ./carving_view { CarvingBoard, CarvingTools }
 import ./design
 import ./finish_state
 import ./finish_view { FinishBar }
+import ./fix_state
+import ./fix_view { FixList }
 import ./gallery { Gallery }
 import ./hands_state
 import ./hands_view { HandsStage, HandsTray }
 import ./heap { Heap }
 import ./inspection
-import ./mends { MendList }
 import ./order_list { OrderList, SizeControls }
 import ./player { MoveList, PlayerControls, PlayerStage }
 import ./verdict_card { VerdictCard }
@@ -111,9 +112,9 @@ pub view Workshop() {
     <aside class="notes">
       <VerdictCard
         on.watch={switch_to(:watch)}
-        on.mend={
+        on.fix={
           switch_to(:carve)
-          mends.ask()
+          fix_state.ask()
         }
         on.finish={
           finish_state.ask()
@@ -122,7 +123,7 @@ pub view Workshop() {
       />
       match @mode {
         :carve => {
-          <MendList/>
+          <FixList/>
           <OrderList/>
         }
         :watch => <MoveList/>

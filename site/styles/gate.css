@@ -95,9 +95,9 @@
 .bloom-1 { fill: #e8738c }
 .bloom-2 { fill: #f6c945 }
 
-.mend-mark { cursor: pointer }
+.fix-mark { cursor: pointer }
 /* A press with the Pin tool is meant to keep the cell, and not to change it. */
-.is-pinning .mend-mark { pointer-events: none }
-.mend-mark rect { fill: #2563c9; stroke: #fff; stroke-width: 0.06; animation: settle 0.5s ease-out }
-.mend-mark text { fill: #fff; font: 700 16px var(--font-sans); text-anchor: middle }
+.is-pinning .fix-mark { pointer-events: none }
+.fix-mark rect { fill: #2563c9; stroke: #fff; stroke-width: 0.06; animation: settle 0.5s ease-out }
+.fix-mark text { fill: #fff; font: 700 16px var(--font-sans); text-anchor: middle }
 @keyframes settle { from { scale: 2.2; opacity: 0 } }

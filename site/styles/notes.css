@@ -58,11 +58,11 @@
 .sizes > div { display: flex; align-items: center; gap: 8px }
 .sizes output { font-weight: 600; font-variant-numeric: tabular-nums }
 
-.mends { display: grid; flex: none; gap: 4px }
-.mends p { margin: 0 4px }
-.mends button { display: flex; align-items: center; gap: 10px; padding: 6px 10px; border: 1px solid #2563c955; border-radius: 10px; background: var(--sheet); text-align: start }
-.mends button:hover { border-color: #2563c9 }
-.mend-letter { width: 24px; border-radius: 6px; background: #2563c9; color: #fff; font-weight: 700; line-height: 24px; text-align: center }
+.fixes { display: grid; flex: none; gap: 4px }
+.fixes p { margin: 0 4px }
+.fixes button { display: flex; align-items: center; gap: 10px; padding: 6px 10px; border: 1px solid #2563c955; border-radius: 10px; background: var(--sheet); text-align: start }
+.fixes button:hover { border-color: #2563c9 }
+.fix-letter { width: 24px; border-radius: 6px; background: #2563c9; color: #fff; font-weight: 700; line-height: 24px; text-align: center }
 
 .slides { min-height: 0; margin: 0; padding: 2px; overflow-y: auto; list-style: none }
 .slides li { margin: 0 }

@@ -1,5 +1,7 @@
 import test_tabs { css, open_tab, wait }
 import ./drawn { code_of, corridor, drawn, knot, pinched, ring }
+import ./fix_rules { find_fixes }
+import ./grid { Cell }
 import ./visitor { drag_along, open_workshop, pins_shown, saved_code, verdict }
 
 with test_tabs
@@ -8,20 +10,20 @@ test "a fix is marked on its cell, and one click makes the gate sound" {
   tab = open_workshop("cba", knot.replace(".baaa#", "#baaa#"))
   tab.click("Find a fix")
   wait(1s)
-  expect tab.texts(css(".mends button:first-of-type > *"))
+  expect tab.texts(css(".fixes button:first-of-type > *"))
     == ["A", "Open the frame here", "11 slides"]
-  expect tab.attribute(css(".mend-mark", text: "A"), "transform") == "translate(-0.5 2.5)"
-  tab.click(css(".mends button:first-of-type"))
+  expect tab.attribute(css(".fix-mark", text: "A"), "transform") == "translate(-0.5 2.5)"
+  tab.click(css(".fixes button:first-of-type"))
   wait(1s)
   expect saved_code(tab) == code_of("cba", knot) and verdict(tab)[0] == "The order is forced"
-  expect tab.count(css(".mends, .mend-mark")) == 0
+  expect tab.count(css(".fixes, .fix-mark")) == 0
 }
 
 test "a click on a mark makes that fix" {
   tab = open_workshop("cba", knot.replace(".baaa#", "#baaa#"))
   tab.click("Find a fix")
   wait(1s)
-  tab.click(css(".mend-mark", text: "A"))
+  tab.click(css(".fix-mark", text: "A"))
   expect saved_code(tab) == code_of("cba", knot)
 }
 
@@ -30,22 +32,22 @@ test "fixes for one gate are never offered for the next" {
   tab.click("Find a fix")
   tab.click("Taller")
   wait(1s)
-  expect tab.count(css(".mends, .mend-mark")) == 0
+  expect tab.count(css(".fixes, .fix-mark")) == 0
   tab.click("Undo")
   wait(1s)
-  expect tab.count(css(".mend-mark")) > 0
+  expect tab.count(css(".fix-mark")) > 0
   tab.click("Remove Ash")
   wait(1s)
   tab.click("Find a fix")
-  expect tab.count(css(".mends button, .mend-mark")) == 0
+  expect tab.count(css(".fixes button, .fix-mark")) == 0
 }
 
 test "it says so if there's no fix, and points to Finish it for me" {
   tab = open_workshop("ab", corridor)
   tab.click("Find a fix")
   wait(1s)
-  expect tab.has_text(css(".mends"), `Try "Finish it for me"`)
-  expect tab.has_text(css(".mends"), "No fix of just one cell was found.")
+  expect tab.has_text(css(".fixes"), `Try "Finish it for me"`)
+  expect tab.has_text(css(".fixes"), "No fix of just one cell was found.")
 }
 
 test "the three best fixes are offered, and each makes its own change" {
@@ -58,22 +60,22 @@ test "the three best fixes are offered, and each makes its own change" {
   tab = open_workshop("cba", picture)
   tab.click("Find a fix")
   wait(1s)
-  expect tab.texts(css(".mends small")) == ["11 slides", "10 slides", "10 slides"]
-  tab.click(css(".mends button:nth-of-type({row})"))
+  expect tab.texts(css(".fixes small")) == ["11 slides", "10 slides", "10 slides"]
+  tab.click(css(".fixes button:nth-of-type({row})"))
   expect saved_code(tab) == code_of("cba", fixed)
 }
 
 test "if a cell can be fixed in two ways, only one is offered, since their marks would overlap" {
   picture = knot.replace("#.cc.#", "#.ca.#")
   cell = Cell { x: 2, y: 0 }
-  expect find_mends(drawn("cba", picture)).map(mend => mend.cell) == [cell, cell]
+  expect find_fixes(drawn("cba", picture)).map(fix => fix.cell) == [cell, cell]
   tab = open_workshop("cba", picture)
   tab.click("Find a fix")
   wait(1s)
-  expect tab.count(css(".mends button")) == 1 and tab.texts(css(".mend-mark")) == ["A"]
+  expect tab.count(css(".fixes button")) == 1 and tab.texts(css(".fix-mark")) == ["A"]
 }
 
-test "a peg in a ring is mended by growing it through the ring" {
+test "a peg in a ring is fixed by growing it through the ring" {
   (row, fixed) = each(
     (1, "######\n#eae..\n#eae..\n#eee..\n#....#\n######"),
     (2, "######\n#eee..\n#eaa..\n#eee..\n#....#\n######"),
@@ -82,9 +84,9 @@ test "a peg in a ring is mended by growing it through the ring" {
   tab = open_workshop("ae", ring)
   tab.click("Find a fix")
   wait(1s)
-  expect tab.texts(css(".mends .move")) == List.filled(3, "Grow Ash here")
-  expect tab.texts(css(".mends small")) == List.filled(3, "2 slides")
-  tab.click(css(".mends button:nth-of-type({row})"))
+  expect tab.texts(css(".fixes .move")) == List.filled(3, "Grow Ash here")
+  expect tab.texts(css(".fixes small")) == List.filled(3, "2 slides")
+  tab.click(css(".fixes button:nth-of-type({row})"))
   wait(1s)
   expect saved_code(tab) == code_of("ae", fixed) and verdict(tab)[0] == "The order is forced"
 }
@@ -94,7 +96,7 @@ test "a change that leaves a piece hooked isn't a fix" {
   expect verdict(tab)[0] == "It's stuck"
   tab.click("Find a fix")
   wait(1s)
-  expect tab.has_text(css(".mends"), "No fix of just one cell was found.")
+  expect tab.has_text(css(".fixes"), "No fix of just one cell was found.")
 }
 
 test "Leaky Latch has no fix once its one cell is pinned, but the maker can still cut it" {
@@ -102,13 +104,13 @@ test "Leaky Latch has no fix once its one cell is pinned, but the maker can stil
   wait(1s)
   tab.click("Find a fix")
   wait(1s)
-  expect tab.attribute(css(".mend-mark"), "transform") == "translate(2.5 2.5)"
+  expect tab.attribute(css(".fix-mark"), "transform") == "translate(2.5 2.5)"
   tab.click("Pin")
   drag_along(tab, [(2, 2)])
-  expect pins_shown(tab) == [(2, 2)] and tab.count(css(".mends, .mend-mark")) == 0
+  expect pins_shown(tab) == [(2, 2)] and tab.count(css(".fixes, .fix-mark")) == 0
   tab.click("Find a fix")
   wait(1s)
-  expect tab.has_text(css(".mends"), "No fix of just one cell was found.")
+  expect tab.has_text(css(".fixes"), "No fix of just one cell was found.")
   tab.click("Grow")
   drag_along(tab, [(2, 3), (2, 2)])
   expect verdict(tab)[0] == "The order is forced" and pins_shown(tab) == [(2, 2)]
@@ -121,6 +123,6 @@ test "making a fix keeps the pins" {
   drag_along(tab, [(0, 0)])
   tab.click("Find a fix")
   wait(1s)
-  tab.click(css(".mends button:first-of-type"))
+  tab.click(css(".fixes button:first-of-type"))
   expect saved_code(tab).starts_with(code_of("cba", knot)) and pins_shown(tab) == [(0, 0)]
 }

@@ -8,25 +8,25 @@ import ./search { examine }
 // There are some hundreds of changes to try, so each gets a short search.
 pub const limit_for_each = 4000
 
-pub data Mend { cell: Cell, gate: Gate, slides: Int }
+pub data Fix { cell: Cell, gate: Gate, slides: Int }
 
 // Those that make the longest puzzles come first.
-pub fn find_mends(gate: Gate, pins: [Cell] = []) -> List<Mend> {
-  claim every mend in result { keeps_order(mend.gate) and slides_apart(mend.gate) }
-  claim every mend in result { is_small_change(gate, mend.gate, mend.cell) }
-  claim every mend in result { not pins.has(mend.cell) }
+pub fn find_fixes(gate: Gate, pins: [Cell] = []) -> List<Fix> {
+  claim every fix in result { keeps_order(fix.gate) and slides_apart(fix.gate) }
+  claim every fix in result { is_small_change(gate, fix.gate, fix.cell) }
+  claim every fix in result { not pins.has(fix.cell) }
 
-  var mends = List<Mend>()
+  var fixes = List<Fix>()
   for cell in gate.frame.cells() {
     if pins.has(cell) { continue }
     for changed in changes_at(gate, cell) {
       if examine(changed, limit_for_each).verdict is :forced(replay) {
-        mends.push(Mend { cell, gate: changed, slides: replay.slides().size })
+        fixes.push(Fix { cell, gate: changed, slides: replay.slides().size })
       }
     }
   }
 
-  mends.sorted_by(mend => -mend.slides)
+  fixes.sorted_by(fix => -fix.slides)
 }
 
 // Only this cell is different, and there are as many pieces, in the same order.

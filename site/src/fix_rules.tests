@@ -2,31 +2,31 @@ import ./drawn { code_of, corridor, drawn, just_small_enough, knot }
 import ./model { outcome_of }
 import ./notation
 
-test "a knot with one cell too few is mended, and the model agrees with every mend" {
+test "a knot with one cell too few is fixed, and the model agrees with every fix" {
   leaky = drawn("cba", knot.replace("#bbb.#", "#bb..#"))
-  mends = find_mends(leaky)
-  expect mends.has(Mend { cell: Cell { x: 2, y: 3 }, gate: drawn("cba", knot), slides: 11 })
-  for mend in mends {
-    (before, after) = (notation.write(leaky), notation.write(mend.gate))
+  fixes = find_fixes(leaky)
+  expect fixes.has(Fix { cell: Cell { x: 2, y: 3 }, gate: drawn("cba", knot), slides: 11 })
+  for fix in fixes {
+    (before, after) = (notation.write(leaky), notation.write(fix.gate))
     expect outcome_of(after) == :forced
     expect List.filled_by(before.size, at => before[at] != after[at]).count(differs => differs) == 1
   }
 }
 
-test "a stuck gate is mended by the opening that it lacks" {
-  mends = find_mends(drawn("cba", knot.replace(".baaa#", "#baaa#")))
-  expect mends.any(mend => mend.cell == Cell { x: -1, y: 2 })
+test "a stuck gate is fixed by the opening that it lacks" {
+  fixes = find_fixes(drawn("cba", knot.replace(".baaa#", "#baaa#")))
+  expect fixes.any(fix => fix.cell == Cell { x: -1, y: 2 })
 }
 
 test "a pin takes away the fixes at its own cell, and no others" {
   leaky = drawn("cba", knot.replace(".cca..", ".ccaa."))
-  all = find_mends(leaky)
+  all = find_fixes(leaky)
   pin = all[each(0..3)].cell
-  expect find_mends(leaky, [pin]) == all.filter(mend => mend.cell != pin)
+  expect find_fixes(leaky, [pin]) == all.filter(fix => fix.cell != pin)
 }
 
-test "removing a piece doesn't count as a mend" {
-  expect find_mends(drawn("ab", corridor)).all(mend => mend.gate.pieces.size == 2)
+test "removing a piece doesn't count as a fix" {
+  expect find_fixes(drawn("ab", corridor)).all(fix => fix.gate.pieces.size == 2)
 }
 
 test "every fix that the model knows of is found, and the longest puzzles come first" {
@@ -49,9 +49,9 @@ test "every fix that the model knows of is found, and the longest puzzles come f
     }
   }
 
-  mends = find_mends(notation.read(code) else panic("it's a gate"))
-  expect sound.size > 0 and Set.of(mends.map(mend => notation.write(mend.gate))) == sound
-  slides = mends.map(mend => mend.slides)
+  fixes = find_fixes(notation.read(code) else panic("it's a gate"))
+  expect sound.size > 0 and Set.of(fixes.map(fix => notation.write(fix.gate))) == sound
+  slides = fixes.map(fix => fix.slides)
   expect slides == slides.sorted().reversed()
 }
 
@@ -74,5 +74,5 @@ test "a fix is found if its search takes up to 4,000 positions" {
   finding = examine(sound, 20_000)
   expect finding.verdict is :forced(_) and finding.positions == positions
   leaky = drawn("powbc", picture.replace("#oo.ww", ".oo.ww"))
-  expect find_mends(leaky).any(mend => mend.gate == sound) == (positions <= 4000)
+  expect find_fixes(leaky).any(fix => fix.gate == sound) == (positions <= 4000)
 }
