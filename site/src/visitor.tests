@@ -47,6 +47,17 @@ pub fn press_at(tab: BrowserTab, device: Device, spot: (F64, F64)) {
   }
 }
 
+// Scrolls to the foot of the notes, and presses the button's spot twice, a second apart.
+pub fn press_twice(tab: BrowserTab, device: Device, button: Str) {
+  tab.scroll_by(css(".verdict"), 0.0, 2000.0)
+  wait(1s)
+  spot = middle_of(tab, button)
+  for _ in 0..2 {
+    press_at(tab, device, spot)
+    wait(1s)
+  }
+}
+
 fn open_saved(code: Str) -> BrowserTab { load(open_blank_tab(), code) }
 
 fn load(tab: BrowserTab, code: Str) -> BrowserTab {

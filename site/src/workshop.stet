@@ -15,8 +15,9 @@ import ./hands_state
 import ./hands_view { HandsStage, HandsTray }
 import ./heap { Heap }
 import ./inspection
-import ./order_list { OrderList, SizeControls }
+import ./order_list { OrderList }
 import ./player { MoveList, PlayerControls, PlayerStage }
+import ./size_controls { SizeControls }
 import ./verdict_card { VerdictCard }
 
 table Mode | label: Str {
