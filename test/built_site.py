@@ -33,7 +33,7 @@ ROOMY = (
 )
 SCATTERED = '[{"x":-4,"y":-3},{"x":-3,"y":1},{"x":2,"y":-1},{"x":2,"y":-1},{"x":0,"y":-4}]'
 
-# It comes apart in order, but only by lifting a piece out of a hook. It has 6,949 positions.
+# It comes apart in order, but a piece is still hooked when it comes clear. It has 6,949 positions.
 HOOKED = (
     "x0000x00x-x0cc00oox-0cbc000ox-xccc000ox-0c00wwwox-"
     "xc0000wo0-0cccc00ox-x0cpp0oo0-00ppoooox-xxx0xx0xx-bwcpo"

@@ -57,7 +57,7 @@ fn way_out_of_dead_end(bench: Bench, stranded: Int) -> Text {
 }
 
 // Slides can be undone, so a gate can be finished from just the layouts that it can be taken apart
-// to. This lifts pieces away in the maker's order until it has one of those, and gives the last.
+// to. This takes pieces out in the maker's order until it has one of those, and gives the last.
 fn stranded_piece(bench: Bench) -> Int? {
   hopeful = layouts_of(bench.gate) else panic("hints are only given for a sound gate")
   var rest = copy bench.layout, stranded: Int? = none

@@ -289,8 +289,8 @@ fn Bench.count_moved_since(self, before: Bench) -> Int {
 }
 
 // Whether a piece has gone out since `before`, and was still hooked where it came clear.
-pub fn Bench.has_lifted_since(self, before: Bench) -> Bool {
-  claim result == is_lift(before, self)
+pub fn Bench.has_left_hooked_since(self, before: Bench) -> Bool {
+  claim result == is_left_hooked(before, self)
 
   for piece, place in @layout {
     if place is none

@@ -52,7 +52,7 @@ pub spec fn is_path(start: Bench, steps: [Bench]) -> Bool {
 }
 
 // Whether a piece has gone out that couldn't slide free from where it came clear.
-spec fn is_lift(before: Bench, after: Bench) -> Bool {
+spec fn is_left_hooked(before: Bench, after: Bench) -> Bool {
   any piece, place in after.layout {
     place is none
       and before.layout.get(piece) is some(some(_))
@@ -60,9 +60,9 @@ spec fn is_lift(before: Bench, after: Bench) -> Bool {
   }
 }
 
-pub spec fn lifts_none(start: Bench, steps: [Bench]) -> Bool {
+pub spec fn never_leaves_hooked(start: Bench, steps: [Bench]) -> Bool {
   every i in 0..steps.size {
-    not is_lift(if i == 0 { start } else { steps[i - 1] }, steps[i])
+    not is_left_hooked(if i == 0 { start } else { steps[i - 1] }, steps[i])
   }
 }
 

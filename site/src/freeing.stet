@@ -1,7 +1,9 @@
 // Whether a piece that has come clear of the frame can be slid right away, or is still hooked.
 import ./gate { Gate }
 import ./grid { Direction, max_side }
-import ./physics { Distance, Offset, is_away, is_in_the_open, is_trail, lifts_nothing, slides_free }
+import ./physics {
+  Distance, Offset, is_away, is_in_the_open, is_trail, leaves_none_hooked, slides_free,
+}
 import ./shape { Shape }
 import ./sliding { is_clear, overlap, shifted }
 
@@ -10,7 +12,7 @@ part freeing_proof
 // Whether this slide takes a piece clear of the frame that can't then slide free.
 pub fn leaves_hooked(gate: Gate, before: [Offset?], way: Direction, after: [Offset?]) -> Bool {
   require before.size == after.size == gate.pieces.size
-  claim result == not lifts_nothing(gate, before, way, after)
+  claim result == not leaves_none_hooked(gate, before, way, after)
 
   for piece, place in before {
     if place is some(at)

@@ -17,7 +17,7 @@ pub live shown = @motion.shown
 pub var starts = 0
 
 // A piece that's been picked up with a click or a key follows any pointer over the stage. One
-// that's being dragged only follows the pointer that lifted it.
+// that's being dragged only follows the pointer that took it from the heap.
 pub type Hold = picked_up | dragged(is_over_heap: Bool)
 
 // A piece from the heap, which is in the air and touches nothing.

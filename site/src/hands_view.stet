@@ -161,7 +161,7 @@ view InTheAir(shows_order: Bool) {
     aria-hidden="true"
   >
     <g
-      class="lifted"
+      class="carried"
       class.is-lined-up={hands_state.entrance is not none}
       transform="translate({held.at.x} {held.at.y})"
     >

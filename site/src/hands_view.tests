@@ -70,21 +70,21 @@ test "a piece from the heap slides in to its outline" {
   expect tab.attribute(css(".landing"), "transform") == "translate(0 0)"
   tab.pointer_up()
   wait(1s)
-  expect drawn_at(tab, "ash") == "0 0" and tab.count(css(".heap button, .lifted")) == 0
+  expect drawn_at(tab, "ash") == "0 0" and tab.count(css(".heap button, .carried")) == 0
 }
 
 test "a piece that's dropped away from an opening goes back to the heap" {
   tab = open_with_ash_out()
   drop_at(tab, "Ash", 1.5, 2.5)
   expect hint(tab) == "Ash can't be dropped in. It has to slide through an opening."
-  expect tab.count(css(".heap button")) == 1 and tab.count(css(".lifted")) == 0
+  expect tab.count(css(".heap button")) == 1 and tab.count(css(".carried")) == 0
 }
 
 test "the keyboard can carry a piece in, or put it back" {
   tab = open_with_ash_out()
   tab.press_in("Pick up Ash", "enter")
   tab.press("escape")
-  expect tab.count(css(".lifted")) == 0 and tab.is_focused("Pick up Ash")
+  expect tab.count(css(".carried")) == 0 and tab.is_focused("Pick up Ash")
   for key in ["enter", "enter"] { tab.press(key) }
   expect hint(tab) == "Line it up with an opening that it fits through."
   for key in ["up", "up", "enter"] { tab.press(key) }
@@ -97,7 +97,7 @@ test "a finger can tap a piece and then its place, and an interrupted touch drop
   tab.tap("Pick up Ash")
   tab.finger_down(css("#stage"), 3.5, 0.5)
   tab.cancel_touch()
-  expect tab.count(css(".lifted")) == 1
+  expect tab.count(css(".carried")) == 1
   tab.finger_down(css("#stage"), 3.5, 0.5)
   tab.finger_up()
   wait(1s)
@@ -162,10 +162,10 @@ test "a second finger can't drop the piece that the first is dragging from the h
   tab = open_with_ash_out()
   tab.finger_down("Pick up Ash", 15.0, 15.0)
   tab.finger_move(css("#stage"), 1.5, 2.5)
-  expect tab.count(css(".lifted")) == 1
+  expect tab.count(css(".carried")) == 1
   tab.finger_down(css("#stage"), 3.5, 0.5, finger: 2)
   tab.finger_up(finger: 2)
-  expect tab.count(css(".heap button")) == 1 and tab.count(css(".lifted")) == 1
+  expect tab.count(css(".heap button")) == 1 and tab.count(css(".carried")) == 1
 }
 
 test "a drag ends the same, wherever another finger comes down and whichever is first" {
@@ -190,7 +190,7 @@ test "a drag ends the same, wherever another finger comes down and whichever is 
   tab.finger_up()
   wait(1s)
   expect (drawn_at(tab, "ash"), drawn_at(tab, "birch")) == ("1 0", "0 0")
-  expect tab.count(css(".heap button, .lifted")) == 0
+  expect tab.count(css(".heap button, .carried")) == 0
 }
 
 // On either screen, with Ash on the heap, and Birch in the gate or not.
@@ -225,16 +225,16 @@ test "wherever the focus has gone, the gate is one Tab stop while a piece is car
     expect tab.is_focused("The gate")
     for there_and_back in ["tab", "shift+tab"] { tab.press(there_and_back) }
     tab.press("up")
-    expect tab.attribute(css(".lifted"), "transform") == "translate(-2 1)"
+    expect tab.attribute(css(".carried"), "transform") == "translate(-2 1)"
     tab.press(key)
     expect tab.count(css("#stage:focus-within")) == 0
     tab.press_in("The gate", "escape")
-    expect tab.count(css(".lifted")) == 0
+    expect tab.count(css(".carried")) == 0
   }
 }
 
 // On either screen, Ash and Cherry are four cells down, round a pocket of Birch's shape. The maker
-// gets there by sliding all three down, since their own slides may lift Birch out.
+// gets there by sliding all three down, since their own slides may leave Birch hooked.
 fn open_with_pocket(is_friend: Bool) -> BrowserTab {
   if is_friend {
     return open_heap_with(drawn("bac", nest), [("ash", 0, 4), ("cherry", 0, 4)])

@@ -50,7 +50,7 @@ spec fn is_in_outline(bench: Bench, piece: Int, other: Int) -> Bool {
 }
 
 // For a bench that was built up from the heap. Returns none if no hands could do it without
-// lifting a piece out of a hook.
+// taking a hooked piece out.
 //
 // Slides can be undone, so this takes apart both the bench and its goal, until the two meet. The
 // route is the way there from the bench, and then the goal's way there, backward.

@@ -56,7 +56,7 @@ fn steps_from(rows: [Str], before: Places) -> List<Places> {
     steps.extend(ways.filter_map(way => moved(frame, before, group, way)))
   }
 
-  steps.map(places => lifted(rows, places))
+  steps.map(places => emptied_if_out(rows, places))
 }
 
 // `group` has a bit for each piece that moves.
@@ -70,7 +70,7 @@ fn moved(frame: [(Int, Int)], before: Places, group: Int, way: (Int, Int)) -> Pl
   if Set.of(taken).size < taken.size { none } else { after }
 }
 
-fn lifted(rows: [Str], places: Places) -> Places {
+fn emptied_if_out(rows: [Str], places: Places) -> Places {
   places.map(cells => if is_on_picture(rows, cells) { cells } else { [] })
 }
 
@@ -149,7 +149,7 @@ fn slides_from(rows: [Str], before: Places) -> List<(Places, Bool)> {
       var now = copy before
       while count_out(now) == count_out(before) {
         slid = groups.filter_map(group => moved(frame, now, group, way)).first() else break
-        now = lifted(rows, slid)
+        now = emptied_if_out(rows, slid)
         clear = slid.filter(shape => not shape.is_empty() and not is_on_picture(rows, shape))
         ends.push((now, clear.any(shape => is_penned(rows, shape, now.flat_map(wood => wood)))))
       }

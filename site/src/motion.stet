@@ -1,6 +1,6 @@
 // A bench, and a drawing of it that follows a push at a time. However quickly a piece is dragged,
 // it's never seen to cut a corner.
-import ./bench { Bench, follows, is_path, lifts_none }
+import ./bench { Bench, follows, is_path, never_leaves_hooked }
 import ./homing { Leg }
 import ./physics { Offset }
 import ./sliding { Push, home }
@@ -54,7 +54,7 @@ pub fn Motion.slide_in(edit self, piece: Int, held: Offset) -> Bool {
 }
 
 // Makes the route's slides as a person would. It panics if they end anywhere else than they should,
-// or lift a piece out of a hook.
+// or take a hooked piece out.
 pub fn Motion.bring_home(edit self, piece: Int, route: [Leg]) {
   require 0 <= piece < @bench.layout.size
   claim @shown == old @shown and @bench.gate == old @bench.gate
@@ -62,15 +62,15 @@ pub fn Motion.bring_home(edit self, piece: Int, route: [Leg]) {
   claim every other, place in old @bench.layout { other == piece or @bench.layout[other] == place }
   spec waiting = (old @backlog).size
   claim waiting <= @backlog.size and @backlog[..waiting] == old @backlog
-  claim lifts_none(old @bench, @backlog[waiting..])
+  claim never_leaves_hooked(old @bench, @backlog[waiting..])
 
   var goal = copy @bench.layout, trial = Motion(@bench)
   goal[piece] = home
   for leg in route { trial.follow(leg) }
   if trial.bench.layout != goal { panic("the route doesn't bring just that piece home") }
   for i, step in trial.backlog {
-    if step.has_lifted_since(if i == 0 { @bench } else { trial.backlog[i - 1] }) {
-      panic("the route lifts a piece out of a hook")
+    if step.has_left_hooked_since(if i == 0 { @bench } else { trial.backlog[i - 1] }) {
+      panic("the route takes a hooked piece out")
     }
   }
 

@@ -90,7 +90,7 @@ pub spec fn would_meet(gate: Gate, layout: [Offset?], i: Int, j: Int, way: Direc
     )
 }
 
-// A piece moves one cell, and is lifted away if that takes it clear of the frame.
+// A piece moves one cell, and is out if that takes it clear of the frame.
 pub spec fn is_moved(
   frame: Frame,
   shape: Shape,
@@ -222,7 +222,12 @@ pub spec fn slides_free(gate: Gate, layout: [Offset?], shape: Shape, x: Int, y: 
 }
 
 // Whether any piece that comes clear in this slide then slides free, past the others as they stand.
-pub spec fn lifts_nothing(gate: Gate, before: [Offset?], way: Direction, after: [Offset?]) -> Bool {
+pub spec fn leaves_none_hooked(
+  gate: Gate,
+  before: [Offset?],
+  way: Direction,
+  after: [Offset?],
+) -> Bool {
   before.size == after.size == gate.pieces.size and every i in 0..before.size {
     if before[i] is some(at) and after[i] is none {
       slides_free(gate, after, gate.pieces[i].shape, at.x + way.dx, at.y + way.dy)
@@ -230,14 +235,15 @@ pub spec fn lifts_nothing(gate: Gate, before: [Offset?], way: Direction, after: 
   }
 }
 
-// Some run of slides takes the pieces out one at a time, with nothing lifted out of a hook.
+// Some run of slides takes the pieces out one at a time, and leaves none of them hooked.
 pub spec fn slides_apart(gate: Gate) -> Bool {
   any run: List<Layout> {
     is_run(gate, run)
       and (every place in run[run.size - 1] { place is none })
       and every i in 1..run.size {
         not jumps_queue(run[i - 1], run[i]) and any way: Direction {
-          is_slide(gate, run[i - 1], way, run[i]) and lifts_nothing(gate, run[i - 1], way, run[i])
+          is_slide(gate, run[i - 1], way, run[i])
+            and leaves_none_hooked(gate, run[i - 1], way, run[i])
         }
       }
   }

@@ -114,9 +114,9 @@ test "a piece that's in the air goes back on the heap, unless it's the hinted on
   tab = open_try(:wicket, [])
   _ = ask(tab)
   tab.press_in("Pick up {each("Walnut", "Cherry")}", "enter")
-  expect tab.count(css(".lifted")) == 1
+  expect tab.count(css(".carried")) == 1
   put(tab)
-  expect lying(tab) == ["cherry 0 0"] and tab.count(css(".lifted")) == 0
+  expect lying(tab) == ["cherry 0 0"] and tab.count(css(".carried")) == 0
 }
 
 test "it goes back on the heap at a refusal too" {
@@ -124,7 +124,7 @@ test "it goes back on the heap at a refusal too" {
   _ = ask(tab)
   tab.press_in("Pick up Walnut", "enter")
   put(tab)
-  expect hint(tab).starts_with("Cherry is lying") and tab.count(css(".lifted")) == 0
+  expect hint(tab).starts_with("Cherry is lying") and tab.count(css(".carried")) == 0
 }
 
 test "the hint goes if the piece has been slid home already" {
@@ -188,7 +188,7 @@ test "a piece that's picked up while it's thinking isn't left in the air" {
   tab = start_putting([])
   tab.press_in("Pick up Cherry", "enter")
   wait(3s)
-  expect lying(tab) == ["cherry 0 0"] and tab.count(css(".lifted")) == 0
+  expect lying(tab) == ["cherry 0 0"] and tab.count(css(".carried")) == 0
 }
 
 test "another press while it's thinking puts in no more, and leaves no old hint" {
@@ -266,7 +266,7 @@ test "a piece slides in, where it would be quicker to drop it into a pocket" {
   expect verdict(tab)[0] == "The gate is whole"
 }
 
-test "no piece is lifted out of a hook to make way" {
+test "no hooked piece is taken out to make way" {
   set_time_limit(2m)
   tab = open_heap_with(drawn("bac", nest), [("birch", 0, 3), ("ash", 0, 3), ("cherry", 0, 3)])
   expect ask(tab).starts_with("Cherry belongs in the outline.")

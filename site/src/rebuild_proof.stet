@@ -4,7 +4,7 @@ import ./bench { Bench, can_enter, is_ahead }
 import ./gate { Gate }
 import ./grid { Direction }
 import ./physics {
-  Layout, Offset, are_held, is_possible, is_slide, jumps_queue, keeps_order, lifts_nothing,
+  Layout, Offset, are_held, is_possible, is_slide, jumps_queue, keeps_order, leaves_none_hooked,
   rest_can_follow,
 }
 import ./replay { Replay }
@@ -38,7 +38,7 @@ fn undo(bench: Bench, goal: Layout, way: Direction) -> Bench? {
   proved require is_slide(bench.gate, goal, way, bench.layout)
     and not jumps_queue(goal, bench.layout)
   proved require is_possible(bench.gate, goal) and are_held(bench.gate, goal)
-  proved require lifts_nothing(bench.gate, goal, way, bench.layout)
+  proved require leaves_none_hooked(bench.gate, goal, way, bench.layout)
   claim result is some(undone) and undone.gate == bench.gate and undone.layout == goal
 
   back = way.opposite()

@@ -51,7 +51,7 @@ test "whatever the order, the friend's pieces are listed and labeled by their wo
   drop_at(tab, "Cherry", -1.5, 2.0)
   carry_to(tab, "Birch", 2.0, 2.0)
   expect tab.texts(css("#stage .plank:not(.is-out)")) == ["C"]
-    and tab.texts(css(".lifted")) == ["B"]
+    and tab.texts(css(".carried")) == ["B"]
 }
 
 test "the heap beside the link doesn't show the order to someone who's watching" {
@@ -190,7 +190,7 @@ test "the solution is played backward, and the friend's own try is kept" {
   expect ["ash", "birch", "cherry"].all(wood => drawn_at(tab, wood) == "0 0")
   expect tab.count(css("#stage .is-out")) == 0 and hint(tab) == "Slide 11 of 11."
   tab.click("Back to my try")
-  expect tab.texts(css(".heap button")) == ["A", "B"] and tab.count(css(".lifted")) == 0
+  expect tab.texts(css(".heap button")) == ["A", "B"] and tab.count(css(".carried")) == 0
 }
 
 test "a link to an unsound gate gets a warning, and no hints" {
@@ -279,17 +279,17 @@ test "in any window, a piece that's over the heap isn't offered a way in, and is
   }
 
   tab.pointer_up()
-  expect tab.texts(css(".heap button")) == ["A", "B"] and tab.count(css(".lifted")) == 0
+  expect tab.texts(css(".heap button")) == ["A", "B"] and tab.count(css(".carried")) == 0
 }
 
 test "Shift+Tab comes back to a piece that's being carried" {
   tab = open_tab("/?heap={link.token_for(Pattern.wicket.gate())}")
   tab.press_in("Pick up Cherry", "enter")
-  expect tab.attribute(css(".lifted"), "transform") == "translate(-1 0)"
+  expect tab.attribute(css(".carried"), "transform") == "translate(-1 0)"
   for key in ["tab", "shift+tab"] { tab.press(key) }
   expect tab.is_focused("The gate")
   tab.press("left")
-  expect tab.attribute(css(".lifted"), "transform") == "translate(-2 0)"
+  expect tab.attribute(css(".carried"), "transform") == "translate(-2 0)"
   tab.press("escape")
-  expect tab.count(css(".lifted")) == 0 and tab.is_focused("Pick up Cherry")
+  expect tab.count(css(".carried")) == 0 and tab.is_focused("Pick up Cherry")
 }

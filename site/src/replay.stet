@@ -2,7 +2,7 @@
 import ./freeing { leaves_hooked }
 import ./gate { Gate }
 import ./grid { Direction }
-import ./physics { Layout, Offset, are_held, is_possible, is_run, lifts_nothing }
+import ./physics { Layout, Offset, are_held, is_possible, is_run, leaves_none_hooked }
 import ./sliding { Push, assembled, count_out, pushed, shifted }
 
 pub type Replay {
@@ -38,14 +38,14 @@ pub fn Replay.end(self) -> read Layout { @layouts[@pushes.size] }
 // Whether every piece that comes out in this many pushes slides free.
 pub spec fn is_unhooked(replay: Replay, pushes: Int) -> Bool {
   0 <= pushes <= replay.pushes.size and every i in 0..pushes {
-    lifts_nothing(replay.gate, replay.layouts[i], replay.pushes[i].way, replay.layouts[i + 1])
+    leaves_none_hooked(replay.gate, replay.layouts[i], replay.pushes[i].way, replay.layouts[i + 1])
   }
 }
 
 // The first push that leaves a piece clear of the frame, but still hooked.
-pub fn Replay.first_snag(self) -> Int? {
+pub fn Replay.first_hooked_push(self) -> Int? {
   claim is_unhooked(self, result else @pushes.size)
-  claim if result is some(snag) { snag < @pushes.size and not is_unhooked(self, snag + 1) }
+  claim if result is some(hooked) { hooked < @pushes.size and not is_unhooked(self, hooked + 1) }
 
   for i, push in @pushes {
     if leaves_hooked(@gate, @layouts[i], push.way, @layouts[i + 1]) { return i }

@@ -4,7 +4,7 @@ import ./gate { Gate }
 import ./grid { Direction }
 import ./physics {
   Layout, Offset, are_reached, comes_apart, frees_at_most, is_looser_than, is_possible, is_run,
-  is_slide, jumps_queue, keeps_order, lifts_nothing, rest_can_follow, slides_apart,
+  is_slide, jumps_queue, keeps_order, leaves_none_hooked, rest_can_follow, slides_apart,
 }
 import ./replay { Replay, is_unhooked }
 import ./sliding { Push, assembled, count_out, is_push, pushed }
@@ -18,7 +18,7 @@ pub const deep_limit = 300_000
 pub type Verdict =
   // The replay slides the gate apart, and there's no other order that it comes apart in.
   | forced(Replay)
-  // It comes apart in order, but only if the replay's last piece out is lifted from a hook.
+  // It comes apart in order, but the replay's last piece out is still hooked when it comes clear.
   | hooked(Replay)
   // The replay's last push frees a piece ahead of its turn.
   | shortcut(Replay)
@@ -110,14 +110,14 @@ pub fn examine(gate: Gate, limit: Int) -> Finding {
   seen[start] = none
   while next < seen.size {
     invariant next == 0 or next < seen.size or seen.size <= limit
-    invariant every i in 0..next { is_explored(gate, seen, seen.key_at(i), may_lift: true) }
+    invariant every i in 0..next { is_explored(gate, seen, seen.key_at(i), allows_hooked: true) }
     invariant every i in 0..next {
       count_out(seen.key_at(i)) <= count_out(seen.key_at(furthest))
     }
 
     if seen.size > limit { return Finding { verdict: :unfinished, positions: limit } }
     if count_out(seen.key_at(next)) > count_out(seen.key_at(furthest)) { furthest = next }
-    if explore(gate, edit seen, next, may_lift: true) is some(last) {
+    if explore(gate, edit seen, next, allows_hooked: true) is some(last) {
       replay = trace_back(gate, seen, last)
       if not ends_out_of_turn(replay) { panic("the replay doesn't show the shortcut") }
       return Finding { verdict: :shortcut(replay), positions: seen.size }
@@ -137,7 +137,7 @@ pub fn examine(gate: Gate, limit: Int) -> Finding {
   }
 }
 
-// For a gate that comes apart in order. If its quickest solution lifts a piece out of a hook, this
+// For a gate that comes apart in order. If its quickest solution leaves a piece hooked, this
 // searches again without the slides that do that, and so meets no layout that wasn't counted.
 fn examine_hooks(quickest: Replay) -> Verdict {
   proved require keeps_order(quickest.gate) and every place in quickest.end() { place is none }
@@ -151,8 +151,8 @@ fn examine_hooks(quickest: Replay) -> Verdict {
     else => false
   }
 
-  if quickest.first_snag() is none {
-    // Nothing is lifted and the order is kept, so this replay already slides the gate apart.
+  if quickest.first_hooked_push() is none {
+    // No piece is left hooked and the order is kept, so this replay already slides the gate apart.
     proof is_solution(quickest)
     return :forced(quickest)
   }
@@ -161,20 +161,26 @@ fn examine_hooks(quickest: Replay) -> Verdict {
   var seen = Seen(), next = 0, furthest = 0
   seen[assembled(gate)] = none
   while next < seen.size {
-    invariant every i in 0..next { is_explored(gate, seen, seen.key_at(i), may_lift: false) }
+    invariant every i in 0..next {
+      is_explored(gate, seen, seen.key_at(i), allows_hooked: false)
+    }
+
     invariant every i in 0..next {
       count_out(seen.key_at(i)) <= count_out(seen.key_at(furthest))
     }
 
     if count_out(seen.key_at(next)) > count_out(seen.key_at(furthest)) { furthest = next }
-    if explore(gate, edit seen, next, may_lift: false) is not none { panic("it has no shortcut") }
+    if explore(gate, edit seen, next, allows_hooked: false) is not none {
+      panic("it has no shortcut")
+    }
+
     next += 1
   }
 
   freed = count_out(seen.key_at(furthest))
   if freed == gate.pieces.size {
     solution = trace_back(gate, seen, seen.value_at(furthest))
-    if solution.first_snag() is not none or solution.end().any(place => place is not none) {
+    if solution.first_hooked_push() is not none or solution.end().any(place => place is not none) {
       panic("the replay doesn't slide the gate apart")
     }
 
@@ -184,9 +190,9 @@ fn examine_hooks(quickest: Replay) -> Verdict {
   }
 
   proof no_more_slide_free(gate, seen, freed)
-  replay = trace_back(gate, seen, first_lift(gate, seen, freed))
+  replay = trace_back(gate, seen, first_hooked_slide(gate, seen, freed))
   last = replay.pushes.size - 1
-  if replay.first_snag() != last or count_out(replay.layouts[last]) != freed {
+  if replay.first_hooked_push() != last or count_out(replay.layouts[last]) != freed {
     panic("the replay doesn't show the hook")
   }
 
@@ -195,13 +201,13 @@ fn examine_hooks(quickest: Replay) -> Verdict {
 
 // The first slide that takes one more piece clear, after `freed` have slid free and no more can.
 // There is one, since the pieces that are left can be slid home again however those got out.
-fn first_lift(gate: Gate, seen: Seen, freed: Int) -> Arrival? {
+fn first_hooked_slide(gate: Gate, seen: Seen, freed: Int) -> Arrival? {
   proved require are_reached(gate, seen.keys())
 
   var wider = copy seen
   for parent in 0..seen.size {
     if count_out(seen.key_at(parent)) < freed { continue }
-    _ = explore(gate, edit wider, parent, may_lift: true)
+    _ = explore(gate, edit wider, parent, allows_hooked: true)
     if wider.size > seen.size { return wider.value_at(seen.size) }
   }
 
@@ -216,7 +222,7 @@ spec fn ends_hooked(replay: Replay) -> Bool {
     and unhooks_at_most(replay.gate, count_out(replay.layouts[last]))
 }
 
-// Unless something is lifted out of a hook, no pushes take more than this many pieces out.
+// Unless a piece is left hooked, no pushes take more than this many pieces out.
 spec fn unhooks_at_most(gate: Gate, most: Int) -> Bool {
   every replay: Replay {
     if replay.gate == gate and is_unhooked(replay, replay.pushes.size) {
@@ -238,9 +244,9 @@ pub fn layouts_of(gate: Gate) -> List<Layout>? {
   var seen = Seen(), next = 0
   seen[assembled(gate)] = none
   while next < seen.size {
-    invariant every i in 0..next { is_explored(gate, seen, seen.key_at(i), may_lift: true) }
+    invariant every i in 0..next { is_explored(gate, seen, seen.key_at(i), allows_hooked: true) }
 
-    if explore(gate, edit seen, next, may_lift: true) is not none { return none }
+    if explore(gate, edit seen, next, allows_hooked: true) is not none { return none }
     next += 1
   }
 
@@ -259,12 +265,12 @@ fn ends_out_of_turn(replay: Replay) -> Bool {
 }
 
 // Makes every slide from the layout at position `parent`, and notes where each leads. Returns one
-// that frees a piece out of turn, if there is one. Unless `may_lift`, a slide stops short of
+// that frees a piece out of turn, if there is one. Unless `allows_hooked`, a slide stops short of
 // leaving a piece hooked.
-fn explore(gate: Gate, edit seen: Seen, parent: Int, may_lift: Bool) -> Arrival? {
+fn explore(gate: Gate, edit seen: Seen, parent: Int, allows_hooked: Bool) -> Arrival? {
   proved require 0 <= parent < seen.size and are_reached(gate, seen.keys())
   claim has_grown(old seen, seen) and are_reached(gate, seen.keys())
-  claim if result is none { is_explored(gate, seen, seen.key_at(parent), may_lift) }
+  claim if result is none { is_explored(gate, seen, seen.key_at(parent), allows_hooked) }
 
   for piece in 0..gate.pieces.size {
     invariant has_grown(old seen, seen)
@@ -272,11 +278,11 @@ fn explore(gate: Gate, edit seen: Seen, parent: Int, may_lift: Bool) -> Arrival?
     for at, way in Direction.all {
       invariant every push: Push {
         if 0 <= push.piece < piece or (push.piece == piece and Int(push.way) < at) {
-          is_tried(gate, seen, seen.key_at(parent), push, may_lift)
+          is_tried(gate, seen, seen.key_at(parent), push, allows_hooked)
         }
       }
 
-      if follow(gate, edit seen, parent, Push { piece, way }, may_lift) is some(last) {
+      if follow(gate, edit seen, parent, Push { piece, way }, allows_hooked) is some(last) {
         return last
       }
     }
@@ -286,23 +292,25 @@ fn explore(gate: Gate, edit seen: Seen, parent: Int, may_lift: Bool) -> Arrival?
 }
 
 // Repeats one push until it's stopped, or a piece comes out.
-fn follow(gate: Gate, edit seen: Seen, parent: Int, push: Push, may_lift: Bool) -> Arrival? {
+fn follow(gate: Gate, edit seen: Seen, parent: Int, push: Push, allows_hooked: Bool) -> Arrival? {
   proved require 0 <= parent < seen.size and are_reached(gate, seen.keys())
   claim has_grown(old seen, seen) and are_reached(gate, seen.keys())
-  claim if result is none { is_tried(gate, seen, seen.key_at(parent), push, may_lift) }
+  claim if result is none {
+    is_tried(gate, seen, seen.key_at(parent), push, allows_hooked)
+  }
 
   var layout = copy seen.key_at(parent), cells = 0
   while pushed(gate, layout, push) is some(after) {
     invariant has_grown(old seen, seen)
     invariant seen.has(layout) and are_reached(gate, seen.keys())
     invariant identical(layout, seen.key_at(parent))
-      or is_tried(gate, seen, seen.key_at(parent), push, may_lift)
+      or is_tried(gate, seen, seen.key_at(parent), push, allows_hooked)
 
     cells += 1
     arrival = Arrival { parent, push, cells }
     if queue_jumper(layout, after) is not none { return arrival }
     if not seen.has(after) {
-      if not may_lift and leaves_hooked(gate, layout, push.way, after) { break }
+      if not allows_hooked and leaves_hooked(gate, layout, push.way, after) { break }
       seen[after] = arrival
       prove are_reached(gate, seen.keys())
     }

@@ -11,25 +11,26 @@ spec fn has_grown(before: Seen, after: Seen) -> Bool {
     }
 }
 
-// The push has been made, and it kept to the order. Unless `may_lift`, it isn't followed up if it
-// leaves a piece hooked.
-spec fn is_tried(gate: Gate, seen: Seen, before: Layout, push: Push, may_lift: Bool) -> Bool {
+// The push has been made, and it kept to the order. Unless `allows_hooked`, it isn't followed up if
+// it leaves a piece hooked.
+spec fn is_tried(gate: Gate, seen: Seen, before: Layout, push: Push, allows_hooked: Bool) -> Bool {
   pushed(gate, before, push) returns _
     and if pushed(gate, before, push) is some(after) {
       not jumps_queue(before, after)
-        and (seen.has(after) or not (may_lift or lifts_nothing(gate, before, push.way, after)))
+        and (seen.has(after)
+          or not (allows_hooked or leaves_none_hooked(gate, before, push.way, after)))
     }
 }
 
-spec fn is_explored(gate: Gate, seen: Seen, layout: Layout, may_lift: Bool) -> Bool {
+spec fn is_explored(gate: Gate, seen: Seen, layout: Layout, allows_hooked: Bool) -> Bool {
   every push: Push {
-    if 0 <= push.piece < gate.pieces.size { is_tried(gate, seen, layout, push, may_lift) }
+    if 0 <= push.piece < gate.pieces.size { is_tried(gate, seen, layout, push, allows_hooked) }
   }
 }
 
 spec fn is_finished(gate: Gate, seen: Seen) -> Bool {
   every layout: Layout {
-    if seen.has(layout) { is_explored(gate, seen, layout, may_lift: true) }
+    if seen.has(layout) { is_explored(gate, seen, layout, allows_hooked: true) }
   }
 }
 
@@ -57,7 +58,8 @@ proof fn slide_is_seen(
     push = Push { piece: done, way }
 
     // The group's slide moves this piece, so a push on it can't have been refused.
-    prove is_tried(gate, seen, before, push, may_lift: true) and is_push(gate, before, push, after)
+    prove is_tried(gate, seen, before, push, allows_hooked: true)
+      and is_push(gate, before, push, after)
     if pushed(gate, before, push) is some(middle) {
       // The search made this push, and what's left of the group is a smaller slide.
       rest_can_follow(gate, before, way, middle, after)
@@ -68,7 +70,8 @@ proof fn slide_is_seen(
 
 // If a group's slide freed a piece out of turn, then so would a push on that piece.
 proof fn slide_is_in_turn(gate: Gate, seen: Seen, before: Layout, way: Direction, after: Layout) {
-  require is_explored(gate, seen, before, may_lift: true) and is_slide(gate, before, way, after)
+  require is_explored(gate, seen, before, allows_hooked: true)
+    and is_slide(gate, before, way, after)
   claim not jumps_queue(before, after)
 
   prove every piece in 0..before.size {
@@ -77,7 +80,8 @@ proof fn slide_is_in_turn(gate: Gate, seen: Seen, before: Layout, way: Direction
     }
   } by {
     push = Push { piece, way }
-    prove is_tried(gate, seen, before, push, may_lift: true) and is_push(gate, before, push, after)
+    prove is_tried(gate, seen, before, push, allows_hooked: true)
+      and is_push(gate, before, push, after)
   }
 }
 
@@ -105,7 +109,7 @@ proof fn run_is_seen(gate: Gate, seen: Seen, run: List<Layout>, steps: Int) {
 proof fn nothing_is_missed(gate: Gate, seen: Seen, start: Layout, most_out: Int) {
   require start.size == gate.pieces.size and every place in start { place == Offset { x: 0, y: 0 } }
   require seen.has(start) and is_possible(gate, start)
-  require every i in 0..seen.size { is_explored(gate, seen, seen.key_at(i), may_lift: true) }
+  require every i in 0..seen.size { is_explored(gate, seen, seen.key_at(i), allows_hooked: true) }
   require every i in 0..seen.size { count_out(seen.key_at(i)) <= most_out }
   claim keeps_order(gate) and frees_at_most(gate, most_out)
 
@@ -146,7 +150,7 @@ proof fn reached_are_seen(gate: Gate, seen: Seen, layouts: List<Layout>, count: 
 // Every layout that can be reached has been seen, so there can't be more of them than were seen.
 proof fn nothing_is_uncounted(gate: Gate, seen: Seen) {
   require are_reached(gate, seen.keys()) and is_possible(gate, seen.key_at(0))
-  require every i in 0..seen.size { is_explored(gate, seen, seen.key_at(i), may_lift: true) }
+  require every i in 0..seen.size { is_explored(gate, seen, seen.key_at(i), allows_hooked: true) }
   claim not is_looser_than(gate, seen.size)
 
   prove every layouts: List<Layout> {
@@ -159,10 +163,10 @@ proof fn nothing_is_uncounted(gate: Gate, seen: Seen) {
   }
 }
 
-// A replay that lifts nothing out of a hook stays among the layouts that the second search saw.
+// A replay that leaves no piece hooked stays among the layouts that the second search saw.
 proof fn replay_is_seen(seen: Seen, replay: Replay, steps: Int) {
   require every i in 0..seen.size {
-    is_explored(replay.gate, seen, seen.key_at(i), may_lift: false)
+    is_explored(replay.gate, seen, seen.key_at(i), allows_hooked: false)
   }
 
   require seen.has(replay.layouts[0]) and is_unhooked(replay, steps)
@@ -176,14 +180,17 @@ proof fn replay_is_seen(seen: Seen, replay: Replay, steps: Int) {
       seen,
       replay.layouts[steps - 1],
       replay.pushes[steps - 1],
-      may_lift: false,
+      allows_hooked: false,
     )
   }
 }
 
 proof fn no_more_slide_free(gate: Gate, seen: Seen, most_out: Int) {
   require are_reached(gate, seen.keys())
-  require every i in 0..seen.size { is_explored(gate, seen, seen.key_at(i), may_lift: false) }
+  require every i in 0..seen.size {
+    is_explored(gate, seen, seen.key_at(i), allows_hooked: false)
+  }
+
   require every i in 0..seen.size { count_out(seen.key_at(i)) <= most_out }
   claim unhooks_at_most(gate, most_out)
 

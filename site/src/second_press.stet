@@ -10,7 +10,7 @@ const furthest_drift = 20.0
 // The pointer that last went down, if a dialog was open then.
 var pointer_in_dialog: Int? = none
 
-// Where that was lifted a moment ago. If the dialog has gone since, this is what closed it.
+// Where that pointer came up a moment ago. If the dialog has gone since, this is what closed it.
 var closing: (F64, F64)? = none
 
 var ignored_pointer: Int? = none

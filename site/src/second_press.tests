@@ -9,7 +9,7 @@ const wicket = patterns.code_of(:wicket)
 
 // All that a stray press could change.
 fn state_of(tab: BrowserTab) -> List<Text> {
-  [saved_code(tab), tab.address(), "{tab.count(css("dialog, .lifted"))}"]
+  [saved_code(tab), tab.address(), "{tab.count(css("dialog, .carried"))}"]
     + tab.texts(css("[aria-selected=true], [aria-pressed=true], :focus"))
 }
 

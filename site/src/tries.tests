@@ -69,7 +69,7 @@ test "a friend comes back to their try, with the piece that was in the air on th
   tab.click("Pick up Birch")
   leave_and_return(tab, way)
   expect drawn_at(tab, "cherry") == "-4 0" and heap(tab) == ["B", "W"]
-  expect hint(tab).starts_with("1 of 3 in.") and tab.count(css(".lifted")) == 0
+  expect hint(tab).starts_with("1 of 3 in.") and tab.count(css(".carried")) == 0
   finish_wicket(tab)
   leave_and_return(tab, way)
   expect verdict(tab)[0] == "The gate is whole"
@@ -147,7 +147,7 @@ fn position(tab: BrowserTab) -> List<Text?> {
 
 // A piece that's on the heap is brought in, and one that's in is pushed.
 fn play(tab: BrowserTab, part: Part, way: Direction) {
-  if tab.count(css(".lifted")) > 0 { tab.press_in("The gate", "escape") }
+  if tab.count(css(".carried")) > 0 { tab.press_in("The gate", "escape") }
   if tab.is_visible("Pick up {part.label}") {
     carry_in(tab, part.label, Offset { x: part.x, y: part.y })
   } else {

@@ -173,7 +173,7 @@ pub fn places_seen(tab: BrowserTab, wood: Str, time: Duration) -> List<Text> {
 pub fn carry_in(tab: BrowserTab, wood: Str, place: Offset) {
   tab.press_in("Pick up {wood}", "enter")
   numbers =
-    (tab.attribute(css(".lifted"), "transform") else "").replace("translate(", "").replace(")", "")
+    (tab.attribute(css(".carried"), "transform") else "").replace("translate(", "").replace(")", "")
   [x, y] =
     numbers.words().list().filter_map(word => word.to_int()) else panic("it's held over a cell")
   for way in Direction.all {

@@ -74,10 +74,10 @@
 .hinted { fill: var(--wood); fill-opacity: 0.4; stroke: color-mix(in srgb, var(--wood) 55%, #fff); stroke-width: 0.08; stroke-dasharray: 0.18 0.12; pointer-events: none }
 
 .air { z-index: 2; overflow: visible; pointer-events: none }
-.lifted { opacity: 0.85 }
-.lifted .plank { transform-box: fill-box; transform-origin: center; rotate: -5deg; transition: rotate 0.12s }
-.lifted.is-lined-up .plank { rotate: 0deg }
-.lifted .shadow { translate: 0.12px 0.22px }
+.carried { opacity: 0.85 }
+.carried .plank { transform-box: fill-box; transform-origin: center; rotate: -5deg; transition: rotate 0.12s }
+.carried.is-lined-up .plank { rotate: 0deg }
+.carried .shadow { translate: 0.12px 0.22px }
 .landing { fill: #c9ffb040; stroke: #d8ffc4; stroke-width: 0.07; stroke-dasharray: 0.18 0.12 }
 
 /* A rebuilt gate swings open on its hinges. */
