@@ -1,26 +1,19 @@
-// Searches the maker's gate whenever it changes, off the page's own thread.
-import worker
+// Searches the maker's gate whenever it changes, without being asked.
+import ./background { Latest }
 import ./design
 import ./gate { Gate }
 import ./search { Finding, deep_limit, examine, quick_limit }
 
-// The deeper search is only for the gate that it was asked for.
+// The deeper search is only for the gate that it was asked for. That's remembered, so an Undo that
+// brings the gate back searches it as deeply again.
 var deepened: Gate? = none
 pub live limit = if @deepened == design.gate { deep_limit } else { quick_limit }
 
-data Report { gate: Gate, limit: Int, finding: Finding }
-
-var report: Report? = none
+var latest = Latest<(Gate, Int), Finding>()
 
 // This is none while the search runs, so a verdict is never shown beside a gate that it isn't
 // about.
-pub live finding: Finding? = if @report is some(last)
-    and last.gate == design.gate
-    and last.limit == @limit {
-  last.finding
-} else {
-  none
-}
+pub live finding = @latest.answer_to((design.gate, @limit))
 
 // An order takes at least two pieces.
 pub live has_order = design.gate.pieces.size >= 2
@@ -38,12 +31,8 @@ task inspect {
   restart on design.gate, @limit
 
   (gate, most) = (design.gate, @limit)
-  @report = Report { gate, limit: most, finding: await examine_aside(gate, most) }
+  found = await background.run(() => examine(gate, most))
+  @latest.keep((gate, most), found)
 }
 
 pub fn search_deeper() { @deepened = design.gate }
-
-// If the worker can't be loaded, the page does the search itself.
-pub fn examine_aside(gate: Gate, most: Int) -> Finding {
-  await worker.run(() => examine(gate, most)) else examine(gate, most)
-}

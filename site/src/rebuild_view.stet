@@ -1,20 +1,19 @@
 // The friend's screen: an empty frame, and a heap of parts to fit back into it.
 import icons { Icon }
 import storage
-import worker
 import ./advice { Advice, advise, rebuilding_progress }
+import ./background
 import ./bench { Bench }
 import ./gate { Gate }
 import ./hands_state
 import ./hands_view { HandsStage, HandsTray }
 import ./heap { Heap }
 import ./homing { route_home, wood_in_outline }
-import ./inspection
 import ./link
 import ./physics { Layout }
 import ./player { PlayerControls, PlayerStage }
 import ./replay { Replay }
-import ./search { Verdict, deep_limit }
+import ./search { Verdict, deep_limit, examine }
 import ./stage { Miniature }
 
 const instructions = "Slide each piece in through an opening, until only the flowers show. The order matters, and pieces may have to step aside."
@@ -68,14 +67,15 @@ view Puzzle(gate: Gate) {
   }
 
   task inspect {
-    @verdict = (await inspection.examine_aside(gate, deep_limit)).verdict
+    linked = gate
+    @verdict = (await background.run(() => examine(linked, deep_limit))).verdict
   }
 
   action give_hint() {
     skip if running
 
     bench = hands_state.bench
-    @advice = await worker.run(() => advise(bench)) else advise(bench)
+    @advice = await background.run(() => advise(bench))
   }
 
   // A hint holds until a piece goes in or comes out.
@@ -105,7 +105,7 @@ view Puzzle(gate: Gate) {
       return refuse("{wood.label} is lying in the outline. Slide it aside first.")
     }
 
-    found = await worker.run(() => route_home(bench, piece)) else route_home(bench, piece)
+    found = await background.run(() => route_home(bench, piece))
     name = gate.pieces[piece].wood.label
     route = found else return refuse("{name} can't slide there as the others lie. Move them first.")
     hands_state.bring_home(piece, route)
