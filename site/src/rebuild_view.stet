@@ -1,19 +1,15 @@
 // The friend's screen: an empty frame, and a heap of parts to fit back into it.
 import icons { Icon }
-import storage
-import ./advice { Advice, advise, rebuilding_progress }
-import ./background
-import ./bench { Bench }
+import ./advice { rebuilding_progress }
 import ./gate { Gate }
 import ./hands_state
 import ./hands_view { HandsStage, HandsTray }
 import ./heap { Heap }
-import ./homing { route_home, wood_in_outline }
 import ./link
-import ./physics { Layout }
 import ./player { PlayerControls, PlayerStage }
+import ./rebuild_state { hints, saved_try, second_search }
 import ./replay { Replay }
-import ./search { Verdict, deep_limit, examine }
+import ./search { Verdict }
 import ./stage { Miniature }
 
 const instructions = "Slide each piece in through an opening, until only the flowers show. The order matters, and pieces may have to step aside."
@@ -39,84 +35,12 @@ pub view Rebuild(token: Str) {
 }
 
 view Puzzle(gate: Gate) {
-  // Anyone can write a link, so the gate is searched again here before any advice is given.
-  var verdict: Verdict? = none
-  var advice: Advice? = none
   var is_watching = false
+  live attempt = saved_try(gate)
+  live check = second_search(gate)
 
-  // The piece that "Put it there" is finding a route for.
-  var putting: Int? = none
-  live is_thinking = give_hint.running or @putting is not none
-
-  // This waits for the drawing, so that the last piece is seen to go home.
-  live is_done = hands_state.bench.gate == gate
-    and hands_state.bench.is_whole()
-    and hands_state.shown == hands_state.bench
-
-  // Only this view has the try, so nothing that the maker does by hand can reach it.
-  live saved_try = storage.slot<Layout>("try/{link.token_for(gate)}", [])
-
-  // Only a move or a fresh start is saved, so a tab that's just looked at undoes no other's work.
-  task keep_try {
-    hands_state.start(Bench.of(gate, @saved_try.value) else Bench.heaped(gate))
-    loop {
-      last = (hands_state.bench.layout, hands_state.starts)
-      await until (hands_state.bench.layout, hands_state.starts) != last
-      @saved_try.set(hands_state.bench.layout)
-    }
-  }
-
-  task inspect {
-    linked = gate
-    @verdict = (await background.run(() => examine(linked, deep_limit))).verdict
-  }
-
-  action give_hint() {
-    skip if running
-
-    bench = hands_state.bench
-    @advice = await background.run(() => advise(bench))
-  }
-
-  // A hint holds until a piece goes in or comes out.
-  task forget_advice {
-    restart on hands_state.bench.layout.map(place => place is none), hands_state.starts, @is_done
-
-    drop_advice()
-  }
-
-  fn drop_advice() {
-    give_hint.stop()
-    (@advice, @putting) = (none, none)
-  }
-
-  fn put_it_there() {
-    hands_state.put_back()
-    @putting = @advice?.piece
-  }
-
-  // This is a task, since an action would outlive the view and could move another gate's piece.
-  task put_in {
-    restart on @putting, hands_state.bench
-
-    piece = @putting else return
-    bench = hands_state.bench
-    if wood_in_outline(bench, piece) is some(wood) {
-      return refuse("{wood.label} is lying in the outline. Slide it aside first.")
-    }
-
-    found = await background.run(() => route_home(bench, piece))
-    name = gate.pieces[piece].wood.label
-    route = found else return refuse("{name} can't slide there as the others lie. Move them first.")
-    hands_state.bring_home(piece, route)
-    drop_advice()
-    if not hands_state.bench.is_whole() { Window.focus("hint") }
-  }
-
-  fn refuse(why: Str) {
-    hands_state.refuse(why)
-    @putting = none
-  }
+  // This isn't in Help, which goes while the friend watches, since the hint is there afterward.
+  live hint = hints(@attempt.is_done)
 
   fn watch(solution: Replay) {
     hands_state.put_back()
@@ -131,12 +55,12 @@ view Puzzle(gate: Gate) {
         <div class="scene"><PlayerStage/></div>
         <PlayerControls/>
       } else {
-        <div class="scene" class.is-open={@is_done} inert={@is_done}>
-          <HandsStage shows_order={false} hinted={@advice?.piece}/>
+        <div class="scene" class.is-open={@attempt.is_done} inert={@attempt.is_done}>
+          <HandsStage shows_order={false} hinted={@hint.advice?.piece}/>
         </div>
         <HandsTray
           progress={rebuilding_progress(hands_state.bench)}
-          on.restart={hands_state.start(Bench.heaped(gate))}
+          on.restart={@attempt.start_over()}
         />
       }
     </div>
@@ -144,20 +68,13 @@ view Puzzle(gate: Gate) {
       <section class="verdict" aria-live="polite">
         if @is_watching {
           <Watching on.leave={@is_watching = false}/>
-        } else if @is_done {
+        } else if @attempt.is_done {
           <Congratulations/>
         } else {
-          <Help
-            text={if @is_thinking { "Thinking…" } else { @advice?.text else instructions }}
-            verdict={@verdict}
-            can_put={@advice?.can_put == true and not give_hint.running}
-            on.hint={give_hint()}
-            on.put={put_it_there()}
-            on.watch={watch(value)}
-          />
+          <Help hint={@hint} verdict={@check.verdict} on.watch={watch(value)}/>
         }
       </section>
-      if @is_done {
+      if @attempt.is_done {
         <Miniature gate={gate}/>
       } else if not @is_watching {
         <Heap shows_order={false}/>
@@ -166,15 +83,19 @@ view Puzzle(gate: Gate) {
   </main>
 }
 
-view Help(text: Str, verdict: Verdict?, can_put: Bool, on.hint, on.put, on.watch: Replay) {
+view Help(hint: hints, verdict: Verdict?, on.watch: Replay) {
   <h2><Icon name={icons.puzzle}/>"Fit it back together"</h2>
-  <p>{text}</p>
+  <p>
+    {if hint.is_thinking { "Thinking…" } else { hint.advice?.text else instructions }}
+  </p>
   if verdict is some(:forced(solution)) {
     <div class="row">
-      <button id="hint" on.click={on.hint()}><Icon name={icons.lightbulb}/>"Hint"</button>
+      <button id="hint" on.click={hint.give()}><Icon name={icons.lightbulb}/>"Hint"</button>
       <button on.click={on.watch(solution)}><Icon name={icons.play}/>"Show me how"</button>
-      if can_put {
-        <button on.click={on.put()}><Icon name={icons.hand_helping}/>"Put it there"</button>
+      if hint.can_put {
+        <button on.click={hint.put_it_there()}>
+          <Icon name={icons.hand_helping}/>"Put it there"
+        </button>
       }
     </div>
   } else if verdict is not none {
