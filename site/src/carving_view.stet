@@ -1,15 +1,15 @@
 // The stage as a carving board, for a pointer or the keyboard, and the tools that go with it.
 import icons { Icon }
+import ./carving_state { tool_on_board }
 import ./design
 import ./finish_state
 import ./fix_view { FixMarks }
-import ./gate { Wood }
 import ./grid { Cell, arrow_key }
 import ./line { Spot }
 import ./sketch { Sketch }
 import ./sliding { home }
 import ./stage { Plank, Stage }
-import ./stroke { Stroke, Tool }
+import ./stroke { Tool }
 import ./viewport
 
 table label_of(tool: Tool) -> Str {
@@ -26,87 +26,20 @@ table hint_for(tool: Tool) -> Str {
   :pin       => "Drag to pin the cells that suggestions must leave alone. Start on a pin to unpin."
 }
 
-var tool = Tool.grow
-
-// Why the last cut wasn't made.
-var refusal = ""
-
-pub fn refuse_to_split(wood: Wood) {
-  @refusal = "That would split {wood.label}. Every piece has to stay connected."
-}
-
-// A refusal is out of date once the maker has moved on.
-task forget_refusal {
-  run while not @refusal.is_empty()
-  restart on @refusal
-
-  await sleep(6s)
-  @refusal = ""
-}
-
 pub view CarvingBoard() {
-  var stroke: Stroke? = none
+  live carver = tool_on_board()
+  live offer = @carver.offer
+  live cursor = @carver.cursor
+  live shown = @carver.stroke?.sketch else design.sketch.with_gate(@offer?.gate else design.gate)
 
-  // The pointer that's making the stroke, or none if it's the keyboard.
-  var pointer: Int? = none
-  var cursor = Cell { x: 0, y: 0 }
-  var is_off_gate = false
-  live offer = if @stroke is none { finish_state.on_board } else { none }
-  live shown = @stroke?.sketch else design.sketch.with_gate(@offer?.gate else design.gate)
-
-  // A stroke began from the gate as it was, so it can't outlive an undo or another tab's change.
-  task drop_stale_stroke {
-    restart on design.sketch
-
-    if @pointer is not none or @stroke?.sketch != design.sketch { @stroke = none }
-    @cursor = on_gate(@cursor)
-  }
-
-  fn begin(spot: Spot, by: Int?) {
-    // A cut is always to the maker's own gate, which they should see before they make it.
-    if @offer is not none and @tool != :pin { return finish_state.flip(true) }
-    (@pointer, @refusal) = (by, "")
-    @stroke = Stroke.begin(design.sketch, @tool, spot) catch _ {
-      @refusal = "All {Wood.all.size} woods are in use. Grow a piece, or remove one."
-      none
-    }
-
-    move_to(spot)
-  }
-
-  fn move_to(spot: Spot) {
-    @cursor = on_gate(spot.cell())
-    @is_off_gate = @cursor != spot.cell()
-    if edit @stroke is some(current) { current.drag_to(spot) }
-    if @pointer is none and @stroke is some(keyed) { save_so_far(keyed) }
-    if @stroke?.splits is some(wood) {
-      refuse_to_split(wood)
-    } else if @stroke is not none {
-      @refusal = ""
-    }
-  }
-
-  fn finish() {
-    if @stroke.take() is some(done) { design.replace_sketch(done.sketch) }
-  }
-
-  fn take_back() {
-    dropped = @stroke.take() else return
-    if design.sketch != dropped.start { design.undo_change() }
-  }
-
-  fn press(key: KeyEvent) {
+  fn hear_key(key: KeyEvent) {
     if arrow_key(key.key) is some(way) {
-      // A pointer's stroke follows only that pointer.
-      if @stroke is none or @pointer is none { move_to(Spot.middle_of(on_gate(@cursor.next(way)))) }
+      @carver.step(way)
     } else if key.key is " " | "Enter" {
-      if key.repeat {} else if @stroke is none {
-        begin(Spot.middle_of(@cursor), none)
-      } else {
-        finish()
-      }
+      // A key that's held repeats, and would put the tool down and lift it over and over.
+      if not key.repeat { @carver.put_down_or_lift() }
     } else if key.key == "Escape" {
-      take_back()
+      @carver.take_back()
     } else {
       return
     }
@@ -117,21 +50,19 @@ pub view CarvingBoard() {
   <Stage
     gate={@shown.gate}
     class="carving"
-    class.is-pinning={@tool == :pin}
+    class.is-pinning={carving_state.tool == :pin}
     role="application"
     tabindex="0"
     aria-label="Carving board"
     aria-describedby="carving-keys"
     on.pointerdown={
-      if event.button == 0 and (@stroke is none or @pointer is none) {
-        begin(spot_under(event), event.id)
-      }
+      if event.button == 0 { @carver.put_down(:pointer(event.id), spot_under(event)) }
     }
-    on.pointermove={if @stroke is none or @pointer == event.id { move_to(spot_under(event)) }}
-    on.pointerup={if @pointer == event.id { finish() }}
-    on.pointercancel={if @pointer == event.id { @stroke = none }}
-    on.keydown={press(event)}
-    on.blur={@stroke = none}
+    on.pointermove={@carver.move_to(:pointer(event.id), spot_under(event))}
+    on.pointerup={if @carver.is_held_by(:pointer(event.id)) { @carver.lift() }}
+    on.pointercancel={if @carver.is_held_by(:pointer(event.id)) { @carver.abandon() }}
+    on.keydown={hear_key(event)}
+    on.blur={@carver.abandon()}
   >
     for turn, piece in @shown.gate.pieces { <Plank piece={piece} at={home} label="{turn + 1}"/> }
     for cell in @offer?.changed else [] key (cell.x, cell.y) {
@@ -141,13 +72,13 @@ pub view CarvingBoard() {
     }
     for pin in @shown.pins key (pin.x, pin.y) { <Pin cell={pin}/> }
     if @offer is none { <FixMarks/> }
-    for cell in @stroke?.held_back() else [] key (cell.x, cell.y) {
+    for cell in @carver.stroke?.held_back() else [] key (cell.x, cell.y) {
       <path class="held-back" d="M{cell.x} {cell.y}m.3 .3l.4 .4m0 -.4l-.4 .4"/>
     }
     <rect
       class="cursor"
-      class.is-astray={@is_off_gate}
-      class.is-down={@stroke is not none}
+      class.is-astray={@carver.is_off_gate}
+      class.is-down={@carver.stroke is not none}
       x={@cursor.x}
       y={@cursor.y}
       width="1"
@@ -172,23 +103,8 @@ view Pin(cell: Cell) {
   </g>
 }
 
-// No key is held while the tool is down, so the maker may never lift it. Their stroke is saved as
-// it goes, and is still one step to undo.
-fn save_so_far(keyed: Stroke) {
-  if design.sketch == keyed.start {
-    design.replace_sketch(keyed.sketch)
-  } else {
-    design.amend(keyed.sketch)
-  }
-}
-
 fn spot_under(event: PointerEvent) -> Spot {
   viewport.point_at(design.gate.frame, event.x, event.y, event.width, event.height).spot()
-}
-
-fn on_gate(cell: Cell) -> Cell {
-  frame = design.gate.frame
-  Cell { x: cell.x.clamp(-1, frame.width), y: cell.y.clamp(-1, frame.height) }
 }
 
 fn describe(sketch: Sketch, cell: Cell) -> Text {
@@ -202,7 +118,7 @@ pub view CarvingTools() {
   <div class="tray tools">
     <div class="segmented" role="group" aria-label="Tool">
       for choice in Tool.all {
-        <button aria-pressed={@tool == choice} on.click={(@tool, @refusal) = (choice, "")}>
+        <button aria-pressed={carving_state.tool == choice} on.click={carving_state.choose(choice)}>
           match choice {
             :grow => <Icon name={icons.paintbrush}/>
             :new_piece => <Icon name={icons.puzzle}/>
@@ -220,17 +136,17 @@ pub view CarvingTools() {
     >
       <Icon name={icons.pin_off}/>"Clear pins"
     </button>
-    <p class="hint" class.is-refusal={not @refusal.is_empty()} role="status">
-      if not @refusal.is_empty() {
-        {@refusal}
-      } else if @tool == :pin {
-        {hint_for(@tool)}
+    <p class="hint" class.is-refusal={not carving_state.refusal.is_empty()} role="status">
+      if not carving_state.refusal.is_empty() {
+        {carving_state.refusal}
+      } else if carving_state.tool == :pin {
+        {hint_for(carving_state.tool)}
       } else if finish_state.on_board is not none {
         "This is the offer, with its changes outlined. Flip to yours to go on carving."
       } else if finish_state.offer is not none {
         "This is your own gate. Cutting it will drop the offer."
       } else {
-        "{hint_for(@tool)} Click the frame to open or close it."
+        "{hint_for(carving_state.tool)} Click the frame to open or close it."
       }
     </p>
   </div>

@@ -1,6 +1,6 @@
 // The buttons that make the gate wider, narrower, taller or shorter.
 import icons { Icon }
-import ./carving_view
+import ./carving_state
 import ./design
 import ./gate { Side }
 
@@ -28,7 +28,7 @@ pub view SizeControls() {
 
 fn resize(width: Side, height: Side) {
   resized = design.sketch.resized(width, height) catch refusal {
-    carving_view.refuse_to_split(refusal.wood)
+    carving_state.refuse_to_split(refusal.wood)
     return
   }
 
