@@ -1,11 +1,16 @@
 // A gate as a plain row of cells, which is quick to change, and may have pieces that fall apart.
-import ./gate { Frame, Gate, Piece }
+import ./gate { Frame, Gate, Piece, Wood }
 import ./grid { Cell, Direction }
 import ./shape { Shape }
 
-// A cell holds a piece, which is given by its turn in the maker's order, or else one of these.
-pub const solid = 8
-pub const empty = 9
+// A gate has at most one piece of each wood.
+pub const max_pieces = Wood.all.size
+
+// A cell's fill is its piece's turn in the maker's order, or else one of these. They come straight
+// after the turns, so that a fill can index a table.
+pub const solid = max_pieces
+pub const empty = max_pieces + 1
+const fill_count = max_pieces + 2
 
 // The cells are those of `Frame.cells`, so a row has the frame at each end.
 pub data Draft { row_size: Int, fills: List<Int> }
@@ -21,16 +26,16 @@ pub fn Draft.of(gate: Gate) -> Draft {
 
 // Whether each piece is connected, and has at least half of the cells that it has in `mine`.
 pub fn Draft.is_true_to(self, mine: Draft) -> Bool {
-  var spare = [0; 10], sizes = [0; 10], last = [0; 10]
+  var spare = [0; fill_count], sizes = [0; fill_count], last = [0; fill_count]
   for at, fill in @fills {
     spare[mine.fills[at]] += if fill == mine.fills[at] { 1 } else { -1 }
     sizes[fill] += 1
     last[fill] = at
   }
 
-  if solid.any_below(piece => spare[piece] < 0) { return false }
+  if max_pieces.any_below(piece => spare[piece] < 0) { return false }
   var unreached = copy @fills, waiting = List<Int>()
-  for piece in 0..solid {
+  for piece in 0..max_pieces {
     if sizes[piece] == 0 { break }
     unreached[last[piece]] = empty
     waiting.push(last[piece])

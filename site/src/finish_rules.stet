@@ -18,10 +18,19 @@ const stint = 8_000_000
 // What it costs to make a draft and see that it's whole, for each of its cells.
 const effort_per_cell = 4
 
+// The sweep has the first part of the budget. Each further cell multiplies the drafts that it has
+// to try, so the rest is better spent on the walk.
+const sweep_percent = 20
+
 // The positions that the walk allows a turn. Tight gates are quick to grade and likelier to be
-// forced, so it only tries looser ones in the last quarter of its time.
+// forced, so it only tries looser ones once `tight_percent` of the budget has gone.
 const tight_limit = 200
 const loose_limit = 2000
+const tight_percent = 75
+
+// Once there's an offer, the maker only waits for this much more of the budget, in case there's a
+// smaller one.
+const patience_percent = 25
 
 pub data Progress { percent: Int = 0, best: Offer? = none, is_over: Bool = false }
 
@@ -58,6 +67,10 @@ pub fn Finisher.new(request: Request, budget: Int = full_effort) -> Finisher {
 
 fn Finisher.effort(self) -> Int { @gauge.effort + @own_effort }
 
+fn Finisher.share(self, percent: Int) -> Int { @budget / 100 * percent }
+
+fn Finisher.has_spent(self, percent: Int) -> Bool { @effort() >= @share(percent) }
+
 // Works for a moment.
 pub fn Finisher.advance(edit self) -> Progress {
   until = @effort() + stint
@@ -81,7 +94,7 @@ fn Finisher.phase(self) -> Phase {
   if @best is some(best) and best.changed.size <= depth { return :over }
 
   // Every change to one cell is tried, whatever that costs, so no fix is missed.
-  if depth <= 1 or @effort() < @budget / 5 { return :sweeping }
+  if depth <= 1 or not @has_spent(sweep_percent) { return :sweeping }
   if @effort() < @deadline { :wandering } else { :over }
 }
 
@@ -90,17 +103,13 @@ fn Finisher.sweep_once(edit self) {
   draft = @sweep.next() else panic("the sweep isn't over")
 
   // On a gate that's slow to search, each change gets no more than "Find a fix" gives it.
-  _ = @try_draft(
-    draft,
-    changes,
-    0,
-    if @effort() < @budget / 5 { quick_limit } else { limit_for_each },
-  )
+  limit = if @has_spent(sweep_percent) { limit_for_each } else { quick_limit }
+  _ = @try_draft(draft, changes, 0, limit)
 }
 
 fn Finisher.wander_once(edit self) {
   step = @wander.propose() else return
-  limit = if @effort() < @budget / 4 * 3 { tight_limit } else { loose_limit }
+  limit = if @has_spent(tight_percent) { loose_limit } else { tight_limit }
   if @try_draft(step.draft, step.changes, step.worst, limit) is some(faults) {
     @wander.move_to(step, faults)
   }
@@ -114,7 +123,7 @@ fn Finisher.try_draft(edit self, draft: Draft, changes: Int, worst: Int, limit: 
   if grade.faults == 0 and grade.positions <= quick_limit and is_better {
     gate = draft.to_gate(@request.sketch.gate, grade.order) else panic("its pieces are connected")
     @best = Offer.of(@request, gate) else panic("the gauge passed a gate that can't be offered")
-    @deadline = min(@effort() + @budget / 4, @budget)
+    @deadline = min(@effort() + @share(patience_percent), @budget)
   }
 
   grade.faults

@@ -3,7 +3,7 @@
 //
 // Once a piece is out, the rest can always be slid home again. So each turn is tried by itself,
 // from the assembled gate without the pieces that have gone, even if those could never get out.
-import ./draft { Draft, empty, solid }
+import ./draft { Draft, empty, max_pieces, solid }
 import ./grid { max_side }
 
 // A place is y * span + x, which leaves room for a piece to be slid past all the rest.
@@ -11,6 +11,9 @@ const span = 64
 const area = span * span
 const middle = area / 2 + span / 2
 const steps = [-span, 1, span, -1]
+
+// A piece can run into any piece or the frame, which is every fill up to `solid`.
+const obstacle_count = max_pieces + 1
 
 // What each fault adds to a grade. A piece that's trapped adds more, the less of it can poke out.
 const early_cost = 10
@@ -38,9 +41,9 @@ pub type Gauge {
   spots: List<Int>,
   fills: List<Int>,
   // The cells that a piece shares with another or the frame, by how their places differ.
-  shared: List<u8> = List.filled(solid * empty * area, u8(0)),
+  shared: List<u8> = List.filled(max_pieces * obstacle_count * area, u8(0)),
   // The cells that a piece has within the frame's outer edge, by its place.
-  held: List<u8> = List.filled(solid * area, u8(0)),
+  held: List<u8> = List.filled(max_pieces * area, u8(0)),
   layouts: Layouts = Layouts {},
   // This counts the work that's been done, in steps that each take about as long.
   pub readonly effort: Int = 0,
@@ -103,7 +106,7 @@ fn Gauge.tally(edit self, at: Int, change: Int) {
 
 fn add(edit counts: [u8], at: Int, change: Int) { counts[at] = u8(Int(counts[at]) + change) }
 
-fn pair(piece: Int, other: Int) -> Int { (piece * empty + other) * area + middle }
+fn pair(piece: Int, other: Int) -> Int { (piece * obstacle_count + other) * area + middle }
 
 fn Gauge.held_at(self, piece: Int, place: Int) -> Int { @held[piece * area + middle + place] }
 

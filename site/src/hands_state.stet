@@ -44,6 +44,11 @@ pub live remark: Text? = if @carried is none {
   "It will slide in as far as the outline."
 }
 
+// These two go with `.handling .plank` in styles/gate.css. There a piece glides a cell in 60 ms,
+// and one that goes out then fades for 350 ms, which `fade_time` has to outlast.
+const step_time = 60ms
+const fade_time = 420ms
+
 task catch_up {
   restart on @starts
 
@@ -60,10 +65,10 @@ task catch_up {
 fn pause_after(before: [Offset?]) -> Duration {
   for piece, place in before {
     has_left = place is not none and @shown.layout[piece] is none
-    if has_left and @bench.layout[piece] is not none { return 420ms }
+    if has_left and @bench.layout[piece] is not none { return fade_time }
   }
 
-  60ms
+  step_time
 }
 
 pub fn start(fresh: Bench) {

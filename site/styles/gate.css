@@ -66,6 +66,7 @@
 .plank.is-culprit .peg text { fill: #fff }
 
 .handling { outline: none; touch-action: none }
+/* step_time in src/hands_state.stet is this glide, and its fade_time has to outlast the fade. */
 .handling .plank { cursor: grab; outline: none; transition: transform 60ms linear }
 .handling .plank.is-out { transition: transform 60ms linear, opacity 0.35s 0.06s }
 .handling .plank.is-active { cursor: grabbing }
