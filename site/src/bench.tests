@@ -1,51 +1,49 @@
 import ./carving_rules
-import ./drawn { corridor, drawn, knot, nest }
+import ./drawn { corridor, drawn, knot, nest, offset }
 import ./model { is_in_the_clear }
 import ./notation
 import ./patterns { Pattern }
 import ./search { examine, layouts_of }
-
-fn at(x: Int, y: Int) -> Offset { Offset { x, y } }
 
 fn dropped(bench: Bench, piece: Int, held: Offset) -> Bench {
   bench.entrance(piece, held)?.steps.last() else panic("there's a way in")
 }
 
 test "a pull goes a cell at a time, and along the frame when it can't go through" {
-  steps = Bench.assembled(drawn("ab", corridor)).pull(1, at(-1, -5))
-  expect steps.map(step => step.places[1]) == [at(-1, 0)]
+  steps = Bench.assembled(drawn("ab", corridor)).pull(1, offset(-1, -5))
+  expect steps.map(step => step.places[1]) == [offset(-1, 0)]
 }
 
 test "a piece that's pulled out stays where it cleared the frame" {
-  steps = Bench.assembled(drawn("ab", corridor)).pull(0, at(9, 0))
+  steps = Bench.assembled(drawn("ab", corridor)).pull(0, offset(9, 0))
   expect steps.map(step => (step.layout[0], step.places[0]))
-    == [(some(at(1, 0)), at(1, 0)), (none, at(2, 0))]
+    == [(some(offset(1, 0)), offset(1, 0)), (none, offset(2, 0))]
 }
 
 test "a piece comes in through an opening, and not from above" {
   heap = Bench.heaped(drawn("ab", corridor))
-  expect heap.entrance(1, at(0, 1)) is none
-  entrance = heap.entrance(1, at(0, 0)) else panic("it's in line with the opening")
+  expect heap.entrance(1, offset(0, 1)) is none
+  entrance = heap.entrance(1, offset(0, 0)) else panic("it's in line with the opening")
   expect entrance.way == :left
   expect entrance.steps.map(step => step.places[1].x) == [3, 2, 1, 0]
 }
 
 test "a piece that's held just outside an opening goes in, and one that's far off doesn't" {
   heap = Bench.heaped(drawn("ab", corridor))
-  expect heap.entrance(1, at(each(3, 5), 0))?.end == at(2, 0)
-  expect heap.entrance(1, at(6, 0)) is none
+  expect heap.entrance(1, offset(each(3, 5), 0))?.end == offset(2, 0)
+  expect heap.entrance(1, offset(6, 0)) is none
 }
 
 test "a piece that's held far off doesn't go in from the other side either" {
   heap = Bench.heaped(drawn("ab", corridor))
-  expect heap.entrance(1, at(each(-4, -6), 0))?.end == at(-2, 0)
-  expect heap.entrance(1, at(each(-7, -15), 0)) is none
+  expect heap.entrance(1, offset(each(-4, -6), 0))?.end == offset(-2, 0)
+  expect heap.entrance(1, offset(each(-7, -15), 0)) is none
 }
 
 test "a piece comes in from across a wide gate" {
   heap = Bench.heaped(Pattern.old_rectory.gate())
   elm = heap.gate.turn_of(:elm) else panic("it has an Elm")
-  expect heap.entrance(elm, at(0, 2))?.way == :right
+  expect heap.entrance(elm, offset(0, 2))?.way == :right
 }
 
 // The longest way in that there is: the widest piece, held at the far side of the widest gate.
@@ -59,30 +57,32 @@ test "a piece slides toward any place that's in line with the only open side" {
 
   gate = carving_rules.carve(carving_rules.cut_frame(blank, door, true), blank.frame.cells(), :oak)
   for depth in 1..=17 {
-    held = at(way.dx * (depth - 9), way.dy * (depth - 9))
+    held = offset(way.dx * (depth - 9), way.dy * (depth - 9))
     entrance = Bench.heaped(gate).entrance(0, held) else panic("it's in line, {depth} cells in")
-    expect entrance.way == way and entrance.end == if depth <= 9 { held } else { at(0, 0) }
+    expect entrance.way == way and entrance.end == if depth <= 9 { held } else { offset(0, 0) }
   }
 }
 
 test "a piece on its way in stops at the first that it meets" {
-  bench = dropped(dropped(Bench.heaped(drawn("ab", corridor)), 1, at(0, 0)), 0, at(-3, 0))
-  expect bench.places == [at(0, 0), at(0, 0)] and bench.is_whole()
+  bench = dropped(dropped(Bench.heaped(drawn("ab", corridor)), 1, offset(0, 0)), 0, offset(-3, 0))
+  expect bench.places == [offset(0, 0), offset(0, 0)] and bench.is_whole()
 }
 
 test "a piece that's held past an opening on the far side isn't carried out through it" {
   heap = Bench.heaped(drawn("ab", corridor.replace("#..ba.", "...ba.")))
-  found = heap.entrance_going(Push { piece: 1, way: :left }, at(-5, 0)) else panic("it's in reach")
-  expect found.end == at(-3, 0) and found.steps.last()?.layout == [none, some(at(-3, 0))]
+  found =
+    heap.entrance_going(Push { piece: 1, way: :left }, offset(-5, 0)) else panic("it's in reach")
+  expect found.end == offset(-3, 0) and found.steps.last()?.layout == [none, some(offset(-3, 0))]
 }
 
 test "a gate isn't whole with a piece out, or with a gap covered" {
-  one_in = dropped(Bench.heaped(drawn("ab", corridor)), 1, at(-1, 0))
-  expect not one_in.is_whole() and not dropped(one_in, 0, at(0, 0)).is_whole()
+  one_in = dropped(Bench.heaped(drawn("ab", corridor)), 1, offset(-1, 0))
+  expect not one_in.is_whole() and not dropped(one_in, 0, offset(0, 0)).is_whole()
 }
 
 test "pieces of one shape may change places" {
-  expect dropped(dropped(Bench.heaped(drawn("ab", corridor)), 0, at(-1, 0)), 1, at(1, 0)).is_whole()
+  expect dropped(dropped(Bench.heaped(drawn("ab", corridor)), 0, offset(-1, 0)), 1, offset(1, 0))
+    .is_whole()
 }
 
 // Every layout that a person can get to from the heap, by dropping and pushing.
@@ -95,7 +95,7 @@ test "a sound gate can be rebuilt by hand" {
     for piece in 0..3 {
       waiting.extend(Direction.all.filter_map(way => bench.after(Push { piece, way })))
       for spot in 0..144 {
-        if bench.entrance(piece, at(spot % 12 - 6, spot / 12 - 6)) is some(found) {
+        if bench.entrance(piece, offset(spot % 12 - 6, spot / 12 - 6)) is some(found) {
           waiting.push(found.steps[1])
         }
       }
@@ -120,7 +120,7 @@ test "a piece is only lined up where the plain model can slide it to" {
       rest[piece] = none
       bench = Bench.of(gate, rest) else panic("the rest still fit")
       for spot in 0..169 {
-        found = bench.entrance(piece, at(spot % 13 - 6, spot / 13 - 6)) else continue
+        found = bench.entrance(piece, offset(spot % 13 - 6, spot / 13 - 6)) else continue
         _ = starts.add((rest, piece, found.steps[0].places[piece]))
       }
     }

@@ -2,6 +2,7 @@
 import ./gate { Gate }
 import ./grid { Cell }
 import ./notation
+import ./physics { Offset }
 import ./sketch { Sketch }
 
 // In the picture, # is the frame and a dot is empty. `order` has the pieces' letters.
@@ -12,6 +13,10 @@ pub fn code_of(order: Str, picture: Str) -> Text {
 pub fn drawn(order: Str, picture: Str) -> Gate {
   notation.read(code_of(order, picture)) else panic("the picture isn't a gate")
 }
+
+pub fn cells_at(places: [(Int, Int)]) -> List<Cell> { places.map(((x, y)) => Cell { x, y }) }
+
+pub fn offset(x: Int, y: Int) -> Offset { Offset { x, y } }
 
 // Sound in the order "cba".
 pub const knot = """
@@ -132,8 +137,6 @@ pub const rough = """
   #######
   """
 
-pub fn cells_at(places: [(Int, Int)]) -> List<Cell> { places.map(((x, y)) => Cell { x, y }) }
-
 // Five cells from `rough`, and sound in its order.
 pub const finished = """
   ###...#
@@ -162,3 +165,6 @@ pub const sampler = """
 pub fn all_pinned_but(gate: Gate, free: [(Int, Int)]) -> Sketch {
   Sketch(gate, gate.frame.cells().filter(cell => not cells_at(free).has(cell)))
 }
+
+// The rough gate, with every cell pinned but the five that finish it.
+pub fn five_free() -> Sketch { all_pinned_but(drawn("lwcb", rough), finishing_cells) }

@@ -1,7 +1,7 @@
 import /slow/roughing { rough_gate }
 import ./drawn {
-  all_pinned_but, cells_at, drawn, finished, finishing_cells, just_small_enough, knot, pinched,
-  rattle, rough, sampler,
+  all_pinned_but, cells_at, drawn, finished, finishing_cells, five_free, just_small_enough, knot,
+  pinched, rattle, rough, sampler,
 }
 import ./fix_rules { find_fixes }
 import ./gate { Side }
@@ -43,7 +43,7 @@ test "Sketch is finished in its own order, also with Cherry pinned" {
 }
 
 test "five free cells are enough for Sketch, and no four of them are" {
-  offer = offer_for(all_pinned_but(drawn("lwcb", rough), finishing_cells))
+  offer = offer_for(five_free())
   expect offer.changed.size == 5 and offer.slides == 6
   expect [
     (drawn("lwcb", finished), 200),

@@ -1,10 +1,10 @@
 import test_tabs { BrowserTab, becomes_true, css, open_tab, wait }
 import ./drawn {
-  all_pinned_but, cells_at, code_of, drawn, finished, finishing_cells, knot, pinched, ring, rough,
+  all_pinned_but, cells_at, code_of, drawn, finished, five_free, knot, pinched, ring, rough,
 }
 import ./patterns { Pattern }
 import ./sketch { Sketch }
-import ./visitor { drag_along, open_sketch, open_workshop, pins_shown, saved_code, verdict }
+import ./visitor { open_sketch, open_workshop, saved_code, verdict }
 
 with test_tabs
 
@@ -17,8 +17,6 @@ fn finish(tab: BrowserTab) -> Text {
   expect becomes_true(10s, () => not tab.is_visible("Stop"))
   said(tab)
 }
-
-fn five_free() -> Sketch { all_pinned_but(drawn("lwcb", rough), finishing_cells) }
 
 test "it comes with every verdict but forced, and its box starts unticked" {
   (order, picture) = each(

@@ -1,6 +1,6 @@
 // An offer on the board.
-import test_tabs { BrowserTab, css, open_tab, wait }
-import ./drawn { all_pinned_but, drawn, finishing_cells, knot, rough }
+import test_tabs { BrowserTab, css, wait }
+import ./drawn { drawn, finishing_cells, five_free, knot, rough }
 import ./patterns { Pattern }
 import ./sketch { Sketch }
 import ./visitor {
@@ -9,8 +9,6 @@ import ./visitor {
 }
 
 with test_tabs
-
-fn five_free() -> Sketch { all_pinned_but(drawn("lwcb", rough), finishing_cells) }
 
 fn offering(sketch: Sketch) -> BrowserTab {
   tab = open_sketch(sketch)

@@ -1,9 +1,6 @@
 import ./by_hand { every_try }
-import ./drawn { drawn, knot, nest }
+import ./drawn { drawn, knot, nest, offset }
 import ./patterns { Pattern }
-import ./physics { Offset }
-
-fn at(x: Int, y: Int) -> Offset? { Offset { x, y } }
 
 fn bench_of(pattern: Pattern, layout: Layout) -> Bench {
   Bench.of(pattern.gate(), layout) else panic("the pieces fit")
@@ -12,15 +9,17 @@ fn bench_of(pattern: Pattern, layout: Layout) -> Bench {
 test "a piece from the heap comes in by an opening, a cell at a time" {
   route = route_home(Bench.heaped(Pattern.wicket.gate()), 2) else panic("Cherry goes in")
   expect route.all(leg => leg.way == :right)
-  expect route.map(leg => leg.layout[2]) == [at(-4, 0), at(-3, 0), at(-2, 0), at(-1, 0), at(0, 0)]
+  expect route.map(leg => leg.layout[2])
+    == [offset(-4, 0), offset(-3, 0), offset(-2, 0), offset(-1, 0), offset(0, 0)]
 }
 
 expect route_home(Bench.assembled(Pattern.wicket.gate()), 1)?.size == 0
 
 // Kissing Gate's order is Birch, Walnut, Cherry, Plum, Oak.
 test "there's no route to a position that's locked, though the outline is clear" {
-  bench = bench_of(:kissing_gate, [none, none, at(0, 0), at(0, 0), at(0, -4)])
-  expect Bench.of(bench.gate, [none, at(0, 0), at(0, 0), at(0, 0), at(0, -4)]) is not none
+  bench = bench_of(:kissing_gate, [none, none, offset(0, 0), offset(0, 0), offset(0, -4)])
+  expect Bench.of(bench.gate, [none, offset(0, 0), offset(0, 0), offset(0, 0), offset(0, -4)])
+    is not none
   expect route_home(bench, 1) is none
 }
 
@@ -48,6 +47,7 @@ test "wherever a friend has got to, there's a route just when their own hands co
 
 // Slides can't make this position, or take it apart, but a saved try can have it.
 test "there's no route from a position that's locked" {
-  bench = Bench.of(drawn("bac", nest), [at(4, 3), at(0, 3), at(1, -3)]) else panic("the pieces fit")
+  bench = Bench.of(drawn("bac", nest), [offset(4, 3), offset(0, 3), offset(1, -3)])
+    else panic("the pieces fit")
   expect route_home(bench, 2) is none
 }

@@ -6,7 +6,6 @@ import ./gate { Gate }
 import ./homing { route_home }
 import ./patterns { Pattern }
 import ./search { examine, layouts_of }
-import ./sliding { assembled }
 
 // Each position that's drawn on the way, if there's a route.
 fn steps_home(bench: Bench, piece: Int) -> List<Bench>? {

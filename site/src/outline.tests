@@ -1,4 +1,4 @@
-fn cells_at(places: [(Int, Int)]) -> List<Cell> { places.map(((x, y)) => Cell { x, y }) }
+import ./drawn { cells_at }
 
 test "one cell is a rounded square, a little inside its edges" {
   expect path([Cell { x: 2, y: 0 }], 0.1, 0.2)

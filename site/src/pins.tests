@@ -1,5 +1,5 @@
 // Pinning cells on the carving board.
-import test_tabs { BrowserTab, css, open_tab, wait }
+import test_tabs { BrowserTab, css, open_tab }
 import ./drawn { code_of, knot, rough }
 import ./visitor { drag_along, open_workshop, pins_shown, press_along, saved_code, verdict }
 

@@ -1,7 +1,7 @@
 // The second half of a double click or tap, whose first half closed a dialog.
 import test_tabs { BrowserTab, css, wait }
 import ./patterns { Pattern }
-import ./visitor { Device, desktop, middle_of, open_on, phone, press_at, saved_code, tablet }
+import ./visitor { desktop, middle_of, open_on, phone, press_at, saved_code, tablet }
 
 with test_tabs
 

@@ -1,6 +1,6 @@
-type Near = Int where 0 <= it <= 2
+import ./drawn { cells_at }
 
-fn cells_at(places: [(Int, Int)]) -> List<Cell> { places.map(((x, y)) => Cell { x, y }) }
+type Near = Int where 0 <= it <= 2
 
 test "a hook is one shape, in whatever order its cells come" {
   hook = Shape.of(cells_at([(2, 0), (0, 0), (1, 1), (2, 1), (0, 1)])) else panic("it's connected")

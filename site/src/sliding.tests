@@ -1,4 +1,4 @@
-import ./drawn { drawn }
+import ./drawn { drawn, offset }
 
 fn hooks() -> Gate {
   drawn(
@@ -20,15 +20,13 @@ fn after(gate: Gate, pushes: [(Int, Direction)]) -> Layout? {
   layout
 }
 
-fn at(x: Int, y: Int) -> Offset? { Offset { x, y } }
-
 test "a piece with room moves one cell, alone" {
-  expect after(hooks(), [(1, :right)]) == [at(0, 0), at(1, 0), at(0, 0)]
+  expect after(hooks(), [(1, :right)]) == [offset(0, 0), offset(1, 0), offset(0, 0)]
 }
 
 test "a piece shoves those in its way, and those in theirs" {
-  expect after(hooks(), [(0, :right)]) == [at(1, 0), at(1, 0), at(0, 0)]
-  expect after(hooks(), [(0, :down)]) == [at(0, 1), at(0, 1), at(0, 1)]
+  expect after(hooks(), [(0, :right)]) == [offset(1, 0), offset(1, 0), offset(0, 0)]
+  expect after(hooks(), [(0, :down)]) == [offset(0, 1), offset(0, 1), offset(0, 1)]
 }
 
 test "the frame stops a piece, even through other pieces" {
@@ -37,7 +35,8 @@ test "the frame stops a piece, even through other pieces" {
 }
 
 test "a piece is out once it has left the opening, and not while it's in it" {
-  expect after(hooks(), List.filled(3, (1, Direction.right))) == [at(0, 0), at(3, 0), at(0, 0)]
-  expect after(hooks(), List.filled(4, (1, Direction.right))) == [at(0, 0), none, at(0, 0)]
+  expect after(hooks(), List.filled(3, (1, Direction.right)))
+    == [offset(0, 0), offset(3, 0), offset(0, 0)]
+  expect after(hooks(), List.filled(4, (1, Direction.right))) == [offset(0, 0), none, offset(0, 0)]
   expect after(hooks(), List.filled(5, (1, Direction.right))) is none
 }

@@ -10,10 +10,11 @@ const picture = """
   ######
   """
 
-fn at(x: Int, y: Int) -> Spot { Spot.middle_of(Cell { x, y }) }
+fn middle_spot(x: Int, y: Int) -> Spot { Spot.middle_of(Cell { x, y }) }
 
 fn stroke(tool: Tool, path: [(Int, Int)], pins: [(Int, Int)] = []) -> Stroke {
-  (spots, start) = (path.map(((x, y)) => at(x, y)), Sketch(drawn("ab", picture), cells_at(pins)))
+  (spots, start) =
+    (path.map(((x, y)) => middle_spot(x, y)), Sketch(drawn("ab", picture), cells_at(pins)))
   var made = Stroke.begin(start, tool, spots[0]) else panic("there's wood to carve")
   for spot in spots { made.drag_to(spot) }
   made
@@ -25,9 +26,9 @@ test "a quick drag grows a piece through every cell, and stops at the frame" {
 
 test "a drag reaches the far corner of a gate that isn't square" {
   (width, height) = each((4, 8), (8, 4))
-  var made = Stroke.begin(Sketch(Gate.blank(Side(width), Side(height))), :grow, at(0, 0))
+  var made = Stroke.begin(Sketch(Gate.blank(Side(width), Side(height))), :grow, middle_spot(0, 0))
     else panic("there's room to carve")
-  made.drag_to(at(3 * (width - 1), 3 * (height - 1)))
+  made.drag_to(middle_spot(3 * (width - 1), 3 * (height - 1)))
   expect made.sketch.gate.wood_at(Cell { x: width - 1, y: height - 1 }) == :oak
 }
 
@@ -73,7 +74,7 @@ test "a cut changes a pinned cell, and the pin stays" {
     == Sketch(drawn("ab", picture.replace("aaa", "aa.")), cells_at([(2, 0)]))
 }
 
-expect Stroke.begin(Sketch(drawn("ab", picture)), :grow, at(-1, each(-1, -2, 4))) is none
+expect Stroke.begin(Sketch(drawn("ab", picture)), :grow, middle_spot(-1, each(-1, -2, 4))) is none
 expect Wood.all.all(wood => supply.has(wood))
 
 test "a piece that's grown out of the gate and back in is held back until it's joined up" {
@@ -94,7 +95,7 @@ test "a drag that goes exactly through corners still grows one piece" {
 // that's a hundredth of its width from them all isn't.
 test "wherever a drag goes, it pins just the cells under it" (legs: List<(u8, u8)>) {
   start = Sketch(drawn("ab", picture))
-  var tip = at(1, 1), made = Stroke.begin(start, :pin, tip) else panic("it can be pinned")
+  var tip = middle_spot(1, 1), made = Stroke.begin(start, :pin, tip) else panic("it can be pinned")
   var points: List<Spot> = [tip]
   for (x, y) in legs {
     to = Spot { x: Int(x) * 1237 % 9000 - 2500, y: Int(y) * 2741 % 9000 - 2500 }
@@ -110,7 +111,7 @@ test "wherever a drag goes, it pins just the cells under it" (legs: List<(u8, u8
   }
 
   for cell in start.with_pins(start.gate.frame.cells(), true).pins {
-    middle = at(cell.x, cell.y)
+    middle = middle_spot(cell.x, cell.y)
     nearest = points.map(point => max((point.x - middle.x).abs(), (point.y - middle.y).abs())).min()
       else panic("there's the first")
     expect if made.sketch.pins.has(cell) { nearest <= 510 } else { nearest >= 499 }

@@ -1,4 +1,4 @@
-import ./drawn { all_pinned_but, drawn, finishing_cells, knot, rough }
+import ./drawn { all_pinned_but, drawn, five_free, knot, rough }
 
 // How many cells each draft changes.
 fn depths_of(sketch: Sketch) -> List<Int> {
@@ -19,7 +19,7 @@ fn depths_of(sketch: Sketch) -> List<Int> {
 
 test "each way of filling the free cells comes once, and those with fewer changes come first" {
   // Three cells can each be one of four woods or a gap, and two are open or shut.
-  depths = depths_of(all_pinned_but(drawn("lwcb", rough), finishing_cells))
+  depths = depths_of(five_free())
   expect depths.size == 5 * 5 * 5 * 2 * 2 and depths == depths.sorted()
   expect depths_of(all_pinned_but(drawn("lwcb", rough), [])) == [0]
 }
