@@ -1,7 +1,6 @@
 import test_tabs { css, open_blank_tab, open_tab, wait }
-import ./link
 import ./patterns { Pattern }
-import ./visitor { verdict }
+import ./visitor { address_of, verdict }
 
 with test_tabs
 
@@ -33,7 +32,7 @@ test "a saved gate that can't be read is set aside, and isn't wiped out by the n
   expect tab.stored(:local, "gate.unread") == text
 }
 
-fn addresses() -> List<Text> { ["/", "/?heap={link.token_for(Pattern.old_rectory.gate())}"] }
+fn addresses() -> List<Text> { ["/", address_of(Pattern.old_rectory.gate())] }
 
 test "both screens fit a phone" {
   tab = open_tab(addresses()[each(0, 1)])

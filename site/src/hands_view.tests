@@ -1,9 +1,8 @@
 import test_tabs { BrowserTab, css, open_tab, wait }
 import ./drawn { code_of, corridor, drawn, nest }
-import ./link
 import ./physics { Offset }
 import ./visitor {
-  carry_in, carry_to, drag_along, drawn_at, drop_at, hint, open_heap_with, open_workshop,
+  address_of, carry_in, carry_to, drag_along, drawn_at, drop_at, hint, open_link, open_workshop,
   places_seen, point_at_cell, press_along, saved_code, slide,
 }
 
@@ -196,7 +195,7 @@ test "a drag ends the same, wherever another finger comes down and whichever is 
 // On either screen, with Ash on the heap, and Birch in the gate or not.
 fn open_for_carrying(is_friend: Bool, is_birch_in: Bool) -> BrowserTab {
   if is_friend {
-    tab = open_tab("/?heap={link.token_for(drawn("ab", corridor))}")
+    tab = open_tab(address_of(drawn("ab", corridor)))
     if is_birch_in { carry_in(tab, "Birch", Offset { x: 0, y: 0 }) }
     return tab
   }
@@ -237,7 +236,7 @@ test "wherever the focus has gone, the gate is one Tab stop while a piece is car
 // gets there by sliding all three down, since their own slides may leave Birch hooked.
 fn open_with_pocket(is_friend: Bool) -> BrowserTab {
   if is_friend {
-    return open_heap_with(drawn("bac", nest), [("ash", 0, 4), ("cherry", 0, 4)])
+    return open_link(drawn("bac", nest), [("ash", 0, 4), ("cherry", 0, 4)])
   }
 
   tab = open_workshop("bac", nest)

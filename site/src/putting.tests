@@ -2,21 +2,14 @@
 import json
 import test_tabs { BrowserTab, css, wait }
 import ./drawn { drawn, nest }
-import ./link
 import ./model { is_in_the_clear }
 import ./notation
 import ./patterns { Pattern, code_of }
-import ./visitor { drawn_at, hint, open_heap_with, places_seen, saved_code, slide, verdict }
+import ./visitor {
+  address_of, drawn_at, hint, key_of, open_link, place_of, places_seen, saved_code, slide, verdict,
+}
 
 with test_tabs
-
-fn key_of(pattern: Pattern) -> Text { "try/{link.token_for(pattern.gate())}" }
-
-fn address_of(pattern: Pattern) -> Text { "/?heap={link.token_for(pattern.gate())}" }
-
-fn open_try(pattern: Pattern, placed: [(Str, Int, Int)]) -> BrowserTab {
-  open_heap_with(pattern.gate(), placed)
-}
 
 // Where each piece in the gate is drawn. The rest have to be on the heap.
 fn lying(tab: BrowserTab) -> List<Text> {
@@ -48,7 +41,7 @@ fn has_hint(tab: BrowserTab) -> Bool {
 }
 
 test "the hinted piece is put in from the heap, and is still there after a reload" {
-  tab = open_try(:wicket, [])
+  tab = open_link(Pattern.wicket.gate())
   expect not has_hint(tab)
   expect ask(tab).starts_with("Cherry goes in next") and has_hint(tab)
   put(tab)
@@ -60,7 +53,7 @@ test "the hinted piece is put in from the heap, and is still there after a reloa
 }
 
 test "one piece is put in at each press, until the gate is whole" {
-  tab = open_try(:orchard, [("cherry", 0, 0), ("birch", 0, 0)])
+  tab = open_link(Pattern.orchard.gate(), [("cherry", 0, 0), ("birch", 0, 0)])
   var home: List<Text> = ["birch 0 0", "cherry 0 0"]
   for wood in ["walnut", "oak", "plum"] {
     expect ask(tab).lower_ascii().starts_with("{wood} goes in next")
@@ -73,7 +66,7 @@ test "one piece is put in at each press, until the gate is whole" {
 }
 
 test "a piece that's astray in the gate is put home, and another is left astray" {
-  tab = open_try(:wicket, [("birch", 0, 0), ("cherry", 0, -1), ("walnut", -1, 0)])
+  tab = open_link(Pattern.wicket.gate(), [("birch", 0, 0), ("cherry", 0, -1), ("walnut", -1, 0)])
   expect ask(tab).starts_with("Cherry belongs in the outline.")
   put(tab)
   expect lying(tab) == ["birch 0 0", "cherry 0 0", "walnut -1 0"]
@@ -84,7 +77,7 @@ test "a piece that's astray in the gate is put home, and another is left astray"
 }
 
 test "nothing moves if a piece has been slid into the outline since the hint" {
-  tab = open_try(:wicket, [("cherry", 0, 0)])
+  tab = open_link(Pattern.wicket.gate(), [("cherry", 0, 0)])
   expect ask(tab).starts_with("Birch goes in next")
   slide(tab, "Cherry", ["down"])
   put(tab)
@@ -99,19 +92,21 @@ test "nothing moves if a piece has been slid into the outline since the hint" {
 }
 
 test "of two pieces in the outline, the first by the alphabet is named" {
-  tab = open_try(:kissing_gate, [("oak", 0, 0), ("plum", 0, 0), ("cherry", 1, 0), ("walnut", 1, 0)])
+  tab = open_link(Pattern.kissing_gate.gate(), [
+    ("oak", 0, 0), ("plum", 0, 0), ("cherry", 1, 0), ("walnut", 1, 0),
+  ])
   expect ask(tab).starts_with("Birch goes in next")
   put(tab)
   expect hint(tab) == "Cherry is lying in the outline. Slide it aside first."
 }
 
 test "a hint that says to slide a piece out has no button" {
-  tab = open_try(:wicket, [("birch", 0, 0)])
+  tab = open_link(Pattern.wicket.gate(), [("birch", 0, 0)])
   expect ask(tab).starts_with("Birch went in too soon.") and not tab.is_visible("Put it there")
 }
 
 test "a piece that's in the air goes back on the heap, unless it's the hinted one" {
-  tab = open_try(:wicket, [])
+  tab = open_link(Pattern.wicket.gate())
   _ = ask(tab)
   tab.press_in("Pick up {each("Walnut", "Cherry")}", "enter")
   expect tab.count(css(".carried")) == 1
@@ -120,7 +115,7 @@ test "a piece that's in the air goes back on the heap, unless it's the hinted on
 }
 
 test "it goes back on the heap at a refusal too" {
-  tab = open_try(:wicket, [("cherry", 0, 1)])
+  tab = open_link(Pattern.wicket.gate(), [("cherry", 0, 1)])
   _ = ask(tab)
   tab.press_in("Pick up Walnut", "enter")
   put(tab)
@@ -128,7 +123,7 @@ test "it goes back on the heap at a refusal too" {
 }
 
 test "the hint goes if the piece has been slid home already" {
-  tab = open_try(:wicket, [("birch", 0, 0), ("cherry", 0, -1), ("walnut", -1, 0)])
+  tab = open_link(Pattern.wicket.gate(), [("birch", 0, 0), ("cherry", 0, -1), ("walnut", -1, 0)])
   _ = ask(tab)
   slide(tab, "Cherry", ["down"])
   expect has_hint(tab)
@@ -138,7 +133,7 @@ test "the hint goes if the piece has been slid home already" {
 }
 
 test "a piece isn't put where no slides could bring it" {
-  tab = open_try(:kissing_gate, [("cherry", 0, 0), ("plum", 0, 0), ("oak", 0, -4)])
+  tab = open_link(Pattern.kissing_gate.gate(), [("cherry", 0, 0), ("plum", 0, 0), ("oak", 0, -4)])
   expect ask(tab).starts_with("Walnut goes in next")
   put(tab)
   expect hint(tab) == "Walnut can't slide there as the others lie. Move them first."
@@ -146,7 +141,7 @@ test "a piece isn't put where no slides could bring it" {
 }
 
 test "the piece is drawn at every cell of its way in" {
-  tab = open_try(:wicket, [])
+  tab = open_link(Pattern.wicket.gate())
   _ = ask(tab)
   tab.click("Put it there")
   seen = places_seen(tab, "cherry", 2s)
@@ -155,7 +150,7 @@ test "the piece is drawn at every cell of its way in" {
 
 // The style sheet takes 410 ms to fade a piece out.
 test "a piece that slides out has faded before it's lined up at another opening" {
-  tab = open_try(:cottage, [("plum", -3, 2), ("elm", 0, 0), ("oak", 0, 0)])
+  tab = open_link(Pattern.cottage.gate(), [("plum", -3, 2), ("elm", 0, 0), ("oak", 0, 0)])
   _ = ask(tab)
   tab.click("Put it there")
   for _ in 0..50 {
@@ -169,7 +164,7 @@ test "a piece that slides out has faded before it's lined up at another opening"
 
 // The route is still being looked for when this returns.
 fn start_putting(placed: [(Str, Int, Int)]) -> BrowserTab {
-  tab = open_try(:wicket, placed)
+  tab = open_link(Pattern.wicket.gate(), placed)
   _ = ask(tab)
   tab.click("Put it there")
   expect verdict(tab)[1] == "Thinking…"
@@ -206,26 +201,21 @@ test "starting over calls it off" {
 }
 
 test "it leaves the maker's gate and another link's try alone, even if the friend goes there" {
-  tab = open_try(:cottage, [("oak", 0, 0)])
-  cottage = tab.stored(:local, key_of(:cottage))
+  tab = open_link(Pattern.cottage.gate(), [("oak", 0, 0)])
+  cottage = tab.stored(:local, key_of(Pattern.cottage.gate()))
   tab.store(:local, "gate", json.encode(code_of(:wicket)))
-  tab.visit(address_of(:wicket))
+  tab.visit(address_of(Pattern.wicket.gate()))
   wait(1s)
   _ = ask(tab)
   put(tab)
   _ = ask(tab)
   for button in ["Put it there", "Carve your own", "Slide by hand"] { tab.click(button) }
   expect places_seen(tab, "birch", 2s) == ["0 0"] and tab.count(css("#stage .is-out")) == 0
-  expect saved_code(tab) == code_of(:wicket) and tab.stored(:local, key_of(:cottage)) == cottage
+  expect saved_code(tab) == code_of(:wicket)
+    and tab.stored(:local, key_of(Pattern.cottage.gate())) == cottage
   tab.back()
   wait(1s)
   expect lying(tab) == ["cherry 0 0"]
-}
-
-fn place_of(tab: BrowserTab, wood: Str) -> (Int, Int) {
-  [x, y] = drawn_at(tab, wood).words().list().filter_map(word => word.to_int())
-    else panic("it's a whole number of cells from home")
-  (x, y)
 }
 
 // Presses the button, and watches each piece that comes in or goes out. Gives those that weren't in
@@ -257,7 +247,7 @@ fn hooked_while_putting(tab: BrowserTab) -> List<Text> {
 
 test "a piece slides in, where it would be quicker to drop it into a pocket" {
   set_time_limit(2m)
-  tab = open_heap_with(drawn("bac", nest), [])
+  tab = open_link(drawn("bac", nest))
   for _ in 0..3 {
     _ = ask(tab)
     expect hooked_while_putting(tab) == []
@@ -268,7 +258,7 @@ test "a piece slides in, where it would be quicker to drop it into a pocket" {
 
 test "no hooked piece is taken out to make way" {
   set_time_limit(2m)
-  tab = open_heap_with(drawn("bac", nest), [("birch", 0, 3), ("ash", 0, 3), ("cherry", 0, 3)])
+  tab = open_link(drawn("bac", nest), [("birch", 0, 3), ("ash", 0, 3), ("cherry", 0, 3)])
   expect ask(tab).starts_with("Cherry belongs in the outline.")
   expect hooked_while_putting(tab) == []
   expect lying(tab) == ["ash 0 3", "birch 0 3", "cherry 0 0"]
@@ -277,7 +267,7 @@ test "no hooked piece is taken out to make way" {
 const dead_end = "The pieces can't all get home from here."
 
 test "after a piece is put home at a dead end, the hint names the one that's astray" {
-  tab = open_try(:wicket, [("cherry", -4, 0)])
+  tab = open_link(Pattern.wicket.gate(), [("cherry", -4, 0)])
   _ = ask(tab)
   put(tab)
   expect lying(tab) == ["birch 0 0", "cherry -4 0"]
@@ -289,13 +279,13 @@ test "after a piece is put home at a dead end, the hint names the one that's ast
 
 test "that hint only goes on if a piece that goes in earlier isn't home" {
   (y, ending) = each((0, "."), (-1, ", and then bring Birch and Cherry home."))
-  tab = open_try(:wicket, [("walnut", 4, 0), ("birch", 0, y), ("cherry", 0, y)])
+  tab = open_link(Pattern.wicket.gate(), [("walnut", 4, 0), ("birch", 0, y), ("cherry", 0, y)])
   expect ask(tab) == "{dead_end} Slide Walnut out again, with any piece that's in its way{ending}"
   expect not tab.is_visible("Put it there")
 }
 
 test "a hint is still there after Show me how, with its outline and its button" {
-  tab = open_try(:wicket, [])
+  tab = open_link(Pattern.wicket.gate())
   _ = ask(tab)
   for button in ["Show me how", "Back to my try"] { tab.click(button) }
   expect verdict(tab)[1]

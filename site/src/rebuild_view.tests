@@ -1,10 +1,10 @@
-import test_tabs { BrowserTab, css, open_tab, wait }
+import test_tabs { css, open_tab, wait }
 import ./drawn { code_of, corridor, drawn, hook, knot, rattle }
 import ./patterns { Pattern }
 import ./search { examine }
 import ./visitor {
-  carry_in, carry_to, drag_along, drawn_at, drop_at, hint, open_workshop, saved_code, slide,
-  verdict,
+  address_of, carry_in, carry_to, drag_along, drawn_at, drop_at, hint, open_link, open_workshop,
+  saved_code, slide, verdict,
 }
 
 with test_tabs
@@ -18,12 +18,6 @@ const passage = """
   #bbbb.
   ######
   """
-
-fn open_heap(order: Str, picture: Str) -> BrowserTab {
-  tab = open_tab("/?heap={link.token_for(drawn(order, picture))}")
-  wait(1s)
-  tab
-}
 
 test "the copied link gives a friend the heap, and no sign of the order" {
   maker = open_workshop("cba", knot)
@@ -42,7 +36,7 @@ test "the copied link gives a friend the heap, and no sign of the order" {
 }
 
 test "whatever the order, the friend's pieces are listed and labeled by their woods" {
-  tab = open_heap(each("cba", "cab", "bca", "bac", "acb", "abc"), knot)
+  tab = open_link(drawn(each("cba", "cab", "bca", "bac", "acb", "abc"), knot))
   expect tab.texts(css(".heap button")) == ["A", "B", "C"]
   for i, wood in ["ash", "birch", "cherry"] {
     expect tab.attribute(css("#stage .plank:nth-child({i + 1})"), "data-wood") == wood
@@ -65,7 +59,7 @@ test "a gate with a shortcut can't be handed over" {
 }
 
 test "the gate is only whole once every piece is home" {
-  tab = open_heap("acb", passage)
+  tab = open_link(drawn("acb", passage))
   drop_at(tab, "Birch", 2.0, 2.5)
   expect hint(tab) == "1 of 3 in. Drag a piece in the gate to slide it."
   drop_at(tab, "Cherry", 0.5, 0.5)
@@ -79,7 +73,7 @@ test "the gate is only whole once every piece is home" {
 }
 
 test "the gate only opens once the last piece has been seen to go home, and then it's left alone" {
-  tab = open_heap("acb", passage)
+  tab = open_link(drawn("acb", passage))
   drop_at(tab, "Birch", 2.0, 2.5)
   drop_at(tab, "Cherry", 1.5, 0.5)
   carry_to(tab, "Ash", 3.0, 0.5)
@@ -90,7 +84,7 @@ test "the gate only opens once the last piece has been seen to go home, and then
 }
 
 test "a friend rebuilds the knot, with pieces stepping aside for each other" {
-  tab = open_heap("cba", knot)
+  tab = open_link(drawn("cba", knot))
   drop_at(tab, "Ash", -1.5, 2.0)
   slide(tab, "Ash", ["right", "right", "up", "right", "right"])
   drop_at(tab, "Birch", -0.5, 2.0)
@@ -108,7 +102,7 @@ test "a friend rebuilds the knot, with pieces stepping aside for each other" {
 }
 
 test "a piece that's dropped back on the heap stays there, even in line with an opening" {
-  tab = open_heap("cba", knot)
+  tab = open_link(drawn("cba", knot))
   drop_at(tab, "Cherry", 11.0, 2.0)
   expect tab.texts(css(".heap button")) == ["A", "B", "C"]
 }
@@ -117,7 +111,7 @@ test "a friend rebuilds the widest pattern by keyboard, by undoing its solution"
   set_time_limit(2m)
   gate = Pattern.old_rectory.gate()
   :forced(solution) = examine(gate, 20_000).verdict else panic("the pattern is sound")
-  tab = open_tab("/?heap={link.token_for(gate)}")
+  tab = open_tab(address_of(gate))
   for step, push in reverse solution.pushes {
     expect verdict(tab)[0] == "Fit it back together"
     for turn, piece in gate.pieces {
@@ -164,7 +158,7 @@ test "a link that's been cut short says so" {
 }
 
 test "a hint names the piece that goes in next, or one that went in too soon" {
-  tab = open_heap("cba", knot)
+  tab = open_link(drawn("cba", knot))
   tab.click("Hint")
   wait(1s)
   expect verdict(tab)[1].starts_with("Ash goes in next,")
@@ -179,7 +173,7 @@ test "a hint names the piece that goes in next, or one that went in too soon" {
 }
 
 test "the solution is played backward, and the friend's own try is kept" {
-  tab = open_heap("cba", knot)
+  tab = open_link(drawn("cba", knot))
   drop_at(tab, "Cherry", -1.5, 2.0)
   tab.click("Pick up Ash")
   tab.click("Show me how")
@@ -194,14 +188,14 @@ test "the solution is played backward, and the friend's own try is kept" {
 }
 
 test "a link to an unsound gate gets a warning, and no hints" {
-  tab = open_heap("ab", each(corridor, corridor.replace("ba.", "ba#")))
+  tab = open_link(drawn("ab", each(corridor, corridor.replace("ba.", "ba#"))))
   expect verdict(tab)[2]
     == "The search couldn't show that this gate is sound, so it may not go together."
   expect not tab.is_visible("Hint")
 }
 
 test "an old link to a gate that won't slide apart opens, with the warning and no hints" {
-  tab = open_heap("ae", hook)
+  tab = open_link(drawn("ae", hook))
   expect tab.texts(css(".heap button")) == ["A", "E"]
   expect tab.texts(css(".warning"))
     == ["The search couldn't show that this gate is sound, so it may not go together."]
@@ -226,7 +220,7 @@ test "a gate that needed the deeper search reaches a friend with its hints, and 
 }
 
 test "a hint doesn't lead a friend on once two pieces have gone in the wrong way round" {
-  tab = open_heap("cba", knot)
+  tab = open_link(drawn("cba", knot))
   drop_at(tab, "Birch", 2.5, 2.0)
   drop_at(tab, "Ash", -1.5, 2.0)
   expect tab.texts(css(".heap button")) == ["C"]
@@ -237,7 +231,7 @@ test "a hint doesn't lead a friend on once two pieces have gone in the wrong way
 }
 
 test "a hint that's still being worked out is dropped when the friend starts over" {
-  tab = open_heap("cba", knot)
+  tab = open_link(drawn("cba", knot))
   drop_at(tab, "Cherry", -1.5, 2.0)
   tab.click("Hint")
   expect verdict(tab)[1] == "Thinking…"
@@ -247,7 +241,7 @@ test "a hint that's still being worked out is dropped when the friend starts ove
 }
 
 test "on a tablet, where the heap is close to the gate, a piece can still be put back on it" {
-  tab = open_heap("cba", knot)
+  tab = open_link(drawn("cba", knot))
   tab.resize(1024, 768)
   (stage, heap) = (tab.bounding_box(css("#stage")), tab.bounding_box(css(".heap")))
   carry_to(tab, "Ash", 2.0, 0.0)
@@ -266,7 +260,7 @@ test "in any window, a piece that's over the heap isn't offered a way in, and is
   (width, height) =
     each((390, 800), (800, 1280), (880, 700), (1024, 768), (1280, 1000), (1920, 1080))
   is_beside = width > 860
-  tab = open_heap("ab", if is_beside { shelves } else { posts })
+  tab = open_link(drawn("ab", if is_beside { shelves } else { posts }))
   tab.resize(width, height)
   heap = tab.bounding_box(css(".heap"))
   carry_to(tab, "Ash", 1.0, 1.0)
@@ -283,7 +277,7 @@ test "in any window, a piece that's over the heap isn't offered a way in, and is
 }
 
 test "Shift+Tab comes back to a piece that's being carried" {
-  tab = open_tab("/?heap={link.token_for(Pattern.wicket.gate())}")
+  tab = open_tab(address_of(Pattern.wicket.gate()))
   tab.press_in("Pick up Cherry", "enter")
   expect tab.attribute(css(".carried"), "transform") == "translate(-1 0)"
   for key in ["tab", "shift+tab"] { tab.press(key) }

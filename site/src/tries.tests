@@ -1,30 +1,22 @@
 // A friend's try at a link, which is saved in their browser.
 import json
 import random
-import test_tabs { BrowserTab, css, open_tab, wait }
+import test_tabs { BrowserTab, css, wait }
 import ./grid { Direction }
-import ./link
 import ./patterns { Pattern, code_of }
 import ./physics { Offset }
 import ./visitor {
-  carry_in, drawn_at, hint, point_at_cell, press_along, saved_code, slide, verdict,
+  carry_in, drawn_at, hint, key_of, open_link, point_at_cell, press_along, saved_code, slide,
+  verdict,
 }
 
 with test_tabs
-
-fn address_of(pattern: Pattern) -> Text { "/?heap={link.token_for(pattern.gate())}" }
-
-fn open_link(pattern: Pattern) -> BrowserTab {
-  tab = open_tab(address_of(pattern))
-  wait(1s)
-  tab
-}
 
 fn heap(tab: BrowserTab) -> List<Text> { tab.texts(css(".heap button")) }
 
 // Cherry is just inside the left opening.
 fn start_wicket() -> BrowserTab {
-  tab = open_link(:wicket)
+  tab = open_link(Pattern.wicket.gate())
   carry_in(tab, "Cherry", Offset { x: -4, y: 0 })
   tab
 }
@@ -76,7 +68,7 @@ test "a friend comes back to their try, with the piece that was in the air on th
 }
 
 test "starting over empties that link's try, and no other" {
-  (wicket, cottage) = (start_wicket(), open_link(:cottage))
+  (wicket, cottage) = (start_wicket(), open_link(Pattern.cottage.gate()))
   carry_in(cottage, "Oak", Offset { x: -5, y: -1 })
   wicket.click("Start over")
   for tab in [wicket, cottage] { leave_and_return(tab, :reload) }
@@ -84,12 +76,10 @@ test "starting over empties that link's try, and no other" {
   expect heap(cottage) == ["E", "L", "P"] and drawn_at(cottage, "oak") == "-5 -1"
 }
 
-fn key_of(pattern: Pattern) -> Text { "try/{link.token_for(pattern.gate())}" }
-
 // Cottage's order is Larch, Plum, Elm, Oak.
 test "a try that's been saved keeps its meaning" {
-  tab = open_link(:cottage)
-  tab.store(:local, key_of(:cottage), `[null,null,{"x":-3,"y":1},{"x":0,"y":0}]`)
+  tab = open_link(Pattern.cottage.gate())
+  tab.store(:local, key_of(Pattern.cottage.gate()), `[null,null,{"x":-3,"y":1},{"x":0,"y":0}]`)
   tab.reload()
   expect heap(tab) == ["L", "P"] and (drawn_at(tab, "elm"), drawn_at(tab, "oak")) == ("-3 1", "0 0")
 }
@@ -104,8 +94,8 @@ test "a spoiled try starts from the heap, and the next move is saved" {
     `[null,null,null,{"x":8,"y":0}]`,
     `[null,null,null,{"x":9223372036854775807,"y":-9223372036854775808}]`,
   )
-  tab = open_link(:cottage)
-  tab.store(:local, key_of(:cottage), text)
+  tab = open_link(Pattern.cottage.gate())
+  tab.store(:local, key_of(Pattern.cottage.gate()), text)
   leave_and_return(tab, :reload)
   expect heap(tab) == ["E", "L", "O", "P"] and tab.count(css("#stage .plank:not(.is-out)")) == 0
   carry_in(tab, "Oak", Offset { x: -5, y: -1 })
@@ -114,17 +104,18 @@ test "a spoiled try starts from the heap, and the next move is saved" {
 }
 
 test "the puzzle still plays where the browser won't save" {
-  tab = open_link(:wicket)
+  tab = open_link(Pattern.wicket.gate())
   tab.set_storage_full(true)
   carry_in(tab, "Cherry", Offset { x: -4, y: 0 })
   finish_wicket(tab)
-  expect verdict(tab)[0] == "The gate is whole" and tab.stored(:local, key_of(:wicket)) is none
+  expect verdict(tab)[0] == "The gate is whole"
+    and tab.stored(:local, key_of(Pattern.wicket.gate())) is none
 }
 
 test "a drag is saved as it goes, and so is a piece that goes out" {
   tab = start_wicket()
   press_along(tab, [(-1, 2), (1, 2)])
-  other = open_link(:wicket)
+  other = open_link(Pattern.wicket.gate())
   expect drawn_at(other, "cherry") == "-2 0"
   point_at_cell(tab, -2, 2)
   tab.pointer_up()
@@ -165,7 +156,7 @@ type Step =
 
 // Each step says whether it's taken in the second tab.
 fn check_steps(steps: [(Bool, Step)]) {
-  tabs = [start_wicket(), open_link(:wicket)]
+  tabs = [start_wicket(), open_link(Pattern.wicket.gate())]
   tabs[0].store(:local, "gate", json.encode(code_of(:wicket)))
   var latest = position(tabs[0])
   for (is_second, step) in steps + [(false, Step.leave(:reload)), (true, Step.leave(:back))] {
@@ -221,16 +212,16 @@ test "a tab that's behind saves nothing until it moves a piece or starts over" {
 }
 
 test "starting over in a tab with nothing in still empties the try" {
-  (behind, ahead) = (open_link(:wicket), start_wicket())
+  (behind, ahead) = (open_link(Pattern.wicket.gate()), start_wicket())
   behind.click("Start over")
   leave_and_return(ahead, :reload)
   expect heap(ahead) == ["B", "C", "W"]
 }
 
 test "a move is saved even if this tab slept through another's" {
-  tab = open_link(:wicket)
+  tab = open_link(Pattern.wicket.gate())
   tab.click("Start over")
-  tab.store(:local, key_of(:wicket), `[null,null,{"x":-4,"y":0}]`, is_heard: false)
+  tab.store(:local, key_of(Pattern.wicket.gate()), `[null,null,{"x":-4,"y":0}]`, is_heard: false)
   tab.click("Start over")
   leave_and_return(tab, :reload)
   expect heap(tab) == ["B", "C", "W"]

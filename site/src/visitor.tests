@@ -67,15 +67,21 @@ fn load(tab: BrowserTab, code: Str) -> BrowserTab {
   tab
 }
 
-// A friend's try. Each piece that's in is given by its wood, and by how far it is from home.
-pub fn open_heap_with(gate: Gate, placed: [(Str, Int, Int)]) -> BrowserTab {
+pub fn address_of(gate: Gate) -> Text { "/?heap={link.token_for(gate)}" }
+
+// Where the browser keeps a friend's try at this gate.
+pub fn key_of(gate: Gate) -> Text { "try/{link.token_for(gate)}" }
+
+// Opens a friend's link. If any pieces are placed, they're saved as the try first. Each is given by
+// its wood, and by how far it is from home.
+pub fn open_link(gate: Gate, placed: [(Str, Int, Int)] = []) -> BrowserTab {
   layout: Layout = gate.pieces.map(piece => {
     placed.first_where(place => place.0 == piece.wood.name).map(((_, x, y)) => Offset { x, y })
   })
 
   tab = open_blank_tab()
-  tab.store(:local, "try/{link.token_for(gate)}", json.encode(layout))
-  tab.visit("/?heap={link.token_for(gate)}")
+  if not placed.is_empty() { tab.store(:local, key_of(gate), json.encode(layout)) }
+  tab.visit(address_of(gate))
   wait(1s)
   tab
 }
@@ -102,18 +108,24 @@ pub fn drag_along(tab: BrowserTab, path: [(Int, Int)]) {
   wait(1s)
 }
 
+// The whole cells that an element is moved by, in its `transform` or its `style`.
+fn translation_of(tab: BrowserTab, selector: Str, attribute: Str) -> (Int, Int) {
+  text = tab.attribute(css(selector), attribute) else panic("it has no place")
+  numbers = text.cut_text("translate(").1?.cut(')').0 else panic("it isn't translated")
+  [x, y] = numbers
+      .replace("px", "")
+      .replace(",", "")
+      .words()
+      .list()
+      .filter_map(word => word.to_int())
+    else panic("it isn't moved by whole cells")
+  (x, y)
+}
+
 // The cells that these marks on the stage are on, in reading order.
 pub fn marked_cells(tab: BrowserTab, marks: Str) -> List<(Int, Int)> {
   List.filled_by(tab.count(css("#stage {marks}")), i => {
-    place = tab.attribute(css("#stage :nth-child({i + 1} of {marks})"), "transform") else ""
-    [x, y] = place
-        .replace("translate(", "")
-        .replace(")", "")
-        .words()
-        .list()
-        .filter_map(word => word.to_int())
-      else panic("it's on a cell")
-    (x, y)
+    translation_of(tab, "#stage :nth-child({i + 1} of {marks})", "transform")
   })
 }
 
@@ -134,12 +146,15 @@ pub fn hint(tab: BrowserTab) -> Text { tab.texts(css(".hint")).join(" ") }
 
 pub fn verdict(tab: BrowserTab) -> List<Text> { tab.texts(css(".verdict > :is(h2, p)")) }
 
-// How far a piece is drawn from where it was carved, as "x y".
+// How far a piece is drawn from where it was carved.
+pub fn place_of(tab: BrowserTab, wood: Str) -> (Int, Int) {
+  translation_of(tab, "#stage .plank[data-wood={wood}]", "style")
+}
+
+// The same, as "x y".
 pub fn drawn_at(tab: BrowserTab, wood: Str) -> Text {
-  style =
-    tab.attribute(css("#stage .plank[data-wood={wood}]"), "style") else panic("it has no place")
-  numbers = style.cut('(').1?.cut(')').0 else panic("it isn't translated")
-  numbers.replace("px", "").replace(",", "")
+  (x, y) = place_of(tab, wood)
+  "{x} {y}"
 }
 
 // Drags a piece from the heap, and holds its middle over this point of the grid.
@@ -172,10 +187,7 @@ pub fn places_seen(tab: BrowserTab, wood: Str, time: Duration) -> List<Text> {
 // Carries a piece from the heap to this place by keyboard, and lets it in.
 pub fn carry_in(tab: BrowserTab, wood: Str, place: Offset) {
   tab.press_in("Pick up {wood}", "enter")
-  numbers =
-    (tab.attribute(css(".carried"), "transform") else "").replace("translate(", "").replace(")", "")
-  [x, y] =
-    numbers.words().list().filter_map(word => word.to_int()) else panic("it's held over a cell")
+  (x, y) = translation_of(tab, ".carried", "transform")
   for way in Direction.all {
     for _ in 0..way.dx * (place.x - x) + way.dy * (place.y - y) { tab.press(way.name) }
   }
