@@ -14,6 +14,24 @@ pub fn drawn(order: Str, picture: Str) -> Gate {
   notation.read(code_of(order, picture)) else panic("the picture isn't a gate")
 }
 
+// The gate, and all that differ from it in one cell. A piece that loses its only cell is gone. This
+// edits the gate's text, so that it shares nothing with the carving that a fix is made by.
+pub fn gates_near(gate: Gate) -> List<Gate> {
+  code = notation.write(gate)
+  (grid, some(order)) = code.cut_last('-') else panic("a code ends with its order")
+  letters = order.bytes.map(letter => "{Char(letter)}")
+  var near: List<Gate> = [gate]
+  for at in 0..grid.size {
+    for letter in ["x", "0"] + letters {
+      changed = grid[..at] + letter + grid[at + 1..]
+      left = letters.filter(wood => changed.contains(wood)).join("")
+      if changed != grid and notation.read("{changed}-{left}") is some(other) { near.push(other) }
+    }
+  }
+
+  near
+}
+
 pub fn cells_at(places: [(Int, Int)]) -> List<Cell> { places.map(((x, y)) => Cell { x, y }) }
 
 pub fn offset(x: Int, y: Int) -> Offset { Offset { x, y } }

@@ -1,7 +1,7 @@
 import /slow/roughing { rough_gate }
 import ./drawn {
-  all_pinned_but, cells_at, drawn, finished, finishing_cells, five_free, just_small_enough, knot,
-  pinched, rattle, rough, sampler,
+  all_pinned_but, cells_at, drawn, finished, finishing_cells, five_free, gates_near,
+  just_small_enough, knot, pinched, rattle, rough, sampler,
 }
 import ./fix_rules { find_fixes }
 import ./gate { Side }
@@ -78,15 +78,10 @@ test "Pinched isn't finished by an opening that leaves Ash hooked" {
 }
 
 test "if there's a fix, the offer changes one cell at most, however little work is allowed" {
-  code = notation.write(drawn("cba", knot))
-  for at in 0..code.size - 4 {
-    for letter in ["x", "0", "a", "b", "c"] {
-      gate = notation.read(code[..at] + letter + code[at + 1..]) else continue
-      if find_fixes(gate).is_empty() { continue }
-      for may_reorder in [false, true] {
-        expect finish(Sketch(gate), may_reorder, budget: 1) is some(offer)
-          and offer.changed.size <= 1
-      }
+  for gate in gates_near(drawn("cba", knot)) {
+    if find_fixes(gate).is_empty() { continue }
+    for may_reorder in [false, true] {
+      expect finish(Sketch(gate), may_reorder, budget: 1) is some(offer) and offer.changed.size <= 1
     }
   }
 }

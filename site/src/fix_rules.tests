@@ -1,4 +1,4 @@
-import ./drawn { code_of, corridor, drawn, just_small_enough, knot }
+import ./drawn { corridor, drawn, gates_near, just_small_enough, knot }
 import ./model { outcome_of }
 import ./notation
 
@@ -30,7 +30,7 @@ test "removing a piece doesn't count as a fix" {
 }
 
 test "every fix that the model knows of is found, and the longest puzzles come first" {
-  code = code_of(
+  gate = drawn(
     "cba",
     each(
       knot.replace("#bbb.#", "#bb..#"),
@@ -39,17 +39,9 @@ test "every fix that the model knows of is found, and the longest puzzles come f
       knot.replace(".cca..", ".ccaa."),
     ),
   )
-  var sound = Set<Text>()
-  for at in 0..code.size - 4 {
-    for letter in ["x", "0", "a", "b", "c"] {
-      changed = code[..at] + letter + code[at + 1..]
-      if notation.read(changed) is not none and outcome_of(changed) == :forced {
-        sound.add(changed)
-      }
-    }
-  }
-
-  fixes = find_fixes(notation.read(code) else panic("it's a gate"))
+  codes = gates_near(gate).map(near => notation.write(near))
+  sound = Set.of(codes.filter(code => outcome_of(code) == :forced))
+  fixes = find_fixes(gate)
   expect sound.size > 0 and Set.of(fixes.map(fix => notation.write(fix.gate))) == sound
   slides = fixes.map(fix => fix.slides)
   expect slides == slides.sorted().reversed()

@@ -1,8 +1,6 @@
 import ./advice { advise }
 import ./by_hand { every_try }
-import ./carving_rules
-import ./drawn { drawn, knot, nest, pocket }
-import ./gate { Gate }
+import ./drawn { drawn, gates_near, knot, nest, pocket }
 import ./homing { route_home }
 import ./patterns { Pattern }
 import ./search { examine, layouts_of }
@@ -65,19 +63,6 @@ test "a piece that only slides free if it's shoved out is shoved out" {
   bench = Bench.of(drawn("bac", snare), [down, down, none]) else panic("the pieces fit")
   steps = steps_home(bench, 2) else panic("Cherry goes in")
   expect steps.any(step => step.layout[0] is none)
-}
-
-// The gate, and all that differ from it in one cell.
-fn gates_near(gate: Gate) -> List<Gate> {
-  var near = List<Gate>()
-  for cell in gate.frame.cells() {
-    near.push(carving_rules.cut_frame(gate, [cell], gate.frame.is_solid(cell.x, cell.y)))
-    for turn in 0..=gate.pieces.size {
-      near.push(carving_rules.carve(gate, [cell], gate.pieces.get(turn)?.wood) catch _ { continue })
-    }
-  }
-
-  near.filter(other => other != gate) + [gate]
 }
 
 test "a forced gate with hooks in it can be rebuilt by hints and Put it there alone" {

@@ -1,4 +1,4 @@
-import ./drawn { barred, code_of, corridor, drawn, hook, knot, pocket, ring }
+import ./drawn { barred, code_of, corridor, drawn, gates_near, hook, knot, pocket, ring }
 import ./model { Outcome, fewest_slides, outcome_of }
 import ./notation
 import ./patterns
@@ -87,44 +87,34 @@ test "on wider gates too, a replay has as few slides as there can be" {
   expect slide_count(pattern.gate()) == fewest_slides(patterns.code_of(pattern))
 }
 
-test "the search agrees with the model on every gate that's one cell from the knot" {
+// Compares the search with the model on each of these gates, and gives the outcomes that it met.
+fn compare_with_model(gates: [Gate]) -> Set<Outcome> {
   var outcomes = Set<Outcome>()
-  code = code_of(each("cba", "cab", "bca"), knot)
-  for at in 0..code.size - 4 {
-    for letter in ["x", "0", "a", "b", "c"] {
-      changed = code[..at] + letter + code[at + 1..]
-      gate = notation.read(changed) else continue
-      expect outcome(gate) == outcome_of(changed)
-      expect slide_count(gate) == fewest_slides(changed)
-      outcomes.add(outcome(gate))
-    }
+  for gate in gates {
+    code = notation.write(gate)
+    expect outcome(gate) == outcome_of(code)
+    expect slide_count(gate) == fewest_slides(code)
+    outcomes.add(outcome(gate))
   }
 
+  outcomes
+}
+
+test "the search agrees with the model on every gate that's one cell from the knot" {
+  outcomes = compare_with_model(gates_near(drawn(each("cba", "cab", "bca"), knot)))
   expect outcomes.size >= 2
 }
 
 test "the search agrees with the model on every gate that's one cell from a hook" {
   set_time_limit(2m)
-  var outcomes = Set<Outcome>()
-  for (order, picture) in [
-    ("ae", ring),
-    ("ae", hook),
-    ("ae", pocket),
-    ("ae", pouch),
-    ("bae", barred),
-  ] {
-    code = code_of(order, picture)
-    for at in 0..picture.size {
-      for letter in ["x", "0", "a", "b", "e"] {
-        changed = code[..at] + letter + code[at + 1..]
-        gate = notation.read(changed) else continue
-        expect outcome(gate) == outcome_of(changed)
-        expect slide_count(gate) == fewest_slides(changed)
-        outcomes.add(outcome(gate))
-      }
-    }
-  }
-
+  hooks = [
+    drawn("ae", ring),
+    drawn("ae", hook),
+    drawn("ae", pocket),
+    drawn("ae", pouch),
+    drawn("bae", barred),
+  ]
+  outcomes = compare_with_model(hooks.flat_map(gates_near))
   expect outcomes.has(:forced) and outcomes.any(found => found is :hooked(_))
 }
 
