@@ -51,7 +51,8 @@ BLOCKS = "-".join(
     + ["x00000000x"] * 2 + ["x" * 10, "abcelopw"]
 )
 
-SKETCH = "xxx000x-xccbb0x-xccbb0x-xwwww0x-xllww0x-xllw00x-xxxxxxx-lwcb"
+# It's `rough` in drawn.tests.
+ROUGH = "xxx000x-xccbb0x-xccbb0x-xwwww0x-xllww0x-xllw00x-xxxxxxx-lwcb"
 
 
 class Site(http.server.SimpleHTTPRequestHandler):
@@ -248,7 +249,7 @@ def try_site(tab, address):
     tab.click("Show me")
     tab.expect("Birch is out, but it's still hooked.")
 
-    tab.run(f"localStorage.gate = JSON.stringify('{SKETCH}')")
+    tab.run(f"localStorage.gate = JSON.stringify('{ROUGH}')")
     tab.visit(address)
     tab.click("Finish it for me")
     tab.expect_from_worker("Keep mine")

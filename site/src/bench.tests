@@ -1,5 +1,5 @@
 import ./carving_rules
-import ./drawn { corridor, drawn, knot, nest, offset }
+import ./drawn { closed_pocket, corridor, drawn, knot, offset }
 import ./model { is_in_the_clear }
 import ./notation
 import ./patterns { Pattern }
@@ -112,7 +112,7 @@ test "a layout of any numbers is refused, or is put back just as it is" (layout:
 // Each piece in turn is taken away from each position, and held at every place round the gate.
 test "a piece is only lined up where the plain model can slide it to" {
   set_time_limit(2m)
-  gate = drawn("bac", nest)
+  gate = drawn("bac", closed_pocket)
   var starts = Set<(Layout, Int, Offset)>()
   for layout in layouts_of(gate) else panic("it's sound") {
     for piece in 0..3 {

@@ -1,6 +1,6 @@
 import random
 import test_tabs { BrowserTab, css, open_tab, wait }
-import ./drawn { code_of, knot }
+import ./drawn { drawn_code, knot }
 import ./patterns
 import ./visitor {
   drag_along, drawing, hint, open_workshop, point_at_cell, press_along, saved_code, verdict,
@@ -19,7 +19,7 @@ const picture = """
 
 const leaky_latch = patterns.code_of(:leaky_latch)
 
-fn changed(from: Str, to: Str) -> Text { code_of("abc", picture.replace(from, to)) }
+fn changed(from: Str, to: Str) -> Text { drawn_code("abc", picture.replace(from, to)) }
 
 test "a drag grows a piece, which is drawn, saved, and one step to undo" {
   tab = open_workshop("abc", picture)
@@ -29,7 +29,7 @@ test "a drag grows a piece, which is drawn, saved, and one step to undo" {
   expect birch.contains("Q2.96,2.04") and birch.contains("Q0.04,2.96")
   expect tab.count(css("#stage .flower")) == 9
   tab.press("ctrl+z")
-  expect saved_code(tab) == code_of("abc", picture) and tab.is_disabled("Undo")
+  expect saved_code(tab) == drawn_code("abc", picture) and tab.is_disabled("Undo")
   tab.click("Redo")
   tab.reload()
   expect tab.count(css("#stage .flower")) == 9
@@ -42,7 +42,7 @@ test "a click opens the frame, and another closes it" {
   expect (tab.attribute(css("#stage .frame .face"), "d") else "").contains("Q4.97,1.03")
   expect tab.attribute(css("#stage .opening"), "transform") == "translate(4.5 0.5) rotate(90)"
   drag_along(tab, [(4, 0)])
-  expect saved_code(tab) == code_of("abc", picture)
+  expect saved_code(tab) == drawn_code("abc", picture)
 }
 
 test "a cut that would split a piece is marked, explained, and not made" {
@@ -52,7 +52,7 @@ test "a cut that would split a piece is marked, explained, and not made" {
   expect tab.count(css(".held-back")) == 1
   tab.pointer_up()
   expect hint(tab) == "That would split Ash. Every piece has to stay connected."
-  expect saved_code(tab) == code_of("abc", picture) and tab.is_disabled("Undo")
+  expect saved_code(tab) == drawn_code("abc", picture) and tab.is_disabled("Undo")
   wait(7s)
   expect hint(tab).starts_with("Drag to cut wood away.")
 }
@@ -97,7 +97,7 @@ test "a stroke that's interrupted changes nothing" {
   tab.finger_down(css("#stage"), 0.5, 2.5)
   tab.finger_move(css("#stage"), 2.5, 2.5)
   tab.cancel_touch()
-  expect saved_code(tab) == code_of("abc", picture)
+  expect saved_code(tab) == drawn_code("abc", picture)
   expect tab.count(css("#stage .flower")) == 11
 }
 
@@ -119,7 +119,7 @@ test "an undo in the middle of a stroke isn't overwritten by it" {
   tab.press("ctrl+z")
   point_at_cell(tab, 2, 2)
   tab.pointer_up()
-  expect saved_code(tab) == code_of("abc", picture)
+  expect saved_code(tab) == drawn_code("abc", picture)
 }
 
 test "two tabs share one gate, and neither can undo the other's work" {
@@ -130,7 +130,7 @@ test "two tabs share one gate, and neither can undo the other's work" {
   drag_along(second, [(2, 0), (3, 0)])
   first.pointer_up()
   expect saved_code(first)
-    == code_of("abc", picture.replace("b...", "bb..").replace("aaa.", "aaaa"))
+    == drawn_code("abc", picture.replace("b...", "bb..").replace("aaa.", "aaaa"))
   expect first.is_disabled("Undo") and second.is_enabled("Undo")
 }
 
@@ -151,7 +151,7 @@ test "a cut by keyboard is searched as soon as it shows, and is still there afte
   expect tab.count(css("#stage .opening")) == 7
   shown = verdict(tab)
   tab.press("tab")
-  expect saved_code(tab) == code_of("cba", opened)
+  expect saved_code(tab) == drawn_code("cba", opened)
   expect shown == verdict(open_workshop("cba", opened))
 }
 
@@ -175,7 +175,8 @@ test "Undo or Escape takes back the whole of a stroke by keyboard, and no more" 
   tab.focus("Carving board")
   for key in ["left", "space", "space", "right", "down", "down"] { tab.press(key) }
   for key in ["space", "escape", "space", "right", "right"] { tab.press(key) }
-  expect saved_code(tab) == code_of("abc", picture.replace("#aaa", ".aaa").replace("b...", "bbb."))
+  expect saved_code(tab)
+    == drawn_code("abc", picture.replace("#aaa", ".aaa").replace("b...", "bbb."))
   for key in each("escape", "ctrl+z", "space ctrl+z", "ctrl+z right escape").words() {
     tab.press(key)
   }
@@ -220,7 +221,7 @@ test "a quick drag at a slant cuts just the cells on its line" {
   tab.pointer_down()
   tab.point_at(css("#stage"), 3.5, 1.9)
   tab.pointer_up()
-  expect saved_code(tab) == code_of("ao", "######\n#o...#\n#oooo#\n#....#\n#a...#\n######")
+  expect saved_code(tab) == drawn_code("ao", "######\n#o...#\n#oooo#\n#....#\n#a...#\n######")
 }
 
 test "an arrow key doesn't drag a pointer's stroke away from the pointer" {

@@ -5,13 +5,14 @@ import ./notation
 import ./physics { Offset }
 import ./sketch { Sketch }
 
-// In the picture, # is the frame and a dot is empty. `order` has the pieces' letters.
-pub fn code_of(order: Str, picture: Str) -> Text {
+// The text that a drawn gate is saved as. In the picture, # is the frame and a dot is empty.
+// `order` has the pieces' letters.
+pub fn drawn_code(order: Str, picture: Str) -> Text {
   picture.replace("#", "x").replace(".", "0").replace("\n", "-") + "-{order}"
 }
 
 pub fn drawn(order: Str, picture: Str) -> Gate {
-  notation.read(code_of(order, picture)) else panic("the picture isn't a gate")
+  notation.read(drawn_code(order, picture)) else panic("the picture isn't a gate")
 }
 
 // The gate, and all that differ from it in one cell. A piece that loses its only cell is gone. This
@@ -103,7 +104,7 @@ pub const hook = """
   """
 
 // Sound in the order "ae". Ash can't go straight on when it comes clear, but it can go down.
-pub const pocket = """
+pub const dogleg = """
   ######
   #eee..
   #ee...
@@ -123,7 +124,7 @@ pub const barred = """
   """
 
 // Sound in the order "bac". Ash and Cherry can close Birch in, and carry it clear of the frame.
-pub const nest = """
+pub const closed_pocket = """
   ##...#.#
   #..cc...
   #aacccc#

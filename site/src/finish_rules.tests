@@ -33,7 +33,7 @@ fn offer_for(sketch: Sketch, may_reorder: Bool = false) -> Offer {
   finish(sketch, may_reorder) else panic("no way to finish it was found")
 }
 
-test "Sketch is finished in its own order, also with Cherry pinned" {
+test "the rough gate is finished in its own order, also with Cherry pinned" {
   set_time_limit(2m)
   (gate, cherry) = (drawn("lwcb", rough), cells_at([(0, 0), (1, 0), (0, 1), (1, 1)]))
   expect find_fixes(gate).is_empty()
@@ -42,7 +42,7 @@ test "Sketch is finished in its own order, also with Cherry pinned" {
   expect cherry.all(cell => offer.gate.wood_at(cell) == :cherry) and offer.changed.size <= 6
 }
 
-test "five free cells are enough for Sketch, and no four of them are" {
+test "five free cells are enough for the rough gate, and no four of them are" {
   offer = offer_for(five_free())
   expect offer.changed.size == 5 and offer.slides == 6
   expect [

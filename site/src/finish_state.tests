@@ -1,6 +1,6 @@
 import test_tabs { BrowserTab, becomes_true, css, open_tab, wait }
 import ./drawn {
-  all_pinned_but, cells_at, code_of, drawn, finished, five_free, knot, pinched, ring, rough,
+  all_pinned_but, cells_at, drawn, drawn_code, finished, five_free, knot, pinched, ring, rough,
 }
 import ./patterns { Pattern }
 import ./sketch { Sketch }
@@ -32,14 +32,14 @@ test "it comes with every verdict but forced, and its box starts unticked" {
   if is_offered { expect not tab.is_checked(box) }
 }
 
-test "Sketch gets the same offer after a reload, which is only mine once I use it" {
+test "the rough gate gets the same offer after a reload, which is only mine once I use it" {
   set_time_limit(4m)
   tab = open_workshop("lwcb", rough)
   sentence = finish(tab)
   expect sentence.starts_with("Changes ") and not sentence.contains("order")
   tab.reload()
   wait(1s)
-  expect saved_code(tab) == code_of("lwcb", rough) and said(tab) == ""
+  expect saved_code(tab) == drawn_code("lwcb", rough) and said(tab) == ""
   expect finish(tab) == sentence and verdict(tab)[0] == "There's a shortcut"
   tab.click("Use it")
   wait(1s)
@@ -47,7 +47,9 @@ test "Sketch gets the same offer after a reload, which is only mine once I use i
   expect verdict(tab)[0] == "The order is forced" and verdict(tab)[1].ends_with(" in {slides}")
   expect saved_code(tab).ends_with("-lwcb") and said(tab) == ""
   tab.click("Undo")
-  expect saved_code(tab) == code_of("lwcb", rough) and said(tab) == "" and tab.is_disabled("Undo")
+  expect saved_code(tab) == drawn_code("lwcb", rough)
+    and said(tab) == ""
+    and tab.is_disabled("Undo")
 }
 
 test "Keep mine drops the offer, and Use it keeps the pins" {
@@ -144,7 +146,7 @@ test "it goes on while the maker watches their own gate" {
   expect said(tab) == "Changes 5 cells, and comes apart in 6 slides."
 }
 
-test "with Cherry pinned, Sketch always gets this very offer" {
+test "with Cherry pinned, the rough gate always gets this very offer" {
   set_time_limit(4m)
   sketch = Sketch(drawn("lwcb", rough), cells_at([(0, 0), (1, 0), (0, 1), (1, 1)]))
   offered = """

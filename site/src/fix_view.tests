@@ -1,5 +1,5 @@
 import test_tabs { css, open_tab, wait }
-import ./drawn { code_of, corridor, drawn, knot, pinched, ring }
+import ./drawn { corridor, drawn, drawn_code, knot, pinched, ring }
 import ./fix_rules { find_fixes }
 import ./grid { Cell }
 import ./visitor { drag_along, open_workshop, pins_shown, saved_code, verdict }
@@ -15,7 +15,7 @@ test "a fix is marked on its cell, and one click makes the gate sound" {
   expect tab.attribute(css(".fix-mark", text: "A"), "transform") == "translate(-0.5 2.5)"
   tab.click(css(".fixes button:first-of-type"))
   wait(1s)
-  expect saved_code(tab) == code_of("cba", knot) and verdict(tab)[0] == "The order is forced"
+  expect saved_code(tab) == drawn_code("cba", knot) and verdict(tab)[0] == "The order is forced"
   expect tab.count(css(".fixes, .fix-mark")) == 0
 }
 
@@ -24,7 +24,7 @@ test "a click on a mark makes that fix" {
   tab.click("Find a fix")
   wait(1s)
   tab.click(css(".fix-mark", text: "A"))
-  expect saved_code(tab) == code_of("cba", knot)
+  expect saved_code(tab) == drawn_code("cba", knot)
 }
 
 test "fixes for one gate are never offered for the next" {
@@ -62,7 +62,7 @@ test "the three best fixes are offered, and each makes its own change" {
   wait(1s)
   expect tab.texts(css(".fixes small")) == ["11 slides", "10 slides", "10 slides"]
   tab.click(css(".fixes button:nth-of-type({row})"))
-  expect saved_code(tab) == code_of("cba", fixed)
+  expect saved_code(tab) == drawn_code("cba", fixed)
 }
 
 test "if a cell can be fixed in two ways, only one is offered, since their marks would overlap" {
@@ -88,7 +88,7 @@ test "a peg in a ring is fixed by growing it through the ring" {
   expect tab.texts(css(".fixes small")) == List.filled(3, "2 slides")
   tab.click(css(".fixes button:nth-of-type({row})"))
   wait(1s)
-  expect saved_code(tab) == code_of("ae", fixed) and verdict(tab)[0] == "The order is forced"
+  expect saved_code(tab) == drawn_code("ae", fixed) and verdict(tab)[0] == "The order is forced"
 }
 
 test "a change that leaves a piece hooked isn't a fix" {
@@ -124,5 +124,5 @@ test "making a fix keeps the pins" {
   tab.click("Find a fix")
   wait(1s)
   tab.click(css(".fixes button:first-of-type"))
-  expect saved_code(tab).starts_with(code_of("cba", knot)) and pins_shown(tab) == [(0, 0)]
+  expect saved_code(tab).starts_with(drawn_code("cba", knot)) and pins_shown(tab) == [(0, 0)]
 }

@@ -1,5 +1,5 @@
 import test_tabs { BrowserTab, css, wait }
-import ./drawn { code_of, corridor }
+import ./drawn { corridor, drawn_code }
 import ./patterns
 import ./visitor {
   Device, desktop, drag_along, middle_of, open_on, open_workshop, phone, press_at, saved_code,
@@ -24,7 +24,7 @@ test "a pattern takes the gate's place, and Undo brings the gate back" {
   wait(1s)
   expect tab.texts(css(".wood-name")) == ["Walnut", "Birch", "Cherry"]
   tab.click("Undo")
-  expect saved_code(tab) == code_of("ab", corridor)
+  expect saved_code(tab) == drawn_code("ab", corridor)
 }
 
 test "a sound gate can be carved from an empty frame" {
@@ -65,7 +65,8 @@ test "a double click on the empty frame leaves it empty, and a click a second la
   tab = pick_with_two_presses(desktop(1280, 800), "Empty frame")
   expect tab.count(css("#stage .plank")) == 0
   drag_along(tab, [(0, 0)])
-  expect saved_code(tab) == code_of("o", "#######\n#o....#\n" + "#.....#\n".repeat(4) + "#######")
+  expect saved_code(tab)
+    == drawn_code("o", "#######\n#o....#\n" + "#.....#\n".repeat(4) + "#######")
 }
 
 test "a double tap on a pattern adds no piece to it" {

@@ -1,5 +1,5 @@
 import random
-import ./drawn { barred, drawn, hook, knot, pinched, pocket, rattle, ring, rough }
+import ./drawn { barred, dogleg, drawn, hook, knot, pinched, rattle, ring, rough }
 import ./gate { Gate }
 import ./patterns { Pattern }
 import ./search { examine }
@@ -20,7 +20,7 @@ test "a shortcut, a trapped piece and a hook are all faults, and a change of dir
   (order, picture) =
     each(("lwcb", rough), ("ae", pinched), ("ae", ring), ("ae", hook), ("bae", barred))
   expect grade_of(drawn(order, picture), each(false, true))?.faults != 0
-  expect grade_of(drawn("ae", pocket))?.faults == 0
+  expect grade_of(drawn("ae", dogleg))?.faults == 0
 }
 
 test "it finds the order that a gate is forced in, if it may" {
@@ -46,7 +46,7 @@ test "as cells change, it passes just the gates that the search calls forced" (s
   var rng = random.new(seed)
   starts = [
     drawn("cba", knot),
-    drawn("ae", pocket),
+    drawn("ae", dogleg),
     drawn("ae", hook),
     drawn("bae", barred),
     Pattern.cottage.gate(),

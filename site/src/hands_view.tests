@@ -1,5 +1,5 @@
 import test_tabs { BrowserTab, css, open_tab, wait }
-import ./drawn { code_of, corridor, drawn, nest }
+import ./drawn { closed_pocket, corridor, drawn, drawn_code }
 import ./physics { Offset }
 import ./visitor {
   address_of, carry_in, carry_to, drag_along, drawn_at, drop_at, hint, open_link, open_workshop,
@@ -24,7 +24,7 @@ test "a dragged piece shoves its neighbor, stops at the frame, and leaves the de
   tab = open_corridor()
   drag_along(tab, [(3, 0), (-2, 0)])
   expect (drawn_at(tab, "ash"), drawn_at(tab, "birch")) == ("-2 0", "-2 0")
-  expect saved_code(tab) == code_of("ab", corridor)
+  expect saved_code(tab) == drawn_code("ab", corridor)
   tab.click("Slide by hand")
   expect drawn_at(tab, "ash") == "-2 0"
   tab.click("Start over")
@@ -236,10 +236,10 @@ test "wherever the focus has gone, the gate is one Tab stop while a piece is car
 // gets there by sliding all three down, since their own slides may leave Birch hooked.
 fn open_with_pocket(is_friend: Bool) -> BrowserTab {
   if is_friend {
-    return open_link(drawn("bac", nest), [("ash", 0, 4), ("cherry", 0, 4)])
+    return open_link(drawn("bac", closed_pocket), [("ash", 0, 4), ("cherry", 0, 4)])
   }
 
-  tab = open_workshop("bac", nest)
+  tab = open_workshop("bac", closed_pocket)
   tab.click("Slide by hand")
   slide(tab, "Cherry", List.filled(4, "down"))
   expect tab.is_visible("Pick up Birch")

@@ -1,5 +1,5 @@
 import ./by_hand { every_try }
-import ./drawn { drawn, knot, nest, offset }
+import ./drawn { closed_pocket, drawn, knot, offset }
 import ./patterns { Pattern }
 
 fn bench_of(pattern: Pattern, layout: Layout) -> Bench {
@@ -47,7 +47,7 @@ test "wherever a friend has got to, there's a route just when their own hands co
 
 // Slides can't make this position, or take it apart, but a saved try can have it.
 test "there's no route from a position that's locked" {
-  bench = Bench.of(drawn("bac", nest), [offset(4, 3), offset(0, 3), offset(1, -3)])
+  bench = Bench.of(drawn("bac", closed_pocket), [offset(4, 3), offset(0, 3), offset(1, -3)])
     else panic("the pieces fit")
   expect route_home(bench, 2) is none
 }

@@ -1,6 +1,6 @@
 import ./advice { advise }
 import ./by_hand { every_try }
-import ./drawn { drawn, gates_near, knot, nest, pocket }
+import ./drawn { closed_pocket, dogleg, drawn, gates_near, knot }
 import ./homing { route_home }
 import ./patterns { Pattern }
 import ./search { examine, layouts_of }
@@ -47,7 +47,7 @@ test "a piece that's in the way slides out, and comes back to where it was" {
 }
 
 // Birch is hooked if it slides out by itself here, and free if it's shoved out.
-const snare = """
+const hooked_unless_shoved = """
   ##..#..#
   .cc.cc..
   .cccc..#
@@ -60,14 +60,15 @@ const snare = """
 
 test "a piece that only slides free if it's shoved out is shoved out" {
   down = Offset { x: 0, y: 2 }
-  bench = Bench.of(drawn("bac", snare), [down, down, none]) else panic("the pieces fit")
+  bench =
+    Bench.of(drawn("bac", hooked_unless_shoved), [down, down, none]) else panic("the pieces fit")
   steps = steps_home(bench, 2) else panic("Cherry goes in")
   expect steps.any(step => step.layout[0] is none)
 }
 
 test "a forced gate with hooks in it can be rebuilt by hints and Put it there alone" {
   set_time_limit(2m)
-  (order, picture) = each(("bac", nest), ("bac", snare), ("ae", pocket))
+  (order, picture) = each(("bac", closed_pocket), ("bac", hooked_unless_shoved), ("ae", dogleg))
   forced =
     gates_near(drawn(order, picture)).filter(gate => examine(gate, 2000).verdict is :forced(_))
   expect forced.size > 10

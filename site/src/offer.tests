@@ -1,5 +1,5 @@
 import ./drawn {
-  cells_at, drawn, finished, finishing_cells, knot, pinched, pocket, rattle, ring, rough,
+  cells_at, dogleg, drawn, finished, finishing_cells, knot, pinched, rattle, ring, rough,
 }
 
 fn asking(gate: Gate, pins: [(Int, Int)] = [], may_reorder: Bool = false) -> Request {
@@ -33,22 +33,22 @@ test "a gate isn't offered if it has a shortcut, is stuck or hooked, or needs th
 test "an offer has the maker's size and woods" {
   mine = each(
     drawn("ae", "######\n#eee..\n#ee...\n#eeee.\n#eeae.\n#....#\n######"),
-    drawn("be", pocket.replace("a", "b")),
-    drawn("e", pocket.replace("a", ".")),
-    drawn("aeb", pocket.replace("#eee..", "#eeeb.")),
+    drawn("be", dogleg.replace("a", "b")),
+    drawn("e", dogleg.replace("a", ".")),
+    drawn("aeb", dogleg.replace("#eee..", "#eeeb.")),
   )
-  expect Offer.of(asking(mine, may_reorder: true), drawn("ae", pocket)) is none
+  expect Offer.of(asking(mine, may_reorder: true), drawn("ae", dogleg)) is none
 }
 
 test "each piece keeps at least half of its cells" {
   (bottom, is_offered) = each(("#eaae.", true), ("#aaae.", false), ("#eaee.", false))
-  mine = drawn("ae", pocket.replace("#eeae.", bottom))
-  expect (Offer.of(asking(mine), drawn("ae", pocket)) is not none) == is_offered
+  mine = drawn("ae", dogleg.replace("#eeae.", bottom))
+  expect (Offer.of(asking(mine), drawn("ae", dogleg)) is not none) == is_offered
 }
 
 test "twelve cells may change, and thirteen may not" {
   opened = "#....#\n.eee..\n.ee...\n.eeee.\n.eeae.\n#....#"
-  sound = drawn("ae", pocket)
+  sound = drawn("ae", dogleg)
   expect Offer.of(asking(drawn("ae", opened)), sound)?.changed.size == 12
   expect Offer.of(asking(drawn("ae", opened.replace("eae.", "eae#"))), sound) is none
 }

@@ -1,5 +1,5 @@
 import test_tabs { css, wait }
-import ./drawn { code_of, knot }
+import ./drawn { drawn_code, knot }
 import ./patterns
 import ./visitor { desktop, open_on, open_workshop, press_twice, saved_code, verdict }
 
@@ -20,9 +20,9 @@ test "dragging a row changes the order, the numbers on the gate and the verdict"
 test "a piece can be removed, and brought back" {
   tab = open_workshop("cba", knot)
   tab.click("Remove Birch")
-  expect saved_code(tab) == code_of("ca", knot.replace("b", "."))
+  expect saved_code(tab) == drawn_code("ca", knot.replace("b", "."))
   tab.click("Undo")
-  expect saved_code(tab) == code_of("cba", knot)
+  expect saved_code(tab) == drawn_code("cba", knot)
 }
 
 test "two presses on a piece's × remove it and the next, and Undo brings each back" {

@@ -1,6 +1,6 @@
 // Pinning cells on the carving board.
 import test_tabs { BrowserTab, css, open_tab }
-import ./drawn { code_of, knot, rough }
+import ./drawn { drawn_code, knot, rough }
 import ./visitor { drag_along, open_workshop, pins_shown, press_along, saved_code, verdict }
 
 with test_tabs
@@ -19,7 +19,7 @@ test "a drag pins and unpins, and it and clearing are each one step to undo" {
   drag_along(tab, [(0, 0), (3, 0)])
   expect pins_shown(tab) == [(-1, 0)]
   tab.click("Clear pins")
-  expect saved_code(tab) == code_of("lwcb", rough)
+  expect saved_code(tab) == drawn_code("lwcb", rough)
   for _ in 0..2 { tab.click("Undo") }
   expect pins_shown(tab) == [(-1, 0), (0, 0), (1, 0)]
   tab.click("Redo")
@@ -100,5 +100,5 @@ test "a stroke doesn't wipe out a pin that another tab has just put in" {
   press_along(first, [(3, 0), (4, 0)])
   pin(second, [(0, 0)])
   first.pointer_up()
-  expect pins_shown(first) == [(0, 0)] and saved_code(first).starts_with(code_of("lwcb", rough))
+  expect pins_shown(first) == [(0, 0)] and saved_code(first).starts_with(drawn_code("lwcb", rough))
 }

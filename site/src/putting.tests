@@ -1,7 +1,7 @@
 // "Put it there", on a friend's screen.
 import json
 import test_tabs { BrowserTab, css, wait }
-import ./drawn { drawn, nest }
+import ./drawn { closed_pocket, drawn }
 import ./model { is_in_the_clear }
 import ./notation
 import ./patterns { Pattern, code_of }
@@ -233,7 +233,7 @@ fn hooked_while_putting(tab: BrowserTab) -> List<Text> {
     for turn, was in last {
       if (was is none) == (now[turn] is none) { continue }
       (others, place) = if was is none { (last, last_places[turn]) } else { (now, places[turn]) }
-      if not is_in_the_clear(notation.write(drawn("bac", nest)), others, turn, place) {
+      if not is_in_the_clear(notation.write(drawn("bac", closed_pocket)), others, turn, place) {
         hooked.push(woods[turn])
       }
     }
@@ -247,7 +247,7 @@ fn hooked_while_putting(tab: BrowserTab) -> List<Text> {
 
 test "a piece slides in, where it would be quicker to drop it into a pocket" {
   set_time_limit(2m)
-  tab = open_link(drawn("bac", nest))
+  tab = open_link(drawn("bac", closed_pocket))
   for _ in 0..3 {
     _ = ask(tab)
     expect hooked_while_putting(tab) == []
@@ -258,7 +258,7 @@ test "a piece slides in, where it would be quicker to drop it into a pocket" {
 
 test "no hooked piece is taken out to make way" {
   set_time_limit(2m)
-  tab = open_link(drawn("bac", nest), [("birch", 0, 3), ("ash", 0, 3), ("cherry", 0, 3)])
+  tab = open_link(drawn("bac", closed_pocket), [("birch", 0, 3), ("ash", 0, 3), ("cherry", 0, 3)])
   expect ask(tab).starts_with("Cherry belongs in the outline.")
   expect hooked_while_putting(tab) == []
   expect lying(tab) == ["ash 0 3", "birch 0 3", "cherry 0 0"]

@@ -1,5 +1,5 @@
 import test_tabs { css, open_tab, wait }
-import ./drawn { code_of, corridor, drawn, hook, knot, rattle }
+import ./drawn { corridor, drawn, drawn_code, hook, knot, rattle }
 import ./patterns { Pattern }
 import ./search { examine }
 import ./visitor {
@@ -135,7 +135,7 @@ test "trying a heap leaves the maker's own gate as it was" {
   tab.click("Try it yourself")
   expect tab.count(css(".heap button")) == 3
   tab.click("Carve your own")
-  expect tab.is_visible("Carving board") and saved_code(tab) == code_of("cba", knot)
+  expect tab.is_visible("Carving board") and saved_code(tab) == drawn_code("cba", knot)
 }
 
 test "Undo on a friend's screen doesn't reach the maker's gate" {
@@ -145,10 +145,10 @@ test "Undo on a friend's screen doesn't reach the maker's gate" {
   tab.click("Hand it to a friend")
   tab.click("Try it yourself")
   tab.press_in("Start over", "ctrl+z")
-  expect saved_code(tab) == code_of("cba", knot)
+  expect saved_code(tab) == drawn_code("cba", knot)
   tab.click("Carve your own")
   tab.press_in("Carving board", "ctrl+z")
-  expect saved_code(tab) == code_of("cab", knot)
+  expect saved_code(tab) == drawn_code("cab", knot)
 }
 
 test "a link that's been cut short says so" {

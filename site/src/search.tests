@@ -1,4 +1,4 @@
-import ./drawn { barred, code_of, corridor, drawn, gates_near, hook, knot, pocket, ring }
+import ./drawn { barred, corridor, dogleg, drawn, drawn_code, gates_near, hook, knot, ring }
 import ./model { Outcome, fewest_slides, outcome_of }
 import ./notation
 import ./patterns
@@ -110,7 +110,7 @@ test "the search agrees with the model on every gate that's one cell from a hook
   hooks = [
     drawn("ae", ring),
     drawn("ae", hook),
-    drawn("ae", pocket),
+    drawn("ae", dogleg),
     drawn("ae", pouch),
     drawn("bae", barred),
   ]
@@ -129,7 +129,7 @@ table Mark | letter: Str {
 }
 
 test "the search agrees with the model on gates that wander further" (marks: List<(Spot, Mark)>) {
-  var code = code_of("cba", knot)
+  var code = drawn_code("cba", knot)
   for (at, mark) in marks {
     changed = code[..at] + mark.letter + code[at + 1..]
     if notation.read(changed) is not none { code = changed }

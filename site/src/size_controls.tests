@@ -1,5 +1,5 @@
 import test_tabs { BoundingBox, BrowserTab, css, wait }
-import ./drawn { code_of, knot, ring }
+import ./drawn { drawn_code, knot, ring }
 import ./patterns
 import ./visitor {
   Device, desktop, hint, middle_of, open_on, open_workshop, phone, press_at, press_twice, tablet,
@@ -63,7 +63,7 @@ test "in any window, the size buttons stay where they are, whatever a press on o
     desktop(1366, 620),
   )
   (code, asked, buttons) = each(
-    (code_of("ae", ring), "Find a fix", "Taller Wider Shorter Narrower"),
+    (drawn_code("ae", ring), "Find a fix", "Taller Wider Shorter Narrower"),
     (patterns.code_of(:leaky_latch), "Finish it for me", "Narrower Shorter Shorter Taller"),
   )
   tab = open_on(device, code)

@@ -1,4 +1,4 @@
-import ./drawn { cells_at, code_of, drawn, knot, rough }
+import ./drawn { cells_at, drawn, drawn_code, knot, rough }
 
 fn pinned(places: [(Int, Int)]) -> Sketch { Sketch(drawn("lwcb", rough), cells_at(places)) }
 
@@ -20,20 +20,20 @@ test "a pin whose cell is cut off doesn't land on the side that takes its place"
 }
 
 test "a sketch with no pins is written as its gate always was" {
-  expect pinned([]).write() == code_of("lwcb", rough)
-  expect Sketch.read(code_of("lwcb", rough)) == pinned([])
+  expect pinned([]).write() == drawn_code("lwcb", rough)
+  expect Sketch.read(drawn_code("lwcb", rough)) == pinned([])
 }
 
 const marks = "010000" + "000000" + "000100" + "000000" + "000001" + "000000"
 
 test "a saved sketch keeps its meaning" {
-  expect Sketch.read("{code_of("cba", knot)}/{marks}")
+  expect Sketch.read("{drawn_code("cba", knot)}/{marks}")
     == Sketch(drawn("cba", knot), cells_at([(0, -1), (2, 1), (4, 3)]))
 }
 
 test "pins that don't fit their gate are refused" {
   damaged = each("", marks + "0", marks[1..], "1" + marks[1..], marks.replace("1", "x"))
-  expect Sketch.read("{code_of("cba", knot)}/{damaged}") is none
+  expect Sketch.read("{drawn_code("cba", knot)}/{damaged}") is none
 }
 
 type Near = Int where -1 <= it <= 8

@@ -1,5 +1,5 @@
 import test_tabs { css, wait }
-import ./drawn { barred, code_of, corridor, hook, knot, pocket, ring }
+import ./drawn { barred, corridor, dogleg, drawn_code, hook, knot, ring }
 import ./visitor { open_workshop, saved_code, verdict }
 
 with test_tabs
@@ -15,7 +15,7 @@ test "a shortcut names both pieces, and its order can be adopted" {
   tab = open_workshop("cab", knot)
   expect verdict(tab) == ["There's a shortcut", "Birch can come out before Ash, in 8 slides."]
   tab.click("Or put Birch before Ash")
-  expect saved_code(tab) == code_of("cba", knot)
+  expect saved_code(tab) == drawn_code("cba", knot)
 }
 
 test "a verdict goes as soon as its gate has changed" {
@@ -58,7 +58,7 @@ test "a hooked piece that comes clear out of turn is still a shortcut" {
 }
 
 test "a piece may change direction to slide free, and that adds no slides or positions" {
-  expect verdict(open_workshop("ae", pocket)) == [
+  expect verdict(open_workshop("ae", dogleg)) == [
     "The order is forced",
     "The search tried all 9 positions, and no piece can leave out of turn. It comes apart in 2 slides.",
   ]

@@ -1,14 +1,16 @@
 // What the page tests have in common.
 import json
 import test_tabs { BrowserTab, css, open_blank_tab, wait }
-import ./drawn { code_of }
+import ./drawn { drawn_code }
 import ./gate { Gate, Wood }
 import ./grid { Direction }
 import ./link
 import ./physics { Layout, Offset }
 import ./sketch { Sketch }
 
-pub fn open_workshop(order: Str, picture: Str) -> BrowserTab { open_saved(code_of(order, picture)) }
+pub fn open_workshop(order: Str, picture: Str) -> BrowserTab {
+  open_saved(drawn_code(order, picture))
+}
 
 pub fn open_sketch(sketch: Sketch) -> BrowserTab { open_saved(sketch.write()) }
 
