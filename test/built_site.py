@@ -39,6 +39,9 @@ HOOKED = (
     "xc0000wo0-0cccc00ox-x0cpp0oo0-00ppoooox-xxx0xx0xx-bwcpo"
 )
 
+# Leaky Latch with its one fix.
+FIXED_LATCH = "xx000xxx-xwwoo00x-xwwooocx-xw0bcccx-xw0bbbcx-xppbbccx-xpppcccx-xxx0xxxx-owbpc"
+
 WICKET = "xxxxxx-x0ww0x-0wwc00-0bcccx-xbbb0x-xxxxxx-wbc"
 CHERRY_IN = '[null,null,{"x":-4,"y":0}]'
 
@@ -93,7 +96,7 @@ IS_ANY_PIECE_AWAY = """[...document.querySelectorAll("#stage .plank")]
 class Tab:
     """Speaks Chromium's debugging protocol, which reads file 3 and writes file 4."""
 
-    def __init__(self, chromium, profile):
+    def __init__(self, chromium, profile, address):
         (its_input, self.commands), (self.replies, its_output) = os.pipe(), os.pipe()
 
         def connect():
@@ -110,13 +113,31 @@ class Tab:
         )
         os.close(its_input)
         os.close(its_output)
-        self.unread, self.last_id, self.session = b"", 0, {}
+        self.address = address
+        self.unread, self.last_id, self.session, self.scripts = b"", 0, {}, []
 
-    def open(self):
+    def attach(self):
         target = self.call("Target.createTarget", url="about:blank")
         self.session = self.call("Target.attachToTarget", flatten=True, **target)
         self.call("Page.enable")
-        self.call("Page.addScriptToEvaluateOnNewDocument", source=COUNT_REPLIES)
+
+    def open(self, query="", saved={}, scripts=()):
+        """Loads the site afresh, with only `saved` in its storage. `scripts` run before it does."""
+        for script in self.scripts:
+            self.call("Page.removeScriptToEvaluateOnNewDocument", **script)
+
+        # The icon shares the site's storage, and runs none of its code.
+        self.call("Page.navigate", url=self.address + "icon.svg")
+        self.wait_for("location.pathname.endsWith('.svg')", "The icon didn't load.")
+        self.run(f"localStorage.clear(); Object.assign(localStorage, {json.dumps(saved)})")
+        self.scripts = [
+            self.call("Page.addScriptToEvaluateOnNewDocument", source=source)
+            for source in [COUNT_REPLIES, *scripts]
+        ]
+        self.call("Page.navigate", url=self.address + query)
+
+    def open_gate(self, gate, scripts=()):
+        self.open(saved={"gate": json.dumps(gate)}, scripts=scripts)
 
     def close(self):
         os.killpg(self.process.pid, signal.SIGKILL)
@@ -140,9 +161,6 @@ class Tab:
     def run(self, code):
         reply = self.call("Runtime.evaluate", expression=code, awaitPromise=True)
         return reply.get("result", {}).get("value")
-
-    def visit(self, address):
-        self.call("Page.navigate", url=address)
 
     def wait_for(self, condition, complaint):
         deadline = time.monotonic() + 90
@@ -195,11 +213,56 @@ def token_for(gate):
     return base64.urlsafe_b64encode(gate.encode()).decode().rstrip("=")
 
 
+def key_for(gate):
+    return "try/" + token_for(gate)
+
+
+TRIALS = []
+
+
+def trial(function):
+    """Each trial opens the site afresh, so none depends on another."""
+    TRIALS.append(function)
+    return function
+
+
+@trial
+def try_replay(tab):
+    tab.open()
+    tab.expect_from_worker("There's a shortcut")
+    tab.click("Show me")
+    tab.expect("is out, and it wasn't its turn.")
+    tab.expect_jump_home("Again")
+
+
+@trial
+def try_sliding_by_hand(tab):
+    tab.open()
+    tab.click("Slide by hand")
+    tab.expect("Start over")
+    tab.run("document.getElementById('plank-oak').focus()")
+    tab.call("Input.dispatchKeyEvent", type="keyDown", key="ArrowUp")
+    tab.wait_for(IS_ANY_PIECE_AWAY, "Oak never moved.")
+    tab.expect_jump_home("Start over")
+
+
+@trial
+def try_fix(tab):
+    tab.open()
+    tab.click("Find a fix")
+    tab.expect_from_worker("Changing one cell will force your order")
+    tab.run("document.querySelector('.fixes button').click()")
+    tab.expect("The order is forced")
+
+
+@trial
 def try_double_click_outside_dialog(tab):
     """A click outside a dialog closes it, and a page test can't reach there."""
     tab.call(
         "Emulation.setDeviceMetricsOverride", width=1440, height=900, deviceScaleFactor=1, mobile=False
     )
+    tab.open_gate(FIXED_LATCH)
+    tab.expect("The order is forced")
     tab.click("New gate")
     tab.expect("Start a new gate")
     gate = tab.run("localStorage.gate")
@@ -214,54 +277,44 @@ def try_double_click_outside_dialog(tab):
         sys.exit("A double click outside a dialog cut the gate behind it.")
     tab.click_at(*on_left_side, times=1)
     tab.wait_for(f"localStorage.gate != {json.dumps(gate)}", "A later click didn't open the frame.")
+    tab.call("Emulation.clearDeviceMetricsOverride")
 
 
-def try_site(tab, address):
-    tab.visit(address)
-    tab.expect_from_worker("There's a shortcut")
-    tab.click("Show me")
-    tab.expect("is out, and it wasn't its turn.")
-    tab.expect_jump_home("Again")
-
-    tab.click("Slide by hand")
-    tab.expect("Start over")
-    tab.run("document.getElementById('plank-oak').focus()")
-    tab.call("Input.dispatchKeyEvent", type="keyDown", key="ArrowUp")
-    tab.wait_for(IS_ANY_PIECE_AWAY, "Oak never moved.")
-    tab.expect_jump_home("Start over")
-
-    tab.click("Find a fix")
-    tab.expect_from_worker("Changing one cell will force your order")
-    tab.run("document.querySelector('.fixes button').click()")
-    tab.expect("The order is forced")
-
-    try_double_click_outside_dialog(tab)
-
-    tab.run(f"localStorage.gate = JSON.stringify('{LOOSEST}')")
-    tab.visit(address)
+@trial
+def try_deep_search(tab):
+    tab.open_gate(LOOSEST)
     tab.expect_from_worker("its limit of 20,000 positions")
     tab.click("Search deeper")
     tab.expect_from_worker("its limit of 300,000 positions")
 
-    tab.run(f"localStorage.gate = JSON.stringify('{HOOKED}')")
-    tab.visit(address)
+
+@trial
+def try_hooked_gate(tab):
+    tab.open_gate(HOOKED)
     tab.expect_from_worker("It won't slide apart")
     tab.click("Show me")
     tab.expect("Birch is out, but it's still hooked.")
 
-    tab.run(f"localStorage.gate = JSON.stringify('{ROUGH}')")
-    tab.visit(address)
+
+@trial
+def try_finishing(tab):
+    tab.open_gate(ROUGH)
     tab.click("Finish it for me")
     tab.expect_from_worker("Keep mine")
     tab.click("Use it")
     tab.expect("The order is forced")
 
-    tab.run(f"localStorage.gate = JSON.stringify('{BLOCKS}')")
-    tab.visit(address)
+
+@trial
+def try_finishing_largest_gate(tab):
+    tab.open_gate(BLOCKS)
     tab.click("Finish it for me")
     tab.expect_from_worker("No way to finish it was found.")
 
-    tab.visit(address + query_for(RATTLE))
+
+@trial
+def try_rebuilding_by_hints(tab):
+    tab.open(query_for(RATTLE))
     tab.expect_from_worker("Show me how")
     for count, wood in enumerate(["Oak", "Plum", "Cherry", "Walnut", "Birch"], start=1):
         tab.click("Hint")
@@ -271,21 +324,24 @@ def try_site(tab, address):
         if count < 5 and tab.run("document.activeElement.innerText") != "Hint":
             sys.exit(f"Hint didn't get the focus after {wood} was put in.")
 
-    saved_try = f"localStorage['try/{token_for(ROOMY)}']"
-    tab.run(f"{saved_try} = '{SCATTERED}'")
-    tab.visit(address + query_for(ROOMY))
+
+@trial
+def try_hardest_route(tab):
+    tab.open(query_for(ROOMY), saved={key_for(ROOMY): SCATTERED})
     tab.click("Hint")
     tab.expect("Oak belongs in the outline.")
     tab.click("Put it there")
     oak_home = SCATTERED.replace('"y":-4', '"y":0')
-    tab.wait_for(f"{saved_try} == '{oak_home}'", "Oak wasn't put home by itself.")
+    tab.wait_for(
+        f"localStorage['{key_for(ROOMY)}'] == '{oak_home}'", "Oak wasn't put home by itself."
+    )
 
-    tab.run("localStorage.clear()")
-    tab.visit(address + query_for(RATTLE))
+
+@trial
+def try_going_between_links(tab):
+    """The browser's history can go straight from one heap to another, with no reload."""
+    tab.open(query_for(RATTLE), saved={key_for(WICKET): CHERRY_IN})
     tab.expect("5 pieces")
-
-    # The browser's history can go straight from one heap to another, with no reload.
-    tab.run(f"localStorage['try/{token_for(WICKET)}'] = '{CHERRY_IN}'")
     tab.run(f"history.pushState(null, '', '{query_for(WICKET)}'); history.pushState(null, '', './')")
     tab.run("history.back()")
     tab.expect("1 of 3 in.")
@@ -293,23 +349,28 @@ def try_site(tab, address):
     tab.expect("5 pieces")
     saved = json.loads(tab.run("JSON.stringify(localStorage)"))
     tries = {key: text for key, text in saved.items() if key.startswith("try/")}
-    if tries != {f"try/{token_for(WICKET)}": CHERRY_IN}:
+    if tries != {key_for(WICKET): CHERRY_IN}:
         sys.exit(f"Going from one link to another changed a try: {tries}")
 
-    # The page does the search itself if its worker can't be loaded.
-    tab.call("Page.addScriptToEvaluateOnNewDocument", source=LOSE_WORKER)
-    tab.run("localStorage.clear()")
-    tab.visit(address)
+
+@trial
+def try_searching_and_finishing_without_worker(tab):
+    tab.open(scripts=[LOSE_WORKER])
     tab.expect("There's a shortcut")
     if tab.run("workerReplies"):
         sys.exit("The worker was meant to be missing.")
     tab.click("Finish it for me")
     tab.expect("Changes 1 cell,")
 
-    tab.visit(address)
+
+@trial
+def try_fix_without_worker(tab):
+    tab.open(scripts=[LOSE_WORKER])
     tab.click("Find a fix")
     tab.expect("Changing one cell will force your order")
-    fixes = tab.run("[...document.querySelectorAll('.fixes button > *')].map(part => part.innerText).join()")
+    fixes = tab.run(
+        "[...document.querySelectorAll('.fixes button > *')].map(part => part.innerText).join()"
+    )
     mark = tab.run("document.querySelector('.fix-mark').getAttribute('transform')")
     if (fixes, mark) != ("A,Grow Birch here,20 slides", "translate(2.5 2.5)"):
         sys.exit(f"Without a worker, the fixes were {fixes}, marked at {mark}.")
@@ -317,24 +378,25 @@ def try_site(tab, address):
     tab.expect("The order is forced")
     tab.expect("all 370 positions")
 
-    # Even then, the page answers while it's looking.
-    tab.run(f"localStorage.gate = JSON.stringify('{BLOCKS}')")
-    tab.visit(address)
+
+@trial
+def try_stopping_without_worker(tab):
+    """The page still answers while it's looking."""
+    tab.open_gate(BLOCKS, scripts=[LOSE_WORKER])
     tab.click("Finish it for me")
     tab.wait_for("document.querySelector('progress')?.value > 0", "It showed no progress.")
     tab.click("Stop")
     tab.expect("No way to finish it was found.")
 
-    # A friend can still play in a browser that gives the page no storage at all.
-    tab.call("Page.addScriptToEvaluateOnNewDocument", source=DENY_STORAGE)
-    tab.visit(address + query_for(WICKET))
+
+@trial
+def try_link_without_storage_or_worker(tab):
+    tab.open(query_for(WICKET), scripts=[LOSE_WORKER, DENY_STORAGE])
     tab.expect("3 pieces")
     tab.run("document.getElementById('heap-cherry').click()")
     tab.expect("It will slide in")
     tab.call("Input.dispatchKeyEvent", type="keyDown", key="Enter")
     tab.expect("1 of 3 in.")
-
-    # That page has no worker either, so it finds a route itself.
     tab.click("Start over")
     tab.expect("3 pieces")
     tab.click("Hint")
@@ -353,12 +415,14 @@ def main():
     signal.signal(signal.SIGALRM, lambda *_: sys.exit("Chromium has stopped answering."))
     signal.alarm(240)
     with tempfile.TemporaryDirectory(ignore_cleanup_errors=True) as profile:
-        tab = Tab(chromium, profile)
+        server = http.server.ThreadingHTTPServer(("127.0.0.1", 0), Site)
+        threading.Thread(target=server.serve_forever, daemon=True).start()
+        tab = Tab(chromium, profile, f"http://127.0.0.1:{server.server_port}{FOLDER}")
         try:
-            server = http.server.ThreadingHTTPServer(("127.0.0.1", 0), Site)
-            threading.Thread(target=server.serve_forever, daemon=True).start()
-            tab.open()
-            try_site(tab, f"http://127.0.0.1:{server.server_port}{FOLDER}")
+            tab.attach()
+            for function in TRIALS:
+                print(function.__name__, flush=True)
+                function(tab)
         finally:
             tab.close()
 
